@@ -7,8 +7,13 @@ import time
 import server/rules
 import ./report { Report }
 import ./state { database, Refusal }
+import ./stations { Network }
 
 const max_datagram_size = 512
+
+// No report is this short. A reply to less would be longer than its request, and could be used to
+// flood a forged sender.
+const min_datagram_size = 16
 
 // Reports that wait for the disk at the same time share one sync.
 const max_reports_in_progress = 4_096
@@ -16,13 +21,13 @@ const max_reports_in_progress = 4_096
 data Datagram { sender: net.Peer, bytes: List<u8> }
 
 // Runs until it's canceled, or the socket fails.
-pub fn run(socket: net.Socket) {
+pub fn run(socket: net.Socket, network: Network) {
   tasks.workers<Datagram>(
     max_tasks: max_reports_in_progress,
     limits: tasks.request_limits,
     () => next_datagram(socket),
     datagram => {
-      if reply_to(datagram.bytes) is some(reply) {
+      if reply_to(datagram.bytes, network) is some(reply) {
         _ = Udp.reply(socket, datagram.sender, "{reply}\n")
       }
     },
@@ -39,10 +44,10 @@ fn next_datagram(socket: net.Socket) -> tasks.Next<Datagram> {
 }
 
 // Only a report gets a reply, since two servers that answered each other's errors would never stop.
-fn reply_to(datagram: [u8]) -> Text? {
+fn reply_to(datagram: [u8], network: Network) -> Text? {
   line = try datagram.utf8()
-  if not line.starts_with("OBS ") { return none }
-  save(report.parse(line) catch _ { return "ERR malformed" })
+  if not line.starts_with("OBS ") or line.size < min_datagram_size { return none }
+  save(report.read_signed(line, network) catch reason { return "ERR {reason.name}" })
 }
 
 fn save(report: Report) -> Text {

@@ -1,29 +1,40 @@
 // Collects weather stations' reports. README.md describes the protocol.
 import cli
+import io
 import net
 import serving
 import system
 import tasks
+import server/config
 import server/saved_state
 import ./collector
 import ./state { database }
+import ./stations { Network }
 
 data Options is cli.Cli {
-  udp: net.Address,  // where stations send their reports
-  data: cli.File,    // the folder that holds the reports
+  stations: cli.File,  // a CSV file with the columns id, latitude, longitude, height and key
+  udp: net.Address,    // where stations send their reports
+  data: cli.File,      // the folder that holds the reports
 }
 
-fn serve(options: Options) {
+fn read_network(file: cli.File) -> Network {
+  stations.parse(io.read_text(file.path())) catch e {
+    fail config.exit_error(2, "can't use the list of stations: {e}")
+  }
+}
+
+fn serve(options: Options, network: Network) {
   _serving = serving.begin()
   socket = net.listen_udp(options.udp.host, options.udp.port)
   Console.line("ready")
-  tasks.cancel_when(() => collector.run(socket), () => { _ = Signal.wait_for_term() })
+  tasks.cancel_when(() => collector.run(socket, network), () => { _ = Signal.wait_for_term() })
 }
 
 fn main() {
   system.private_file_modes()  // so that this machine's other users can't read what it saves
   options = cli.read<Options>("screening")
+  network = read_network(options.stations)
   with saved_state.Store = database.open_in(options.data.path(), saved_state.Options {}) {
-    database.upkeep().run(() => serve(options))
+    database.upkeep().run(() => serve(options, network))
   }
 }

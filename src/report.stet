@@ -1,24 +1,31 @@
-// The datagram that a station sends: `OBS STATION TIME TEMPERATURE PRESSURE WIND`.
+// The datagram that a station sends: `OBS STATION TIME TEMPERATURE PRESSURE WIND SIGNATURE`.
+import codec
 import time
 import ./quantity { Value }
-
-const id_characters = ascii_set_where(c => c is 'a'..='z' | 'A'..='Z' | '0'..='9' | '-' | '_')
-
-pub type StationId = Text where 1 <= it.size <= 32 and it.bytes.all(c => id_characters.has(c))
+import ./stations { Network, StationId }
 
 // A value is none if the station has no such sensor, or got nothing from it.
 pub data Values { temperature: Value?, pressure: Value?, wind_speed: Value? }
 
 pub data Report { station: StationId, time: Moment, values: Values }
 
-pub data Malformed {}
+pub type Unreadable = malformed | denied
 
-pub fn parse(line: Str) -> Report fails Malformed {
-  ["OBS", station, measured, temperature, pressure, wind_speed] = line.words().list()[..]
-    else fail Malformed {}
+// The signature is in hex, and covers all that comes before the last space.
+pub fn read_signed(line: Str, network: Network) -> Report fails Unreadable {
+  (message, last_word) = line.trim_end().cut_last(' ')
+  signature = codec.from_hex(last_word else fail :malformed) else fail :malformed
+  report = parse(message)
+  if not network.is_signed_by(report.station, message, signature) { fail :denied }
+  report
+}
+
+fn parse(line: Str) -> Report fails Unreadable {
+  ["OBS", station, measured, temperature, pressure, wind_speed] =
+    line.words().list()[..] else fail :malformed
   Report {
-    station: StationId.of(station) else fail Malformed {},
-    time: time.parse(measured) else fail Malformed {},
+    station: StationId.of(station) else fail :malformed,
+    time: time.parse(measured) else fail :malformed,
     values: Values {
       temperature: parse_value(temperature),
       pressure: parse_value(pressure),
@@ -27,8 +34,8 @@ pub fn parse(line: Str) -> Report fails Malformed {
   }
 }
 
-fn parse_value(word: Str) -> Value? fails Malformed {
+fn parse_value(word: Str) -> Value? fails Unreadable {
   if word == "-" { return none }
-  number = quantity.Tenths.read(word) else fail Malformed {}
-  Value.of(number) else fail Malformed {}
+  number = quantity.Tenths.read(word) else fail :malformed
+  Value.of(number) else fail :malformed
 }

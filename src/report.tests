@@ -16,7 +16,7 @@ test "anything else is malformed" {
     "OBS kittila 2027-01-07T12:00:00Z 1.25 2 3",
     "OBS kittila 2027-01-07T12:00:00Z 1000000.1 2 3",
   )
-  expect parse(line) fails Malformed {}
+  expect parse(line) fails :malformed
 }
 
 test "any value reads back as it was written" (value: Value) {

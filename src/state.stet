@@ -1,7 +1,8 @@
 // The stored data, and the rules that every change to it has to follow.
 import server/saved_state
 import server/store
-import ./report { Report, StationId, Values }
+import ./report { Report, Values }
+import ./stations { StationId }
 
 // How long a report is kept.
 const retention = 16h
