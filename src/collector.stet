@@ -6,6 +6,7 @@ import tasks
 import time
 import server/rules
 import ./report { Report }
+import ./schedule { Schedule }
 import ./state { database, Refusal }
 import ./stations { Network }
 
@@ -21,13 +22,13 @@ const max_reports_in_progress = 4_096
 data Datagram { sender: net.Peer, bytes: List<u8> }
 
 // Runs until it's canceled, or the socket fails.
-pub fn run(socket: net.Socket, network: Network) {
+pub fn run(socket: net.Socket, network: Network, schedule: Schedule) {
   tasks.workers<Datagram>(
     max_tasks: max_reports_in_progress,
     limits: tasks.request_limits,
     () => next_datagram(socket),
     datagram => {
-      if reply_to(datagram.bytes, network) is some(reply) {
+      if reply_to(datagram.bytes, network, schedule) is some(reply) {
         _ = Udp.reply(socket, datagram.sender, "{reply}\n")
       }
     },
@@ -44,17 +45,18 @@ fn next_datagram(socket: net.Socket) -> tasks.Next<Datagram> {
 }
 
 // Only a report gets a reply, since two servers that answered each other's errors would never stop.
-fn reply_to(datagram: [u8], network: Network) -> Text? {
+fn reply_to(datagram: [u8], network: Network, schedule: Schedule) -> Text? {
   line = try datagram.utf8()
   if not line.starts_with("OBS ") or line.size < min_datagram_size { return none }
-  save(report.read_signed(line, network) catch reason { return "ERR {reason.name}" })
+  signed = report.read_signed(line, network) catch reason { return "ERR {reason.name}" }
+  save(signed, schedule)
 }
 
-fn save(report: Report) -> Text {
+fn save(report: Report, schedule: Schedule) -> Text {
   subject = "{report.station} {time.format(report.time)}"
   receipt = database.change(
     rules.no_caller(),
-    (state, tx) => state.receive(report, tx.now),
+    (state, tx) => state.receive(report, schedule, tx.now),
   ) catch e {
     match e {
       Refusal(reason) => return "ERR {reason.name} {subject}"

@@ -95,3 +95,12 @@ test "the server doesn't start with a bad list of stations" {
     expect outcome.stderr.contains("is listed twice")
   })
 }
+
+test "a set is frozen ten minutes after its cutoff" {
+  with_server(() => {
+    scenarios.wait(9m + 58s)
+    expect send_report("a", noon, "-5 1000 3") == "OK saved"
+    scenarios.wait(2s)
+    expect send_report("b", noon, "-5 1000 3") == "OK late"
+  })
+}

@@ -4,3 +4,6 @@
 // sensor's value can be stored, and then rejected with a reason.
 pub type Tenths = Decimal(1)
 pub type Value = Tenths where -1_000_000 <= it <= 1_000_000
+
+// In degrees Celsius, hectopascals at the station's own height, and meters a second.
+pub type Quantity = temperature | pressure | wind_speed

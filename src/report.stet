@@ -1,11 +1,19 @@
 // The datagram that a station sends: `OBS STATION TIME TEMPERATURE PRESSURE WIND SIGNATURE`.
 import codec
 import time
-import ./quantity { Value }
+import ./quantity { Quantity, Tenths, Value }
 import ./stations { Network, StationId }
 
 // A value is none if the station has no such sensor, or got nothing from it.
 pub data Values { temperature: Value?, pressure: Value?, wind_speed: Value? }
+
+pub fn Values.of(self, quantity: Quantity) -> Value? {
+  match quantity {
+    :temperature => @temperature
+    :pressure => @pressure
+    :wind_speed => @wind_speed
+  }
+}
 
 pub data Report { station: StationId, time: Moment, values: Values }
 
@@ -36,6 +44,6 @@ fn parse(line: Str) -> Report fails Unreadable {
 
 fn parse_value(word: Str) -> Value? fails Unreadable {
   if word == "-" { return none }
-  number = quantity.Tenths.read(word) else fail :malformed
+  number = Tenths.read(word) else fail :malformed
   Value.of(number) else fail :malformed
 }

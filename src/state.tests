@@ -1,4 +1,5 @@
 const noon = Moment.from_seconds(1_799_323_200)  // 2027-01-07T12:00:00Z
+const hourly = Schedule { interval: 1h, wait: 10m }
 
 fn report_at(time: Moment, station: StationId = "a") -> Report {
   Report { station, time, values: Values { temperature: -5.0, pressure: none, wind_speed: none } }
@@ -7,27 +8,78 @@ fn report_at(time: Moment, station: StationId = "a") -> Report {
 test "a station has one report for each minute, which is the first" {
   var state = State {}, changed = report_at(noon)
   changed.values.temperature = 3.0
-  expect state.receive(report_at(noon), noon) == :saved
-  expect state.receive(report_at(noon), noon) == :repeat
-  expect state.receive(changed, noon) fails :conflict
-  expect state.receive(report_at(noon + 59s), noon) fails :conflict
-  expect state.receive(report_at(noon + 60s), noon) == :saved
-  expect state.receive(report_at(noon - 1s), noon) == :saved
-  expect state.receive(report_at(noon, "b"), noon) == :saved
+  expect state.receive(report_at(noon), hourly, noon) == :saved
+  expect state.receive(report_at(noon), hourly, noon) == :repeat
+  expect state.receive(changed, hourly, noon) fails :conflict
+  expect state.receive(report_at(noon + 59s), hourly, noon) fails :conflict
+  expect state.receive(report_at(noon + 60s), hourly, noon) == :saved
+  expect state.receive(report_at(noon - 1s), hourly, noon) == :saved
+  expect state.receive(report_at(noon, "b"), hourly, noon) == :saved
 }
 
 test "a report from the future or the distant past is refused" {
   var state = State {}
-  expect state.receive(report_at(noon + 5m + 1s), noon) fails :future
-  expect state.receive(report_at(noon - 16h - 1s), noon) fails :expired
-  expect state.receive(report_at(noon + 5m), noon) == :saved
-  expect state.receive(report_at(noon - 16h), noon) == :saved
+  expect state.receive(report_at(noon + 5m + 1s), hourly, noon) fails :future
+  expect state.receive(report_at(noon - 16h - 1s), hourly, noon) fails :expired
+  expect state.receive(report_at(noon + 5m), hourly, noon) == :saved
+  expect state.receive(report_at(noon - 16h), hourly, noon) == :saved
 }
 
 test "a new report clears out its own station's expired ones" {
   var state = State {}
-  for station in ["a", "b"] { _ = state.receive(report_at(noon, station), noon) }
-  _ = state.receive(report_at(noon + 1h), noon + 1h)
-  _ = state.receive(report_at(noon + 17h), noon + 17h)
+  for station in ["a", "b"] { _ = state.receive(report_at(noon, station), hourly, noon) }
+  _ = state.receive(report_at(noon + 1h), hourly, noon + 1h)
+  _ = state.receive(report_at(noon + 17h), hourly, noon + 17h)
   expect state.reports.all().keys() == [("a", noon + 1h), ("a", noon + 17h), ("b", noon)]
+}
+
+fn one_station() -> Network {
+  stations.parse("id,latitude,longitude,height,key\na,62.5,25,80,0123456789abcdef")
+}
+
+// Publishes noon's set from reports that were measured at these times, and returns its first row.
+fn first_row(times: [Moment]) -> Text {
+  var state = State {}
+  for time in times { _ = state.receive(report_at(time), hourly, noon) }
+  expect state.publish_next(one_station(), hourly, noon + 10m) == noon
+  (state.set_at(noon) else panic("it was published")).csv.lines()[1]
+}
+
+test "a set has each sensor's latest reading from the hour up to its cutoff" {
+  expect first_row([noon, noon - 10m, noon + 1m])
+    .starts_with("a,62.5,25,80,temperature,2027-01-07T12:00:00.000Z,-5.0,unchecked")
+  expect first_row([noon - 1h + 1s]).contains("11:00:01")
+  expect first_row([noon - 1h, noon + 1s]).starts_with("a,62.5,25,80,temperature,,,missing")
+}
+
+test "a report that misses its set is late, and leaves the set alone" {
+  var state = State {}
+  expect state.publish_next(one_station(), hourly, noon + 10m) == noon
+  frozen = state.set_at(noon)
+  expect state.receive(report_at(noon), hourly, noon + 11m) == :late
+  expect state.receive(report_at(noon + 1m), hourly, noon + 11m) == :saved
+  expect state.publish_next(one_station(), hourly, noon + 11m) is none
+  expect state.set_at(noon) == frozen
+}
+
+test "a clock that was years ahead doesn't stop later sets" {
+  var state = State {}
+  expect state.publish_next(one_station(), hourly, noon + 10m) == noon
+  expect state.publish_next(one_station(), hourly, noon + 100_000h) is not none
+  expect state.publish_next(one_station(), hourly, noon + 70m) == noon + 1h
+}
+
+test "the store refuses to change or remove a set" {
+  var before = State {}
+  _ = before.publish_next(one_station(), hourly, noon + 10m)
+
+  var after = copy before, tx = saved_state.fake_tx("", noon)
+  if each(true, false) {
+    after.published.remove(noon)
+  } else {
+    after.published.put(noon, PublishedSet { csv: "" })
+  }
+
+  saved_state.run_rules(before, after, edit tx)
+  expect tx.broken_rule is not none
 }

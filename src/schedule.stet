@@ -1,0 +1,37 @@
+// When the cutoffs are, and which reports belong to each.
+
+// After an outage, only this many of the latest cutoffs get their sets.
+const max_catch_up = 48
+
+// However far apart the cutoffs are, no reading in a set is older than this.
+pub const max_window = 1h
+
+pub const max_wait = 3h
+
+pub type Interval = Duration
+  where 1s <= it <= 24h and it.micros() % 1_000_000 == 0,
+    "must be a whole number of seconds, from 1s to 24h"
+
+pub type Wait = Duration where 0s <= it <= max_wait, "must be at most 3h"
+
+// There's a cutoff at each multiple of `interval` since 1970. Its set is frozen `wait` later, which
+// gives the last reports time to arrive.
+pub data Schedule { interval: Interval, wait: Wait }
+
+// A cutoff's set takes readings from after this time, up to and including the cutoff.
+pub fn Schedule.window_start(self, cutoff: Moment) -> Moment { cutoff - min(@interval, max_window) }
+
+// The first cutoff at or after a time.
+pub fn Schedule.cutoff_for(self, time: Moment) -> Moment { time.round_up(@interval) }
+
+// The latest cutoff whose wait is over.
+pub fn Schedule.latest_due(self, now: Moment) -> Moment { (now - @wait).round_down(@interval) }
+
+// Returns the cutoff to publish next, if any is due. `previous` is the latest that has a set, up to
+// `latest_due`.
+pub fn Schedule.next_to_publish(self, previous: Moment?, now: Moment) -> Moment? {
+  latest = @latest_due(now)
+  published = previous else return latest
+  if published >= latest { return none }
+  max(published.round_down(@interval) + @interval, latest - @interval * (max_catch_up - 1))
+}
