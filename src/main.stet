@@ -1,14 +1,16 @@
-// Collects weather stations' reports. README.md describes the protocol.
+// Collects weather stations' reports over UDP, screens them at each cutoff, and serves the frozen
+// sets over TCP. README.md describes both protocols.
 import cli
 import io
 import net
-import serving
 import system
 import tasks
 import server/config
+import server/listener
 import server/saved_state
 import server/saved_state_disk
 import ./collector
+import ./modelers
 import ./publisher
 import ./schedule { Interval, Schedule, Wait }
 import ./state { database }
@@ -17,6 +19,7 @@ import ./stations { Network }
 data Options is cli.Cli {
   stations: cli.File,       // a CSV file with the columns id, latitude, longitude, height and key
   udp: net.Address,         // where stations send their reports
+  tcp: net.Address,         // where modelers fetch the sets
   data: cli.File,           // the folder that holds the reports and the sets
   interval: Interval = 1h,  // the time between cutoffs
   wait: Wait = 10m,         // how long after a cutoff its set is frozen
@@ -29,24 +32,38 @@ fn read_network(file: cli.File) -> Network {
 }
 
 fn serve(options: Options, network: Network) {
-  _serving = serving.begin()
-  socket = net.listen_udp(options.udp.host, options.udp.port)
   schedule = Schedule { interval: options.interval, wait: options.wait }
-
-  // Missed sets come first, since new reports clear out the old ones that they're made from.
-  publisher.publish_all_due(network, schedule)
-  Console.line("ready")
-  tasks.cancel_when(
-    () => {
+  socket = net.listen_udp(options.udp.host, options.udp.port)
+  has_listened = listener.serve(
+    options.tcp.host,
+    options.tcp.port,
+    modelers.options,
+    port => Console.line("listening on {options.tcp.line_with_port(port)}"),
+    connection => modelers.handle_connection(edit connection),
+    modelers.send_goodbye,
+    background: () => {
+      // Missed sets come first, since new reports clear out the old ones that they're made from.
+      publisher.publish_all_due(network, schedule)
       _ = tasks.all(
-        () => collector.run(socket, network, schedule),
+        () => collect(socket, network, schedule),
         () => publisher.run(network, schedule),
       )
     },
-    () => { _ = Signal.wait_for_term() },
   )
+  if not has_listened { tasks.quit(1) }
 }
 
+// A server that couldn't hear its stations would go on freezing empty sets, so it stops instead.
+fn collect(socket: net.Socket, network: Network, schedule: Schedule) {
+  collector.run(socket, network, schedule)
+  if not tasks.is_canceled() {
+    Log.line("the UDP socket failed")
+    tasks.quit(1)
+  }
+}
+
+// The exit code is 2 for a bad setting, 3 if the data is in use, 4 if it's damaged, and 1 for any
+// other failure.
 fn main() {
   system.private_file_modes()  // so that this machine's other users can't read what it saves
   options = cli.read<Options>("screening")

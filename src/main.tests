@@ -1,9 +1,11 @@
 // These tests run the real main on a simulated network, disk and clock.
 import codec
 import sha256
+import tasks
 import time
 import server/scenarios {
-  move_clock, power_loss, set_disk_fault, start, udp_connect_to, write_bytes,
+  checkpoint, close, kill, move_clock, power_loss, send_sigterm, set_disk_fault, start,
+  udp_connect_to, wait, write_bytes,
 }
 
 with scenarios
@@ -20,7 +22,8 @@ fn station_list() -> Text {
 }
 
 const arguments: List<Text> = [
-  "--stations", "stations.csv", "--udp", "127.0.0.1:8090", "--data", "data",
+  "--stations", "stations.csv", "--udp", "127.0.0.1:8091", "--tcp", "127.0.0.1:8090", "--data",
+  "data",
 ]
 
 // Starts the server at noon.
@@ -38,7 +41,7 @@ fn signed(message: Str, signer: Str) -> Text {
 
 // Sends a datagram, and returns the reply, which is empty if there wasn't one.
 fn send_datagram(sender: Str, text: Str) -> Text {
-  udp_connect_to(sender, 8090)
+  udp_connect_to(sender, 8091)
   write_bytes(sender, text, 5s).bytes().utf8_lossy().trim_end()
 }
 
@@ -46,6 +49,27 @@ fn send_datagram(sender: Str, text: Str) -> Text {
 fn send_report(station: Str, measured: Moment, values: Str) -> Text {
   reply = send_datagram(station, signed("OBS {station} {time.format(measured)} {values}", station))
   reply.words().list().first_items(2).join(" ")
+}
+
+// Sends a modeler's request on a new connection.
+fn fetch(cutoff: Str) -> Text {
+  reply = write_bytes("modeler", "GET {cutoff}\n", 10s).bytes().utf8_lossy()
+  close("modeler")
+  reply
+}
+
+// Returns the columns of a set's row from `value` on.
+fn row_of(set: Str, station: Str, quantity: Str = "temperature") -> Text {
+  row = set.lines()
+      .first_where(line => line.starts_with("{station},") and line.contains(",{quantity},"))
+    else panic("the set has no such row")
+  row.split(',').list()[6..].join(",")
+}
+
+// Sets the clock, and gives the server time to notice.
+fn skip_to(moment: Moment) {
+  move_clock(moment - Clock.now())
+  wait(31s)
 }
 
 test "an acknowledged report survives a power failure" {
@@ -98,9 +122,110 @@ test "the server doesn't start with a bad list of stations" {
 
 test "a set is frozen ten minutes after its cutoff" {
   with_server(() => {
-    scenarios.wait(9m + 58s)
+    wait(9m + 58s)
     expect send_report("a", noon, "-5 1000 3") == "OK saved"
-    scenarios.wait(2s)
+    wait(2s)
     expect send_report("b", noon, "-5 1000 3") == "OK late"
+  })
+}
+
+test "a modeler fetches a set by its cutoff, or the latest" {
+  with_server(() => {
+    expect send_report("far", noon, "-5 1000 -") == "OK saved"
+    expect fetch("2027-01-07T12:00:00Z") == "ERR no_set\n"
+    skip_to(noon + 10m)
+
+    set = fetch("latest")
+    (header, body) = set.cut('\n')
+    expect header == "OK 2027-01-07T12:00:00.000Z {(body else "").size}"
+    expect row_of(set, "far").starts_with("-5.0,unchecked")
+    expect row_of(set, "far", "wind_speed").starts_with(",missing")
+    expect fetch("2027-01-07T14:00:00+02:00") == set
+    expect fetch("2027-01-07T12:30:00Z") == "ERR no_set\n"
+  })
+}
+
+test "a bad request closes the connection" {
+  with_server(() => {
+    reply = write_bytes("stranger", each("GET noon\nGET latest\n", "x".repeat(999)), 1s)
+    expect reply.bytes() == "ERR malformed\n"
+    expect reply.is_closed()
+  })
+}
+
+test "a set stays the same after late reports, a clock set back and a new list of stations" {
+  with_server(() => {
+    expect send_report("a", noon - 10m, "-5 1000 3") == "OK saved"
+    skip_to(noon + 10m)
+    set = fetch("2027-01-07T12:00:00Z")
+    expect row_of(set, "a").starts_with("-5.0,")
+
+    for station in ["a", "b"] { expect send_report(station, noon, "-6 1000 3") == "OK late" }
+    skip_to(noon + 1m)
+    expect send_report("c", noon, "-6 1000 3") == "OK late"
+    skip_to(noon + 10m)
+    power_loss()
+    scenarios.write_file("stations.csv", station_list().replace(",25,0,", ",25,99,"))
+    start(arguments)
+    expect fetch("2027-01-07T12:00:00Z") == set
+  })
+}
+
+test "cutoffs that passed while the server was down get their sets" {
+  with_server(() => {
+    expect send_report("a", noon, "-5 1000 3") == "OK saved"
+    kill()
+    move_clock(30h)
+    start(arguments)
+    wait(1s)  // It catches up in the background.
+    expect row_of(fetch("2027-01-07T12:00:00Z"), "a").starts_with("-5.0,")
+    expect fetch("latest").starts_with("OK 2027-01-08T17:00:00.000Z")
+  })
+}
+
+test "of the reports that race the freeze, the set has just those that were on time" {
+  with_server(() => {
+    move_clock(noon + 10m - 30s - Clock.now())
+    wait(29s)
+    senders = ["a", "b", "c", "d", "e"]
+    replies = simulate(only: [], () => {
+      tasks.map_index(senders.size, i => {
+        wait(noon + 10m - Clock.now() + 1ms * (i - 2))
+        send_report(senders[i], noon, "-5 1000 3")
+      })
+    })
+
+    wait(31s)
+    set = fetch("2027-01-07T12:00:00Z")
+    for i, station in senders {
+      expect replies[i]
+        == if row_of(set, station).starts_with("-5.0,") { "OK saved" } else { "OK late" }
+    }
+  })
+}
+
+test "whatever fails, an acknowledged report is in its set, and a fetched set stays the same" {
+  with_server(() => {
+    (reply, fetched) = simulate(() => {
+      acknowledgment = send_report("a", noon, "-5 1000 3")
+      skip_to(noon + 10m)
+      (acknowledgment, fetch("2027-01-07T12:00:00Z"))
+    })
+
+    _ = send_report("b", noon, "-6 1000 3")
+    wait(31s)
+    set = fetch("2027-01-07T12:00:00Z")
+    expect set.starts_with("OK ")
+    if reply == "OK saved" { expect row_of(set, "a").starts_with("-5.0,") }
+    if fetched.starts_with("OK ") { expect fetched == set }
+  })
+}
+
+test "a shutdown doesn't wait for an idle modeler or the next cutoff" {
+  with_server(() => {
+    expect write_bytes("modeler", "GET latest\n", 1s).bytes().starts_with("OK ")
+    since = checkpoint()
+    send_sigterm()
+    expect since.exit_codes() == [0] and checkpoint().at - since.at < 1000
   })
 }
