@@ -229,3 +229,17 @@ test "a shutdown doesn't wait for an idle modeler or the next cutoff" {
     expect since.exit_codes() == [0] and checkpoint().at - since.at < 1000
   })
 }
+
+test "an impossible value and a stuck one are withheld, each with its reason" {
+  with_server(() => {
+    for hours in 0..5 {
+      expect send_report("far", noon - 1h * hours, "0 0 {hours}").starts_with("OK ")
+    }
+
+    skip_to(noon + 10m)
+    set = fetch("latest")
+    expect row_of(set, "far") == ",rejected,stuck,0.0 hasn't moved since 2027-01-07T08:00:00.000Z"
+    expect row_of(set, "far", "pressure") == ",rejected,impossible,0.0 is out of range"
+    expect row_of(set, "far", "wind_speed").starts_with("0.0,unchecked")
+  })
+}

@@ -1,9 +1,38 @@
-// What the stations measure.
+// What the stations measure, and how far it's physically possible to go.
+import ./stations { Height }
 
-// A number with one decimal place. The range is far wider than any weather, so that a faulty
+// A number with one decimal place. A Value's range is far wider than any weather, so that a faulty
 // sensor's value can be stored, and then rejected with a reason.
 pub type Tenths = Decimal(1)
 pub type Value = Tenths where -1_000_000 <= it <= 1_000_000
 
 // In degrees Celsius, hectopascals at the station's own height, and meters a second.
 pub type Quantity = temperature | pressure | wind_speed
+
+// The standard atmosphere's cooling with height.
+const cooling_per_km: Tenths = 6.5
+
+// The height over which pressure falls by a factor of e, in air at -5 °C. It's fixed, and not
+// worked out from the reported temperature, so that an iced thermometer can't spoil a pressure.
+const scale_height = 7_850.0
+
+// What a sensor at this height would read at sea level. No simple rule does that for wind.
+pub fn Quantity.at_sea_level(self, value: Value, height: Height) -> Tenths {
+  match self {
+    :temperature => value + (cooling_per_km * height).div(1_000, :half_even)
+    :pressure => {
+      scaled = F64(value.units) * (F64(height) / scale_height).exp()
+      Tenths.units(scaled.round().to_int() else panic("a value and a height are small"))
+    }
+    :wind_speed => value
+  }
+}
+
+// The limits leave a margin beyond the Nordic records.
+pub fn Quantity.is_possible(self, value: Value, height: Height) -> Bool {
+  match self {
+    :temperature => -60 <= value <= 45
+    :pressure => 900 <= @at_sea_level(value, height) <= 1_090
+    :wind_speed => 0 <= value <= 75
+  }
+}

@@ -1,13 +1,21 @@
 // Writes the set of observations for a cutoff, as CSV.
 import csv
 import time
-import ./history { History }
-import ./quantity { Quantity }
+import ./history { History, Reading }
+import ./quantity { Quantity, Value }
+import ./screening { Verdict }
 import ./stations { Network }
 
 const columns: List<Text> = [
-  "station", "latitude", "longitude", "height", "quantity", "time", "value", "status",
+  "station", "latitude", "longitude", "height", "quantity", "time", "value", "status", "reason",
+  "detail",
 ]
+
+type Status = accepted | unchecked | rejected | missing
+
+// What a set says about one sensor. The reason is a word for programs, and the detail is for
+// people.
+data Entry { value: Value? = none, status: Status, reason: Text = "", detail: Text = "" }
 
 // `histories` has an item for each of the network's stations.
 pub fn build(network: Network, histories: [History], window_start: Moment) -> Text {
@@ -16,16 +24,42 @@ pub fn build(network: Network, histories: [History], window_start: Moment) -> Te
   var writer = csv.Writer.for_programs(',', :lf)
   writer.write_row(columns)
   for quantity in Quantity.all {
-    for i, station in network.stations {
-      writer.write_row(
-        [station.id, "{station.latitude}", "{station.longitude}", "{station.height}", quantity.name]
-          + match history.latest_reading(histories[i], quantity, window_start) {
-            some(reading) => [time.format(reading.time), "{reading.value}", "unchecked"]
-            none => ["", "", "missing"]
-          }
-      )
+    readings = List.filled_by(histories.size, i => {
+      history.latest_reading(histories[i], quantity, network.stations[i].height, window_start)
+    })
+
+    for i, verdict in screening.screen(readings) {
+      station = network.stations[i]
+      entry = entry_for(readings[i], verdict)
+      writer.write_row([
+        station.id,
+        "{station.latitude}",
+        "{station.longitude}",
+        "{station.height}",
+        quantity.name,
+        readings[i].map(reading => time.format(reading.time)) else "",
+        entry.value.map(value => value.text()) else "",
+        entry.status.name,
+        entry.reason,
+        entry.detail,
+      ])
     }
   }
 
   writer.take_text()
 }
+
+// A rejected value is only mentioned in the detail, so that a model that ignores the status still
+// can't use it.
+fn entry_for(reading: Reading?, verdict: Verdict) -> Entry {
+  value = reading?.value else return Entry { status: :missing }
+  match verdict {
+    :missing => Entry { status: :missing }
+    :unchecked => Entry { value, status: :unchecked }
+    :rejected(:impossible) => rejection("impossible", "{value} is out of range")
+    :rejected(:stuck(since)) =>
+      rejection("stuck", "{value} hasn't moved since {time.format(since)}")
+  }
+}
+
+fn rejection(reason: Str, detail: Str) -> Entry { Entry { status: :rejected, reason, detail } }

@@ -1,0 +1,51 @@
+const noon = Moment.from_seconds(1_799_323_200)  // 2027-01-07T12:00:00Z
+
+// The finding for the last of these values, which are `step` apart and end at noon.
+fn finding_for(series: [Value], step: Duration, quantity: Quantity = :temperature) -> Finding? {
+  history: History = List.filled_by(series.size, i => {
+    value = series[i]
+    time = noon - step * (series.size - 1 - i)
+    (time, Values { temperature: value, pressure: value, wind_speed: value })
+  })
+
+  latest_reading(history, quantity, 0, noon - 1h)?.finding
+}
+
+test "an impossible value is found, and doesn't count against the next" {
+  expect finding_for([-5.0, -99.9], 10m) == :impossible
+  expect finding_for([-5.0, -99.9, -5.1], 10m) == :steady
+}
+
+test "a thermometer is stuck after four hours without moving" {
+  expect finding_for([0.2, 0.0, 0.0, 0.0, 0.0], 1h) == :steady
+  expect finding_for([0.2, 0.0, 0.0, 0.0, 0.0, 0.0], 1h) == :stuck(noon - 4h)
+  expect finding_for(List<Value>.filled(24, 0.0), 10m) == :steady
+  expect finding_for(List<Value>.filled(25, 0.0), 10m) == :stuck(noon - 4h)
+}
+
+test "pressure and wind may rest for longer" {
+  expect finding_for(List<Value>.filled(6, 1_000.0), 1h, :pressure) == :steady
+  expect finding_for(List<Value>.filled(7, 1_000.0), 1h, :pressure) == :stuck(noon - 6h)
+  expect finding_for(List<Value>.filled(6, 0.0), 1h, :wind_speed) == :steady
+  expect finding_for(List<Value>.filled(7, 0.0), 1h, :wind_speed) == :stuck(noon - 6h)
+}
+
+test "a few equal values far apart are a coincidence" {
+  expect finding_for([0.0, 0.0, 0.0], 3h) == :steady
+  expect finding_for([0.0, 0.0, 0.0, 0.0], 3h) == :stuck(noon - 9h)
+}
+
+test "any movement frees a sensor, but an error code doesn't" {
+  expect finding_for([0.0, 0.0, 0.0, 0.0, 0.0, 0.1], 1h) == :steady
+  expect finding_for([0.0, 0.0, 0.0, 0.1, 0.0, 0.0], 1h) == :steady
+  expect finding_for([0.0, 0.0, 0.0, -99.9, 0.0, 0.0], 1h) == :stuck(noon - 5h)
+}
+
+test "a report that lacks a value doesn't hide the one before" {
+  history: History = [
+    (noon - 10m, Values { temperature: -5.0, pressure: none, wind_speed: none }),
+    (noon, Values { temperature: none, pressure: 1_000.0, wind_speed: none }),
+  ]
+  expect latest_reading(history, :temperature, 0, noon - 1h)?.time == noon - 10m
+  expect latest_reading(history, :wind_speed, 0, noon - 1h) is none
+}
