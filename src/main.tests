@@ -233,7 +233,8 @@ test "a shutdown doesn't wait for an idle modeler or the next cutoff" {
 test "an impossible value and a stuck one are withheld, each with its reason" {
   with_server(() => {
     for hours in 0..5 {
-      expect send_report("far", noon - 1h * hours, "0 0 {hours}").starts_with("OK ")
+      expected = if hours == 0 { "OK saved" } else { "OK late" }
+      expect send_report("far", noon - 1h * hours, "0 0 {hours}") == expected
     }
 
     skip_to(noon + 10m)

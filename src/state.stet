@@ -55,7 +55,10 @@ pub fn State.receive(edit self, report: Report, schedule: Schedule, now: Moment)
 
   @reports.insert((station, time), values)
   _ = @reports.remove_range(:between((station, Moment.epoch()), (station, now - retention)))
-  if @published.has(schedule.cutoff_for(time)) { :late } else { :saved }
+
+  // A cutoff from before the first start, or deep in an outage, has passed without getting a set.
+  cutoff = schedule.cutoff_for(time)
+  if cutoff < schedule.latest_due(now) or @published.has(cutoff) { :late } else { :saved }
 }
 
 fn State.history_of(self, station: StationId, cutoff: Moment) -> History {

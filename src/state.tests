@@ -22,7 +22,7 @@ test "a report from the future or the distant past is refused" {
   expect state.receive(report_at(noon + 5m + 1s), hourly, noon) fails :future
   expect state.receive(report_at(noon - 16h - 1s), hourly, noon) fails :expired
   expect state.receive(report_at(noon + 5m), hourly, noon) == :saved
-  expect state.receive(report_at(noon - 16h), hourly, noon) == :saved
+  expect state.receive(report_at(noon - 16h), hourly, noon) == :late
 }
 
 test "a new report clears out its own station's expired ones" {
