@@ -1,8 +1,14 @@
-// The operator's list of stations.
+// The operator's list of stations, and which are near which.
 import csv
 import sha256
 
 pub const max_stations = 2_000
+
+// A station's neighbors are the nearest others within this distance, up to this many.
+const max_neighbor_km = 100
+const max_neighbors = 64
+
+const earth_radius_km = 6_371.0
 
 const id_characters = ascii_set_where(c => c is 'a'..='z' | 'A'..='Z' | '0'..='9' | '-' | '_')
 
@@ -28,8 +34,14 @@ data Entry {
 
 Entry is csv.Csv
 
+pub type Kilometers = Int where 0 <= it <= max_neighbor_km
+
+// `station` is a position in the network's list.
+pub data Neighbor { station: Size, distance: Kilometers }
+
 pub type Network {
-  pub readonly stations: List<Station>,  // in the order of their ids
+  pub readonly stations: List<Station>,          // in the order of their ids
+  pub readonly neighbors: List<List<Neighbor>>,  // for each station, nearest first
   keys: Map<Text, SigningKey>,
 }
 
@@ -58,7 +70,29 @@ pub fn parse(text: Str) -> Network {
     stations.push(Station { id, latitude, longitude, height })
   }
 
-  Network { stations, keys }
+  neighbors = List.filled_by(stations.size, i => neighbors_of(i, stations))
+  Network { stations, neighbors, keys }
+}
+
+fn neighbors_of(center: Size, stations: [Station]) -> List<Neighbor> {
+  var nearby = List<Neighbor>()
+  for i, other in stations {
+    if i == center { continue }
+    kilometers = distance_km(stations[center], other).round().to_int() else panic("it's finite")
+    distance = Kilometers.of(kilometers) else continue
+    nearby.push(Neighbor { station: i, distance })
+  }
+
+  nearby.sort_by(neighbor => neighbor.distance)
+  copy nearby.first_items(max_neighbors)
+}
+
+// The haversine formula. Rounding can take its sum just past 1 for opposite ends of the earth.
+fn distance_km(a: Station, b: Station) -> F64 {
+  north = ((b.latitude - a.latitude).to_radians() / 2.0).sin()
+  east = ((b.longitude - a.longitude).to_radians() / 2.0).sin()
+  sum = north * north + a.latitude.to_radians().cos() * b.latitude.to_radians().cos() * east * east
+  2.0 * earth_radius_km * sum.sqrt().clamp(0.0, 1.0).asin()
 }
 
 // Returns whether the station is listed, and `signature` is the message's HMAC under its key.

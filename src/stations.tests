@@ -38,3 +38,31 @@ test "a signature is good only for its own station and message" {
   expect not network.is_signed_by("a", "hello", signature[..31])
   expect not network.is_signed_by("a", "hello", [])
 }
+
+fn network_at(places: [(F64, F64)]) -> Network {
+  lines = List.filled_by(
+    places.size,
+    i => "s{i.zero_pad(3)},{places[i].0},{places[i].1},0,0123456789abcdef\n",
+  )
+  parse(header + lines.join(""))
+}
+
+test "a station's neighbors are the others within 100 km, nearest first" {
+  // Helsinki, Tallinn, Tampere and Porvoo.
+  network = network_at([(60.17, 24.94), (59.44, 24.75), (61.5, 23.76), (60.39, 25.66)])
+  expect network.neighbors[0]
+    == [Neighbor { station: 3, distance: 47 }, Neighbor { station: 1, distance: 82 }]
+  expect network.neighbors[2].is_empty()
+}
+
+test "distances hold across the date line, the pole and the whole earth" {
+  expect network_at([(0.0, 179.9), (0.0, -179.9)]).neighbors[0][0].distance == 22
+  expect network_at([(89.9, 0.0), (89.9, 180.0)]).neighbors[0][0].distance == 22
+  expect network_at([(60.0, 25.0), (-60.0, -155.0)]).neighbors[0].is_empty()
+}
+
+test "in a crowd, only the nearest are neighbors" {
+  network = network_at(List.filled_by(70, i => (60.0 + F64(i) / 100.0, 25.0)))
+  expect network.neighbors[0].map(neighbor => Int(neighbor.station))
+    == List.filled_by(64, i => i + 1)
+}

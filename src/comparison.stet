@@ -1,0 +1,39 @@
+// Compares one station's reading with a neighbor's.
+import ./history { Reading }
+import ./quantity { Quantity, Tenths }
+import ./stations { Height, Kilometers }
+
+// How far two good readings may differ once both are brought to sea level. It grows with the
+// distance between them, with their difference in height and with the time between them.
+data Tolerance { base: Tenths, per_100_km: Tenths, per_100_m: Tenths, per_hour: Tenths }
+
+table tolerance_for(quantity: Quantity) -> Tolerance {
+  :temperature => Tolerance { base: 4.0, per_100_km: 3.0, per_100_m: 0.5, per_hour: 2.0 }
+  :pressure    => Tolerance { base: 2.0, per_100_km: 4.0, per_100_m: 2.0, per_hour: 2.0 }
+  :wind_speed  => Tolerance { base: 5.0, per_100_km: 3.0, per_100_m: 2.0, per_hour: 2.0 }
+}
+
+// On a still winter night, cold air pools in the valleys, and a fell's top can be far warmer. This
+// takes the place of `per_100_m` when the higher station is the warmer.
+const inversion_per_100_m: Tenths = 3.0
+
+// A reading, and the height at which it was taken.
+pub data Site { reading: Reading, height: Height }
+
+// `gap` is how far apart the readings are, at sea level.
+pub data Comparison { gap: Tenths, agrees: Bool }
+
+pub fn compare(quantity: Quantity, own: Site, other: Site, distance: Kilometers) -> Comparison {
+  excess = quantity.at_sea_level(own.reading.value, own.height)
+    - quantity.at_sea_level(other.reading.value, other.height)
+  rise = own.height - other.height
+  is_inversion = quantity is :temperature and (excess > 0) == (rise > 0)
+  seconds_apart = (own.reading.time - other.reading.time).seconds().abs()
+
+  Tolerance { base, per_100_km, per_100_m, per_hour } = tolerance_for(quantity)
+  tolerance = base
+    + (per_100_km * distance).div(100, :down)
+    + ((if is_inversion { inversion_per_100_m } else { per_100_m }) * rise.abs()).div(100, :down)
+    + (per_hour * seconds_apart).div(3_600, :down)
+  Comparison { gap: excess.abs(), agrees: excess.abs() <= tolerance }
+}

@@ -1,0 +1,52 @@
+import ./quantity { Value }
+
+const noon = Moment.from_seconds(1_799_323_200)  // 2027-01-07T12:00:00Z
+
+fn site(value: Value, height: Height = 0, time: Moment = noon) -> Site {
+  Site { reading: Reading { time, value, finding: :steady }, height }
+}
+
+fn agree(
+  own: Site,
+  other: Site,
+  distance: Kilometers = 0,
+  quantity: Quantity = :temperature,
+) -> Bool {
+  compare(quantity, own, other, distance).agrees
+}
+
+test "readings may differ by more the further apart they are, in space or time" {
+  expect agree(site(0.0), site(4.0)) and not agree(site(0.0), site(4.1))
+  expect agree(site(0.0), site(7.0), 100) and not agree(site(0.0), site(7.1), 100)
+  expect agree(site(0.0), site(5.0, time: noon - 30m))
+  expect not agree(site(0.0), site(5.1, time: noon - 30m))
+}
+
+test "a fell station agrees with the valley once its height is allowed for" {
+  expect compare(:temperature, site(-15.2, 800), site(-10.0), 0).gap == 0
+  expect compare(:pressure, site(915.0, 800), site(1_013.2), 0).gap == 0
+  expect not agree(site(975.0, 800), site(975.0), quantity: :pressure)
+}
+
+test "pressures still agree in the dense air of a cold snap" {
+  // At -40 °C, pressure falls by a factor of e in 6,820 m.
+  expect agree(site(925.0, 800), site(1_040.0), quantity: :pressure)
+}
+
+test "a valley may be far colder than a fell, but not far warmer" {
+  expect agree(site(-32.0, 200), site(-18.0, 700))
+  expect not agree(site(-18.0, 200), site(-32.0, 700))
+}
+
+test "steady readings agree both ways or neither" (
+  quantity: Quantity,
+  a: Value,
+  a_height: Height,
+  b: Value,
+  b_height: Height,
+  distance: Kilometers,
+) {
+  first = site(a, a_height)
+  second = site(b, b_height, noon - 7m)
+  expect compare(quantity, first, second, distance) == compare(quantity, second, first, distance)
+}
