@@ -1,0 +1,105 @@
+// Decides which readings stand, given which neighbors agree with which. Readings are known here
+// only by their positions in the list of stations.
+import ./comparison { Comparison }
+import ./quantity { Tenths }
+
+// A reading is heard by this many of its nearest neighbors that stand.
+const panel_size = 8
+
+// Two are enough, however many disagree, so that the first stations that a cold front reaches
+// aren't outvoted by those that it hasn't.
+const supporters_needed = 2
+
+// Three are needed, so that of two pairs that disagree, neither can throw out the other.
+const dissenters_needed = 3
+
+// A reading that's put back may tip the vote on others, so the hearing is repeated. In a dispute
+// with no stable answer, as when four stations all disagree equally, that could go on forever.
+const max_rounds = 4
+
+pub data Opinion { neighbor: Size, comparison: Comparison }
+
+pub data Panel { opinions: List<Opinion> }
+
+pub fn Panel.supporters(self) -> Size { @opinions.count(opinion => opinion.comparison.agrees) }
+
+pub fn Panel.dissenters(self) -> Size { @opinions.count(opinion => not opinion.comparison.agrees) }
+
+pub fn Panel.confirms(self) -> Bool { @supporters() >= supporters_needed }
+
+pub fn Panel.contradicts(self) -> Bool { not @confirms() and @dissenters() >= dissenters_needed }
+
+// `opinions` is nearest first.
+pub fn panel_for(opinions: [Opinion], stands: [Bool]) -> Panel {
+  var heard = List<Opinion>()
+  for opinion in opinions {
+    if heard.size == panel_size { break }
+    if stands[opinion.neighbor] { heard.push(opinion) }
+  }
+
+  Panel { opinions: heard }
+}
+
+// Returns whether each reading stands, given its neighbors' opinions of it. Every one that falls is
+// contradicted by those that stand.
+pub fn deliberate(opinions: [List<Opinion>]) -> List<Bool> {
+  var stands = List.filled(opinions.size, true)
+  for _ in 0..max_rounds {
+    while remove_worst(opinions, edit stands) {}
+    if not reconsider(opinions, edit stands) { break }
+  }
+
+  stands
+}
+
+// Having no supporter is worse than having one, and after that, a wider average gap is worse.
+data Severity { is_alone: Bool, mean_gap: Tenths }
+
+Severity is Ordered
+
+fn severity_of(panel: Panel) -> Severity? {
+  if not panel.contradicts() { return none }
+  total_gap = panel.opinions.sum(opinion => opinion.comparison.gap)
+  Severity {
+    is_alone: panel.supporters() == 0,
+    mean_gap: total_gap.div(panel.opinions.size, :down),
+  }
+}
+
+// Removes each contradicted reading that has no worse one on its panel. The rest wait to be heard
+// again without those. Ties go together, so a station's name never matters. Returns whether any
+// was removed.
+fn remove_worst(opinions: [List<Opinion>], edit stands: List<Bool>) -> Bool {
+  panels = opinions.map(of_one => panel_for(of_one, stands))
+  severities =
+    List.filled_by(panels.size, i => if stands[i] { severity_of(panels[i]) } else { none })
+
+  var has_removed = false
+  for i, panel in panels {
+    severity = severities[i] else continue
+    has_worse = panel.opinions.any(
+      opinion => severities[opinion.neighbor] is some(other) and other > severity
+    )
+    if not has_worse {
+      stands[i] = false
+      has_removed = true
+    }
+  }
+
+  has_removed
+}
+
+// Puts back each removed reading that those still standing don't contradict, since what removed it
+// may have been removed in turn. Returns whether any was put back.
+fn reconsider(opinions: [List<Opinion>], edit stands: List<Bool>) -> Bool {
+  var has_restored = false
+  loop {
+    next = List.filled_by(
+      stands.size,
+      i => stands[i] or not panel_for(opinions[i], stands).contradicts(),
+    )
+    if next == stands { return has_restored }
+    stands = next
+    has_restored = true
+  }
+}

@@ -1,0 +1,72 @@
+// Each station has a value and a list of neighbors, and agrees with those within 4 of it.
+fn opinions_among(values: [Int], neighbors: [List<Size>]) -> List<List<Opinion>> {
+  List.filled_by(values.size, i => neighbors[i].map(neighbor => {
+    gap = (values[i] - values[neighbor]).abs()
+    Opinion { neighbor, comparison: Comparison { gap: Tenths.units(gap * 10), agrees: gap <= 4 } }
+  }))
+}
+
+fn fallen(values: [Int], neighbors: [List<Size>]) -> List<Int> {
+  stands = deliberate(opinions_among(values, neighbors))
+  List.filled_by(values.size, i => Int(i)).filter(i => not stands[i])
+}
+
+fn all_near(count: Size) -> List<List<Size>> {
+  List.filled_by(count, i => List<Size>.filled_by(count, j => j).filter(j => j != i))
+}
+
+fn fallen_in_town(values: [Int]) -> List<Int> { fallen(values, all_near(values.size)) }
+
+test "a reading falls if three contradict it and fewer than two agree" {
+  expect fallen_in_town([0, 0, 0, 20]) == [3]
+  expect fallen_in_town([0, 0, 0, 20, 20]) == [3, 4]
+  expect fallen_in_town([0, 0, 20]).is_empty()
+  expect fallen_in_town([0, 0, 20, 20]).is_empty()
+  expect fallen_in_town([0, 0, 0, 0, 0, 0, 20, 20, 20]).is_empty()
+}
+
+test "the worst goes first, and a borderline reading is heard again without it" {
+  // At first, stations 0 and 1 each have one supporter and three dissenters.
+  expect fallen_in_town([0, 0, 6, 6, 40]) == [4]
+}
+
+test "a reading whose supporter falls loses that support" {
+  // Station 4 is backed by stations 5 and 6, which nobody else backs.
+  expect fallen_in_town([0, 0, 0, 0, 20, 16, 24]) == [4, 5, 6]
+}
+
+test "a reading is put back when the neighbors that removed it fall too" {
+  // Station 0 is right, and sees only three faulty ones. It's the worst at first, since they're
+  // close to one another and to the three good stations beyond them.
+  faulty_sees: List<Size> = [0, 4, 5, 6]
+  neighbors: List<List<Size>> = [
+    [1, 2, 3],
+    faulty_sees,
+    faulty_sees,
+    faulty_sees,
+    [5, 6],
+    [4, 6],
+    [4, 5],
+  ]
+  expect fallen([0, 20, 20, 20, 10, 10, 10], neighbors) == [1, 2, 3]
+}
+
+test "only the eight nearest are heard, and a fallen one makes room for the next" {
+  nearest_first = all_near(11)[0]
+  var neighbors = List<List<Size>>.filled(11, [])
+  neighbors[0] = nearest_first
+  values = [20, 0, 0, 0, 0, 0, 0, 0, 0, 20, 20]
+  expect fallen(values, neighbors) == [0]
+
+  for i in 1..=2 { neighbors[i] = [3, 4, 5] }
+  expect fallen([20, 50, 50, 0, 0, 0, 0, 0, 0, 20, 20], neighbors) == [1, 2]
+}
+
+test "in an even dispute, nobody is thrown out" {
+  neighbors = all_near(4)
+  opinions = neighbors.map(near => near.map(neighbor => {
+    Opinion { neighbor, comparison: Comparison { gap: 9.0, agrees: false } }
+  }))
+
+  expect deliberate(opinions) == [true, true, true, true]
+}
