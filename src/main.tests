@@ -244,3 +244,20 @@ test "an impossible value and a stuck one are withheld, each with its reason" {
     expect row_of(set, "far", "wind_speed").starts_with("0.0,unchecked")
   })
 }
+
+test "a reading that its neighbors contradict is withheld, and the rest of its report isn't" {
+  with_server(() => {
+    for station in ["a", "b", "d", "e"] {
+      expect send_report(station, noon, "-20 1030 2") == "OK saved"
+    }
+
+    for station in ["c", "far"] { expect send_report(station, noon, "0 1030 2") == "OK saved" }
+    skip_to(noon + 10m)
+
+    set = fetch("latest")
+    expect row_of(set, "a") == "-20.0,accepted,,agrees with b d e"
+    expect row_of(set, "c") == ",rejected,outlier,0.0 differs from b d a e"
+    expect row_of(set, "c", "pressure") == "1030.0,accepted,,agrees with b d a e"
+    expect row_of(set, "far") == "0.0,unchecked,few_neighbors,"
+  })
+}

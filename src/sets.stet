@@ -2,6 +2,7 @@
 import csv
 import time
 import ./history { History, Reading }
+import ./jury { Panel }
 import ./quantity { Quantity, Value }
 import ./screening { Verdict }
 import ./stations { Network }
@@ -28,9 +29,9 @@ pub fn build(network: Network, histories: [History], window_start: Moment) -> Te
       history.latest_reading(histories[i], quantity, network.stations[i].height, window_start)
     })
 
-    for i, verdict in screening.screen(readings) {
+    for i, verdict in screening.screen(network, quantity, readings) {
       station = network.stations[i]
-      entry = entry_for(readings[i], verdict)
+      entry = entry_for(readings[i], verdict, network)
       writer.write_row([
         station.id,
         "{station.latitude}",
@@ -51,11 +52,16 @@ pub fn build(network: Network, histories: [History], window_start: Moment) -> Te
 
 // A rejected value is only mentioned in the detail, so that a model that ignores the status still
 // can't use it.
-fn entry_for(reading: Reading?, verdict: Verdict) -> Entry {
+fn entry_for(reading: Reading?, verdict: Verdict, network: Network) -> Entry {
   value = reading?.value else return Entry { status: :missing }
   match verdict {
     :missing => Entry { status: :missing }
-    :unchecked => Entry { value, status: :unchecked }
+    :accepted(panel) => Entry { value, status: :accepted, detail: describe(panel, network) }
+    :unchecked(panel) => {
+      reason = if panel.contradicts() { "disputed" } else { "few_neighbors" }
+      Entry { value, status: :unchecked, reason, detail: describe(panel, network) }
+    }
+    :rejected(:contradicted(panel)) => rejection("outlier", "{value} {describe(panel, network)}")
     :rejected(:impossible) => rejection("impossible", "{value} is out of range")
     :rejected(:stuck(since)) =>
       rejection("stuck", "{value} hasn't moved since {time.format(since)}")
@@ -63,3 +69,16 @@ fn entry_for(reading: Reading?, verdict: Verdict) -> Entry {
 }
 
 fn rejection(reason: Str, detail: Str) -> Entry { Entry { status: :rejected, reason, detail } }
+
+// As in "agrees with b; differs from c d e".
+fn describe(panel: Panel, network: Network) -> Text {
+  var clauses = List<Text>()
+  for (agrees, verb) in [(true, "agrees with"), (false, "differs from")] {
+    names = panel.opinions
+      .filter(opinion => opinion.comparison.agrees == agrees)
+      .map(opinion => network.stations[opinion.neighbor].id)
+    if not names.is_empty() { clauses.push("{verb} {names.join(" ")}") }
+  }
+
+  clauses.join("; ")
+}

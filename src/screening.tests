@@ -1,0 +1,118 @@
+import ./history { Finding }
+import ./quantity { Tenths, Value }
+
+const noon = Moment.from_seconds(1_799_323_200)  // 2027-01-07T12:00:00Z
+
+// Stations at sea level, at these distances north of one place.
+fn network_along(kilometers: [Int]) -> Network {
+  var text = "id,latitude,longitude,height,key\n"
+  for i, distance in kilometers {
+    text.add("s{i.zero_pad(2)},{60.0 + F64(distance) / 111.195},25,0,0123456789abcdef\n")
+  }
+
+  stations.parse(text)
+}
+
+fn reading(value: Value, finding: Finding = :steady) -> Reading? {
+  Reading { time: noon, value, finding }
+}
+
+// A letter for each verdict: accepted, unchecked, rejected or missing.
+fn letters(verdicts: [Verdict]) -> Text {
+  verdicts
+    .map(verdict => match verdict {
+      :accepted(_) => "a"
+      :unchecked(_) => "u"
+      :rejected(_) => "r"
+      :missing => "m"
+    })
+    .join("")
+}
+
+// Screens the temperatures of stations that are 1 km apart.
+fn screen_town(readings: [Reading?]) -> Text {
+  letters(screen(network_along(List.filled_by(readings.size, i => i)), :temperature, readings))
+}
+
+test "a reading that its neighbors contradict is rejected" {
+  expect screen_town([reading(-20.0), reading(-21.0), reading(-19.0), reading(0.0), none])
+    == "aaarm"
+}
+
+test "a station with too few neighbors is unchecked" {
+  readings = [reading(-20.0), reading(-20.0), reading(-20.0), reading(0.0)]
+  expect letters(screen(network_along([0, 1, 2, 200]), :temperature, readings)) == "aaau"
+  expect screen_town([reading(-20.0), reading(-20.0)]) == "uu"
+  expect screen_town([reading(-20.0), reading(-20.0), reading(0.0), none]) == "uuum"
+}
+
+test "iced sensors neither outvote a good one nor vouch for another" {
+  iced = reading(0.0, :stuck(noon - 5h))
+  expect screen_town([reading(-20.0), iced, iced, iced]) == "urrr"
+  expect screen_town([reading(0.0), iced, iced, reading(-20.0), reading(-20.0), reading(-20.0)])
+    == "rrraaa"
+}
+
+// ## Generated networks
+
+type Condition = working | iced | broken | silent
+type Level = Int where 0 <= it <= 4
+type Place = Int where 0 <= it <= 10
+
+// Few levels and places, so that there are ties, factions and stations at the edge of range.
+data Spot { place: Place, level: Level, condition: Condition, is_working: Bool }
+
+// No more than can all be one another's neighbors.
+type Spots = List<Spot> where it.size <= 65
+
+fn Spot.reading(self) -> Reading? {
+  value = Value.of(Tenths.units(@level * -60)) else panic("it's small")
+  match if @is_working { :working } else { @condition } {
+    :working => reading(value)
+    :iced => reading(value, :stuck(noon - 5h))
+    :broken => reading(-99.9, :impossible)
+    :silent => none
+  }
+}
+
+fn screen_spots(spots: [Spot]) -> List<Verdict> {
+  if spots.is_empty() { return [] }
+  screen(
+    network_along(spots.map(spot => spot.place * 20)),
+    :temperature,
+    spots.map(spot => spot.reading()),
+  )
+}
+
+// This works from the published statuses alone, as a modeler who doubted one might.
+test "each verdict follows from the eight nearest readings that weren't rejected" (spots: Spots) {
+  statuses = letters(screen_spots(spots))
+  for i, spot in spots {
+    if spot.reading()?.finding != :steady { continue }
+    kilometers_to = spots.map(other => (other.place - spot.place).abs() * 20)
+    witnesses = List
+      .filled_by(spots.size, j => j)
+      .filter(j => j != i and kilometers_to[j] <= 100)
+      .sorted_by(j => kilometers_to[j])
+      .filter(j => statuses[j] is 'a' | 'u')
+    panel = witnesses.first_items(8)
+    agreeing =
+      panel.count(j => (spots[j].level - spot.level).abs() * 600 <= 400 + 3 * kilometers_to[j])
+    expect (statuses[i] == 'a') == (agreeing >= 2)
+    if statuses[i] == 'r' { expect panel.size - agreeing >= 3 }
+  }
+}
+
+test "a reading that fails its own checks might as well be missing, to its neighbors" (
+  spots: Spots,
+) {
+  silenced = spots.map(spot => if spot.condition is :working {
+    spot
+  } else {
+    Spot { ..spot, condition: :silent }
+  })
+
+  before = screen_spots(spots)
+  after = screen_spots(silenced)
+  for i, verdict in after { expect verdict is :missing or verdict == before[i] }
+}
