@@ -17,12 +17,16 @@ table tolerance_for(quantity: Quantity) -> Tolerance {
 // takes the place of `per_100_m` when the higher station is the warmer.
 const inversion_per_100_m: Tenths = 3.0
 
+// A front may have reached a neighbor this long before it reached the station.
+const front_travel_time = 1h
+
 // A reading, and the height at which it was taken.
 pub data Site { reading: Reading, height: Height }
 
 // `gap` is how far apart the readings are, at sea level.
 pub data Comparison { gap: Tenths, agrees: Bool }
 
+// Returns whether `other` supports `own`.
 pub fn compare(quantity: Quantity, own: Site, other: Site, distance: Kilometers) -> Comparison {
   excess = quantity.at_sea_level(own.reading.value, own.height)
     - quantity.at_sea_level(other.reading.value, other.height)
@@ -35,5 +39,27 @@ pub fn compare(quantity: Quantity, own: Site, other: Site, distance: Kilometers)
     + (per_100_km * distance).div(100, :down)
     + ((if is_inversion { inversion_per_100_m } else { per_100_m }) * rise.abs()).div(100, :down)
     + (per_hour * seconds_apart).div(3_600, :down)
-  Comparison { gap: excess.abs(), agrees: excess.abs() <= tolerance }
+  gap = excess.abs()
+  Comparison { gap, agrees: gap <= allowed_gap(own.reading, other.reading, tolerance) }
+}
+
+// A jump that the neighbor shares is weather, which hits some places harder than others, so it gets
+// more room. One that it doesn't share has to land close to the neighbor, as a sensor does when it
+// recovers.
+fn allowed_gap(own: Reading, other: Reading, tolerance: Tenths) -> Tenths {
+  :jump(from) = own.finding else return tolerance
+  change = own.value - from.value
+  if shares_change(other, change, from.time - front_travel_time) {
+    tolerance + change.abs().div(2, :down)
+  } else {
+    tolerance.div(2, :down)
+  }
+}
+
+// Whether a reading has moved the same way since then, and at least half as far.
+fn shares_change(reading: Reading, change: Tenths, since: Moment) -> Bool {
+  reading.track.any(sample => {
+    moved = reading.value - sample.value
+    sample.time >= since and (moved > 0) == (change > 0) and moved.abs() * 2 >= change.abs()
+  })
 }

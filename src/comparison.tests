@@ -1,3 +1,4 @@
+import ./history { Sample }
 import ./quantity { Value }
 
 const noon = Moment.from_seconds(1_799_323_200)  // 2027-01-07T12:00:00Z
@@ -49,4 +50,41 @@ test "steady readings agree both ways or neither" (
   first = site(a, a_height)
   second = site(b, b_height, noon - 7m)
   expect compare(quantity, first, second, distance) == compare(quantity, second, first, distance)
+}
+
+// A site that read `before` at `time`.
+fn moved(before: Value, value: Value, time: Moment = noon - 10m) -> Site {
+  Site {
+    reading: Reading {
+      time: noon,
+      value,
+      finding: :steady,
+      track: [Sample { time, value: before }],
+    },
+    height: 0,
+  }
+}
+
+fn jumped(before: Value, value: Value) -> Site {
+  var jumper = moved(before, value)
+  jumper.reading.finding = :jump(jumper.reading.track[0])
+  jumper
+}
+
+test "a jump that the neighbor shares gets more room" {
+  expect agree(jumped(-5.0, -21.0), moved(-5.0, -13.0))
+  expect agree(jumped(-5.0, -21.0), moved(-1.0, -9.0))
+  expect not agree(jumped(-5.0, -21.0), moved(-0.9, -8.9))
+}
+
+test "a neighbor doesn't share a jump by moving too little, the other way or too long ago" {
+  expect not agree(jumped(-5.0, -21.0), moved(-5.0, -12.9))
+  expect not agree(jumped(-5.0, -21.0), moved(-21.0, -13.0))
+  expect agree(jumped(-5.0, -21.0), moved(-5.0, -13.0, noon - 70m))
+  expect not agree(jumped(-5.0, -21.0), moved(-5.0, -13.0, noon - 71m))
+}
+
+test "a jump that isn't shared has to land close to the neighbor" {
+  expect agree(jumped(0.0, -20.0), site(-22.0))
+  expect not agree(jumped(0.0, -20.0), site(-22.1))
 }

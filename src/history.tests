@@ -49,3 +49,23 @@ test "a report that lacks a value doesn't hide the one before" {
   expect latest_reading(history, :temperature, 0, noon - 1h)?.time == noon - 10m
   expect latest_reading(history, :wind_speed, 0, noon - 1h) is none
 }
+
+test "how large a change is a jump depends on how long it took" {
+  expect finding_for([-5.0, -9.0], 10m) == :steady
+  expect finding_for([-5.0, -9.1], 10m) == :jump(Sample { time: noon - 10m, value: -5.0 })
+  expect finding_for([-5.0, 4.0], 1h) == :steady
+  expect finding_for([-5.0, 4.1], 1h) is some(:jump(_))
+  expect finding_for([-5.0, 40.0], 3h) is some(:jump(_))
+  expect finding_for([-5.0, 40.0], 3h + 1s) == :steady
+  expect finding_for([1_000.0, 1_005.6], 1h, :pressure) is some(:jump(_))
+  expect finding_for([2.0, 16.1], 1h, :wind_speed) is some(:jump(_))
+}
+
+test "the return from a spike isn't a jump" {
+  expect finding_for([-5.0, 20.0, -5.2], 10m) == :steady
+}
+
+test "a jump between two cutoffs is still one at the next" {
+  expect finding_for([-20.0, 0.0, 0.1, 0.0, 0.2], 10m)
+    == :jump(Sample { time: noon - 40m, value: -20.0 })
+}

@@ -261,3 +261,31 @@ test "a reading that its neighbors contradict is withheld, and the rest of its r
     expect row_of(set, "far") == "0.0,unchecked,few_neighbors,"
   })
 }
+
+// Every station reads -5 at ten to twelve. At noon these have dropped to -20.
+fn set_after_drop_at(cold: [Text]) -> Text {
+  for station in ["a", "b", "c", "d", "e", "far"] {
+    expect send_report(station, noon - 10m, "-5 1030 2") == "OK saved"
+    expect send_report(station, noon, "{if cold.has(station) { -20 } else { -5 }} 1030 2")
+      == "OK saved"
+  }
+
+  skip_to(noon + 10m)
+  fetch("latest")
+}
+
+test "a cold snap that two neighbors confirm is accepted" {
+  with_server(() => {
+    expect row_of(set_after_drop_at(["a", "b", "c"]), "a")
+      .starts_with("-20.0,accepted,confirmed_jump,jumped from -5.0; agrees with b c")
+  })
+}
+
+test "the same drop is withheld if the neighbors don't share it, and unchecked if there are none" {
+  with_server(() => {
+    set = set_after_drop_at(["a", "b", "far"])
+    expect row_of(set, "a") == ",rejected,jump,-20.0 jumped from -5.0; differs from c d e"
+    expect row_of(set, "c") == "-5.0,accepted,,agrees with d e"
+    expect row_of(set, "far") == "-20.0,unchecked,unconfirmed_jump,jumped from -5.0"
+  })
+}

@@ -24,7 +24,7 @@ pub fn screen(network: Network, quantity: Quantity, readings: [Reading?]) -> Lis
 fn site_of(station: Size, network: Network, readings: [Reading?]) -> Site? {
   reading = try readings[station]
   match reading.finding {
-    :steady => Site { reading, height: network.stations[station].height }
+    :steady | :jump(_) => Site { reading, height: network.stations[station].height }
     :impossible | :stuck(_) => none
   }
 }
@@ -50,7 +50,9 @@ fn verdict_on(reading: Reading?, stands: Bool, take panel: Panel) -> Verdict {
   match finding {
     :impossible => :rejected(:impossible)
     :stuck(since) => :rejected(:stuck(since))
-    :steady if not stands => :rejected(:contradicted(panel))
-    :steady => if panel.confirms() { :accepted(panel) } else { :unchecked(panel) }
+    :steady | :jump(_) => {
+      if not stands { return :rejected(:contradicted(panel)) }
+      if panel.confirms() { :accepted(panel) } else { :unchecked(panel) }
+    }
   }
 }

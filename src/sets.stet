@@ -1,7 +1,7 @@
 // Writes the set of observations for a cutoff, as CSV.
 import csv
 import time
-import ./history { History, Reading }
+import ./history { Finding, History, Reading }
 import ./jury { Panel }
 import ./quantity { Quantity, Value }
 import ./screening { Verdict }
@@ -53,15 +53,29 @@ pub fn build(network: Network, histories: [History], window_start: Moment) -> Te
 // A rejected value is only mentioned in the detail, so that a model that ignores the status still
 // can't use it.
 fn entry_for(reading: Reading?, verdict: Verdict, network: Network) -> Entry {
-  value = reading?.value else return Entry { status: :missing }
+  Reading { value, finding, .. } = reading else return Entry { status: :missing }
+  has_jumped = finding is :jump(_)
   match verdict {
     :missing => Entry { status: :missing }
-    :accepted(panel) => Entry { value, status: :accepted, detail: describe(panel, network) }
-    :unchecked(panel) => {
-      reason = if panel.contradicts() { "disputed" } else { "few_neighbors" }
-      Entry { value, status: :unchecked, reason, detail: describe(panel, network) }
+    :accepted(panel) => {
+      reason = if has_jumped { "confirmed_jump" } else { "" }
+      Entry { value, status: :accepted, reason, detail: describe(finding, panel, network) }
     }
-    :rejected(:contradicted(panel)) => rejection("outlier", "{value} {describe(panel, network)}")
+    :unchecked(panel) => {
+      reason = if has_jumped {
+        "unconfirmed_jump"
+      } else if panel.contradicts() {
+        "disputed"
+      } else {
+        "few_neighbors"
+      }
+
+      Entry { value, status: :unchecked, reason, detail: describe(finding, panel, network) }
+    }
+    :rejected(:contradicted(panel)) => {
+      reason = if has_jumped { "jump" } else { "outlier" }
+      rejection(reason, "{value} {describe(finding, panel, network)}")
+    }
     :rejected(:impossible) => rejection("impossible", "{value} is out of range")
     :rejected(:stuck(since)) =>
       rejection("stuck", "{value} hasn't moved since {time.format(since)}")
@@ -70,9 +84,10 @@ fn entry_for(reading: Reading?, verdict: Verdict, network: Network) -> Entry {
 
 fn rejection(reason: Str, detail: Str) -> Entry { Entry { status: :rejected, reason, detail } }
 
-// As in "agrees with b; differs from c d e".
-fn describe(panel: Panel, network: Network) -> Text {
+// As in "jumped from -5.0; agrees with b; differs from c d e".
+fn describe(finding: Finding, panel: Panel, network: Network) -> Text {
   var clauses = List<Text>()
+  if finding is :jump(from) { clauses.push("jumped from {from.value}") }
   for (agrees, verb) in [(true, "agrees with"), (false, "differs from")] {
     names = panel.opinions
       .filter(opinion => opinion.comparison.agrees == agrees)
