@@ -8,9 +8,10 @@ import ./stations { Height, Kilometers }
 data Tolerance { base: Tenths, per_100_km: Tenths, per_100_m: Tenths, per_hour: Tenths }
 
 table tolerance_for(quantity: Quantity) -> Tolerance {
-  :temperature => Tolerance { base: 4.0, per_100_km: 3.0, per_100_m: 0.5, per_hour: 2.0 }
-  :pressure    => Tolerance { base: 2.0, per_100_km: 4.0, per_100_m: 2.0, per_hour: 2.0 }
-  :wind_speed  => Tolerance { base: 5.0, per_100_km: 3.0, per_100_m: 2.0, per_hour: 2.0 }
+  :temperature    => Tolerance { base: 4.0, per_100_km: 3.0, per_100_m: 0.5, per_hour: 2.0 }
+  :pressure       => Tolerance { base: 2.0, per_100_km: 4.0, per_100_m: 2.0, per_hour: 2.0 }
+  :wind_speed     => Tolerance { base: 5.0, per_100_km: 3.0, per_100_m: 2.0, per_hour: 2.0 }
+  :wind_direction => Tolerance { base: 60.0, per_100_km: 30.0, per_100_m: 10.0, per_hour: 30.0 }
 }
 
 // On a still winter night, cold air pools in the valleys, and a fell's top can be far warmer. This
@@ -28,10 +29,10 @@ pub data Comparison { gap: Tenths, agrees: Bool }
 
 // Returns whether `other` supports `own`.
 pub fn compare(quantity: Quantity, own: Site, other: Site, distance: Kilometers) -> Comparison {
-  excess = quantity.at_sea_level(own.reading.value, own.height)
-    - quantity.at_sea_level(other.reading.value, other.height)
+  own_level = quantity.at_sea_level(own.reading.value, own.height)
+  other_level = quantity.at_sea_level(other.reading.value, other.height)
   rise = own.height - other.height
-  is_inversion = quantity is :temperature and (excess > 0) == (rise > 0)
+  is_inversion = quantity is :temperature and (own_level > other_level) == (rise > 0)
   seconds_apart = (own.reading.time - other.reading.time).seconds().abs()
 
   Tolerance { base, per_100_km, per_100_m, per_hour } = tolerance_for(quantity)
@@ -39,7 +40,7 @@ pub fn compare(quantity: Quantity, own: Site, other: Site, distance: Kilometers)
     + (per_100_km * distance).div(100, :down)
     + ((if is_inversion { inversion_per_100_m } else { per_100_m }) * rise.abs()).div(100, :down)
     + (per_hour * seconds_apart).div(3_600, :down)
-  gap = excess.abs()
+  gap = quantity.gap(own_level, other_level)
   Comparison { gap, agrees: gap <= allowed_gap(own.reading, other.reading, tolerance) }
 }
 

@@ -10,21 +10,25 @@ pub const span = 12h
 const min_repeats = 4
 
 table stuck_after(quantity: Quantity) -> Duration {
-  :temperature             => 4h
-  :pressure or :wind_speed => 6h
+  :temperature                                => 4h
+  :pressure or :wind_speed or :wind_direction => 6h
 }
 
 // A change is a jump if it's more than this, which grows with the time that it took.
 data JumpLimit { base: Tenths, per_hour: Tenths }
 
-table jump_limit(quantity: Quantity) -> JumpLimit {
-  :temperature => JumpLimit { base: 3.0, per_hour: 6.0 }
-  :pressure    => JumpLimit { base: 1.5, per_hour: 4.0 }
-  :wind_speed  => JumpLimit { base: 8.0, per_hour: 6.0 }
+table jump_limit(quantity: Quantity) -> JumpLimit? {
+  :temperature    => JumpLimit { base: 3.0, per_hour: 6.0 }
+  :pressure       => JumpLimit { base: 1.5, per_hour: 4.0 }
+  :wind_speed     => JumpLimit { base: 8.0, per_hour: 6.0 }
+  :wind_direction => none  // A squall can turn the wind right around.
 }
 
 // Over longer than this, no change is sudden.
 const max_jump_time = 3h
+
+// In less wind than this, a vane just points wherever it last stopped.
+const min_speed_for_direction: Tenths = 2.0
 
 // A station's reports from the `span` up to a cutoff, oldest first.
 pub type History = List<(Moment, Values)>
@@ -32,9 +36,9 @@ pub type History = List<(Moment, Values)>
 pub data Sample { time: Moment, value: Value }
 
 // What a sensor's own past says about its reading.
-pub type Finding = steady | jump(from: Sample) | impossible | stuck(since: Moment)
+pub type Finding = steady | jump(from: Sample) | impossible | stuck(since: Moment) | calm
 
-// `track` is the sensor's earlier values, oldest first, without the impossible ones and the jumps.
+// `track` is the sensor's earlier values, oldest first, without the meaningless ones and the jumps.
 pub data Reading { time: Moment, value: Value, finding: Finding, track: List<Sample> = [] }
 
 // Returns the sensor's latest reading, if that's from after `window_start`.
@@ -44,18 +48,17 @@ pub fn latest_reading(
   height: Height,
   window_start: Moment,
 ) -> Reading? {
-  var samples = history.filter_map(((time, values)) => {
-    values.of(quantity).map(value => Sample { time, value })
-  })
+  last = try history.find_last_where(((_, values)) => values.of(quantity) is not none)
+  (time, values) = history[last]
+  if time <= window_start { return none }
+  latest = Sample { time, value: try values.of(quantity) }
 
-  latest = try samples.pop()
-  if latest.time <= window_start { return none }
-
-  // An error code says nothing about the weather, and mustn't hide that a sensor is stuck.
-  earlier = samples.filter(sample => quantity.is_possible(sample.value, height))
+  earlier = meaningful_samples(history[..last], quantity, height)
   track = without_jumps(quantity, earlier)
   finding: Finding = if not quantity.is_possible(latest.value, height) {
     :impossible
+  } else if is_too_calm(quantity, values) {
+    :calm
   } else if stuck_since(quantity, earlier, latest) is some(since) {
     :stuck(since)
   } else if track.last() is some(previous) and is_jump(quantity, previous, latest) {
@@ -65,6 +68,26 @@ pub fn latest_reading(
   }
 
   Reading { time: latest.time, value: latest.value, finding, track }
+}
+
+// An error code says nothing about the weather, and mustn't hide that a sensor is stuck. Nor is a
+// vane stuck just because it rests in a calm.
+fn meaningful_samples(
+  reports: [(Moment, Values)],
+  quantity: Quantity,
+  height: Height,
+) -> List<Sample> {
+  reports.filter_map(((time, values)) => {
+    value = try values.of(quantity)
+    if not quantity.is_possible(value, height) or is_too_calm(quantity, values) { return none }
+    Sample { time, value }
+  })
+}
+
+fn is_too_calm(quantity: Quantity, values: Values) -> Bool {
+  quantity is :wind_direction
+    and values.wind_speed is some(speed)
+    and 0 <= speed < min_speed_for_direction
 }
 
 fn stuck_since(quantity: Quantity, earlier: [Sample], latest: Sample) -> Moment? {
@@ -89,6 +112,6 @@ fn without_jumps(quantity: Quantity, samples: [Sample]) -> List<Sample> {
 fn is_jump(quantity: Quantity, from: Sample, to: Sample) -> Bool {
   elapsed = to.time - from.time
   if elapsed > max_jump_time { return false }
-  JumpLimit { base, per_hour } = jump_limit(quantity)
+  JumpLimit { base, per_hour } = jump_limit(quantity) else return false
   (to.value - from.value).abs() > base + (per_hour * elapsed.seconds()).div(3_600, :down)
 }

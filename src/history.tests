@@ -5,7 +5,7 @@ fn finding_for(series: [Value], step: Duration, quantity: Quantity = :temperatur
   history: History = List.filled_by(series.size, i => {
     value = series[i]
     time = noon - step * (series.size - 1 - i)
-    (time, Values { temperature: value, pressure: value, wind_speed: value })
+    (time, Values { temperature: value, pressure: value, wind_speed: value, wind_direction: value })
   })
 
   latest_reading(history, quantity, 0, noon - 1h)?.finding
@@ -43,8 +43,11 @@ test "any movement frees a sensor, but an error code doesn't" {
 
 test "a report that lacks a value doesn't hide the one before" {
   history: History = [
-    (noon - 10m, Values { temperature: -5.0, pressure: none, wind_speed: none }),
-    (noon, Values { temperature: none, pressure: 1_000.0, wind_speed: none }),
+    (
+      noon - 10m,
+      Values { temperature: -5.0, pressure: none, wind_speed: none, wind_direction: none },
+    ),
+    (noon, Values { temperature: none, pressure: 1_000.0, wind_speed: none, wind_direction: none }),
   ]
   expect latest_reading(history, :temperature, 0, noon - 1h)?.time == noon - 10m
   expect latest_reading(history, :wind_speed, 0, noon - 1h) is none
@@ -68,4 +71,30 @@ test "the return from a spike isn't a jump" {
 test "a jump between two cutoffs is still one at the next" {
   expect finding_for([-20.0, 0.0, 0.1, 0.0, 0.2], 10m)
     == :jump(Sample { time: noon - 40m, value: -20.0 })
+}
+
+// The finding for the last of these hourly speeds and directions.
+fn vane_finding(winds: [(Value?, Value)]) -> Finding? {
+  history: History = List.filled_by(winds.size, i => {
+    (wind_speed, direction) = winds[i]
+    values = Values { temperature: none, pressure: none, wind_speed, wind_direction: direction }
+    (noon - 1h * (winds.size - 1 - i), values)
+  })
+
+  latest_reading(history, :wind_direction, 0, noon - 1h)?.finding
+}
+
+test "a direction means nothing in a calm, and may turn right around in a wind" {
+  expect vane_finding([(1.9, 90.0)]) == :calm
+  expect vane_finding([(2.0, 90.0)]) == :steady
+  expect vane_finding([(none, 90.0)]) == :steady
+  expect vane_finding([(5.0, 90.0), (5.0, 270.0)]) == :steady
+}
+
+test "a vane is stuck if it stays still in a wind, but not if it rested in a calm" {
+  expect vane_finding(List<(Value?, Value)>.filled(7, (5.0, 90.0))) == :stuck(noon - 6h)
+
+  var winds = List<(Value?, Value)>.filled(7, (0.0, 90.0))
+  winds.push((5.0, 90.0))
+  expect vane_finding(winds) == :steady
 }

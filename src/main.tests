@@ -74,27 +74,27 @@ fn skip_to(moment: Moment) {
 
 test "an acknowledged report survives a power failure" {
   with_server(() => {
-    expect send_datagram("a", signed("OBS a 2027-01-07T12:00:00Z -5 1000 3", "a"))
+    expect send_datagram("a", signed("OBS a 2027-01-07T12:00:00Z -5 1000 3 -", "a"))
       == "OK saved a 2027-01-07T12:00:00.000Z"
     power_loss()
     start(arguments)
-    expect send_report("a", noon, "-5 1000 3") == "OK repeat"
-    expect send_report("a", noon, "-6 1000 3") == "ERR conflict"
+    expect send_report("a", noon, "-5 1000 3 -") == "OK repeat"
+    expect send_report("a", noon, "-6 1000 3 -") == "ERR conflict"
   })
 }
 
 test "a report that can't be saved isn't acknowledged" {
   with_server(() => {
     set_disk_fault(:full)
-    expect send_report("a", noon, "-5 1000 3") == "ERR down"
+    expect send_report("a", noon, "-5 1000 3 -") == "ERR down"
     set_disk_fault(:ok)
-    expect send_report("a", noon, "-5 1000 3") == "OK saved"
+    expect send_report("a", noon, "-5 1000 3 -") == "OK saved"
   })
 }
 
 test "a malformed report is refused, and other datagrams are ignored" {
   with_server(() => {
-    expect send_report("a", noon, "cold 1000 3") == "ERR malformed"
+    expect send_report("a", noon, "cold 1000 3 -") == "ERR malformed"
     expect send_datagram("a", "ERR malformed") == ""
     expect send_datagram("a", "OBS ") == ""
   })
@@ -102,12 +102,12 @@ test "a malformed report is refused, and other datagrams are ignored" {
 
 test "nobody but a station can send its reports" {
   with_server(() => {
-    message = "OBS a 2027-01-07T12:00:00Z 9 1000 3"
+    message = "OBS a 2027-01-07T12:00:00Z 9 1000 3 -"
     expect send_datagram("forger", message) == "ERR malformed"
     expect send_datagram("forger", signed(message, "b")) == "ERR denied"
     expect send_datagram("forger", signed(message, "a").replace(" 9 ", " 8 ")) == "ERR denied"
-    expect send_report("stranger", noon, "9 1000 3") == "ERR denied"
-    expect send_report("a", noon, "-5 1000 3") == "OK saved"
+    expect send_report("stranger", noon, "9 1000 3 -") == "ERR denied"
+    expect send_report("a", noon, "-5 1000 3 -") == "OK saved"
   })
 }
 
@@ -123,15 +123,15 @@ test "the server doesn't start with a bad list of stations" {
 test "a set is frozen ten minutes after its cutoff" {
   with_server(() => {
     wait(9m + 58s)
-    expect send_report("a", noon, "-5 1000 3") == "OK saved"
+    expect send_report("a", noon, "-5 1000 3 -") == "OK saved"
     wait(2s)
-    expect send_report("b", noon, "-5 1000 3") == "OK late"
+    expect send_report("b", noon, "-5 1000 3 -") == "OK late"
   })
 }
 
 test "a modeler fetches a set by its cutoff, or the latest" {
   with_server(() => {
-    expect send_report("far", noon, "-5 1000 -") == "OK saved"
+    expect send_report("far", noon, "-5 1000 - -") == "OK saved"
     expect fetch("2027-01-07T12:00:00Z") == "ERR no_set\n"
     skip_to(noon + 10m)
 
@@ -155,14 +155,17 @@ test "a bad request closes the connection" {
 
 test "a set stays the same after late reports, a clock set back and a new list of stations" {
   with_server(() => {
-    expect send_report("a", noon - 10m, "-5 1000 3") == "OK saved"
+    expect send_report("a", noon - 10m, "-5 1000 3 -") == "OK saved"
     skip_to(noon + 10m)
     set = fetch("2027-01-07T12:00:00Z")
     expect row_of(set, "a").starts_with("-5.0,")
 
-    for station in ["a", "b"] { expect send_report(station, noon, "-6 1000 3") == "OK late" }
+    for station in ["a", "b"] {
+      expect send_report(station, noon, "-6 1000 3 -") == "OK late"
+    }
+
     skip_to(noon + 1m)
-    expect send_report("c", noon, "-6 1000 3") == "OK late"
+    expect send_report("c", noon, "-6 1000 3 -") == "OK late"
     skip_to(noon + 10m)
     power_loss()
     scenarios.write_file("stations.csv", station_list().replace(",25,0,", ",25,99,"))
@@ -173,7 +176,7 @@ test "a set stays the same after late reports, a clock set back and a new list o
 
 test "cutoffs that passed while the server was down get their sets" {
   with_server(() => {
-    expect send_report("a", noon, "-5 1000 3") == "OK saved"
+    expect send_report("a", noon, "-5 1000 3 -") == "OK saved"
     kill()
     move_clock(30h)
     start(arguments)
@@ -191,7 +194,7 @@ test "of the reports that race the freeze, the set has just those that were on t
     replies = simulate(only: [], () => {
       tasks.map_index(senders.size, i => {
         wait(noon + 10m - Clock.now() + 1ms * (i - 2))
-        send_report(senders[i], noon, "-5 1000 3")
+        send_report(senders[i], noon, "-5 1000 3 -")
       })
     })
 
@@ -207,12 +210,12 @@ test "of the reports that race the freeze, the set has just those that were on t
 test "whatever fails, an acknowledged report is in its set, and a fetched set stays the same" {
   with_server(() => {
     (reply, fetched) = simulate(() => {
-      acknowledgment = send_report("a", noon, "-5 1000 3")
+      acknowledgment = send_report("a", noon, "-5 1000 3 -")
       skip_to(noon + 10m)
       (acknowledgment, fetch("2027-01-07T12:00:00Z"))
     })
 
-    _ = send_report("b", noon, "-6 1000 3")
+    _ = send_report("b", noon, "-6 1000 3 -")
     wait(31s)
     set = fetch("2027-01-07T12:00:00Z")
     expect set.starts_with("OK ")
@@ -234,7 +237,7 @@ test "an impossible value and a stuck one are withheld, each with its reason" {
   with_server(() => {
     for hours in 0..5 {
       expected = if hours == 0 { "OK saved" } else { "OK late" }
-      expect send_report("far", noon - 1h * hours, "0 0 {hours}") == expected
+      expect send_report("far", noon - 1h * hours, "0 0 {hours} -") == expected
     }
 
     skip_to(noon + 10m)
@@ -248,10 +251,13 @@ test "an impossible value and a stuck one are withheld, each with its reason" {
 test "a reading that its neighbors contradict is withheld, and the rest of its report isn't" {
   with_server(() => {
     for station in ["a", "b", "d", "e"] {
-      expect send_report(station, noon, "-20 1030 2") == "OK saved"
+      expect send_report(station, noon, "-20 1030 2 -") == "OK saved"
     }
 
-    for station in ["c", "far"] { expect send_report(station, noon, "0 1030 2") == "OK saved" }
+    for station in ["c", "far"] {
+      expect send_report(station, noon, "0 1030 2 -") == "OK saved"
+    }
+
     skip_to(noon + 10m)
 
     set = fetch("latest")
@@ -265,8 +271,8 @@ test "a reading that its neighbors contradict is withheld, and the rest of its r
 // Every station reads -5 at ten to twelve. At noon these have dropped to -20.
 fn set_after_drop_at(cold: [Text]) -> Text {
   for station in ["a", "b", "c", "d", "e", "far"] {
-    expect send_report(station, noon - 10m, "-5 1030 2") == "OK saved"
-    expect send_report(station, noon, "{if cold.has(station) { -20 } else { -5 }} 1030 2")
+    expect send_report(station, noon - 10m, "-5 1030 2 -") == "OK saved"
+    expect send_report(station, noon, "{if cold.has(station) { -20 } else { -5 }} 1030 2 -")
       == "OK saved"
   }
 
@@ -287,5 +293,26 @@ test "the same drop is withheld if the neighbors don't share it, and unchecked i
     expect row_of(set, "a") == ",rejected,jump,-20.0 jumped from -5.0; differs from c d e"
     expect row_of(set, "c") == "-5.0,accepted,,agrees with d e"
     expect row_of(set, "far") == "-20.0,unchecked,unconfirmed_jump,jumped from -5.0"
+  })
+}
+
+test "a vane that points against its neighbors is withheld, and so is one in a calm" {
+  with_server(() => {
+    for (station, wind) in [
+      ("a", "6 350"),
+      ("b", "7 10"),
+      ("c", "6 0"),
+      ("d", "6 180"),
+      ("e", "1.5 0"),
+    ] {
+      expect send_report(station, noon, "- - {wind}") == "OK saved"
+    }
+
+    skip_to(noon + 10m)
+    set = fetch("latest")
+    expect row_of(set, "a", "wind_direction") == "350.0,accepted,,agrees with b c"
+    expect row_of(set, "d", "wind_direction") == ",rejected,outlier,180.0 differs from c b a"
+    expect row_of(set, "e", "wind_direction")
+      == ",rejected,calm,0.0 was measured in too little wind"
   })
 }

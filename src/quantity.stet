@@ -6,8 +6,9 @@ import ./stations { Height }
 pub type Tenths = Decimal(1)
 pub type Value = Tenths where -1_000_000 <= it <= 1_000_000
 
-// In degrees Celsius, hectopascals at the station's own height, and meters a second.
-pub type Quantity = temperature | pressure | wind_speed
+// In degrees Celsius, hectopascals at the station's own height, meters a second, and degrees
+// clockwise from north.
+pub type Quantity = temperature | pressure | wind_speed | wind_direction
 
 // The standard atmosphere's cooling with height.
 const cooling_per_km: Tenths = 6.5
@@ -24,7 +25,7 @@ pub fn Quantity.at_sea_level(self, value: Value, height: Height) -> Tenths {
       scaled = F64(value.units) * (F64(height) / scale_height).exp()
       Tenths.units(scaled.round().to_int() else panic("a value and a height are small"))
     }
-    :wind_speed => value
+    :wind_speed | :wind_direction => value
   }
 }
 
@@ -34,5 +35,14 @@ pub fn Quantity.is_possible(self, value: Value, height: Height) -> Bool {
     :temperature => -60 <= value <= 45
     :pressure => 900 <= @at_sea_level(value, height) <= 1_090
     :wind_speed => 0 <= value <= 75
+    :wind_direction => 0 <= value <= 360
   }
+}
+
+// How far apart two values are. Directions are compared the short way around.
+pub fn Quantity.gap(self, a: Tenths, b: Tenths) -> Tenths {
+  difference = (a - b).abs()
+  if self is not :wind_direction { return difference }
+  turn = Tenths.units(difference.units % 3_600)
+  min(turn, 360 - turn)
 }

@@ -17,3 +17,10 @@ test "whether a pressure is possible depends on the height" {
   expect not Quantity.pressure.is_possible(860.0, 0)
   expect not Quantity.pressure.is_possible(1_013.0, 1_300)
 }
+
+test "directions are compared the short way around" {
+  expect Quantity.wind_direction.gap(350.0, 10.0) == 20.0
+  expect Quantity.wind_direction.gap(0.0, 360.0) == 0.0
+  expect Quantity.wind_direction.gap(90.0, 270.0) == 180.0
+  expect Quantity.pressure.gap(700.0, 1_050.0) == 350.0
+}

@@ -1,17 +1,24 @@
-// The datagram that a station sends: `OBS STATION TIME TEMPERATURE PRESSURE WIND SIGNATURE`.
+// The datagram that a station sends:
+// `OBS STATION TIME TEMPERATURE PRESSURE SPEED DIRECTION SIGNATURE`.
 import codec
 import time
 import ./quantity { Quantity, Tenths, Value }
 import ./stations { Network, StationId }
 
 // A value is none if the station has no such sensor, or got nothing from it.
-pub data Values { temperature: Value?, pressure: Value?, wind_speed: Value? }
+pub data Values {
+  temperature: Value?,
+  pressure: Value?,
+  wind_speed: Value?,
+  wind_direction: Value?,
+}
 
 pub fn Values.of(self, quantity: Quantity) -> Value? {
   match quantity {
     :temperature => @temperature
     :pressure => @pressure
     :wind_speed => @wind_speed
+    :wind_direction => @wind_direction
   }
 }
 
@@ -29,7 +36,7 @@ pub fn read_signed(line: Str, network: Network) -> Report fails Unreadable {
 }
 
 fn parse(line: Str) -> Report fails Unreadable {
-  ["OBS", station, measured, temperature, pressure, wind_speed] =
+  ["OBS", station, measured, temperature, pressure, wind_speed, wind_direction] =
     line.words().list()[..] else fail :malformed
   Report {
     station: StationId.of(station) else fail :malformed,
@@ -38,6 +45,7 @@ fn parse(line: Str) -> Report fails Unreadable {
       temperature: parse_value(temperature),
       pressure: parse_value(pressure),
       wind_speed: parse_value(wind_speed),
+      wind_direction: parse_value(wind_direction),
     },
   }
 }

@@ -5,7 +5,7 @@ import ./jury { Opinion, Panel }
 import ./quantity { Quantity }
 import ./stations { Network }
 
-pub type Reason = impossible | stuck(since: Moment) | contradicted(Panel)
+pub type Reason = impossible | stuck(since: Moment) | calm | contradicted(Panel)
 pub type Verdict = missing | accepted(Panel) | unchecked(Panel) | rejected(Reason)
 
 // `readings` and the result have an item for each of the network's stations.
@@ -25,7 +25,7 @@ fn site_of(station: Size, network: Network, readings: [Reading?]) -> Site? {
   reading = try readings[station]
   match reading.finding {
     :steady | :jump(_) => Site { reading, height: network.stations[station].height }
-    :impossible | :stuck(_) => none
+    :impossible | :stuck(_) | :calm => none
   }
 }
 
@@ -50,6 +50,7 @@ fn verdict_on(reading: Reading?, stands: Bool, take panel: Panel) -> Verdict {
   match finding {
     :impossible => :rejected(:impossible)
     :stuck(since) => :rejected(:stuck(since))
+    :calm => :rejected(:calm)
     :steady | :jump(_) => {
       if not stands { return :rejected(:contradicted(panel)) }
       if panel.confirms() { :accepted(panel) } else { :unchecked(panel) }

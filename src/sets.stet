@@ -77,6 +77,7 @@ fn entry_for(reading: Reading?, verdict: Verdict, network: Network) -> Entry {
       rejection(reason, "{value} {describe(finding, panel, network)}")
     }
     :rejected(:impossible) => rejection("impossible", "{value} is out of range")
+    :rejected(:calm) => rejection("calm", "{value} was measured in too little wind")
     :rejected(:stuck(since)) =>
       rejection("stuck", "{value} hasn't moved since {time.format(since)}")
   }

@@ -2,7 +2,11 @@ const noon = Moment.from_seconds(1_799_323_200)  // 2027-01-07T12:00:00Z
 const hourly = Schedule { interval: 1h, wait: 10m }
 
 fn report_at(time: Moment, station: StationId = "a") -> Report {
-  Report { station, time, values: Values { temperature: -5.0, pressure: none, wind_speed: none } }
+  Report {
+    station,
+    time,
+    values: Values { temperature: -5.0, pressure: none, wind_speed: none, wind_direction: none },
+  }
 }
 
 test "a station has one report for each minute, which is the first" {
