@@ -1,6 +1,6 @@
 // Compares one station's reading with a neighbor's.
 import ./history { Reading }
-import ./quantity { Quantity, Tenths }
+import ./quantity { AirTemperature, Quantity, Tenths, usual_air }
 import ./stations { Height, Kilometers }
 
 // How far two good readings may differ once both are brought to sea level. It grows with the
@@ -18,30 +18,45 @@ table tolerance_for(quantity: Quantity) -> Tolerance {
 // takes the place of `per_100_m` when the higher station is the warmer.
 const inversion_per_100_m: Tenths = 3.0
 
+// Cold air is denser, so most of the doubt over how pressure falls with height goes once the
+// temperature is known. This then takes the place of `per_100_m`.
+const known_air_per_100_m: Tenths = 0.5
+
 // A front may have reached a neighbor this long before it reached the station.
 const front_travel_time = 1h
 
-// A reading, and the height at which it was taken.
-pub data Site { reading: Reading, height: Height }
+// A reading, the height at which it was taken, and the temperature there if that was accepted.
+pub data Site { reading: Reading, height: Height, air: AirTemperature? = none }
 
 // `gap` is how far apart the readings are, at sea level.
 pub data Comparison { gap: Tenths, agrees: Bool }
 
 // Returns whether `other` supports `own`.
 pub fn compare(quantity: Quantity, own: Site, other: Site, distance: Kilometers) -> Comparison {
-  own_level = quantity.at_sea_level(own.reading.value, own.height)
-  other_level = quantity.at_sea_level(other.reading.value, other.height)
+  air = air_between(own.air, other.air)
+  own_level = quantity.at_sea_level(own.reading.value, own.height, air else usual_air)
+  other_level = quantity.at_sea_level(other.reading.value, other.height, air else usual_air)
   rise = own.height - other.height
-  is_inversion = quantity is :temperature and (own_level > other_level) == (rise > 0)
   seconds_apart = (own.reading.time - other.reading.time).seconds().abs()
 
   Tolerance { base, per_100_km, per_100_m, per_hour } = tolerance_for(quantity)
+  height_allowance = match quantity {
+    :temperature if (own_level > other_level) == (rise > 0) => inversion_per_100_m
+    :pressure if air is not none => known_air_per_100_m
+    else => per_100_m
+  }
+
   tolerance = base
     + (per_100_km * distance).div(100, :down)
-    + ((if is_inversion { inversion_per_100_m } else { per_100_m }) * rise.abs()).div(100, :down)
+    + (height_allowance * rise.abs()).div(100, :down)
     + (per_hour * seconds_apart).div(3_600, :down)
   gap = quantity.gap(own_level, other_level)
   Comparison { gap, agrees: gap <= allowed_gap(own.reading, other.reading, tolerance) }
+}
+
+fn air_between(a: AirTemperature?, b: AirTemperature?) -> AirTemperature? {
+  (some(first), some(second)) = (a, b) else return a else b
+  AirTemperature.of((first + second).div(2, :down)) else panic("a mean is in range")
 }
 
 // A jump that the neighbor shares is weather, which hits some places harder than others, so it gets

@@ -34,6 +34,15 @@ test "pressures still agree in the dense air of a cold snap" {
   expect agree(site(925.0, 800), site(1_040.0), quantity: :pressure)
 }
 
+test "a known temperature exposes a hill station's barometer that's 12 hPa out" {
+  expect agree(site(937.0, 800), site(1_040.0), quantity: :pressure)
+
+  coast = Site { ..site(1_040.0), air: -38.0 }
+  air = each<AirTemperature?>(none, -42.0)
+  expect agree(Site { ..site(925.0, 800), air }, coast, quantity: :pressure)
+  expect not agree(Site { ..site(937.0, 800), air }, coast, quantity: :pressure)
+}
+
 test "a valley may be far colder than a fell, but not far warmer" {
   expect agree(site(-32.0, 200), site(-18.0, 700))
   expect not agree(site(-18.0, 200), site(-32.0, 700))

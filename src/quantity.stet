@@ -13,15 +13,26 @@ pub type Quantity = temperature | pressure | wind_speed | wind_direction
 // The standard atmosphere's cooling with height.
 const cooling_per_km: Tenths = 6.5
 
-// The height over which pressure falls by a factor of e, in air at -5 °C. It's fixed, and not
-// worked out from the reported temperature, so that an iced thermometer can't spoil a pressure.
-const scale_height = 7_850.0
+// Pressure falls by a factor of e over this many meters for each kelvin of the air's temperature.
+const scale_height_per_kelvin = 29.27
+
+// The limits of this and of `is_possible` leave a margin beyond the Nordic records.
+pub type AirTemperature = Tenths where -60 <= it <= 45
+
+// What to assume when the air's temperature isn't known.
+pub const usual_air: AirTemperature = -5.0
 
 // What a sensor at this height would read at sea level. No simple rule does that for wind.
-pub fn Quantity.at_sea_level(self, value: Value, height: Height) -> Tenths {
+pub fn Quantity.at_sea_level(
+  self,
+  value: Value,
+  height: Height,
+  air: AirTemperature = usual_air,
+) -> Tenths {
   match self {
     :temperature => value + (cooling_per_km * height).div(1_000, :half_even)
     :pressure => {
+      scale_height = scale_height_per_kelvin * (273.15 + F64(air.units) / 10.0)
       scaled = F64(value.units) * (F64(height) / scale_height).exp()
       Tenths.units(scaled.round().to_int() else panic("a value and a height are small"))
     }
@@ -29,10 +40,9 @@ pub fn Quantity.at_sea_level(self, value: Value, height: Height) -> Tenths {
   }
 }
 
-// The limits leave a margin beyond the Nordic records.
 pub fn Quantity.is_possible(self, value: Value, height: Height) -> Bool {
   match self {
-    :temperature => -60 <= value <= 45
+    :temperature => AirTemperature.of(value) is not none
     :pressure => 900 <= @at_sea_level(value, height) <= 1_090
     :wind_speed => 0 <= value <= 75
     :wind_direction => 0 <= value <= 360

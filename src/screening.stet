@@ -2,17 +2,26 @@
 import ./comparison { Site }
 import ./history { Reading }
 import ./jury { Opinion, Panel }
-import ./quantity { Quantity }
-import ./stations { Network }
+import ./quantity { AirTemperature, Quantity }
+import ./stations { Height, Neighbor, Network }
 
 pub type Reason = impossible | stuck(since: Moment) | calm | contradicted(Panel)
 pub type Verdict = missing | accepted(Panel) | unchecked(Panel) | rejected(Reason)
 
-// `readings` and the result have an item for each of the network's stations.
-pub fn screen(network: Network, quantity: Quantity, readings: [Reading?]) -> List<Verdict> {
-  require readings.size == network.stations.size
+// The lists and the result have an item for each of the network's stations. `air` has the
+// temperatures that were accepted, with which pressures are adjusted for height.
+pub fn screen(
+  network: Network,
+  quantity: Quantity,
+  readings: [Reading?],
+  air: [AirTemperature?],
+) -> List<Verdict> {
+  require readings.size == air.size == network.stations.size
 
-  opinions = List.filled_by(readings.size, i => opinions_of(i, network, quantity, readings))
+  sites =
+    List.filled_by(readings.size, i => site_of(readings[i], network.stations[i].height, air[i]))
+  opinions =
+    List.filled_by(sites.size, i => opinions_of(sites[i], network.neighbors[i], quantity, sites))
   stands = jury.deliberate(opinions)
   List.filled_by(
     readings.size,
@@ -21,23 +30,23 @@ pub fn screen(network: Network, quantity: Quantity, readings: [Reading?]) -> Lis
 }
 
 // Only a reading that has passed its own checks is compared with others.
-fn site_of(station: Size, network: Network, readings: [Reading?]) -> Site? {
-  reading = try readings[station]
+fn site_of(latest: Reading?, height: Height, air: AirTemperature?) -> Site? {
+  reading = try latest
   match reading.finding {
-    :steady | :jump(_) => Site { reading, height: network.stations[station].height }
+    :steady | :jump(_) => Site { reading, height, air }
     :impossible | :stuck(_) | :calm => none
   }
 }
 
 fn opinions_of(
-  station: Size,
-  network: Network,
+  site: Site?,
+  neighbors: [Neighbor],
   quantity: Quantity,
-  readings: [Reading?],
+  sites: [Site?],
 ) -> List<Opinion> {
-  own = site_of(station, network, readings) else return []
-  network.neighbors[station].filter_map(neighbor => {
-    other = try site_of(neighbor.station, network, readings)
+  own = site else return []
+  neighbors.filter_map(neighbor => {
+    other = try sites[neighbor.station]
     Opinion {
       neighbor: neighbor.station,
       comparison: comparison.compare(quantity, own, other, neighbor.distance),
@@ -56,4 +65,10 @@ fn verdict_on(reading: Reading?, stands: Bool, take panel: Panel) -> Verdict {
       if panel.confirms() { :accepted(panel) } else { :unchecked(panel) }
     }
   }
+}
+
+// Returns a temperature only if it was accepted, so that an iced thermometer can't spoil a
+// pressure.
+pub fn accepted_air(temperature: Reading?, verdict: Verdict) -> AirTemperature? {
+  if verdict is :accepted(_) { AirTemperature.of((try temperature).value) } else { none }
 }

@@ -17,6 +17,10 @@ fn reading(value: Value, finding: Finding = :steady) -> Reading? {
   Reading { time: noon, value, finding }
 }
 
+fn screen_temperatures(network: Network, readings: [Reading?]) -> List<Verdict> {
+  screen(network, :temperature, readings, List<AirTemperature?>.filled(readings.size, none))
+}
+
 // A letter for each verdict: accepted, unchecked, rejected or missing.
 fn letters(verdicts: [Verdict]) -> Text {
   verdicts
@@ -31,7 +35,7 @@ fn letters(verdicts: [Verdict]) -> Text {
 
 // Screens the temperatures of stations that are 1 km apart.
 fn screen_town(readings: [Reading?]) -> Text {
-  letters(screen(network_along(List.filled_by(readings.size, i => i)), :temperature, readings))
+  letters(screen_temperatures(network_along(List.filled_by(readings.size, i => i)), readings))
 }
 
 test "a reading that its neighbors contradict is rejected" {
@@ -41,7 +45,7 @@ test "a reading that its neighbors contradict is rejected" {
 
 test "a station with too few neighbors is unchecked" {
   readings = [reading(-20.0), reading(-20.0), reading(-20.0), reading(0.0)]
-  expect letters(screen(network_along([0, 1, 2, 200]), :temperature, readings)) == "aaau"
+  expect letters(screen_temperatures(network_along([0, 1, 2, 200]), readings)) == "aaau"
   expect screen_town([reading(-20.0), reading(-20.0)]) == "uu"
   expect screen_town([reading(-20.0), reading(-20.0), reading(0.0), none]) == "uuum"
 }
@@ -77,9 +81,8 @@ fn Spot.reading(self) -> Reading? {
 
 fn screen_spots(spots: [Spot]) -> List<Verdict> {
   if spots.is_empty() { return [] }
-  screen(
+  screen_temperatures(
     network_along(spots.map(spot => spot.place * 20)),
-    :temperature,
     spots.map(spot => spot.reading()),
   )
 }

@@ -3,7 +3,7 @@ import csv
 import time
 import ./history { Finding, History, Reading }
 import ./jury { Panel }
-import ./quantity { Quantity, Value }
+import ./quantity { AirTemperature, Quantity, Value }
 import ./screening { Verdict }
 import ./stations { Network }
 
@@ -24,12 +24,16 @@ pub fn build(network: Network, histories: [History], window_start: Moment) -> Te
 
   var writer = csv.Writer.for_programs(',', :lf)
   writer.write_row(columns)
+
+  // Temperature comes first, and the pressures are then screened with its help.
+  var air = List<AirTemperature?>.filled(histories.size, none)
   for quantity in Quantity.all {
     readings = List.filled_by(histories.size, i => {
       history.latest_reading(histories[i], quantity, network.stations[i].height, window_start)
     })
 
-    for i, verdict in screening.screen(network, quantity, readings) {
+    for i, verdict in screening.screen(network, quantity, readings, air) {
+      if quantity is :temperature { air[i] = screening.accepted_air(readings[i], verdict) }
       station = network.stations[i]
       entry = entry_for(readings[i], verdict, network)
       writer.write_row([

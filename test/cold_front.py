@@ -1,0 +1,134 @@
+#!/usr/bin/env python3
+"""Runs the built server on the most stations that it allows, over real sockets.
+
+A cold front crosses a made-up Finland while some sensors fail. Every faulty reading has to be
+withheld, and nearly every good one accepted. The optional arguments are the minutes between a
+station's reports, and the hours of them to send.
+"""
+import collections, csv, hmac, io, math, os, random, socket, subprocess, sys, time
+from concurrent.futures import ThreadPoolExecutor
+
+PROGRAM, PORT = os.environ["PROGRAM"], int(os.environ["PORT"])
+STEP, HOURS = map(int, sys.argv[1:] or (10, 7))
+FAULTS = {"iced": "temperature", "jump": "temperature", "code": "temperature",
+          "drift": "pressure", "cups": "wind_speed", "vane": "wind_direction"}
+Station = collections.namedtuple("Station", "id key latitude longitude height bias fault")
+
+rng = random.Random(1)
+cutoff = int(time.time()) // 3600 * 3600
+stations = [
+    Station(f"{i:032}", f"key-{i:016}", round(rng.uniform(60, 70), 4), round(rng.uniform(21, 31), 4),
+            int(rng.expovariate(1 / 120)), rng.gauss(0, 1), list(FAULTS)[i % 6] if i < 180 else None)
+    for i in range(2000)
+]
+
+
+def stamp(seconds):
+    return time.strftime("%Y-%m-%dT%H:%M:%SZ", time.gmtime(seconds))
+
+
+def values(station, hours):
+    """The front moves south at 55 km/h, and reaches 64 degrees north at the cutoff, hour 0."""
+    behind = min(max((station.latitude - 64 + hours / 2) * 10, 0), 1)
+    temperature = -4 - 15 * behind - 0.0065 * station.height + station.bias + rng.gauss(0, 0.3)
+    sea_level = 1000 + 2 * (station.latitude - 60) + hours / 2 + rng.gauss(0, 0.2)
+    pressure = sea_level * math.exp(-station.height / (29.27 * (273 + temperature)))
+    speed = max(6 + 3 * behind + rng.gauss(0, 1), 0)
+    direction = (250 + 100 * behind + rng.gauss(0, 12)) % 360
+    if station.fault == "iced": temperature = 0
+    if station.fault == "jump" and hours > -0.3: temperature += 30
+    if station.fault == "code" and hours == 0: temperature = -99.9
+    if station.fault == "drift": pressure += 12 + hours
+    if station.fault == "cups": speed = 0
+    if station.fault == "vane": direction = 120
+    return f"{temperature:.1f} {pressure:.1f} {speed:.1f} {direction:.0f}"
+
+
+def start(wait):
+    server = subprocess.Popen(
+        [PROGRAM, "--stations", "stations.csv", "--data", "data", "--wait", wait,
+         "--udp", f"127.0.0.1:{PORT}", "--tcp", f"127.0.0.1:{PORT}"], stdout=subprocess.PIPE)
+    assert server.stdout.readline().startswith(b"listening"), "the server didn't start"
+    return server
+
+
+def send_all(udp, batch, measured):
+    """Sends each report until it's acknowledged, as a station does."""
+    waiting = {}
+    for station in batch:
+        message = f"OBS {station.id} {stamp(measured)} {values(station, (measured - cutoff) / 3600)}"
+        signature = hmac.digest(station.key.encode(), message.encode(), "sha256").hex()
+        waiting[station.id] = f"{message} {signature}".encode()
+    for _ in range(30):
+        for datagram in waiting.values(): udp.send(datagram)
+        try:
+            while waiting:
+                reply = udp.recv(512).decode().split()
+                assert reply[0] == "OK", reply
+                if reply[3][:19] == stamp(measured)[:19]: waiting.pop(reply[2], None)
+            return
+        except socket.timeout:
+            pass
+    sys.exit("reports weren't acknowledged")
+
+
+def fetch():
+    with socket.create_connection(("127.0.0.1", PORT), timeout=60) as connection:
+        connection.sendall(f"GET {stamp(cutoff)}\n".encode())
+        stream = connection.makefile("rb")
+        header = stream.readline().split()
+        if header == [b"ERR", b"no_set"]: return None
+        assert header[0] == b"OK", header
+        return stream.read(int(header[2])).decode()
+
+
+def check(text):
+    by_id = {station.id: station for station in stations}
+    good = collections.Counter()
+    for row in csv.DictReader(io.StringIO(text)):
+        fault = by_id[row["station"]].fault
+        assert (row["value"] == "") == (row["status"] == "rejected"), row
+        assert row["status"] != "rejected" or row["reason"] and row["detail"], row
+        if FAULTS.get(fault) == row["quantity"]:
+            assert row["status"] == "rejected", (fault, row)
+        elif row["reason"] != "calm":
+            good[row["status"], row["reason"]] += 1
+    print("good readings:", dict(good))
+    accepted = sum(count for (status, _), count in good.items() if status == "accepted")
+    assert accepted > 0.995 * sum(good.values()) > 7500
+    assert good["accepted", "confirmed_jump"] > 50
+
+
+with open("stations.csv", "w") as file:
+    file.write("id,latitude,longitude,height,key\n")
+    file.writelines(f"{s.id},{s.latitude},{s.longitude},{s.height},{s.key}\n" for s in stations)
+
+# The long wait holds the last cutoffs open while their reports are sent.
+server = start("3h")
+try:
+    began = time.time()
+    with socket.socket(socket.AF_INET, socket.SOCK_DGRAM) as udp:
+        udp.connect(("127.0.0.1", PORT))
+        udp.settimeout(2)
+        for measured in range(cutoff - HOURS * 3600, cutoff + 1, STEP * 60):
+            for first in range(0, len(stations), 125):
+                send_all(udp, stations[first:first + 125], measured)
+    print(f"reports sent in {time.time() - began:.1f} s")
+    assert fetch() is None
+    server.kill()
+    server.wait()
+
+    began = time.time()
+    server = start("0s")
+    while (published := fetch()) is None:
+        assert time.time() - began < 300, "the set wasn't published"
+        time.sleep(0.2)
+    print(f"restarted and caught up in {time.time() - began:.1f} s; the set has {len(published)} bytes")
+    check(published)
+    with ThreadPoolExecutor(50) as modelers:
+        assert all(modelers.map(lambda _: fetch() == published, range(200)))
+
+    server.terminate()
+    assert server.wait(30) == 0
+finally:
+    server.kill()
