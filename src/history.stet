@@ -61,8 +61,8 @@ pub fn latest_reading(
     :calm
   } else if stuck_since(quantity, earlier, latest) is some(since) {
     :stuck(since)
-  } else if track.last() is some(previous) and is_jump(quantity, previous, latest) {
-    :jump(previous)
+  } else if start_of_jump(quantity, track, latest) is some(from) {
+    :jump(from)
   } else {
     :steady
   }
@@ -102,16 +102,27 @@ fn stuck_since(quantity: Quantity, earlier: [Sample], latest: Sample) -> Moment?
 fn without_jumps(quantity: Quantity, samples: [Sample]) -> List<Sample> {
   var track = List<Sample>()
   for sample in samples {
-    if track.last() is some(previous) and is_jump(quantity, previous, sample) { continue }
+    if track.last() is some(previous) and jump_excess(quantity, previous, sample) is not none {
+      continue
+    }
+
     track.push(sample)
   }
 
   track
 }
 
-fn is_jump(quantity: Quantity, from: Sample, to: Sample) -> Bool {
+// The whole track is tried, since at a station that reports often, a jump is a run of small steps.
+fn start_of_jump(quantity: Quantity, track: [Sample], latest: Sample) -> Sample? {
+  jumps = track.filter_map(sample => (try jump_excess(quantity, sample, latest), sample))
+  jumps.max_by(((excess, _)) => excess).map(((_, sample)) => sample)
+}
+
+// Returns how far a change goes past its limit, or none if it isn't a jump.
+fn jump_excess(quantity: Quantity, from: Sample, to: Sample) -> Tenths? {
   elapsed = to.time - from.time
-  if elapsed > max_jump_time { return false }
-  JumpLimit { base, per_hour } = jump_limit(quantity) else return false
-  (to.value - from.value).abs() > base + (per_hour * elapsed.seconds()).div(3_600, :down)
+  if elapsed > max_jump_time { return none }
+  JumpLimit { base, per_hour } = try jump_limit(quantity)
+  excess = (to.value - from.value).abs() - base - (per_hour * elapsed.seconds()).div(3_600, :down)
+  if excess > 0 { excess } else { none }
 }

@@ -98,3 +98,8 @@ test "a vane is stuck if it stays still in a wind, but not if it rested in a cal
   winds.push((5.0, 90.0))
   expect vane_finding(winds) == :steady
 }
+
+test "a jump can't hide in small steps" {
+  expect finding_for([-20.0, -20.0, -17.5, -15.0, -12.5, -10.0], 1m)
+    == :jump(Sample { time: noon - 4m, value: -20.0 })
+}
