@@ -46,6 +46,8 @@ fn next_datagram(socket: net.Socket) -> tasks.Next<Datagram> {
 
 // Only a report gets a reply, since two servers that answered each other's errors would never stop.
 fn reply_to(datagram: [u8], network: Network, schedule: Schedule) -> Text? {
+  claim before save(saved, _) { report.read_signed returned saved }
+
   line = try datagram.utf8()
   if not line.starts_with("OBS ") or line.size < min_datagram_size { return none }
   signed = report.read_signed(line, network) catch reason { return "ERR {reason.name}" }

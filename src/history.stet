@@ -48,6 +48,18 @@ pub fn latest_reading(
   height: Height,
   window_start: Moment,
 ) -> Reading? {
+  claim if result is some(reading) { reading.time > window_start }
+
+  // These limits are written out again, so that a slip in `is_possible` can't change both.
+  claim if result is some(reading) and reading.finding is not :impossible {
+    match quantity {
+      :temperature => -60 <= reading.value <= 45
+      :pressure => 900 <= quantity.at_sea_level(reading.value, height) <= 1_090
+      :wind_speed => 0 <= reading.value <= 75
+      :wind_direction => 0 <= reading.value <= 360
+    }
+  }
+
   last = try history.find_last_where(((_, values)) => values.of(quantity) is not none)
   (time, values) = history[last]
   if time <= window_start { return none }
@@ -91,6 +103,18 @@ fn is_too_calm(quantity: Quantity, values: Values) -> Bool {
 }
 
 fn stuck_since(quantity: Quantity, earlier: [Sample], latest: Sample) -> Moment? {
+  // Four equal values in a row over six hours are always caught.
+  claim every first in 0..earlier.size - 2 {
+    if latest.time - earlier[first].time >= 6h
+        and (every i in 0..first { earlier[i].time <= earlier[first].time })
+        and (every i in first..earlier.size { earlier[i].value == latest.value }) {
+      result is not none
+    }
+  }
+
+  // A sensor that has just moved is never called stuck.
+  claim if earlier.last()?.value != latest.value { result is none }
+
   last_different = earlier.find_last_where(sample => sample.value != latest.value) else -1
   same = earlier[last_different + 1..]
   if same.size + 1 < min_repeats { return none }

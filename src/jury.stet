@@ -31,8 +31,17 @@ pub fn Panel.contradicts(self) -> Bool { not @confirms() and @dissenters() >= di
 
 // `opinions` is nearest first.
 pub fn panel_for(opinions: [Opinion], stands: [Bool]) -> Panel {
+  claim every opinion in result.opinions { opinions.has(opinion) and stands[opinion.neighbor] }
+  claim result.opinions.size <= opinions.size
+  claim result.supporters() >= support_among(opinions, stands)
+
   var heard = List<Opinion>()
-  for opinion in opinions {
+  for at, opinion in opinions {
+    invariant heard.size <= min(at, 8)
+    invariant every earlier in heard { opinions.has(earlier) and stands[earlier.neighbor] }
+    invariant heard.count(earlier => earlier.comparison.agrees)
+      >= support_among(opinions[..at], stands)
+
     if heard.size == panel_size { break }
     if stands[opinion.neighbor] { heard.push(opinion) }
   }
@@ -40,9 +49,38 @@ pub fn panel_for(opinions: [Opinion], stands: [Bool]) -> Panel {
   Panel { opinions: heard }
 }
 
-// Returns whether each reading stands, given its neighbors' opinions of it. Every one that falls is
-// contradicted by those that stand.
+// How many of a reading's eight nearest neighbors are in a group and agree with it.
+pub spec fn support_among(opinions: [Opinion], group: [Bool]) -> Int {
+  opinions[..min(opinions.size, 8)].count(
+    opinion => opinion.comparison.agrees and group.get(opinion.neighbor) == true
+  )
+}
+
+// Whether each member of a group has two supporters in it, as the stations in a cold snap do.
+spec fn holds_together(group: [Bool], opinions: [List<Opinion>]) -> Bool {
+  group.size == opinions.size and every i in 0..group.size {
+    if group[i] { support_among(opinions[i], group) >= 2 }
+  }
+}
+
+spec fn all_stand(group: [Bool], stands: [Bool]) -> Bool {
+  group.size == stands.size and every i in 0..group.size {
+    if group[i] { stands[i] }
+  }
+}
+
+// Returns whether each reading stands, given its neighbors' opinions of it.
 pub fn deliberate(opinions: [List<Opinion>]) -> List<Bool> {
+  claim result.size == opinions.size
+
+  // Every reading that falls is contradicted by those that stand.
+  claim every i in 0..opinions.size { result[i] or panel_for(opinions[i], result).contradicts() }
+
+  // A cold snap stands, whatever the stations outside it say.
+  claim every group: List<Bool> {
+    if holds_together(group, opinions) { all_stand(group, result) }
+  }
+
   var stands = List.filled(opinions.size, true)
   for _ in 0..max_rounds {
     while remove_worst(opinions, edit stands) {}
@@ -70,6 +108,12 @@ fn severity_of(panel: Panel) -> Severity? {
 // again without those. Ties go together, so a station's name never matters. Returns whether any
 // was removed.
 fn remove_worst(opinions: [List<Opinion>], edit stands: List<Bool>) -> Bool {
+  require stands.size == opinions.size
+  claim stands.size == opinions.size
+  claim every group: List<Bool> {
+    if holds_together(group, opinions) and all_stand(group, old stands) { all_stand(group, stands) }
+  }
+
   panels = opinions.map(of_one => panel_for(of_one, stands))
   severities =
     List.filled_by(panels.size, i => if stands[i] { severity_of(panels[i]) } else { none })
@@ -92,6 +136,10 @@ fn remove_worst(opinions: [List<Opinion>], edit stands: List<Bool>) -> Bool {
 // Puts back each removed reading that those still standing don't contradict, since what removed it
 // may have been removed in turn. Returns whether any was put back.
 fn reconsider(opinions: [List<Opinion>], edit stands: List<Bool>) -> Bool {
+  require stands.size == opinions.size
+  claim all_stand(old stands, stands)
+  claim every i in 0..opinions.size { stands[i] or panel_for(opinions[i], stands).contradicts() }
+
   var has_restored = false
   loop {
     next = List.filled_by(

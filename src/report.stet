@@ -28,6 +28,8 @@ pub type Unreadable = malformed | denied
 
 // The signature is in hex, and covers all that comes before the last space.
 pub fn read_signed(line: Str, network: Network) -> Report fails Unreadable {
+  claim if succeeds { Network.is_signed_by(station: result.station) returned true }
+
   (message, last_word) = line.trim_end().cut_last(' ')
   signature = codec.from_hex(last_word else fail :malformed) else fail :malformed
   report = parse(message)

@@ -30,6 +30,8 @@ pub fn Schedule.latest_due(self, now: Moment) -> Moment { (now - @wait).round_do
 // Returns the cutoff to publish next, if any is due. `previous` is the latest that has a set, up to
 // `latest_due`.
 pub fn Schedule.next_to_publish(self, previous: Moment?, now: Moment) -> Moment? {
+  claim if result is some(cutoff) and previous is some(published) { cutoff > published }
+
   latest = @latest_due(now)
   published = previous else return latest
   if published >= latest { return none }

@@ -18,6 +18,41 @@ pub fn screen(
 ) -> List<Verdict> {
   require readings.size == air.size == network.stations.size
 
+  claim result.size == readings.size
+
+  // A reading that fails its own checks is rejected, whatever its neighbors say.
+  claim every i, verdict in result {
+    if readings[i]?.finding is some(:impossible | :stuck(_)) { verdict is :rejected(_) }
+  }
+
+  // A rejected reading is never used as evidence.
+  claim every verdict in result {
+    every opinion in evidence_for(verdict) {
+      result[opinion.neighbor] is :accepted(_) | :unchecked(_)
+    }
+  }
+
+  // Two supporters are needed to accept a reading, and are always enough.
+  claim every verdict in result {
+    (verdict is :accepted(_))
+      == (evidence_for(verdict).count(opinion => opinion.comparison.agrees) >= 2)
+  }
+
+  // Three dissenters are needed to vote one out.
+  claim every verdict in result {
+    if verdict is :rejected(:contradicted(panel)) {
+      panel.opinions.count(opinion => not opinion.comparison.agrees) >= 3
+    }
+  }
+
+  // A sound reading from a station with too few neighbors is unchecked.
+  claim every i, verdict in result {
+    if readings[i]?.finding is some(:steady | :jump(_)) {
+      (network.neighbors[i].size >= 2 or verdict is :unchecked(_))
+        and (network.neighbors[i].size >= 3 or verdict is :unchecked(_) | :accepted(_))
+    }
+  }
+
   sites =
     List.filled_by(readings.size, i => site_of(readings[i], network.stations[i].height, air[i]))
   opinions =
@@ -27,6 +62,13 @@ pub fn screen(
     readings.size,
     i => verdict_on(readings[i], stands[i], jury.panel_for(opinions[i], stands)),
   )
+}
+
+spec fn evidence_for(verdict: Verdict) -> [Opinion] {
+  match verdict {
+    :accepted(panel) | :unchecked(panel) | :rejected(:contradicted(panel)) => panel.opinions
+    :missing | :rejected(_) => []
+  }
 }
 
 // Only a reading that has passed its own checks is compared with others.
@@ -44,6 +86,9 @@ fn opinions_of(
   quantity: Quantity,
   sites: [Site?],
 ) -> List<Opinion> {
+  claim result.size <= neighbors.size
+  claim every opinion in result { sites[opinion.neighbor] is not none }
+
   own = site else return []
   neighbors.filter_map(neighbor => {
     other = try sites[neighbor.station]
@@ -70,5 +115,7 @@ fn verdict_on(reading: Reading?, stands: Bool, take panel: Panel) -> Verdict {
 // Returns a temperature only if it was accepted, so that an iced thermometer can't spoil a
 // pressure.
 pub fn accepted_air(temperature: Reading?, verdict: Verdict) -> AirTemperature? {
+  claim if verdict is :rejected(_) { result is none }
+
   if verdict is :accepted(_) { AirTemperature.of((try temperature).value) } else { none }
 }

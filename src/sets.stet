@@ -57,6 +57,14 @@ pub fn build(network: Network, histories: [History], window_start: Moment) -> Te
 // A rejected value is only mentioned in the detail, so that a model that ignores the status still
 // can't use it.
 fn entry_for(reading: Reading?, verdict: Verdict, network: Network) -> Entry {
+  claim if verdict is :rejected(_) { result.value is none } else { result.status is not :rejected }
+  claim if verdict is :rejected(_) and reading is not none {
+    result.status is :rejected and not result.reason.is_empty()
+  }
+
+  claim if verdict is :accepted(_) | :unchecked(_) { result.value == reading?.value }
+  claim if result.status is :accepted { verdict is :accepted(_) }
+
   Reading { value, finding, .. } = reading else return Entry { status: :missing }
   has_jumped = finding is :jump(_)
   match verdict {

@@ -29,7 +29,9 @@ pub const database = saved_state.Database<State>.new()
 pub State is saved_state.Stored {
   fn rules(before: State, after: State, edit tx: saved_state.Tx) {
     sets_are_frozen = after.published.all_old_rows(before.published, _ => false)
-    tx.guard_rule("a published set is never changed or removed", sets_are_frozen)
+    kept_sets_are_frozen =
+      tx.keeps_rule("a published set is never changed or removed", sets_are_frozen)
+    proved require kept_sets_are_frozen
   }
 }
 
