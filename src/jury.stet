@@ -57,7 +57,7 @@ pub spec fn support_among(opinions: [Opinion], group: [Bool]) -> Int {
 }
 
 // Whether each member of a group has two supporters in it, as the stations in a cold snap do.
-spec fn holds_together(group: [Bool], opinions: [List<Opinion>]) -> Bool {
+pub spec fn holds_together(group: [Bool], opinions: [List<Opinion>]) -> Bool {
   group.size == opinions.size and every i in 0..group.size {
     if group[i] { support_among(opinions[i], group) >= 2 }
   }
@@ -71,19 +71,29 @@ spec fn all_stand(group: [Bool], stands: [Bool]) -> Bool {
 
 // Returns whether each reading stands, given its neighbors' opinions of it.
 pub fn deliberate(opinions: [List<Opinion>]) -> List<Bool> {
+  claim terminates
   claim result.size == opinions.size
 
   // Every reading that falls is contradicted by those that stand.
   claim every i in 0..opinions.size { result[i] or panel_for(opinions[i], result).contradicts() }
 
-  // A cold snap stands, whatever the stations outside it say.
+  // A cold snap stands and is confirmed, whatever the stations outside it say.
   claim every group: List<Bool> {
-    if holds_together(group, opinions) { all_stand(group, result) }
+    if holds_together(group, opinions) {
+      all_stand(group, result) and every i in 0..group.size {
+        if group[i] { support_among(opinions[i], result) >= 2 }
+      }
+    }
   }
 
   var stands = List.filled(opinions.size, true)
   for _ in 0..max_rounds {
-    while remove_worst(opinions, edit stands) {}
+    loop {
+      decreases stands.count(is_standing => is_standing)
+
+      if not remove_worst(opinions, edit stands) { break }
+    }
+
     if not reconsider(opinions, edit stands) { break }
   }
 
@@ -110,6 +120,10 @@ fn severity_of(panel: Panel) -> Severity? {
 fn remove_worst(opinions: [List<Opinion>], edit stands: List<Bool>) -> Bool {
   require stands.size == opinions.size
   claim stands.size == opinions.size
+  claim if result {
+    stands.count(is_standing => is_standing) < (old stands).count(is_standing => is_standing)
+  }
+
   claim every group: List<Bool> {
     if holds_together(group, opinions) and all_stand(group, old stands) { all_stand(group, stands) }
   }
@@ -142,6 +156,8 @@ fn reconsider(opinions: [List<Opinion>], edit stands: List<Bool>) -> Bool {
 
   var has_restored = false
   loop {
+    decreases stands.count(is_standing => not is_standing)
+
     next = List.filled_by(
       stands.size,
       i => stands[i] or not panel_for(opinions[i], stands).contradicts(),

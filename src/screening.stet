@@ -53,8 +53,16 @@ pub fn screen(
     }
   }
 
-  sites =
-    List.filled_by(readings.size, i => site_of(readings[i], network.stations[i].height, air[i]))
+  // A cold snap is accepted, whatever the stations outside it say.
+  claim every group: List<Bool> {
+    if is_shared_weather(group, network, quantity, sites_of(network, readings, air)) {
+      every i in 0..group.size {
+        if group[i] { result[i] is :accepted(_) }
+      }
+    }
+  }
+
+  sites = sites_of(network, readings, air)
   opinions =
     List.filled_by(sites.size, i => opinions_of(sites[i], network.neighbors[i], quantity, sites))
   stands = jury.deliberate(opinions)
@@ -69,6 +77,40 @@ spec fn evidence_for(verdict: Verdict) -> [Opinion] {
     :accepted(panel) | :unchecked(panel) | :rejected(:contradicted(panel)) => panel.opinions
     :missing | :rejected(_) => []
   }
+}
+
+// Whether each member of a group has two others in it, among its eight nearest neighbors, that
+// agree with it.
+spec fn is_shared_weather(
+  group: [Bool],
+  network: Network,
+  quantity: Quantity,
+  sites: [Site?],
+) -> Bool {
+  group.size == sites.size and every i in 0..group.size {
+    if group[i] {
+      backers(sites[i], network.neighbors[i], quantity, sites, group) >= 2
+    }
+  }
+}
+
+spec fn backers(
+  site: Site?,
+  neighbors: [Neighbor],
+  quantity: Quantity,
+  sites: [Site?],
+  group: [Bool],
+) -> Int {
+  own = site else return 0
+  neighbors[..min(neighbors.size, 8)].count(neighbor => {
+    group.get(neighbor.station) == true
+      and sites.get(neighbor.station) is some(some(other))
+      and comparison.compare(quantity, own, other, neighbor.distance).agrees
+  })
+}
+
+fn sites_of(network: Network, readings: [Reading?], air: [AirTemperature?]) -> List<Site?> {
+  List.filled_by(readings.size, i => site_of(readings[i], network.stations[i].height, air[i]))
 }
 
 // Only a reading that has passed its own checks is compared with others.
@@ -88,6 +130,9 @@ fn opinions_of(
 ) -> List<Opinion> {
   claim result.size <= neighbors.size
   claim every opinion in result { sites[opinion.neighbor] is not none }
+  claim every group: List<Bool> {
+    jury.support_among(result, group) >= backers(site, neighbors, quantity, sites, group)
+  }
 
   own = site else return []
   neighbors.filter_map(neighbor => {
