@@ -32,3 +32,31 @@ test "pressure is adjusted by the accepted temperatures, and never by a rejected
   expect fell_pressure_status(temperature, 925.0) == "accepted"
   expect fell_pressure_status(temperature, 937.0) == "rejected"
 }
+
+type Minute = Int where 0 <= it <= 720
+
+// Values may be anything that a report can carry, so most are far out of range.
+data Sender { height: stations.Height, reports: List<(Minute, Values)> }
+
+test "whatever is reported, each sensor gets one row, with a value or a reason" (
+  first: Sender,
+  others: List<Sender>,
+) {
+  senders = [first] + others
+  var list = "id,latitude,longitude,height,key\n"
+  for i, sender in senders {
+    list.add("s{i.zero_pad(4)},65,25,{sender.height},0123456789abcdef\n")
+  }
+
+  histories: List<History> = senders.map(sender => {
+    sender.reports.map(((age, values)) => (noon - 1m * age, values)).sorted_by(((time, _)) => time)
+  })
+
+  rows = csv.rows(build(stations.parse(list), histories, noon - 1h), ',')
+  expect rows.size == 1 + 4 * senders.size
+  for row in rows[1..] {
+    [_, _, _, _, _, _, value, status, reason, detail] = row[..] else panic("a row has ten cells")
+    expect value.is_empty() == (status == "rejected" or status == "missing")
+    if status == "rejected" { expect not reason.is_empty() and not detail.is_empty() }
+  }
+}
