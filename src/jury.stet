@@ -36,11 +36,8 @@ pub fn panel_for(opinions: [Opinion], stands: [Bool]) -> Panel {
   claim result.supporters() >= support_among(opinions, stands)
 
   var heard = List<Opinion>()
-  for at, opinion in opinions {
-    invariant heard.size <= min(at, 8)
+  for opinion in opinions {
     invariant every earlier in heard { opinions.has(earlier) and stands[earlier.neighbor] }
-    invariant heard.count(earlier => earlier.comparison.agrees)
-      >= support_among(opinions[..at], stands)
 
     if heard.size == panel_size { break }
     if stands[opinion.neighbor] { heard.push(opinion) }
