@@ -1,4 +1,5 @@
 // Checks a sensor's reading against its own past.
+import ./observation { Observation }
 import ./quantity { Quantity, Tenths, Value }
 import ./report { Values }
 import ./stations { Height }
@@ -31,17 +32,19 @@ const max_jump_time = 3h
 const min_speed_for_direction: Tenths = 2.0
 
 // A station's reports from the `span` up to a cutoff, oldest first.
-pub type History = List<(Moment, Values)>
+pub type History = List<(Moment, Observation)>
 
 pub data Sample { time: Moment, value: Value }
 
 // What a sensor's own past says about its reading.
 pub type Finding = steady | jump(from: Sample) | impossible | stuck(since: Moment) | calm
 
-// `track` is the sensor's earlier values, oldest first, without the meaningless ones and the jumps.
+// `track` is the sensor's earlier values, oldest first, without the meaningless ones, the rejected
+// ones and the jumps. It's all that the neighbors are told of the sensor's past.
 pub data Reading { time: Moment, value: Value, finding: Finding, track: List<Sample> = [] }
 
-// Returns the sensor's latest reading, if that's from after `window_start`.
+// Returns the sensor's latest reading, if that's from after `window_start` and no set has rejected
+// it yet. One may have, if the interval has since been made longer or the clock set back.
 pub fn latest_reading(
   history: History,
   quantity: Quantity,
@@ -60,13 +63,13 @@ pub fn latest_reading(
     }
   }
 
-  last = try history.find_last_where(((_, values)) => values.of(quantity) is not none)
-  (time, values) = history[last]
-  if time <= window_start { return none }
+  last = try history.find_last_where(((_, report)) => report.values.of(quantity) is not none)
+  (time, Observation { values, rejected }) = history[last]
+  if time <= window_start or rejected.has(quantity) { return none }
   latest = Sample { time, value: try values.of(quantity) }
 
   earlier = meaningful_samples(history[..last], quantity, height)
-  track = without_jumps(quantity, earlier)
+  track = without_jumps(quantity, unrejected_samples(history[..last], quantity, height))
   finding: Finding = if not quantity.is_possible(latest.value, height) {
     :impossible
   } else if is_too_calm(quantity, values) {
@@ -84,15 +87,31 @@ pub fn latest_reading(
 
 // An error code says nothing about the weather, and mustn't hide that a sensor is stuck. Nor is a
 // vane stuck just because it rests in a calm.
+fn meaningful_sample(time: Moment, values: Values, quantity: Quantity, height: Height) -> Sample? {
+  value = try values.of(quantity)
+  if not quantity.is_possible(value, height) or is_too_calm(quantity, values) { return none }
+  Sample { time, value }
+}
+
+// These include the rejected ones, or withholding a stuck sensor would in time set it free.
 fn meaningful_samples(
-  reports: [(Moment, Values)],
+  reports: [(Moment, Observation)],
   quantity: Quantity,
   height: Height,
 ) -> List<Sample> {
-  reports.filter_map(((time, values)) => {
-    value = try values.of(quantity)
-    if not quantity.is_possible(value, height) or is_too_calm(quantity, values) { return none }
-    Sample { time, value }
+  reports.filter_map(((time, report)) => meaningful_sample(time, report.values, quantity, height))
+}
+
+// The rejected ones have to go before the jumps do, or the good values after one would be taken for
+// jumps from it.
+fn unrejected_samples(
+  reports: [(Moment, Observation)],
+  quantity: Quantity,
+  height: Height,
+) -> List<Sample> {
+  reports.filter_map(((time, report)) => {
+    if report.rejected.has(quantity) { return none }
+    meaningful_sample(time, report.values, quantity, height)
   })
 }
 

@@ -1,11 +1,19 @@
 const noon = Moment.from_seconds(1_799_323_200)  // 2027-01-07T12:00:00Z
+const nothing = Values { temperature: none, pressure: none, wind_speed: none, wind_direction: none }
 
 // The finding for the last of these values, which are `step` apart and end at noon.
 fn finding_for(series: [Value], step: Duration, quantity: Quantity = :temperature) -> Finding? {
   history: History = List.filled_by(series.size, i => {
     value = series[i]
     time = noon - step * (series.size - 1 - i)
-    (time, Values { temperature: value, pressure: value, wind_speed: value, wind_direction: value })
+    values = Values {
+      temperature: value,
+      pressure: value,
+      wind_speed: value,
+      wind_direction: value,
+    }
+
+    (time, Observation { values })
   })
 
   latest_reading(history, quantity, 0, noon - 1h)?.finding
@@ -43,11 +51,8 @@ test "any movement frees a sensor, but an error code doesn't" {
 
 test "a report that lacks a value doesn't hide the one before" {
   history: History = [
-    (
-      noon - 10m,
-      Values { temperature: -5.0, pressure: none, wind_speed: none, wind_direction: none },
-    ),
-    (noon, Values { temperature: none, pressure: 1_000.0, wind_speed: none, wind_direction: none }),
+    (noon - 10m, Observation { values: Values { ..nothing, temperature: -5.0 } }),
+    (noon, Observation { values: Values { ..nothing, pressure: 1_000.0 } }),
   ]
   expect latest_reading(history, :temperature, 0, noon - 1h)?.time == noon - 10m
   expect latest_reading(history, :wind_speed, 0, noon - 1h) is none
@@ -78,7 +83,7 @@ fn vane_finding(winds: [(Value?, Value)]) -> Finding? {
   history: History = List.filled_by(winds.size, i => {
     (wind_speed, direction) = winds[i]
     values = Values { temperature: none, pressure: none, wind_speed, wind_direction: direction }
-    (noon - 1h * (winds.size - 1 - i), values)
+    (noon - 1h * (winds.size - 1 - i), Observation { values })
   })
 
   latest_reading(history, :wind_direction, 0, noon - 1h)?.finding
@@ -102,4 +107,32 @@ test "a vane is stuck if it stays still in a wind, but not if it rested in a cal
 test "a jump can't hide in small steps" {
   expect finding_for([-20.0, -20.0, -17.5, -15.0, -12.5, -10.0], 1m)
     == :jump(Sample { time: noon - 4m, value: -20.0 })
+}
+
+// Hourly temperatures that end at noon, each with whether a set has rejected it.
+fn reading_after(series: [(Value, Bool)]) -> Reading? {
+  history: History = List.filled_by(series.size, i => {
+    (temperature, is_rejected) = series[i]
+    var report = Observation { values: Values { ..nothing, temperature } }
+    if is_rejected { report.rejected.add(:temperature) }
+    (noon - 1h * (series.size - 1 - i), report)
+  })
+
+  latest_reading(history, :temperature, 0, noon - 2h)
+}
+
+test "a rejected value is left off the track, and no jump is measured from it" {
+  reading = reading_after([(-25.0, true), (-5.0, false), (-17.0, false)]) else panic("there's one")
+  expect reading.track == [Sample { time: noon - 1h, value: -5.0 }]
+  expect reading.finding == :jump(reading.track[0])
+}
+
+test "a sensor stays stuck once its readings have been rejected" {
+  var series = List<(Value, Bool)>.filled(12, (0.0, true))
+  series.push((0.0, false))
+  expect reading_after(series)?.finding == :stuck(noon - 12h)
+}
+
+test "a rejected reading isn't screened again, and the one before doesn't take its place" {
+  expect reading_after([(-5.0, false), (-25.0, true)]) is none
 }

@@ -316,3 +316,47 @@ test "a vane that points against its neighbors is withheld, and so is one in a c
       == ",rejected,calm,0.0 was measured in too little wind"
   })
 }
+
+// Each station reads about -5 from ten past eleven, and at noon a cold snap reaches three of them.
+// It's milder at b, so the others rely on b's having dropped too.
+test "a reading that an earlier set rejected doesn't count against a cold snap" {
+  town = ["a", "b", "c", "d", "e", "f"]
+  var list = "id,latitude,longitude,height,key\n"
+  for i, id in town { list.add("{id},60.0{i},25,0,{key_of(id)}\n") }
+
+  scenarios.run(main, autostart: false, files: [("stations.csv", list)], () => {
+    move_clock(noon - 1h - Clock.now())
+    start(arguments)
+    is_b_faulty = each(false, true)
+    for station in town {
+      if station == "b" and not is_b_faulty { continue }
+      expect send_report(station, noon - 1h, "{if station == "b" { -25 } else { -5 }} - - -")
+        == "OK saved"
+    }
+
+    skip_to(noon - 50m)
+    if is_b_faulty {
+      expect row_of(fetch("latest"), "b").starts_with(",rejected,outlier")
+
+      // Neither a restart nor a repeat of the report makes the server forget.
+      power_loss()
+      start(arguments)
+      expect send_report("b", noon - 1h, "-25 - - -") == "OK repeat"
+    }
+
+    skip_to(noon)
+    for i, station in town {
+      for step in 1..=5 {
+        expect send_report(station, noon - 1h + 10m * step, "-5.{step % 2} - - -") == "OK saved"
+      }
+
+      expect send_report(station, noon, "{[-20, -17, -20, -5, -5, -5][i]} - - -") == "OK saved"
+    }
+
+    skip_to(noon + 10m)
+    set = fetch("latest")
+    expect row_of(set, "a").starts_with("-20.0,accepted,confirmed_jump")
+    expect row_of(set, "b").starts_with("-17.0,accepted,confirmed_jump")
+    expect row_of(set, "c").starts_with("-20.0,accepted,confirmed_jump")
+  })
+}

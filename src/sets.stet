@@ -18,11 +18,16 @@ type Status = accepted | unchecked | rejected | missing
 // people.
 data Entry { value: Value? = none, status: Status, reason: Text = "", detail: Text = "" }
 
+// A reading that a set rejected. `station` is a position in the network's list.
+pub data Rejection { station: Size, quantity: Quantity, time: Moment }
+
+pub data Screened { csv: Text, rejections: List<Rejection> }
+
 // `histories` has an item for each of the network's stations.
-pub fn build(network: Network, histories: [History], window_start: Moment) -> Text {
+pub fn build(network: Network, histories: [History], window_start: Moment) -> Screened {
   require histories.size == network.stations.size
 
-  var writer = csv.Writer.for_programs(',', :lf)
+  var writer = csv.Writer.for_programs(',', :lf), rejections = List<Rejection>()
   writer.write_row(columns)
 
   // Temperature comes first, and the pressures are then screened with its help.
@@ -34,6 +39,10 @@ pub fn build(network: Network, histories: [History], window_start: Moment) -> Te
 
     for i, verdict in screening.screen(network, quantity, readings, air) {
       if quantity is :temperature { air[i] = screening.accepted_air(readings[i], verdict) }
+      if verdict is :rejected(_) and readings[i] is some(reading) {
+        rejections.push(Rejection { station: i, quantity, time: reading.time })
+      }
+
       station = network.stations[i]
       entry = entry_for(readings[i], verdict, network)
       writer.write_row([
@@ -51,7 +60,7 @@ pub fn build(network: Network, histories: [History], window_start: Moment) -> Te
     }
   }
 
-  writer.take_text()
+  Screened { csv: writer.take_text(), rejections }
 }
 
 // A rejected value is only mentioned in the detail, so that a model that ignores the status still

@@ -1,3 +1,4 @@
+import ./observation { Observation }
 import ./report { Values }
 
 const noon = Moment.from_seconds(1_799_323_200)  // 2027-01-07T12:00:00Z
@@ -16,12 +17,11 @@ fn fell_pressure_status(temperature: Value?, pressure: Value) -> Text {
       wind_direction: none,
     }
 
-    histories.push([
-      (noon, if is_fell { Values { ..values, temperature, pressure } } else { values }),
-    ])
+    sent = if is_fell { Values { ..values, temperature, pressure } } else { values }
+    histories.push([(noon, Observation { values: sent })])
   }
 
-  rows = csv.rows(build(stations.parse(list), histories, noon - 1h), ',')
+  rows = csv.rows(build(stations.parse(list), histories, noon - 1h).csv, ',')
   row = rows.first_where(cells => cells[0] == "fell" and cells[4] == "pressure")
     else panic("no row")
   row[7]
@@ -36,7 +36,7 @@ test "pressure is adjusted by the accepted temperatures, and never by a rejected
 type Minute = Int where 0 <= it <= 720
 
 // Values may be anything that a report can carry, so most are far out of range.
-data Sender { height: stations.Height, reports: List<(Minute, Values)> }
+data Sender { height: stations.Height, reports: List<(Minute, Observation)> }
 
 test "whatever is reported, each sensor gets one row, with a value or a reason" (
   first: Sender,
@@ -49,10 +49,10 @@ test "whatever is reported, each sensor gets one row, with a value or a reason" 
   }
 
   histories: List<History> = senders.map(sender => {
-    sender.reports.map(((age, values)) => (noon - 1m * age, values)).sorted_by(((time, _)) => time)
+    sender.reports.map(((age, report)) => (noon - 1m * age, report)).sorted_by(((time, _)) => time)
   })
 
-  rows = csv.rows(build(stations.parse(list), histories, noon - 1h), ',')
+  rows = csv.rows(build(stations.parse(list), histories, noon - 1h).csv, ',')
   expect rows.size == 1 + 4 * senders.size
   for row in rows[1..] {
     [_, _, _, _, _, _, value, status, reason, detail] = row[..] else panic("a row has ten cells")

@@ -2,7 +2,8 @@
 import server/saved_state
 import server/store
 import ./history { History }
-import ./report { Report, Values }
+import ./observation { Observation }
+import ./report { Report }
 import ./schedule { Schedule }
 import ./sets
 import ./stations { Network, StationId }
@@ -18,7 +19,7 @@ const max_clock_lead = 5m
 pub data PublishedSet { csv: Text }
 
 pub type State {
-  reports: store.Table<(StationId, Moment), Values> = store.Table(),
+  reports: store.Table<(StationId, Moment), Observation> = store.Table(),
   published: store.Table<Moment, PublishedSet, store.OnDisk> = store.Table(),
 }
 
@@ -48,14 +49,14 @@ pub fn State.receive(edit self, report: Report, schedule: Schedule, now: Moment)
   Report { station, time, values } = report
   if time > now + max_clock_lead { fail :future }
   if time < now - retention { fail :expired }
-  if @reports.get((station, time)) == values { return :repeat }
+  if @reports.get((station, time))?.values == values { return :repeat }
 
   minute = time.round_down(1m)
   if @reports.all().from((station, minute)).before((station, minute + 1m)).count() > 0 {
     fail :conflict
   }
 
-  @reports.insert((station, time), values)
+  @reports.insert((station, time), Observation { values })
   _ = @reports.remove_range(:between((station, Moment.epoch()), (station, now - retention)))
 
   // A cutoff from before the first start, or deep in an outage, has passed without getting a set.
@@ -72,12 +73,18 @@ fn State.history_of(self, station: StationId, cutoff: Moment) -> History {
 
 // ## Sets
 
-// Publishes the oldest set that's due, if there is one, and returns its cutoff.
+// Publishes the oldest set that's due, if there is one, and returns its cutoff. The readings that
+// it rejects are marked in the same change, so that no later set can take them as evidence.
 pub fn State.publish_next(edit self, network: Network, schedule: Schedule, now: Moment) -> Moment? {
   cutoff = try schedule.next_to_publish(@latest_cutoff(schedule.latest_due(now)), now)
   histories = network.stations.map(station => @history_of(station.id, cutoff))
-  csv = sets.build(network, histories, schedule.window_start(cutoff))
-  @published.insert(cutoff, PublishedSet { csv })
+  set = sets.build(network, histories, schedule.window_start(cutoff))
+  @published.insert(cutoff, PublishedSet { csv: set.csv })
+  for rejection in set.rejections {
+    key = (network.stations[rejection.station].id, rejection.time)
+    _ = @reports.update(key, report => report.rejected.add(rejection.quantity))
+  }
+
   cutoff
 }
 

@@ -1,3 +1,6 @@
+import ./observation { Rejections }
+import ./report { Values }
+
 const noon = Moment.from_seconds(1_799_323_200)  // 2027-01-07T12:00:00Z
 const hourly = Schedule { interval: 1h, wait: 10m }
 
@@ -86,4 +89,26 @@ test "the store refuses to change or remove a set" {
 
   saved_state.run_rules(before, after, edit tx)
   expect tx.broken_rule is not none
+}
+
+test "a set marks the readings that it rejects, and no others" {
+  var state = State {}, faulty = report_at(noon)
+  faulty.values.pressure = 0.0
+  _ = state.receive(report_at(noon - 10m), hourly, noon)
+  _ = state.receive(faulty, hourly, noon)
+  expect state.publish_next(one_station(), hourly, noon + 10m) == noon
+  expect state.reports.all().values().map(report => report.rejected)
+    == [Rejections {}, Rejections { pressure: true }]
+}
+
+test "a rejected reading doesn't come back when the interval is made longer" {
+  var state = State {}, faulty = report_at(noon + 10m)
+  faulty.values.temperature = -99.9
+  _ = state.receive(faulty, hourly, noon + 10m)
+  expect state.publish_next(one_station(), Schedule { interval: 10m, wait: 0s }, noon + 10m)
+    == noon + 10m
+  expect state.publish_next(one_station(), hourly, noon + 70m) == noon + 1h
+  expect (state.set_at(noon + 1h) else panic("it was published")).csv.contains(
+    "temperature,,,missing"
+  )
 }
