@@ -33,11 +33,15 @@ pub fn Panel.contradicts(self) -> Bool { not @confirms() and @dissenters() >= di
 pub fn panel_for(opinions: [Opinion], stands: [Bool]) -> Panel {
   claim every opinion in result.opinions { opinions.has(opinion) and stands[opinion.neighbor] }
   claim result.opinions.size <= opinions.size
+  claim result.opinions
+    == first_eight(opinions.filter(opinion => stands.get(opinion.neighbor) == true))
   claim result.supporters() >= support_among(opinions, stands)
 
   var heard = List<Opinion>()
-  for opinion in opinions {
+  for at, opinion in opinions {
     invariant every earlier in heard { opinions.has(earlier) and stands[earlier.neighbor] }
+    invariant heard.size <= 8
+    invariant heard == opinions[..at].filter(earlier => stands.get(earlier.neighbor) == true)
 
     if heard.size == panel_size { break }
     if stands[opinion.neighbor] { heard.push(opinion) }
@@ -45,6 +49,8 @@ pub fn panel_for(opinions: [Opinion], stands: [Bool]) -> Panel {
 
   Panel { opinions: heard }
 }
+
+pub spec fn first_eight<T: Exact>(items: [T]) -> [T] { items[..min(items.size, 8)] }
 
 // How many of a reading's eight nearest neighbors are in a group and agree with it.
 pub spec fn support_among(opinions: [Opinion], group: [Bool]) -> Int {

@@ -1,4 +1,6 @@
 // Gives each reading of one quantity its verdict.
+part proofs/screening
+
 import ./comparison { Site }
 import ./history { Reading }
 import ./jury { Opinion, Panel }
@@ -29,6 +31,33 @@ pub fn screen(
   claim every verdict in result {
     every opinion in evidence_for(verdict) {
       result[opinion.neighbor] is :accepted(_) | :unchecked(_)
+    }
+  }
+
+  // The evidence on a sound reading comes from just its eight nearest neighbors that weren't
+  // rejected.
+  claim every i, verdict in result {
+    if readings[i]?.finding is some(:steady | :jump(_)) {
+      witnesses(evidence_for(verdict))
+        == jury.first_eight(kept_neighbors(network.neighbors[i], result))
+    }
+  }
+
+  // No station is heard twice, or about itself.
+  claim every i, verdict in result {
+    not witnesses(evidence_for(verdict)).has(i) and has_no_repeats(witnesses(evidence_for(verdict)))
+  }
+
+  // Each opinion is the comparison of those two stations' own readings.
+  claim every i, verdict in result {
+    every opinion in evidence_for(verdict) {
+      is_true_opinion(
+        opinion,
+        sites_of(network, readings, air)[i],
+        network.neighbors[i],
+        quantity,
+        sites_of(network, readings, air),
+      )
     }
   }
 
@@ -66,16 +95,67 @@ pub fn screen(
   opinions =
     List.filled_by(sites.size, i => opinions_of(sites[i], network.neighbors[i], quantity, sites))
   stands = jury.deliberate(opinions)
-  List.filled_by(
+  verdicts = List.filled_by(
     readings.size,
     i => verdict_on(readings[i], stands[i], jury.panel_for(opinions[i], stands)),
   )
+
+  prove every j in 0..sites.size {
+    (verdicts[j] is :accepted(_) | :unchecked(_)) == (sites[j] is not none and stands[j])
+  }
+
+  prove every i in 0..sites.size {
+    if sites[i] is not none {
+      witnesses(evidence_for(verdicts[i]))
+        == jury.first_eight(kept_neighbors(network.neighbors[i], verdicts))
+    }
+  } by {
+    standing_are_kept(opinions[i], network.neighbors[i], sites, stands, verdicts)
+  }
+
+  prove every i in 0..sites.size {
+    not kept_neighbors(network.neighbors[i], verdicts).has(i)
+      and has_no_repeats(kept_neighbors(network.neighbors[i], verdicts))
+  } by {
+    kept_are_distinct(network.neighbors[i], verdicts)
+  }
+
+  verdicts
 }
 
 spec fn evidence_for(verdict: Verdict) -> [Opinion] {
   match verdict {
     :accepted(panel) | :unchecked(panel) | :rejected(:contradicted(panel)) => panel.opinions
     :missing | :rejected(_) => []
+  }
+}
+
+spec fn witnesses(opinions: [Opinion]) -> [Size] { opinions.map(opinion => opinion.neighbor) }
+
+spec fn kept_neighbors(neighbors: [Neighbor], verdicts: [Verdict]) -> [Size] {
+  neighbors
+    .map(neighbor => neighbor.station)
+    .filter(station => verdicts.get(station) is some(:accepted(_) | :unchecked(_)))
+}
+
+spec fn is_true_opinion(
+  opinion: Opinion,
+  site: Site?,
+  neighbors: [Neighbor],
+  quantity: Quantity,
+  sites: [Site?],
+) -> Bool {
+  any neighbor in neighbors {
+    opinion.neighbor == neighbor.station
+      and site is some(own)
+      and sites.get(neighbor.station) is some(some(other))
+      and opinion.comparison == comparison.compare(quantity, own, other, neighbor.distance)
+  }
+}
+
+spec fn has_no_repeats(stations: [Size]) -> Bool {
+  every i in 0..stations.size {
+    every j in 0..i { stations[j] != stations[i] }
   }
 }
 
@@ -110,6 +190,15 @@ spec fn backers(
 }
 
 fn sites_of(network: Network, readings: [Reading?], air: [AirTemperature?]) -> List<Site?> {
+  claim result.size == readings.size
+  claim every i, site in result {
+    if readings[i] is some(reading) and reading.finding is :steady | :jump(_) {
+      site == Site { reading, height: network.stations[i].height, air: air[i] }
+    } else {
+      site is none
+    }
+  }
+
   List.filled_by(readings.size, i => site_of(readings[i], network.stations[i].height, air[i]))
 }
 
@@ -130,6 +219,13 @@ fn opinions_of(
 ) -> List<Opinion> {
   claim result.size <= neighbors.size
   claim every opinion in result { sites[opinion.neighbor] is not none }
+  claim if site is not none {
+    witnesses(result) == neighbors
+      .map(neighbor => neighbor.station)
+      .filter(station => sites.get(station) is some(some(_)))
+  }
+
+  claim every opinion in result { is_true_opinion(opinion, site, neighbors, quantity, sites) }
   claim every group: List<Bool> {
     jury.support_among(result, group) >= backers(site, neighbors, quantity, sites, group)
   }

@@ -44,6 +44,44 @@ pub type Network {
   pub readonly neighbors: List<List<Neighbor>>,  // for each station, nearest first
   keys: Map<Text, SigningKey>,
 }
+  // No station is listed twice, so two positions are two stations.
+  claim every i in 0..@stations.size {
+    every j in 0..i { @stations[j].id != @stations[i].id }
+  }
+
+  claim @neighbors.size == @stations.size
+    and every i in 0..@stations.size { are_neighbors_of(@neighbors[i], i, @stations) }
+
+// Whether these are the other stations within 100 km, or the nearest 64 of them.
+spec fn are_neighbors_of(neighbors: [Neighbor], center: Int, stations: [Station]) -> Bool {
+  0 <= center < stations.size
+    and neighbors.size <= 64
+    and (every neighbor in neighbors {
+      neighbor.station != center
+        and neighbor.station < stations.size
+        and kilometers_between(stations[center], stations[neighbor.station])
+          == Int(neighbor.distance)
+        and neighbor.distance <= 100
+    })
+    and are_distinct(neighbors)
+    and (every i in 0..neighbors.size {
+      every j in 0..i { neighbors[j].distance <= neighbors[i].distance }
+    })
+    and every other in 0..stations.size {
+      if other != center
+          and kilometers_between(stations[center], stations[other]) is some(kilometers)
+          and 0 <= kilometers <= 100 {
+        (any neighbor in neighbors { neighbor.station == other })
+          or (neighbors.size == 64 and neighbors[63].distance <= kilometers)
+      }
+    }
+}
+
+pub spec fn are_distinct(neighbors: [Neighbor]) -> Bool {
+  every i in 0..neighbors.size {
+    every j in 0..i { neighbors[j].station != neighbors[i].station }
+  }
+}
 
 pub type InvalidList = empty | too_long | repeated(StationId)
 
@@ -64,6 +102,11 @@ pub fn parse(text: Str) -> Network {
 
   var stations = List<Station>(), keys = Map<Text, SigningKey>()
   for entry in entries {
+    invariant every station in stations { keys.has(station.id) }
+    invariant every i in 0..stations.size {
+      every j in 0..i { stations[j].id != stations[i].id }
+    }
+
     Entry { id, latitude, longitude, height, key } = entry
     if keys.has(id) { fail InvalidList.repeated(id) }
     keys[id] = key
@@ -75,24 +118,45 @@ pub fn parse(text: Str) -> Network {
 }
 
 fn neighbors_of(center: Size, stations: [Station]) -> List<Neighbor> {
+  require center < stations.size
+  claim are_neighbors_of(result, center, stations)
+
   var nearby = List<Neighbor>()
   for i, other in stations {
+    invariant every neighbor in nearby {
+      neighbor.station != center
+        and neighbor.station < i
+        and kilometers_between(stations[center], stations[neighbor.station])
+          == Int(neighbor.distance)
+    }
+
+    invariant are_distinct(nearby)
+    invariant every j in 0..i {
+      if j != center
+          and kilometers_between(stations[center], stations[j]) is some(kilometers)
+          and 0 <= kilometers <= 100 {
+        any neighbor in nearby { neighbor.station == j }
+      }
+    }
+
     if i == center { continue }
-    kilometers = distance_km(stations[center], other).round().to_int() else panic("it's finite")
+    kilometers = kilometers_between(stations[center], other) else panic("it's finite")
     distance = Kilometers.of(kilometers) else continue
     nearby.push(Neighbor { station: i, distance })
   }
 
   nearby.sort_by(neighbor => neighbor.distance)
+  prove are_distinct(nearby)
   copy nearby.first_items(max_neighbors)
 }
 
 // The haversine formula. Rounding can take its sum just past 1 for opposite ends of the earth.
-fn distance_km(a: Station, b: Station) -> F64 {
+fn kilometers_between(a: Station, b: Station) -> Int? {
   north = ((b.latitude - a.latitude).to_radians() / 2.0).sin()
   east = ((b.longitude - a.longitude).to_radians() / 2.0).sin()
   sum = north * north + a.latitude.to_radians().cos() * b.latitude.to_radians().cos() * east * east
-  2.0 * earth_radius_km * sum.sqrt().clamp(0.0, 1.0).asin()
+  kilometers = 2.0 * earth_radius_km * sum.sqrt().clamp(0.0, 1.0).asin()
+  kilometers.round().to_int()
 }
 
 // Returns whether the station is listed, and `signature` is the message's HMAC under its key.
