@@ -1,5 +1,7 @@
 // Decides which readings stand, given which neighbors agree with which. Readings are known here
 // only by their positions in the list of stations.
+part proofs/jury
+
 import ./comparison { Comparison }
 import ./quantity { Tenths }
 
@@ -36,6 +38,9 @@ pub fn panel_for(opinions: [Opinion], stands: [Bool]) -> Panel {
   claim result.opinions
     == first_eight(opinions.filter(opinion => stands.get(opinion.neighbor) == true))
   claim result.supporters() >= support_among(opinions, stands)
+  claim every group: List<Bool> {
+    if all_stand(group, stands) and is_outvoted(opinions, group) { result.contradicts() }
+  }
 
   var heard = List<Opinion>()
   for at, opinion in opinions {
@@ -47,6 +52,7 @@ pub fn panel_for(opinions: [Opinion], stands: [Bool]) -> Panel {
     if stands[opinion.neighbor] { heard.push(opinion) }
   }
 
+  proof outvoted_is_contradicted(opinions, stands, heard)
   Panel { opinions: heard }
 }
 
@@ -66,9 +72,38 @@ pub spec fn holds_together(group: [Bool], opinions: [List<Opinion>]) -> Bool {
   }
 }
 
+// Whether three members of a group disagree with a reading, and at most one neighbor of any kind
+// agrees. Those beyond the group's eighth member needn't be counted, as they'd never be heard.
+pub spec fn is_outvoted(opinions: [Opinion], group: [Bool]) -> Bool {
+  any reach in 0..=opinions.size { is_outvoted_within(opinions, reach, group) }
+}
+
+pub spec fn is_outvoted_within(opinions: [Opinion], reach: Int, group: [Bool]) -> Bool {
+  if reach < 0 or reach > opinions.size { return false }
+  outvotes(opinions[..reach], group)
+    and (reach == opinions.size or fills_panel(opinions[..reach], group))
+}
+
+pub spec fn outvotes(opinions: [Opinion], group: [Bool]) -> Bool {
+  opinions.count(opinion => opinion.comparison.agrees) <= 1
+    and opinions.count(
+      opinion => group.get(opinion.neighbor) == true and not opinion.comparison.agrees
+    ) >= 3
+}
+
+pub spec fn fills_panel(opinions: [Opinion], group: [Bool]) -> Bool {
+  opinions.count(opinion => group.get(opinion.neighbor) == true) >= 8
+}
+
 spec fn all_stand(group: [Bool], stands: [Bool]) -> Bool {
   group.size == stands.size and every i in 0..group.size {
     if group[i] { stands[i] }
+  }
+}
+
+spec fn have_fallen(group: [Bool], opinions: [List<Opinion>], stands: [Bool]) -> Bool {
+  stands.size == opinions.size and every i in 0..opinions.size {
+    if is_outvoted(opinions[i], group) { not stands[i] }
   }
 }
 
@@ -89,8 +124,23 @@ pub fn deliberate(opinions: [List<Opinion>]) -> List<Bool> {
     }
   }
 
+  // A reading that such a group outvotes falls, whatever else is in dispute.
+  claim every group: List<Bool> {
+    if holds_together(group, opinions) {
+      every i in 0..opinions.size {
+        if is_outvoted(opinions[i], group) { not result[i] }
+      }
+    }
+  }
+
   var stands = List.filled(opinions.size, true)
-  for _ in 0..max_rounds {
+  for round in 0..max_rounds {
+    invariant every group: List<Bool> {
+      if holds_together(group, opinions) {
+        all_stand(group, stands) and (round == 0 or have_fallen(group, opinions, stands))
+      }
+    }
+
     loop {
       decreases stands.count(is_standing => is_standing)
 
@@ -131,12 +181,22 @@ fn remove_worst(opinions: [List<Opinion>], edit stands: List<Bool>) -> Bool {
     if holds_together(group, opinions) and all_stand(group, old stands) { all_stand(group, stands) }
   }
 
+  // It only stops once nothing that's outvoted is left.
+  claim every group: List<Bool> {
+    if not result and all_stand(group, stands) { have_fallen(group, opinions, stands) }
+  }
+
   panels = opinions.map(of_one => panel_for(of_one, stands))
   severities =
     List.filled_by(panels.size, i => if stands[i] { severity_of(panels[i]) } else { none })
 
   var has_removed = false
+  spec worst = worst_among(severities)
+  spec stood = stands
   for i, panel in panels {
+    invariant has_removed or stands == stood
+    invariant if worst is some(at) and at < i { has_removed }
+
     severity = severities[i] else continue
     has_worse = panel.opinions.any(
       opinion => severities[opinion.neighbor] is some(other) and other > severity
@@ -156,6 +216,11 @@ fn reconsider(opinions: [List<Opinion>], edit stands: List<Bool>) -> Bool {
   require stands.size == opinions.size
   claim all_stand(old stands, stands)
   claim every i in 0..opinions.size { stands[i] or panel_for(opinions[i], stands).contradicts() }
+  claim every group: List<Bool> {
+    if all_stand(group, old stands) and have_fallen(group, opinions, old stands) {
+      have_fallen(group, opinions, stands)
+    }
+  }
 
   var has_restored = false
   loop {

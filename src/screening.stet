@@ -91,6 +91,18 @@ pub fn screen(
     }
   }
 
+  // A reading that such a group outvotes is rejected.
+  claim every group: List<Bool> {
+    all_sites = sites_of(network, readings, air)
+    if is_shared_weather(group, network, quantity, all_sites) {
+      every i in 0..group.size {
+        if is_outvoted(all_sites[i], network.neighbors[i], quantity, all_sites, group) {
+          result[i] is :rejected(:contradicted(_))
+        }
+      }
+    }
+  }
+
   sites = sites_of(network, readings, air)
   opinions =
     List.filled_by(sites.size, i => opinions_of(sites[i], network.neighbors[i], quantity, sites))
@@ -189,6 +201,31 @@ spec fn backers(
   })
 }
 
+// Whether three members of a group disagree with a reading, and at most one neighbor of any kind
+// agrees. Those beyond the group's eighth member needn't be counted, as they'd never be heard.
+spec fn is_outvoted(
+  site: Site?,
+  neighbors: [Neighbor],
+  quantity: Quantity,
+  sites: [Site?],
+  group: [Bool],
+) -> Bool {
+  own = site else return false
+  any reach in 0..=neighbors.size {
+    near = opinions_from(neighbors[..reach], own, quantity, sites)
+    jury.outvotes(near, group) and (reach == neighbors.size or jury.fills_panel(near, group))
+  }
+}
+
+spec fn opinions_from(
+  neighbors: [Neighbor],
+  own: Site,
+  quantity: Quantity,
+  sites: [Site?],
+) -> [Opinion] {
+  neighbors.filter_map(neighbor => opinion_of(own, neighbor, quantity, sites))
+}
+
 fn sites_of(network: Network, readings: [Reading?], air: [AirTemperature?]) -> List<Site?> {
   claim result.size == readings.size
   claim every i, site in result {
@@ -217,6 +254,7 @@ fn opinions_of(
   quantity: Quantity,
   sites: [Site?],
 ) -> List<Opinion> {
+  proved require every neighbor in neighbors { neighbor.station < sites.size }
   claim result.size <= neighbors.size
   claim every opinion in result { sites[opinion.neighbor] is not none }
   claim if site is not none {
@@ -230,14 +268,29 @@ fn opinions_of(
     jury.support_among(result, group) >= backers(site, neighbors, quantity, sites, group)
   }
 
+  claim every group: List<Bool> {
+    if is_outvoted(site, neighbors, quantity, sites, group) { jury.is_outvoted(result, group) }
+  }
+
   own = site else return []
-  neighbors.filter_map(neighbor => {
-    other = try sites[neighbor.station]
-    Opinion {
-      neighbor: neighbor.station,
-      comparison: comparison.compare(quantity, own, other, neighbor.distance),
-    }
-  })
+  proof outvoted_by_opinions(own, neighbors, quantity, sites)
+  neighbors.filter_map(neighbor => opinion_of(own, neighbor, quantity, sites))
+}
+
+fn opinion_of(own: Site, neighbor: Neighbor, quantity: Quantity, sites: [Site?]) -> Opinion? {
+  claim if sites[neighbor.station] is some(other) {
+    result is some(opinion)
+      and opinion.neighbor == neighbor.station
+      and opinion.comparison == comparison.compare(quantity, own, other, neighbor.distance)
+  } else {
+    result is none
+  }
+
+  other = try sites[neighbor.station]
+  Opinion {
+    neighbor: neighbor.station,
+    comparison: comparison.compare(quantity, own, other, neighbor.distance),
+  }
 }
 
 fn verdict_on(reading: Reading?, stands: Bool, take panel: Panel) -> Verdict {

@@ -29,3 +29,28 @@ proof fn kept_are_distinct(neighbors: [Neighbor], verdicts: [Verdict]) {
   require stations.are_distinct(neighbors)
   claim has_no_repeats(kept_neighbors(neighbors, verdicts))
 }
+
+// The nearest neighbors' opinions are the first of all the opinions.
+proof fn outvoted_by_opinions(
+  own: Site,
+  neighbors: [Neighbor],
+  quantity: Quantity,
+  sites: [Site?],
+) {
+  require every neighbor in neighbors { neighbor.station < sites.size }
+  claim every group: List<Bool> {
+    every reach in 0..=neighbors.size {
+      near = opinions_from(neighbors[..reach], own, quantity, sites)
+      if jury.outvotes(near, group) and (reach == neighbors.size or jury.fills_panel(near, group)) {
+        jury.is_outvoted(opinions_from(neighbors, own, quantity, sites), group)
+      }
+    }
+  } by {
+    all = opinions_from(neighbors, own, quantity, sites)
+    first = opinions_from(neighbors[..reach], own, quantity, sites)
+    prove neighbors == neighbors[..reach] + neighbors[reach..]
+    prove all == first + opinions_from(neighbors[reach..], own, quantity, sites)
+    prove all[..first.size] == first
+    prove jury.is_outvoted_within(all, first.size, group)
+  }
+}
