@@ -1,4 +1,6 @@
 // Checks a sensor's reading against its own past.
+part proofs/history
+
 import ./observation { Observation }
 import ./quantity { Quantity, Tenths, Value }
 import ./report { Values }
@@ -53,14 +55,31 @@ pub fn latest_reading(
 ) -> Reading? {
   claim if result is some(reading) { reading.time > window_start }
 
-  // These limits are written out again, so that a slip in `is_possible` can't change both.
-  claim if result is some(reading) and reading.finding is not :impossible {
-    match quantity {
-      :temperature => -60 <= reading.value <= 45
-      :pressure => 900 <= quantity.at_sea_level(reading.value, height) <= 1_090
-      :wind_speed => 0 <= reading.value <= 75
-      :wind_direction => 0 <= reading.value <= 360
+  // It's the sensor's latest value, and is left out only if it's too old or already rejected.
+  claim if history.last_where(((_, report)) => report.values.of(quantity) is not none)
+      is some((time, report)) {
+    if time > window_start and not report.rejected.has(quantity) {
+      result is some(reading)
+        and reading.time == time
+        and reading.value == report.values.of(quantity)
+        and (reading.finding is :calm)
+          == (is_in_range(quantity, reading.value, height) and is_in_calm(quantity, report.values))
+    } else {
+      result is none
     }
+  } else {
+    result is none
+  }
+
+  claim if result is some(reading) {
+    (reading.finding is :impossible) == not is_in_range(quantity, reading.value, height)
+  }
+
+  // Any other reading is found stuck exactly when its sensor has stopped moving.
+  claim if is_oldest_first(history)
+      and result is some(reading)
+      and reading.finding is not :impossible | :calm {
+    (reading.finding is :stuck(_)) == has_stopped(quantity, samples_in(history, quantity, height))
   }
 
   last = try history.find_last_where(((_, report)) => report.values.of(quantity) is not none)
@@ -69,6 +88,7 @@ pub fn latest_reading(
   latest = Sample { time, value: try values.of(quantity) }
 
   earlier = meaningful_samples(history[..last], quantity, height)
+  proof samples_end_with(history, last, quantity, height)
   track = without_jumps(quantity, unrejected_samples(history[..last], quantity, height))
   finding: Finding = if not quantity.is_possible(latest.value, height) {
     :impossible
@@ -85,9 +105,65 @@ pub fn latest_reading(
   Reading { time: latest.time, value: latest.value, finding, track }
 }
 
+// ## The rules, for claims
+// Their limits are written out again, so that a slip in the code can't change both.
+
+pub spec fn is_oldest_first(history: [(Moment, Observation)]) -> Bool {
+  every i in 0..history.size {
+    every j in 0..i { history[j].0 <= history[i].0 }
+  }
+}
+
+pub spec fn is_in_range(quantity: Quantity, value: Value, height: Height) -> Bool {
+  match quantity {
+    :temperature => -60 <= value <= 45
+    :pressure => 900 <= quantity.at_sea_level(value, height) <= 1_090
+    :wind_speed => 0 <= value <= 75
+    :wind_direction => 0 <= value <= 360
+  }
+}
+
+spec fn is_in_calm(quantity: Quantity, values: Values) -> Bool {
+  quantity is :wind_direction and values.wind_speed is some(speed) and 0 <= speed < 2
+}
+
+pub spec fn samples_in(
+  reports: [(Moment, Observation)],
+  quantity: Quantity,
+  height: Height,
+) -> [Sample] {
+  reports.filter_map(((time, report)) => meaningful_sample(time, report.values, quantity, height))
+}
+
+// Whether the samples end with four or more equal values, over four hours for a thermometer and six
+// for any other sensor.
+pub spec fn has_stopped(quantity: Quantity, samples: [Sample]) -> Bool {
+  latest = samples.last() else return false
+  any first in 0..samples.size - 3 {
+    latest.time - samples[first].time >= if quantity is :temperature { 4h } else { 6h }
+      and every i in first..samples.size { samples[i].value == latest.value }
+  }
+}
+
+spec fn are_oldest_first(samples: [Sample]) -> Bool {
+  every i in 0..samples.size {
+    every j in 0..i { samples[j].time <= samples[i].time }
+  }
+}
+
+// ## The checks
+
 // An error code says nothing about the weather, and mustn't hide that a sensor is stuck. Nor is a
 // vane stuck just because it rests in a calm.
 fn meaningful_sample(time: Moment, values: Values, quantity: Quantity, height: Height) -> Sample? {
+  claim if values.of(quantity) is some(value)
+      and is_in_range(quantity, value, height)
+      and not is_in_calm(quantity, values) {
+    result == Sample { time, value }
+  } else {
+    result is none
+  }
+
   value = try values.of(quantity)
   if not quantity.is_possible(value, height) or is_too_calm(quantity, values) { return none }
   Sample { time, value }
@@ -99,6 +175,8 @@ fn meaningful_samples(
   quantity: Quantity,
   height: Height,
 ) -> List<Sample> {
+  claim if is_oldest_first(reports) { are_oldest_first(result) }
+
   reports.filter_map(((time, report)) => meaningful_sample(time, report.values, quantity, height))
 }
 
@@ -122,13 +200,8 @@ fn is_too_calm(quantity: Quantity, values: Values) -> Bool {
 }
 
 fn stuck_since(quantity: Quantity, earlier: [Sample], latest: Sample) -> Moment? {
-  // Four equal values in a row over six hours are always caught.
-  claim every first in 0..earlier.size - 2 {
-    if latest.time - earlier[first].time >= 6h
-        and (every i in 0..first { earlier[i].time <= earlier[first].time })
-        and (every i in first..earlier.size { earlier[i].value == latest.value }) {
-      result is not none
-    }
+  claim if are_oldest_first(earlier) {
+    (result is not none) == has_stopped(quantity, earlier + [latest])
   }
 
   // A sensor that has just moved is never called stuck.

@@ -136,3 +136,15 @@ test "a sensor stays stuck once its readings have been rejected" {
 test "a rejected reading isn't screened again, and the one before doesn't take its place" {
   expect reading_after([(-5.0, false), (-25.0, true)]) is none
 }
+
+// The limits are NOTES.md's, after half an hour.
+test "each quantity has its own limit for a jump" {
+  (quantity, from, limit) = each<(Quantity, Value, Value)>(
+    (:temperature, -5.0, -11.0),
+    (:pressure, 1_000.0, 996.5),
+    (:wind_speed, 20.0, 9.0),
+  )
+  beyond = Value.of(limit - 0.1) else panic("it's small")
+  expect finding_for([from, limit], 30m, quantity) == :steady
+  expect finding_for([from, beyond], 30m, quantity) is some(:jump(_))
+}
