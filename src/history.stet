@@ -82,6 +82,13 @@ pub fn latest_reading(
     (reading.finding is :stuck(_)) == has_stopped(quantity, samples_in(history, quantity, height))
   }
 
+  // What the neighbors are told of its past was really reported, and never rejected.
+  claim if result is some(reading) {
+    every sample in reading.track { is_unrejected(sample, history, quantity) }
+  }
+
+  claim if result is some(reading) and reading.finding is :jump(from) { reading.track.has(from) }
+
   last = try history.find_last_where(((_, report)) => report.values.of(quantity) is not none)
   (time, Observation { values, rejected }) = history[last]
   if time <= window_start or rejected.has(quantity) { return none }
@@ -105,6 +112,27 @@ pub fn latest_reading(
   Reading { time: latest.time, value: latest.value, finding, track }
 }
 
+// A reading's past, and whether it jumped, are just as they'd be if the reports whose values were
+// rejected had never been sent. Only whether it's stuck can differ.
+pub proof fn rejected_past_is_ignored(
+  history: History,
+  quantity: Quantity,
+  height: Height,
+  window_start: Moment,
+) {
+  claim if latest_reading(history, quantity, height, window_start) is some(reading)
+      and latest_reading(without_rejected(history, quantity), quantity, height, window_start)
+        is some(other) {
+    other.track == reading.track
+      and (other == reading or reading.finding is :stuck(_) or other.finding is :stuck(_))
+  }
+
+  if history.find_last_where(((_, report)) => report.values.of(quantity) is not none)
+      is some(last) {
+    if not history[last].1.rejected.has(quantity) { latest_is_kept(history, last, quantity) }
+  }
+}
+
 // ## The rules, for claims
 // Their limits are written out again, so that a slip in the code can't change both.
 
@@ -120,6 +148,25 @@ pub spec fn is_in_range(quantity: Quantity, value: Value, height: Height) -> Boo
     :pressure => 900 <= quantity.at_sea_level(value, height) <= 1_090
     :wind_speed => 0 <= value <= 75
     :wind_direction => 0 <= value <= 360
+  }
+}
+
+spec fn without_rejected(
+  history: [(Moment, Observation)],
+  quantity: Quantity,
+) -> List<(Moment, Observation)> {
+  history.filter(((_, report)) => not report.rejected.has(quantity))
+}
+
+spec fn is_unrejected(
+  sample: Sample,
+  history: [(Moment, Observation)],
+  quantity: Quantity,
+) -> Bool {
+  any (time, report) in history {
+    time == sample.time
+      and report.values.of(quantity) == sample.value
+      and not report.rejected.has(quantity)
   }
 }
 
@@ -187,10 +234,20 @@ fn unrejected_samples(
   quantity: Quantity,
   height: Height,
 ) -> List<Sample> {
-  reports.filter_map(((time, report)) => {
-    if report.rejected.has(quantity) { return none }
-    meaningful_sample(time, report.values, quantity, height)
-  })
+  claim result == samples_in(without_rejected(reports, quantity), quantity, height)
+  claim every sample in result { is_unrejected(sample, reports, quantity) }
+
+  var samples = List<Sample>()
+  for at, (time, report) in reports {
+    invariant samples == samples_in(without_rejected(reports[..at], quantity), quantity, height)
+
+    if report.rejected.has(quantity) { continue }
+    if meaningful_sample(time, report.values, quantity, height) is some(sample) {
+      samples.push(sample)
+    }
+  }
+
+  samples
 }
 
 fn is_too_calm(quantity: Quantity, values: Values) -> Bool {
@@ -216,6 +273,8 @@ fn stuck_since(quantity: Quantity, earlier: [Sample], latest: Sample) -> Moment?
 // Measuring from the last value that wasn't itself a jump means that the return from a spike isn't
 // one, and that a sensor can't make a jump good by repeating it.
 fn without_jumps(quantity: Quantity, samples: [Sample]) -> List<Sample> {
+  claim every sample in result { samples.has(sample) }
+
   var track = List<Sample>()
   for sample in samples {
     if track.last() is some(previous) and jump_excess(quantity, previous, sample) is not none {

@@ -19,3 +19,24 @@ proof fn samples_end_with(
   prove history == history[..last] + [history[last]] + history[last + 1..]
   prove samples_in(history[last + 1..], quantity, height).size == 0
 }
+
+// Leaving out the rejected reports leaves the same one last, after the same unrejected ones.
+proof fn latest_is_kept(history: [(Moment, Observation)], last: Int, quantity: Quantity) {
+  require 0 <= last < history.size
+  require history[last].1.values.of(quantity) is not none,
+    not history[last].1.rejected.has(quantity)
+  require every i in last + 1..history.size { history[i].1.values.of(quantity) is none }
+
+  spec kept = without_rejected(history, quantity)
+  spec before = without_rejected(history[..last], quantity)
+  claim before.size < kept.size
+    and kept[..before.size] == before
+    and kept[before.size] == history[last]
+  claim kept.find_last_where(((_, report)) => report.values.of(quantity) is not none) == before.size
+  claim without_rejected(before, quantity) == before
+
+  after = without_rejected(history[last + 1..], quantity)
+  prove history == history[..last] + [history[last]] + history[last + 1..]
+  prove kept == before + [history[last]] + after
+  prove every (_, report) in after { report.values.of(quantity) is none }
+}
