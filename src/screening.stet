@@ -27,6 +27,18 @@ pub fn screen(
     if readings[i]?.finding is some(:impossible | :stuck(_)) { verdict is :rejected(_) }
   }
 
+  // It's rejected for the fault that was found, and a verdict is missing only if the reading is.
+  claim every i, verdict in result {
+    match readings[i]?.finding {
+      none => verdict is :missing
+      some(:impossible) => verdict is :rejected(:impossible)
+      some(:stuck(since)) => verdict == :rejected(:stuck(since))
+      some(:calm) => verdict is :rejected(:calm)
+      some(:steady | :jump(_)) =>
+        verdict is :accepted(_) | :unchecked(_) | :rejected(:contradicted(_))
+    }
+  }
+
   // A rejected reading is never used as evidence.
   claim every verdict in result {
     every opinion in evidence_for(verdict) {
@@ -304,12 +316,4 @@ fn verdict_on(reading: Reading?, stands: Bool, take panel: Panel) -> Verdict {
       if panel.confirms() { :accepted(panel) } else { :unchecked(panel) }
     }
   }
-}
-
-// Returns a temperature only if it was accepted, so that an iced thermometer can't spoil a
-// pressure.
-pub fn accepted_air(temperature: Reading?, verdict: Verdict) -> AirTemperature? {
-  claim if verdict is :rejected(_) { result is none }
-
-  if verdict is :accepted(_) { AirTemperature.of((try temperature).value) } else { none }
 }

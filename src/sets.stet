@@ -1,66 +1,158 @@
-// Writes the set of observations for a cutoff, as CSV.
-import csv
+// Makes the set of observations for a cutoff, with a row for each station and quantity.
 import time
 import ./history { Finding, History, Reading }
 import ./jury { Panel }
 import ./quantity { AirTemperature, Quantity, Value }
 import ./screening { Verdict }
-import ./stations { Network }
+import ./stations { Network, Station }
 
-const columns: List<Text> = [
-  "station", "latitude", "longitude", "height", "quantity", "time", "value", "status", "reason",
-  "detail",
-]
-
-type Status = accepted | unchecked | rejected | missing
+pub type Status = accepted | unchecked | rejected | missing
 
 // What a set says about one sensor. The reason is a word for programs, and the detail is for
 // people.
-data Entry { value: Value? = none, status: Status, reason: Text = "", detail: Text = "" }
+pub data Entry { value: Value? = none, status: Status, reason: Text = "", detail: Text = "" }
 
-// A reading that a set rejected. `station` is a position in the network's list.
-pub data Rejection { station: Size, quantity: Quantity, time: Moment }
+// `time` is when the reading was measured, if there was one.
+pub data Row { station: Station, quantity: Quantity, time: Moment?, entry: Entry }
 
-pub data Screened { csv: Text, rejections: List<Rejection> }
-
-// `histories` has an item for each of the network's stations.
-pub fn build(network: Network, histories: [History], window_start: Moment) -> Screened {
+// `histories` has an item for each of the network's stations. The rows go by quantity, and then by
+// station.
+pub fn build(network: Network, histories: [History], window_start: Moment) -> List<Row> {
   require histories.size == network.stations.size
+  spec count = histories.size
+  claim result.size == 4 * count
 
-  var writer = csv.Writer.for_programs(',', :lf), rejections = List<Rejection>()
-  writer.write_row(columns)
-
-  // Temperature comes first, and the pressures are then screened with its help.
-  var air = List<AirTemperature?>.filled(histories.size, none)
-  for quantity in Quantity.all {
-    readings = List.filled_by(histories.size, i => {
-      history.latest_reading(histories[i], quantity, network.stations[i].height, window_start)
-    })
-
-    for i, verdict in screening.screen(network, quantity, readings, air) {
-      if quantity is :temperature { air[i] = screening.accepted_air(readings[i], verdict) }
-      if verdict is :rejected(_) and readings[i] is some(reading) {
-        rejections.push(Rejection { station: i, quantity, time: reading.time })
-      }
-
-      station = network.stations[i]
-      entry = entry_for(readings[i], verdict, network)
-      writer.write_row([
-        station.id,
-        "{station.latitude}",
-        "{station.longitude}",
-        "{station.height}",
-        quantity.name,
-        readings[i].map(reading => time.format(reading.time)) else "",
-        entry.value.map(value => value.text()) else "",
-        entry.status.name,
-        entry.reason,
-        entry.detail,
-      ])
+  // Each row has its own sensor's reading and verdict. Only this set's accepted temperatures are
+  // used to adjust its pressures.
+  claim every quantity: Quantity {
+    rows = result[Int(quantity) * count..(Int(quantity) + 1) * count]
+    air = if quantity is :temperature { unknown_air(count) } else { accepted_air(result[..count]) }
+    readings = readings_of(quantity, network, histories, window_start)
+    verdicts = screening.screen(network, quantity, readings, air)
+    every i, row in rows {
+      is_row_for(row, network.stations[i], quantity, readings[i], verdicts[i])
     }
   }
 
-  Screened { csv: writer.take_text(), rejections }
+  // Whatever the screening does, the model is only given what the station last sent, and never an
+  // impossible value or one from a sensor that has stopped.
+  claim every quantity: Quantity {
+    rows = result[Int(quantity) * count..(Int(quantity) + 1) * count]
+    every i, row in rows { is_safe_for_model(row, histories[i], window_start) }
+  }
+
+  temperatures =
+    rows_of(:temperature, network, histories, window_start, unknown_air(histories.size))
+  air = accepted_air(temperatures)
+  temperatures
+    + rows_of(:pressure, network, histories, window_start, air)
+    + rows_of(:wind_speed, network, histories, window_start, air)
+    + rows_of(:wind_direction, network, histories, window_start, air)
+}
+
+spec fn is_row_for(
+  row: Row,
+  station: Station,
+  quantity: Quantity,
+  reading: Reading?,
+  verdict: Verdict,
+) -> Bool {
+  Entry { value, status, reason, .. } = row.entry
+  has_jumped = reading?.finding is some(:jump(_))
+  identical(row.station, station)
+    and row.quantity == quantity
+    and row.time == reading?.time
+    and value == if status is :accepted | :unchecked { reading?.value } else { none }
+    and match verdict {
+      :missing => status is :missing and reason == ""
+      :accepted(_) => status is :accepted
+        and reason == if has_jumped { "confirmed_jump" } else { "" }
+      :unchecked(_) if has_jumped => status is :unchecked and reason == "unconfirmed_jump"
+      :unchecked(panel) => status is :unchecked
+        and reason == if panel.dissenters() >= 3 { "disputed" } else { "few_neighbors" }
+      :rejected(:impossible) => status is :rejected and reason == "impossible"
+      :rejected(:stuck(_)) => status is :rejected and reason == "stuck"
+      :rejected(:calm) => status is :rejected and reason == "calm"
+      :rejected(:contradicted(_)) => status is :rejected
+        and reason == if has_jumped { "jump" } else { "outlier" }
+    }
+}
+
+spec fn is_safe_for_model(row: Row, reports: History, window_start: Moment) -> Bool {
+  value = row.entry.value else return true
+  height = row.station.height
+  reports.last_where(((_, report)) => report.values.of(row.quantity) is not none)
+      is some((time, latest))
+    and row.time == time
+    and time > window_start
+    and latest.values.of(row.quantity) == value
+    and history.is_in_range(row.quantity, value, height)
+    and not (history.is_oldest_first(reports)
+      and history.has_stopped(row.quantity, history.samples_in(reports, row.quantity, height)))
+}
+
+fn rows_of(
+  quantity: Quantity,
+  network: Network,
+  histories: [History],
+  window_start: Moment,
+  air: [AirTemperature?],
+) -> List<Row> {
+  require histories.size == air.size == network.stations.size
+  claim result.size == histories.size
+  claim every i, row in result {
+    own = readings_of(quantity, network, histories, window_start)
+    is_row_for(
+      row,
+      network.stations[i],
+      quantity,
+      own[i],
+      screening.screen(network, quantity, own, air)[i],
+    )
+  }
+
+  claim every i, row in result { is_safe_for_model(row, histories[i], window_start) }
+
+  readings = readings_of(quantity, network, histories, window_start)
+  verdicts = screening.screen(network, quantity, readings, air)
+  List.filled_by(readings.size, i => {
+    entry = entry_for(readings[i], verdicts[i], network)
+    Row { station: network.stations[i], quantity, time: readings[i]?.time, entry }
+  })
+}
+
+fn readings_of(
+  quantity: Quantity,
+  network: Network,
+  histories: [History],
+  window_start: Moment,
+) -> List<Reading?> {
+  require histories.size == network.stations.size
+  claim result.size == histories.size
+  claim every i, reading in result {
+    reading
+      == history.latest_reading(histories[i], quantity, network.stations[i].height, window_start)
+  }
+
+  List.filled_by(histories.size, i => {
+    history.latest_reading(histories[i], quantity, network.stations[i].height, window_start)
+  })
+}
+
+fn unknown_air(count: Size) -> List<AirTemperature?> { List.filled(count, none) }
+
+// Only an accepted temperature is used, so that an iced thermometer can't spoil a pressure.
+fn accepted_air(temperatures: [Row]) -> List<AirTemperature?> {
+  claim result.size == temperatures.size
+  claim every i, air in result {
+    if air is some(degrees) {
+      temperatures[i].entry.status is :accepted and temperatures[i].entry.value == degrees
+    }
+  }
+
+  temperatures.map(row => {
+    if row.entry.status is :accepted { AirTemperature.of(try row.entry.value) } else { none }
+  })
 }
 
 // A rejected value is only mentioned in the detail, so that a model that ignores the status still

@@ -1,5 +1,7 @@
+import csv
 import ./observation { Observation }
 import ./report { Values }
+import ./set_csv
 
 const noon = Moment.from_seconds(1_799_323_200)  // 2027-01-07T12:00:00Z
 
@@ -21,7 +23,7 @@ fn fell_pressure_status(temperature: Value?, pressure: Value) -> Text {
     histories.push([(noon, Observation { values: sent })])
   }
 
-  rows = csv.rows(build(stations.parse(list), histories, noon - 1h).csv, ',')
+  rows = csv.rows(set_csv.write(build(stations.parse(list), histories, noon - 1h)), ',')
   row = rows.first_where(cells => cells[0] == "fell" and cells[4] == "pressure")
     else panic("no row")
   row[7]
@@ -52,11 +54,23 @@ test "whatever is reported, each sensor gets one row, with a value or a reason" 
     sender.reports.map(((age, report)) => (noon - 1m * age, report)).sorted_by(((time, _)) => time)
   })
 
-  rows = csv.rows(build(stations.parse(list), histories, noon - 1h).csv, ',')
+  rows = csv.rows(set_csv.write(build(stations.parse(list), histories, noon - 1h)), ',')
   expect rows.size == 1 + 4 * senders.size
   for row in rows[1..] {
     [_, _, _, _, _, _, value, status, reason, detail] = row[..] else panic("a row has ten cells")
     expect value.is_empty() == (status == "rejected" or status == "missing")
     if status == "rejected" { expect not reason.is_empty() and not detail.is_empty() }
   }
+}
+
+test "a dispute that never settles is marked, and not passed as good" {
+  var list = "id,latitude,longitude,height,key\n", histories = List<History>()
+  for i, temperature in [Value(-30.0), -20.0, -10.0, 0.0] {
+    list.add("s{i},65,25,0,0123456789abcdef\n")
+    values = Values { temperature, pressure: none, wind_speed: none, wind_direction: none }
+    histories.push([(noon, Observation { values })])
+  }
+
+  rows = build(stations.parse(list), histories, noon - 1h)
+  expect rows[..4].all(row => row.entry.status is :unchecked and row.entry.reason == "disputed")
 }

@@ -5,6 +5,7 @@ import ./history { History }
 import ./observation { Observation }
 import ./report { Report }
 import ./schedule { Schedule }
+import ./set_csv
 import ./sets
 import ./stations { Network, StationId }
 
@@ -78,11 +79,12 @@ fn State.history_of(self, station: StationId, cutoff: Moment) -> History {
 pub fn State.publish_next(edit self, network: Network, schedule: Schedule, now: Moment) -> Moment? {
   cutoff = try schedule.next_to_publish(@latest_cutoff(schedule.latest_due(now)), now)
   histories = network.stations.map(station => @history_of(station.id, cutoff))
-  set = sets.build(network, histories, schedule.window_start(cutoff))
-  @published.insert(cutoff, PublishedSet { csv: set.csv })
-  for rejection in set.rejections {
-    key = (network.stations[rejection.station].id, rejection.time)
-    _ = @reports.update(key, report => report.rejected.add(rejection.quantity))
+  rows = sets.build(network, histories, schedule.window_start(cutoff))
+  @published.insert(cutoff, PublishedSet { csv: set_csv.write(rows) })
+  for row in rows {
+    if row.entry.status is :rejected and row.time is some(time) {
+      _ = @reports.update((row.station.id, time), report => report.rejected.add(row.quantity))
+    }
   }
 
   cutoff
