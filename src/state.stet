@@ -6,7 +6,7 @@ import ./observation { Observation }
 import ./report { Report }
 import ./schedule { Schedule }
 import ./set_csv
-import ./sets
+import ./sets { Row }
 import ./stations { Network, StationId }
 
 // A report is kept for as long as a set that isn't frozen yet may need it, and an hour to spare.
@@ -66,10 +66,30 @@ pub fn State.receive(edit self, report: Report, schedule: Schedule, now: Moment)
 }
 
 fn State.history_of(self, station: StationId, cutoff: Moment) -> History {
-  @reports.all()
-    .from((station, cutoff - history.span))
-    .through((station, cutoff))
-    .map(row => (row.key().1, row.value()))
+  claim history.is_oldest_first(result)
+  claim every (time, report) in result {
+    cutoff - 12h <= time <= cutoff and @reports.row((station, time)) == report
+  }
+
+  claim every time: Moment {
+    if cutoff - 12h <= time <= cutoff and @reports.row((station, time)) is some(report) {
+      result.has((time, report))
+    }
+  }
+
+  rows = @reports.all().from((station, cutoff - history.span)).through((station, cutoff)).to_list()
+  prove every (key, report) in rows { @reports.row(key) == report }
+  prove every (key, _) in rows { key.0 == station }
+  prove every (key, _) in rows { cutoff - 12h <= key.1 <= cutoff }
+  prove every time: Moment {
+    if cutoff - 12h <= time <= cutoff and @reports.row((station, time)) is some(report) {
+      rows.has(((station, time), report))
+    }
+  }
+
+  prove every i in 1..rows.size { rows[i - 1].0 < rows[i].0 }
+  prove every i in 1..rows.size { rows[i - 1].0.1 < rows[i].0.1 }
+  rows.map(((key, report)) => (key.1, report))
 }
 
 // ## Sets
@@ -77,17 +97,50 @@ fn State.history_of(self, station: StationId, cutoff: Moment) -> History {
 // Publishes the oldest set that's due, if there is one, and returns its cutoff. The readings that
 // it rejects are marked in the same change, so that no later set can take them as evidence.
 pub fn State.publish_next(edit self, network: Network, schedule: Schedule, now: Moment) -> Moment? {
+  // What's saved is the set that's made from each station's own reports, and each reading that it
+  // rejects is marked.
+  claim if result is some(cutoff) {
+    histories = (old self).histories_at(network, cutoff)
+    rows = sets.build(network, histories, schedule.window_start(cutoff))
+    @published.row(cutoff) is some(set)
+      and set.csv == set_csv.write(rows)
+      and every row in rows { @is_marked(row) }
+  }
+
   cutoff = try schedule.next_to_publish(@latest_cutoff(schedule.latest_due(now)), now)
-  histories = network.stations.map(station => @history_of(station.id, cutoff))
-  rows = sets.build(network, histories, schedule.window_start(cutoff))
+  rows = sets.build(network, @histories_at(network, cutoff), schedule.window_start(cutoff))
   @published.insert(cutoff, PublishedSet { csv: set_csv.write(rows) })
-  for row in rows {
+  @mark_rejected(rows)
+  cutoff
+}
+
+fn State.histories_at(self, network: Network, cutoff: Moment) -> List<History> {
+  claim result.size == network.stations.size
+  claim every i, station in network.stations { result[i] == @history_of(station.id, cutoff) }
+
+  network.stations.map(station => @history_of(station.id, cutoff))
+}
+
+fn State.mark_rejected(edit self, rows: [Row]) {
+  claim every row in rows { @is_marked(row) }
+
+  for at, row in rows {
+    invariant every i in 0..at { @is_marked(rows[i]) }
+
     if row.entry.status is :rejected and row.time is some(time) {
       _ = @reports.update((row.station.id, time), report => report.rejected.add(row.quantity))
     }
   }
+}
 
-  cutoff
+spec fn State.is_marked(self, row: Row) -> Bool {
+  if row.entry.status is :rejected
+      and row.time is some(time)
+      and @reports.row((row.station.id, time)) is some(report) {
+    report.rejected.has(row.quantity)
+  } else {
+    true
+  }
 }
 
 // The latest cutoff that has a set, up to and including `limit`.

@@ -1,4 +1,7 @@
+import csv
+import time
 import ./observation { Rejections }
+import ./quantity { Tenths, Value }
 import ./report { Values }
 
 const noon = Moment.from_seconds(1_799_323_200)  // 2027-01-07T12:00:00Z
@@ -111,4 +114,51 @@ test "a rejected reading doesn't come back when the interval is made longer" {
   expect (state.set_at(noon + 1h) else panic("it was published")).csv.contains(
     "temperature,,,missing"
   )
+}
+
+// Six stations send a temperature each half hour from 10:00 to noon, which is too short to be
+// stuck. The levels are 3 °C apart, so that there are jumps, outliers and changes that are only
+// half shared.
+type Level = Int where 0 <= it <= 6
+type Morning = [[Level; 5]; 6]
+
+fn town() -> Network {
+  lines = List.filled_by(6, i => "s{i},60.0{i},25,0,0123456789abcdef\n")
+  stations.parse("id,latitude,longitude,height,key\n" + lines.join(""))
+}
+
+fn reports_of(morning: Morning) -> List<Report> {
+  var reports = List<Report>()
+  for i, station in town().stations {
+    for step, level in morning[i] {
+      var report = report_at(noon - 2h + 30m * step, station.id)
+      report.values.temperature = Value.of(Tenths.units(level * -30))
+      reports.push(report)
+    }
+  }
+
+  reports
+}
+
+// Publishes the sets for these cutoffs, and returns their text.
+fn sets_from(reports: [Report], cutoffs: [Moment]) -> List<Text> {
+  var state = State {}
+  for report in reports { _ = state.receive(report, hourly, noon) }
+  cutoffs.map(cutoff => {
+    expect state.publish_next(town(), hourly, cutoff + 10m) == cutoff
+    (state.set_at(cutoff) else panic("it was published")).csv
+  })
+}
+
+test "a set is as it would be if what the earlier sets rejected had never been sent" (
+  morning: Morning,
+) {
+  reports = reports_of(morning)
+  published = sets_from(reports, [noon - 2h, noon - 1h, noon])
+  earlier_rows = published[..2].flat_map(text => csv.rows(text, ','))
+  unrejected = reports.filter(report => not earlier_rows.any(row => {
+    row[0] == report.station and time.parse(row[5]) == report.time and row[7] == "rejected"
+  }))
+
+  expect sets_from(unrejected, [noon]) == published[2..]
 }
