@@ -37,4 +37,5 @@
 - The last one or two stations ahead of a front look just like iced ones, and may be withheld. Three faulty neighbors that agree with one another look just like a cold snap, and pass until they're found stuck.
 - If a sensor's latest reading is rejected, the set doesn't fall back on an earlier one.
 - A set is published even if nobody reported. A new server begins with the latest cutoff that's due, and after an outage, the latest 48 missed cutoffs get their sets from the reports that had been saved.
+- A report is kept for 16 hours, and for longer while a set that could use it is overdue.
 - A datagram that doesn't begin with `OBS `, or has under 16 or over 512 bytes, gets no reply. Replies aren't signed.

@@ -42,7 +42,7 @@ fn serve(options: Options, network: Network) {
     connection => modelers.handle_connection(edit connection),
     modelers.send_goodbye,
     background: () => {
-      // Missed sets come first, since new reports clear out the old ones that they're made from.
+      // Missed sets come first, so that they're made from the reports that had been saved.
       publisher.publish_all_due(network, schedule)
       _ = tasks.all(
         () => collect(socket, network, schedule),

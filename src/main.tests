@@ -360,3 +360,15 @@ test "a reading that an earlier set rejected doesn't count against a cold snap" 
     expect row_of(set, "c").starts_with("-20.0,accepted,confirmed_jump")
   })
 }
+
+test "a report outlasts a long pause, until its set has been made" {
+  with_server(() => {
+    expect send_report("a", noon, "-5 1000 3 -") == "OK saved"
+
+    // The machine is suspended for a day, and the station reports before the publisher wakes.
+    move_clock(24h)
+    expect send_report("a", noon + 24h, "-6 1000 3 -") == "OK saved"
+    wait(31s)
+    expect row_of(fetch("2027-01-07T12:00:00Z"), "a").starts_with("-5.0,")
+  })
+}

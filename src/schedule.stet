@@ -27,13 +27,22 @@ pub fn Schedule.cutoff_for(self, time: Moment) -> Moment { time.round_up(@interv
 // The latest cutoff whose wait is over.
 pub fn Schedule.latest_due(self, now: Moment) -> Moment { (now - @wait).round_down(@interval) }
 
+// The oldest cutoff that may still get a set.
+pub fn Schedule.earliest_due(self, now: Moment) -> Moment {
+  @latest_due(now) - @interval * (max_catch_up - 1)
+}
+
 // Returns the cutoff to publish next, if any is due. `previous` is the latest that has a set, up to
 // `latest_due`.
 pub fn Schedule.next_to_publish(self, previous: Moment?, now: Moment) -> Moment? {
   claim if result is some(cutoff) and previous is some(published) { cutoff > published }
+  claim if result is some(cutoff) { cutoff >= @earliest_due(now) }
+
+  // Rounding isn't exact at the very start of a Moment's range, 18,000 years ago.
+  claim if result is some(cutoff) and now >= Moment.epoch() { cutoff <= now - @wait }
 
   latest = @latest_due(now)
   published = previous else return latest
   if published >= latest { return none }
-  max(published.round_down(@interval) + @interval, latest - @interval * (max_catch_up - 1))
+  max(published.round_down(@interval) + @interval, @earliest_due(now))
 }

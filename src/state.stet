@@ -9,7 +9,8 @@ import ./set_csv
 import ./sets { Row }
 import ./stations { Network, StationId }
 
-// A report is kept for as long as a set that isn't frozen yet may need it, and an hour to spare.
+// While the sets are on time, a report is kept for as long as one may need it, and an hour to
+// spare.
 const retention = history.span + schedule.max_wait + 1h
 
 // How far ahead of the server's clock a station's may be.
@@ -22,6 +23,8 @@ pub data PublishedSet { csv: Text }
 pub type State {
   reports: store.Table<(StationId, Moment), Observation> = store.Table(),
   published: store.Table<Moment, PublishedSet, store.OnDisk> = store.Table(),
+  // The cutoff of the set that was made last. Asking the disk would slow every report.
+  last_published: Moment? = none,
 }
 
 pub State is store.Tables
@@ -47,6 +50,20 @@ pub type Refusal = future | expired | conflict
 // each minute is kept, which limits the room that one station can take.
 pub fn State.receive(edit self, report: Report, schedule: Schedule, now: Moment) -> Receipt
     fails Refusal {
+  claim if succeeds {
+    @reports.row((report.station, report.time))?.values == report.values
+  }
+
+  // No report that's stored is changed, or dropped while a set that's still to come could use it.
+  claim every key: (StationId, Moment) {
+    if (old self).reports.row(key) is some(stored) and @reports.row(key) != stored {
+      @reports.row(key) is none
+        and key.1 < now - 16h
+        and (@last_published == schedule.latest_due(now)
+          or key.1 < schedule.earliest_due(now) - 12h)
+    }
+  }
+
   Report { station, time, values } = report
   if time > now + max_clock_lead { fail :future }
   if time < now - retention { fail :expired }
@@ -58,11 +75,18 @@ pub fn State.receive(edit self, report: Report, schedule: Schedule, now: Moment)
   }
 
   @reports.insert((station, time), Observation { values })
-  _ = @reports.remove_range(:between((station, Moment.epoch()), (station, now - retention)))
+  _ = @reports.remove_range(:between((station, Moment.epoch()), (station, @expiry(schedule, now))))
 
   // A cutoff from before the first start, or deep in an outage, has passed without getting a set.
   cutoff = schedule.cutoff_for(time)
   if cutoff < schedule.latest_due(now) or @published.has(cutoff) { :late } else { :saved }
+}
+
+// Reports from before this time may be forgotten. Sets are overdue after a pause or a jump of the
+// clock, and a report may arrive before the publisher has caught up.
+fn State.expiry(self, schedule: Schedule, now: Moment) -> Moment {
+  if @last_published == schedule.latest_due(now) { return now - retention }
+  min(now - retention, schedule.earliest_due(now) - history.span)
 }
 
 fn State.history_of(self, station: StationId, cutoff: Moment) -> History {
@@ -107,9 +131,12 @@ pub fn State.publish_next(edit self, network: Network, schedule: Schedule, now: 
       and every row in rows { @is_marked(row) }
   }
 
+  claim @last_published == if result is not none { result } else { old @last_published }
+
   cutoff = try schedule.next_to_publish(@latest_cutoff(schedule.latest_due(now)), now)
   rows = sets.build(network, @histories_at(network, cutoff), schedule.window_start(cutoff))
   @published.insert(cutoff, PublishedSet { csv: set_csv.write(rows) })
+  @last_published = cutoff
   @mark_rejected(rows)
   cutoff
 }

@@ -39,8 +39,21 @@ test "a new report clears out its own station's expired ones" {
   var state = State {}
   for station in ["a", "b"] { _ = state.receive(report_at(noon, station), hourly, noon) }
   _ = state.receive(report_at(noon + 1h), hourly, noon + 1h)
+  expect state.publish_next(one_station(), hourly, noon + 17h) == noon + 16h
   _ = state.receive(report_at(noon + 17h), hourly, noon + 17h)
   expect state.reports.all().keys() == [("a", noon + 1h), ("a", noon + 17h), ("b", noon)]
+}
+
+test "while sets are overdue, a report is kept until none of them could use it" {
+  var state = State {}
+  _ = state.receive(report_at(noon), hourly, noon)
+
+  // The latest cutoff that's due is ten minutes back, and 47 before it may still get their sets.
+  last_chance = noon + 12h + 48h + 10m - 1s
+  _ = state.receive(report_at(last_chance), hourly, last_chance)
+  expect state.reports.has(("a", noon))
+  _ = state.receive(report_at(last_chance + 1s), hourly, last_chance + 1s)
+  expect not state.reports.has(("a", noon))
 }
 
 fn one_station() -> Network {
