@@ -3,6 +3,7 @@ import server/saved_state
 import server/store
 import ./history { History }
 import ./observation { Observation }
+import ./quantity { Quantity }
 import ./report { Report }
 import ./schedule { Schedule }
 import ./set_csv
@@ -37,7 +38,24 @@ pub State is saved_state.Stored {
     kept_sets_are_frozen =
       tx.keeps_rule("a published set is never changed or removed", sets_are_frozen)
     proved require kept_sets_are_frozen
+
+    reports_last = after.reports.all_changes(before.reports, ((_, time), earlier, later) => {
+      stored = earlier else return true
+      if later is some(kept) { is_same_report(stored, kept) } else { time < tx.now - 16h }
+    })
+
+    kept_reports_last =
+      tx.keeps_rule("a report and its rejections are kept for 16 hours", reports_last)
+    proved require kept_reports_last
   }
+}
+
+// Whether a report has the same values as before, and is still rejected wherever it was.
+fn is_same_report(before: Observation, after: Observation) -> Bool {
+  after.values == before.values
+    and Quantity.all.all(
+      quantity => after.rejected.has(quantity) or not before.rejected.has(quantity)
+    )
 }
 
 // ## Reports
@@ -52,6 +70,11 @@ pub fn State.receive(edit self, report: Report, schedule: Schedule, now: Moment)
     fails Refusal {
   claim if succeeds {
     @reports.row((report.station, report.time))?.values == report.values
+  }
+
+  // A report that's said to be on time belongs to a set that isn't frozen yet.
+  claim if succeeds and result is :saved {
+    @published.row(schedule.cutoff_for(report.time)) is none
   }
 
   // No report that's stored is changed, or dropped while a set that's still to come could use it.
@@ -150,12 +173,24 @@ fn State.histories_at(self, network: Network, cutoff: Moment) -> List<History> {
 
 fn State.mark_rejected(edit self, rows: [Row]) {
   claim every row in rows { @is_marked(row) }
+  claim @has_reports_of(old self)
 
   for at, row in rows {
     invariant every i in 0..at { @is_marked(rows[i]) }
+    invariant @has_reports_of(old self)
 
     if row.entry.status is :rejected and row.time is some(time) {
       _ = @reports.update((row.station.id, time), report => report.rejected.add(row.quantity))
+    }
+  }
+}
+
+spec fn State.has_reports_of(self, before: State) -> Bool {
+  every key: (StationId, Moment) {
+    if before.reports.row(key) is some(stored) {
+      @reports.row(key) is some(kept) and is_same_report(stored, kept)
+    } else {
+      @reports.row(key) is none
     }
   }
 }

@@ -175,3 +175,20 @@ test "a set is as it would be if what the earlier sets rejected had never been s
 
   expect sets_from(unrejected, [noon]) == published[2..]
 }
+
+test "the store refuses to change a report, drop it early or take back its rejection" {
+  var before = State {}, faulty = report_at(noon)
+  faulty.values.pressure = 0.0
+  _ = before.receive(faulty, hourly, noon)
+  _ = before.publish_next(one_station(), hourly, noon + 10m)
+
+  var after = copy before, tx = saved_state.fake_tx("", noon + 16h)
+  match each(0..3) {
+    0 => _ = after.reports.update(("a", noon), report => { report.values.pressure = 1_000.0 })
+    1 => after.reports.remove(("a", noon))
+    else => _ = after.reports.update(("a", noon), report => { report.rejected.pressure = false })
+  }
+
+  saved_state.run_rules(before, after, edit tx)
+  expect tx.broken_rule is not none
+}
