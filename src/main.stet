@@ -16,6 +16,9 @@ import ./schedule { Interval, Schedule, Wait }
 import ./state { database }
 import ./stations { Network }
 
+// No report reaches the store by any way but the one that checks its signature.
+claim never uses state.State.receive except [collector.reply_to]
+
 data Options is cli.Cli {
   stations: cli.File,       // a CSV file with the columns id, latitude, longitude, height and key
   udp: net.Address,         // where stations send their reports

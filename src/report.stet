@@ -30,6 +30,15 @@ pub type Unreadable = malformed | denied
 pub fn read_signed(line: Str, network: Network) -> Report fails Unreadable {
   claim if succeeds { Network.is_signed_by(station: result.station) returned true }
 
+  // The text that was signed is the one that the report was read from.
+  claim if succeeds {
+    any Network.is_signed_by(_, station, message, _) returned is_signed {
+      is_signed and station == result.station and message == line.trim_end().cut_last(' ').0
+    }
+  }
+
+  claim if succeeds { result == parse(line.trim_end().cut_last(' ').0) }
+
   (message, last_word) = line.trim_end().cut_last(' ')
   signature = codec.from_hex(last_word else fail :malformed) else fail :malformed
   report = parse(message)

@@ -161,6 +161,8 @@ fn kilometers_between(a: Station, b: Station) -> Int? {
 
 // Returns whether the station is listed, and `signature` is the message's HMAC under its key.
 pub fn Network.is_signed_by(self, station: Str, message: [u8], signature: [u8]) -> Bool {
+  claim result == (@keys.get(station) is some(key) and sha256.hmac_of(key, message) == signature)
+
   key = @keys.get(station) else return false
   sha256.verify(key, message, signature)
 }
