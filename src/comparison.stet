@@ -33,6 +33,21 @@ pub data Comparison { gap: Tenths, agrees: Bool }
 
 // Returns whether `other` supports `own`.
 pub fn compare(quantity: Quantity, own: Site, other: Site, distance: Kilometers) -> Comparison {
+  // Equal readings at one height always agree, however they got there.
+  claim if own.height == other.height and own.reading.value == other.reading.value { result.agrees }
+
+  // On level ground, a steady thermometer is never vouched for by one that's over 9 °C away, and
+  // never contradicted by one that's within 4 °C.
+  claim if quantity is :temperature
+      and own.height == other.height
+      and own.reading.finding is :steady {
+    apart = (own.reading.value - other.reading.value).abs()
+    (apart > 4 or result.agrees)
+      and (apart <= 9
+        or not result.agrees
+        or (own.reading.time - other.reading.time).seconds().abs() > 3_600)
+  }
+
   air = air_between(own.air, other.air)
   own_level = quantity.at_sea_level(own.reading.value, own.height, air else usual_air)
   other_level = quantity.at_sea_level(other.reading.value, other.height, air else usual_air)

@@ -97,3 +97,36 @@ test "a jump that isn't shared has to land close to the neighbor" {
   expect agree(jumped(0.0, -20.0), site(-22.0))
   expect not agree(jumped(0.0, -20.0), site(-22.1))
 }
+
+// The room that NOTES.md gives two neighbors, in one place, then 100 km, an hour or 100 m apart.
+test "each quantity has its own tolerances" {
+  (quantity, start, limits) = each<(Quantity, Value, List<Tenths>)>(
+    (:temperature, -10.0, [4.0, 7.0, 6.0, 4.5]),
+    (:pressure, 1_000.0, [2.0, 6.0, 4.0, 4.0]),
+    (:wind_speed, 10.0, [5.0, 8.0, 7.0, 7.0]),
+    (:wind_direction, 10.0, [60.0, 90.0, 90.0, 70.0]),
+  )
+  other_places: List<(Kilometers, Moment, Height)> = [
+    (0, noon, 0),
+    (100, noon, 0),
+    (0, noon - 1h, 0),
+    (0, noon, 100),
+  ]
+  for i, (distance, time, height) in other_places {
+    at_limit = quantity.at_sea_level(start, height) + limits[i]
+    for (value, should_agree) in [(at_limit, true), (at_limit + 0.1, false)] {
+      own = site(Value.of(value) else panic("it's small"))
+      expect agree(own, site(start, height, time), distance, quantity) == should_agree
+    }
+  }
+}
+
+test "a higher station may be 3 °C warmer for each 100 m, and a known air tightens pressure" {
+  // At sea level, these read -8.7 °C and 1,012.8 hPa.
+  fell = site(-10.0, 200)
+  expect agree(site(-18.7), fell) and not agree(site(-18.8), fell)
+
+  hill = Site { ..site(1_000.0, 100), air: -5.0 }
+  expect agree(site(1_015.3), hill, quantity: :pressure)
+  expect not agree(site(1_015.4), hill, quantity: :pressure)
+}
