@@ -43,11 +43,7 @@ pub fn panel_for(opinions: [Opinion], stands: [Bool]) -> Panel {
   }
 
   var heard = List<Opinion>()
-  for at, opinion in opinions {
-    invariant every earlier in heard { opinions.has(earlier) and stands[earlier.neighbor] }
-    invariant heard.size <= 8
-    invariant heard == opinions[..at].filter(earlier => stands.get(earlier.neighbor) == true)
-
+  for opinion in opinions {
     if heard.size == panel_size { break }
     if stands[opinion.neighbor] { heard.push(opinion) }
   }

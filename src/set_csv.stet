@@ -16,9 +16,6 @@ pub fn write(rows: [Row]) -> Text {
   table = table_of(rows)
   var writer = csv.Writer.for_programs(',', :lf)
   for at, cells in table {
-    invariant csv.is_written_table(writer.pending_text(), table[..at], ',', false)
-    invariant not writer.escapes_formulas() and writer.separator_byte() == ','
-
     spec before = writer.pending_text()
     writer.write_row(cells)
     proof csv.written_table_grows(writer.pending_text(), before, table, at, writer)

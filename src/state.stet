@@ -10,8 +10,7 @@ import ./set_csv
 import ./sets { Row }
 import ./stations { Network, StationId }
 
-// While the sets are on time, a report is kept for as long as one may need it, and an hour to
-// spare.
+// Long enough for any set that's made on time, with an hour to spare.
 const retention = history.span + schedule.max_wait + 1h
 
 // How far ahead of the server's clock a station's may be.
@@ -125,6 +124,8 @@ fn State.history_of(self, station: StationId, cutoff: Moment) -> History {
   }
 
   rows = @reports.all().from((station, cutoff - history.span)).through((station, cutoff)).to_list()
+
+  // Keys go by station and then by time, so the walk has just this station's, in order.
   prove every (key, report) in rows { @reports.row(key) == report }
   prove every (key, _) in rows { key.0 == station }
   prove every (key, _) in rows { cutoff - 12h <= key.1 <= cutoff }
@@ -175,8 +176,7 @@ fn State.mark_rejected(edit self, rows: [Row]) {
   claim every row in rows { @is_marked(row) }
   claim @has_reports_of(old self)
 
-  for at, row in rows {
-    invariant every i in 0..at { @is_marked(rows[i]) }
+  for row in rows {
     invariant @has_reports_of(old self)
 
     if row.entry.status is :rejected and row.time is some(time) {

@@ -103,9 +103,6 @@ pub fn parse(text: Str) -> Network {
   var stations = List<Station>(), keys = Map<Text, SigningKey>()
   for entry in entries {
     invariant every station in stations { keys.has(station.id) }
-    invariant every i in 0..stations.size {
-      every j in 0..i { stations[j].id != stations[i].id }
-    }
 
     Entry { id, latitude, longitude, height, key } = entry
     if keys.has(id) { fail InvalidList.repeated(id) }

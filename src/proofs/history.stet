@@ -16,7 +16,6 @@ proof fn samples_end_with(
       == samples_in(history[..last], quantity, height) + [latest]
   }
 
-  prove history == history[..last] + [history[last]] + history[last + 1..]
   prove samples_in(history[last + 1..], quantity, height).size == 0
 }
 
@@ -35,8 +34,5 @@ proof fn latest_is_kept(history: [(Moment, Observation)], last: Int, quantity: Q
   claim kept.find_last_where(((_, report)) => report.values.of(quantity) is not none) == before.size
   claim without_rejected(before, quantity) == before
 
-  after = without_rejected(history[last + 1..], quantity)
   prove history == history[..last] + [history[last]] + history[last + 1..]
-  prove kept == before + [history[last]] + after
-  prove every (_, report) in after { report.values.of(quantity) is none }
 }

@@ -20,9 +20,6 @@ proof fn standing_are_kept(
 
   claim witnesses(opinions.filter(opinion => stands.get(opinion.neighbor) == true))
     == kept_neighbors(neighbors, verdicts)
-
-  prove witnesses(opinions.filter(opinion => stands.get(opinion.neighbor) == true))
-    == witnesses(opinions).filter(j => stands.get(j) == true)
 }
 
 proof fn kept_are_distinct(neighbors: [Neighbor], verdicts: [Verdict]) {
@@ -48,9 +45,6 @@ proof fn outvoted_by_opinions(
   } by {
     all = opinions_from(neighbors, own, quantity, sites)
     first = opinions_from(neighbors[..reach], own, quantity, sites)
-    prove neighbors == neighbors[..reach] + neighbors[reach..]
-    prove all == first + opinions_from(neighbors[reach..], own, quantity, sites)
-    prove all[..first.size] == first
     prove jury.is_outvoted_within(all, first.size, group)
   }
 }
