@@ -75,26 +75,47 @@ The columns are `station,latitude,longitude,height,quantity,time,value,status,re
 ## How a reading is screened
 Each quantity is screened by itself, so an iced thermometer doesn't cost a station its pressure.
 
-1. **Its own past.** An impossible or stuck reading is rejected at once. A sudden jump is noted.
+1. **Its own past.** An impossible or stuck reading is rejected at once. A sudden jump is noted. Whatever an earlier set rejected is left out of that past, except in finding that the sensor is stuck.
 2. **Its neighbors.** It's compared, at sea level, with the eight nearest readings within 100 km that haven't been rejected. If two agree, it's accepted. Failing that, it's rejected if three disagree, and otherwise it's unchecked. A jump gets extra room from a neighbor that changed the same way, and only half the usual room from one that didn't.
 3. **The worst go first.** The borderline readings are then heard again without them, and a removed one is put back if those that remain don't contradict it.
 
 NOTES.md has the thresholds.
 
 ## What's proved, and what's tested
-These are proved of the screening, for any readings and any network:
-- A rejected reading is never among the neighbors that a verdict rests on.
-- A reading is accepted exactly when two of those neighbors agree, and it's never voted out by fewer than three.
-- A cold snap is accepted whatever the other stations say, if each of its readings passes its own checks, and agrees with two more of them among its station's eight nearest neighbors.
-- A reading that passes its own checks is unchecked if its station has fewer than two neighbors, and isn't rejected if it has fewer than three.
-- A value outside the possible range is found, and a reading that's found impossible or stuck is rejected.
-- The entry for a rejected reading has a reason and no value.
+These are proved for any reports and any list of stations. A *sound* reading is one that isn't impossible, stuck or a direction in a calm.
+
+**A sensor's own checks**
+- The reading that's screened is the sensor's latest in the window, unless a set has already rejected it.
+- It's found impossible exactly when it's outside the range, and otherwise calm exactly when it's a direction in too little wind. Any other is found stuck exactly when it ends a run of four or more equal values that spans at least four hours, for a thermometer, or six for the rest. Impossible and calm values don't break the run. Each of the three faults is rejected with its own reason.
+- Apart from whether it's stuck, all that the vote is told of a reading and its past is the same as if its sensor's rejected values had never been sent.
+
+**The vote**
+- A station's neighbors are exactly the other stations within 100 km, or the nearest 64, each once and nearest first.
+- A sound reading's verdict rests on exactly its eight nearest neighbors whose readings the set keeps. Each opinion is the comparison of those two stations' readings. So a rejected reading is never among them.
+- It's accepted exactly when two of them agree, and it's never voted out by fewer than three. So it's unchecked if its station has fewer than two neighbors, and isn't rejected if it has fewer than three.
+- A cold snap is accepted whatever the other stations say, if each of its readings is sound, and agrees with two more of them among its station's eight nearest neighbors.
+- A sound reading is rejected if three neighbors in such a group disagree with it, and at most one neighbor agrees. Those beyond the group's eighth nearest member don't count.
+- Equal readings at one height agree. At one height, a thermometer that hasn't jumped agrees with one within 4 °C, and not with one that's over 9 °C away within the hour.
 - The vote always ends.
 
-These are proved of the server:
-- A datagram is saved only if the signature check passed for the station that it names.
-- No change to the store edits or removes a published set. That's also checked on every change.
+**The set**
+- It's made from each station's own stored reports of the 12 hours up to the cutoff, all of them and in order.
+- It has one row for each station and quantity, with that sensor's time, value, verdict and reason. Only an accepted or unchecked row has a value, so that's never impossible or stuck.
+- Only temperatures that the set accepts are used to adjust its pressures.
+- What's saved is CSV that reads back as those rows, and each reading that it rejects is marked in the same change.
 
-The rest is only tested. That includes who is whose neighbor, the adjustment for height and whether two readings agree, finding stuck sensors and jumps, that a contradicted reading does get removed, passing only accepted temperatures to the pressure check, the signature check itself, writing the CSV, the timing of cutoffs, and that acknowledged reports and fetched sets survive crashes, power failures and a bad disk. Indexes and sums are checked as it runs.
+**The server**
+- A datagram is saved only if it has the HMAC of its text under the key that's held for the station it names.
+- No change to the store edits or removes a published set, edits a report, takes back a rejection, or drops a report that's under 16 hours old. Those are also checked on every change.
+- A new report clears out none that an overdue set could use.
 
-test/cold_front.py sends a cold front and six kinds of fault through the built server, with 2,000 stations. slow/every_minute.sh does so with 12 hours of a report each minute, which takes about 200 MB, and 5 seconds to restart and publish three sets. No real observations have been tried.
+The proofs are about calls that return, and they take the store's word for its tables. Indexes and sums are checked as it runs.
+
+The rest is only tested:
+- The formulas for distance and for height, which the claims share with the code. So the possible range of a pressure is proved only as that formula has it.
+- Whether two readings agree, beyond the cases above, and what counts as a jump or as sharing one.
+- That a contradicted reading is withheld when its dissenters don't back one another. If the vote never settles, it's published as `disputed`.
+- Reading a datagram's fields and the list of stations, and the CSV's header, places and details.
+- When the cutoffs and their windows are, the replies to stations and modelers, and that acknowledged reports and fetched sets survive crashes, power failures and a bad disk.
+
+test/cold_front.py sends a cold front and six kinds of fault through the built server, with 2,000 stations. slow/every_minute.sh does so with 12 hours of a report each minute, which takes about 260 MB, and 3 to 5 seconds to restart and publish three sets. No real observations have been tried.
