@@ -39,10 +39,11 @@ fn signed(message: Str, signer: Str) -> Text {
   "{message} {codec.hex(sha256.hmac_bytes(key_of(signer), message))}\n"
 }
 
-// Sends a datagram, and returns the reply, which is empty if there wasn't one.
+// Sends a datagram, and returns the reply, which is empty if there wasn't one. A simulation may
+// hold the server up for many seconds.
 fn send_datagram(sender: Str, text: Str) -> Text {
   udp_connect_to(sender, 8091)
-  write_bytes(sender, text, 5s).bytes().utf8_lossy().trim_end()
+  write_bytes(sender, text, 2m).bytes().utf8_lossy().trim_end()
 }
 
 // Returns the reply's first two words.
