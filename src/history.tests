@@ -109,6 +109,10 @@ test "a jump can't hide in small steps" {
     == :jump(Sample { time: noon - 4m, value: -20.0 })
 }
 
+test "the return from a spike that came in small steps isn't a jump" {
+  expect finding_for([-20.0, -17.5, -15.0, -12.5, -10.0, -7.5, -20.0], 1m) == :steady
+}
+
 // Hourly temperatures that end at noon, each with whether a set has rejected it.
 fn reading_after(series: [(Value, Bool)]) -> Reading? {
   history: History = List.filled_by(series.size, i => {
