@@ -113,6 +113,26 @@ test "the return from a spike that came in small steps isn't a jump" {
   expect finding_for([-20.0, -17.5, -15.0, -12.5, -10.0, -7.5, -20.0], 1m) == :steady
 }
 
+// Up to 4 °C either way, so that some steps are jumps and others only add up to one.
+type Step = Int where -40 <= it <= 40
+type Minutes = Int where 1 <= it <= 15
+
+test "a value is on the track unless it was found to be a jump when it was the latest" (
+  steps: [(Minutes, Step); 20],
+) {
+  var history = History(), steady = List<Sample>(), time = noon, units = 0
+  for (minutes, step) in steps {
+    time += 1m * minutes
+    units += step
+    value = Value.of(Tenths.units(units)) else panic("it's small")
+    history.push((time, Observation { values: Values { ..nothing, temperature: value } }))
+
+    reading = latest_reading(history, :temperature, 0, noon) else panic("there's one")
+    expect reading.track == steady
+    if reading.finding is :steady { steady.push(Sample { time, value }) }
+  }
+}
+
 // Hourly temperatures that end at noon, each with whether a set has rejected it.
 fn reading_after(series: [(Value, Bool)]) -> Reading? {
   history: History = List.filled_by(series.size, i => {
