@@ -275,13 +275,17 @@ fn stuck_since(quantity: Quantity, earlier: [Sample], latest: Sample) -> Moment?
 fn without_jumps(quantity: Quantity, samples: [Sample]) -> List<Sample> {
   claim every sample in result { samples.has(sample) }
 
-  var track = List<Sample>()
-  for sample in samples {
-    if track.last() is some(previous) and jump_excess(quantity, previous, sample) is not none {
-      continue
-    }
+  limit = jump_limit(quantity) else return copy samples
 
+  // Trying the whole track for each sample would be slow, and its landmarks give the same answer. A
+  // value stops being one once a later value is within mere drift of it, since any jump from the
+  // first is then a jump from the second too.
+  var track = List<Sample>(), landmarks = List<Sample>()
+  for sample in samples {
+    if landmarks.any(from => jump_excess(quantity, from, sample) is not none) { continue }
     track.push(sample)
+    landmarks.retain(from => limit.beyond_drift(from, sample) > 0)
+    landmarks.push(sample)
   }
 
   track
@@ -295,9 +299,14 @@ fn start_of_jump(quantity: Quantity, track: [Sample], latest: Sample) -> Sample?
 
 // Returns how far a change goes past its limit, or none if it isn't a jump.
 fn jump_excess(quantity: Quantity, from: Sample, to: Sample) -> Tenths? {
-  elapsed = to.time - from.time
-  if elapsed > max_jump_time { return none }
-  JumpLimit { base, per_hour } = try jump_limit(quantity)
-  excess = (to.value - from.value).abs() - base - (per_hour * elapsed.seconds()).div(3_600, :down)
+  if to.time - from.time > max_jump_time { return none }
+  limit = try jump_limit(quantity)
+  excess = limit.beyond_drift(from, to) - limit.base
   if excess > 0 { excess } else { none }
+}
+
+// How much of a change is more than the time that it took can account for.
+fn JumpLimit.beyond_drift(self, from: Sample, to: Sample) -> Tenths {
+  drift = (@per_hour * (to.time - from.time).seconds()).div(3_600, :down)
+  (to.value - from.value).abs() - drift
 }

@@ -129,7 +129,7 @@ test "a value is on the track unless it was found to be a jump when it was the l
 
     reading = latest_reading(history, :temperature, 0, noon) else panic("there's one")
     expect reading.track == steady
-    if reading.finding is :steady { steady.push(Sample { time, value }) }
+    if reading.finding is :steady | :stuck(_) { steady.push(Sample { time, value }) }
   }
 }
 
