@@ -74,3 +74,27 @@ test "a dispute that never settles is marked, and not passed as good" {
   rows = build(stations.parse(list), histories, noon - 1h)
   expect rows[..4].all(row => row.entry.status is :unchecked and row.entry.reason == "disputed")
 }
+
+// A station's temperatures, each with how long before noon it was measured.
+type Series = List<(Duration, Value)>
+
+// Returns each temperature's status and reason at noon, for stations that are all in one place.
+fn verdicts_on(town: [Series]) -> List<Text> {
+  lines = List.filled_by(town.size, i => "s{i},65,25,0,0123456789abcdef\n")
+  network = stations.parse("id,latitude,longitude,height,key\n" + lines.join(""))
+  histories: List<History> = town.map(series => series.map(((age, temperature)) => {
+    values = Values { temperature, pressure: none, wind_speed: none, wind_direction: none }
+    (noon - age, Observation { values })
+  }))
+
+  rows = build(network, histories, noon - 1h)
+  rows[..town.size].map(row => "{row.entry.status.name} {row.entry.reason}")
+}
+
+// No set judges a value from between two cutoffs, so the faulty one at ten to twelve is unrejected.
+test "a thermometer that reads 10 °C too warm isn't let through by a cold front" {
+  good: Series = [(10m, -5.0), (0s, -20.0)]
+  faulty: Series = [(10m, 5.0), (0s, -10.0)]
+  expect verdicts_on([faulty, good, good, good])[..2]
+    == ["rejected jump", "accepted confirmed_jump"]
+}
