@@ -48,6 +48,16 @@ pub fn compare(quantity: Quantity, own: Site, other: Site, distance: Kilometers)
         or (own.reading.time - other.reading.time).seconds().abs() > 3_600)
   }
 
+  // A jump can open a wider gap than that, but can't excuse one that was already there.
+  claim if quantity is :temperature
+      and own.height == other.height
+      and own.reading.finding is :jump(from)
+      and (own.reading.time - other.reading.time).seconds().abs() <= 3_600
+      and result.agrees {
+    (own.reading.value - other.reading.value).abs() <= 9
+      or any sample in other.reading.track { (from.value - sample.value).abs() <= 9 }
+  }
+
   air = air_between(own.air, other.air)
   own_level = quantity.at_sea_level(own.reading.value, own.height, air else usual_air)
   other_level = quantity.at_sea_level(other.reading.value, other.height, air else usual_air)
