@@ -1,6 +1,6 @@
 // Compares one station's reading with a neighbor's.
 import ./history { Reading }
-import ./quantity { AirTemperature, Quantity, Tenths, usual_air }
+import ./quantity { AirTemperature, Quantity, Tenths, usual_air, Value }
 import ./stations { Height, Kilometers }
 
 // How far two good readings may differ once both are brought to sea level. It grows with the
@@ -58,25 +58,52 @@ pub fn compare(quantity: Quantity, own: Site, other: Site, distance: Kilometers)
       or any sample in other.reading.track { (from.value - sample.value).abs() <= 9 }
   }
 
-  air = air_between(own.air, other.air)
-  own_level = quantity.at_sea_level(own.reading.value, own.height, air else usual_air)
-  other_level = quantity.at_sea_level(other.reading.value, other.height, air else usual_air)
-  rise = own.height - other.height
-  seconds_apart = (own.reading.time - other.reading.time).seconds().abs()
+  pair = Pair {
+    quantity,
+    own_height: own.height,
+    other_height: other.height,
+    air: air_between(own.air, other.air),
+    distance,
+    seconds_apart: (own.reading.time - other.reading.time).seconds().abs(),
+  }
 
-  Tolerance { base, per_100_km, per_100_m, per_hour } = tolerance_for(quantity)
-  height_allowance = match quantity {
+  (gap, tolerance) = pair.gap_and_tolerance(own.reading.value, other.reading.value)
+  Comparison { gap, agrees: gap <= allowed_gap(pair, own.reading, other.reading, tolerance) }
+}
+
+// All that a comparison depends on, apart from the two values.
+data Pair {
+  quantity: Quantity,
+  own_height: Height,
+  other_height: Height,
+  air: AirTemperature?,
+  distance: Kilometers,
+  seconds_apart: Int,
+}
+
+fn Pair.gap_and_tolerance(self, own: Value, other: Value) -> (Tenths, Tenths) {
+  own_level = @quantity.at_sea_level(own, @own_height, @air else usual_air)
+  other_level = @quantity.at_sea_level(other, @other_height, @air else usual_air)
+  rise = @own_height - @other_height
+
+  Tolerance { base, per_100_km, per_100_m, per_hour } = tolerance_for(@quantity)
+  height_allowance = match @quantity {
     :temperature if (own_level > other_level) == (rise > 0) => inversion_per_100_m
-    :pressure if air is not none => known_air_per_100_m
+    :pressure if @air is not none => known_air_per_100_m
     else => per_100_m
   }
 
   tolerance = base
-    + (per_100_km * distance).div(100, :down)
+    + (per_100_km * @distance).div(100, :down)
     + (height_allowance * rise.abs()).div(100, :down)
-    + (per_hour * seconds_apart).div(3_600, :down)
-  gap = quantity.gap(own_level, other_level)
-  Comparison { gap, agrees: gap <= allowed_gap(own.reading, other.reading, tolerance) }
+    + (per_hour * @seconds_apart).div(3_600, :down)
+  (@quantity.gap(own_level, other_level), tolerance)
+}
+
+// Whether two steady readings with these values would agree.
+fn Pair.would_agree(self, own: Value, other: Value) -> Bool {
+  (gap, tolerance) = @gap_and_tolerance(own, other)
+  gap <= tolerance
 }
 
 fn air_between(a: AirTemperature?, b: AirTemperature?) -> AirTemperature? {
@@ -85,22 +112,24 @@ fn air_between(a: AirTemperature?, b: AirTemperature?) -> AirTemperature? {
 }
 
 // A jump that the neighbor shares is weather, which hits some places harder than others, so it gets
-// more room. One that it doesn't share has to land close to the neighbor, as a sensor does when it
-// recovers.
-fn allowed_gap(own: Reading, other: Reading, tolerance: Tenths) -> Tenths {
+// more room. But a faulty sensor follows the weather too, so the two must have agreed before it.
+// One that the neighbor doesn't share has to land close to it, as a sensor does when it recovers.
+fn allowed_gap(pair: Pair, own: Reading, other: Reading, tolerance: Tenths) -> Tenths {
   :jump(from) = own.finding else return tolerance
   change = own.value - from.value
-  if shares_change(other, change, from.time - front_travel_time) {
+  since = from.time - front_travel_time
+  starts =
+    other.track.filter(start => start.time >= since and is_like(other.value - start.value, change))
+  if starts.any(start => pair.would_agree(from.value, start.value)) {
     tolerance + change.abs().div(2, :down)
+  } else if not starts.is_empty() {
+    tolerance
   } else {
     tolerance.div(2, :down)
   }
 }
 
-// Whether a reading has moved the same way since then, and at least half as far.
-fn shares_change(reading: Reading, change: Tenths, since: Moment) -> Bool {
-  reading.track.any(sample => {
-    moved = reading.value - sample.value
-    sample.time >= since and (moved > 0) == (change > 0) and moved.abs() * 2 >= change.abs()
-  })
+// Whether a move goes the same way as a change, and at least half as far.
+fn is_like(moved: Tenths, change: Tenths) -> Bool {
+  (moved > 0) == (change > 0) and moved.abs() * 2 >= change.abs()
 }

@@ -1,5 +1,4 @@
 import ./history { Sample }
-import ./quantity { Value }
 
 const noon = Moment.from_seconds(1_799_323_200)  // 2027-01-07T12:00:00Z
 
@@ -84,6 +83,13 @@ test "a jump that the neighbor shares gets more room" {
   expect agree(jumped(-5.0, -21.0), moved(-5.0, -13.0))
   expect agree(jumped(-5.0, -21.0), moved(-1.0, -9.0))
   expect not agree(jumped(-5.0, -21.0), moved(-0.9, -8.9))
+}
+
+test "a shared jump gets only the usual room if the two disagreed before it" {
+  expect agree(jumped(-5.0, -21.0), moved(-9.0, -30.0))
+  expect not agree(jumped(-5.0, -21.0), moved(-9.1, -30.0))
+  expect agree(jumped(-5.0, -21.0), moved(-9.1, -25.0))
+  expect not agree(jumped(-5.0, -21.0), moved(-9.1, -25.1))
 }
 
 test "a neighbor doesn't share a jump by moving too little, the other way or too long ago" {
