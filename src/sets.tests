@@ -98,3 +98,10 @@ test "a thermometer that reads 10 °C too warm isn't let through by a cold front
   expect verdicts_on([faulty, good, good, good])[..2]
     == ["rejected jump", "accepted confirmed_jump"]
 }
+
+test "a cold snap is accepted if the neighbors have it too, however long ago they were last mild" {
+  last_mild = each(10m, 100m, 3h)  // The front came to them first, or they report less often.
+  own: Series = [(10m, -5.0), (0s, -21.0)]
+  neighbor: Series = [(last_mild, -5.0), (0s, -18.0)]
+  expect verdicts_on([own, neighbor, neighbor, neighbor])[0] == "accepted confirmed_jump"
+}
