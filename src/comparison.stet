@@ -58,6 +58,17 @@ pub fn compare(quantity: Quantity, own: Site, other: Site, distance: Kilometers)
       or any sample in other.reading.track { (from.value - sample.value).abs() <= 9 }
   }
 
+  // A neighbor that's near where a jump ended, and far from where it began, confirms it, whatever
+  // is known of that neighbor's past.
+  claim if quantity is :temperature
+      and own.height == other.height
+      and own.reading.finding is :jump(from)
+      and (own.reading.time - other.reading.time).seconds().abs() <= 3_600
+      and (own.reading.value - other.reading.value).abs() <= 4
+      and (from.value - other.reading.value).abs() > 9 {
+    result.agrees
+  }
+
   pair = Pair {
     quantity,
     own_height: own.height,
