@@ -124,7 +124,8 @@ fn air_between(a: AirTemperature?, b: AirTemperature?) -> AirTemperature? {
 
 // A jump that the neighbor shares is weather, which hits some places harder than others, so it gets
 // more room. But a faulty sensor follows the weather too, so the two must have agreed before it.
-// One that the neighbor doesn't share has to land close to it, as a sensor does when it recovers.
+// A neighbor only speaks against a jump if it hasn't moved that way, and still reads as the station
+// did before.
 fn allowed_gap(pair: Pair, own: Reading, other: Reading, tolerance: Tenths) -> Tenths {
   :jump(from) = own.finding else return tolerance
   change = own.value - from.value
@@ -133,10 +134,10 @@ fn allowed_gap(pair: Pair, own: Reading, other: Reading, tolerance: Tenths) -> T
     other.track.filter(start => start.time >= since and is_like(other.value - start.value, change))
   if starts.any(start => pair.would_agree(from.value, start.value)) {
     tolerance + change.abs().div(2, :down)
-  } else if not starts.is_empty() {
-    tolerance
-  } else {
+  } else if starts.is_empty() and pair.would_agree(from.value, other.value) {
     tolerance.div(2, :down)
+  } else {
+    tolerance
   }
 }
 

@@ -99,9 +99,15 @@ test "a neighbor doesn't share a jump by moving too little, the other way or too
   expect not agree(jumped(-5.0, -21.0), moved(-5.0, -13.0, noon - 71m))
 }
 
-test "a jump that isn't shared has to land close to the neighbor" {
-  expect agree(jumped(0.0, -20.0), site(-22.0))
-  expect not agree(jumped(0.0, -20.0), site(-22.1))
+test "a jump gets half the room from a neighbor that still reads as the station did" {
+  expect agree(jumped(0.0, -6.0), site(-4.0))
+  expect not agree(jumped(0.0, -6.1), site(-4.0))
+  expect agree(jumped(0.0, -6.2), site(-4.1))
+}
+
+test "a jump into line with a neighbor gets the usual room" {
+  expect agree(jumped(0.0, -20.0), site(-24.0))
+  expect not agree(jumped(0.0, -20.0), site(-24.1))
 }
 
 // The room that NOTES.md gives two neighbors, in one place, then 100 km, an hour or 100 m apart.

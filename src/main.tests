@@ -351,13 +351,13 @@ test "a reading that an earlier set rejected doesn't count against a cold snap" 
         expect send_report(station, noon - 1h + 10m * step, "-5.{step % 2} - - -") == "OK saved"
       }
 
-      expect send_report(station, noon, "{[-20, -17, -20, -5, -5, -5][i]} - - -") == "OK saved"
+      expect send_report(station, noon, "{[-20, -14, -20, -5, -5, -5][i]} - - -") == "OK saved"
     }
 
     skip_to(noon + 10m)
     set = fetch("latest")
     expect row_of(set, "a").starts_with("-20.0,accepted,confirmed_jump")
-    expect row_of(set, "b").starts_with("-17.0,accepted,confirmed_jump")
+    expect row_of(set, "b").starts_with("-14.0,accepted,confirmed_jump")
     expect row_of(set, "c").starts_with("-20.0,accepted,confirmed_jump")
   })
 }
