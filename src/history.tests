@@ -157,6 +157,12 @@ test "a sensor stays stuck once its readings have been rejected" {
   expect reading_after(series)?.finding == :stuck(noon - 12h)
 }
 
+test "a spike that was rejected doesn't free a stuck sensor" {
+  var series = List<(Value, Bool)>.filled(6, (0.0, true))
+  series.extend([(25.0, true), (0.0, false)])
+  expect reading_after(series)?.finding == :stuck(noon - 7h)
+}
+
 test "a rejected reading isn't screened again, and the one before doesn't take its place" {
   expect reading_after([(-5.0, false), (-25.0, true)]) is none
 }
