@@ -79,7 +79,7 @@ pub fn latest_reading(
   claim if is_oldest_first(history)
       and result is some(reading)
       and reading.finding is not :impossible | :calm {
-    (reading.finding is :stuck(_)) == has_stopped(quantity, samples_in(history, quantity, height))
+    (reading.finding is :stuck(_)) == is_stuck_at(reading.value, history, quantity, height)
   }
 
   // What the neighbors are told of its past was really reported, and never rejected.
@@ -174,7 +174,7 @@ spec fn is_in_calm(quantity: Quantity, values: Values) -> Bool {
   quantity is :wind_direction and values.wind_speed is some(speed) and 0 <= speed < 2
 }
 
-pub spec fn samples_in(
+spec fn samples_in(
   reports: [(Moment, Observation)],
   quantity: Quantity,
   height: Height,
@@ -182,9 +182,29 @@ pub spec fn samples_in(
   reports.filter_map(((time, report)) => meaningful_sample(time, report.values, quantity, height))
 }
 
+// A rejected value can show that a sensor is still stuck, but never that it has moved.
+pub spec fn is_stuck_at(
+  value: Value,
+  history: [(Moment, Observation)],
+  quantity: Quantity,
+  height: Height,
+) -> Bool {
+  has_stopped(quantity, samples_in(without_glitches(history, quantity, value), quantity, height))
+}
+
+spec fn without_glitches(
+  history: [(Moment, Observation)],
+  quantity: Quantity,
+  value: Value,
+) -> List<(Moment, Observation)> {
+  history.filter(
+    ((_, report)) => not report.rejected.has(quantity) or report.values.of(quantity) == value
+  )
+}
+
 // Whether the samples end with four or more equal values, over four hours for a thermometer and six
 // for any other sensor.
-pub spec fn has_stopped(quantity: Quantity, samples: [Sample]) -> Bool {
+spec fn has_stopped(quantity: Quantity, samples: [Sample]) -> Bool {
   latest = samples.last() else return false
   any first in 0..samples.size - 3 {
     latest.time - samples[first].time >= if quantity is :temperature { 4h } else { 6h }

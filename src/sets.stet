@@ -88,7 +88,7 @@ spec fn is_safe_for_model(row: Row, reports: History, window_start: Moment) -> B
     and latest.values.of(row.quantity) == value
     and history.is_in_range(row.quantity, value, height)
     and not (history.is_oldest_first(reports)
-      and history.has_stopped(row.quantity, history.samples_in(reports, row.quantity, height)))
+      and history.is_stuck_at(value, reports, row.quantity, height))
 }
 
 fn rows_of(
