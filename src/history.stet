@@ -94,8 +94,8 @@ pub fn latest_reading(
   if time <= window_start or rejected.has(quantity) { return none }
   latest = Sample { time, value: try values.of(quantity) }
 
-  earlier = meaningful_samples(history[..last], quantity, height)
-  proof samples_end_with(history, last, quantity, height)
+  earlier = samples_for_run(history[..last], quantity, height, latest.value)
+  proof samples_end_with(history, last, quantity, height, latest.value)
   track = without_jumps(quantity, unrejected_samples(history[..last], quantity, height))
   finding: Finding = if not quantity.is_possible(latest.value, height) {
     :impossible
@@ -236,15 +236,32 @@ fn meaningful_sample(time: Moment, values: Values, quantity: Quantity, height: H
   Sample { time, value }
 }
 
-// These include the rejected ones, or withholding a stuck sensor would in time set it free.
-fn meaningful_samples(
+// The samples in which to look for a run of `value`. Its rejected repeats are among them, or
+// withholding a stuck sensor would in time set it free. Other rejected values would do so at once.
+fn samples_for_run(
   reports: [(Moment, Observation)],
   quantity: Quantity,
   height: Height,
+  value: Value,
 ) -> List<Sample> {
+  claim result == samples_in(without_glitches(reports, quantity, value), quantity, height)
   claim if is_oldest_first(reports) { are_oldest_first(result) }
 
-  reports.filter_map(((time, report)) => meaningful_sample(time, report.values, quantity, height))
+  var samples = List<Sample>()
+  for at, (time, report) in reports {
+    invariant samples
+      == samples_in(without_glitches(reports[..at], quantity, value), quantity, height)
+    invariant if is_oldest_first(reports) {
+      are_oldest_first(samples) and every sample in samples {
+        any j in 0..at { sample.time == reports[j].0 }
+      }
+    }
+
+    sample = meaningful_sample(time, report.values, quantity, height) else continue
+    if sample.value == value or not report.rejected.has(quantity) { samples.push(sample) }
+  }
+
+  samples
 }
 
 // The rejected ones have to go before the jumps do, or the good values after one would be taken for

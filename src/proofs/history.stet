@@ -7,16 +7,22 @@ proof fn samples_end_with(
   last: Int,
   quantity: Quantity,
   height: Height,
+  value: Value,
 ) {
-  require 0 <= last < history.size
+  require 0 <= last < history.size, history[last].1.values.of(quantity) == value
   require every i in last + 1..history.size { history[i].1.values.of(quantity) is none }
   claim if meaningful_sample(history[last].0, history[last].1.values, quantity, height)
       is some(latest) {
-    samples_in(history, quantity, height)
-      == samples_in(history[..last], quantity, height) + [latest]
+    samples_in(without_glitches(history, quantity, value), quantity, height)
+      == samples_in(without_glitches(history[..last], quantity, value), quantity, height) + [latest]
   }
 
-  prove samples_in(history[last + 1..], quantity, height).size == 0
+  before = without_glitches(history[..last], quantity, value)
+  after = without_glitches(history[last + 1..], quantity, value)
+  prove history == history[..last] + [history[last]] + history[last + 1..]
+  prove without_glitches(history, quantity, value) == before + [history[last]] + after
+  prove every (_, report) in after { report.values.of(quantity) is none }
+  prove samples_in(after, quantity, height).size == 0
 }
 
 // Leaving out the rejected reports leaves the same one last, after the same unrejected ones.
