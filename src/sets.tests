@@ -105,3 +105,8 @@ test "a cold snap is accepted if the neighbors have it too, however long ago the
   neighbor: Series = [(last_mild, -5.0), (0s, -18.0)]
   expect verdicts_on([own, neighbor, neighbor, neighbor])[0] == "accepted confirmed_jump"
 }
+
+test "the worst reading goes first, however narrowly it's the worst" {
+  town: List<Series> = [[(0s, 0.1)], [(0s, -20.0)], [(0s, -20.0)], [(0s, -40.0)]]
+  expect verdicts_on(town)[0] == "rejected outlier"
+}
