@@ -62,6 +62,27 @@ test "only the eight nearest are heard, and a fallen one makes room for the next
   expect fallen([20, 50, 50, 0, 0, 0, 0, 0, 0, 20, 20], neighbors) == [1, 2]
 }
 
+type Gap = Int where 41 <= it <= 44
+type Gaps = List<Gap> where 3 <= it.size <= 8
+
+fn panel_against(gaps: [Gap]) -> Panel {
+  opinions = gaps.map(gap => Opinion {
+    neighbor: 0,
+    comparison: Comparison { gap: Tenths.units(gap), agrees: false },
+  })
+
+  Panel { opinions }
+}
+
+test "of two readings that nobody backs, the one with the wider average gap is worse" (
+  a: Gaps,
+  b: Gaps,
+) {
+  (some(first), some(second)) = (severity_of(panel_against(a)), severity_of(panel_against(b)))
+    else panic("both are contradicted")
+  expect (first > second) == (a.sum(gap => Int(gap)) * b.size > b.sum(gap => Int(gap)) * a.size)
+}
+
 test "in an even dispute, nobody is thrown out" {
   neighbors = all_near(4)
   opinions = neighbors.map(near => near.map(neighbor => {
