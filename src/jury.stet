@@ -150,16 +150,19 @@ pub fn deliberate(opinions: [List<Opinion>]) -> List<Bool> {
 }
 
 // Having no supporter is worse than having one, and after that, a wider average gap is worse.
-data Severity { is_alone: Bool, mean_gap: Tenths }
+data Severity { is_alone: Bool, scaled_mean_gap: Tenths }
 
 Severity is Ordered
+
+// Enough that rounding can't make a tie of two panels' different averages.
+const gap_scale = panel_size * panel_size
 
 fn severity_of(panel: Panel) -> Severity? {
   if not panel.contradicts() { return none }
   total_gap = panel.opinions.sum(opinion => opinion.comparison.gap)
   Severity {
     is_alone: panel.supporters() == 0,
-    mean_gap: total_gap.div(panel.opinions.size, :down),
+    scaled_mean_gap: (total_gap * gap_scale).div(panel.opinions.size, :down),
   }
 }
 
