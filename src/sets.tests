@@ -110,3 +110,9 @@ test "the worst reading goes first, however narrowly it's the worst" {
   town: List<Series> = [[(0s, 0.1)], [(0s, -20.0)], [(0s, -20.0)], [(0s, -40.0)]]
   expect verdicts_on(town)[0] == "rejected outlier"
 }
+
+test "a jump in a dispute that never settles is marked as disputed too" {
+  town: List<Series> =
+    List.filled_by(4, i => [(10m, -15.0), (0s, [Value(-30.0), -20.0, -10.0, 0.0][i])])
+  expect verdicts_on(town).all(verdict => verdict == "unchecked disputed")
+}
