@@ -67,9 +67,9 @@ spec fn is_row_for(
       :missing => status is :missing and reason == ""
       :accepted(_) => status is :accepted
         and reason == if has_jumped { "confirmed_jump" } else { "" }
-      :unchecked(_) if has_jumped => status is :unchecked and reason == "unconfirmed_jump"
-      :unchecked(panel) => status is :unchecked
-        and reason == if panel.dissenters() >= 3 { "disputed" } else { "few_neighbors" }
+      :unchecked(panel) if panel.dissenters() >= 3 => status is :unchecked and reason == "disputed"
+      :unchecked(_) => status is :unchecked
+        and reason == if has_jumped { "unconfirmed_jump" } else { "few_neighbors" }
       :rejected(:impossible) => status is :rejected and reason == "impossible"
       :rejected(:stuck(_)) => status is :rejected and reason == "stuck"
       :rejected(:calm) => status is :rejected and reason == "calm"
