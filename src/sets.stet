@@ -175,10 +175,10 @@ fn entry_for(reading: Reading?, verdict: Verdict, network: Network) -> Entry {
       Entry { value, status: :accepted, reason, detail: describe(finding, panel, network) }
     }
     :unchecked(panel) => {
-      reason = if has_jumped {
-        "unconfirmed_jump"
-      } else if panel.contradicts() {
+      reason = if panel.contradicts() {
         "disputed"
+      } else if has_jumped {
+        "unconfirmed_jump"
       } else {
         "few_neighbors"
       }
