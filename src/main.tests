@@ -121,6 +121,16 @@ test "the server doesn't start with a bad list of stations" {
   })
 }
 
+test "a list of stations that lacks its header doesn't get a key into the log" {
+  list = "a,{key_of("a")},60,25,0\n"
+  scenarios.run(main, autostart: false, files: [("stations.csv", list)], () => {
+    outcome = scenarios.run_command(arguments.join(" "))
+    expect outcome.exit_code == 2
+    expect outcome.stderr.contains("on line 1")
+    expect not outcome.stderr.contains(key_of("a"))
+  })
+}
+
 test "a set is frozen ten minutes after its cutoff" {
   with_server(() => {
     wait(9m + 58s)
