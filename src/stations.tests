@@ -28,6 +28,22 @@ test "a station has to have a plain id, a real place and a long key" {
   expect parse(header + bad) fails csv.RecordError { line: 2, .. }
 }
 
+test "whichever cell a key lands in, the error doesn't quote it" {
+  secret = "secret+0123456789"
+  var rows =
+    [header, line("a"), line("b")].map(text => text.trim_end().split(',').map(cell => Text(cell)))
+  cell = each("{secret}", "\"{secret}", "{secret}\"", "{secret},{secret}")
+  rows[each(0..3)][each(0..4)] = cell
+  message = {
+    _ = parse(rows.map(cells => cells.join(",")).join("\n"))
+    panic("a key can't be used there")
+  } catch e {
+    "{e}"
+  }
+
+  expect message.contains("line") and not message.contains("secret")
+}
+
 test "a signature is good only for its own station and message" {
   network = parse(header + line("a") + line("b"))
   signature = sha256.hmac_bytes("key-of-a-0123456789", "hello")
