@@ -96,7 +96,7 @@ pub InvalidList is Shown {
 }
 
 pub fn parse(text: Str) -> Network {
-  entries = csv.decode<Entry>(text, ',').sorted_by(entry => entry.id[..])
+  entries = read_entries(text).sorted_by(entry => entry.id[..])
   if entries.is_empty() { fail InvalidList.empty }
   if entries.size > max_stations { fail InvalidList.too_long }
 
@@ -112,6 +112,11 @@ pub fn parse(text: Str) -> Network {
 
   neighbors = List.filled_by(stations.size, i => neighbors_of(i, stations))
   Network { stations, neighbors, keys }
+}
+
+// An error's hint is left out, since it quotes the file, where any cell might be a key.
+fn read_entries(text: Str) -> List<Entry> {
+  csv.decode<Entry>(text, ',') catch csv.RecordError(e) { fail csv.RecordError { ..e, hint: "" } }
 }
 
 fn neighbors_of(center: Size, stations: [Station]) -> List<Neighbor> {
