@@ -68,15 +68,15 @@ The columns are `station,latitude,longitude,height,quantity,time,value,status,re
 | Status | Has a value | Reason |
 |-|-|-|
 | `accepted` | yes | none, or `confirmed_jump` |
-| `unchecked` | yes | `few_neighbors`, `unconfirmed_jump`, or `disputed` if the vote never settled |
+| `unchecked` | yes | `disputed` if the vote never settled, and otherwise `unconfirmed_jump` or `few_neighbors` |
 | `rejected` | no | `impossible`, `stuck`, `jump`, `outlier`, or `calm` for a direction in under 2 m/s of wind |
 | `missing` | no | none |
 
 ## How a reading is screened
-Each quantity is screened by itself, so an iced thermometer doesn't cost a station its pressure.
+Each quantity is screened by itself, so an iced thermometer doesn't cost a station its pressure. But a direction is withheld whenever its report's speed shows a calm.
 
 1. **Its own past.** An impossible or stuck reading is rejected at once. A sudden jump is noted. Whatever an earlier set rejected is left out of that past, except in finding that the sensor is stuck.
-2. **Its neighbors.** It's compared, at sea level, with the eight nearest readings within 100 km that haven't been rejected. If two agree, it's accepted. Failing that, it's rejected if three disagree, and otherwise it's unchecked. A jump gets extra room from a neighbor that changed the same way, and only half the usual room from one that didn't.
+2. **Its neighbors.** It's compared, at sea level, with the eight nearest readings within 100 km that haven't been rejected. If two agree, it's accepted. Failing that, it's rejected if three disagree, and otherwise it's unchecked. A jump gets extra room from a neighbor that agreed before it and changed the same way. It gets only half the usual room from one that didn't change that way, and still reads as the station did before.
 3. **The worst go first.** The borderline readings are then heard again without them, and a removed one is put back if those that remain don't contradict it.
 
 NOTES.md has the thresholds.
@@ -86,7 +86,7 @@ These are proved for any reports and any list of stations. A *sound* reading is 
 
 **A sensor's own checks**
 - The reading that's screened is the sensor's latest in the window, unless a set has already rejected it.
-- It's found impossible exactly when it's outside the range, and otherwise calm exactly when it's a direction in too little wind. Any other is found stuck exactly when it ends a run of four or more equal values that spans at least four hours, for a thermometer, or six for the rest. Impossible and calm values don't break the run. Each of the three faults is rejected with its own reason.
+- It's found impossible exactly when it's outside the range, and otherwise calm exactly when it's a direction in too little wind. Any other is found stuck exactly when it ends a run of four or more equal values that spans at least four hours, for a thermometer, or six for the rest. Impossible, calm and rejected values don't break the run. Each of the three faults is rejected with its own reason.
 - Apart from whether it's stuck, all that the vote is told of a reading and its past is the same as if its sensor's rejected values had never been sent.
 
 **The vote**
@@ -96,6 +96,7 @@ These are proved for any reports and any list of stations. A *sound* reading is 
 - A cold snap is accepted whatever the other stations say, if each of its readings is sound, and agrees with two more of them among its station's eight nearest neighbors.
 - A sound reading is rejected if three neighbors in such a group disagree with it, and at most one neighbor agrees. Those beyond the group's eighth nearest member don't count.
 - Equal readings at one height agree. At one height, a thermometer that hasn't jumped agrees with one within 4 °C, and not with one that's over 9 °C away within the hour.
+- At one height and within the hour, a thermometer that has jumped agrees with one that's within 4 °C of its new value and over 9 °C from its old one. It agrees with one that's over 9 °C away only if that one had read within 9 °C of its old value.
 - The vote always ends.
 
 **The set**
@@ -114,8 +115,9 @@ The proofs are about calls that return, and they take the store's word for its t
 The rest is only tested:
 - The formulas for distance and for height, which the claims share with the code. So the possible range of a pressure is proved only as that formula has it.
 - Whether two readings agree, beyond the cases above, and what counts as a jump or as sharing one.
-- That a contradicted reading is withheld when its dissenters don't back one another. If the vote never settles, it's published as `disputed`.
-- Reading a datagram's fields and the list of stations, and the CSV's header, places and details.
+- Which readings are the worst, and that a contradicted reading is withheld when its dissenters don't back one another. If the vote never settles, it's published as `disputed`.
+- That a set marks no reading that it didn't reject, and that every accepted temperature is used for the pressures.
+- Reading a datagram's fields and the list of stations, that an error in that list quotes no key, and the CSV's header, places and details.
 - When the cutoffs and their windows are, the replies to stations and modelers, and that acknowledged reports and fetched sets survive crashes, power failures and a bad disk.
 
 test/cold_front.py sends a cold front and six kinds of fault through the built server, with 2,000 stations. slow/every_minute.sh does so with 12 hours of a report each minute, which takes about 260 MB, and 3 to 5 seconds to restart and publish three sets. No real observations have been tried.

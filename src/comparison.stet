@@ -124,8 +124,8 @@ fn air_between(a: AirTemperature?, b: AirTemperature?) -> AirTemperature? {
 
 // A jump that the neighbor shares is weather, which hits some places harder than others, so it gets
 // more room. But a faulty sensor follows the weather too, so the two must have agreed before it.
-// A neighbor only speaks against a jump if it hasn't moved that way, and still reads as the station
-// did before.
+// A neighbor that hasn't moved that way, and still reads as the station did before, speaks against
+// the jump, and gives it less room.
 fn allowed_gap(pair: Pair, own: Reading, other: Reading, tolerance: Tenths) -> Tenths {
   :jump(from) = own.finding else return tolerance
   change = own.value - from.value
