@@ -177,8 +177,6 @@ fn State.mark_rejected(edit self, rows: [Row]) {
   claim @has_reports_of(old self)
 
   for row in rows {
-    invariant @has_reports_of(old self)
-
     if row.entry.status is :rejected and row.time is some(time) {
       _ = @reports.update((row.station.id, time), report => report.rejected.add(row.quantity))
     }
