@@ -192,3 +192,120 @@ test "the store refuses to change a report, drop it early or take back its rejec
   saved_state.run_rules(before, after, edit tx)
   expect tx.broken_rule is not none
 }
+
+// ## An iced sensor that spikes
+
+// A sensor's values, each with how long before noon it was measured.
+type Series = Map<Duration, Value>
+
+// `value` every `step` from `first` before noon, apart from the `changes`.
+fn resting_at(
+  value: Value,
+  first: Duration,
+  step: Duration,
+  changes: [(Duration, Value)],
+) -> Series {
+  var series = Series(), age = first
+  while age >= 0s {
+    series[age] = value
+    age -= step
+  }
+
+  for (changed_age, changed) in changes { series[changed_age] = changed }
+  series
+}
+
+// A thermometer that has read 0.0 °C every ten minutes since 03:00, apart from the `changes`.
+fn iced(changes: [(Duration, Value)]) -> Series { resting_at(0.0, 9h, 10m, changes) }
+
+// Three thermometers that alternate between these values every ten minutes from 03:00.
+fn neighbors(values: [Value; 2] = [-2.0, -2.1]) -> List<Series> {
+  List.filled(3, Map.of(List.filled_by(55, i => i), i => (9h - 10m * i, values[i % 2])))
+}
+
+// Publishes the hourly sets from 03:00 to noon, for station a and up to three others in one place.
+fn morning_of(own: Series, others: [Series], quantity: Quantity = :temperature) -> State {
+  var state = State {}, list = "id,latitude,longitude,height,key\n"
+  for i, series in [own] + others {
+    station: StationId = ["a", "b", "c", "d"][i]
+    list.add("{station},65,25,0,0123456789abcdef\n")
+    for age, value in series {
+      values = Values {
+        temperature: if quantity is :temperature { value } else { none },
+        pressure: if quantity is :pressure { value } else { none },
+        wind_speed: if quantity is :wind_speed { value } else { none },
+        wind_direction: if quantity is :wind_direction { value } else { none },
+      }
+
+      _ = state.receive(Report { station, time: noon - age, values }, hourly, noon)
+    }
+  }
+
+  network = stations.parse(list)
+  for hours in reverse 0..=9 {
+    cutoff = noon - 1h * hours
+    expect state.publish_next(network, hourly, cutoff + 10m) == cutoff
+  }
+
+  state
+}
+
+// Returns the columns of a set's row from `value` on.
+fn State.row_of(
+  self,
+  station: Str,
+  cutoff: Moment = noon,
+  quantity: Quantity = :temperature,
+) -> Text {
+  rows = csv.rows((@set_at(cutoff) else panic("it was published")).csv, ',')
+  row = rows.first_where(cells => cells[0] == station and cells[4] == quantity.name)
+    else panic("the set has no such row")
+  row[6..].join(",")
+}
+
+const stuck_since_three = ",rejected,stuck,0.0 hasn't moved since 2027-01-07T03:00:00.000Z"
+
+test "a spike between cutoffs doesn't free an iced sensor, or make it a witness" {
+  state = morning_of(iced([(30m, 25.0)]), neighbors())
+  expect state.row_of("a") == stuck_since_three
+  expect state.row_of("b") == "-2.0,accepted,,agrees with c d"
+  expect state.row_of("c") == "-2.0,accepted,,agrees with b d"
+  expect state.row_of("d") == "-2.0,accepted,,agrees with b c"
+}
+
+test "each of several spikes in a row is measured from the iced value" {
+  own = iced([(40m, 25.0), (30m, 24.0), (20m, -20.0)])
+  expect morning_of(own, neighbors()).row_of("a") == stuck_since_three
+}
+
+test "a change that's too small for a jump is movement, and no spike" {
+  expect morning_of(iced([(30m, 4.1)]), neighbors()).row_of("a") == stuck_since_three
+  expect morning_of(iced([(30m, 4.0)]), neighbors()).row_of("a").starts_with("0.0,accepted,")
+}
+
+test "a run with a spike in it still has to last four hours" {
+  expect morning_of(resting_at(0.0, 4h, 10m, [(30m, 25.0)]), neighbors()).row_of("a")
+    == ",rejected,stuck,0.0 hasn't moved since 2027-01-07T08:00:00.000Z"
+  expect morning_of(resting_at(0.0, 3h + 50m, 10m, [(30m, 25.0)]), neighbors())
+    .row_of("a")
+    .starts_with("0.0,accepted,")
+}
+
+test "a spike that a set published doesn't free an iced sensor, and stays in that set" {
+  state = morning_of(resting_at(0.0, 6h, 1h, [(1h, 25.0)]), [])
+  expect state.row_of("a") == ",rejected,stuck,0.0 hasn't moved since 2027-01-07T06:00:00.000Z"
+  expect state.row_of("a", noon - 1h).starts_with("25.0,unchecked,unconfirmed_jump,")
+}
+
+test "a thermometer that thaws is accepted" {
+  own = iced([(30m, -8.0), (20m, -8.1), (10m, -8.2), (0s, -8.1)])
+  expect morning_of(own, neighbors([-8.0, -8.1]))
+    .row_of("a")
+    .starts_with("-8.1,accepted,confirmed_jump,")
+}
+
+test "a spike doesn't free a stuck barometer" {
+  state = morning_of(resting_at(1_000.0, 7h, 10m, [(30m, 1_010.0)]), [], :pressure)
+  expect state.row_of("a", noon, :pressure)
+    == ",rejected,stuck,1000.0 hasn't moved since 2027-01-07T05:00:00.000Z"
+}
