@@ -82,6 +82,13 @@ pub fn latest_reading(
     (reading.finding is :stuck(_)) == is_stuck_at(reading.value, history, quantity, height)
   }
 
+  // It's never called stuck at a value that it hasn't given before.
+  claim if result is some(reading) and reading.finding is :stuck(_) {
+    any (time, report) in history {
+      time < reading.time and report.values.of(quantity) == reading.value
+    }
+  }
+
   // What the neighbors are told of its past was really reported, and never rejected.
   claim if result is some(reading) {
     every sample in reading.track { is_unrejected(sample, history, quantity) }
@@ -202,13 +209,33 @@ spec fn without_glitches(
   )
 }
 
-// Whether the samples end with four or more equal values, over four hours for a thermometer and six
-// for any other sensor.
+// Whether the samples end with four or more equal values and nothing but spikes between them, over
+// four hours for a thermometer and six for any other sensor.
 spec fn has_stopped(quantity: Quantity, samples: [Sample]) -> Bool {
   latest = samples.last() else return false
-  any first in 0..samples.size - 3 {
-    latest.time - samples[first].time >= if quantity is :temperature { 4h } else { 6h }
-      and every i in first..samples.size { samples[i].value == latest.value }
+  any first in 0..samples.size {
+    samples[first].value == latest.value
+      and every i in first..samples.size { not breaks_run(i, latest.value, samples, quantity) }
+      and samples[first..].count(sample => sample.value == latest.value) >= 4
+      and latest.time - samples[first].time >= if quantity is :temperature { 4h } else { 6h }
+  }
+}
+
+spec fn breaks_run(at: Int, value: Value, samples: [Sample], quantity: Quantity) -> Bool {
+  sample = samples.get(at) else return false
+  sample.value != value and not is_spike(sample, value, samples[..at], quantity)
+}
+
+// Whether a sample is a jump from the last time before it that the sensor gave `value`.
+spec fn is_spike(sample: Sample, value: Value, before: [Sample], quantity: Quantity) -> Bool {
+  from = before.last_where(other => other.value == value) else return false
+  elapsed = sample.time - from.time
+  tenths = (sample.value.units - value.units).abs()
+  elapsed <= 3h and match quantity {
+    :temperature => (tenths - 30) * 3_600 > 60 * elapsed.seconds()
+    :pressure => (tenths - 15) * 3_600 > 40 * elapsed.seconds()
+    :wind_speed => (tenths - 80) * 3_600 > 60 * elapsed.seconds()
+    :wind_direction => false
   }
 }
 
@@ -298,8 +325,15 @@ fn stuck_since(quantity: Quantity, earlier: [Sample], latest: Sample) -> Moment?
     (result is not none) == has_stopped(quantity, earlier + [latest])
   }
 
-  // A sensor that has just moved is never called stuck.
-  claim if earlier.last()?.value != latest.value { result is none }
+  // A sensor that has just moved is never called stuck, unless it's back from a spike.
+  claim if are_oldest_first(earlier) and earlier.last() is some(previous) and result is not none {
+    previous.value == latest.value
+      or is_spike(previous, latest.value, earlier[..earlier.size - 1], quantity)
+  }
+
+  claim if result is some(since) {
+    since < latest.time and earlier.has(Sample { time: since, value: latest.value })
+  }
 
   last_different = earlier.find_last_where(sample => sample.value != latest.value) else -1
   same = earlier[last_different + 1..]

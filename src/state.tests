@@ -1,4 +1,5 @@
 import csv
+import sim
 import time
 import ./observation { Rejections }
 import ./quantity { Tenths, Value }
@@ -308,4 +309,37 @@ test "a spike doesn't free a stuck barometer" {
   state = morning_of(resting_at(1_000.0, 7h, 10m, [(30m, 1_010.0)]), [], :pressure)
   expect state.row_of("a", noon, :pressure)
     == ",rejected,stuck,1000.0 hasn't moved since 2027-01-07T05:00:00.000Z"
+}
+
+// A spike's place among its sensor's reports, and how many tenths it is above `least_spike`.
+type Slot = Int where 0 <= it < 54
+type Excess = Int where 0 <= it <= 150
+
+// Even in a row and an hour apart, three of these are all jumps. A set may reject one, publish it
+// or never see it.
+test "wherever its spikes fall, a stopped sensor's value is withheld, and it's no witness" (
+  spikes: [(Slot, Excess); 3],
+  has_neighbors: Bool,
+) {
+  step = sim.one_of([10m, 20m, 30m, 1h])
+  (quantity, rest, least_spike) = sim.one_of<(Quantity, Value, Value)>([
+    (:temperature, 0.0, 21.1),
+    (:pressure, 1_000.0, 1_013.6),
+    (:wind_speed, 0.0, 26.1),
+  ])
+  slots = 9h.seconds() / step.seconds()
+  changes = spikes.map(((slot, excess)) => {
+    (step * (slot % slots), Value(least_spike + Tenths.units(excess)))
+  })
+
+  own = resting_at(rest, 9h, step, changes[..])
+  others = if has_neighbors { neighbors([Value(rest + 1.0), Value(rest + 1.1)]) } else { [] }
+  state = morning_of(own, others, quantity)
+  for age in [2h, 1h, 0s] {
+    if own.get(age) != rest { continue }
+    expect state.row_of("a", noon - age, quantity).starts_with(",rejected,stuck,")
+    if has_neighbors {
+      expect state.row_of("b", noon - age, quantity).ends_with(",accepted,,agrees with c d")
+    }
+  }
 }
