@@ -320,6 +320,11 @@ fn is_too_calm(quantity: Quantity, values: Values) -> Bool {
     and 0 <= speed < min_speed_for_direction
 }
 
+// Equal values with nothing but spikes between them.
+data Run { since: Moment, last: Sample, size: Size }
+
+// A spike is a jump from the run's last value, and neither breaks the run nor adds to it. The track
+// can't say what's a spike, since it lacks the stuck values that the sets rejected.
 fn stuck_since(quantity: Quantity, earlier: [Sample], latest: Sample) -> Moment? {
   claim if are_oldest_first(earlier) {
     (result is not none) == has_stopped(quantity, earlier + [latest])
@@ -335,10 +340,42 @@ fn stuck_since(quantity: Quantity, earlier: [Sample], latest: Sample) -> Moment?
     since < latest.time and earlier.has(Sample { time: since, value: latest.value })
   }
 
-  last_different = earlier.find_last_where(sample => sample.value != latest.value) else -1
-  same = earlier[last_different + 1..]
-  if same.size + 1 < min_repeats { return none }
-  if latest.time - same[0].time >= stuck_after(quantity) { same[0].time } else { none }
+  var run: Run? = none
+  spec var first = 0
+  for at, sample in earlier {
+    invariant 0 <= first <= at
+    invariant if run is some(so_far) {
+      first < at
+        and earlier[first] == Sample { time: so_far.since, value: latest.value }
+        and earlier[..at].last_where(other => other.value == latest.value) == so_far.last
+        and so_far.size == earlier[first..at].count(other => other.value == latest.value)
+    } else {
+      first == at
+    }
+
+    invariant if are_oldest_first(earlier) {
+      every i in first..at { not breaks_run(i, latest.value, earlier, quantity) }
+        and every j in 0..first {
+          earlier[j].value != latest.value
+            or any i in j..first { breaks_run(i, latest.value, earlier, quantity) }
+        }
+    }
+
+    if sample.value == latest.value {
+      run = Run { since: run?.since else sample.time, last: sample, size: (run?.size else 0) + 1 }
+    } else if run is some(so_far) and jump_excess(quantity, so_far.last, sample) is none {
+      run = none
+    }
+
+    spec first = if run is none { at + 1 } else { first }
+  }
+
+  Run { since, size, .. } = try run
+  if size + 1 >= min_repeats and latest.time - since >= stuck_after(quantity) {
+    since
+  } else {
+    none
+  }
 }
 
 // Measuring from the last value that wasn't itself a jump means that the return from a spike isn't

@@ -43,10 +43,33 @@ test "a few equal values far apart are a coincidence" {
   expect finding_for([0.0, 0.0, 0.0, 0.0], 3h) == :stuck(noon - 9h)
 }
 
-test "any movement frees a sensor, but an error code doesn't" {
+test "the least movement frees a sensor, but an error code doesn't" {
   expect finding_for([0.0, 0.0, 0.0, 0.0, 0.0, 0.1], 1h) == :steady
   expect finding_for([0.0, 0.0, 0.0, 0.1, 0.0, 0.0], 1h) == :steady
   expect finding_for([0.0, 0.0, 0.0, -99.9, 0.0, 0.0], 1h) == :stuck(noon - 5h)
+}
+
+test "a spike doesn't break a run, and isn't one of its four values" {
+  expect finding_for([0.0, 0.0, 0.0, 25.0, 0.0], 1h) == :stuck(noon - 4h)
+  expect finding_for([0.0, 0.0, 25.0, 25.0, 0.0], 1h) == :steady
+}
+
+test "a spike is measured from the run's last value, for up to three hours" {
+  expect finding_for([0.0, 0.0, 0.0, 9.1, 15.1, 21.1, 0.0], 1h) == :stuck(noon - 6h)
+  expect finding_for([0.0, 0.0, 0.0, 25.0, 15.0, 0.0], 1h)
+    == :jump(Sample { time: noon - 1h, value: 15.0 })
+  expect finding_for([0.0, 0.0, 0.0, 40.0, 40.0, 40.0, 40.0, 0.0], 1h) is some(:jump(_))
+}
+
+test "a sensor that's stuck is freed by a new value, however far off that is" {
+  expect finding_for([0.0, 0.0, 0.0, 0.0, 0.0, 25.0], 1h) is some(:jump(_))
+  expect finding_for([0.0, 0.0, 0.0, 0.0, 0.0, 25.0, 0.1], 1h) == :steady
+}
+
+test "cups can spike, but any turn frees a vane" {
+  series: List<Value> = [5.0, 5.0, 5.0, 5.0, 5.0, 70.0, 5.0]
+  expect finding_for(series, 1h, :wind_speed) == :stuck(noon - 6h)
+  expect finding_for(series, 1h, :wind_direction) == :steady
 }
 
 test "a report that lacks a value doesn't hide the one before" {

@@ -298,6 +298,13 @@ test "a spike that a set published doesn't free an iced sensor, and stays in tha
   expect state.row_of("a", noon - 1h).starts_with("25.0,unchecked,unconfirmed_jump,")
 }
 
+test "a spike that the neighbors confirmed is accepted, and still doesn't free the sensor" {
+  others = List.filled(3, resting_at(-2.0, 3h, 1h, [(1h, -20.0)]))
+  state = morning_of(resting_at(0.0, 5h, 1h, [(1h, -20.0)]), others)
+  expect state.row_of("a", noon - 1h).starts_with("-20.0,accepted,confirmed_jump,")
+  expect state.row_of("a") == ",rejected,stuck,0.0 hasn't moved since 2027-01-07T07:00:00.000Z"
+}
+
 test "a thermometer that thaws is accepted" {
   own = iced([(30m, -8.0), (20m, -8.1), (10m, -8.2), (0s, -8.1)])
   expect morning_of(own, neighbors([-8.0, -8.1]))
