@@ -1,24 +1,19 @@
 # Notes
 
 ## Open questions about the spec
-- **What does "too few" count?** It could be the neighbors that a station has, or those that confirm its sharp change. We took the first. A sharp change that enough neighbors contradict is rejected, and one that too few can speak to is marked unchecked.
-- **Should the model be given unchecked readings?** The spec only withholds faulty ones, so an unchecked reading is published with its value and its mark, and the modelers choose.
-- **Should the values between two cutoffs be judged too?** A set judges only each sensor's latest reading, and we took "a rejected reading" to mean just that one. So if a station reports more often than the cutoffs, its other faulty values are never rejected. Screening every report would close both of these gaps, but costs a vote for each round of reports, and makes rejections that no set shows.
-  - They count as its past, unless they're impossible or jumps. A station that read -25 °C at 10:50, and a true -5 °C from 11:10, can't confirm a cold snap at noon by dropping to -14 °C. If it was needed, two neighbors at -20 °C are withheld.
-  - One spike between cutoffs counts as movement, so an iced thermometer isn't found stuck for another four hours. Its neighbors can still outvote it.
-- **Should a disputed reading be withheld?** If two readings are exactly as bad as each other, and each needs the other to be outvoted, both are published as `disputed`, with their values. Stations at -40, -20, -20 and 0 °C are such a case. Rejecting both would use a rejected reading as evidence, and rejecting one would be arbitrary. They could be published without values.
-- **Should iced cups cost a station its wind direction?** A calm is judged by the report's own speed, even if that's rejected. So cups that are stuck at 0 have a good direction withheld as `calm`. We kept that, since the vane may be iced too. It could be left to the neighbors.
-- **Should the server trust its clock?** If the clock is set a day ahead and then put right, that day's sets have been frozen empty, and stay so. It could wait for the operator after a leap, but couldn't then catch up by itself after an outage.
-- **The spec gives no thresholds.** Ours are guesses for Finland's climate, and a meteorologist should review them. The loosest is the room for a shared jump: if its neighbors drop from -5 to -20 °C, a thermometer that drops to -34 °C is accepted.
+- **Should a sensor that reports seldom get more protection from spikes?** A spike is defined by today's limits, and isn't one of the four equal values. We kept to that, so in two cases a wild value can still free a stuck sensor, which is then left to its neighbors.
+  - It takes the place of a value that was needed. A station that reports at 02:50, 05:50, 08:50 and 11:50 has just four reports in any 12 hours, so one spike frees it for 12 hours, as one lost report does.
+  - It comes over three hours after the sensor last gave its stuck value, and no set rejects it.
 
 ## Rules that must always hold
-1. An impossible value, or one from a sensor that has stopped moving, never reaches the model.
+1. An impossible value, or one from a sensor that has stopped moving, never reaches the model. A spike doesn't let such a sensor's value reach it, or count as evidence about a neighbor, wherever the spike falls between the cutoffs.
 2. A rejected reading is never used as evidence against a neighbor, in its own set or a later one.
 3. A sharp change that enough neighbors confirm is accepted.
 4. A station with too few neighbors is marked unchecked. It's neither passed as good nor voted out.
 5. Every rejection comes with its reason.
 6. A published set never changes, whatever arrives late and however the server stops.
 7. A report that was acknowledged isn't lost, and nobody but its station can send one.
+8. A sensor isn't called stuck when its latest value is one that it hasn't given before.
 
 ## Other rules that a user would notice
 | | Temperature, °C | Pressure, hPa | Speed, m/s | Direction, ° |
@@ -32,13 +27,18 @@
 | and for each hour between them | 2 | 2 | 2 | 30 |
 
 - Being stuck also takes four equal values in a row, within the last 12 hours. A true calm of six hours can't be told from iced cups, and is withheld too.
+- A spike doesn't break that run, and isn't one of the four. It's an earlier, different value that's a jump from the last time before it that the sensor gave its latest value, even if a set rejected that one. So a direction never spikes, and a change too small for a jump still frees a sensor.
+- That holds even for a spike that a set published, or that the neighbors confirmed. While a spike is its sensor's latest value, it's screened as any other.
 - A jump is measured from the last three hours' values that weren't rejected and weren't jumps themselves. So the return from a spike isn't one, and a jump stays one until time could account for it.
 - Later sets use a rejected reading only to find that its own sensor is still stuck, and never that it has moved. If it falls in a second set's window, because the interval or the clock was changed, that set says `missing`.
 - The first release didn't record its rejections, so for 12 hours after an upgrade from it, they still count as their stations' past. Going back to it takes a backup.
-- A neighbor shares a jump if it has moved the same way, at least half as far, since an hour before the jump began. The extra room is half of the jump, and is only given if the two started from values that agree.
+- A neighbor shares a jump if it has moved the same way, at least half as far, since an hour before the jump began. The extra room is half of the jump, and is only given if the two started from values that agree. So if its neighbors drop from -5 to -20 °C, a thermometer that drops to -34 °C is accepted.
 - Temperature is adjusted by 6.5 °C a kilometer, and pressure by the barometric formula. Wind isn't adjusted.
 - Only a station's 64 nearest neighbors can be heard, however many of them are silent. Distances are rounded to a kilometer, and ties go by the stations' ids.
-- An unchecked reading counts as a neighbor's evidence, since it wasn't rejected.
+- "Too few" counts a station's neighbors, and not those that confirm its sharp change. One that enough of them contradict is rejected.
+- An unchecked reading keeps its value, and counts as a neighbor's evidence, since it wasn't rejected.
+- If two readings are exactly as bad as each other, and each needs the other to be outvoted, both are published as `disputed`, with their values. Stations at -40, -20, -20 and 0 °C are such a case.
+- A calm is judged by the report's own speed, even if that's rejected. So cups that are stuck at 0 have their direction withheld as `calm`.
 - The last one or two stations ahead of a front look just like iced ones, and may be withheld. Three faulty neighbors that agree with one another look just like a cold snap, and pass until they're found stuck.
 - If a sensor's latest reading is rejected, the set doesn't fall back on an earlier one.
 - A set is published even if nobody reported. A new server begins with the latest cutoff that's due, and after an outage, the latest 48 missed cutoffs get their sets from the reports that had been saved.

@@ -38,6 +38,8 @@ sodankyla,temperature,-33.1,accepted,,agrees with kittila levi
 ## Running it
 There's a cutoff at each multiple of `--interval` in UTC (1h by default), and its set is frozen `--wait` later (10m by default, and at most 3h). Sets are kept in `--data` for good.
 
+The server trusts its clock, so keep that right. If it's set a day ahead and then put back, that day's sets have been frozen empty, and stay so.
+
 The list of stations is read at startup, and may have up to 2,000. Heights are in meters. Give each station a random key of at least 16 characters, and keep the file secret. Anyone who can reach the TCP address can read the sets.
 
 ## Sending reports
@@ -72,10 +74,12 @@ The columns are `station,latitude,longitude,height,quantity,time,value,status,re
 | `rejected` | no | `impossible`, `stuck`, `jump`, `outlier`, or `calm` for a direction in under 2 m/s of wind |
 | `missing` | no | none |
 
+A set votes only on each sensor's latest reading. So a neighbor's earlier fault that no set rejected counts as its past, unless it was impossible or a jump, and can cost a real cold snap its confirmation. A station that read -25 °C at 10:50, and a true -5 °C from 11:10, can't confirm a cold snap at noon by dropping to -14 °C. If it was needed, two neighbors at -20 °C are withheld.
+
 ## How a reading is screened
 Each quantity is screened by itself, so an iced thermometer doesn't cost a station its pressure. But a direction is withheld whenever its report's speed shows a calm.
 
-1. **Its own past.** An impossible or stuck reading is rejected at once. A sudden jump is noted. Whatever an earlier set rejected is left out of that past, except in finding that the sensor is stuck.
+1. **Its own past.** An impossible or stuck reading is rejected at once. A sudden jump is noted. Whatever an earlier set rejected is left out of that past, except in finding that the sensor is stuck. A sensor that jumps away from one value and comes straight back to it has only *spiked*, and is still stuck.
 2. **Its neighbors.** It's compared, at sea level, with the eight nearest readings within 100 km that haven't been rejected. If two agree, it's accepted. Failing that, it's rejected if three disagree, and otherwise it's unchecked. A jump gets extra room from a neighbor that agreed before it and changed the same way. It gets only half the usual room from one that didn't change that way, and still reads as the station did before.
 3. **The worst go first.** The borderline readings are then heard again without them, and a removed one is put back if those that remain don't contradict it.
 
@@ -86,7 +90,8 @@ These are proved for any reports and any list of stations. A *sound* reading is 
 
 **A sensor's own checks**
 - The reading that's screened is the sensor's latest in the window, unless a set has already rejected it.
-- It's found impossible exactly when it's outside the range, and otherwise calm exactly when it's a direction in too little wind. Any other is found stuck exactly when it ends a run of four or more equal values that spans at least four hours, for a thermometer, or six for the rest. Impossible, calm and rejected values don't break the run. Each of the three faults is rejected with its own reason.
+- It's found impossible exactly when it's outside the range, and otherwise calm exactly when it's a direction in too little wind. Any other is found stuck exactly when it ends a run of four or more equal values that spans at least four hours, for a thermometer, or six for the rest. Impossible, calm and rejected values don't break the run, and nor do spikes, which are jumps from the run's last value before them. Each of the three faults is rejected with its own reason.
+- It's never found stuck at a value that the sensor hasn't given before.
 - Apart from whether it's stuck, all that the vote is told of a reading and its past is the same as if its sensor's rejected values had never been sent.
 
 **The vote**
@@ -114,7 +119,7 @@ The proofs are about calls that return, and they take the store's word for its t
 
 The rest is only tested:
 - The formulas for distance and for height, which the claims share with the code. So the possible range of a pressure is proved only as that formula has it.
-- Whether two readings agree, beyond the cases above, and what counts as a jump or as sharing one.
+- Whether two readings agree, beyond the cases above, and what counts as sharing a jump. So is what counts as a jump, except in finding spikes.
 - Which readings are the worst, and that a contradicted reading is withheld when its dissenters don't back one another. If the vote never settles, it's published as `disputed`.
 - That a set marks no reading that it didn't reject, and that every accepted temperature is used for the pressures.
 - Reading a datagram's fields and the list of stations, that an error in that list quotes no key, and the CSV's header, places and details.
