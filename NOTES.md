@@ -1,19 +1,22 @@
 # Notes
 
 ## Open questions about the spec
-- **Should a sensor that reports seldom get more protection from spikes?** A spike is defined by today's limits, and isn't one of the four equal values. We kept to that, so in two cases a wild value can still free a stuck sensor, which is then left to its neighbors.
-  - It takes the place of a value that was needed. A station that reports at 02:50, 05:50, 08:50 and 11:50 has just four reports in any 12 hours, so one spike frees it for 12 hours, as one lost report does.
-  - It comes over three hours after the sensor last gave its stuck value, and no set rejects it.
+- **Should a biased sensor's withheld values count as its own past?** The ticket makes them rejected readings "in every other way", and its case 5 needs that at 14:00, so they don't. That has two effects on a sensor that sends just one report for each cutoff.
+  - After three hours of being biased, it has no past to jump from. So its share of a cold snap isn't a jump, and is withheld as `biased` though its neighbors confirm it. One that also reports between the cutoffs is accepted, as the ticket intends.
+  - Its withheld values can't show that it has moved. So if it comes back to one value four times in 12 hours, that reading may be withheld as `stuck` instead, and isn't tested.
 
 ## Rules that must always hold
 1. An impossible value, or one from a sensor that has stopped moving, never reaches the model. A spike doesn't let such a sensor's value reach it, or count as evidence about a neighbor, wherever the spike falls between the cutoffs.
 2. A rejected reading is never used as evidence against a neighbor, in its own set or a later one.
-3. A sharp change that enough neighbors confirm is accepted.
-4. A station with too few neighbors is marked unchecked. It's neither passed as good nor voted out.
+3. A sharp change that enough neighbors confirm is accepted, even from a biased sensor. A change is sharp if it's a jump, as defined below.
+4. A station with too few neighbors is marked unchecked. It's neither passed as good nor voted out. It's never biased if it has fewer than three on the list, but stays biased for a time if they only fall silent.
 5. Every rejection comes with its reason.
 6. A published set never changes, whatever arrives late and however the server stops.
 7. A report that was acknowledged isn't lost, and nobody but its station can send one.
 8. A sensor isn't called stuck when its latest value is one that it hasn't given before.
+9. A reading never leans if two of the neighbors that it's tested against are within half the usual room of it.
+10. A rejected reading, biased or not, never counts in another sensor's test.
+11. Each published set's tests are recorded exactly once and never change, however the server stops and whatever arrives late.
 
 ## Other rules that a user would notice
 | | Temperature, °C | Pressure, hPa | Speed, m/s | Direction, ° |
@@ -40,6 +43,11 @@
 - If two readings are exactly as bad as each other, and each needs the other to be outvoted, both are published as `disputed`, with their values. Stations at -40, -20, -20 and 0 °C are such a case.
 - A calm is judged by the report's own speed, even if that's rejected. So cups that are stuck at 0 have their direction withheld as `calm`.
 - The last one or two stations ahead of a front look just like iced ones, and may be withheld. Three faulty neighbors that agree with one another look just like a cold snap, and pass until they're found stuck.
+- The usual room for a test is the table's, with nothing more or less for a neighbor's jump. A neighbor's jump that the set keeps counts in a test, as an unchecked reading does.
+- A sensor's latest three tests are the latest three in the period, however old they are. A period that holds fewer than six cutoffs makes no sensor biased.
+- An exempt sensor's tests count against it as soon as its exemption is taken away.
+- A station's tests from before the period are only cleared out as it gets new ones. So lengthening the period may bring some back.
+- `RECORD` goes by the period that the server has now. If a listed station has no tests, or there's no set yet, it gives just the header.
 - If a sensor's latest reading is rejected, the set doesn't fall back on an earlier one.
 - A set is published even if nobody reported. A new server begins with the latest cutoff that's due, and after an outage, the latest 48 missed cutoffs get their sets from the reports that had been saved.
 - A report is kept for 16 hours, and for longer while a set that could use it is overdue. It's only cleared out by its own station's next report.

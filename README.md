@@ -76,6 +76,10 @@ The columns are `station,latitude,longitude,height,quantity,time,value,status,re
 
 A set votes only on each sensor's latest reading. So a neighbor's earlier fault that no set rejected counts as its past, unless it was impossible or a jump, and can cost a real cold snap its confirmation. A station that read -25 °C at 10:50, and a true -5 °C from 11:10, can't confirm a cold snap at noon by dropping to -14 °C. If it was needed, two neighbors at -20 °C are withheld.
 
+A spike can still free a stuck sensor in two cases, and it's then left to its neighbors:
+- It takes the place of one of the four equal values that are needed. A station that reports at 02:50, 05:50, 08:50 and 11:50 has just four reports in any 12 hours, so one spike frees it for 12 hours, as one lost report does.
+- It comes over three hours after the sensor last gave its stuck value, and no set rejects it.
+
 ## How a reading is screened
 Each quantity is screened by itself, so an iced thermometer doesn't cost a station its pressure. But a direction is withheld whenever its report's speed shows a calm.
 
