@@ -69,17 +69,18 @@ pub fn compare(quantity: Quantity, own: Site, other: Site, distance: Kilometers)
     result.agrees
   }
 
-  pair = Pair {
-    quantity,
-    own_height: own.height,
-    other_height: other.height,
-    air: air_between(own.air, other.air),
-    distance,
-    seconds_apart: (own.reading.time - other.reading.time).seconds().abs(),
-  }
+  pair = Pair(quantity, own, other, distance)
+  Difference { amount, room } = pair.difference(own.reading.value, other.reading.value)
+  gap = amount.abs()
+  Comparison { gap, agrees: gap <= allowed_gap(pair, own.reading, other.reading, room) }
+}
 
-  (gap, tolerance) = pair.gap_and_tolerance(own.reading.value, other.reading.value)
-  Comparison { gap, agrees: gap <= allowed_gap(pair, own.reading, other.reading, tolerance) }
+// `amount` is a reading less its neighbor's, at sea level. `room` is how far two steady readings
+// from those sites may differ.
+pub data Difference { amount: Tenths, room: Tenths }
+
+pub fn difference(quantity: Quantity, own: Site, other: Site, distance: Kilometers) -> Difference {
+  Pair(quantity, own, other, distance).difference(own.reading.value, other.reading.value)
 }
 
 // All that a comparison depends on, apart from the two values.
@@ -92,7 +93,18 @@ data Pair {
   seconds_apart: Int,
 }
 
-fn Pair.gap_and_tolerance(self, own: Value, other: Value) -> (Tenths, Tenths) {
+fn Pair.new(quantity: Quantity, own: Site, other: Site, distance: Kilometers) -> Pair {
+  Pair {
+    quantity,
+    own_height: own.height,
+    other_height: other.height,
+    air: air_between(own.air, other.air),
+    distance,
+    seconds_apart: (own.reading.time - other.reading.time).seconds().abs(),
+  }
+}
+
+fn Pair.difference(self, own: Value, other: Value) -> Difference {
   own_level = @quantity.at_sea_level(own, @own_height, @air else usual_air)
   other_level = @quantity.at_sea_level(other, @other_height, @air else usual_air)
   rise = @own_height - @other_height
@@ -104,17 +116,17 @@ fn Pair.gap_and_tolerance(self, own: Value, other: Value) -> (Tenths, Tenths) {
     else => per_100_m
   }
 
-  tolerance = base
+  room = base
     + (per_100_km * @distance).div(100, :down)
     + (height_allowance * rise.abs()).div(100, :down)
     + (per_hour * @seconds_apart).div(3_600, :down)
-  (@quantity.gap(own_level, other_level), tolerance)
+  Difference { amount: @quantity.difference(own_level, other_level), room }
 }
 
 // Whether two steady readings with these values would agree.
 fn Pair.would_agree(self, own: Value, other: Value) -> Bool {
-  (gap, tolerance) = @gap_and_tolerance(own, other)
-  gap <= tolerance
+  Difference { amount, room } = @difference(own, other)
+  amount.abs() <= room
 }
 
 fn air_between(a: AirTemperature?, b: AirTemperature?) -> AirTemperature? {

@@ -60,6 +60,13 @@ test "steady readings agree both ways or neither" (
   expect compare(quantity, first, second, distance) == compare(quantity, second, first, distance)
 }
 
+test "a difference is signed, and taken at sea level" {
+  expect difference(:temperature, site(-16.2, 800), site(-10.0), 0)
+    == Difference { amount: -1.0, room: 8.0 }
+  expect difference(:pressure, site(1_017.2), site(915.0, 800), 50)
+    == Difference { amount: 4.0, room: 20.0 }
+}
+
 // A site that read `before` at `time`.
 fn moved(before: Value, value: Value, time: Moment = noon - 10m) -> Site {
   Site {

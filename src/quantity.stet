@@ -49,10 +49,10 @@ pub fn Quantity.is_possible(self, value: Value, height: Height) -> Bool {
   }
 }
 
-// How far apart two values are. Directions are compared the short way around.
-pub fn Quantity.gap(self, a: Tenths, b: Tenths) -> Tenths {
-  difference = (a - b).abs()
-  if self is not :wind_direction { return difference }
-  turn = Tenths.units(difference.units % 3_600)
-  min(turn, 360 - turn)
+// How far `a` is above `b`. For directions it's the short way around, with clockwise positive and
+// opposites at +180.
+pub fn Quantity.difference(self, a: Tenths, b: Tenths) -> Tenths {
+  if self is not :wind_direction { return a - b }
+  clockwise = Tenths.units((a - b).units.floor_mod(3_600))
+  if clockwise > 180 { clockwise - 360 } else { clockwise }
 }

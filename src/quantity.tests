@@ -19,8 +19,11 @@ test "whether a pressure is possible depends on the height" {
 }
 
 test "directions are compared the short way around" {
-  expect Quantity.wind_direction.gap(350.0, 10.0) == 20.0
-  expect Quantity.wind_direction.gap(0.0, 360.0) == 0.0
-  expect Quantity.wind_direction.gap(90.0, 270.0) == 180.0
-  expect Quantity.pressure.gap(700.0, 1_050.0) == 350.0
+  expect Quantity.wind_direction.difference(350.0, 10.0) == -20.0
+  expect Quantity.wind_direction.difference(10.0, 350.0) == 20.0
+  expect Quantity.wind_direction.difference(0.0, 360.0) == 0.0
+  expect Quantity.wind_direction.difference(90.0, 270.0) == 180.0
+  expect Quantity.wind_direction.difference(270.0, 90.0) == 180.0
+  expect Quantity.wind_direction.difference(270.1, 90.0) == -179.9
+  expect Quantity.pressure.difference(700.0, 1_050.0) == -350.0
 }
