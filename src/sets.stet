@@ -2,6 +2,7 @@
 import time
 import ./history { Finding, History, Reading }
 import ./jury { Panel }
+import ./leaning { Test }
 import ./quantity { AirTemperature, Quantity, Value }
 import ./screening { Verdict }
 import ./stations { Network, Station }
@@ -12,8 +13,15 @@ pub type Status = accepted | unchecked | rejected | missing
 // people.
 pub data Entry { value: Value? = none, status: Status, reason: Text = "", detail: Text = "" }
 
-// `time` is when the reading was measured, if there was one.
-pub data Row { station: Station, quantity: Quantity, time: Moment?, entry: Entry }
+// `time` is when the reading was measured, if there was one. `test` is for the sensor's record, and
+// isn't published with the set.
+pub data Row {
+  station: Station,
+  quantity: Quantity,
+  time: Moment?,
+  entry: Entry,
+  test: Test? = none,
+}
 
 // `histories` has an item for each of the network's stations. The rows go by quantity, and then by
 // station.
@@ -115,9 +123,10 @@ fn rows_of(
 
   readings = readings_of(quantity, network, histories, window_start)
   verdicts = screening.screen(network, quantity, readings, air)
+  tests = leaning.test_all(network, quantity, readings, air, verdicts)
   List.filled_by(readings.size, i => {
     entry = entry_for(readings[i], verdicts[i], network)
-    Row { station: network.stations[i], quantity, time: readings[i]?.time, entry }
+    Row { station: network.stations[i], quantity, time: readings[i]?.time, entry, test: tests[i] }
   })
 }
 

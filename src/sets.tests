@@ -5,9 +5,9 @@ import ./set_csv
 
 const noon = Moment.from_seconds(1_799_323_200)  // 2027-01-07T12:00:00Z
 
-// Three coastal stations read -40 °C and 1,040 hPa. Returns the status of the pressure from a fell
-// beside them, which should be 925 hPa.
-fn fell_pressure_status(temperature: Value?, pressure: Value) -> Text {
+// Three coastal stations read -40 °C and 1,040 hPa. Returns the rows of a set with a fell beside
+// them, whose pressure should be 925 hPa.
+fn rows_with_fell(temperature: Value?, pressure: Value) -> List<Row> {
   var list = "id,latitude,longitude,height,key\n", histories = List<History>()
   for id in ["a", "b", "c", "fell"] {
     is_fell = id == "fell"
@@ -23,7 +23,11 @@ fn fell_pressure_status(temperature: Value?, pressure: Value) -> Text {
     histories.push([(noon, Observation { values: sent })])
   }
 
-  rows = csv.rows(set_csv.write(build(stations.parse(list), histories, noon - 1h)), ',')
+  build(stations.parse(list), histories, noon - 1h)
+}
+
+fn fell_pressure_status(temperature: Value?, pressure: Value) -> Text {
+  rows = csv.rows(set_csv.write(rows_with_fell(temperature, pressure)), ',')
   row = rows.first_where(cells => cells[0] == "fell" and cells[4] == "pressure")
     else panic("no row")
   row[7]
@@ -33,6 +37,12 @@ test "pressure is adjusted by the accepted temperatures, and never by a rejected
   temperature = each<Value?>(-42.0, none, 30.0, -99.9)
   expect fell_pressure_status(temperature, 925.0) == "accepted"
   expect fell_pressure_status(temperature, 937.0) == "rejected"
+}
+
+test "a barometer is tested at sea level, by the accepted temperatures" {
+  row = rows_with_fell(each<Value?>(none, 30.0), 930.0)[7]
+  expect row.station.id == "fell" and row.quantity == :pressure
+  expect row.test == Test { lean: :high, offset: 5.7 }
 }
 
 type Minute = Int where 0 <= it <= 720

@@ -1,0 +1,91 @@
+import ./history { Finding, Sample }
+import ./quantity { Value }
+
+const noon = Moment.from_seconds(1_799_323_200)  // 2027-01-07T12:00:00Z
+
+fn test_with(amounts: [Tenths], room: Tenths = 4.0) -> Test? {
+  test_from(amounts.map(amount => Difference { amount, room }))
+}
+
+test "a reading leans once it's over half the room from three neighbors" {
+  expect test_with([2.1, 2.1, 2.1])?.lean == :high
+  expect test_with([-2.1, -2.1, -2.1])?.lean == :low
+  expect test_with([2.1, 2.1, 2.0])?.lean == :level
+  expect test_with([-2.1, -2.1, -2.0])?.lean == :level
+  expect test_with([2.3, 2.3, 2.3], 4.5)?.lean == :high
+  expect test_with([2.3, 2.3, 2.2], 4.5)?.lean == :level
+  expect test_with([9.0, 9.0]) is none
+}
+
+test "one neighbor may be an exception, but not two" {
+  expect test_with([3.0, 3.0, 3.0, -9.0])?.lean == :high
+  expect test_with([3.0, 3.0, 3.0, 3.0, 3.0, 3.0, 0.0, each<Tenths>(0.0, -9.0)])?.lean == :level
+}
+
+test "the offset is the median, or the lower of two middle ones" {
+  expect test_with([9.0, -1.0, 0.5])?.offset == 0.5
+  expect test_with([1.0, -4.0, 2.0, -3.0])?.offset == -3.0
+}
+
+fn reading(value: Value, finding: Finding = :steady) -> Reading? {
+  Reading { time: noon, value, finding }
+}
+
+// Screens and tests the readings of stations at sea level, in a line and `spacing` km apart.
+fn tests_of(
+  readings: [Reading?],
+  quantity: Quantity = :temperature,
+  spacing: F64 = 0.0,
+) -> List<Test?> {
+  lines = List.filled_by(readings.size, i => {
+    "s{i.zero_pad(2)},{60.0 + F64(i) * spacing / 111.195},25,0,0123456789abcdef\n"
+  })
+
+  network = stations.parse("id,latitude,longitude,height,key\n" + lines.join(""))
+  air = List<AirTemperature?>.filled(readings.size, none)
+  test_all(network, quantity, readings, air, screening.screen(network, quantity, readings, air))
+}
+
+test "an outlier is tested, and counts in no other reading's test" {
+  expect tests_of([reading(0.0), reading(-20.0), reading(-20.5), reading(-21.0)])
+    == [Test { lean: :high, offset: 20.5 }, none, none, none]
+}
+
+test "a reading that's impossible, stuck, calm or a jump isn't tested" {
+  jump: Finding = :jump(Sample { time: noon - 10m, value: -30.0 })
+  finding = each<Finding>(:impossible, :stuck(noon - 5h), :calm, jump)
+  tests = tests_of([reading(-20.0, finding)] + List.filled(3, reading(-20.0)))
+  expect tests[0] is none
+
+  // Of these only the jump is kept, and so gives the others a third neighbor.
+  expect (tests[1] is not none) == (finding is :jump(_))
+}
+
+test "an unchecked reading counts in a test" {
+  // The last has just two neighbors in range, and the one before it has just three.
+  readings = [reading(-10.0), reading(-10.0), reading(-10.0), reading(-10.0), reading(20.0)]
+  expect tests_of(readings, spacing: 45.0)[3] == Test { lean: :level, offset: 0.0 }
+}
+
+test "a test is against the eight nearest readings that are kept" {
+  near = [reading(-7.0), none, reading(-99.9, :impossible), reading(-7.0)]
+  expect tests_of(near + List.filled(7, reading(-10.0)) + [reading(-7.0)], spacing: 1.0)[0]?.lean
+    == :high
+  expect tests_of(near + List.filled(6, reading(-10.0)) + [reading(-7.0)], spacing: 1.0)[0]?.lean
+    == :level
+}
+
+test "each pair has its own room" {
+  // The furthest neighbor is 90 km away, where the room is 6.7 °C.
+  others = List.filled(3, reading(-10.0))
+  expect tests_of([reading(-6.6)] + others, spacing: 30.0)[0]?.lean == :high
+  expect tests_of([reading(-6.7)] + others, spacing: 30.0)[0]?.lean == :level
+}
+
+test "a vane is tested the short way around" {
+  others = [reading(340.0), reading(341.0), reading(342.0), reading(343.0)]
+  expect tests_of([reading(20.0)] + others, :wind_direction)[0]
+    == Test { lean: :high, offset: 38.0 }
+  expect tests_of([reading(300.0)] + others, :wind_direction)[0]
+    == Test { lean: :low, offset: -42.0 }
+}
