@@ -12,7 +12,7 @@ import server/saved_state_disk
 import ./collector
 import ./modelers
 import ./publisher
-import ./schedule { Interval, Schedule, Wait }
+import ./schedule { default_period, Interval, Period, Schedule, Wait }
 import ./state { database }
 import ./stations { Network }
 
@@ -20,12 +20,13 @@ import ./stations { Network }
 claim never uses state.State.receive except [collector.reply_to]
 
 data Options is cli.Cli {
-  stations: cli.File,       // a CSV file with the columns id, latitude, longitude, height and key
-  udp: net.Address,         // where stations send their reports
-  tcp: net.Address,         // where modelers fetch the sets
-  data: cli.File,           // the folder that holds the reports and the sets
+  stations: cli.File,  // a CSV file with the columns id, latitude, longitude, height and key
+  udp: net.Address,  // where stations send their reports
+  tcp: net.Address,  // where modelers fetch the sets
+  data: cli.File,  // the folder that holds the reports and the sets
   interval: Interval = 1h,  // the time between cutoffs
-  wait: Wait = 10m,         // how long after a cutoff its set is frozen
+  wait: Wait = 10m,  // how long after a cutoff its set is frozen
+  record: Period = default_period,  // how far back a set looks at each sensor's tests
 }
 
 fn read_network(file: cli.File) -> Network {
@@ -35,7 +36,7 @@ fn read_network(file: cli.File) -> Network {
 }
 
 fn serve(options: Options, network: Network) {
-  schedule = Schedule { interval: options.interval, wait: options.wait }
+  schedule = Schedule { interval: options.interval, wait: options.wait, period: options.record }
   socket = net.listen_udp(options.udp.host, options.udp.port)
   has_listened = listener.serve(
     options.tcp.host,

@@ -121,6 +121,14 @@ test "the server doesn't start with a bad list of stations" {
   })
 }
 
+test "the server doesn't start with a period outside 10m to 48h" {
+  scenarios.run(main, autostart: false, files: [("stations.csv", station_list())], () => {
+    outcome = scenarios.run_command("{arguments.join(" ")} --record {each("599s", "172801s")}")
+    expect outcome.exit_code == 2
+    expect outcome.stderr.contains("must be from 10m to 48h")
+  })
+}
+
 test "a list of stations that lacks its header doesn't get a key into the log" {
   list = "a,{key_of("a")},60,25,0\n"
   scenarios.run(main, autostart: false, files: [("stations.csv", list)], () => {

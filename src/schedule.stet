@@ -1,4 +1,4 @@
-// When the cutoffs are, and which reports belong to each.
+// When the cutoffs are, and which reports and earlier tests belong to each.
 
 // After an outage, only this many of the latest cutoffs get their sets.
 const max_catch_up = 48
@@ -14,9 +14,14 @@ pub type Interval = Duration
 
 pub type Wait = Duration where 0s <= it <= max_wait, "must be at most 3h"
 
+pub const min_period = 10m
+pub const default_period = 24h
+
+pub type Period = Duration where min_period <= it <= 48h, "must be from 10m to 48h"
+
 // There's a cutoff at each multiple of `interval` since 1970. Its set is frozen `wait` later, which
-// gives the last reports time to arrive.
-pub data Schedule { interval: Interval, wait: Wait }
+// gives the last reports time to arrive. It looks at the tests of the `period` before it.
+pub data Schedule { interval: Interval, wait: Wait, period: Period = default_period }
 
 // A cutoff's set takes readings from after this time, up to and including the cutoff.
 pub fn Schedule.window_start(self, cutoff: Moment) -> Moment { cutoff - min(@interval, max_window) }

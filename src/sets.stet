@@ -4,6 +4,7 @@ import ./history { Finding, History, Reading }
 import ./jury { Panel }
 import ./leaning { Test }
 import ./quantity { AirTemperature, Quantity, Value }
+import ./record { Tests }
 import ./screening { Verdict }
 import ./stations { Network, Station }
 
@@ -56,6 +57,17 @@ pub fn build(network: Network, histories: [History], window_start: Moment) -> Li
     + rows_of(:pressure, network, histories, window_start, air)
     + rows_of(:wind_speed, network, histories, window_start, air)
     + rows_of(:wind_direction, network, histories, window_start, air)
+}
+
+// Returns each station's tests, from the rows of a whole set.
+pub fn tests_by_station(rows: [Row]) -> List<Tests> {
+  count = rows.size / 4
+  List.filled_by(count, i => Tests {
+    temperature: rows[i].test,
+    pressure: rows[count + i].test,
+    wind_speed: rows[2 * count + i].test,
+    wind_direction: rows[3 * count + i].test,
+  })
 }
 
 spec fn is_row_for(

@@ -4,8 +4,9 @@ import server/store
 import ./history { History }
 import ./observation { Observation }
 import ./quantity { Quantity }
+import ./record { Record, Tests }
 import ./report { Report }
-import ./schedule { Schedule }
+import ./schedule { Period, Schedule }
 import ./set_csv
 import ./sets { Row }
 import ./stations { Network, StationId }
@@ -16,6 +17,10 @@ const retention = history.span + schedule.max_wait + 1h
 // How far ahead of the server's clock a station's may be.
 const max_clock_lead = 5m
 
+// A set clears out at most this many of a station's old tests. After an outage, or if the period is
+// made shorter, clearing them all could be too large a change to save, and no set would be made.
+const max_tests_cleared = 16
+
 // A set is saved as the very text that modelers fetch, so that it stays the same even if the list
 // of stations or this program changes.
 pub data PublishedSet { csv: Text }
@@ -25,6 +30,8 @@ pub type State {
   published: store.Table<Moment, PublishedSet, store.OnDisk> = store.Table(),
   // The cutoff of the set that was made last. Asking the disk would slow every report.
   last_published: Moment? = none,
+  // By station and cutoff. There's no row where a set tested none of a station's sensors.
+  tests: store.Table<(StationId, Moment), Tests> = store.Table(),
 }
 
 pub State is store.Tables
@@ -46,6 +53,18 @@ pub State is saved_state.Stored {
     kept_reports_last =
       tx.keeps_rule("a report and its rejections are kept for 16 hours", reports_last)
     proved require kept_reports_last
+
+    tests_are_frozen = after.tests.all_changes(before.tests, ((_, cutoff), earlier, later) => {
+      if earlier is none {
+        return after.published.has(cutoff) and not before.published.has(cutoff)
+      }
+
+      later is none and after.last_published is some(last) and cutoff < last - schedule.min_period
+    })
+
+    kept_tests_are_frozen =
+      tx.keeps_rule("tests are only recorded with their set, and never change", tests_are_frozen)
+    proved require kept_tests_are_frozen
   }
 }
 
@@ -143,7 +162,8 @@ fn State.history_of(self, station: StationId, cutoff: Moment) -> History {
 // ## Sets
 
 // Publishes the oldest set that's due, if there is one, and returns its cutoff. The readings that
-// it rejects are marked in the same change, so that no later set can take them as evidence.
+// it rejects are marked in the same change, so that no later set can take them as evidence. Its
+// tests are recorded in that change too, and so exactly once.
 pub fn State.publish_next(edit self, network: Network, schedule: Schedule, now: Moment) -> Moment? {
   // What's saved is the set that's made from each station's own reports, and each reading that it
   // rejects is marked.
@@ -162,6 +182,7 @@ pub fn State.publish_next(edit self, network: Network, schedule: Schedule, now: 
   @published.insert(cutoff, PublishedSet { csv: set_csv.write(rows) })
   @last_published = cutoff
   @mark_rejected(rows)
+  @record_tests(network, sets.tests_by_station(rows), cutoff, schedule.period)
   cutoff
 }
 
@@ -209,3 +230,26 @@ pub fn State.latest_cutoff(self, limit: Moment) -> Moment? {
 }
 
 pub fn State.set_at(self, cutoff: Moment) -> PublishedSet? { @published.get(cutoff) }
+
+// ## Records
+
+// Only a station's new tests clear out its old ones, so a clock that's been set far ahead, where
+// nobody's reports are heard, doesn't empty the records.
+fn State.record_tests(edit self, network: Network, tests: [Tests], cutoff: Moment, period: Period) {
+  require tests.size == network.stations.size
+
+  for i, station in network.stations {
+    if tests[i] == (Tests {}) { continue }
+    @tests.insert((station.id, cutoff), tests[i])
+    _ = @tests.remove_range(
+      :between((station.id, Moment.epoch()), (station.id, cutoff - period)),
+      max_tests_cleared,
+    )
+  }
+}
+
+// A station's tests from the set for `cutoff`, if it's been made, and from that set's period.
+pub fn State.record_of(self, station: StationId, cutoff: Moment, period: Period) -> Record {
+  rows = @tests.all().from((station, cutoff - period)).through((station, cutoff)).to_list()
+  rows.map(((key, tests)) => (key.1, tests))
+}

@@ -1,6 +1,7 @@
 import csv
 import sim
 import time
+import ./leaning { Test }
 import ./observation { Rejections }
 import ./quantity { Tenths, Value }
 import ./report { Values }
@@ -349,4 +350,93 @@ test "wherever its spikes fall, a stopped sensor's value is withheld, and it's n
       expect state.row_of("b", noon - age, quantity).ends_with(",accepted,,agrees with c d")
     }
   }
+}
+
+// ## Records
+
+const monday = Moment.from_seconds(1_799_020_800)  // 2027-01-04T00:00:00Z
+
+// Stations that are all in one place, and whose hourly sets begin at 00:00 on Monday.
+type Town {
+  network: Network,
+  schedule: Schedule = hourly,
+  state: State = State {},
+  hour: Int = 0,  // of the next cutoff
+}
+
+fn Town.new(count: Size = 4) -> Town {
+  lines = List.filled_by(count, i => "{"abcdef"[i..i + 1]},65,25,0,0123456789abcdef\n")
+  Town { network: stations.parse("id,latitude,longitude,height,key\n" + lines.join("")) }
+}
+
+// Publishes the sets up to and including `last_hour`. The true temperature begins at -10.0 °C and
+// rises by 0.1 each hour. Each station reads that plus its error, or is silent if that's none.
+fn Town.run_to(edit self, last_hour: Int, errors: [Tenths?]) {
+  while @hour <= last_hour {
+    cutoff = monday + 1h * @hour
+    for i, station in @network.stations {
+      error = errors[i] else continue
+      var report = report_at(cutoff, station.id)
+      report.values.temperature = Value(Tenths.units(@hour - 100) + error)
+      expect @state.receive(report, @schedule, cutoff) == :saved
+    }
+
+    expect @state.publish_next(@network, @schedule, cutoff + 10m) == cutoff
+    @hour += 1
+  }
+}
+
+// The tests of a station's thermometer, up to the latest set and over its period.
+fn Town.tests_of(self, station: StationId) -> List<Test> {
+  @state.record_of(station, monday + 1h * (@hour - 1), @schedule.period)
+    .filter_map(((_, tests)) => tests.temperature)
+}
+
+const warm_a: List<Tenths?> = [3.0, 0.0, 0.0, 0.0]
+
+test "a set records its tests, and a late report leaves them alone" {
+  var town = Town(5)
+  town.run_to(1, [3.0, 0.0, 0.0, 0.0, none])
+  expect town.state.receive(report_at(monday + 1h, "e"), hourly, monday + 71m) == :late
+  expect town.state.publish_next(town.network, hourly, monday + 71m) is none
+  expect town.tests_of("a") == List.filled(2, Test { lean: :high, offset: 3.0 })
+  expect town.tests_of("b") == List.filled(2, Test { lean: :level, offset: 0.0 })
+  expect town.tests_of("e").is_empty()
+}
+
+test "tests are kept for the period, and then cleared out a few at a time" {
+  var town = Town()
+  town.run_to(30, [0.0, 0.0, 0.0, 0.0])
+  expect town.tests_of("a").size == 25 and town.state.tests.size() == 4 * 25
+
+  town.schedule.period = 2h
+  town.run_to(31, [0.0, 0.0, 0.0, 0.0])
+  expect town.tests_of("a").size == 3 and town.state.tests.size() == 4 * (26 - 16)
+  town.run_to(32, [0.0, 0.0, 0.0, 0.0])
+  expect town.tests_of("a").size == 3 and town.state.tests.size() == 4 * 3
+}
+
+test "a clock that was years ahead doesn't empty the records" {
+  var town = Town()
+  town.run_to(2, warm_a)
+  expect town.state.publish_next(town.network, hourly, monday + 100_000h) is not none
+  town.run_to(3, warm_a)
+  expect town.tests_of("a").size == 4
+}
+
+test "the store refuses to change a test, drop it early or record one without its set" {
+  var town = Town(5)
+  town.run_to(0, [3.0, 0.0, 0.0, 0.0, none])
+
+  var after = copy town.state, tx = saved_state.fake_tx("", monday + 10m)
+  level = Tests { temperature: Test { lean: :level, offset: 0.0 } }
+  match each(0..4) {
+    0 => after.tests.put(("a", monday), level)
+    1 => after.tests.remove(("a", monday))
+    2 => after.tests.put(("e", monday), level)
+    else => after.tests.put(("a", monday + 1h), level)
+  }
+
+  saved_state.run_rules(town.state, after, edit tx)
+  expect tx.broken_rule is not none
 }
