@@ -1,5 +1,5 @@
 // Collects weather stations' reports over UDP, screens them at each cutoff, and serves the frozen
-// sets over TCP. README.md describes both protocols.
+// sets and the sensors' records over TCP. README.md describes both protocols.
 import cli
 import io
 import net
@@ -43,7 +43,7 @@ fn serve(options: Options, network: Network) {
     options.tcp.port,
     modelers.options,
     port => Console.line("listening on {options.tcp.line_with_port(port)}"),
-    connection => modelers.handle_connection(edit connection),
+    connection => modelers.handle_connection(edit connection, network, schedule.period),
     modelers.send_goodbye,
     background: () => {
       // Missed sets come first, so that they're made from the reports that had been saved.

@@ -7,6 +7,7 @@ import server/scenarios {
   checkpoint, close, kill, move_clock, power_loss, send_sigterm, set_disk_fault, start,
   udp_connect_to, wait, write_bytes,
 }
+import ./quantity { Tenths }
 
 with scenarios
 
@@ -52,9 +53,11 @@ fn send_report(station: Str, measured: Moment, values: Str) -> Text {
   reply.words().list().first_items(2).join(" ")
 }
 
-// Sends a modeler's request on a new connection.
-fn fetch(cutoff: Str) -> Text {
-  reply = write_bytes("modeler", "GET {cutoff}\n", 10s).bytes().utf8_lossy()
+fn fetch(cutoff: Str) -> Text { ask("GET {cutoff}") }
+
+// Sends a request on a new connection.
+fn ask(request: Str) -> Text {
+  reply = write_bytes("modeler", "{request}\n", 10s).bytes().utf8_lossy()
   close("modeler")
   reply
 }
@@ -166,7 +169,8 @@ test "a modeler fetches a set by its cutoff, or the latest" {
 
 test "a bad request closes the connection" {
   with_server(() => {
-    reply = write_bytes("stranger", each("GET noon\nGET latest\n", "x".repeat(999)), 1s)
+    reply =
+      write_bytes("stranger", each("GET noon\nGET latest\n", "RECORD a b\n", "x".repeat(999)), 1s)
     expect reply.bytes() == "ERR malformed\n"
     expect reply.is_closed()
   })
@@ -389,5 +393,117 @@ test "a report outlasts a long pause, until its set has been made" {
     expect send_report("a", noon + 24h, "-6 1000 3 -") == "OK saved"
     wait(31s)
     expect row_of(fetch("2027-01-07T12:00:00Z"), "a").starts_with("-5.0,")
+  })
+}
+
+// ## Records
+
+const midnight = noon - 12h
+
+// Starts the server at `first_cutoff`, with five stations in one place.
+fn with_town(first_cutoff: Moment, scenario: fn()) {
+  var list = "id,latitude,longitude,height,key\n"
+  for id in ["a", "b", "c", "d", "e"] { list.add("{id},65,25,0,{key_of(id)}\n") }
+  scenarios.run(main, autostart: false, files: [("stations.csv", list)], () => {
+    move_clock(first_cutoff - Clock.now())
+    start(arguments)
+    scenario()
+  })
+}
+
+// b, c and d read -10.0 °C at midnight and rise by 0.1 each hour, and a reads 3.0 above them.
+fn send_temperatures(hour: Int) {
+  cutoff = midnight + 1h * hour
+  skip_to(cutoff)
+  for station in ["a", "b", "c", "d"] {
+    temperature = Tenths.units(hour + if station == "a" { -70 } else { -100 })
+    expect send_report(station, cutoff, "{temperature} - - -") == "OK saved"
+  }
+}
+
+fn run_hours(first: Int, last: Int) {
+  for hour in first..=last {
+    send_temperatures(hour)
+    skip_to(midnight + 1h * hour + 10m)
+  }
+}
+
+fn record_reply(station: Str, rows: [Text]) -> Text {
+  body = "cutoff,quantity,lean,offset\n" + rows.map(row => "{row}\n").join("")
+  "OK {station} {body.size}\n{body}"
+}
+
+// The reply to `RECORD a`, if it has the tests of these hours.
+fn warm_record(first: Int, last: Int) -> Text {
+  rows = List.filled_by(last + 1 - first, i => {
+    "{time.format(midnight + 1h * (first + i))},temperature,high,3.0"
+  })
+
+  record_reply("a", rows)
+}
+
+test "a record has its station's tests, oldest first, and survives a kill" {
+  with_town(midnight, () => {
+    run_hours(0, 12)
+    expect ask("RECORD a") == warm_record(0, 12)
+    kill()
+    start(arguments)
+    expect ask("RECORD a") == warm_record(0, 12)
+  })
+}
+
+test "a record has the latest set's tests, and those of its period" {
+  with_town(midnight, () => {
+    run_hours(0, 4)
+    kill()
+    start(arguments + ["--record", "2h"])
+    expect ask("RECORD a") == warm_record(2, 4)
+    skip_to(midnight + 3h + 30m)
+    expect fetch("latest").starts_with("OK 2027-01-07T03:00:00.000Z")
+    expect ask("RECORD a") == warm_record(1, 3)
+  })
+}
+
+test "a set's tests are in its order of quantities" {
+  with_town(noon, () => {
+    expect send_report("a", noon, "-5.5 996 5 20") == "OK saved"
+    for i, station in ["b", "c", "d", "e"] {
+      expect send_report(station, noon, "-5 1000 5 {340 + i}") == "OK saved"
+    }
+
+    skip_to(noon + 10m)
+    expect ask("RECORD a") == record_reply("a", [
+      "2027-01-07T12:00:00.000Z,temperature,level,-0.5",
+      "2027-01-07T12:00:00.000Z,pressure,low,-4.0",
+      "2027-01-07T12:00:00.000Z,wind_speed,level,0.0",
+      "2027-01-07T12:00:00.000Z,wind_direction,high,38.0",
+    ])
+  })
+}
+
+test "an unlisted station has no record, and the connection stays open" {
+  with_town(noon, () => {
+    reply = write_bytes("technician", "RECORD {each("zz", "A", "a!")}\nRECORD a\n", 1s)
+    expect reply.bytes() == "ERR no_station\n" + record_reply("a", [])
+    expect not reply.is_closed()
+  })
+}
+
+test "whatever fails, a set's tests are recorded once, and a late report doesn't change them" {
+  with_town(midnight, () => {
+    run_hours(0, 0)
+    send_temperatures(1)
+    fetched = simulate(() => {
+      skip_to(midnight + 70m)
+      ask("RECORD a")
+    })
+
+    wait(31s)
+    expect send_report("e", midnight + 1h, "-6.9 - - -") == "OK late"
+    expect ask("RECORD a") == warm_record(0, 1)
+    expect ask("RECORD e") == record_reply("e", [])
+    if fetched.starts_with("OK ") {
+      expect fetched == warm_record(0, 0) or fetched == warm_record(0, 1)
+    }
   })
 }
