@@ -1,6 +1,13 @@
 // A station's record: how its sensors have done in the sets' tests.
-import ./leaning { Test }
+import ./leaning { Lean, Test }
 import ./quantity { Quantity }
+import ./schedule { Period }
+
+// A bias takes this many tests that lean one way.
+const min_leaning_tests = 6
+
+// One of them has to be among this many of the latest, so that a repaired sensor soon comes back.
+const recent_tests = 3
 
 // One set's tests of a station.
 pub data Tests {
@@ -21,3 +28,21 @@ pub fn Tests.of(self, quantity: Quantity) -> Test? {
 
 // A station's tests with their sets' cutoffs, oldest first.
 pub type Record = List<(Moment, Tests)>
+
+// A sensor leaned this way in `leaning` of its `total` tests.
+pub data Bias { lean: Lean, leaning: Size, total: Size }
+
+// `record` has the tests of the period before `cutoff`.
+pub fn bias_in(record: Record, quantity: Quantity, cutoff: Moment, period: Period) -> Bias? {
+  leans = record.filter_map(((time, tests)) => (time, (try tests.of(quantity)).lean))
+  bias_toward(:high, leans, cutoff, period) else bias_toward(:low, leans, cutoff, period)
+}
+
+fn bias_toward(way: Lean, leans: [(Moment, Lean)], cutoff: Moment, period: Period) -> Bias? {
+  leaning = leans.count(((_, lean)) => lean == way)
+  is_biased = leaning >= min_leaning_tests
+    and leaning * 4 >= leans.size * 3
+    and leans.any(((time, lean)) => lean == way and (cutoff - time) * 2 >= period)
+    and leans.last_items(recent_tests).any(((_, lean)) => lean == way)
+  if is_biased { Bias { lean: way, leaning, total: leans.size } } else { none }
+}
