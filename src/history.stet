@@ -3,6 +3,7 @@ part proofs/history
 
 import ./observation { Observation }
 import ./quantity { Quantity, Tenths, Value }
+import ./record { Bias }
 import ./report { Values }
 import ./stations { Height }
 
@@ -38,8 +39,15 @@ pub type History = List<(Moment, Observation)>
 
 pub data Sample { time: Moment, value: Value }
 
-// What a sensor's own past says about its reading.
-pub type Finding = steady | jump(from: Sample) | impossible | stuck(since: Moment) | calm
+// What a sensor's own past says about its reading. Its reports can't show that it's biased, so a
+// set finds that afterward, from its record.
+pub type Finding =
+  | steady
+  | jump(from: Sample)
+  | impossible
+  | stuck(since: Moment)
+  | calm
+  | biased(Bias)
 
 // `track` is the sensor's earlier values, oldest first, without the meaningless ones, the rejected
 // ones and the jumps. It's all that the neighbors are told of the sensor's past.

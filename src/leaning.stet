@@ -33,7 +33,7 @@ pub fn test_all(
 
   List.filled_by(sites.size, i => {
     own = try sites[i]
-    if own.reading.finding is not :steady { return none }
+    if own.reading.finding is not :steady | :biased(_) { return none }
     test_from(differences_of(own, network.neighbors[i], quantity, sites, verdicts))
   })
 }

@@ -1,5 +1,6 @@
 import ./history { Finding, Sample }
 import ./quantity { Value }
+import ./record { Bias }
 
 const noon = Moment.from_seconds(1_799_323_200)  // 2027-01-07T12:00:00Z
 
@@ -49,6 +50,12 @@ fn tests_of(
 test "an outlier is tested, and counts in no other reading's test" {
   expect tests_of([reading(0.0), reading(-20.0), reading(-20.5), reading(-21.0)])
     == [Test { lean: :high, offset: 20.5 }, none, none, none]
+}
+
+test "a biased reading is tested, and counts in no other reading's test" {
+  biased = reading(-20.0, :biased(Bias { lean: :high, leaning: 6, total: 6 }))
+  expect tests_of([biased, reading(-20.0), reading(-20.5), reading(-21.0)])
+    == [Test { lean: :level, offset: 0.5 }, none, none, none]
 }
 
 test "a reading that's impossible, stuck, calm or a jump isn't tested" {

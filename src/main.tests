@@ -442,13 +442,15 @@ fn warm_record(first: Int, last: Int) -> Text {
   record_reply("a", rows)
 }
 
-test "a record has its station's tests, oldest first, and survives a kill" {
+test "a record has its station's tests, oldest first, and it and a bias survive a kill" {
   with_town(midnight, () => {
     run_hours(0, 12)
     expect ask("RECORD a") == warm_record(0, 12)
     kill()
     start(arguments)
     expect ask("RECORD a") == warm_record(0, 12)
+    run_hours(13, 13)
+    expect row_of(fetch("latest"), "a") == ",rejected,biased,high in 13 of 13 tests"
   })
 }
 

@@ -1,4 +1,5 @@
 // A station's record: how its sensors have done in the sets' tests.
+import arrays
 import ./leaning { Lean, Test }
 import ./quantity { Quantity }
 import ./schedule { Period }
@@ -32,8 +33,15 @@ pub type Record = List<(Moment, Tests)>
 // A sensor leaned this way in `leaning` of its `total` tests.
 pub data Bias { lean: Lean, leaning: Size, total: Size }
 
+// What a station's record shows of each of its sensors, in the order of the quantities.
+pub type Biases = [Bias?; 4]
+
 // `record` has the tests of the period before `cutoff`.
-pub fn bias_in(record: Record, quantity: Quantity, cutoff: Moment, period: Period) -> Bias? {
+pub fn biases_in(record: Record, cutoff: Moment, period: Period) -> Biases {
+  arrays.map(Quantity.all, quantity => bias_in(record, quantity, cutoff, period))
+}
+
+fn bias_in(record: Record, quantity: Quantity, cutoff: Moment, period: Period) -> Bias? {
   leans = record.filter_map(((time, tests)) => (time, (try tests.of(quantity)).lean))
   bias_toward(:high, leans, cutoff, period) else bias_toward(:low, leans, cutoff, period)
 }

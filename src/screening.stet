@@ -5,9 +5,10 @@ import ./comparison { Site }
 import ./history { Reading }
 import ./jury { Opinion, Panel }
 import ./quantity { AirTemperature, Quantity }
+import ./record { Bias }
 import ./stations { Height, Neighbor, Network }
 
-pub type Reason = impossible | stuck(since: Moment) | calm | contradicted(Panel)
+pub type Reason = impossible | stuck(since: Moment) | calm | biased(Bias) | contradicted(Panel)
 pub type Verdict = missing | accepted(Panel) | unchecked(Panel) | rejected(Reason)
 
 // The lists and the result have an item for each of the network's stations. `air` has the
@@ -34,6 +35,7 @@ pub fn screen(
       some(:impossible) => verdict is :rejected(:impossible)
       some(:stuck(since)) => verdict == :rejected(:stuck(since))
       some(:calm) => verdict is :rejected(:calm)
+      some(:biased(bias)) => verdict == :rejected(:biased(bias))
       some(:steady | :jump(_)) =>
         verdict is :accepted(_) | :unchecked(_) | :rejected(:contradicted(_))
     }
@@ -256,7 +258,7 @@ fn site_of(latest: Reading?, height: Height, air: AirTemperature?) -> Site? {
   reading = try latest
   match reading.finding {
     :steady | :jump(_) => Site { reading, height, air }
-    :impossible | :stuck(_) | :calm => none
+    :impossible | :stuck(_) | :calm | :biased(_) => none
   }
 }
 
@@ -311,6 +313,7 @@ fn verdict_on(reading: Reading?, stands: Bool, take panel: Panel) -> Verdict {
     :impossible => :rejected(:impossible)
     :stuck(since) => :rejected(:stuck(since))
     :calm => :rejected(:calm)
+    :biased(bias) => :rejected(:biased(bias))
     :steady | :jump(_) => {
       if not stands { return :rejected(:contradicted(panel)) }
       if panel.confirms() { :accepted(panel) } else { :unchecked(panel) }

@@ -59,7 +59,7 @@ test "iced sensors neither outvote a good one nor vouch for another" {
 
 // ## Generated networks
 
-type Condition = working | iced | broken | silent
+type Condition = working | iced | broken | biased | silent
 type Level = Int where 0 <= it <= 4
 type Place = Int where 0 <= it <= 10
 
@@ -75,6 +75,7 @@ fn Spot.reading(self) -> Reading? {
     :working => reading(value)
     :iced => reading(value, :stuck(noon - 5h))
     :broken => reading(-99.9, :impossible)
+    :biased => reading(value, :biased(Bias { lean: :high, leaning: 6, total: 6 }))
     :silent => none
   }
 }

@@ -4,9 +4,9 @@ import ./history { Finding, History, Reading }
 import ./jury { Panel }
 import ./leaning { Test }
 import ./quantity { AirTemperature, Quantity, Value }
-import ./record { Tests }
+import ./record { Bias, Biases, Tests }
 import ./screening { Verdict }
-import ./stations { Network, Station }
+import ./stations { Neighbor, Network, Station }
 
 pub type Status = accepted | unchecked | rejected | missing
 
@@ -24,10 +24,15 @@ pub data Row {
   test: Test? = none,
 }
 
-// `histories` has an item for each of the network's stations. The rows go by quantity, and then by
-// station.
-pub fn build(network: Network, histories: [History], window_start: Moment) -> List<Row> {
-  require histories.size == network.stations.size
+// `histories` and `biases` have an item for each of the network's stations. The rows go by
+// quantity, and then by station.
+pub fn build(
+  network: Network,
+  histories: [History],
+  biases: [Biases],
+  window_start: Moment,
+) -> List<Row> {
+  require histories.size == biases.size == network.stations.size
   spec count = histories.size
   claim result.size == 4 * count
 
@@ -36,7 +41,7 @@ pub fn build(network: Network, histories: [History], window_start: Moment) -> Li
   claim every quantity: Quantity {
     rows = result[Int(quantity) * count..(Int(quantity) + 1) * count]
     air = if quantity is :temperature { unknown_air(count) } else { accepted_air(result[..count]) }
-    readings = readings_of(quantity, network, histories, window_start)
+    readings = readings_of(quantity, network, histories, biases, window_start)
     verdicts = screening.screen(network, quantity, readings, air)
     every i, row in rows {
       is_row_for(row, network.stations[i], quantity, readings[i], verdicts[i])
@@ -51,12 +56,12 @@ pub fn build(network: Network, histories: [History], window_start: Moment) -> Li
   }
 
   temperatures =
-    rows_of(:temperature, network, histories, window_start, unknown_air(histories.size))
+    rows_of(:temperature, network, histories, biases, window_start, unknown_air(histories.size))
   air = accepted_air(temperatures)
   temperatures
-    + rows_of(:pressure, network, histories, window_start, air)
-    + rows_of(:wind_speed, network, histories, window_start, air)
-    + rows_of(:wind_direction, network, histories, window_start, air)
+    + rows_of(:pressure, network, histories, biases, window_start, air)
+    + rows_of(:wind_speed, network, histories, biases, window_start, air)
+    + rows_of(:wind_direction, network, histories, biases, window_start, air)
 }
 
 // Returns each station's tests, from the rows of a whole set.
@@ -93,6 +98,7 @@ spec fn is_row_for(
       :rejected(:impossible) => status is :rejected and reason == "impossible"
       :rejected(:stuck(_)) => status is :rejected and reason == "stuck"
       :rejected(:calm) => status is :rejected and reason == "calm"
+      :rejected(:biased(_)) => status is :rejected and reason == "biased"
       :rejected(:contradicted(_)) => status is :rejected
         and reason == if has_jumped { "jump" } else { "outlier" }
     }
@@ -115,13 +121,14 @@ fn rows_of(
   quantity: Quantity,
   network: Network,
   histories: [History],
+  biases: [Biases],
   window_start: Moment,
   air: [AirTemperature?],
 ) -> List<Row> {
-  require histories.size == air.size == network.stations.size
+  require histories.size == biases.size == air.size == network.stations.size
   claim result.size == histories.size
   claim every i, row in result {
-    own = readings_of(quantity, network, histories, window_start)
+    own = readings_of(quantity, network, histories, biases, window_start)
     is_row_for(
       row,
       network.stations[i],
@@ -133,7 +140,7 @@ fn rows_of(
 
   claim every i, row in result { is_safe_for_model(row, histories[i], window_start) }
 
-  readings = readings_of(quantity, network, histories, window_start)
+  readings = readings_of(quantity, network, histories, biases, window_start)
   verdicts = screening.screen(network, quantity, readings, air)
   tests = leaning.test_all(network, quantity, readings, air, verdicts)
   List.filled_by(readings.size, i => {
@@ -146,19 +153,41 @@ fn readings_of(
   quantity: Quantity,
   network: Network,
   histories: [History],
+  biases: [Biases],
   window_start: Moment,
 ) -> List<Reading?> {
-  require histories.size == network.stations.size
+  require histories.size == biases.size == network.stations.size
   claim result.size == histories.size
   claim every i, reading in result {
-    reading
-      == history.latest_reading(histories[i], quantity, network.stations[i].height, window_start)
+    latest =
+      history.latest_reading(histories[i], quantity, network.stations[i].height, window_start)
+    if latest is some(found)
+        and found.finding is :steady
+        and biases[i][Int(quantity)] is some(bias)
+        and network.neighbors[i].size >= 3 {
+      reading == Reading { ..found, finding: :biased(bias) }
+    } else {
+      reading == latest
+    }
   }
 
   List.filled_by(histories.size, i => {
-    history.latest_reading(histories[i], quantity, network.stations[i].height, window_start)
+    var reading =
+      try history.latest_reading(histories[i], quantity, network.stations[i].height, window_start)
+
+    // Any other fault comes first, and a jump is left to the vote, since it may be a cold snap.
+    if reading.finding is :steady
+        and biases[i][Int(quantity)] is some(bias)
+        and can_be_biased(network.neighbors[i]) {
+      reading.finding = :biased(bias)
+    }
+
+    reading
   })
 }
+
+// A station can have tests from before its neighbors were taken off the list.
+fn can_be_biased(neighbors: [Neighbor]) -> Bool { neighbors.size >= leaning.min_witnesses }
 
 fn unknown_air(count: Size) -> List<AirTemperature?> { List.filled(count, none) }
 
@@ -212,6 +241,8 @@ fn entry_for(reading: Reading?, verdict: Verdict, network: Network) -> Entry {
     }
     :rejected(:impossible) => rejection("impossible", "{value} is out of range")
     :rejected(:calm) => rejection("calm", "{value} was measured in too little wind")
+    :rejected(:biased(Bias { lean, leaning: count, total })) =>
+      rejection("biased", "{lean.name} in {count} of {total} tests")
     :rejected(:stuck(since)) =>
       rejection("stuck", "{value} hasn't moved since {time.format(since)}")
   }

@@ -5,6 +5,10 @@ import ./set_csv
 
 const noon = Moment.from_seconds(1_799_323_200)  // 2027-01-07T12:00:00Z
 
+fn rows_at_noon(network: Network, histories: [History]) -> List<Row> {
+  build(network, histories, List<Biases>.filled(histories.size, [none; 4]), noon - 1h)
+}
+
 // Three coastal stations read -40 °C and 1,040 hPa. Returns the rows of a set with a fell beside
 // them, whose pressure should be 925 hPa.
 fn rows_with_fell(temperature: Value?, pressure: Value) -> List<Row> {
@@ -23,7 +27,7 @@ fn rows_with_fell(temperature: Value?, pressure: Value) -> List<Row> {
     histories.push([(noon, Observation { values: sent })])
   }
 
-  build(stations.parse(list), histories, noon - 1h)
+  rows_at_noon(stations.parse(list), histories)
 }
 
 fn fell_pressure_status(temperature: Value?, pressure: Value) -> Text {
@@ -64,7 +68,7 @@ test "whatever is reported, each sensor gets one row, with a value or a reason" 
     sender.reports.map(((age, report)) => (noon - 1m * age, report)).sorted_by(((time, _)) => time)
   })
 
-  rows = csv.rows(set_csv.write(build(stations.parse(list), histories, noon - 1h)), ',')
+  rows = csv.rows(set_csv.write(rows_at_noon(stations.parse(list), histories)), ',')
   expect rows.size == 1 + 4 * senders.size
   for row in rows[1..] {
     [_, _, _, _, _, _, value, status, reason, detail] = row[..] else panic("a row has ten cells")
@@ -81,7 +85,7 @@ test "a dispute that never settles is marked, and not passed as good" {
     histories.push([(noon, Observation { values })])
   }
 
-  rows = build(stations.parse(list), histories, noon - 1h)
+  rows = rows_at_noon(stations.parse(list), histories)
   expect rows[..4].all(row => row.entry.status is :unchecked and row.entry.reason == "disputed")
 }
 
@@ -97,7 +101,7 @@ fn verdicts_on(town: [Series]) -> List<Text> {
     (noon - age, Observation { values })
   }))
 
-  rows = build(network, histories, noon - 1h)
+  rows = rows_at_noon(network, histories)
   rows[..town.size].map(row => "{row.entry.status.name} {row.entry.reason}")
 }
 

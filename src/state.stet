@@ -4,7 +4,7 @@ import server/store
 import ./history { History }
 import ./observation { Observation }
 import ./quantity { Quantity }
-import ./record { Record, Tests }
+import ./record { Biases, Record, Tests }
 import ./report { Report }
 import ./schedule { Period, Schedule }
 import ./set_csv
@@ -169,7 +169,8 @@ pub fn State.publish_next(edit self, network: Network, schedule: Schedule, now: 
   // rejects is marked.
   claim if result is some(cutoff) {
     histories = (old self).histories_at(network, cutoff)
-    rows = sets.build(network, histories, schedule.window_start(cutoff))
+    biases = (old self).biases_at(network, cutoff, schedule.period)
+    rows = sets.build(network, histories, biases, schedule.window_start(cutoff))
     @published.row(cutoff) is some(set)
       and set.csv == set_csv.write(rows)
       and every row in rows { @is_marked(row) }
@@ -178,7 +179,8 @@ pub fn State.publish_next(edit self, network: Network, schedule: Schedule, now: 
   claim @last_published == if result is not none { result } else { old @last_published }
 
   cutoff = try schedule.next_to_publish(@latest_cutoff(schedule.latest_due(now)), now)
-  rows = sets.build(network, @histories_at(network, cutoff), schedule.window_start(cutoff))
+  biases = @biases_at(network, cutoff, schedule.period)
+  rows = sets.build(network, @histories_at(network, cutoff), biases, schedule.window_start(cutoff))
   @published.insert(cutoff, PublishedSet { csv: set_csv.write(rows) })
   @last_published = cutoff
   @mark_rejected(rows)
@@ -191,6 +193,13 @@ fn State.histories_at(self, network: Network, cutoff: Moment) -> List<History> {
   claim every i, station in network.stations { result[i] == @history_of(station.id, cutoff) }
 
   network.stations.map(station => @history_of(station.id, cutoff))
+}
+
+// The records are read one at a time, since together they may have millions of tests.
+fn State.biases_at(self, network: Network, cutoff: Moment, period: Period) -> List<Biases> {
+  network.stations.map(
+    station => record.biases_in(@record_of(station.id, cutoff, period), cutoff, period)
+  )
 }
 
 fn State.mark_rejected(edit self, rows: [Row]) {

@@ -1,7 +1,7 @@
 import csv
 import sim
 import time
-import ./leaning { Test }
+import ./leaning { Lean, Test }
 import ./observation { Rejections }
 import ./quantity { Tenths, Value }
 import ./report { Values }
@@ -392,6 +392,7 @@ fn Town.tests_of(self, station: StationId) -> List<Test> {
     .filter_map(((_, tests)) => tests.temperature)
 }
 
+const all_true: List<Tenths?> = [0.0, 0.0, 0.0, 0.0]
 const warm_a: List<Tenths?> = [3.0, 0.0, 0.0, 0.0]
 
 test "a set records its tests, and a late report leaves them alone" {
@@ -406,13 +407,13 @@ test "a set records its tests, and a late report leaves them alone" {
 
 test "tests are kept for the period, and then cleared out a few at a time" {
   var town = Town()
-  town.run_to(30, [0.0, 0.0, 0.0, 0.0])
+  town.run_to(30, all_true)
   expect town.tests_of("a").size == 25 and town.state.tests.size() == 4 * 25
 
   town.schedule.period = 2h
-  town.run_to(31, [0.0, 0.0, 0.0, 0.0])
+  town.run_to(31, all_true)
   expect town.tests_of("a").size == 3 and town.state.tests.size() == 4 * (26 - 16)
-  town.run_to(32, [0.0, 0.0, 0.0, 0.0])
+  town.run_to(32, all_true)
   expect town.tests_of("a").size == 3 and town.state.tests.size() == 4 * 3
 }
 
@@ -439,4 +440,114 @@ test "the store refuses to change a test, drop it early or record one without it
 
   saved_state.run_rules(town.state, after, edit tx)
   expect tx.broken_rule is not none
+}
+
+// ## Bias
+
+fn Town.row_of(self, station: Str, hour: Int) -> Text { @state.row_of(station, monday + 1h * hour) }
+
+// A letter for a thermometer in each set: accepted, unchecked, missing, biased or other rejected.
+fn Town.statuses_of(self, station: Str) -> Text {
+  letters = List.filled_by(@hour, hour => {
+    cells = @row_of(station, hour).split(',').map(cell => Text(cell))
+    Text(if cells[2] == "biased" { "b" } else { cells[1][..1] })
+  })
+
+  letters.join("")
+}
+
+test "a thermometer that's steadily off is withheld after half the period, and is no witness" {
+  (error, lean) = each<(Tenths, Lean)>((3.0, :high), (2.1, :high), (-2.1, :low))
+  var town = Town()
+  town.run_to(12, [error, 0.0, 0.0, 0.0])
+  expect town.statuses_of("a") == "a".repeat(12) + "b"
+  expect town.row_of("a", 12) == ",rejected,biased,{lean.name} in 12 of 12 tests"
+  expect town.row_of("b", 12) == "-8.8,accepted,,agrees with c d"
+  expect town.row_of("c", 12) == "-8.8,accepted,,agrees with b d"
+  expect town.row_of("d", 12) == "-8.8,accepted,,agrees with b c"
+  expect town.state.reports.get(("a", monday + 12h))?.rejected == Rejections { temperature: true }
+}
+
+test "one that's off by just half the room is level, and always accepted" {
+  var town = Town()
+  town.run_to(48, [2.0, 0.0, 0.0, 0.0])
+  expect town.statuses_of("a") == "a".repeat(49)
+  expect town.tests_of("a") == List.filled(25, Test { lean: :level, offset: 2.0 })
+}
+
+test "one that goes wrong is withheld once three quarters of its tests lean" {
+  var town = Town()
+  town.run_to(23, all_true)
+  town.run_to(42, warm_a)
+  expect town.statuses_of("a") == "a".repeat(42) + "b"
+  expect town.row_of("a", 42) == ",rejected,biased,high in 18 of 24 tests"
+}
+
+test "one that's repaired comes back after three tests" {
+  var town = Town()
+  town.run_to(13, warm_a)
+  town.run_to(30, all_true)
+  expect town.statuses_of("a") == "a".repeat(12) + "bbbbb" + "a".repeat(14)
+}
+
+test "three stations that read alike aren't biased, but two are" {
+  var town = Town(6)
+  town.run_to(30, [3.0, 0.0, 0.0, 0.0, 3.0, 3.0])
+  expect town.network.stations.all(station => town.statuses_of(station.id) == "a".repeat(31))
+
+  town = Town(5)
+  town.run_to(12, [3.0, 0.0, 0.0, 0.0, 3.0])
+  expect town.statuses_of(each("a", "e")) == "a".repeat(12) + "b"
+}
+
+const cold_snap: List<Tenths?> = [-17.0, -20.0, -20.0, -20.0]
+
+test "a biased thermometer's jump is accepted if the neighbors confirm it, and isn't tested" {
+  var town = Town()
+  town.run_to(12, warm_a)
+  town.run_to(13, cold_snap)
+  expect town.row_of("a", 13).starts_with("-25.7,accepted,confirmed_jump,")
+  expect town.tests_of("a").size == 13
+  town.run_to(14, cold_snap)
+  expect town.row_of("a", 14) == ",rejected,biased,high in 13 of 13 tests"
+}
+
+// This is the open question in NOTES.md.
+test "after three hours of bias, only a report from between the cutoffs is a past to jump from" {
+  var town = Town(), between = report_at(monday + 15h + 30m)
+  town.run_to(15, warm_a)
+  reports_between = each(false, true)
+  if reports_between { _ = town.state.receive(between, hourly, between.time) }
+  town.run_to(16, cold_snap)
+  expect town.row_of("a", 16).starts_with(
+    if reports_between { "-25.4,accepted,confirmed_jump," } else { ",rejected,biased," }
+  )
+}
+
+test "a biased thermometer whose neighbors fall silent stays biased until its tests are too old" {
+  var town = Town()
+  town.run_to(12, warm_a)
+  town.run_to(32, [3.0, none, none, none])
+  expect town.statuses_of("a") == "a".repeat(12) + "b".repeat(20) + "u"
+  expect town.row_of("a", 31) == ",rejected,biased,high in 6 of 6 tests"
+  expect town.row_of("a", 32) == "-3.8,unchecked,few_neighbors,"
+}
+
+test "a station that's left with two neighbors on the list isn't biased" {
+  var town = Town()
+  town.run_to(12, warm_a)
+  town.network = Town(3).network
+  town.run_to(13, warm_a)
+  expect town.row_of("a", 13) == "-5.7,accepted,,agrees with b c"
+}
+
+test "a biased thermometer's other faults come first" {
+  var town = Town()
+  town.run_to(12, warm_a)
+  town.run_to(13, [-90.0, 0.0, 0.0, 0.0])
+  expect town.row_of("a", 13).starts_with(",rejected,impossible,")
+
+  for hour in 14..=18 { town.run_to(hour, [Tenths.units(44 - hour), 0.0, 0.0, 0.0]) }
+  expect town.row_of("a", 17).starts_with(",rejected,biased,")
+  expect town.row_of("a", 18).starts_with(",rejected,stuck,")
 }
