@@ -20,12 +20,13 @@ import ./stations { Network }
 claim never uses state.State.receive except [collector.reply_to]
 
 data Options is cli.Cli {
-  stations: cli.File,  // a CSV file with the columns id, latitude, longitude, height and key
-  udp: net.Address,  // where stations send their reports
-  tcp: net.Address,  // where modelers fetch the sets
-  data: cli.File,  // the folder that holds the reports and the sets
-  interval: Interval = 1h,  // the time between cutoffs
-  wait: Wait = 10m,  // how long after a cutoff its set is frozen
+  // a CSV file with the columns id, latitude, longitude, height and key, and optionally exempt
+  stations: cli.File,
+  udp: net.Address,                 // where stations send their reports
+  tcp: net.Address,                 // where modelers fetch the sets
+  data: cli.File,                   // the folder that holds the reports and the sets
+  interval: Interval = 1h,          // the time between cutoffs
+  wait: Wait = 10m,                 // how long after a cutoff its set is frozen
   record: Period = default_period,  // how far back a set looks at each sensor's tests
 }
 

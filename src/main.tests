@@ -124,6 +124,15 @@ test "the server doesn't start with a bad list of stations" {
   })
 }
 
+test "the server doesn't start if anything but a quantity is exempt" {
+  list = "id,latitude,longitude,height,key,exempt\na,60,25,0,{key_of("a")},humidity\n"
+  scenarios.run(main, autostart: false, files: [("stations.csv", list)], () => {
+    outcome = scenarios.run_command(arguments.join(" "))
+    expect outcome.exit_code == 2
+    expect outcome.stderr.contains("exempt")
+  })
+}
+
 test "the server doesn't start with a period outside 10m to 48h" {
   scenarios.run(main, autostart: false, files: [("stations.csv", station_list())], () => {
     outcome = scenarios.run_command("{arguments.join(" ")} --record {each("599s", "172801s")}")

@@ -6,7 +6,7 @@ import ./leaning { Test }
 import ./quantity { AirTemperature, Quantity, Value }
 import ./record { Bias, Biases, Tests }
 import ./screening { Verdict }
-import ./stations { Neighbor, Network, Station }
+import ./stations { Network, Station }
 
 pub type Status = accepted | unchecked | rejected | missing
 
@@ -164,7 +164,8 @@ fn readings_of(
     if latest is some(found)
         and found.finding is :steady
         and biases[i][Int(quantity)] is some(bias)
-        and network.neighbors[i].size >= 3 {
+        and network.neighbors[i].size >= 3
+        and not network.stations[i].exempt.has(quantity) {
       reading == Reading { ..found, finding: :biased(bias) }
     } else {
       reading == latest
@@ -178,7 +179,7 @@ fn readings_of(
     // Any other fault comes first, and a jump is left to the vote, since it may be a cold snap.
     if reading.finding is :steady
         and biases[i][Int(quantity)] is some(bias)
-        and can_be_biased(network.neighbors[i]) {
+        and can_be_biased(network, i, quantity) {
       reading.finding = :biased(bias)
     }
 
@@ -187,7 +188,10 @@ fn readings_of(
 }
 
 // A station can have tests from before its neighbors were taken off the list.
-fn can_be_biased(neighbors: [Neighbor]) -> Bool { neighbors.size >= leaning.min_witnesses }
+fn can_be_biased(network: Network, station: Size, quantity: Quantity) -> Bool {
+  network.neighbors[station].size >= leaning.min_witnesses
+    and not network.stations[station].exempt.has(quantity)
+}
 
 fn unknown_air(count: Size) -> List<AirTemperature?> { List.filled(count, none) }
 

@@ -364,9 +364,13 @@ type Town {
   hour: Int = 0,  // of the next cutoff
 }
 
-fn Town.new(count: Size = 4) -> Town {
-  lines = List.filled_by(count, i => "{"abcdef"[i..i + 1]},65,25,0,0123456789abcdef\n")
-  Town { network: stations.parse("id,latitude,longitude,height,key\n" + lines.join("")) }
+// `exempt` is for station a.
+fn Town.new(count: Size = 4, exempt: Str = "") -> Town {
+  lines = List.filled_by(count, i => {
+    "{"abcdef"[i..i + 1]},65,25,0,0123456789abcdef,{if i == 0 { exempt } else { "" }}\n"
+  })
+
+  Town { network: stations.parse("id,latitude,longitude,height,key,exempt\n" + lines.join("")) }
 }
 
 // Publishes the sets up to and including `last_hour`. The true temperature begins at -10.0 °C and
@@ -550,4 +554,23 @@ test "a biased thermometer's other faults come first" {
   for hour in 14..=18 { town.run_to(hour, [Tenths.units(44 - hour), 0.0, 0.0, 0.0]) }
   expect town.row_of("a", 17).starts_with(",rejected,biased,")
   expect town.row_of("a", 18).starts_with(",rejected,stuck,")
+}
+
+test "an exempt thermometer is screened and tested, but never biased" {
+  var town = Town(exempt: "temperature wind_speed")
+  town.run_to(30, warm_a)
+  expect town.statuses_of("a") == "a".repeat(31)
+  expect town.tests_of("a") == List.filled(25, Test { lean: :high, offset: 3.0 })
+  town.run_to(31, [5.0, 0.0, 0.0, 0.0])
+  expect town.row_of("a", 31).starts_with(",rejected,outlier,")
+
+  town.network = Town().network
+  town.run_to(32, warm_a)
+  expect town.row_of("a", 32) == ",rejected,biased,high in 24 of 24 tests"
+}
+
+test "an exempt barometer doesn't cover its station's thermometer" {
+  var town = Town(exempt: "pressure")
+  town.run_to(12, warm_a)
+  expect town.statuses_of("a") == "a".repeat(12) + "b"
 }

@@ -1,6 +1,7 @@
 // The operator's list of stations, and which are near which.
 import csv
 import sha256
+import ./quantity { Quantity }
 
 pub const max_stations = 2_000
 
@@ -21,7 +22,17 @@ type Longitude = F64 where -180.0 <= it <= 180.0
 pub type Height = Int where -100 <= it <= 3_000  // meters above sea level
 type SigningKey = Text where it.size >= 16, "must have at least 16 characters"
 
-pub data Station { id: StationId, latitude: Latitude, longitude: Longitude, height: Height }
+type QuantityNames = Text
+  where it.words().all(word => Quantity.from_name(word) is not none),
+    "must have only temperature, pressure, wind_speed or wind_direction, between spaces"
+
+pub data Station {
+  id: StationId,
+  latitude: Latitude,
+  longitude: Longitude,
+  height: Height,
+  exempt: List<Quantity> = [],  // the sensors that are never biased, since the site really differs
+}
 
 // A line of the file.
 data Entry {
@@ -30,6 +41,7 @@ data Entry {
   longitude: Longitude,
   height: Height,
   key: SigningKey,
+  exempt: QuantityNames = "",
 }
 
 Entry is csv.Csv
@@ -104,10 +116,11 @@ pub fn parse(text: Str) -> Network {
   for entry in entries {
     invariant every station in stations { keys.has(station.id) }
 
-    Entry { id, latitude, longitude, height, key } = entry
+    Entry { id, latitude, longitude, height, key, exempt: names } = entry
     if keys.has(id) { fail InvalidList.repeated(id) }
     keys[id] = key
-    stations.push(Station { id, latitude, longitude, height })
+    exempt = names.words().map(name => Quantity.from_name(name) else panic("its type says so"))
+    stations.push(Station { id, latitude, longitude, height, exempt })
   }
 
   neighbors = List.filled_by(stations.size, i => neighbors_of(i, stations))
@@ -116,7 +129,10 @@ pub fn parse(text: Str) -> Network {
 
 // An error's hint is left out, since it quotes the file, where any cell might be a key.
 fn read_entries(text: Str) -> List<Entry> {
-  csv.decode<Entry>(text, ',') catch csv.RecordError(e) { fail csv.RecordError { ..e, hint: "" } }
+  options = csv.RecordOptions { allow_missing: ["exempt"] }
+  csv.decode<Entry>(text, ',', options) catch csv.RecordError(e) {
+    fail csv.RecordError { ..e, hint: "" }
+  }
 }
 
 fn neighbors_of(center: Size, stations: [Station]) -> List<Neighbor> {

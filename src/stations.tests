@@ -44,6 +44,22 @@ test "whichever cell a key lands in, the error doesn't quote it" {
   expect message.contains("line") and not message.contains("secret")
 }
 
+fn list_with_exempt(cell: Str) -> Text {
+  "id,latitude,longitude,height,key,exempt\na,60,25,0,0123456789abcdef,{cell}\n"
+}
+
+test "a list may name each station's exempt sensors" {
+  expect parse(list_with_exempt(each("", " "))).stations[0].exempt.is_empty()
+  expect parse(list_with_exempt(" wind_direction  pressure")).stations[0].exempt
+    == [:wind_direction, :pressure]
+}
+
+test "any other word there is an error, which doesn't quote it" {
+  cell = each("humidity", "Pressure", "pressure;wind_speed", "pressure secret+0123456789")
+  expect parse(list_with_exempt(cell)) fails csv.RecordError { line: 2, column: "exempt", .. }
+  _ = parse(list_with_exempt(cell)) catch e { expect not "{e}".contains("secret") }
+}
+
 test "a signature is good only for its own station and message" {
   network = parse(header + line("a") + line("b"))
   signature = sha256.hmac_bytes("key-of-a-0123456789", "hello")
