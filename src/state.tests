@@ -574,3 +574,82 @@ test "an exempt barometer doesn't cover its station's thermometer" {
   town.run_to(12, warm_a)
   expect town.statuses_of("a") == "a".repeat(12) + "b"
 }
+
+// ## A model of the records
+
+// A station's usual error in tenths of a degree, and the hours in which it does something else.
+type Hour = Int where 0 <= it < 20
+type Mishap = silent | reads_true | reads_warm | reads_cold | spikes
+data Habit { error: Int, mishaps: Map<Int, Mishap> }
+
+fn Habit.error_at(self, hour: Int) -> Int? {
+  match @mishaps.get(hour) {
+    none => @error
+    some(:silent) => none
+    some(:reads_true) => 0
+    some(:reads_warm) => 21
+    some(:reads_cold) => -45
+    some(:spikes) => 250
+  }
+}
+
+// The ticket's rules, written out plainly for thermometers in one place.
+fn model_test(differences: [Int]) -> Test? {
+  if differences.size < 3 { return none }
+  above = differences.count(tenths => tenths > 20)
+  below = differences.count(tenths => tenths < -20)
+  var lean = Lean.level
+  if above >= 3 and differences.size - above <= 1 { lean = :high }
+  if below >= 3 and differences.size - below <= 1 { lean = :low }
+  Test { lean, offset: Tenths.units(differences.sorted()[differences.size.ceil_div(2) - 1]) }
+}
+
+fn model_bias(tests: [(Int, Test)], hour: Int, period: Int) -> Text? {
+  seen = tests.filter(((tested, _)) => hour - tested <= period)
+  for lean in [Lean.high, Lean.low] {
+    leaning = seen.filter(((_, test)) => test.lean == lean)
+    if leaning.size < 6 or F64(leaning.size) < 0.75 * F64(seen.size) { continue }
+    is_old = F64(hour - leaning[0].0) >= F64(period) / 2.0
+    is_recent = leaning[leaning.size - 1].0 >= seen[seen.size - 3].0
+    if is_old and is_recent { return "{lean.name} in {leaning.size} of {seen.size} tests" }
+  }
+
+  none
+}
+
+// The model takes the set's word for which readings are jumps or stuck, and how the vote went.
+test "the records and the biased readings agree with a plain model" (
+  mishaps: [List<(Hour, Mishap)>; 6],
+) {
+  period = sim.one_of([6, 7, 12, 15])
+  errors = sim.one_of([[30, 0, 0, 0, 0, 0], [21, 0, 0, -25, 0, 0], [-50, -30, 0, 0, 0, 1]])
+  habits = List.filled_by(6, i => Habit {
+    error: errors[i],
+    mishaps: Map.of(mishaps[i].first_items(6), ((hour, mishap)) => (Int(hour), mishap)),
+  })
+
+  var town = Town(6), model = List.filled(6, List<(Int, Test)>())
+  town.schedule.period = Period(1h * period)
+  for hour in 0..20 {
+    sent = habits.map(habit => habit.error_at(hour))
+    town.run_to(hour, sent.map(error => error.map(tenths => Tenths.units(tenths))))
+    rows = town.network.stations.map(station => town.row_of(station.id, hour))
+    for i, row in rows {
+      if sent[i] is some(own) and not row.contains("jump") and not row.contains("stuck") {
+        bias = model_bias(model[i], hour, period)
+        expect row.strip_prefix(",rejected,biased,") == bias
+
+        differences = List
+          .filled_by(6, j => j)
+          .filter(j => j != i and not rows[j].contains(",rejected,"))
+          .filter_map(j => own - try sent[j])
+        if model_test(differences) is some(test) { model[i].push((hour, test)) }
+      } else {
+        expect not row.contains("biased")
+      }
+
+      expect town.tests_of(town.network.stations[i].id)
+        == model[i].filter(((tested, _)) => hour - tested <= period).map(((_, test)) => test)
+    }
+  }
+}
