@@ -5,10 +5,12 @@ A cold front crosses a made-up Finland while some sensors fail. Every faulty rea
 withheld, and nearly every good one accepted. The optional arguments are the minutes between a
 station's reports, and the hours of them to send.
 """
-import collections, csv, hmac, io, math, os, random, socket, subprocess, sys, time
+import collections, csv, io, math, random, sys, time
 from concurrent.futures import ThreadPoolExecutor
 
-PROGRAM, PORT = os.environ["PROGRAM"], int(os.environ["PORT"])
+sys.dont_write_bytecode = True
+from rig import ask, send_reports, stamp, start, wait_for_set
+
 STEP, HOURS = map(int, sys.argv[1:] or (10, 7))
 FAULTS = {"iced": "temperature", "jump": "temperature", "code": "temperature",
           "drift": "pressure", "cups": "wind_speed", "vane": "wind_direction"}
@@ -21,10 +23,6 @@ stations = [
             int(rng.expovariate(1 / 120)), rng.gauss(0, 1), list(FAULTS)[i % 6] if i < 180 else None)
     for i in range(2000)
 ]
-
-
-def stamp(seconds):
-    return time.strftime("%Y-%m-%dT%H:%M:%SZ", time.gmtime(seconds))
 
 
 def values(station, hours):
@@ -44,42 +42,8 @@ def values(station, hours):
     return f"{temperature:.1f} {pressure:.1f} {speed:.1f} {direction:.0f}"
 
 
-def start(wait):
-    server = subprocess.Popen(
-        [PROGRAM, "--stations", "stations.csv", "--data", "data", "--wait", wait,
-         "--udp", f"127.0.0.1:{PORT}", "--tcp", f"127.0.0.1:{PORT}"], stdout=subprocess.PIPE)
-    assert server.stdout.readline().startswith(b"listening"), "the server didn't start"
-    return server
-
-
-def send_all(udp, batch, measured):
-    """Sends each report until it's acknowledged, as a station does."""
-    waiting = {}
-    for station in batch:
-        message = f"OBS {station.id} {stamp(measured)} {values(station, (measured - cutoff) / 3600)}"
-        signature = hmac.digest(station.key.encode(), message.encode(), "sha256").hex()
-        waiting[station.id] = f"{message} {signature}".encode()
-    for _ in range(30):
-        for datagram in waiting.values(): udp.send(datagram)
-        try:
-            while waiting:
-                reply = udp.recv(512).decode().split()
-                assert reply[0] == "OK", reply
-                if reply[3][:19] == stamp(measured)[:19]: waiting.pop(reply[2], None)
-            return
-        except socket.timeout:
-            pass
-    sys.exit("reports weren't acknowledged")
-
-
 def fetch():
-    with socket.create_connection(("127.0.0.1", PORT), timeout=60) as connection:
-        connection.sendall(f"GET {stamp(cutoff)}\n".encode())
-        stream = connection.makefile("rb")
-        header = stream.readline().split()
-        if header == [b"ERR", b"no_set"]: return None
-        assert header[0] == b"OK", header
-        return stream.read(int(header[2])).decode()
+    return ask(f"GET {stamp(cutoff)}")
 
 
 def check(text):
@@ -104,25 +68,19 @@ with open("stations.csv", "w") as file:
     file.writelines(f"{s.id},{s.latitude},{s.longitude},{s.height},{s.key}\n" for s in stations)
 
 # The long wait holds the last cutoffs open while their reports are sent.
-server = start("3h")
+server = start("--wait", "3h")
 try:
     began = time.time()
-    with socket.socket(socket.AF_INET, socket.SOCK_DGRAM) as udp:
-        udp.connect(("127.0.0.1", PORT))
-        udp.settimeout(2)
-        for measured in range(cutoff - HOURS * 3600, cutoff + 1, STEP * 60):
-            for first in range(0, len(stations), 125):
-                send_all(udp, stations[first:first + 125], measured)
+    send_reports(stations, range(cutoff - HOURS * 3600, cutoff + 1, STEP * 60),
+                 lambda station, measured: values(station, (measured - cutoff) / 3600))
     print(f"reports sent in {time.time() - began:.1f} s")
     assert fetch() is None
     server.kill()
     server.wait()
 
     began = time.time()
-    server = start("0s")
-    while (published := fetch()) is None:
-        assert time.time() - began < 300, "the set wasn't published"
-        time.sleep(0.2)
+    server = start("--wait", "0s")
+    published = wait_for_set(cutoff)
     print(f"restarted and caught up in {time.time() - began:.1f} s; the set has {len(published)} bytes")
     check(published)
     with ThreadPoolExecutor(50) as modelers:
