@@ -1,0 +1,90 @@
+#!/usr/bin/env python3
+"""Runs the built server on the most stations that it allows, some with a sensor that's steadily off.
+
+Each error is small enough to pass the vote. Just those sensors have to be withheld as biased, and
+every record has to have each set's tests once, though the server is killed while it makes the sets.
+"""
+import collections, csv, io, sys, time
+from concurrent.futures import ThreadPoolExecutor
+
+sys.dont_write_bytecode = True
+from rig import ask, send_reports, stamp, start, wait_for_set
+
+STEP, PERIOD = 300, 7200
+OPTIONS = ["--interval", f"{STEP}s", "--record", f"{PERIOD}s"]
+ERRORS = {"temperature": 3.5, "pressure": -2.6, "wind_speed": 4.5, "wind_direction": -50.0}
+Station = collections.namedtuple("Station", "id key latitude longitude fault is_exempt")
+
+# The stations are on a grid, about 20 km apart.
+cutoff = int(time.time()) // STEP * STEP
+stations = [
+    Station(f"{i:032}", f"key-{i:016}", 60 + i // 40 / 5, 20 + i % 40 / 2.5,
+            list(ERRORS)[i // 9 % 4] if i % 9 == 0 else None, i % 45 == 0)
+    for i in range(2000)
+]
+
+
+def values(station, measured):
+    drift = (measured - cutoff) / STEP / 10
+    true = {"temperature": -10, "pressure": 1000, "wind_speed": 9, "wind_direction": 20}
+    if station.fault: true[station.fault] += ERRORS[station.fault]
+    true["wind_direction"] %= 360
+    return " ".join(f"{value + drift:.1f}" for value in true.values())
+
+
+def lean(station, quantity):
+    return "level" if station.fault != quantity else "high" if ERRORS[quantity] > 0 else "low"
+
+
+def check_set(text):
+    rows = list(csv.DictReader(io.StringIO(text)))
+    assert len(rows) == 4 * len(stations)
+    for row in rows:
+        station = stations[int(row["station"])]
+        if station.fault == row["quantity"] and not station.is_exempt:
+            detail = f"{lean(station, station.fault)} in 24 of 24 tests"
+            assert list(row.values())[6:] == ["", "rejected", "biased", detail], row
+        else:
+            assert row["status"] == "accepted", row
+
+
+def check_record(station):
+    expected = ["cutoff,quantity,lean,offset"] + [
+        f"{stamp(tested)[:-1]}.000Z,{quantity},{lean(station, quantity)},"
+        f"{error if station.fault == quantity else 0.0}"
+        for tested in range(cutoff - PERIOD, cutoff + 1, STEP) for quantity, error in ERRORS.items()
+    ]
+    record = ask(f"RECORD {station.id}")
+    assert record.splitlines() == expected, (station, record)
+
+
+with open("stations.csv", "w") as file:
+    file.write("id,latitude,longitude,height,key,exempt\n")
+    file.writelines(f"{s.id},{s.latitude},{s.longitude},0,{s.key},{s.fault if s.is_exempt else ''}\n"
+                    for s in stations)
+
+
+def start_at_cutoff():
+    """The wait makes `cutoff` the latest that's due, for the next five minutes."""
+    return start(*OPTIONS, "--wait", f"{int(time.time()) - cutoff}s")
+
+
+server = start(*OPTIONS, "--wait", "3h")
+try:
+    send_reports(stations, range(cutoff - PERIOD - 4 * STEP, cutoff + 1, STEP), values)
+    server.kill()
+    server.wait()
+
+    began = time.time()
+    server = start_at_cutoff()
+    wait_for_set(cutoff - PERIOD)
+    server.kill()
+    server.wait()
+
+    server = start_at_cutoff()
+    check_set(wait_for_set(cutoff))
+    print(f"caught up in {time.time() - began:.1f} s")
+    with ThreadPoolExecutor(50) as technicians:
+        list(technicians.map(check_record, stations))
+finally:
+    server.kill()
