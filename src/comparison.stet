@@ -80,6 +80,14 @@ pub fn compare(quantity: Quantity, own: Site, other: Site, distance: Kilometers)
 pub data Difference { amount: Tenths, room: Tenths }
 
 pub fn difference(quantity: Quantity, own: Site, other: Site, distance: Kilometers) -> Difference {
+  claim result.room > 0
+
+  // It's the difference and the room that the vote goes by, for a reading that hasn't jumped.
+  claim if compare(quantity, own, other, distance) returns vote {
+    vote.gap == result.amount.abs()
+      and (own.reading.finding is :jump(_) or vote.agrees == (vote.gap <= result.room))
+  }
+
   Pair(quantity, own, other, distance).difference(own.reading.value, other.reading.value)
 }
 

@@ -61,7 +61,9 @@ pub fn latest_reading(
   height: Height,
   window_start: Moment,
 ) -> Reading? {
-  claim if result is some(reading) { reading.time > window_start }
+  claim if result is some(reading) {
+    reading.time > window_start and reading.finding is not :biased(_)
+  }
 
   // It's the sensor's latest value, and is left out only if it's too old or already rejected.
   claim if history.last_where(((_, report)) => report.values.of(quantity) is not none)

@@ -27,14 +27,68 @@ pub fn test_all(
 ) -> List<Test?> {
   require readings.size == air.size == verdicts.size == network.stations.size
 
-  sites = List.filled_by(readings.size, i => {
-    readings[i].map(reading => Site { reading, height: network.stations[i].height, air: air[i] })
-  })
+  claim result.size == readings.size
 
+  // Just the readings that aren't impossible, stuck, calm or a jump are tested, whatever their
+  // verdicts.
+  claim every i, test in result {
+    all_sites = sites_of(network, readings, air)
+    if all_sites[i] is some(own)
+        and own.reading.finding is not :impossible | :stuck(_) | :calm | :jump(_) {
+      is_test_of(test, differences_of(own, network.neighbors[i], quantity, all_sites, verdicts))
+    } else {
+      test is none
+    }
+  }
+
+  sites = sites_of(network, readings, air)
   List.filled_by(sites.size, i => {
     own = try sites[i]
     if own.reading.finding is not :steady | :biased(_) { return none }
     test_from(differences_of(own, network.neighbors[i], quantity, sites, verdicts))
+  })
+}
+
+// ## The rules, for claims
+// Their limits are written out again, so that a slip in the code can't change both.
+
+spec fn nearest_kept(neighbors: [Neighbor], verdicts: [Verdict]) -> [Neighbor] {
+  kept = neighbors.filter(
+    neighbor => verdicts.get(neighbor.station) is some(:accepted(_) | :unchecked(_))
+  )
+
+  kept[..min(kept.size, 8)]
+}
+
+spec fn is_test_of(test: Test?, differences: [Difference]) -> Bool {
+  Test { lean, offset } = test else return differences.size < 3
+  above = differences.count(difference => 2 * difference.amount.units > difference.room.units)
+  below = differences.count(difference => -2 * difference.amount.units > difference.room.units)
+  differences.size >= 3
+    and (lean is :high) == (above >= 3 and differences.size - above <= 1)
+    and (lean is :low) == (below >= 3 and differences.size - below <= 1)
+    and is_lower_median(offset, differences.map(difference => difference.amount))
+}
+
+spec fn is_lower_median(median: Tenths, amounts: [Tenths]) -> Bool {
+  2 * amounts.count(amount => amount < median) < amounts.size
+    and 2 * amounts.count(amount => amount <= median) >= amounts.size
+}
+
+// ## The tests
+
+fn sites_of(network: Network, readings: [Reading?], air: [AirTemperature?]) -> List<Site?> {
+  claim result.size == readings.size
+  claim every i, site in result {
+    if readings[i] is some(reading) {
+      site == Site { reading, height: network.stations[i].height, air: air[i] }
+    } else {
+      site is none
+    }
+  }
+
+  List.filled_by(readings.size, i => {
+    Site { reading: try readings[i], height: network.stations[i].height, air: air[i] }
   })
 }
 
@@ -45,6 +99,15 @@ fn differences_of(
   sites: [Site?],
   verdicts: [Verdict],
 ) -> List<Difference> {
+  // They're from just the eight nearest neighbors that weren't rejected.
+  claim result.size == nearest_kept(neighbors, verdicts).size
+  claim every i, neighbor in nearest_kept(neighbors, verdicts) {
+    sites[neighbor.station] is some(other)
+      and result[i] == comparison.difference(quantity, own, other, neighbor.distance)
+  }
+
+  claim every difference in result { difference.room > 0 }
+
   kept = neighbors.filter(neighbor => verdicts[neighbor.station] is :accepted(_) | :unchecked(_))
   kept.first_items(max_witnesses).map(neighbor => {
     other = sites[neighbor.station] else panic("a reading that's kept was sent")
@@ -53,9 +116,34 @@ fn differences_of(
 }
 
 fn test_from(differences: [Difference]) -> Test? {
+  proved require every difference in differences { difference.room > 0 }
+  claim is_test_of(result, differences)
+
+  // Weather that two neighbors share never counts against a sensor.
+  claim if differences.count(
+    difference => 2 * difference.amount.units.abs() <= difference.room.units
+  ) >= 2 {
+    result?.lean is none | some(:level)
+  }
+
   if differences.size < min_witnesses { return none }
-  amounts = differences.map(difference => difference.amount).sorted()
-  Test { lean: lean_of(differences), offset: amounts[(amounts.size - 1) / 2] }
+  offset = lower_median(differences.map(difference => difference.amount))
+  Test { lean: lean_of(differences), offset }
+}
+
+fn lower_median(amounts: [Tenths]) -> Tenths {
+  require not amounts.is_empty()
+  claim is_lower_median(result, amounts)
+
+  sorted = amounts.sorted()
+  middle = (sorted.size - 1) / 2
+  prove sorted == sorted[..middle] + sorted[middle..]
+  prove sorted[middle..].count(amount => amount < sorted[middle]) == 0
+  prove sorted.count(amount => amount < sorted[middle]) <= middle
+  prove sorted == sorted[..middle + 1] + sorted[middle + 1..]
+  prove sorted[..middle + 1].count(amount => amount <= sorted[middle]) == middle + 1
+  prove sorted.count(amount => amount <= sorted[middle]) >= middle + 1
+  sorted[middle]
 }
 
 // One neighbor may be off in the same way, but two are taken for real weather.

@@ -52,6 +52,12 @@ pub fn Quantity.is_possible(self, value: Value, height: Height) -> Bool {
 // How far `a` is above `b`. For directions it's the short way around, with clockwise positive and
 // opposites at +180.
 pub fn Quantity.difference(self, a: Tenths, b: Tenths) -> Tenths {
+  claim if self is :wind_direction {
+    -180 < result <= 180 and (a.units - b.units - result.units) % 3_600 == 0
+  } else {
+    result == a - b
+  }
+
   if self is not :wind_direction { return a - b }
   clockwise = Tenths.units((a - b).units.floor_mod(3_600))
   if clockwise > 180 { clockwise - 360 } else { clockwise }

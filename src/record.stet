@@ -38,10 +38,52 @@ pub type Biases = [Bias?; 4]
 
 // `record` has the tests of the period before `cutoff`.
 pub fn biases_in(record: Record, cutoff: Moment, period: Period) -> Biases {
+  claim every quantity: Quantity {
+    is_bias_of(result[Int(quantity)], leans_of(record, quantity), cutoff, period)
+  }
+
+  // A sensor is never withheld for one spell of odd weather that's shorter than half the period,
+  // nor once it has passed three tests running.
+  claim every quantity: Quantity {
+    leans = leans_of(record, quantity)
+    if result[Int(quantity)] is not none {
+      (any (time, lean) in leans { lean is not :level and time + period / 2 <= cutoff })
+        and any i in max(leans.size - 3, 0)..leans.size { leans[i].1 is not :level }
+    }
+  }
+
   arrays.map(Quantity.all, quantity => bias_in(record, quantity, cutoff, period))
 }
 
+// The rule's limits are written out again, so that a slip in the code can't change both.
+spec fn is_bias_of(bias: Bias?, leans: [(Moment, Lean)], cutoff: Moment, period: Period) -> Bool {
+  Bias { lean, leaning, total } = bias
+    else return not is_steadily(:high, leans, cutoff, period)
+      and not is_steadily(:low, leans, cutoff, period)
+
+  lean is not :level
+    and is_steadily(lean, leans, cutoff, period)
+    and leaning == leans.count(((_, other)) => other == lean)
+    and total == leans.size
+}
+
+spec fn is_steadily(way: Lean, leans: [(Moment, Lean)], cutoff: Moment, period: Period) -> Bool {
+  count = leans.count(((_, lean)) => lean == way)
+  count >= 6
+    and 4 * count >= 3 * leans.size
+    and (any (time, lean) in leans {
+      lean == way and 2 * (cutoff - time).micros() >= period.micros()
+    })
+    and any i in leans.size - 3..leans.size { leans[i].1 == way }
+}
+
+spec fn leans_of(record: [(Moment, Tests)], quantity: Quantity) -> [(Moment, Lean)] {
+  record.filter_map(((time, tests)) => (time, (try tests.of(quantity)).lean))
+}
+
 fn bias_in(record: Record, quantity: Quantity, cutoff: Moment, period: Period) -> Bias? {
+  claim is_bias_of(result, leans_of(record, quantity), cutoff, period)
+
   leans = record.filter_map(((time, tests)) => (time, (try tests.of(quantity)).lean))
   bias_toward(:high, leans, cutoff, period) else bias_toward(:low, leans, cutoff, period)
 }

@@ -36,8 +36,8 @@ pub fn build(
   spec count = histories.size
   claim result.size == 4 * count
 
-  // Each row has its own sensor's reading and verdict. Only this set's accepted temperatures are
-  // used to adjust its pressures.
+  // Each row has its own sensor's reading, verdict and test. Only this set's accepted temperatures
+  // are used to adjust its pressures.
   claim every quantity: Quantity {
     rows = result[Int(quantity) * count..(Int(quantity) + 1) * count]
     air = if quantity is :temperature { unknown_air(count) } else { accepted_air(result[..count]) }
@@ -45,6 +45,7 @@ pub fn build(
     verdicts = screening.screen(network, quantity, readings, air)
     every i, row in rows {
       is_row_for(row, network.stations[i], quantity, readings[i], verdicts[i])
+        and row.test == leaning.test_all(network, quantity, readings, air, verdicts)[i]
     }
   }
 
@@ -66,6 +67,13 @@ pub fn build(
 
 // Returns each station's tests, from the rows of a whole set.
 pub fn tests_by_station(rows: [Row]) -> List<Tests> {
+  claim result.size == rows.size / 4
+  claim every quantity: Quantity {
+    every i, tests in result {
+      tests.of(quantity) == rows[Int(quantity) * result.size + i].test
+    }
+  }
+
   count = rows.size / 4
   List.filled_by(count, i => Tests {
     temperature: rows[i].test,
@@ -136,6 +144,18 @@ fn rows_of(
       own[i],
       screening.screen(network, quantity, own, air)[i],
     )
+  }
+
+  claim every i, row in result {
+    own = readings_of(quantity, network, histories, biases, window_start)
+    row.test
+      == leaning.test_all(
+        network,
+        quantity,
+        own,
+        air,
+        screening.screen(network, quantity, own, air),
+      )[i]
   }
 
   claim every i, row in result { is_safe_for_model(row, histories[i], window_start) }

@@ -165,16 +165,19 @@ fn State.history_of(self, station: StationId, cutoff: Moment) -> History {
 // it rejects are marked in the same change, so that no later set can take them as evidence. Its
 // tests are recorded in that change too, and so exactly once.
 pub fn State.publish_next(edit self, network: Network, schedule: Schedule, now: Moment) -> Moment? {
-  // What's saved is the set that's made from each station's own reports, and each reading that it
-  // rejects is marked.
+  // What's saved is the set that's made from each station's own reports and record. Each reading
+  // that it rejects is marked, and each of its tests is recorded.
   claim if result is some(cutoff) {
     histories = (old self).histories_at(network, cutoff)
     biases = (old self).biases_at(network, cutoff, schedule.period)
     rows = sets.build(network, histories, biases, schedule.window_start(cutoff))
     @published.row(cutoff) is some(set)
       and set.csv == set_csv.write(rows)
-      and every row in rows { @is_marked(row) }
+      and (every row in rows { @is_marked(row) })
+      and @has_recorded(old self, network, sets.tests_by_station(rows), cutoff)
   }
+
+  claim if result is some(cutoff) { @keeps_tests_of(old self, cutoff - schedule.period) }
 
   claim @last_published == if result is not none { result } else { old @last_published }
 
@@ -197,6 +200,11 @@ fn State.histories_at(self, network: Network, cutoff: Moment) -> List<History> {
 
 // The records are read one at a time, since together they may have millions of tests.
 fn State.biases_at(self, network: Network, cutoff: Moment, period: Period) -> List<Biases> {
+  claim result.size == network.stations.size
+  claim every i, station in network.stations {
+    result[i] == record.biases_in(@record_of(station.id, cutoff, period), cutoff, period)
+  }
+
   network.stations.map(
     station => record.biases_in(@record_of(station.id, cutoff, period), cutoff, period)
   )
@@ -246,6 +254,8 @@ pub fn State.set_at(self, cutoff: Moment) -> PublishedSet? { @published.get(cuto
 // nobody's reports are heard, doesn't empty the records.
 fn State.record_tests(edit self, network: Network, tests: [Tests], cutoff: Moment, period: Period) {
   require tests.size == network.stations.size
+  claim @has_recorded(old self, network, tests, cutoff)
+  claim @keeps_tests_of(old self, cutoff - period)
 
   for i, station in network.stations {
     if tests[i] == (Tests {}) { continue }
@@ -257,8 +267,61 @@ fn State.record_tests(edit self, network: Network, tests: [Tests], cutoff: Momen
   }
 }
 
+// Whether each station's tests have been added under this cutoff, and nothing else has.
+spec fn State.has_recorded(
+  self,
+  before: State,
+  network: Network,
+  tests: [Tests],
+  cutoff: Moment,
+) -> Bool {
+  tests.size == network.stations.size
+    and (every i in 0..tests.size {
+      tests[i] == (Tests {}) or @tests.row((network.stations[i].id, cutoff)) == tests[i]
+    })
+    and every key: (StationId, Moment) {
+      if before.tests.row(key) is none and @tests.row(key) is some(added) {
+        any i in 0..tests.size {
+          key == (network.stations[i].id, cutoff) and added == tests[i]
+        }
+      }
+    }
+}
+
+// Whether no test has changed, and only ones from before `start` have been dropped.
+spec fn State.keeps_tests_of(self, before: State, start: Moment) -> Bool {
+  every key: (StationId, Moment) {
+    if before.tests.row(key) is some(stored) {
+      @tests.row(key) == stored or (@tests.row(key) is none and key.1 < start)
+    }
+  }
+}
+
 // A station's tests from the set for `cutoff`, if it's been made, and from that set's period.
 pub fn State.record_of(self, station: StationId, cutoff: Moment, period: Period) -> Record {
+  claim every i in 1..result.size { result[i - 1].0 < result[i].0 }
+  claim every (time, tests) in result {
+    cutoff - period <= time <= cutoff and @tests.row((station, time)) == tests
+  }
+
+  claim every time: Moment {
+    if cutoff - period <= time <= cutoff and @tests.row((station, time)) is some(tests) {
+      result.has((time, tests))
+    }
+  }
+
   rows = @tests.all().from((station, cutoff - period)).through((station, cutoff)).to_list()
+
+  prove every (key, tests) in rows { @tests.row(key) == tests }
+  prove every (key, _) in rows { key.0 == station }
+  prove every (key, _) in rows { cutoff - period <= key.1 <= cutoff }
+  prove every time: Moment {
+    if cutoff - period <= time <= cutoff and @tests.row((station, time)) is some(tests) {
+      rows.has(((station, time), tests))
+    }
+  }
+
+  prove every i in 1..rows.size { rows[i - 1].0 < rows[i].0 }
+  prove every i in 1..rows.size { rows[i - 1].0.1 < rows[i].0.1 }
   rows.map(((key, tests)) => (key.1, tests))
 }
