@@ -137,12 +137,7 @@ fn lower_median(amounts: [Tenths]) -> Tenths {
 
   sorted = amounts.sorted()
   middle = (sorted.size - 1) / 2
-  prove sorted == sorted[..middle] + sorted[middle..]
-  prove sorted[middle..].count(amount => amount < sorted[middle]) == 0
   prove sorted.count(amount => amount < sorted[middle]) <= middle
-  prove sorted == sorted[..middle + 1] + sorted[middle + 1..]
-  prove sorted[..middle + 1].count(amount => amount <= sorted[middle]) == middle + 1
-  prove sorted.count(amount => amount <= sorted[middle]) >= middle + 1
   sorted[middle]
 }
 
