@@ -33,7 +33,7 @@
 - A spike doesn't break that run, and isn't one of the four. It's an earlier, different value that's a jump from the last time before it that the sensor gave its latest value, even if a set rejected that one. So a direction never spikes, and a change too small for a jump still frees a sensor.
 - That holds even for a spike that a set published, or that the neighbors confirmed. While a spike is its sensor's latest value, it's screened as any other.
 - A jump is measured from the last three hours' values that weren't rejected and weren't jumps themselves. So the return from a spike isn't one, and a jump stays one until time could account for it.
-- Later sets use a rejected reading only to find that its own sensor is still stuck, and never that it has moved. If it falls in a second set's window, because the interval or the clock was changed, that set says `missing`.
+- Apart from its own test, later sets use a rejected reading only to find that its own sensor is still stuck, and never that it has moved. If it falls in a second set's window, because the interval or the clock was changed, that set says `missing`.
 - The first release didn't record its rejections, so for 12 hours after an upgrade from it, they still count as their stations' past. Going back to it takes a backup.
 - A neighbor shares a jump if it has moved the same way, at least half as far, since an hour before the jump began. The extra room is half of the jump, and is only given if the two started from values that agree. So if its neighbors drop from -5 to -20 °C, a thermometer that drops to -34 °C is accepted.
 - Temperature is adjusted by 6.5 °C a kilometer, and pressure by the barometric formula. Wind isn't adjusted.

@@ -1,6 +1,6 @@
 # Weather observation screening
 
-A server that collects weather stations' reports over UDP, and checks each reading against the station's own past and its neighbors. At each cutoff it freezes a set of observations, which modelers fetch over TCP. Faulty readings are withheld from the set, each with its reason, and real cold snaps are kept.
+A server that collects weather stations' reports over UDP, and checks each reading against the station's own past and its neighbors. At each cutoff it freezes a set of observations, which modelers fetch over TCP. Faulty readings are withheld from the set, each with its reason, and real cold snaps are kept. It also keeps a record of each sensor against its neighbors, and withholds those that are steadily off.
 
 ## Trying it
 Build it with `stet build`, and start it with a cutoff every ten seconds:
@@ -36,11 +36,15 @@ sodankyla,temperature,-33.1,accepted,,agrees with kittila levi
 ```
 
 ## Running it
-There's a cutoff at each multiple of `--interval` in UTC (1h by default), and its set is frozen `--wait` later (10m by default, and at most 3h). Sets are kept in `--data` for good.
+There's a cutoff at each multiple of `--interval` in UTC (1h by default), and its set is frozen `--wait` later (10m by default, and at most 3h). Sets are kept in `--data` for good. `--record` is the period over which a sensor's bias is judged (24h by default, and from 10m to 48h).
 
 The server trusts its clock, so keep that right. If it's set a day ahead and then put back, that day's sets have been frozen empty, and stay so.
 
-The list of stations is read at startup, and may have up to 2,000. Heights are in meters. Give each station a random key of at least 16 characters, and keep the file secret. Anyone who can reach the TCP address can read the sets.
+The list of stations is read at startup, and may have up to 2,000. Heights are in meters. Give each station a random key of at least 16 characters, and keep the file secret. Anyone who can reach the TCP address can read the sets and the records.
+
+Some sites really differ, such as a lighthouse in a warm sea. So the list may have a column `exempt`, with any of `temperature`, `pressure`, `wind_speed` and `wind_direction` between spaces. Those sensors are screened and tested like others, but are never biased. Any other word there stops the server.
+
+Data from a release that kept no records opens with empty ones. Once a test has been recorded, that release refuses the data, so take a backup first if you may go back.
 
 ## Sending reports
 A report is one datagram:
@@ -71,7 +75,7 @@ The columns are `station,latitude,longitude,height,quantity,time,value,status,re
 |-|-|-|
 | `accepted` | yes | none, or `confirmed_jump` |
 | `unchecked` | yes | `disputed` if the vote never settled, and otherwise `unconfirmed_jump` or `few_neighbors` |
-| `rejected` | no | `impossible`, `stuck`, `jump`, `outlier`, or `calm` for a direction in under 2 m/s of wind |
+| `rejected` | no | `impossible`, `stuck`, `biased`, `jump`, `outlier`, or `calm` for a direction in under 2 m/s of wind |
 | `missing` | no | none |
 
 A set votes only on each sensor's latest reading. So a neighbor's earlier fault that no set rejected counts as its past, unless it was impossible or a jump, and can cost a real cold snap its confirmation. A station that read -25 °C at 10:50, and a true -5 °C from 11:10, can't confirm a cold snap at noon by dropping to -14 °C. If it was needed, two neighbors at -20 °C are withheld.
@@ -80,17 +84,46 @@ A spike can still free a stuck sensor in two cases, and it's then left to its ne
 - It takes the place of one of the four equal values that are needed. A station that reports at 02:50, 05:50, 08:50 and 11:50 has just four reports in any 12 hours, so one spike frees it for 12 hours, as one lost report does.
 - It comes over three hours after the sensor last gave its stuck value, and no set rejects it.
 
+## Seeing a station's record
+Send the line `RECORD STATION` to the same address. The reply is the line `OK STATION SIZE` and then that many bytes of CSV, with the station's tests from the set that `GET latest` gives, and from that set's period. They're oldest first, and then in a set's order of quantities. An unlisted station gets `ERR no_station`, and the connection stays open.
+
+```
+cutoff,quantity,lean,offset
+2027-01-04T12:00:00.000Z,temperature,high,3.0
+2027-01-04T12:00:00.000Z,wind_direction,level,-4.0
+```
+
 ## How a reading is screened
 Each quantity is screened by itself, so an iced thermometer doesn't cost a station its pressure. But a direction is withheld whenever its report's speed shows a calm.
 
 1. **Its own past.** An impossible or stuck reading is rejected at once. A sudden jump is noted. Whatever an earlier set rejected is left out of that past, except in finding that the sensor is stuck. A sensor that jumps away from one value and comes straight back to it has only *spiked*, and is still stuck.
-2. **Its neighbors.** It's compared, at sea level, with the eight nearest readings within 100 km that haven't been rejected. If two agree, it's accepted. Failing that, it's rejected if three disagree, and otherwise it's unchecked. A jump gets extra room from a neighbor that agreed before it and changed the same way. It gets only half the usual room from one that didn't change that way, and still reads as the station did before.
-3. **The worst go first.** The borderline readings are then heard again without them, and a removed one is put back if those that remain don't contradict it.
+2. **Its record.** Any other reading from a biased sensor is rejected too, unless it's a jump, which may be a cold snap.
+3. **Its neighbors.** It's compared, at sea level, with the eight nearest readings within 100 km that haven't been rejected. If two agree, it's accepted. Failing that, it's rejected if three disagree, and otherwise it's unchecked. A jump gets extra room from a neighbor that agreed before it and changed the same way. It gets only half the usual room from one that didn't change that way, and still reads as the station did before.
+4. **The worst go first.** The borderline readings are then heard again without them, and a removed one is put back if those that remain don't contradict it.
 
 NOTES.md has the thresholds.
 
+## How a bias is found
+Once a set's verdicts are final, it *tests* each reading that isn't impossible, stuck, calm or a jump, even one that it rejected. The test is against the eight nearest neighbors whose readings the set keeps, and takes at least three.
+
+- A difference is the reading less the neighbor's, at sea level. For a direction it's the short way around, with clockwise positive and opposites at +180.
+- The reading leans `high` if it's above at least three of them, and all but one at most, by over half of the usual room for that pair. `low` is the same, below. Otherwise it's `level`.
+- Its *offset* is the median difference, or the lower of two middle ones.
+
+A set looks at the tests of the earlier sets whose cutoffs are at most the period before its own. A sensor is *biased* if the tests that lean one way:
+- are at least six, and at least three quarters of its tests,
+- include one from at least half the period before this cutoff,
+- and include one of its latest three.
+
+Its reading is then rejected, with a detail such as `high in 20 of 24 tests`. It's still tested, so a repaired sensor comes back by itself. A station with fewer than three neighbors on the list is never biased. One whose neighbors fall silent stays biased until its tests are too old.
+
+This has its limits:
+- A small bias passes. It has to be over half the room, which is at least 2 °C, 1 hPa, 2.5 m/s or 30°, and more between stations that are far apart.
+- Real weather at one station alone, if it lasts most of the period, looks like a bias.
+- A biased reading is no part of its sensor's past. So a sensor that's been biased for three hours, and only reports once for each cutoff, can't be seen to jump. It's then withheld even in a cold snap.
+
 ## What's proved, and what's tested
-These are proved for any reports and any list of stations. A *sound* reading is one that isn't impossible, stuck or a direction in a calm.
+These are proved for any reports and any list of stations. A *sound* reading is one that isn't impossible, stuck, withheld as biased or a direction in a calm.
 
 **A sensor's own checks**
 - The reading that's screened is the sensor's latest in the window, unless a set has already rejected it.
@@ -108,15 +141,22 @@ These are proved for any reports and any list of stations. A *sound* reading is 
 - At one height and within the hour, a thermometer that has jumped agrees with one that's within 4 °C of its new value and over 9 °C from its old one. It agrees with one that's over 9 °C away only if that one had read within 9 °C of its old value.
 - The vote always ends.
 
+**Tests and bias**
+- Just the readings that aren't impossible, stuck, calm or a jump are tested, each against exactly its eight nearest neighbors whose readings the set keeps, if there are three. So a rejected reading, biased or not, never counts in another sensor's test.
+- A test's lean and offset are exactly as described above, by the same gap and usual room as in the vote. A reading never leans if two of those neighbors are within half the room of it.
+- A sensor is found biased exactly by the rule above, from all of its own station's stored tests of the period. So it never is without a lean that's half the period old, nor after three level tests running.
+- Its reading is then rejected as `biased`, unless it's impossible, stuck, calm or a jump, the sensor is exempt or its station has fewer than three neighbors on the list. No other reading is.
+
 **The set**
 - It's made from each station's own stored reports of the 12 hours up to the cutoff, all of them and in order.
 - It has one row for each station and quantity, with that sensor's time, value, verdict and reason. Only an accepted or unchecked row has a value, so that's never impossible or stuck.
 - Only temperatures that the set accepts are used to adjust its pressures.
-- What's saved is CSV that reads back as those rows, and each reading that it rejects is marked in the same change.
+- What's saved is CSV that reads back as those rows, and each reading that it rejects is marked in the same change. That change records the set's tests and no others, and drops none from its period.
 
 **The server**
 - A datagram is saved only if it has the HMAC of its text under the key that's held for the station it names.
 - No change to the store edits or removes a published set, edits a report, takes back a rejection, or drops a report that's under 16 hours old. Those are also checked on every change.
+- No change edits a test, or records one except along with its set. That's checked on every change too.
 - A new report clears out none that an overdue set could use.
 
 The proofs are about calls that return, and they take the store's word for its tables. Indexes and sums are checked as it runs.
@@ -127,6 +167,7 @@ The rest is only tested:
 - Which readings are the worst, and that a contradicted reading is withheld when its dissenters don't back one another. If the vote never settles, it's published as `disputed`.
 - That a set marks no reading that it didn't reject, and that every accepted temperature is used for the pressures.
 - Reading a datagram's fields and the list of stations, that an error in that list quotes no key, and the CSV's header, places and details.
-- When the cutoffs and their windows are, the replies to stations and modelers, and that acknowledged reports and fetched sets survive crashes, power failures and a bad disk.
+- The reply to `RECORD`, and that old tests are cleared out.
+- When the cutoffs and their windows are, the replies to stations and modelers, and that acknowledged reports, fetched sets and their tests survive crashes, power failures and a bad disk.
 
-test/cold_front.py sends a cold front and six kinds of fault through the built server, with 2,000 stations. slow/every_minute.sh does so with 12 hours of a report each minute, which takes about 260 MB, and 3 to 5 seconds to restart and publish three sets. No real observations have been tried.
+test/cold_front.py sends a cold front and six kinds of fault through the built server, with 2,000 stations. slow/every_minute.sh does so with 12 hours of a report each minute, which takes about 260 MB, and 4 to 6 seconds to restart and publish three sets. test/steady_errors.py gives a ninth of 2,000 stations a steady error, and checks a set and every record. The largest records, with a cutoff each minute for 48 hours at 2,000 stations, were tried once by hand. They took about 200 MB, 6 seconds to start and 1.6 seconds for each set, during which reports wait. No real observations have been tried.
