@@ -1,5 +1,4 @@
 // A station's record: how its sensors have done in the sets' tests.
-import arrays
 import ./leaning { Lean, Test }
 import ./quantity { Quantity }
 import ./schedule { Period }
@@ -52,7 +51,12 @@ pub fn biases_in(record: Record, cutoff: Moment, period: Period) -> Biases {
     }
   }
 
-  arrays.map(Quantity.all, quantity => bias_in(record, quantity, cutoff, period))
+  [
+    bias_in(record, :temperature, cutoff, period),
+    bias_in(record, :pressure, cutoff, period),
+    bias_in(record, :wind_speed, cutoff, period),
+    bias_in(record, :wind_direction, cutoff, period),
+  ]
 }
 
 // The rule's limits are written out again, so that a slip in the code can't change both.
