@@ -420,12 +420,13 @@ fn with_town(first_cutoff: Moment, scenario: fn()) {
   })
 }
 
-// b, c and d read -10.0 °C at midnight and rise by 0.1 each hour, and a reads 3.0 above them.
-fn send_temperatures(hour: Int) {
+// b, c and d read -10.0 °C at midnight and rise by 0.1 each hour, and a reads 3.0 above them. They
+// all read `drop` below that.
+fn send_temperatures(hour: Int, drop: Tenths = 0.0) {
   cutoff = midnight + 1h * hour
   skip_to(cutoff)
   for station in ["a", "b", "c", "d"] {
-    temperature = Tenths.units(hour + if station == "a" { -70 } else { -100 })
+    temperature = Tenths.units(hour + if station == "a" { -70 } else { -100 }) - drop
     expect send_report(station, cutoff, "{temperature} - - -") == "OK saved"
   }
 }
@@ -460,6 +461,23 @@ test "a record has its station's tests, oldest first, and it and a bias survive 
     expect ask("RECORD a") == warm_record(0, 12)
     run_hours(13, 13)
     expect row_of(fetch("latest"), "a") == ",rejected,biased,high in 13 of 13 tests"
+  })
+}
+
+test "a biased thermometer can still jump from a value that was withheld before a kill" {
+  with_town(midnight, () => {
+    run_hours(0, 17)
+    skip_to(midnight + 17h + 30m)
+    kill()
+    start(arguments)
+    send_temperatures(18, drop: 12.0)
+    skip_to(midnight + 18h + 10m)
+    expect row_of(fetch("latest"), "a").starts_with("-17.2,accepted,confirmed_jump,")
+    expect ask("RECORD a") == warm_record(0, 17)
+
+    send_temperatures(19, drop: 12.0)
+    skip_to(midnight + 19h + 10m)
+    expect row_of(fetch("latest"), "a") == ",rejected,biased,high in 18 of 18 tests"
   })
 }
 

@@ -367,7 +367,7 @@ type Town {
 // `exempt` is for station a.
 fn Town.new(count: Size = 4, exempt: Str = "") -> Town {
   lines = List.filled_by(count, i => {
-    "{"abcdef"[i..i + 1]},65,25,0,0123456789abcdef,{if i == 0 { exempt } else { "" }}\n"
+    "{"abcdefg"[i..i + 1]},65,25,0,0123456789abcdef,{if i == 0 { exempt } else { "" }}\n"
   })
 
   Town { network: stations.parse("id,latitude,longitude,height,key,exempt\n" + lines.join("")) }
@@ -504,30 +504,6 @@ test "three stations that read alike aren't biased, but two are" {
   expect town.statuses_of(each("a", "e")) == "a".repeat(12) + "b"
 }
 
-const cold_snap: List<Tenths?> = [-17.0, -20.0, -20.0, -20.0]
-
-test "a biased thermometer's jump is accepted if the neighbors confirm it, and isn't tested" {
-  var town = Town()
-  town.run_to(12, warm_a)
-  town.run_to(13, cold_snap)
-  expect town.row_of("a", 13).starts_with("-25.7,accepted,confirmed_jump,")
-  expect town.tests_of("a").size == 13
-  town.run_to(14, cold_snap)
-  expect town.row_of("a", 14) == ",rejected,biased,high in 13 of 13 tests"
-}
-
-// This is the open question in NOTES.md.
-test "after three hours of bias, only a report from between the cutoffs is a past to jump from" {
-  var town = Town(), between = report_at(monday + 15h + 30m)
-  town.run_to(15, warm_a)
-  reports_between = each(false, true)
-  if reports_between { _ = town.state.receive(between, hourly, between.time) }
-  town.run_to(16, cold_snap)
-  expect town.row_of("a", 16).starts_with(
-    if reports_between { "-25.4,accepted,confirmed_jump," } else { ",rejected,biased," }
-  )
-}
-
 test "a biased thermometer whose neighbors fall silent stays biased until its tests are too old" {
   var town = Town()
   town.run_to(12, warm_a)
@@ -573,6 +549,93 @@ test "an exempt barometer doesn't cover its station's thermometer" {
   var town = Town(exempt: "pressure")
   town.run_to(12, warm_a)
   expect town.statuses_of("a") == "a".repeat(12) + "b"
+}
+
+// ## A biased sensor's own past
+
+// The errors of stations that read this much below their usual course, on which a is 3.0 too warm.
+fn dropped_by(drops: [Tenths]) -> List<Tenths?> {
+  List.filled_by(drops.size, i => some((if i == 0 { Tenths(3.0) } else { 0.0 }) - drops[i]))
+}
+
+// A town that keeps to its usual course until the stations drop at `hour`.
+fn town_after_drop(hour: Int, drops: [Tenths], exempt: Str = "") -> Town {
+  var town = Town(drops.size, exempt)
+  town.run_to(hour - 1, dropped_by(List<Tenths>.filled(drops.size, 0.0)))
+  town.run_to(hour, dropped_by(drops))
+  town
+}
+
+test "a thermometer that's long been biased has its cold snap accepted, and not tested" {
+  drops = List<Tenths>.filled(4, 12.0)
+  var town = town_after_drop(18, drops)
+  expect town.row_of("a", 18) == "-17.2,accepted,confirmed_jump,jumped from -5.3; agrees with b c d"
+  expect town.tests_of("a").size == 18
+  town.run_to(19, dropped_by(drops))
+  expect town.statuses_of("a") == "a".repeat(12) + "bbbbbbab"
+}
+
+test "a biased thermometer's cold snap confirms its neighbors'" {
+  town = town_after_drop(18, [12.0, 12.0, 12.0, 0.0, 0.0, 0.0])
+  for station in ["a", "b", "c"] {
+    expect town.row_of(station, 18).contains(",accepted,confirmed_jump,")
+  }
+
+  for station in ["d", "e", "f"] {
+    expect town.row_of(station, 18).starts_with("-8.2,accepted,,")
+  }
+}
+
+test "a biased thermometer's lone jump is rejected as one, and isn't tested" {
+  var town = town_after_drop(18, [12.0, 0.0, 0.0, 0.0])
+  expect town.row_of("a", 18) == ",rejected,jump,-17.2 jumped from -5.3; differs from b c d"
+  expect town.tests_of("a").size == 18
+  town.run_to(19, warm_a)
+  expect town.row_of("a", 19) == ",rejected,biased,high in 18 of 18 tests"
+}
+
+test "a jump from a withheld value has the usual limit" {
+  expect town_after_drop(18, List<Tenths>.filled(4, 9.1)).row_of("a", 18)
+    == ",rejected,biased,high in 18 of 18 tests"
+  expect town_after_drop(18, List<Tenths>.filled(4, 9.2))
+    .row_of("a", 18)
+    .starts_with("-14.4,accepted,confirmed_jump,")
+}
+
+test "a biased thermometer's jump stays one for as long as its neighbors' do" {
+  drops = List<Tenths>.filled(4, 20.0)
+  var town = town_after_drop(13, drops)
+  town.run_to(15, dropped_by(drops))
+  for station in ["a", "b", "c", "d"] {
+    for hour in [13, 14] {
+      expect town.row_of(station, hour).contains(",accepted,confirmed_jump,")
+    }
+  }
+
+  expect town.row_of("a", 13).starts_with("-25.7,")
+  expect town.row_of("a", 15) == ",rejected,biased,high in 13 of 13 tests"
+  expect town.tests_of("a").size == 14
+}
+
+test "a biased thermometer's cold snap is accepted whether or not it reports between cutoffs" {
+  var town = Town(), between = report_at(monday + 15h + 30m)
+  town.run_to(15, warm_a)
+  if each(false, true) { _ = town.state.receive(between, hourly, between.time) }
+  town.run_to(16, dropped_by(List<Tenths>.filled(4, 20.0)))
+  expect town.row_of("a", 16).starts_with("-25.4,accepted,confirmed_jump,")
+}
+
+test "a withheld past gives a neighbor's jump no extra room" {
+  drops: List<Tenths> = [12.0, 22.0, 12.0, 10.0, 0.0, 0.0, 0.0]
+  town = town_after_drop(18, drops)
+  for station in ["a", "c", "d"] {
+    expect town.row_of(station, 18).contains(",accepted,confirmed_jump,")
+  }
+
+  expect town.row_of("b", 18)
+    == ",rejected,jump,-30.2 jumped from -8.3; agrees with c; differs from a d e f g"
+  expect town_after_drop(18, drops, exempt: "temperature").row_of("b", 18)
+    == "-30.2,accepted,confirmed_jump,jumped from -8.3; agrees with a c; differs from d e f g"
 }
 
 // ## A model of the records
