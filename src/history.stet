@@ -107,7 +107,7 @@ pub fn latest_reading(
   claim if result is some(reading) and reading.finding is :jump(from) { reading.track.has(from) }
 
   last = try history.find_last_where(((_, report)) => report.values.of(quantity) is not none)
-  (time, Observation { values, rejected }) = history[last]
+  (time, Observation { values, rejected, biased: _ }) = history[last]
   if time <= window_start or rejected.has(quantity) { return none }
   latest = Sample { time, value: try values.of(quantity) }
 

@@ -3,7 +3,11 @@ import server/store
 import ./quantity { Quantity }
 import ./report { Values }
 
-pub data Observation { values: Values, rejected: Rejections = Rejections {} }
+pub data Observation {
+  values: Values,
+  rejected: Rejections = Rejections {},
+  biased: Rejections = Rejections {},  // those of the rejected values that were withheld as biased
+}
 
 // The first release stored only the values.
 pub Observation is store.Row {

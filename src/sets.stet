@@ -24,6 +24,8 @@ pub data Row {
   test: Test? = none,
 }
 
+pub fn Row.is_biased(self) -> Bool { @entry.reason == "biased" }
+
 // `histories` and `biases` have an item for each of the network's stations. The rows go by
 // quantity, and then by station.
 pub fn build(

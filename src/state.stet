@@ -68,12 +68,12 @@ pub State is saved_state.Stored {
   }
 }
 
-// Whether a report has the same values as before, and is still rejected wherever it was.
+// Whether a report has the same values as before, and still has each mark that it had.
 fn is_same_report(before: Observation, after: Observation) -> Bool {
-  after.values == before.values
-    and Quantity.all.all(
-      quantity => after.rejected.has(quantity) or not before.rejected.has(quantity)
-    )
+  after.values == before.values and Quantity.all.all(quantity => {
+    (after.rejected.has(quantity) or not before.rejected.has(quantity))
+      and (after.biased.has(quantity) or not before.biased.has(quantity))
+  })
 }
 
 // ## Reports
@@ -166,7 +166,7 @@ fn State.history_of(self, station: StationId, cutoff: Moment) -> History {
 // tests are recorded in that change too, and so exactly once.
 pub fn State.publish_next(edit self, network: Network, schedule: Schedule, now: Moment) -> Moment? {
   // What's saved is the set that's made from each station's own reports and record. Each reading
-  // that it rejects is marked, and each of its tests is recorded.
+  // that it rejects is marked, as biased only if it was, and each of its tests is recorded.
   claim if result is some(cutoff) {
     histories = (old self).histories_at(network, cutoff)
     biases = (old self).biases_at(network, cutoff, schedule.period)
@@ -174,6 +174,7 @@ pub fn State.publish_next(edit self, network: Network, schedule: Schedule, now: 
     @published.row(cutoff) is some(set)
       and set.csv == set_csv.write(rows)
       and (every row in rows { @is_marked(row) })
+      and @has_only_biases_of(old self, rows)
       and @has_recorded(old self, network, sets.tests_by_station(rows), cutoff)
   }
 
@@ -213,10 +214,14 @@ fn State.biases_at(self, network: Network, cutoff: Moment, period: Period) -> Li
 fn State.mark_rejected(edit self, rows: [Row]) {
   claim every row in rows { @is_marked(row) }
   claim @has_reports_of(old self)
+  claim @has_only_biases_of(old self, rows)
 
   for row in rows {
     if row.entry.status is :rejected and row.time is some(time) {
-      _ = @reports.update((row.station.id, time), report => report.rejected.add(row.quantity))
+      _ = @reports.update((row.station.id, time), report => {
+        report.rejected.add(row.quantity)
+        if row.is_biased() { report.biased.add(row.quantity) }
+      })
     }
   }
 }
@@ -236,8 +241,28 @@ spec fn State.is_marked(self, row: Row) -> Bool {
       and row.time is some(time)
       and @reports.row((row.station.id, time)) is some(report) {
     report.rejected.has(row.quantity)
+      and (row.entry.reason != "biased" or report.biased.has(row.quantity))
   } else {
     true
+  }
+}
+
+// Whether each value that's newly marked as biased is one that these rows give that reason for.
+spec fn State.has_only_biases_of(self, before: State, rows: [Row]) -> Bool {
+  every key: (StationId, Moment) {
+    every quantity: Quantity {
+      if @reports.row(key) is some(kept)
+          and kept.biased.has(quantity)
+          and before.reports.row(key) is some(stored)
+          and not stored.biased.has(quantity) {
+        any row in rows {
+          row.station.id == key.0
+            and row.time == key.1
+            and row.quantity == quantity
+            and row.entry.reason == "biased"
+        }
+      }
+    }
   }
 }
 

@@ -472,6 +472,22 @@ test "a thermometer that's steadily off is withheld after half the period, and i
   expect town.state.reports.get(("a", monday + 12h))?.rejected == Rejections { temperature: true }
 }
 
+test "only a value that's withheld as biased is marked so, and the store keeps that mark" {
+  var town = Town(5)
+  town.run_to(12, [3.0, 0.0, 0.0, 0.0, none])
+  town.run_to(13, [3.0, 0.0, 0.0, 0.0, -9.0])
+  expect town.row_of("e", 13).starts_with(",rejected,outlier,")
+  marked =
+    town.state.reports.all().to_list().filter(((_, report)) => report.biased != Rejections {})
+  expect marked.map(((key, _)) => key) == [("a", monday + 12h), ("a", monday + 13h)]
+  expect marked.all(((_, report)) => report.biased == Rejections { temperature: true })
+
+  var after = copy town.state, tx = saved_state.fake_tx("", monday + 14h)
+  _ = after.reports.update(("a", monday + 12h), report => { report.biased.temperature = false })
+  saved_state.run_rules(town.state, after, edit tx)
+  expect tx.broken_rule is not none
+}
+
 test "one that's off by just half the room is level, and always accepted" {
   var town = Town()
   town.run_to(48, [2.0, 0.0, 0.0, 0.0])
