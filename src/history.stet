@@ -150,6 +150,21 @@ pub proof fn rejected_past_is_ignored(
   }
 }
 
+// A reading jumps just as it would if the values that were withheld as biased had been accepted,
+// and the other rejected ones had never been sent.
+pub proof fn biased_past_counts(
+  history: History,
+  quantity: Quantity,
+  height: Height,
+  window_start: Moment,
+) {
+  claim if latest_reading(history, quantity, height, window_start) is some(reading)
+      and latest_reading(as_if_accepted(history, quantity), quantity, height, window_start)
+        is some(other) {
+    other.finding == reading.finding or reading.finding is :stuck(_) or other.finding is :stuck(_)
+  }
+}
+
 // ## The rules, for claims
 // Their limits are written out again, so that a slip in the code can't change both.
 
@@ -173,6 +188,21 @@ spec fn without_rejected(
   quantity: Quantity,
 ) -> List<(Moment, Observation)> {
   history.filter(((_, report)) => not report.rejected.has(quantity))
+}
+
+// The reports that are a sensor's own past.
+spec fn own_past(
+  history: [(Moment, Observation)],
+  quantity: Quantity,
+) -> List<(Moment, Observation)> {
+  history.filter(((_, report)) => not report.rejected.has(quantity) or report.biased.has(quantity))
+}
+
+spec fn as_if_accepted(
+  history: [(Moment, Observation)],
+  quantity: Quantity,
+) -> List<(Moment, Observation)> {
+  own_past(history, quantity).map(((time, report)) => (time, Observation { values: report.values }))
 }
 
 spec fn is_unrejected(

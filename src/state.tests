@@ -654,6 +654,54 @@ test "a withheld past gives a neighbor's jump no extra room" {
     == "-30.2,accepted,confirmed_jump,jumped from -8.3; agrees with a c; differs from d e f g"
 }
 
+// In tenths of a degree. These errors are enough for a bias, and too small to lose a vote.
+type SmallError = Int where 21 <= it <= 40
+type SharpChange = Int where 92 <= it <= 300
+type BiasedHour = Int where 12 <= it <= 40
+
+test "a sharp change that the neighbors share is accepted, however long a sensor has been biased" (
+  error: SmallError,
+  change: SharpChange,
+  hour: BiasedHour,
+) {
+  own = Tenths.units(error * sim.one_of([1, -1]))
+  shared_change = Tenths.units(change * sim.one_of([1, -1]))
+  var town = Town()
+  town.run_to(hour, [own, 0.0, 0.0, 0.0])
+  expect town.row_of("a", hour).starts_with(",rejected,biased,")
+  town.run_to(hour + 1, [own + shared_change, shared_change, shared_change, shared_change])
+  for station in town.network.stations {
+    expect town.row_of(station.id, hour + 1).contains(",accepted,confirmed_jump,")
+  }
+}
+
+// What happens in an hour. A front sets the weather for every station, and a slip is a's alone.
+type Swing = Int where -12 <= it <= 12
+type Event = nothing | front(Swing) | slip(Swing) | silence
+
+// Whether a row's value counts as its sensor's own past, in the ticket's words.
+fn is_own_past(row: Str) -> Bool { not row.contains(",rejected,") or row.contains(",biased,") }
+
+test "a sensor's jumps agree with a plain model of its own past" (events: [Event; 10]) {
+  var town = Town(), weather = Tenths(0.0), past = List<(Int, Tenths)>()
+  town.schedule.period = 12h
+  for hour, event in List<Event>.filled(8, :nothing) + copy events[..] {
+    if event is :front(swing) { weather = Tenths.units(swing * 15) }
+    error = weather + 3.0 + if event is :slip(swing) { Tenths.units(swing * 15) } else { 0.0 }
+    town.run_to(hour, [if event is :silence { none } else { error }, weather, weather, weather])
+    if event is :silence { continue }
+
+    value = Tenths.units(hour - 100) + error
+    has_jumped = past.any(((then, from)) => {
+      hour - then <= 3 and (value - from).abs().units > 30 + 60 * (hour - then)
+    })
+
+    row = town.row_of("a", hour)
+    expect row.contains("jumped from") == has_jumped
+    if is_own_past(row) and not has_jumped { past.push((hour, value)) }
+  }
+}
+
 // ## A model of the records
 
 // A station's usual error in tenths of a degree, and the hours in which it does something else.
