@@ -1,5 +1,5 @@
 // Compares one station's reading with a neighbor's.
-import ./history { Reading }
+import ./history { Finding, Reading }
 import ./quantity { AirTemperature, Quantity, Tenths, usual_air, Value }
 import ./stations { Height, Kilometers }
 
@@ -89,6 +89,20 @@ pub fn difference(quantity: Quantity, own: Site, other: Site, distance: Kilomete
   }
 
   Pair(quantity, own, other, distance).difference(own.reading.value, other.reading.value)
+}
+
+// A neighbor's jump may be from a value that was withheld, so its finding mustn't count for or
+// against a reading.
+pub proof fn neighbors_finding_is_ignored(
+  quantity: Quantity,
+  own: Site,
+  other: Site,
+  distance: Kilometers,
+  finding: Finding,
+) {
+  spec changed = Site { ..other, reading: Reading { ..other.reading, finding } }
+  claim compare(quantity, own, changed, distance) == compare(quantity, own, other, distance)
+  claim difference(quantity, own, changed, distance) == difference(quantity, own, other, distance)
 }
 
 // All that a comparison depends on, apart from the two values.

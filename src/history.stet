@@ -50,7 +50,8 @@ pub type Finding =
   | biased(Bias)
 
 // `track` is the sensor's earlier values, oldest first, without the meaningless ones, the rejected
-// ones and the jumps. It's all that the neighbors are told of the sensor's past.
+// ones and the jumps. It's all that the neighbors are told of the sensor's past. A jump may be from
+// a value that isn't on it, since the sensor's own past includes those withheld as biased.
 pub data Reading { time: Moment, value: Value, finding: Finding, track: List<Sample> = [] }
 
 // Returns the sensor's latest reading, if that's from after `window_start` and no set has rejected
@@ -104,7 +105,11 @@ pub fn latest_reading(
     every sample in reading.track { is_unrejected(sample, history, quantity) }
   }
 
-  claim if result is some(reading) and reading.finding is :jump(from) { reading.track.has(from) }
+  // So was the start of its jump, unless that was withheld as biased.
+  claim if result is some(reading) and reading.finding is :jump(from) {
+    is_own(from, history, quantity)
+      and (reading.track.has(from) or any (_, report) in history { report.biased.has(quantity) })
+  }
 
   last = try history.find_last_where(((_, report)) => report.values.of(quantity) is not none)
   (time, Observation { values, rejected, biased: _ }) = history[last]
@@ -114,13 +119,14 @@ pub fn latest_reading(
   earlier = samples_for_run(history[..last], quantity, height, latest.value)
   proof samples_end_with(history, last, quantity, height, latest.value)
   track = without_jumps(quantity, unrejected_samples(history[..last], quantity, height))
+  own_track = with_biased(track, history[..last], quantity, height)
   finding: Finding = if not quantity.is_possible(latest.value, height) {
     :impossible
   } else if is_too_calm(quantity, values) {
     :calm
   } else if stuck_since(quantity, earlier, latest) is some(since) {
     :stuck(since)
-  } else if start_of_jump(quantity, track, latest) is some(from) {
+  } else if start_of_jump(quantity, own_track, latest) is some(from) {
     :jump(from)
   } else {
     :steady
@@ -129,8 +135,8 @@ pub fn latest_reading(
   Reading { time: latest.time, value: latest.value, finding, track }
 }
 
-// A reading's past, and whether it jumped, are just as they'd be if the reports whose values were
-// rejected had never been sent. Only whether it's stuck can differ.
+// What the neighbors are told of a reading and its past is just as it would be if the reports whose
+// values were rejected, as biased or not, had never been sent.
 pub proof fn rejected_past_is_ignored(
   history: History,
   quantity: Quantity,
@@ -140,8 +146,7 @@ pub proof fn rejected_past_is_ignored(
   claim if latest_reading(history, quantity, height, window_start) is some(reading)
       and latest_reading(without_rejected(history, quantity), quantity, height, window_start)
         is some(other) {
-    other.track == reading.track
-      and (other == reading or reading.finding is :stuck(_) or other.finding is :stuck(_))
+    other == Reading { ..reading, finding: other.finding }
   }
 
   if history.find_last_where(((_, report)) => report.values.of(quantity) is not none)
@@ -162,6 +167,14 @@ pub proof fn biased_past_counts(
       and latest_reading(as_if_accepted(history, quantity), quantity, height, window_start)
         is some(other) {
     other.finding == reading.finding or reading.finding is :stuck(_) or other.finding is :stuck(_)
+  }
+
+  if history.find_last_where(((_, report)) => report.values.of(quantity) is not none)
+      is some(last) {
+    if not history[last].1.rejected.has(quantity) {
+      latest_is_own(history, last, quantity)
+      accepting_keeps_samples(history[..last], quantity, height)
+    }
   }
 }
 
@@ -214,6 +227,14 @@ spec fn is_unrejected(
     time == sample.time
       and report.values.of(quantity) == sample.value
       and not report.rejected.has(quantity)
+  }
+}
+
+spec fn is_own(sample: Sample, history: [(Moment, Observation)], quantity: Quantity) -> Bool {
+  any (time, report) in history {
+    time == sample.time
+      and report.values.of(quantity) == sample.value
+      and (not report.rejected.has(quantity) or report.biased.has(quantity))
   }
 }
 
@@ -352,6 +373,31 @@ fn unrejected_samples(
   }
 
   samples
+}
+
+// Returns what `track` would be if the values that were withheld as biased had been accepted. It
+// has to be made afresh, since a value that's on `track` may be a jump from one of those.
+fn with_biased(
+  track: [Sample],
+  reports: [(Moment, Observation)],
+  quantity: Quantity,
+  height: Height,
+) -> List<Sample> {
+  if not reports.any(((_, report)) => report.biased.has(quantity)) { return copy track }
+  without_jumps(quantity, own_samples(reports, quantity, height))
+}
+
+fn own_samples(
+  reports: [(Moment, Observation)],
+  quantity: Quantity,
+  height: Height,
+) -> List<Sample> {
+  claim result == samples_in(own_past(reports, quantity), quantity, height)
+  claim every sample in result { is_own(sample, reports, quantity) }
+
+  reports
+    .filter(((_, report)) => report.is_own_past(quantity))
+    .filter_map(((time, report)) => meaningful_sample(time, report.values, quantity, height))
 }
 
 fn is_too_calm(quantity: Quantity, values: Values) -> Bool {

@@ -42,3 +42,35 @@ proof fn latest_is_kept(history: [(Moment, Observation)], last: Int, quantity: Q
 
   prove history == history[..last] + [history[last]] + history[last + 1..]
 }
+
+// Accepting the biased values leaves the same report last, after the sensor's own past.
+proof fn latest_is_own(history: [(Moment, Observation)], last: Int, quantity: Quantity) {
+  require 0 <= last < history.size
+  require history[last].1.values.of(quantity) is not none,
+    not history[last].1.rejected.has(quantity)
+  require every i in last + 1..history.size { history[i].1.values.of(quantity) is none }
+
+  spec kept = as_if_accepted(history, quantity)
+  spec before = as_if_accepted(history[..last], quantity)
+  claim before.size < kept.size
+    and kept[..before.size] == before
+    and kept[before.size] == (history[last].0, Observation { values: history[last].1.values })
+  claim kept.find_last_where(((_, report)) => report.values.of(quantity) is not none) == before.size
+
+  prove history == history[..last] + [history[last]] + history[last + 1..]
+}
+
+// Once the biased values are accepted, the unrejected samples are those of the sensor's own past.
+proof fn accepting_keeps_samples(
+  reports: [(Moment, Observation)],
+  quantity: Quantity,
+  height: Height,
+) {
+  spec accepted = as_if_accepted(reports, quantity)
+  claim every (_, report) in accepted { not report.biased.has(quantity) }
+  claim samples_in(without_rejected(accepted, quantity), quantity, height)
+    == samples_in(own_past(reports, quantity), quantity, height)
+  claim if every (_, report) in reports { not report.biased.has(quantity) } {
+    without_rejected(reports, quantity) == own_past(reports, quantity)
+  }
+}
