@@ -654,6 +654,35 @@ test "a withheld past gives a neighbor's jump no extra room" {
     == "-30.2,accepted,confirmed_jump,jumped from -8.3; agrees with a c; differs from d e f g"
 }
 
+// Publishes the next set, in which a reads `value` and the other three are true.
+fn Town.run_with_a_at(edit self, value: Tenths) {
+  @run_to(@hour, [value - Tenths.units(@hour - 100), 0.0, 0.0, 0.0])
+}
+
+test "a biased thermometer that keeps moving is never stuck, and is tested until it comes back" {
+  var town = Town()
+  town.run_to(11, warm_a)
+  for hour in 12..=23 {
+    town.run_with_a_at(if hour % 2 == 0 { -6.0 } else { -5.9 })
+  }
+
+  expect town.statuses_of("a") == "a".repeat(12) + "b".repeat(11) + "a"
+  expect town.tests_of("a").size == 24
+}
+
+test "a biased thermometer that stops moving is stuck, and a withheld spike doesn't free it" {
+  var town = Town()
+  town.run_to(13, warm_a)
+  for _ in 14..=21 { town.run_with_a_at(-5.6) }
+  town.run_with_a_at(20.0)
+  town.run_with_a_at(-5.6)
+  expect town.statuses_of("a") == "a".repeat(12) + "bbbbbbrrrrbr"
+  for hour in [18, 19, 20, 21, 23] {
+    expect town.row_of("a", hour)
+      == ",rejected,stuck,-5.6 hasn't moved since 2027-01-04T14:00:00.000Z"
+  }
+}
+
 // In tenths of a degree. These errors are enough for a bias, and too small to lose a vote.
 type SmallError = Int where 21 <= it <= 40
 type SharpChange = Int where 92 <= it <= 300
