@@ -250,7 +250,7 @@ spec fn samples_in(
   reports.filter_map(((time, report)) => meaningful_sample(time, report.values, quantity, height))
 }
 
-// A rejected value can show that a sensor is still stuck, but never that it has moved.
+// A rejected value can show that a sensor is still stuck, but only a biased one that it has moved.
 pub spec fn is_stuck_at(
   value: Value,
   history: [(Moment, Observation)],
@@ -265,9 +265,11 @@ spec fn without_glitches(
   quantity: Quantity,
   value: Value,
 ) -> List<(Moment, Observation)> {
-  history.filter(
-    ((_, report)) => not report.rejected.has(quantity) or report.values.of(quantity) == value
-  )
+  history.filter(((_, report)) => {
+    not report.rejected.has(quantity)
+      or report.biased.has(quantity)
+      or report.values.of(quantity) == value
+  })
 }
 
 // Whether the samples end with four or more equal values and nothing but spikes between them, over

@@ -731,6 +731,41 @@ test "a sensor's jumps agree with a plain model of its own past" (events: [Event
   }
 }
 
+// Whether a sensor that sent these rows is stuck if it now reads `value`, in NOTES.md's words.
+fn model_is_stuck(sent: [(Int, Tenths, Text)], hour: Int, value: Tenths) -> Bool {
+  var run = List<Int>()
+  for (then, earlier, row) in sent {
+    if hour - then > 12 { continue }
+    if earlier == value {
+      run.push(then)
+    } else if is_own_past(row) and run.last() is some(last) {
+      is_spike = then - last <= 3 and (earlier - value).abs().units > 30 + 60 * (then - last)
+      if not is_spike { run.clear() }
+    }
+  }
+
+  run.size >= 3 and hour - run[0] >= 4
+}
+
+// It keeps returning to a few values. It rests at the first, and the last two may be spikes.
+type Choice = Int where 0 <= it < 9
+const restless: [Tenths; 9] = [-6.0, -6.0, -6.0, -6.0, -6.0, -5.9, -5.9, 6.0, 20.0]
+
+test "a biased sensor is stuck just when a plain model says that it has stopped" (
+  choices: [Choice; 14],
+) {
+  var town = Town(), sent = List<(Int, Tenths, Text)>()
+  town.schedule.period = 12h
+  town.run_to(5, [5.0, 0.0, 0.0, 0.0])
+  for choice in choices {
+    hour = town.hour
+    town.run_with_a_at(restless[choice])
+    row = town.row_of("a", hour)
+    expect row.starts_with(",rejected,stuck,") == model_is_stuck(sent, hour, restless[choice])
+    sent.push((hour, restless[choice], row))
+  }
+}
+
 // ## A model of the records
 
 // A station's usual error in tenths of a degree, and the hours in which it does something else.
