@@ -178,6 +178,41 @@ pub proof fn biased_past_counts(
   }
 }
 
+// A sensor that has wavered in the last four hours isn't called stuck, even if it was biased then.
+pub proof fn wavering_is_never_stuck(
+  history: History,
+  quantity: Quantity,
+  height: Height,
+  window_start: Moment,
+  at: Int,
+) {
+  require is_oldest_first(history), 0 <= at < history.size
+
+  spec time = history[at].0
+  spec report = history[at].1
+  claim if latest_reading(history, quantity, height, window_start) is some(reading)
+      and meaningful_sample(time, report.values, quantity, height) is some(sample)
+      and (not report.rejected.has(quantity) or report.biased.has(quantity))
+      and is_waver(sample, Sample { time: reading.time, value: reading.value }) {
+    reading.finding is not :stuck(_)
+  }
+
+  if latest_reading(history, quantity, height, window_start) is some(reading)
+      and history.find_last_where(((_, other)) => other.values.of(quantity) is not none)
+        is some(last) {
+    samples_end_with(history, last, quantity, height, reading.value)
+    if at < last {
+      is_sampled(history[..last], at, quantity, height, reading.value)
+    }
+
+    waver_breaks_run(
+      quantity,
+      samples_for_run(history[..last], quantity, height, reading.value),
+      Sample { time: reading.time, value: reading.value },
+    )
+  }
+}
+
 // ## The rules, for claims
 // Their limits are written out again, so that a slip in the code can't change both.
 
@@ -302,6 +337,11 @@ spec fn is_spike(sample: Sample, value: Value, before: [Sample], quantity: Quant
   }
 }
 
+// Whether a sample is recent, and differs from the latest by too little for any sensor's spike.
+spec fn is_waver(sample: Sample, latest: Sample) -> Bool {
+  latest.time - sample.time < 4h and 0 < (sample.value.units - latest.value.units).abs() <= 15
+}
+
 spec fn are_oldest_first(samples: [Sample]) -> Bool {
   every i in 0..samples.size {
     every j in 0..i { samples[j].time <= samples[i].time }
@@ -327,7 +367,8 @@ fn meaningful_sample(time: Moment, values: Values, quantity: Quantity, height: H
 }
 
 // The samples in which to look for a run of `value`. Its rejected repeats are among them, or
-// withholding a stuck sensor would in time set it free. Other rejected values would do so at once.
+// withholding a stuck sensor would in time set it free. Any other value has to be of the sensor's
+// own past, or one fault would free it at once.
 fn samples_for_run(
   reports: [(Moment, Observation)],
   quantity: Quantity,
@@ -348,7 +389,7 @@ fn samples_for_run(
     }
 
     sample = meaningful_sample(time, report.values, quantity, height) else continue
-    if sample.value == value or not report.rejected.has(quantity) { samples.push(sample) }
+    if sample.value == value or report.is_own_past(quantity) { samples.push(sample) }
   }
 
   samples

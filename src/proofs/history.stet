@@ -74,3 +74,29 @@ proof fn accepting_keeps_samples(
     without_rejected(reports, quantity) == own_past(reports, quantity)
   }
 }
+
+proof fn is_sampled(
+  reports: [(Moment, Observation)],
+  at: Int,
+  quantity: Quantity,
+  height: Height,
+  value: Value,
+) {
+  require 0 <= at < reports.size
+  claim if meaningful_sample(reports[at].0, reports[at].1.values, quantity, height) is some(sample)
+      and reports[at].1.is_own_past(quantity) {
+    samples_in(without_glitches(reports, quantity, value), quantity, height).has(sample)
+  }
+}
+
+// A run that's long enough began before the waver, which is no spike.
+proof fn waver_breaks_run(quantity: Quantity, earlier: [Sample], latest: Sample) {
+  require are_oldest_first(earlier)
+  claim every i in 0..earlier.size {
+    if is_waver(earlier[i], latest) { not has_stopped(quantity, earlier + [latest]) }
+  } by {
+    prove if is_waver(earlier[i], latest) {
+      breaks_run(i, latest.value, earlier + [latest], quantity)
+    }
+  }
+}
