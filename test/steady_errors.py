@@ -3,6 +3,7 @@
 
 Each error is small enough to pass the vote. Just those sensors have to be withheld as biased, and
 every record has to have each set's tests once, though the server is killed while it makes the sets.
+At the last cutoff a cold snap reaches every station, and has to be accepted from them all.
 """
 import collections, csv, io, sys, time
 from concurrent.futures import ThreadPoolExecutor
@@ -28,6 +29,7 @@ def values(station, measured):
     drift = (measured - cutoff) / STEP / 10
     true = {"temperature": -10, "pressure": 1000, "wind_speed": 9, "wind_direction": 20}
     if station.fault: true[station.fault] += ERRORS[station.fault]
+    if measured == cutoff: true["temperature"] -= 6  # too little for a jump from before the bias
     true["wind_direction"] %= 360
     return " ".join(f"{value + drift:.1f}" for value in true.values())
 
@@ -36,12 +38,14 @@ def lean(station, quantity):
     return "level" if station.fault != quantity else "high" if ERRORS[quantity] > 0 else "low"
 
 
-def check_set(text):
+def check_set(text, is_cold):
     rows = list(csv.DictReader(io.StringIO(text)))
     assert len(rows) == 4 * len(stations)
     for row in rows:
         station = stations[int(row["station"])]
-        if station.fault == row["quantity"] and not station.is_exempt:
+        if is_cold and row["quantity"] == "temperature":
+            assert (row["status"], row["reason"]) == ("accepted", "confirmed_jump"), row
+        elif station.fault == row["quantity"] and not station.is_exempt:
             detail = f"{lean(station, station.fault)} in 24 of 24 tests"
             assert list(row.values())[6:] == ["", "rejected", "biased", detail], row
         else:
@@ -53,6 +57,7 @@ def check_record(station):
         f"{stamp(tested)[:-1]}.000Z,{quantity},{lean(station, quantity)},"
         f"{error if station.fault == quantity else 0.0}"
         for tested in range(cutoff - PERIOD, cutoff + 1, STEP) for quantity, error in ERRORS.items()
+        if (tested, quantity) != (cutoff, "temperature")
     ]
     record = ask(f"RECORD {station.id}")
     assert record.splitlines() == expected, (station, record)
@@ -82,7 +87,8 @@ try:
     server.wait()
 
     server = start_at_cutoff()
-    check_set(wait_for_set(cutoff))
+    check_set(wait_for_set(cutoff - STEP), is_cold=False)
+    check_set(wait_for_set(cutoff), is_cold=True)
     print(f"caught up in {time.time() - began:.1f} s")
     with ThreadPoolExecutor(50) as technicians:
         list(technicians.map(check_record, stations))
