@@ -1,14 +1,12 @@
 # Notes
 
 ## Open questions about the spec
-- **Should a biased sensor's withheld values count as its own past?** The ticket makes them rejected readings "in every other way", and its case 5 needs that at 14:00, so they don't. That has two effects on a sensor that sends just one report for each cutoff.
-  - After three hours of being biased, it has no past to jump from. So its share of a cold snap isn't a jump, and is withheld as `biased` though its neighbors confirm it. One that also reports between the cutoffs is accepted, as the ticket intends.
-  - Its withheld values can't show that it has moved. So if it comes back to one value four times in 12 hours, that reading may be withheld as `stuck` instead, and isn't tested.
+None.
 
 ## Rules that must always hold
-1. An impossible value, or one from a sensor that has stopped moving, never reaches the model. A spike doesn't let such a sensor's value reach it, or count as evidence about a neighbor, wherever the spike falls between the cutoffs.
-2. A rejected reading is never used as evidence against a neighbor, in its own set or a later one.
-3. A sharp change that enough neighbors confirm is accepted, even from a biased sensor. A change is sharp if it's a jump, as defined below.
+1. An impossible value, or one from a sensor that has stopped moving, never reaches the model. Such a sensor is `stuck`, biased or not. A spike doesn't let such a sensor's value reach it, or count as evidence about a neighbor, wherever the spike falls between the cutoffs.
+2. A rejected reading, biased or not, is never evidence for or against a neighbor, in its own set or a later one.
+3. A sharp change that enough neighbors confirm is accepted, however long its sensor has been biased. A change is sharp if it's a jump, as defined below.
 4. A station with too few neighbors is marked unchecked. It's neither passed as good nor voted out. It's never biased if it has fewer than three on the list, but stays biased for a time if they only fall silent.
 5. Every rejection comes with its reason.
 6. A published set never changes, whatever arrives late and however the server stops.
@@ -32,8 +30,10 @@
 - Being stuck also takes four equal values in a row, within the last 12 hours. A true calm of six hours can't be told from iced cups, and is withheld too.
 - A spike doesn't break that run, and isn't one of the four. It's an earlier, different value that's a jump from the last time before it that the sensor gave its latest value, even if a set rejected that one. So a direction never spikes, and a change too small for a jump still frees a sensor.
 - That holds even for a spike that a set published, or that the neighbors confirmed. While a spike is its sensor's latest value, it's screened as any other.
-- A jump is measured from the last three hours' values that weren't rejected and weren't jumps themselves. So the return from a spike isn't one, and a jump stays one until time could account for it.
-- Apart from its own test, later sets use a rejected reading only to find that its own sensor is still stuck, and never that it has moved. If it falls in a second set's window, because the interval or the clock was changed, that set says `missing`.
+- A jump is measured from the last three hours' values that were no jumps themselves, and weren't rejected except as `biased`. So the return from a spike isn't one, and a jump stays one until time could account for it.
+- The past that a sensor's neighbors are told of is what it would be if its rejected values, biased or not, had never been sent. So a value that's a jump only from a withheld one is part of it, unless it's rejected too.
+- Apart from its own test, later sets use a reading that was rejected for any reason but bias only to find that its own sensor is still stuck, and never that it has moved. So a sensor that wavers between values that are all rejected as outliers, or as stuck, may be called stuck.
+- If a rejected reading falls in a second set's window, because the interval or the clock was changed, that set says `missing`.
 - The first release didn't record its rejections, so for 12 hours after an upgrade from it, they still count as their stations' past. Going back to it takes a backup.
 - A neighbor shares a jump if it has moved the same way, at least half as far, since an hour before the jump began. The extra room is half of the jump, and is only given if the two started from values that agree. So if its neighbors drop from -5 to -20 °C, a thermometer that drops to -34 °C is accepted.
 - Temperature is adjusted by 6.5 °C a kilometer, and pressure by the barometric formula. Wind isn't adjusted.

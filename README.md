@@ -44,7 +44,7 @@ The list of stations is read at startup, and may have up to 2,000. Heights are i
 
 Some sites really differ, such as a lighthouse in a warm sea. So the list may have a column `exempt`, with any of `temperature`, `pressure`, `wind_speed` and `wind_direction` between spaces. Those sensors are screened and tested like others, but are never biased. Any other word there stops the server.
 
-Data from a release that kept no records opens with empty ones. Once a test has been recorded, that release refuses the data, so take a backup first if you may go back.
+Data from an earlier release opens, with empty records if it kept none. If it didn't mark which values it withheld as biased, those stay out of their sensors' past, and a wavering sensor that it called `stuck` stays so until it gives a new value. It refuses the data once that has a test or a mark that it doesn't know, so take a backup first if you may go back.
 
 ## Sending reports
 A report is one datagram:
@@ -82,7 +82,7 @@ A set votes only on each sensor's latest reading. So a neighbor's earlier fault 
 
 A spike can still free a stuck sensor in two cases, and it's then left to its neighbors:
 - It takes the place of one of the four equal values that are needed. A station that reports at 02:50, 05:50, 08:50 and 11:50 has just four reports in any 12 hours, so one spike frees it for 12 hours, as one lost report does.
-- It comes over three hours after the sensor last gave its stuck value, and no set rejects it.
+- It comes over three hours after the sensor last gave its stuck value, and no set rejects it, except as `biased`.
 
 ## Seeing a station's record
 Send the line `RECORD STATION` to the same address. The reply is the line `OK STATION SIZE` and then that many bytes of CSV, with the station's tests from the set that `GET latest` gives, and from that set's period. They're oldest first, and then in a set's order of quantities. An unlisted station gets `ERR no_station`, and the connection stays open.
@@ -96,9 +96,9 @@ cutoff,quantity,lean,offset
 ## How a reading is screened
 Each quantity is screened by itself, so an iced thermometer doesn't cost a station its pressure. But a direction is withheld whenever its report's speed shows a calm.
 
-1. **Its own past.** An impossible or stuck reading is rejected at once. A sudden jump is noted. Whatever an earlier set rejected is left out of that past, except in finding that the sensor is stuck. A sensor that jumps away from one value and comes straight back to it has only *spiked*, and is still stuck.
+1. **Its own past.** An impossible or stuck reading is rejected at once. A sudden jump is noted. A value that was withheld as `biased` counts in that past as an accepted one does, so the sensor can jump from it, and it shows that the sensor has moved. Whatever else an earlier set rejected is left out, except in finding that the sensor is stuck. A sensor that jumps away from one value and comes straight back to it has only *spiked*, and is still stuck.
 2. **Its record.** Any other reading from a biased sensor is rejected too, unless it's a jump, which may be a cold snap.
-3. **Its neighbors.** It's compared, at sea level, with the eight nearest readings within 100 km that haven't been rejected. If two agree, it's accepted. Failing that, it's rejected if three disagree, and otherwise it's unchecked. A jump gets extra room from a neighbor that agreed before it and changed the same way. It gets only half the usual room from one that didn't change that way, and still reads as the station did before.
+3. **Its neighbors.** It's compared, at sea level, with the eight nearest readings within 100 km that haven't been rejected. If two agree, it's accepted. Failing that, it's rejected if three disagree, and otherwise it's unchecked. A jump gets extra room from a neighbor that agreed before it and changed the same way. It gets only half the usual room from one that didn't change that way, and still reads as the station did before. A neighbor's rejected values, biased or not, never show how it changed.
 4. **The worst go first.** The borderline readings are then heard again without them, and a removed one is put back if those that remain don't contradict it.
 
 NOTES.md has the thresholds.
@@ -120,16 +120,16 @@ Its reading is then rejected, with a detail such as `high in 20 of 24 tests`. It
 This has its limits:
 - A small bias passes. It has to be over half the room, which is at least 2 °C, 1 hPa, 2.5 m/s or 30°, and more between stations that are far apart.
 - Real weather at one station alone, if it lasts most of the period, looks like a bias.
-- A biased reading is no part of its sensor's past. So a sensor that's been biased for three hours, and only reports once for each cutoff, can't be seen to jump. It's then withheld even in a cold snap.
 
 ## What's proved, and what's tested
 These are proved for any reports and any list of stations. A *sound* reading is one that isn't impossible, stuck, withheld as biased or a direction in a calm.
 
 **A sensor's own checks**
 - The reading that's screened is the sensor's latest in the window, unless a set has already rejected it.
-- It's found impossible exactly when it's outside the range, and otherwise calm exactly when it's a direction in too little wind. Any other is found stuck exactly when it ends a run of four or more equal values that spans at least four hours, for a thermometer, or six for the rest. Impossible, calm and rejected values don't break the run, and nor do spikes, which are jumps from the run's last value before them. Each of the three faults is rejected with its own reason.
-- It's never found stuck at a value that the sensor hasn't given before.
-- Apart from whether it's stuck, all that the vote is told of a reading and its past is the same as if its sensor's rejected values had never been sent.
+- It's found impossible exactly when it's outside the range, and otherwise calm exactly when it's a direction in too little wind. Any other is found stuck exactly when it ends a run of four or more equal values that spans at least four hours, for a thermometer, or six for the rest. Impossible and calm values don't break the run, nor those rejected for any reason but bias, nor spikes, which are jumps from the run's last value before them. Each of the three faults is rejected with its own reason.
+- It's never found stuck at a value that the sensor hasn't given before. Nor is it if the sensor gave a different value within 1.5 of it in the last four hours, unless that was impossible, calm or rejected for any reason but bias.
+- Unless it's stuck, whether it has jumped, and from where, is the same as if its sensor's biased values had been accepted, and its other rejected ones never sent.
+- All that a neighbor's comparison or test uses of a reading and its past is the same as if its sensor's rejected values, biased or not, had never been sent.
 
 **The vote**
 - A station's neighbors are exactly the other stations within 100 km, or the nearest 64, each once and nearest first.
@@ -151,11 +151,11 @@ These are proved for any reports and any list of stations. A *sound* reading is 
 - It's made from each station's own stored reports of the 12 hours up to the cutoff, all of them and in order.
 - It has one row for each station and quantity, with that sensor's time, value, verdict and reason. Only an accepted or unchecked row has a value, so that's never impossible or stuck.
 - Only temperatures that the set accepts are used to adjust its pressures.
-- What's saved is CSV that reads back as those rows, and each reading that it rejects is marked in the same change. That change records the set's tests and no others, and drops none from its period.
+- What's saved is CSV that reads back as those rows, and each reading that it rejects is marked in the same change. Just those that it withholds as biased are marked as such. That change records the set's tests and no others, and drops none from its period.
 
 **The server**
 - A datagram is saved only if it has the HMAC of its text under the key that's held for the station it names.
-- No change to the store edits or removes a published set, edits a report, takes back a rejection, or drops a report that's under 16 hours old. Those are also checked on every change.
+- No change to the store edits or removes a published set, edits a report, takes back a rejection or its mark as biased, or drops a report that's under 16 hours old. Those are also checked on every change.
 - No change edits a test, or records one except along with its set. That's checked on every change too.
 - A new report clears out none that an overdue set could use.
 
@@ -163,11 +163,11 @@ The proofs are about calls that return, and they take the store's word for its t
 
 The rest is only tested:
 - The formulas for distance and for height, which the claims share with the code. So the possible range of a pressure is proved only as that formula has it.
-- Whether two readings agree, beyond the cases above, and what counts as sharing a jump. So is what counts as a jump, except in finding spikes.
+- Whether two readings agree, beyond the cases above, and what counts as sharing a jump. So is what counts as a jump, except in finding spikes, and so that a biased sensor's sharp change is found to be one.
 - Which readings are the worst, and that a contradicted reading is withheld when its dissenters don't back one another. If the vote never settles, it's published as `disputed`.
 - That a set marks no reading that it didn't reject, and that every accepted temperature is used for the pressures.
 - Reading a datagram's fields and the list of stations, that an error in that list quotes no key, and the CSV's header, places and details.
 - The reply to `RECORD`, and that old tests are cleared out.
 - When the cutoffs and their windows are, the replies to stations and modelers, and that acknowledged reports, fetched sets and their tests survive crashes, power failures and a bad disk.
 
-test/cold_front.py sends a cold front and six kinds of fault through the built server, with 2,000 stations. slow/every_minute.sh does so with 12 hours of a report each minute, which takes about 260 MB, and 4 to 6 seconds to restart and publish three sets. test/steady_errors.py gives a ninth of 2,000 stations a steady error, and checks a set and every record. The largest records, with a cutoff each minute for 48 hours at 2,000 stations, were tried once by hand. They took about 200 MB, 6 seconds to start and 1.6 seconds for each set, during which reports wait. No real observations have been tried.
+test/cold_front.py sends a cold front and six kinds of fault through the built server, with 2,000 stations. slow/every_minute.sh does so with 12 hours of a report each minute, which takes about 280 MB, and 4 to 6 seconds to restart and publish three sets. test/steady_errors.py gives a ninth of 2,000 stations a steady error, ends with a cold snap, and checks two sets and every record. The largest records, with a cutoff each minute for 48 hours at 2,000 stations, were tried once by hand. They took about 200 MB, 6 seconds to start and 1.6 seconds for each set, during which reports wait. No real observations have been tried.
