@@ -200,7 +200,6 @@ pub proof fn wavering_is_never_stuck(
   if latest_reading(history, quantity, height, window_start) is some(reading)
       and history.find_last_where(((_, other)) => other.values.of(quantity) is not none)
         is some(last) {
-    samples_end_with(history, last, quantity, height, reading.value)
     if at < last {
       is_sampled(history[..last], at, quantity, height, reading.value)
     }

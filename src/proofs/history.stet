@@ -94,9 +94,5 @@ proof fn waver_breaks_run(quantity: Quantity, earlier: [Sample], latest: Sample)
   require are_oldest_first(earlier)
   claim every i in 0..earlier.size {
     if is_waver(earlier[i], latest) { not has_stopped(quantity, earlier + [latest]) }
-  } by {
-    prove if is_waver(earlier[i], latest) {
-      breaks_run(i, latest.value, earlier + [latest], quantity)
-    }
   }
 }
