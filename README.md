@@ -129,7 +129,7 @@ These are proved for any reports and any list of stations. A *sound* reading is 
 - It's found impossible exactly when it's outside the range, and otherwise calm exactly when it's a direction in too little wind. Any other is found stuck exactly when it ends a run of four or more equal values that spans at least four hours, for a thermometer, or six for the rest. Impossible and calm values don't break the run, nor those rejected for any reason but bias, nor spikes, which are jumps from the run's last value before them. Each of the three faults is rejected with its own reason.
 - It's never found stuck at a value that the sensor hasn't given before. Nor is it if the sensor gave a different value within 1.5 of it in the last four hours, unless that was impossible, calm or rejected for any reason but bias.
 - Unless it's stuck, whether it has jumped, and from where, is the same as if its sensor's biased values had been accepted, and its other rejected ones never sent.
-- All that a neighbor's comparison or test uses of a reading and its past is the same as if its sensor's rejected values, biased or not, had never been sent.
+- A neighbor's comparison with it, in the vote or in a test, is the same as if its sensor's rejected values, biased or not, had never been sent.
 
 **The vote**
 - A station's neighbors are exactly the other stations within 100 km, or the nearest 64, each once and nearest first.
