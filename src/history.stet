@@ -273,7 +273,7 @@ spec fn is_own(sample: Sample, history: [(Moment, Observation)], quantity: Quant
 }
 
 spec fn is_in_calm(quantity: Quantity, values: Values) -> Bool {
-  quantity is :wind_direction and values.wind_speed is some(speed) and 0 <= speed < 2
+  quantity is :wind_direction and values.of(:wind_speed) is some(speed) and 0 <= speed < 2
 }
 
 spec fn samples_in(
@@ -444,7 +444,7 @@ fn own_samples(
 
 fn is_too_calm(quantity: Quantity, values: Values) -> Bool {
   quantity is :wind_direction
-    and values.wind_speed is some(speed)
+    and values.of(:wind_speed) is some(speed)
     and 0 <= speed < min_speed_for_direction
 }
 

@@ -1,8 +1,10 @@
+import ./quantity { in_hundredths, SentValue }
+
 const noon = Moment.from_seconds(1_799_323_200)  // 2027-01-07T12:00:00Z
 const nothing = Values { temperature: none, pressure: none, wind_speed: none, wind_direction: none }
 
 // The finding for the last of these values, which are `step` apart and end at noon.
-fn finding_for(series: [Value], step: Duration, quantity: Quantity = :temperature) -> Finding? {
+fn finding_for(series: [SentValue], step: Duration, quantity: Quantity = :temperature) -> Finding? {
   history: History = List.filled_by(series.size, i => {
     value = series[i]
     time = noon - step * (series.size - 1 - i)
@@ -27,15 +29,15 @@ test "an impossible value is found, and doesn't count against the next" {
 test "a thermometer is stuck after four hours without moving" {
   expect finding_for([0.2, 0.0, 0.0, 0.0, 0.0], 1h) == :steady
   expect finding_for([0.2, 0.0, 0.0, 0.0, 0.0, 0.0], 1h) == :stuck(noon - 4h)
-  expect finding_for(List<Value>.filled(24, 0.0), 10m) == :steady
-  expect finding_for(List<Value>.filled(25, 0.0), 10m) == :stuck(noon - 4h)
+  expect finding_for(List<SentValue>.filled(24, 0.0), 10m) == :steady
+  expect finding_for(List<SentValue>.filled(25, 0.0), 10m) == :stuck(noon - 4h)
 }
 
 test "pressure and wind may rest for longer" {
-  expect finding_for(List<Value>.filled(6, 1_000.0), 1h, :pressure) == :steady
-  expect finding_for(List<Value>.filled(7, 1_000.0), 1h, :pressure) == :stuck(noon - 6h)
-  expect finding_for(List<Value>.filled(6, 0.0), 1h, :wind_speed) == :steady
-  expect finding_for(List<Value>.filled(7, 0.0), 1h, :wind_speed) == :stuck(noon - 6h)
+  expect finding_for(List<SentValue>.filled(6, 1_000.0), 1h, :pressure) == :steady
+  expect finding_for(List<SentValue>.filled(7, 1_000.0), 1h, :pressure) == :stuck(noon - 6h)
+  expect finding_for(List<SentValue>.filled(6, 0.0), 1h, :wind_speed) == :steady
+  expect finding_for(List<SentValue>.filled(7, 0.0), 1h, :wind_speed) == :stuck(noon - 6h)
 }
 
 test "a few equal values far apart are a coincidence" {
@@ -67,7 +69,7 @@ test "a sensor that's stuck is freed by a new value, however far off that is" {
 }
 
 test "cups can spike, but any turn frees a vane" {
-  series: List<Value> = [5.0, 5.0, 5.0, 5.0, 5.0, 70.0, 5.0]
+  series: List<SentValue> = [5.0, 5.0, 5.0, 5.0, 5.0, 70.0, 5.0]
   expect finding_for(series, 1h, :wind_speed) == :stuck(noon - 6h)
   expect finding_for(series, 1h, :wind_direction) == :steady
 }
@@ -102,7 +104,7 @@ test "a jump between two cutoffs is still one at the next" {
 }
 
 // The finding for the last of these hourly speeds and directions.
-fn vane_finding(winds: [(Value?, Value)]) -> Finding? {
+fn vane_finding(winds: [(SentValue?, SentValue)]) -> Finding? {
   history: History = List.filled_by(winds.size, i => {
     (wind_speed, direction) = winds[i]
     values = Values { temperature: none, pressure: none, wind_speed, wind_direction: direction }
@@ -120,9 +122,9 @@ test "a direction means nothing in a calm, and may turn right around in a wind" 
 }
 
 test "a vane is stuck if it stays still in a wind, but not if it rested in a calm" {
-  expect vane_finding(List<(Value?, Value)>.filled(7, (5.0, 90.0))) == :stuck(noon - 6h)
+  expect vane_finding(List<(SentValue?, SentValue)>.filled(7, (5.0, 90.0))) == :stuck(noon - 6h)
 
-  var winds = List<(Value?, Value)>.filled(7, (0.0, 90.0))
+  var winds = List<(SentValue?, SentValue)>.filled(7, (0.0, 90.0))
   winds.push((5.0, 90.0))
   expect vane_finding(winds) == :steady
 }
@@ -148,7 +150,9 @@ test "a value is on the track unless it was found to be a jump when it was the l
     time += 1m * minutes
     units += step
     value = Value.of(Tenths.units(units)) else panic("it's small")
-    history.push((time, Observation { values: Values { ..nothing, temperature: value } }))
+    history.push(
+      (time, Observation { values: Values { ..nothing, temperature: in_hundredths(value) } })
+    )
 
     reading = latest_reading(history, :temperature, 0, noon) else panic("there's one")
     expect reading.track == steady
@@ -157,7 +161,7 @@ test "a value is on the track unless it was found to be a jump when it was the l
 }
 
 // Hourly temperatures that end at noon, each with whether a set has rejected it.
-fn reading_after(series: [(Value, Bool)]) -> Reading? {
+fn reading_after(series: [(SentValue, Bool)]) -> Reading? {
   history: History = List.filled_by(series.size, i => {
     (temperature, is_rejected) = series[i]
     var report = Observation { values: Values { ..nothing, temperature } }
@@ -175,13 +179,13 @@ test "a rejected value is left off the track, and no jump is measured from it" {
 }
 
 test "a sensor stays stuck once its readings have been rejected" {
-  var series = List<(Value, Bool)>.filled(12, (0.0, true))
+  var series = List<(SentValue, Bool)>.filled(12, (0.0, true))
   series.push((0.0, false))
   expect reading_after(series)?.finding == :stuck(noon - 12h)
 }
 
 test "a spike that was rejected doesn't free a stuck sensor" {
-  var series = List<(Value, Bool)>.filled(6, (0.0, true))
+  var series = List<(SentValue, Bool)>.filled(6, (0.0, true))
   series.extend([(25.0, true), (0.0, false)])
   expect reading_after(series)?.finding == :stuck(noon - 7h)
 }
@@ -192,12 +196,12 @@ test "a rejected reading isn't screened again, and the one before doesn't take i
 
 // The limits are NOTES.md's, after half an hour.
 test "each quantity has its own limit for a jump" {
-  (quantity, from, limit) = each<(Quantity, Value, Value)>(
+  (quantity, from, limit) = each<(Quantity, SentValue, SentValue)>(
     (:temperature, -5.0, -11.0),
     (:pressure, 1_000.0, 996.5),
     (:wind_speed, 20.0, 9.0),
   )
-  beyond = Value.of(limit - 0.1) else panic("it's small")
+  beyond = SentValue.of(limit - 0.1) else panic("it's small")
   expect finding_for([from, limit], 30m, quantity) == :steady
   expect finding_for([from, beyond], 30m, quantity) is some(:jump(_))
 }

@@ -1,6 +1,6 @@
 // A report as it's stored: what the station sent, and which of that a set has since rejected.
 import server/store
-import ./quantity { Quantity }
+import ./quantity { in_hundredths, Quantity, Value }
 import ./report { Values }
 
 pub data Observation {
@@ -9,10 +9,18 @@ pub data Observation {
   biased: Rejections = Rejections {},  // those of the rejected values that were withheld as biased
 }
 
-// The first release stored only the values.
 pub Observation is store.Row {
-  version = 2
-  fn upgrade(take old: Values) -> Observation { Observation { values: old } }
+  version = 3
+  fn upgrade(take old: ObservationV2) -> Observation {
+    values = Values {
+      temperature: old.values.temperature.map(in_hundredths),
+      pressure: old.values.pressure.map(in_hundredths),
+      wind_speed: old.values.wind_speed.map(in_hundredths),
+      wind_direction: old.values.wind_direction.map(in_hundredths),
+    }
+
+    Observation { values, rejected: old.rejected, biased: old.biased }
+  }
 }
 
 // A biased sensor still follows the weather, so its withheld values say how it has moved.
@@ -46,4 +54,21 @@ pub fn Rejections.add(edit self, quantity: Quantity) {
     :wind_speed => @wind_speed = true
     :wind_direction => @wind_direction = true
   }
+}
+
+// ## What earlier releases stored
+
+// Their values were in tenths.
+data ValuesV1 { temperature: Value?, pressure: Value?, wind_speed: Value?, wind_direction: Value? }
+
+data ObservationV2 {
+  values: ValuesV1,
+  rejected: Rejections = Rejections {},
+  biased: Rejections = Rejections {},
+}
+
+// The first release stored only the values.
+pub ObservationV2 is store.Row {
+  version = 2
+  fn upgrade(take old: ValuesV1) -> ObservationV2 { ObservationV2 { values: old } }
 }

@@ -6,6 +6,24 @@ import ./stations { Height }
 pub type Tenths = Decimal(1)
 pub type Value = Tenths where -1_000_000 <= it <= 1_000_000
 
+// A value as its station sent it. It's screened and published as a Value.
+pub type Hundredths = Decimal(2)
+pub type SentValue = Hundredths where -1_000_000 <= it <= 1_000_000
+
+pub fn rounded(sent: SentValue) -> Value {
+  // It's the nearest tenth, and a half goes away from zero.
+  spec excess = result.units * 10 - sent.units
+  claim if sent >= 0 { -5 < excess <= 5 } else { -5 <= excess < 5 }
+
+  Tenths.units(sent.div(10, :half_up).units)
+}
+
+pub fn in_hundredths(value: Value) -> SentValue {
+  claim result.units == value.units * 10 and rounded(result) == value
+
+  Hundredths.units(value.units * 10)
+}
+
 // In degrees Celsius, hectopascals at the station's own height, meters a second, and degrees
 // clockwise from north.
 pub type Quantity = temperature | pressure | wind_speed | wind_direction

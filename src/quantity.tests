@@ -27,3 +27,16 @@ test "directions are compared the short way around" {
   expect Quantity.wind_direction.difference(270.1, 90.0) == -179.9
   expect Quantity.pressure.difference(700.0, 1_050.0) == -350.0
 }
+
+test "a value is rounded to the nearest tenth, and a half away from zero" {
+  (sent, given) = each<(SentValue, Str)>(
+    (-5.24, "-5.2"),
+    (-5.25, "-5.3"),
+    (1_013.25, "1013.3"),
+    (4.96, "5.0"),
+    (0.05, "0.1"),
+    (-0.04, "0.0"),
+    (-999_999.95, "-1000000.0"),
+  )
+  expect rounded(sent).text() == given
+}

@@ -2,18 +2,21 @@
 // `OBS STATION TIME TEMPERATURE PRESSURE SPEED DIRECTION SIGNATURE`.
 import codec
 import time
-import ./quantity { Quantity, Tenths, Value }
+import ./quantity { in_hundredths, Quantity, rounded, SentValue, Tenths, Value }
 import ./stations { Network, StationId }
 
 // A value is none if the station has no such sensor, or got nothing from it.
 pub data Values {
-  temperature: Value?,
-  pressure: Value?,
-  wind_speed: Value?,
-  wind_direction: Value?,
+  temperature: SentValue?,
+  pressure: SentValue?,
+  wind_speed: SentValue?,
+  wind_direction: SentValue?,
 }
 
-pub fn Values.of(self, quantity: Quantity) -> Value? {
+// The value that's screened and published.
+pub fn Values.of(self, quantity: Quantity) -> Value? { @as_sent(quantity).map(rounded) }
+
+pub fn Values.as_sent(self, quantity: Quantity) -> SentValue? {
   match quantity {
     :temperature => @temperature
     :pressure => @pressure
@@ -61,8 +64,8 @@ fn parse(line: Str) -> Report fails Unreadable {
   }
 }
 
-fn parse_value(word: Str) -> Value? fails Unreadable {
+fn parse_value(word: Str) -> SentValue? fails Unreadable {
   if word == "-" { return none }
   number = Tenths.read(word) else fail :malformed
-  Value.of(number) else fail :malformed
+  in_hundredths(Value.of(number) else fail :malformed)
 }

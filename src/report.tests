@@ -21,5 +21,5 @@ test "anything else is malformed" {
 }
 
 test "any value reads back as it was written" (value: Value) {
-  expect parse("OBS a 2027-01-07T12:00:00Z {value} - - -").values.temperature == value
+  expect parse("OBS a 2027-01-07T12:00:00Z {value} - - -").values.of(:temperature) == value
 }

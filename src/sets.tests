@@ -1,5 +1,6 @@
 import csv
 import ./observation { Observation }
+import ./quantity { SentValue }
 import ./report { Values }
 import ./set_csv
 
@@ -11,7 +12,7 @@ fn rows_at_noon(network: Network, histories: [History]) -> List<Row> {
 
 // Three coastal stations read -40 °C and 1,040 hPa. Returns the rows of a set with a fell beside
 // them, whose pressure should be 925 hPa.
-fn rows_with_fell(temperature: Value?, pressure: Value) -> List<Row> {
+fn rows_with_fell(temperature: SentValue?, pressure: SentValue) -> List<Row> {
   var list = "id,latitude,longitude,height,key\n", histories = List<History>()
   for id in ["a", "b", "c", "fell"] {
     is_fell = id == "fell"
@@ -30,7 +31,7 @@ fn rows_with_fell(temperature: Value?, pressure: Value) -> List<Row> {
   rows_at_noon(stations.parse(list), histories)
 }
 
-fn fell_pressure_status(temperature: Value?, pressure: Value) -> Text {
+fn fell_pressure_status(temperature: SentValue?, pressure: SentValue) -> Text {
   rows = csv.rows(set_csv.write(rows_with_fell(temperature, pressure)), ',')
   row = rows.first_where(cells => cells[0] == "fell" and cells[4] == "pressure")
     else panic("no row")
@@ -38,13 +39,13 @@ fn fell_pressure_status(temperature: Value?, pressure: Value) -> Text {
 }
 
 test "pressure is adjusted by the accepted temperatures, and never by a rejected one" {
-  temperature = each<Value?>(-42.0, none, 30.0, -99.9)
+  temperature = each<SentValue?>(-42.0, none, 30.0, -99.9)
   expect fell_pressure_status(temperature, 925.0) == "accepted"
   expect fell_pressure_status(temperature, 937.0) == "rejected"
 }
 
 test "a barometer is tested at sea level, by the accepted temperatures" {
-  row = rows_with_fell(each<Value?>(none, 30.0), 930.0)[7]
+  row = rows_with_fell(each<SentValue?>(none, 30.0), 930.0)[7]
   expect row.station.id == "fell" and row.quantity == :pressure
   expect row.test == Test { lean: :high, offset: 5.7 }
 }
@@ -79,7 +80,7 @@ test "whatever is reported, each sensor gets one row, with a value or a reason" 
 
 test "a dispute that never settles is marked, and not passed as good" {
   var list = "id,latitude,longitude,height,key\n", histories = List<History>()
-  for i, temperature in [Value(-30.0), -20.0, -10.0, 0.0] {
+  for i, temperature in [SentValue(-30.0), -20.0, -10.0, 0.0] {
     list.add("s{i},65,25,0,0123456789abcdef\n")
     values = Values { temperature, pressure: none, wind_speed: none, wind_direction: none }
     histories.push([(noon, Observation { values })])
@@ -90,7 +91,7 @@ test "a dispute that never settles is marked, and not passed as good" {
 }
 
 // A station's temperatures, each with how long before noon it was measured.
-type Series = List<(Duration, Value)>
+type Series = List<(Duration, SentValue)>
 
 // Returns each temperature's status and reason at noon, for stations that are all in one place.
 fn verdicts_on(town: [Series]) -> List<Text> {
@@ -127,6 +128,6 @@ test "the worst reading goes first, however narrowly it's the worst" {
 
 test "a jump in a dispute that never settles is marked as disputed too" {
   town: List<Series> =
-    List.filled_by(4, i => [(10m, -15.0), (0s, [Value(-30.0), -20.0, -10.0, 0.0][i])])
+    List.filled_by(4, i => [(10m, -15.0), (0s, [SentValue(-30.0), -20.0, -10.0, 0.0][i])])
   expect verdicts_on(town).all(verdict => verdict == "unchecked disputed")
 }

@@ -3,7 +3,7 @@ import sim
 import time
 import ./leaning { Lean, Test }
 import ./observation { Rejections }
-import ./quantity { Tenths, Value }
+import ./quantity { in_hundredths, Tenths, Value }
 import ./report { Values }
 
 const noon = Moment.from_seconds(1_799_323_200)  // 2027-01-07T12:00:00Z
@@ -147,7 +147,7 @@ fn reports_of(morning: Morning) -> List<Report> {
   for i, station in town().stations {
     for step, level in morning[i] {
       var report = report_at(noon - 2h + 30m * step, station.id)
-      report.values.temperature = Value.of(Tenths.units(level * -30))
+      report.values.temperature = in_hundredths(Tenths.units(level * -30))
       reports.push(report)
     }
   }
@@ -231,7 +231,8 @@ fn morning_of(own: Series, others: [Series], quantity: Quantity = :temperature) 
   for i, series in [own] + others {
     station: StationId = ["a", "b", "c", "d"][i]
     list.add("{station},65,25,0,0123456789abcdef\n")
-    for age, value in series {
+    for age, tenths in series {
+      value = in_hundredths(tenths)
       values = Values {
         temperature: if quantity is :temperature { value } else { none },
         pressure: if quantity is :pressure { value } else { none },
@@ -381,7 +382,7 @@ fn Town.run_to(edit self, last_hour: Int, errors: [Tenths?]) {
     for i, station in @network.stations {
       error = errors[i] else continue
       var report = report_at(cutoff, station.id)
-      report.values.temperature = Value(Tenths.units(@hour - 100) + error)
+      report.values.temperature = in_hundredths(Tenths.units(@hour - 100) + error)
       expect @state.receive(report, @schedule, cutoff) == :saved
     }
 
