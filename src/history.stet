@@ -93,9 +93,9 @@ pub fn latest_reading(
     (reading.finding is :stuck(_)) == is_stuck_at(reading.value, history, quantity, height)
   }
 
-  // It's never called stuck at a value that it hasn't given before.
+  // It's never called stuck at a value that it hasn't given before, rounded or as it was sent.
   claim if result is some(reading) and reading.finding is :stuck(_) {
-    any (time, report) in history {
+    ends_with_repeat(history, quantity) and any (time, report) in history {
       time < reading.time and report.values.of(quantity) == reading.value
     }
   }
@@ -124,7 +124,8 @@ pub fn latest_reading(
     :impossible
   } else if is_too_calm(quantity, values) {
     :calm
-  } else if stuck_since(quantity, earlier, latest) is some(since) {
+  } else if stuck_since(quantity, earlier, latest) is some(since)
+      and was_sent_before(values, history[..last], quantity) {
     :stuck(since)
   } else if start_of_jump(quantity, own_track, latest) is some(from) {
     :jump(from)
@@ -292,6 +293,16 @@ pub spec fn is_stuck_at(
   height: Height,
 ) -> Bool {
   has_stopped(quantity, samples_in(without_glitches(history, quantity, value), quantity, height))
+    and ends_with_repeat(history, quantity)
+}
+
+// Whether the sensor had already sent its latest value, to the hundredth.
+spec fn ends_with_repeat(history: [(Moment, Observation)], quantity: Quantity) -> Bool {
+  last = history.find_last_where(((_, report)) => report.values.of(quantity) is not none)
+    else return false
+  any i in 0..last {
+    history[i].1.values.as_sent(quantity) == history[last].1.values.as_sent(quantity)
+  }
 }
 
 spec fn without_glitches(
@@ -446,6 +457,11 @@ fn is_too_calm(quantity: Quantity, values: Values) -> Bool {
   quantity is :wind_direction
     and values.of(:wind_speed) is some(speed)
     and 0 <= speed < min_speed_for_direction
+}
+
+// Rounding can hide that a sensor has just given a new value, and so isn't stuck.
+fn was_sent_before(values: Values, reports: [(Moment, Observation)], quantity: Quantity) -> Bool {
+  reports.any(((_, report)) => report.values.as_sent(quantity) == values.as_sent(quantity))
 }
 
 // Equal values with nothing but spikes between them.

@@ -3,7 +3,7 @@ import sim
 import time
 import ./leaning { Lean, Test }
 import ./observation { Rejections }
-import ./quantity { in_hundredths, Tenths, Value }
+import ./quantity { in_hundredths, SentValue, Tenths, Value }
 import ./report { Values }
 
 const noon = Moment.from_seconds(1_799_323_200)  // 2027-01-07T12:00:00Z
@@ -764,6 +764,39 @@ test "a biased sensor is stuck just when a plain model says that it has stopped"
     row = town.row_of("a", hour)
     expect row.starts_with(",rejected,stuck,") == model_is_stuck(sent, hour, restless[choice])
     sent.push((hour, restless[choice], row))
+  }
+}
+
+// ## Two decimals
+
+// These round to -5.1, -5.0 and 20.0. The last is a spike.
+const fine: [(SentValue, Tenths); 9] = [
+  (-5.05, -5.1),
+  (-5.04, -5.0),
+  (-5.03, -5.0),
+  (-5.02, -5.0),
+  (-5.01, -5.0),
+  (-5.0, -5.0),
+  (-4.96, -5.0),
+  (-4.95, -5.0),
+  (20.04, 20.0),
+]
+
+test "a sensor is stuck just when its rounded values have stopped, and its latest isn't new" (
+  choices: [Choice; 16],
+) {
+  var state = State {}, past = List<(Int, Tenths, Text)>()
+  for hour, choice in choices {
+    (sent, value) = fine[choice]
+    var report = report_at(monday + 1h * hour)
+    report.values.temperature = sent
+    expect state.receive(report, hourly, report.time) == :saved
+    expect state.publish_next(one_station(), hourly, report.time + 10m) == report.time
+
+    row = state.row_of("a", report.time)
+    is_stuck = model_is_stuck(past, hour, value) and choices[..hour].last_items(12).has(choice)
+    expect row.starts_with(if is_stuck { ",rejected,stuck," } else { "{value},unchecked," })
+    past.push((hour, value, row))
   }
 }
 
