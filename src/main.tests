@@ -7,7 +7,7 @@ import server/scenarios {
   checkpoint, close, kill, move_clock, power_loss, send_sigterm, set_disk_fault, start,
   udp_connect_to, wait, write_bytes,
 }
-import ./quantity { Tenths }
+import ./quantity { Quantity, Tenths }
 
 with scenarios
 
@@ -534,5 +534,129 @@ test "whatever fails, a set's tests are recorded once, and a late report doesn't
     if fetched.starts_with("OK ") {
       expect fetched == warm_record(0, 0) or fetched == warm_record(0, 1)
     }
+  })
+}
+
+// ## Two decimals
+
+// Returns noon's set, once these stations have sent these values for it.
+fn set_from(reports: [(Str, Str)]) -> Text {
+  skip_to(noon)
+  for (station, values) in reports { expect send_report(station, noon, values) == "OK saved" }
+  skip_to(noon + 10m)
+  fetch("latest")
+}
+
+test "a set gives each value with two decimals to the nearest tenth" {
+  with_town(noon, () => {
+    set = set_from([("a", "-5.24 1013.25 4.96 90.05")])
+    expect Quantity.all.map(quantity => row_of(set, "a", quantity.name))
+      == ["-5.2", "1013.3", "5.0", "90.1"].map(value => "{value},unchecked,few_neighbors,")
+  })
+}
+
+test "a half goes away from zero, and zero has no sign" {
+  with_town(noon, () => {
+    (sent, given) = each(("-5.25", "-5.3"), ("-0.04", "0.0"), ("0.05", "0.1"))
+    expect row_of(set_from([("a", "{sent} - - -")]), "a") == "{given},unchecked,few_neighbors,"
+  })
+}
+
+test "after a kill, a report is a repeat only if it has the same hundredths" {
+  with_town(noon, () => {
+    expect send_report("a", noon, "-5.24 1013.25 4.96 90.05") == "OK saved"
+    kill()
+    start(arguments)
+    for (pressure, reply) in [
+      ("1013.25", "OK repeat"),
+      ("1013.250", "OK repeat"),
+      ("1013.35", "ERR conflict"),
+      ("1013.26", "ERR conflict"),
+      ("1013.3", "ERR conflict"),
+      ("1013.255", "ERR malformed"),
+    ] {
+      expect send_report("a", noon, "-5.24 {pressure} 4.96 90.05") == reply
+    }
+  })
+}
+
+test "the signature covers a value as it was sent" {
+  with_town(noon, () => {
+    datagram = signed("OBS a 2027-01-07T12:00:00Z - 1013.25 - -", "a")
+    changed = datagram.replace("1013.25", each("1013.3", "1013.26", "1013.250"))
+    expect send_datagram("forger", changed) == "ERR denied"
+  })
+}
+
+// Station a sends one temperature, and b, c and d another.
+fn set_with(own: Str, others: Str) -> Text {
+  (own_values, other_values) = ("{own} - - -", "{others} - - -")
+  set_from([("a", own_values), ("b", other_values), ("c", other_values), ("d", other_values)])
+}
+
+test "the neighbors vote on a rounded reading" {
+  with_town(noon, () => {
+    (sent, row) = each(
+      ("-5.95", "-6.0,accepted,,agrees with b c d"),
+      ("-5.94", ",rejected,outlier,-5.9 differs from b c d"),
+    )
+    expect row_of(set_with(sent, "-10.0"), "a") == row
+  })
+}
+
+test "a jump is measured between rounded readings" {
+  with_town(noon - 1h, () => {
+    town = ["a", "b", "c", "d"]
+    for station in town {
+      expect send_report(station, noon - 1h, "-10.0 - - -") == "OK saved"
+    }
+
+    (sent, row) = each(("-19.04", "-19.0,accepted,,"), ("-19.05", "-19.1,accepted,confirmed_jump,"))
+    set = set_with(sent, sent)
+    for station in town { expect row_of(set, station).starts_with(row) }
+  })
+}
+
+test "a calm is judged by the rounded speed" {
+  with_town(noon, () => {
+    (sent, speed, direction) =
+      each(("1.95", "2.0,", "90.0,unchecked,"), ("1.94", "1.9,", ",rejected,calm,"))
+    set = set_from([("a", "- - {sent} 90")])
+    expect row_of(set, "a", "wind_speed").starts_with(speed)
+    expect row_of(set, "a", "wind_direction").starts_with(direction)
+  })
+}
+
+test "whether a reading is possible is judged once it's rounded" {
+  with_town(noon, () => {
+    set = set_from([("a", "45.04 - -0.04 -"), ("b", "45.05 - -0.05 -")])
+    expect row_of(set, "a").starts_with("45.0,unchecked,")
+    expect row_of(set, "a", "wind_speed").starts_with("0.0,unchecked,")
+    expect row_of(set, "b") == ",rejected,impossible,45.1 is out of range"
+    expect row_of(set, "b", "wind_speed") == ",rejected,impossible,-0.1 is out of range"
+  })
+}
+
+test "a test is between rounded readings" {
+  with_town(noon, () => {
+    (sent, outcome) = each(("-7.96", "level,2.0"), ("-7.94", "high,2.1"))
+    _ = set_with(sent, "-10.04")
+    expect ask("RECORD a") == record_reply("a", ["2027-01-07T12:00:00.000Z,temperature,{outcome}"])
+  })
+}
+
+test "a barometer that creeps by hundredths isn't stuck after a kill, but one that has stopped is" {
+  with_town(noon, () => {
+    for hours in 1..=6 {
+      expect send_report("a", noon - 1h * hours, "- 1013.{22 - hours} - -") == "OK late"
+      expect send_report("b", noon - 1h * hours, "- 1013.22 - -") == "OK late"
+    }
+
+    kill()
+    start(arguments)
+    set = set_from([("a", "- 1013.22 - -"), ("b", "- 1013.22 - -")])
+    expect row_of(set, "a", "pressure") == "1013.2,unchecked,few_neighbors,"
+    expect row_of(set, "b", "pressure")
+      == ",rejected,stuck,1013.2 hasn't moved since 2027-01-07T06:00:00.000Z"
   })
 }

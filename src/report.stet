@@ -2,7 +2,7 @@
 // `OBS STATION TIME TEMPERATURE PRESSURE SPEED DIRECTION SIGNATURE`.
 import codec
 import time
-import ./quantity { in_hundredths, Quantity, rounded, SentValue, Tenths, Value }
+import ./quantity { Hundredths, Quantity, rounded, SentValue, Value }
 import ./stations { Network, StationId }
 
 // A value is none if the station has no such sensor, or got nothing from it.
@@ -66,6 +66,11 @@ fn parse(line: Str) -> Report fails Unreadable {
 
 fn parse_value(word: Str) -> SentValue? fails Unreadable {
   if word == "-" { return none }
-  number = Tenths.read(word) else fail :malformed
-  in_hundredths(Value.of(number) else fail :malformed)
+  number = Hundredths.read(word) else fail :malformed
+  SentValue.of(number) else fail :malformed
+}
+
+// No value is refused for having two decimals, and none loses them.
+pub proof fn two_decimals_are_taken(value: SentValue) {
+  claim (parse_value(value.text()) catch _ { none }) == value
 }

@@ -14,12 +14,29 @@ test "anything else is malformed" {
     "OBS kit,tila 2027-01-07T12:00:00Z 1 2 3 4",
     "OBS kittila noon 1 2 3 4",
     "OBS kittila 2027-01-07T12:00:00Z NaN 2 3 4",
-    "OBS kittila 2027-01-07T12:00:00Z 1.25 2 3 4",
+    "OBS kittila 2027-01-07T12:00:00Z 1.255 2 3 4",
+    "OBS kittila 2027-01-07T12:00:00Z 1 2 3 4.2501",
     "OBS kittila 2027-01-07T12:00:00Z 1000000.1 2 3 4",
+    "OBS kittila 2027-01-07T12:00:00Z 1000000.01 2 3 4",
   )
   expect parse(line) fails :malformed
 }
 
 test "any value reads back as it was written" (value: Value) {
   expect parse("OBS a 2027-01-07T12:00:00Z {value} - - -").values.of(:temperature) == value
+}
+
+test "any of the four may have two decimals" (
+  a: SentValue,
+  b: SentValue,
+  c: SentValue,
+  d: SentValue,
+) {
+  expect parse("OBS a 2027-01-07T12:00:00Z {a} {b} {c} {d}").values
+    == Values { temperature: a, pressure: b, wind_speed: c, wind_direction: d }
+}
+
+test "zeros at the end make no difference" {
+  word = each("1013.2", "1013.20", "1013.200", "1013.20000000000000000000000")
+  expect parse_value(word) == 1_013.2
 }
