@@ -2,16 +2,19 @@
 """Runs the built server on the most stations that it allows, over real sockets.
 
 A cold front crosses a made-up Finland while some sensors fail. Every faulty reading has to be
-withheld, and nearly every good one accepted. The optional arguments are the minutes between a
-station's reports, and the hours of them to send.
+withheld, and nearly every good one accepted. Half of the stations send two decimals, and the set
+has to round them. The optional arguments are the minutes between a station's reports, and the hours
+of them to send.
 """
 import collections, csv, io, math, random, sys, time
 from concurrent.futures import ThreadPoolExecutor
+from decimal import Decimal, ROUND_HALF_UP
 
 sys.dont_write_bytecode = True
 from rig import ask, send_reports, stamp, start, wait_for_set
 
 STEP, HOURS = map(int, sys.argv[1:] or (10, 7))
+QUANTITIES = ["temperature", "pressure", "wind_speed", "wind_direction"]
 FAULTS = {"iced": "temperature", "jump": "temperature", "code": "temperature",
           "drift": "pressure", "cups": "wind_speed", "vane": "wind_direction"}
 Station = collections.namedtuple("Station", "id key latitude longitude height bias fault")
@@ -23,6 +26,7 @@ stations = [
             int(rng.expovariate(1 / 120)), rng.gauss(0, 1), list(FAULTS)[i % 6] if i < 180 else None)
     for i in range(2000)
 ]
+last_sent = {}
 
 
 def values(station, hours):
@@ -39,7 +43,17 @@ def values(station, hours):
     if station.fault == "drift": pressure += 12 + hours
     if station.fault == "cups": speed = 0
     if station.fault == "vane": direction = 120
-    return f"{temperature:.1f} {pressure:.1f} {speed:.1f} {direction:.0f}"
+    if int(station.id) // 6 % 2:
+        text = f"{temperature:.2f} {pressure:.2f} {speed:.2f} {direction:.2f}"
+    else:
+        text = f"{temperature:.1f} {pressure:.1f} {speed:.1f} {direction:.0f}"
+    last_sent[station.id] = dict(zip(QUANTITIES, text.split()))
+    return text
+
+
+def rounded(sent):
+    tenths = Decimal(sent).quantize(Decimal("0.1"), ROUND_HALF_UP)
+    return str(tenths) if tenths else "0.0"
 
 
 def fetch():
@@ -52,6 +66,7 @@ def check(text):
     for row in csv.DictReader(io.StringIO(text)):
         fault = by_id[row["station"]].fault
         assert (row["value"] == "") == (row["status"] == "rejected"), row
+        assert row["value"] in ("", rounded(last_sent[row["station"]][row["quantity"]])), row
         assert row["status"] != "rejected" or row["reason"] and row["detail"], row
         if FAULTS.get(fault) == row["quantity"]:
             assert row["status"] == "rejected", (fault, row)
