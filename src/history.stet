@@ -213,6 +213,35 @@ pub proof fn wavering_is_never_stuck(
   }
 }
 
+// If a sensor sends only tenths, the run alone says whether it's stuck.
+pub proof fn tenths_are_stuck_by_their_run(
+  history: History,
+  quantity: Quantity,
+  height: Height,
+  window_start: Moment,
+) {
+  require is_oldest_first(history)
+  require every (_, report) in history {
+    if report.values.as_sent(quantity) is some(sent) { sent.units % 10 == 0 }
+  }
+
+  claim if latest_reading(history, quantity, height, window_start) is some(reading)
+      and reading.finding is not :impossible | :calm {
+    samples = samples_in(without_glitches(history, quantity, reading.value), quantity, height)
+    (reading.finding is :stuck(_)) == has_stopped(quantity, samples)
+  }
+
+  if latest_reading(history, quantity, height, window_start) is some(reading)
+      and history.find_last_where(((_, report)) => report.values.of(quantity) is not none)
+        is some(last) {
+    samples_end_with(history, last, quantity, height, reading.value)
+    run_has_earlier_report(history[..last], quantity, height, Sample {
+      time: reading.time,
+      value: reading.value,
+    })
+  }
+}
+
 // ## The rules, for claims
 // Their limits are written out again, so that a slip in the code can't change both.
 

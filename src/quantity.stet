@@ -11,11 +11,15 @@ pub type Hundredths = Decimal(2)
 pub type SentValue = Hundredths where -1_000_000 <= it <= 1_000_000
 
 pub fn rounded(sent: SentValue) -> Value {
-  // It's the nearest tenth, and a half goes away from zero.
-  spec excess = result.units * 10 - sent.units
-  claim if sent >= 0 { -5 < excess <= 5 } else { -5 <= excess < 5 }
+  claim is_nearest_tenth(result, sent)
 
   Tenths.units(sent.div(10, :half_up).units)
+}
+
+// A half goes away from zero.
+pub spec fn is_nearest_tenth(value: Value, sent: SentValue) -> Bool {
+  excess = value.units * 10 - sent.units
+  if sent >= 0 { -5 < excess <= 5 } else { -5 <= excess < 5 }
 }
 
 pub fn in_hundredths(value: Value) -> SentValue {

@@ -3,7 +3,7 @@ import time
 import ./history { Finding, History, Reading }
 import ./jury { Panel }
 import ./leaning { Test }
-import ./quantity { AirTemperature, Quantity, Value }
+import ./quantity { AirTemperature, is_nearest_tenth, Quantity, Value }
 import ./record { Bias, Biases, Tests }
 import ./screening { Verdict }
 import ./stations { Network, Station }
@@ -51,8 +51,8 @@ pub fn build(
     }
   }
 
-  // Whatever the screening does, the model is only given what the station last sent, and never an
-  // impossible value or one from a sensor that has stopped.
+  // Whatever the screening does, the model is only given what the station last sent, rounded, and
+  // never an impossible value or one from a sensor that has stopped.
   claim every quantity: Quantity {
     rows = result[Int(quantity) * count..(Int(quantity) + 1) * count]
     every i, row in rows { is_safe_for_model(row, histories[i], window_start) }
@@ -121,7 +121,8 @@ spec fn is_safe_for_model(row: Row, reports: History, window_start: Moment) -> B
       is some((time, latest))
     and row.time == time
     and time > window_start
-    and latest.values.of(row.quantity) == value
+    and latest.values.as_sent(row.quantity) is some(sent)
+    and is_nearest_tenth(value, sent)
     and history.is_in_range(row.quantity, value, height)
     and not (history.is_oldest_first(reports)
       and history.is_stuck_at(value, reports, row.quantity, height))

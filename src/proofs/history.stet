@@ -96,3 +96,16 @@ proof fn waver_breaks_run(quantity: Quantity, earlier: [Sample], latest: Sample)
     if is_waver(earlier[i], latest) { not has_stopped(quantity, earlier + [latest]) }
   }
 }
+
+// A run's first value came from an earlier report.
+proof fn run_has_earlier_report(
+  reports: [(Moment, Observation)],
+  quantity: Quantity,
+  height: Height,
+  latest: Sample,
+) {
+  spec earlier = samples_in(without_glitches(reports, quantity, latest.value), quantity, height)
+  claim if has_stopped(quantity, earlier + [latest]) {
+    any (_, report) in reports { report.values.of(quantity) == latest.value }
+  }
+}
