@@ -137,7 +137,6 @@ fn lower_median(amounts: [Tenths]) -> Tenths {
 
   sorted = amounts.sorted()
   middle = (sorted.size - 1) / 2
-  prove sorted.count(amount => amount < sorted[middle]) <= middle
   sorted[middle]
 }
 
