@@ -44,14 +44,14 @@ The list of stations is read at startup, and may have up to 2,000. Heights are i
 
 Some sites really differ, such as a lighthouse in a warm sea. So the list may have a column `exempt`, with any of `temperature`, `pressure`, `wind_speed` and `wind_direction` between spaces. Those sensors are screened and tested like others, but are never biased. Any other word there stops the server.
 
-Data from an earlier release opens, with empty records if it kept none. If it didn't mark which values it withheld as biased, those stay out of their sensors' past, and a wavering sensor that it called `stuck` stays so until it gives a new value. It refuses the data once that has a test or a mark that it doesn't know, so take a backup first if you may go back.
+Data from an earlier release opens, with empty records if it kept none. If it didn't mark which values it withheld as biased, those stay out of their sensors' past, and a wavering sensor that it called `stuck` stays so until it gives a new value. A release that took only one decimal refuses the data once this one has opened it, so take a backup first if you may go back.
 
 ## Sending reports
 A report is one datagram:
 
     OBS STATION TIME TEMPERATURE PRESSURE SPEED DIRECTION SIGNATURE
 
-The time is RFC 3339. The values are in °C, hPa at the station's own height, m/s and degrees, each with at most one decimal, or `-` if there's none. The signature is the HMAC-SHA-256, in hex and under the station's key, of all that comes before the last space.
+The time is RFC 3339. The values are in °C, hPa at the station's own height, m/s and degrees, each with at most two decimals, or `-` if there's none. Zeros at the end make no difference, so 1013.2, 1013.20 and 1013.200 are the same, but 1013.255 is malformed. The signature is the HMAC-SHA-256, in hex and under the station's key, of all that comes before the last space, just as it's sent.
 
 Send it again until a reply comes, and after `ERR down`. All replies but the last two go on with the station and the time.
 
@@ -70,6 +70,8 @@ Send it again until a reply comes, and after `ERR down`. All replies but the las
 Send the line `GET latest`, or `GET` and a cutoff in RFC 3339. The reply is the line `OK CUTOFF SIZE` and then that many bytes of CSV. Otherwise it's `ERR no_set`, `ERR down`, `ERR busy` or `ERR malformed`, and the last two close the connection.
 
 The columns are `station,latitude,longitude,height,quantity,time,value,status,reason,detail`. There's a row for each station and quantity, about its latest reading since the previous cutoff, and from at most an hour before this one. The detail is for people, and names the neighbors that were heard.
+
+A `value` has one decimal. It's the reading rounded to the nearest tenth, and a half away from zero, so 1013.25 is given as 1013.3, -5.25 as -5.3 and -0.04 as 0.0.
 
 | Status | Has a value | Reason |
 |-|-|-|
@@ -94,6 +96,8 @@ cutoff,quantity,lean,offset
 ```
 
 ## How a reading is screened
+Readings are screened and tested once they're rounded, so a verdict can be checked against the numbers in the sets. There's one exception: a sensor isn't called stuck at a value that it hasn't sent before, even if that's new only in its hundredths.
+
 Each quantity is screened by itself, so an iced thermometer doesn't cost a station its pressure. But a direction is withheld whenever its report's speed shows a calm.
 
 1. **Its own past.** An impossible or stuck reading is rejected at once. A sudden jump is noted. A value that was withheld as `biased` counts in that past as an accepted one does, so the sensor can jump from it, and it shows that the sensor has moved. Whatever else an earlier set rejected is left out, except in finding that the sensor is stuck. A sensor that jumps away from one value and comes straight back to it has only *spiked*, and is still stuck.
@@ -122,12 +126,12 @@ This has its limits:
 - Real weather at one station alone, if it lasts most of the period, looks like a bias.
 
 ## What's proved, and what's tested
-These are proved for any reports and any list of stations. A *sound* reading is one that isn't impossible, stuck, withheld as biased or a direction in a calm.
+These are proved for any reports and any list of stations. A *sound* reading is one that isn't impossible, stuck, withheld as biased or a direction in a calm. Values are the rounded ones, unless they're said to be as sent.
 
 **A sensor's own checks**
 - The reading that's screened is the sensor's latest in the window, unless a set has already rejected it.
-- It's found impossible exactly when it's outside the range, and otherwise calm exactly when it's a direction in too little wind. Any other is found stuck exactly when it ends a run of four or more equal values that spans at least four hours, for a thermometer, or six for the rest. Impossible and calm values don't break the run, nor those rejected for any reason but bias, nor spikes, which are jumps from the run's last value before them. Each of the three faults is rejected with its own reason.
-- It's never found stuck at a value that the sensor hasn't given before. Nor is it if the sensor gave a different value within 1.5 of it in the last four hours, unless that was impossible, calm or rejected for any reason but bias.
+- It's found impossible exactly when it's outside the range, and otherwise calm exactly when it's a direction in too little wind. Any other is found stuck exactly when it ends a run of four or more equal values that spans at least four hours, for a thermometer, or six for the rest, and the sensor has sent that value before, to the hundredth. For a sensor that sends only tenths, the run alone decides. Impossible and calm values don't break the run, nor those rejected for any reason but bias, nor spikes, which are jumps from the run's last value before them. Each of the three faults is rejected with its own reason.
+- It's never found stuck at a value that the sensor hasn't given before, rounded or as sent. Nor is it if the sensor gave a different rounded value within 1.5 of it in the last four hours, unless that was impossible, calm or rejected for any reason but bias.
 - Unless it's stuck, whether it has jumped, and from where, is the same as if its sensor's biased values had been accepted, and its other rejected ones never sent.
 - A neighbor's comparison with it, in the vote or in a test, is the same as if its sensor's rejected values, biased or not, had never been sent.
 
@@ -149,11 +153,12 @@ These are proved for any reports and any list of stations. A *sound* reading is 
 
 **The set**
 - It's made from each station's own stored reports of the 12 hours up to the cutoff, all of them and in order.
-- It has one row for each station and quantity, with that sensor's time, value, verdict and reason. Only an accepted or unchecked row has a value, so that's never impossible or stuck.
+- It has one row for each station and quantity, with that sensor's time, value, verdict and reason. Only an accepted or unchecked row has a value, so that's never impossible or stuck. It's the sensor's latest value as sent, rounded to the nearest tenth, and a half away from zero.
 - Only temperatures that the set accepts are used to adjust its pressures.
 - What's saved is CSV that reads back as those rows, and each reading that it rejects is marked in the same change. Just those that it withholds as biased are marked as such. That change records the set's tests and no others, and drops none from its period.
 
 **The server**
+- Any number from -1,000,000 to 1,000,000 that's written with two decimals, as in -5.24, is read as exactly that value.
 - A datagram is saved only if it has the HMAC of its text under the key that's held for the station it names.
 - No change to the store edits or removes a published set, edits a report, takes back a rejection or its mark as biased, or drops a report that's under 16 hours old. Those are also checked on every change.
 - No change edits a test, or records one except along with its set. That's checked on every change too.
@@ -166,8 +171,9 @@ The rest is only tested:
 - Whether two readings agree, beyond the cases above, and what counts as sharing a jump. So is what counts as a jump, except in finding spikes, and so that a biased sensor's sharp change is found to be one.
 - Which readings are the worst, and that a contradicted reading is withheld when its dissenters don't back one another. If the vote never settles, it's published as `disputed`.
 - That a set marks no reading that it didn't reject, and that every accepted temperature is used for the pressures.
-- Reading a datagram's fields and the list of stations, that an error in that list quotes no key, and the CSV's header, places and details.
+- That the values and marks of an earlier release's reports are kept as they're upgraded.
+- The rest of reading a datagram's fields, reading the list of stations, that an error in that list quotes no key, and the CSV's header, places and details.
 - The reply to `RECORD`, and that old tests are cleared out.
 - When the cutoffs and their windows are, the replies to stations and modelers, and that acknowledged reports, fetched sets and their tests survive crashes, power failures and a bad disk.
 
-test/cold_front.py sends a cold front and six kinds of fault through the built server, with 2,000 stations. slow/every_minute.sh does so with 12 hours of a report each minute, which takes about 280 MB, and 4 to 6 seconds to restart and publish three sets. test/steady_errors.py gives a ninth of 2,000 stations a steady error, ends with a cold snap, and checks two sets and every record. The largest records, with a cutoff each minute for 48 hours at 2,000 stations, were tried once by hand. They took about 200 MB, 6 seconds to start and 1.6 seconds for each set, during which reports wait. No real observations have been tried.
+test/cold_front.py sends a cold front and six kinds of fault through the built server, with 2,000 stations, half of which send two decimals. slow/every_minute.sh does so with 12 hours of a report each minute, which takes about 280 MB, and 4 to 6 seconds to restart and publish three sets. test/steady_errors.py gives a ninth of 2,000 stations a steady error, ends with a cold snap, and checks two sets and every record. The largest records, with a cutoff each minute for 48 hours at 2,000 stations, were tried once by hand. They took about 200 MB, 6 seconds to start and 1.6 seconds for each set, during which reports wait. No real observations have been tried.
