@@ -126,11 +126,14 @@ This has its limits:
 - Real weather at one station alone, if it lasts most of the period, looks like a bias.
 
 ## What's proved, and what's tested
-These are proved for any reports and any list of stations. A *sound* reading is one that isn't impossible, stuck, withheld as biased or a direction in a calm. Values are the rounded ones, unless they're said to be as sent.
+These are proved for any reports and any list of stations. A *sound* reading is one that isn't impossible, stuck, withheld as biased or a direction in a calm. Values are the rounded ones, unless they're said to be as sent. A sensor's past is just the 12 hours up to the cutoff.
 
 **A sensor's own checks**
 - The reading that's screened is the sensor's latest in the window, unless a set has already rejected it.
-- It's found impossible exactly when it's outside the range, and otherwise calm exactly when it's a direction in too little wind. Any other is found stuck exactly when it ends a run of four or more equal values that spans at least four hours, for a thermometer, or six for the rest, and the sensor has sent that value before, to the hundredth. For a sensor that sends only tenths, the run alone decides. Impossible and calm values don't break the run, nor those rejected for any reason but bias, nor spikes, which are jumps from the run's last value before them. Each of the three faults is rejected with its own reason.
+- It's `impossible` exactly when it's outside the range. Failing that, it's `calm` exactly when it's a direction in too little wind.
+- Any other is `stuck` exactly when both of these hold:
+  - It ends a run of four or more equal values, which spans at least four hours for a thermometer, or six for the rest. Any different value breaks the run, unless it was a spike, impossible, calm or rejected for any reason but bias.
+  - The sensor has sent it before, to the hundredth. For a sensor that sends only tenths, the run alone decides. But an iced one whose hundredths flicker goes free at each new value.
 - It's never found stuck at a value that the sensor hasn't given before, rounded or as sent. Nor is it if the sensor gave a different rounded value within 1.5 of it in the last four hours, unless that was impossible, calm or rejected for any reason but bias.
 - Unless it's stuck, whether it has jumped, and from where, is the same as if its sensor's biased values had been accepted, and its other rejected ones never sent.
 - A neighbor's comparison with it, in the vote or in a test, is the same as if its sensor's rejected values, biased or not, had never been sent.
@@ -139,21 +142,23 @@ These are proved for any reports and any list of stations. A *sound* reading is 
 - A station's neighbors are exactly the other stations within 100 km, or the nearest 64, each once and nearest first.
 - A sound reading's verdict rests on exactly its eight nearest neighbors whose readings the set keeps. Each opinion is the comparison of those two stations' readings. So a rejected reading is never among them.
 - It's accepted exactly when two of them agree, and it's never voted out by fewer than three. So it's unchecked if its station has fewer than two neighbors, and isn't rejected if it has fewer than three.
-- A cold snap is accepted whatever the other stations say, if each of its readings is sound, and agrees with two more of them among its station's eight nearest neighbors.
-- A sound reading is rejected if three neighbors in such a group disagree with it, and at most one neighbor agrees. Those beyond the group's eighth nearest member don't count.
+- Sound readings *back one another* if each agrees with two more of them among its station's eight nearest neighbors. Such a group is accepted, whatever the other stations say. It may be a cold snap, or three sensors with the same fault.
+- A sound reading is rejected if three neighbors in such a group disagree with it, and at most one neighbor of any kind agrees. Neighbors beyond the group's eight nearest members don't count.
 - Equal readings at one height agree. At one height, a thermometer that hasn't jumped agrees with one within 4 °C, and not with one that's over 9 °C away within the hour.
 - At one height and within the hour, a thermometer that has jumped agrees with one that's within 4 °C of its new value and over 9 °C from its old one. It agrees with one that's over 9 °C away only if that one had read within 9 °C of its old value.
-- The vote always ends.
+- The vote always ends, since it stops after four rounds, settled or not.
+
+A bad reading isn't always withheld if the neighbors that disagree with it don't back one another. When their vote doesn't settle, it may be published as `disputed`, with its value, however far off it is. REVIEWS.md has a case.
 
 **Tests and bias**
 - Just the readings that aren't impossible, stuck, calm or a jump are tested, each against exactly its eight nearest neighbors whose readings the set keeps, if there are three. So a rejected reading, biased or not, never counts in another sensor's test.
 - A test's lean and offset are exactly as described above, by the same gap and usual room as in the vote. A reading never leans if two of those neighbors are within half the room of it.
-- A sensor is found biased exactly by the rule above, from all of its own station's stored tests of the period. So it never is without a lean that's half the period old, nor after three level tests running.
+- A sensor is found biased exactly by the rule above, from all of its own station's stored tests of the period. So it never is without a lean that's half the period old, nor while its latest three tests are level.
 - Its reading is then rejected as `biased`, unless it's impossible, stuck, calm or a jump, the sensor is exempt or its station has fewer than three neighbors on the list. No other reading is.
 
 **The set**
 - It's made from each station's own stored reports of the 12 hours up to the cutoff, all of them and in order.
-- It has one row for each station and quantity, with that sensor's time, value, verdict and reason. Only an accepted or unchecked row has a value, so that's never impossible or stuck. It's the sensor's latest value as sent, rounded to the nearest tenth, and a half away from zero.
+- It has one row for each station and quantity, with that sensor's time, value, verdict and reason. Only an accepted or unchecked row has a value, so that's never impossible, or stuck by the rule above. It's the sensor's latest value as sent, rounded to the nearest tenth, and a half away from zero.
 - Only temperatures that the set accepts are used to adjust its pressures.
 - What's saved is CSV that reads back as those rows, and each reading that it rejects is marked in the same change. Just those that it withholds as biased are marked as such. That change records the set's tests and no others, and drops none from its period.
 
@@ -168,8 +173,9 @@ The proofs are about calls that return, and they take the store's word for its t
 
 The rest is only tested:
 - The formulas for distance and for height, which the claims share with the code. So the possible range of a pressure is proved only as that formula has it.
-- Whether two readings agree, beyond the cases above, and what counts as sharing a jump. So is what counts as a jump, except in finding spikes, and so that a biased sensor's sharp change is found to be one.
-- Which readings are the worst, and that a contradicted reading is withheld when its dissenters don't back one another. If the vote never settles, it's published as `disputed`.
+- Whether two readings agree, beyond the cases above. That includes every limit for pressure and wind, and how much extra room a shared jump gets.
+- Which changes are jumps, for a biased sensor or any other, and which neighbors share them. The limits for a jump are proved only in finding spikes.
+- Which readings are the worst, and so which are withheld when the neighbors don't back one another.
 - That a set marks no reading that it didn't reject, and that every accepted temperature is used for the pressures.
 - That the values and marks of an earlier release's reports are kept as they're upgraded.
 - The rest of reading a datagram's fields, reading the list of stations, that an error in that list quotes no key, and the CSV's header, places and details.
