@@ -46,3 +46,51 @@ These follow README.md or NOTES.md, or neither says. Each could hurt a user. The
 - 2,000 stations with 15 hours of a report each minute, killed while catching up on 48 sets. It then finished in 21 s, in about 300 MB, and the sets were the same after another restart.
 
 Data from earlier releases and a clock that's set wrong weren't tried.
+
+## 2027-01-07, of a82b01d
+A second look, at what the review above left out. One new bug, which was seen in the built server. The stations are as above, unless a case says otherwise.
+
+### Bug: a rejected reading still counts against its neighbors, and can cost them a cold snap
+**Input.** Ten stations report these temperatures. a has just iced over.
+
+| | a | b | c to g | h, i and j |
+|-|-|-|-|-|
+| 11:00 | -1.0 | -4.0 | -5.0 | -5.0 |
+| Noon | 0.0 | -4.0 | -5.0 | -20.0 |
+
+**Right answer.** At noon a is rejected, and h, i and j are `accepted`, `confirmed_jump`. Without a, each of the three has the other two among its eight nearest. SPEC.md says that a rejected reading is never used as evidence against a neighbor, and that a sharp change which enough neighbors confirm is accepted. Those are NOTES.md's rules 2 and 3.
+
+**What it did.** It rejected a, and withheld the whole cold snap too. No detail shows that a had a part in that:
+
+```
+a,temperature,,rejected,outlier,0.0 agrees with b; differs from c d e f g
+h,temperature,,rejected,jump,-20.0 jumped from -5.0; differs from b c d e f g
+i,temperature,,rejected,jump,-20.0 jumped from -5.0; differs from b c d e f g
+j,temperature,,rejected,jump,-20.0 jumped from -5.0; differs from b c d e f g
+```
+
+All three are `accepted`, `confirmed_jump`, if a sends nothing at noon, or sends 40.0, or -20.0. With 40.0 the set rejects a just as it does with 0.0, so their verdicts depend on the value of a rejected reading. It's the same with the stations 2 km apart on a line, in the order h b c d a e f g i j.
+
+**A smaller case,** with no jump. For one cutoff, a to e report 0.0, -5.0, -20.0, -20.0 and -34.0. The set rejects a and e, and publishes b's -5.0. If a sends nothing, it rejects b and publishes e's -34.0. The two sets should agree about b and e, since a is rejected.
+
+Neither case has a tie or a `disputed` row, as the first review's bug does. The claims allow both, since they say whose opinions a final verdict lists, and don't say that a rejected reading leaves it unchanged. It's rare. In 40 random networks of 2,000 stations, with fronts or patches of cold, taking away the 1,444 iced readings that were rejected changed no other status.
+
+### For the owner to decide
+These follow README.md or NOTES.md, or neither says. The worst come first.
+
+1. **Should a vane that's mounted backward be found biased?** One reads 20°, with neighbors at 190°, 195°, 205° and 210°, and all veer by 3° an hour. Its differences fall on both sides of 180°, so 15 hours of tests are all `level`, with an offset of -170.0. It's rejected as an `outlier` until two neighbors fall silent, and is then published. One that's turned by just 90° is `biased`, and stays withheld.
+2. **Should a report that's stamped just after the hour wait for the next set?** Six stations read -9 °C at 11:00, and a, b and c drop to -22 °C at noon. If a stamps its reports two seconds after the hour, the noon set accepts its hour-old -9.0, and rejects b and c as `jump`. That's so although a's -22 arrived in time for the wait.
+3. **Should the second of two faults get through in a small group?** Four stations read -20 °C, and then a jumps to 40.0 and b to 0.0. a is rejected, which leaves b just two dissenters. Its 0.0 is published as `unconfirmed_jump`.
+4. **Should hours without evidence count toward `stuck`?**
+   - A barometer sends 1000.0 at 06:00, is off the air while the pressure rises by 5 hPa and falls back, and sends 1000.0 at 11:58, 11:59 and noon. It's `stuck`, though its neighbors read the same.
+   - Four vanes read 270° at 04:00 and 05:00, swing around in a calm, and read 270° at 11:00 and noon. All four are `stuck`.
+5. **Should a restarted server be deaf until it has caught up?** With 2,000 stations, 12 hours of a report each minute, `--interval 1m` and 48 missed cutoffs, it answered no station for 85 s. The sets that fell due meanwhile were frozen before it heard the reports that were sent for them.
+6. **Should modelers that don't read be limited?** With a set of 3 MB, 600 connections that asked for it and read nothing took the server to 1.3 GB. It went on answering. Anyone who can reach the TCP address can do that.
+
+### What else was tried, and held
+- Data from four earlier releases (d51e36d, 52f097e, e65e4ed and faa98d6), each stopped both cleanly and by a kill, with 40 stations and 15 hours of reports. It opened, its sets stayed the same, and resent reports got `OK repeat`. For the last two, which kept records, all sets and records matched a run of today's program alone. Going back was refused with exit code 4, and did the data no harm.
+- A restart with the clock at 1970, or from 10 days behind to 10 years ahead, which was then put right. This was in the simulation, and not the built server. The earlier set and record stayed the same, and the next set had the saved reports. The exception is the one that README.md gives: with the clock 15 hours ahead, that set had been frozen early.
+- Restarts with other values of `--interval`, `--wait` and `--record`. No published set changed.
+- A disk that refused writes across two cutoffs, and then mended. Reports got `ERR down`, and the missed sets were then made, with the report that had been acknowledged.
+- Forty requests at once on a half-closed connection, a bad request behind a good one, and a modeler that took 99 s to read a set.
+- Stations on fells above a valley, with a fault at either height.
