@@ -409,10 +409,12 @@ test "a report outlasts a long pause, until its set has been made" {
 
 const midnight = noon - 12h
 
-// Starts the server at `first_cutoff`, with five stations in one place.
+const town_ids: List<Text> = ["a", "b", "c", "d", "e", "f", "g", "h", "i", "j"]
+
+// Starts the server at `first_cutoff`, with ten stations in one place.
 fn with_town(first_cutoff: Moment, scenario: fn()) {
   var list = "id,latitude,longitude,height,key\n"
-  for id in ["a", "b", "c", "d", "e"] { list.add("{id},65,25,0,{key_of(id)}\n") }
+  for id in town_ids { list.add("{id},65,25,0,{key_of(id)}\n") }
   scenarios.run(main, autostart: false, files: [("stations.csv", list)], () => {
     move_clock(first_cutoff - Clock.now())
     start(arguments)
@@ -658,5 +660,50 @@ test "a barometer that creeps by hundredths isn't stuck after a kill, but one th
     expect row_of(set, "a", "pressure") == "1013.2,unchecked,few_neighbors,"
     expect row_of(set, "b", "pressure")
       == ",rejected,stuck,1013.2 hasn't moved since 2027-01-07T06:00:00.000Z"
+  })
+}
+
+// ## The vote
+
+// Returns a cutoff's set, once the town's first stations have each sent one of these for it.
+fn set_at(cutoff: Moment, quantity: Quantity, values: [Tenths?]) -> Text {
+  skip_to(cutoff)
+  for i, value in values {
+    sent = value else continue
+    fields = Quantity.all.map(other => if other == quantity { sent.text() } else { "-" })
+    expect send_report(town_ids[i], cutoff, fields.join(" ")) == "OK saved"
+  }
+
+  skip_to(cutoff + 10m)
+  fetch("latest")
+}
+
+// Returns noon's set, after a mild hour. By then h and i have dropped to -20 °C.
+fn set_after_snap(a: Tenths?, j: Tenths) -> Text {
+  mild = List<Tenths?>.filled(5, -5.0)
+  _ = set_at(noon - 1h, :temperature, [some(Tenths(-1.0)), -4.0] + mild + [-5.0, -5.0, -5.0])
+  set_at(noon, :temperature, [a, -4.0] + mild + [-20.0, -20.0, j])
+}
+
+test "a cold snap is accepted, whatever a rejected station beside it reads" {
+  with_town(noon - 1h, () => {
+    (a, verdict) = each<(Tenths?, Str)>(
+      (0.0, ",rejected,outlier,"),
+      (40.0, ",rejected,jump,"),
+      (none, ",missing,"),
+    )
+    set = set_after_snap(a, j: -20.0)
+    expect row_of(set, "a").starts_with(verdict)
+    for station in town_ids[1..7] { expect row_of(set, station).contains(",accepted,,") }
+    for station in town_ids[7..] {
+      expect row_of(set, station).starts_with("-20.0,accepted,confirmed_jump,")
+    }
+  })
+}
+
+test "two stations beside a rejected one still aren't enough for a cold snap" {
+  with_town(noon - 1h, () => {
+    set = set_after_snap(a: 0.0, j: -5.0)
+    for station in ["h", "i"] { expect row_of(set, station).starts_with(",rejected,jump,") }
   })
 }
