@@ -103,6 +103,24 @@ spec fn have_fallen(group: [Bool], opinions: [List<Opinion>], stands: [Bool]) ->
   }
 }
 
+spec fn heard_from(opinions: [Opinion], stands: [Bool]) -> [Opinion] {
+  first_eight(opinions.filter(opinion => stands.get(opinion.neighbor) == true))
+}
+
+spec fn is_confirmed(opinions: [Opinion], stands: [Bool]) -> Bool {
+  heard_from(opinions, stands).count(opinion => opinion.comparison.agrees) >= 2
+}
+
+// Whether `kept` is the readings that stand and some more, each of which it would confirm.
+pub spec fn puts_back_group(kept: [Bool], opinions: [List<Opinion>], stands: [Bool]) -> Bool {
+  stands.size == opinions.size
+    and all_stand(stands, kept)
+    and (any i in 0..kept.size { kept[i] and not stands[i] })
+    and every i in 0..kept.size {
+      if kept[i] and not stands[i] { is_confirmed(opinions[i], kept) }
+    }
+}
+
 // Returns whether each reading stands, given its neighbors' opinions of it.
 pub fn deliberate(opinions: [List<Opinion>]) -> List<Bool> {
   claim terminates
@@ -110,6 +128,9 @@ pub fn deliberate(opinions: [List<Opinion>]) -> List<Bool> {
 
   // Every reading that falls is contradicted by those that stand.
   claim every i in 0..opinions.size { result[i] or panel_for(opinions[i], result).contradicts() }
+
+  // No readings fall that would each be confirmed if they were put back together.
+  claim every kept: List<Bool> { not puts_back_group(kept, opinions, result) }
 
   // A cold snap stands and is confirmed, whatever the stations outside it say.
   claim every group: List<Bool> {

@@ -117,15 +117,21 @@ pub fn screen(
     }
   }
 
+  // No readings are voted out that would each be accepted if they were put back together.
+  claim every kept: List<Bool> {
+    all_opinions = opinions_at(network, quantity, sites_of(network, readings, air))
+    not jury.puts_back_group(kept, all_opinions, not_voted_out(result))
+  }
+
   sites = sites_of(network, readings, air)
-  opinions =
-    List.filled_by(sites.size, i => opinions_of(sites[i], network.neighbors[i], quantity, sites))
+  opinions = opinions_at(network, quantity, sites)
   stands = jury.deliberate(opinions)
   verdicts = List.filled_by(
     readings.size,
     i => verdict_on(readings[i], stands[i], jury.panel_for(opinions[i], stands)),
   )
 
+  prove not_voted_out(verdicts) == stands
   prove every j in 0..sites.size {
     (verdicts[j] is :accepted(_) | :unchecked(_)) == (sites[j] is not none and stands[j])
   }
@@ -154,6 +160,10 @@ spec fn evidence_for(verdict: Verdict) -> [Opinion] {
     :accepted(panel) | :unchecked(panel) | :rejected(:contradicted(panel)) => panel.opinions
     :missing | :rejected(_) => []
   }
+}
+
+spec fn not_voted_out(verdicts: [Verdict]) -> [Bool] {
+  verdicts.map(verdict => verdict is not :rejected(:contradicted(_)))
 }
 
 spec fn witnesses(opinions: [Opinion]) -> [Size] { opinions.map(opinion => opinion.neighbor) }
@@ -260,6 +270,12 @@ fn site_of(latest: Reading?, height: Height, air: AirTemperature?) -> Site? {
     :steady | :jump(_) => Site { reading, height, air }
     :impossible | :stuck(_) | :calm | :biased(_) => none
   }
+}
+
+fn opinions_at(network: Network, quantity: Quantity, sites: [Site?]) -> List<List<Opinion>> {
+  require sites.size == network.stations.size
+
+  List.filled_by(sites.size, i => opinions_of(sites[i], network.neighbors[i], quantity, sites))
 }
 
 fn opinions_of(
