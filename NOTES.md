@@ -7,8 +7,8 @@
 Rules 1 to 11 are about the rounded readings, except for 7 and 8, which are about what the station sent.
 
 1. An impossible value, or one from a sensor that has stopped moving, never reaches the model. Such a sensor is `stuck`, biased or not. A spike doesn't let such a sensor's value reach it, or count as evidence about a neighbor, wherever the spike falls between the cutoffs.
-2. A rejected reading, biased or not, is never evidence for or against a neighbor, in its own set or a later one.
-3. A sharp change that enough neighbors confirm is accepted, however long its sensor has been biased. A change is sharp if it's a jump, as defined below.
+2. A rejected reading, biased or not, is never evidence for or against a neighbor, in its own set or a later one. It can only tip a choice between readings, where those that remain would outvote whichever was withheld.
+3. A sharp change that enough neighbors confirm is accepted, however long its sensor has been biased, and even with a rejected reading beside it. A change is sharp if it's a jump, as defined below. A set never votes out readings that would each be accepted if they were put back together, among those that it keeps.
 4. A station with too few neighbors is marked unchecked. It's neither passed as good nor voted out. It's never biased if it has fewer than three on the list, but stays biased for a time if they only fall silent.
 5. Every rejection comes with its reason.
 6. A published set never changes, whatever arrives late and however the server stops.
@@ -48,6 +48,7 @@ Rules 1 to 11 are about the rounded readings, except for 7 and 8, which are abou
 - "Too few" counts a station's neighbors, and not those that confirm its sharp change. One that enough of them contradict is rejected.
 - An unchecked reading keeps its value, and counts as a neighbor's evidence, since it wasn't rejected.
 - If two readings are exactly as bad as each other, and each needs the other to be outvoted, both are published as `disputed`, with their values. Stations at -40, -20, -20 and 0 °C are such a case.
+- If two groups of readings could each be put back, but would crowd each other out, the stations' ids may decide which is.
 - A calm is judged by the report's own speed, even if that's rejected. So cups that are stuck at 0 have their direction withheld as `calm`.
 - The last one or two stations ahead of a front look just like iced ones, and may be withheld. Three faulty neighbors that agree with one another look just like a cold snap, and pass until they're found stuck.
 - The usual room for a test is the table's, with nothing more or less for a neighbor's jump. A neighbor's jump that the set keeps counts in a test, as an unchecked reading does.

@@ -103,7 +103,9 @@ Each quantity is screened by itself, so an iced thermometer doesn't cost a stati
 1. **Its own past.** An impossible or stuck reading is rejected at once. A sudden jump is noted. A value that was withheld as `biased` counts in that past as an accepted one does, so the sensor can jump from it, and it shows that the sensor has moved. Whatever else an earlier set rejected is left out, except in finding that the sensor is stuck. A sensor that jumps away from one value and comes straight back to it has only *spiked*, and is still stuck.
 2. **Its record.** Any other reading from a biased sensor is rejected too, unless it's a jump, which may be a cold snap.
 3. **Its neighbors.** It's compared, at sea level, with the eight nearest readings within 100 km that haven't been rejected. If two agree, it's accepted. Failing that, it's rejected if three disagree, and otherwise it's unchecked. A jump gets extra room from a neighbor that agreed before it and changed the same way. It gets only half the usual room from one that didn't change that way, and still reads as the station did before. A neighbor's rejected values, biased or not, never show how it changed.
-4. **The worst go first.** The borderline readings are then heard again without them, and a removed one is put back if those that remain don't contradict it.
+4. **The worst go first.** The borderline readings are then heard again without them, and a removed one is put back if those that remain don't contradict it. So is any group of removed readings that would each be accepted if they were put back together.
+
+Sometimes either of two readings could be withheld, and those that remain would outvote whichever was. With 0, -5, -20, -20 and -34 °C, it's the -5 or the -34. A rejected reading can tip such a choice: the -34 is withheld there, but the -5 is if the 0 isn't sent.
 
 NOTES.md has the thresholds.
 
@@ -140,13 +142,14 @@ These are proved for any reports and any list of stations. A *sound* reading is 
 
 **The vote**
 - A station's neighbors are exactly the other stations within 100 km, or the nearest 64, each once and nearest first.
-- A sound reading's verdict rests on exactly its eight nearest neighbors whose readings the set keeps. Each opinion is the comparison of those two stations' readings. So a rejected reading is never among them.
+- A sound reading's verdict rests on exactly its eight nearest neighbors whose readings the set keeps. Each opinion is the comparison of those two stations' readings. So a rejected reading is never among them, though it can tip a choice of which to keep.
 - It's accepted exactly when two of them agree, and it's never voted out by fewer than three. So it's unchecked if its station has fewer than two neighbors, and isn't rejected if it has fewer than three.
 - Sound readings *back one another* if each agrees with two more of them among its station's eight nearest neighbors. Such a group is accepted, whatever the other stations say. It may be a cold snap, or three sensors with the same fault.
+- No readings are voted out that would each be accepted if they were put back together, among those that the set keeps.
 - A sound reading is rejected if three neighbors in such a group disagree with it, and at most one neighbor of any kind agrees. Neighbors beyond the group's eight nearest members don't count.
 - Equal readings at one height agree. At one height, a thermometer that hasn't jumped agrees with one within 4 °C, and not with one that's over 9 °C away within the hour.
 - At one height and within the hour, a thermometer that has jumped agrees with one that's within 4 °C of its new value and over 9 °C from its old one. It agrees with one that's over 9 °C away only if that one had read within 9 °C of its old value.
-- The vote always ends, since it stops after four rounds, settled or not.
+- The vote always ends, settled or not. How soon isn't proved, and its search for a group to put back has no limit.
 
 A bad reading isn't always withheld if the neighbors that disagree with it don't back one another. When their vote doesn't settle, it may be published as `disputed`, with its value, however far off it is. REVIEWS.md has a case.
 

@@ -121,6 +121,18 @@ pub spec fn puts_back_group(kept: [Bool], opinions: [List<Opinion>], stands: [Bo
     }
 }
 
+// Whether `kept` confirms the `members`, and each reading that it adds to those that stand.
+spec fn completes_group(
+  kept: [Bool],
+  opinions: [List<Opinion>],
+  stands: [Bool],
+  members: [Size],
+) -> Bool {
+  stands.size == opinions.size and all_stand(stands, kept) and every i in 0..kept.size {
+    if members.has(i) or (kept[i] and not stands[i]) { is_confirmed(opinions[i], kept) }
+  }
+}
+
 // Returns whether each reading stands, given its neighbors' opinions of it.
 pub fn deliberate(opinions: [List<Opinion>]) -> List<Bool> {
   claim terminates
@@ -167,6 +179,7 @@ pub fn deliberate(opinions: [List<Opinion>]) -> List<Bool> {
     if not reconsider(opinions, edit stands) { break }
   }
 
+  put_back(opinions, edit stands)
   stands
 }
 
@@ -254,4 +267,126 @@ fn reconsider(opinions: [List<Opinion>], edit stands: List<Bool>) -> Bool {
     stands = next
     has_restored = true
   }
+}
+
+// Puts back the removed readings that those still standing don't outvote, alone or in a group. A
+// cold snap can fall one station at a time, if a reading that's removed later took the place of a
+// supporter on their panels, and no member can then come back without the others.
+fn put_back(opinions: [List<Opinion>], edit stands: List<Bool>) {
+  require stands.size == opinions.size
+  claim all_stand(old stands, stands)
+  claim every i in 0..opinions.size { stands[i] or panel_for(opinions[i], stands).contradicts() }
+  claim every kept: List<Bool> { not puts_back_group(kept, opinions, stands) }
+  claim every group: List<Bool> {
+    if all_stand(group, old stands) and have_fallen(group, opinions, old stands) {
+      have_fallen(group, opinions, stands)
+    }
+  }
+
+  loop {
+    decreases stands.count(is_standing => not is_standing)
+    invariant every group: List<Bool> {
+      if all_stand(group, old stands) and have_fallen(group, opinions, old stands) {
+        all_stand(group, stands) and have_fallen(group, opinions, stands)
+      }
+    }
+
+    _ = reconsider(opinions, edit stands)
+    stands = with_group(opinions, stands) else return
+    proof outvoted_are_unconfirmed(opinions, stands)
+  }
+}
+
+// Returns `stands` with some removed readings put back, each of which is then confirmed, if there
+// are any such.
+fn with_group(opinions: [List<Opinion>], stands: [Bool]) -> List<Bool>? {
+  require stands.size == opinions.size
+  claim if result is some(kept) {
+    puts_back_group(kept, opinions, stands)
+  } else {
+    every kept: List<Bool> { not puts_back_group(kept, opinions, stands) }
+  }
+
+  fallen = List<Size>.filled_by(stands.size, i => i).filter(i => not stands[i])
+  grow_group(opinions, stands, [], fallen, List.filled(stands.size, true))
+}
+
+// `stands` already has the `members` put back. Adds one of the `candidates`, and then whichever
+// `allowed` readings it takes to confirm every member. Each choice has to be tried, since putting
+// back one reading can push another's supporter off its panel.
+fn grow_group(
+  opinions: [List<Opinion>],
+  stands: [Bool],
+  members: [Size],
+  candidates: [Size],
+  take allowed: List<Bool>,
+) -> List<Bool>? {
+  require stands.size == allowed.size == opinions.size
+  proved require every i in members { i < stands.size and stands[i] }
+  proved require every i in candidates { i < stands.size and not stands[i] }
+  decreases stands.count(is_standing => not is_standing)
+  claim terminates
+  claim if result is some(kept) {
+    completes_group(kept, opinions, stands, members) and any i in candidates { kept[i] }
+  } else {
+    every kept: List<Bool> {
+      if completes_group(kept, opinions, stands, members) and all_stand(kept, old allowed) {
+        every i in candidates { not kept[i] }
+      }
+    }
+  }
+
+  for at, candidate in candidates {
+    invariant allowed.size == stands.size
+    invariant every kept: List<Bool> {
+      if completes_group(kept, opinions, stands, members) and all_stand(kept, old allowed) {
+        all_stand(kept, allowed) and every i in candidates[..at] { not kept[i] }
+      }
+    }
+
+    if not allowed[candidate] { continue }
+    var trial = copy stands
+    trial[candidate] = true
+    group = members + [candidate]
+
+    // The member with the fewest left to turn to goes first, so that a dead end is soon found.
+    wanted = group
+        .filter(member => not panel_for(opinions[member], trial).confirms())
+        .map(member => fallen_supporters(opinions[member], trial, allowed))
+        .min_by(supporters => supporters.size)
+      else return trial
+
+    // allow(deep-input): each level puts back one more station's reading
+    if grow_group(opinions, trial, group, wanted, copy allowed) is some(kept) { return kept }
+    allowed[candidate] = false
+  }
+
+  none
+}
+
+// The `allowed` removed readings that agree with one, and would get on its panel if put back.
+fn fallen_supporters(opinions: [Opinion], stands: [Bool], allowed: [Bool]) -> List<Size> {
+  require stands.size == allowed.size
+  claim every i in result { i < stands.size and not stands[i] }
+  claim every kept: List<Bool> {
+    if all_stand(stands, kept) and all_stand(kept, allowed) and is_confirmed(opinions, kept) {
+      is_confirmed(opinions, stands) or any i in result { kept[i] }
+    }
+  }
+
+  var supporters = List<Size>(), heard = 0
+  for at, opinion in opinions {
+    invariant heard == standing_among(opinions[..at], stands)
+    invariant has_fallen_supporters(supporters, opinions[..at], stands, allowed)
+
+    if heard == panel_size { break }
+    if stands[opinion.neighbor] {
+      heard += 1
+    } else if opinion.comparison.agrees and allowed[opinion.neighbor] {
+      supporters.push(opinion.neighbor)
+    }
+  }
+
+  proof confirming_takes_one_of(supporters, opinions, stands, allowed)
+  supporters
 }

@@ -62,6 +62,15 @@ test "only the eight nearest are heard, and a fallen one makes room for the next
   expect fallen([20, 50, 50, 0, 0, 0, 0, 0, 0, 20, 20], neighbors) == [1, 2]
 }
 
+test "a group comes back together, once the reading that crowded out its supporters has fallen" {
+  expect fallen_in_town([0, -4, -5, -5, -5, -5, -5, -20, -20, -20]) == [0]
+}
+
+test "a group comes back without a fallen reading that would crowd it out again" {
+  // Station 10 agrees with 9, which would push it off the panel of 7.
+  expect fallen_in_town([0, -4, -5, -5, -5, -5, -5, -20, -23, -26, -23]) == [0, 9]
+}
+
 type Gap = Int where 41 <= it <= 44
 type Gaps = List<Gap> where 3 <= it.size <= 8
 

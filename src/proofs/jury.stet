@@ -64,3 +64,89 @@ proof fn dissent_stands(opinions: [Opinion], group: [Bool], stands: [Bool]) {
       opinion => group.get(opinion.neighbor) == true and not opinion.comparison.agrees
     )
 }
+
+// ## Groups
+
+proof fn outvoted_are_unconfirmed(opinions: [List<Opinion>], stands: [Bool]) {
+  claim every group: List<Bool> {
+    every i in 0..opinions.size {
+      if all_stand(group, stands) and is_outvoted(opinions[i], group) {
+        not is_confirmed(opinions[i], stands)
+      }
+    }
+  } by {
+    outvoted_is_contradicted(opinions[i], stands, heard_from(opinions[i], stands))
+  }
+}
+
+spec fn standing_among(opinions: [Opinion], stands: [Bool]) -> Int {
+  opinions.count(opinion => stands.get(opinion.neighbor) == true)
+}
+
+// Whether the list has each allowed supporter that has fallen, as far as the eighth that stands.
+spec fn has_fallen_supporters(
+  supporters: [Size],
+  opinions: [Opinion],
+  stands: [Bool],
+  allowed: [Bool],
+) -> Bool {
+  every at, opinion in opinions {
+    if standing_among(opinions[..at], stands) < 8
+        and opinion.comparison.agrees
+        and stands.get(opinion.neighbor) == false
+        and allowed.get(opinion.neighbor) == true {
+      supporters.has(opinion.neighbor)
+    }
+  }
+}
+
+proof fn confirming_takes_one_of(
+  supporters: [Size],
+  opinions: [Opinion],
+  stands: [Bool],
+  allowed: [Bool],
+) {
+  require has_fallen_supporters(supporters, opinions, stands, allowed)
+  claim every kept: List<Bool> {
+    if all_stand(stands, kept)
+        and all_stand(kept, allowed)
+        and every i in supporters { kept.get(i) != true } {
+      is_confirmed(opinions, stands) or not is_confirmed(opinions, kept)
+    }
+  } by {
+    others_add_no_support(supporters, opinions, stands, allowed, kept)
+  }
+}
+
+// Putting back any other readings can only push supporters off a panel.
+proof fn others_add_no_support(
+  supporters: [Size],
+  opinions: [Opinion],
+  stands: [Bool],
+  allowed: [Bool],
+  kept: [Bool],
+) {
+  require has_fallen_supporters(supporters, opinions, stands, allowed)
+  require all_stand(stands, kept), all_stand(kept, allowed)
+  require every i in supporters { kept.get(i) != true }
+  claim standing_among(opinions, kept) >= standing_among(opinions, stands)
+  claim heard_from(opinions, kept).count(opinion => opinion.comparison.agrees)
+    <= heard_from(opinions, stands).count(opinion => opinion.comparison.agrees)
+
+  if opinions.last() is some(last) {
+    nearer = opinions[..opinions.size - 1]
+    others_add_no_support(supporters, nearer, stands, allowed, kept)
+    prove opinions == nearer + [last]
+    one_more_is_heard(nearer, last, stands)
+    one_more_is_heard(nearer, last, kept)
+  }
+}
+
+proof fn one_more_is_heard(nearer: [Opinion], last: Opinion, stands: [Bool]) {
+  claim heard_from(nearer + [last], stands)
+    == if stands.get(last.neighbor) == true and standing_among(nearer, stands) < 8 {
+      heard_from(nearer, stands) + [last]
+    } else {
+      heard_from(nearer, stands)
+    }
+}
