@@ -707,3 +707,31 @@ test "two stations beside a rejected one still aren't enough for a cold snap" {
     for station in ["h", "i"] { expect row_of(set, station).starts_with(",rejected,jump,") }
   })
 }
+
+// a and d are exactly as bad as each other, and each needs the other to be outvoted.
+test "a tie doesn't spare a wild reading, and the others are judged as if it hadn't been sent" {
+  (quantity, tied, wild) = each<(Quantity, List<Tenths?>, List<Tenths?>)>(
+    (:temperature, [-25.0, -20.0, -20.0, -15.0], []),
+    (:temperature, [-25.0, -20.0, -20.0, -15.0], [40.0]),
+    (:temperature, [-25.0, -20.0, -20.0, -15.0], [0.0]),
+    (:temperature, [-25.0, -20.0, -20.0, -15.0], [40.0, -60.0]),
+    (:temperature, [-25.0, -20.0, -20.0, -15.0], [0.0, -40.0]),
+    (:wind_speed, [2.0, 8.0, 9.0, 15.0], [70.0]),
+  )
+  with_town(noon, () => {
+    set = set_at(noon, quantity, tied + wild)
+    for station in town_ids[4..4 + wild.size] {
+      expect row_of(set, station, quantity.name).starts_with(",rejected,outlier,")
+    }
+
+    for i, verdict in [
+      "disputed,differs from b c d",
+      "few_neighbors,agrees with c; differs from a d",
+      "few_neighbors,agrees with b; differs from a d",
+      "disputed,differs from a b c",
+    ] {
+      value = tied[i] else panic("it was sent")
+      expect row_of(set, town_ids[i], quantity.name) == "{value},unchecked,{verdict}"
+    }
+  })
+}
