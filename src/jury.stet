@@ -133,6 +133,50 @@ spec fn completes_group(
   }
 }
 
+spec fn is_contradicted(panel: [Opinion]) -> Bool {
+  panel.count(opinion => opinion.comparison.agrees) <= 1
+    and panel.count(opinion => not opinion.comparison.agrees) >= 3
+}
+
+// Whether the vote may end here, with nothing fallen that has to be put back.
+pub spec fn is_fair(stands: [Bool], opinions: [List<Opinion>]) -> Bool {
+  stands.size == opinions.size
+    and (every i in 0..stands.size {
+      stands[i] or is_contradicted(heard_from(opinions[i], stands))
+    })
+    and every kept: List<Bool> { not puts_back_group(kept, opinions, stands) }
+}
+
+// Whether a reading is less bad than a contradicted one, going by their panels.
+spec fn is_milder(panel: [Opinion], than: [Opinion]) -> Bool {
+  supporters = panel.count(opinion => opinion.comparison.agrees)
+  other_supporters = than.count(opinion => opinion.comparison.agrees)
+  not is_contradicted(panel)
+    or supporters > other_supporters
+    or (supporters == other_supporters
+      and total_gap(panel) * than.size < total_gap(than) * panel.size)
+}
+
+spec fn total_gap(panel: [Opinion]) -> Int { panel.sum(opinion => opinion.comparison.gap.units) }
+
+// Whether a reading stands, though it would be contradicted even without the dissenters that are as
+// bad as it is.
+pub spec fn is_spared(at: Int, opinions: [List<Opinion>], stands: [Bool]) -> Bool {
+  own = opinions.get(at) else return false
+  panel = heard_from(own, stands)
+  stands.get(at) == true
+    and is_contradicted(panel)
+    and panel.count(opinion => {
+      not opinion.comparison.agrees
+        and opinions.get(opinion.neighbor) is some(theirs)
+        and is_milder(heard_from(theirs, stands), panel)
+    }) >= 3
+}
+
+pub spec fn without(at: Int, stands: [Bool]) -> [Bool] {
+  if 0 <= at < stands.size { stands[..at] + [false] + stands[at + 1..] } else { stands }
+}
+
 // Returns whether each reading stands, given its neighbors' opinions of it.
 pub fn deliberate(opinions: [List<Opinion>]) -> List<Bool> {
   claim terminates
@@ -160,6 +204,11 @@ pub fn deliberate(opinions: [List<Opinion>]) -> List<Bool> {
         if is_outvoted(opinions[i], group) { not result[i] }
       }
     }
+  }
+
+  // So does any that three milder ones outvote, unless something would then have to be put back.
+  claim every i in 0..opinions.size {
+    if is_spared(i, opinions, result) { not is_fair(without(i, result), opinions) }
   }
 
   var stands = List.filled(opinions.size, true)

@@ -100,3 +100,20 @@ test "in an even dispute, nobody is thrown out" {
 
   expect deliberate(opinions) == [true, true, true, true]
 }
+
+// Few levels, which don't agree, so that there are ties. Each station hears all of the others.
+type Level = Int where 0 <= it <= 5
+type Levels = List<Level> where 3 <= it.size <= 7
+type Wildness = Int where 1_000 <= it <= 1_001
+
+test "wild readings fall, even if they tie, and the rest are judged as if they hadn't been sent" (
+  levels: Levels,
+  warm: Wildness,
+  cold: Wildness?,
+) {
+  values = levels.map(level => level * 5)
+  var wild: List<Int> = [warm]
+  if cold is some(depth) { wild.push(25 - depth) }
+  expect fallen_in_town(wild + values)
+    == List.filled_by(wild.size, i => Int(i)) + fallen_in_town(values).map(i => i + wild.size)
+}

@@ -123,6 +123,15 @@ pub fn screen(
     not jury.puts_back_group(kept, all_opinions, not_voted_out(result))
   }
 
+  // A reading that three milder ones outvote is rejected, whatever else is in dispute, unless some
+  // would then have to be put back.
+  claim every i in 0..result.size {
+    all_opinions = opinions_at(network, quantity, sites_of(network, readings, air))
+    if jury.is_spared(i, all_opinions, not_voted_out(result)) {
+      not jury.is_fair(jury.without(i, not_voted_out(result)), all_opinions)
+    }
+  }
+
   sites = sites_of(network, readings, air)
   opinions = opinions_at(network, quantity, sites)
   stands = jury.deliberate(opinions)
