@@ -20,6 +20,7 @@ Rules 1 to 11 are about the rounded readings, except for 7 and 8, which are abou
 12. No report is refused just for having two decimals.
 13. A value that a set gives is its station's reading, rounded to the nearest tenth, and a half away from zero.
 14. If every station sends at most one decimal, the replies, sets and records are as they were before two were taken.
+15. A tie between two readings never spares a worse one that the set's other readings outvote.
 
 ## Other rules that a user would notice
 | | Temperature, °C | Pressure, hPa | Speed, m/s | Direction, ° |
@@ -47,7 +48,7 @@ Rules 1 to 11 are about the rounded readings, except for 7 and 8, which are abou
 - Only a station's 64 nearest neighbors can be heard, however many of them are silent. Distances are rounded to a kilometer, and ties go by the stations' ids.
 - "Too few" counts a station's neighbors, and not those that confirm its sharp change. One that enough of them contradict is rejected.
 - An unchecked reading keeps its value, and counts as a neighbor's evidence, since it wasn't rejected.
-- If two readings are exactly as bad as each other, and each needs the other to be outvoted, both are published as `disputed`, with their values. Stations at -40, -20, -20 and 0 °C are such a case.
+- If two readings are exactly as bad as each other, and each needs the other to be outvoted, both are published as `disputed`, with their values. Stations at -40, -20, -20 and 0 °C are such a case. The same goes for more than two.
 - If two groups of readings could each be put back, but would crowd each other out, the stations' ids may decide which is.
 - A calm is judged by the report's own speed, even if that's rejected. So cups that are stuck at 0 have their direction withheld as `calm`.
 - The last one or two stations ahead of a front look just like iced ones, and may be withheld. Three faulty neighbors that agree with one another look just like a cold snap, and pass until they're found stuck.

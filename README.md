@@ -104,6 +104,9 @@ Each quantity is screened by itself, so an iced thermometer doesn't cost a stati
 2. **Its record.** Any other reading from a biased sensor is rejected too, unless it's a jump, which may be a cold snap.
 3. **Its neighbors.** It's compared, at sea level, with the eight nearest readings within 100 km that haven't been rejected. If two agree, it's accepted. Failing that, it's rejected if three disagree, and otherwise it's unchecked. A jump gets extra room from a neighbor that agreed before it and changed the same way. It gets only half the usual room from one that didn't change that way, and still reads as the station did before. A neighbor's rejected values, biased or not, never show how it changed.
 4. **The worst go first.** The borderline readings are then heard again without them, and a removed one is put back if those that remain don't contradict it. So is any group of removed readings that would each be accepted if they were put back together.
+5. **What's left in dispute.** Two readings that are exactly as bad as each other, and each need the other to be outvoted, are both published as `disputed`. They don't spare a worse one that three milder readings contradict, so with -25, -20, -20, -15 and 40 °C, the 40 is rejected. A reading is worse if it has no supporter where the other has one, and after that if its average gap from its neighbors is wider.
+
+A vote can also fail to settle without a tie, when withholding a reading would bring back others that clear it. It's then `disputed` too. With 12, 15, 9, 12, 3, 0, 6, 12, 12 and 0 °C in one place, that's the 6.
 
 Sometimes either of two readings could be withheld, and those that remain would outvote whichever was. With 0, -5, -20, -20 and -34 °C, it's the -5 or the -34. A rejected reading can tip such a choice: the -34 is withheld there, but the -5 is if the 0 isn't sent.
 
@@ -147,11 +150,12 @@ These are proved for any reports and any list of stations. A *sound* reading is 
 - Sound readings *back one another* if each agrees with two more of them among its station's eight nearest neighbors. Such a group is accepted, whatever the other stations say. It may be a cold snap, or three sensors with the same fault.
 - No readings are voted out that would each be accepted if they were put back together, among those that the set keeps.
 - A sound reading is rejected if three neighbors in such a group disagree with it, and at most one neighbor of any kind agrees. Neighbors beyond the group's eight nearest members don't count.
+- A sound reading that has at most one supporter, and three dissenters that are milder than it, is rejected, unless it or another would then have to be put back. So that holds beside a tie too.
 - Equal readings at one height agree. At one height, a thermometer that hasn't jumped agrees with one within 4 °C, and not with one that's over 9 °C away within the hour.
 - At one height and within the hour, a thermometer that has jumped agrees with one that's within 4 °C of its new value and over 9 °C from its old one. It agrees with one that's over 9 °C away only if that one had read within 9 °C of its old value.
 - The vote always ends, settled or not. How soon isn't proved, and its search for a group to put back has no limit.
 
-A bad reading isn't always withheld if the neighbors that disagree with it don't back one another. When their vote doesn't settle, it may be published as `disputed`, with its value, however far off it is. REVIEWS.md has a case.
+A bad reading isn't always withheld if the neighbors that disagree with it don't back one another. When their vote doesn't settle, it may be published as `disputed`, with its value, however far off it is. That takes too few milder dissenters, or a reading that would have to be put back without it.
 
 **Tests and bias**
 - Just the readings that aren't impossible, stuck, calm or a jump are tested, each against exactly its eight nearest neighbors whose readings the set keeps, if there are three. So a rejected reading, biased or not, never counts in another sensor's test.
@@ -178,7 +182,7 @@ The rest is only tested:
 - The formulas for distance and for height, which the claims share with the code. So the possible range of a pressure is proved only as that formula has it.
 - Whether two readings agree, beyond the cases above. That includes every limit for pressure and wind, and how much extra room a shared jump gets.
 - Which changes are jumps, for a biased sensor or any other, and which neighbors share them. The limits for a jump are proved only in finding spikes.
-- Which readings are the worst, and so which are withheld when the neighbors don't back one another.
+- That the worst readings go first, and so which are withheld when there's a choice. That includes withholding one beside a tie though another then comes back, and judging the rest as if it hadn't been sent.
 - That a set marks no reading that it didn't reject, and that every accepted temperature is used for the pressures.
 - That the values and marks of an earlier release's reports are kept as they're upgraded.
 - The rest of reading a datagram's fields, reading the list of stations, that an error in that list quotes no key, and the CSV's header, places and details.

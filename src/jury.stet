@@ -35,8 +35,7 @@ pub fn Panel.contradicts(self) -> Bool { not @confirms() and @dissenters() >= di
 pub fn panel_for(opinions: [Opinion], stands: [Bool]) -> Panel {
   claim every opinion in result.opinions { opinions.has(opinion) and stands[opinion.neighbor] }
   claim result.opinions.size <= opinions.size
-  claim result.opinions
-    == first_eight(opinions.filter(opinion => stands.get(opinion.neighbor) == true))
+  claim result.opinions == heard_from(opinions, stands)
   claim result.supporters() >= support_among(opinions, stands)
   claim every group: List<Bool> {
     if all_stand(group, stands) and is_outvoted(opinions, group) { result.contradicts() }
@@ -100,6 +99,15 @@ spec fn all_stand(group: [Bool], stands: [Bool]) -> Bool {
 spec fn have_fallen(group: [Bool], opinions: [List<Opinion>], stands: [Bool]) -> Bool {
   stands.size == opinions.size and every i in 0..opinions.size {
     if is_outvoted(opinions[i], group) { not stands[i] }
+  }
+}
+
+// Whether each group that holds together stands, and all that it outvotes has fallen.
+spec fn sides_with_groups(stands: [Bool], opinions: [List<Opinion>]) -> Bool {
+  every group: List<Bool> {
+    if holds_together(group, opinions) {
+      all_stand(group, stands) and have_fallen(group, opinions, stands)
+    }
   }
 }
 
@@ -183,7 +191,9 @@ pub fn deliberate(opinions: [List<Opinion>]) -> List<Bool> {
   claim result.size == opinions.size
 
   // Every reading that falls is contradicted by those that stand.
-  claim every i in 0..opinions.size { result[i] or panel_for(opinions[i], result).contradicts() }
+  claim every i in 0..opinions.size {
+    result[i] or is_contradicted(heard_from(opinions[i], result))
+  }
 
   // No readings fall that would each be confirmed if they were put back together.
   claim every kept: List<Bool> { not puts_back_group(kept, opinions, result) }
@@ -228,8 +238,21 @@ pub fn deliberate(opinions: [List<Opinion>]) -> List<Bool> {
     if not reconsider(opinions, edit stands) { break }
   }
 
-  put_back(opinions, edit stands)
-  stands
+  _ = put_back(opinions, edit stands)
+
+  // Exchanges could go on forever too, so the last passes allow none.
+  for _ in 0..max_rounds {
+    invariant is_fair(stands, opinions) and sides_with_groups(stands, opinions)
+
+    if not remove_spared(opinions, edit stands, may_exchange: true) { break }
+  }
+
+  loop {
+    decreases stands.count(is_standing => is_standing)
+    invariant is_fair(stands, opinions) and sides_with_groups(stands, opinions)
+
+    if not remove_spared(opinions, edit stands, may_exchange: false) { return stands }
+  }
 }
 
 // Having no supporter is worse than having one, and after that, a wider average gap is worse.
@@ -241,12 +264,18 @@ Severity is Ordered
 const gap_scale = panel_size * panel_size
 
 fn severity_of(panel: Panel) -> Severity? {
+  claim is_severity_of(result, panel.opinions)
+
   if not panel.contradicts() { return none }
   total_gap = panel.opinions.sum(opinion => opinion.comparison.gap)
   Severity {
     is_alone: panel.supporters() == 0,
     scaled_mean_gap: (total_gap * gap_scale).div(panel.opinions.size, :down),
   }
+}
+
+fn severities_of(panels: [Panel], stands: [Bool]) -> List<Severity?> {
+  List.filled_by(panels.size, i => if stands[i] { severity_of(panels[i]) } else { none })
 }
 
 // Removes each contradicted reading that has no worse one on its panel. The rest wait to be heard
@@ -269,8 +298,7 @@ fn remove_worst(opinions: [List<Opinion>], edit stands: List<Bool>) -> Bool {
   }
 
   panels = opinions.map(of_one => panel_for(of_one, stands))
-  severities =
-    List.filled_by(panels.size, i => if stands[i] { severity_of(panels[i]) } else { none })
+  severities = severities_of(panels, stands)
 
   var has_removed = false
   spec worst = worst_among(severities)
@@ -297,7 +325,11 @@ fn remove_worst(opinions: [List<Opinion>], edit stands: List<Bool>) -> Bool {
 fn reconsider(opinions: [List<Opinion>], edit stands: List<Bool>) -> Bool {
   require stands.size == opinions.size
   claim all_stand(old stands, stands)
-  claim every i in 0..opinions.size { stands[i] or panel_for(opinions[i], stands).contradicts() }
+  claim every i in 0..opinions.size {
+    stands[i] or is_contradicted(heard_from(opinions[i], stands))
+  }
+
+  claim if result { not is_fair(old stands, opinions) } else { stands == old stands }
   claim every group: List<Bool> {
     if all_stand(group, old stands) and have_fallen(group, opinions, old stands) {
       have_fallen(group, opinions, stands)
@@ -320,28 +352,31 @@ fn reconsider(opinions: [List<Opinion>], edit stands: List<Bool>) -> Bool {
 
 // Puts back the removed readings that those still standing don't outvote, alone or in a group. A
 // cold snap can fall one station at a time, if a reading that's removed later took the place of a
-// supporter on their panels, and no member can then come back without the others.
-fn put_back(opinions: [List<Opinion>], edit stands: List<Bool>) {
+// supporter on their panels, and no member can then come back without the others. Returns whether
+// any was put back.
+fn put_back(opinions: [List<Opinion>], edit stands: List<Bool>) -> Bool {
   require stands.size == opinions.size
-  claim all_stand(old stands, stands)
-  claim every i in 0..opinions.size { stands[i] or panel_for(opinions[i], stands).contradicts() }
-  claim every kept: List<Bool> { not puts_back_group(kept, opinions, stands) }
+  claim all_stand(old stands, stands) and is_fair(stands, opinions)
+  claim if result { not is_fair(old stands, opinions) } else { stands == old stands }
   claim every group: List<Bool> {
     if all_stand(group, old stands) and have_fallen(group, opinions, old stands) {
       have_fallen(group, opinions, stands)
     }
   }
 
+  var has_restored = false
   loop {
     decreases stands.count(is_standing => not is_standing)
+    invariant if has_restored { not is_fair(old stands, opinions) } else { stands == old stands }
     invariant every group: List<Bool> {
       if all_stand(group, old stands) and have_fallen(group, opinions, old stands) {
         all_stand(group, stands) and have_fallen(group, opinions, stands)
       }
     }
 
-    _ = reconsider(opinions, edit stands)
-    stands = with_group(opinions, stands) else return
+    if reconsider(opinions, edit stands) { has_restored = true }
+    stands = with_group(opinions, stands) else return has_restored
+    has_restored = true
     proof outvoted_are_unconfirmed(opinions, stands)
   }
 }
@@ -438,4 +473,83 @@ fn fallen_supporters(opinions: [Opinion], stands: [Bool], allowed: [Bool]) -> Li
 
   proof confirming_takes_one_of(supporters, opinions, stands, allowed)
   supporters
+}
+
+// Two readings that tie fall together, and all that needed them to be outvoted come back with them.
+// So this removes, one at a time, each that milder readings outvote by themselves, unless it would
+// be put back at once. With `may_exchange`, others may come back in its place. Returns whether any
+// was removed.
+fn remove_spared(opinions: [List<Opinion>], edit stands: List<Bool>, may_exchange: Bool) -> Bool {
+  require stands.size == opinions.size
+  proved require is_fair(stands, opinions) and sides_with_groups(stands, opinions)
+  claim is_fair(stands, opinions) and sides_with_groups(stands, opinions)
+  claim if result and not may_exchange {
+    stands.count(is_standing => is_standing) < (old stands).count(is_standing => is_standing)
+  }
+
+  claim if not result {
+    every i in 0..opinions.size {
+      if is_spared(i, opinions, stands) { not is_fair(without(i, stands), opinions) }
+    }
+  }
+
+  var is_tried = List.filled(stands.size, false), has_removed = false
+  loop {
+    decreases is_tried.count(was_tried => not was_tried)
+    invariant is_tried.size == stands.size == opinions.size
+    invariant is_fair(stands, opinions) and sides_with_groups(stands, opinions)
+    invariant if has_removed {
+      may_exchange
+        or stands.count(is_standing => is_standing) < (old stands).count(is_standing => is_standing)
+    } else {
+      stands == old stands and every i in 0..opinions.size {
+        if is_tried[i] { not is_fair(without(i, stands), opinions) }
+      }
+    }
+
+    worst = worst_spared(opinions, stands, is_tried) else return has_removed
+    is_tried[worst] = true
+    var trial = copy stands
+    trial[worst] = false
+    prove trial == without(worst, stands)
+    proof contradicted_is_in_no_group(worst, opinions, stands)
+    has_restored = put_back(opinions, edit trial)
+    if not trial[worst] and (may_exchange or not has_restored) {
+      stands = trial
+      has_removed = true
+    }
+  }
+}
+
+// The worst standing reading that three milder ones contradict, of those that haven't been tried.
+fn worst_spared(opinions: [List<Opinion>], stands: [Bool], is_tried: [Bool]) -> Size? {
+  require stands.size == is_tried.size == opinions.size
+  claim if result is some(i) {
+    i < stands.size
+      and stands[i]
+      and not is_tried[i]
+      and is_contradicted(heard_from(opinions[i], stands))
+  } else {
+    every i in 0..opinions.size { is_tried[i] or not is_spared(i, opinions, stands) }
+  }
+
+  panels = opinions.map(of_one => panel_for(of_one, stands))
+  severities = severities_of(panels, stands)
+  var worst: (Size, Severity)? = none
+  for i, panel in panels {
+    invariant worst is not none
+      or every j in 0..i { is_tried[j] or not is_spared(j, opinions, stands) }
+
+    severity = severities[i] else continue
+    if is_tried[i] or (worst is some((_, other)) and other >= severity) { continue }
+    milder = panel.opinions.count(opinion => {
+      not opinion.comparison.agrees
+        and not (severities[opinion.neighbor] is some(other) and other >= severity)
+    })
+
+    proof milder_is_less_severe(i, opinions, stands, severities)
+    if milder >= dissenters_needed { worst = (i, severity) }
+  }
+
+  worst.map(((i, _)) => i)
 }

@@ -101,6 +101,28 @@ test "in an even dispute, nobody is thrown out" {
   expect deliberate(opinions) == [true, true, true, true]
 }
 
+test "a tie doesn't spare a reading that's needed to outvote a worse one, which comes back" {
+  // Station 5 has only three neighbors, and so too few once station 4 has fallen.
+  var neighbors = all_near(5)
+  neighbors.push([1, 2, 4])
+  expect fallen([-25, -20, -20, -15, 10, -60], neighbors) == [4]
+}
+
+test "a rejected reading can tip a choice between two others" {
+  expect fallen_in_town([0, -5, -20, -20, -34]) == [0, 4]
+  expect fallen_in_town([-5, -20, -20, -34]) == [0]
+}
+
+test "a vote can fail to settle without a tie" {
+  // Station 6 is contradicted. But without it, 4, 5 and 9 confirm one another, and then 4 and 2
+  // confirm it. With it, it takes the place of 9 on the panel of 5.
+  values = [12, 15, 9, 12, 3, 0, 6, 12, 12, 0]
+  opinions = opinions_among(values, all_near(values.size))
+  stands = deliberate(opinions)
+  expect fallen_in_town(values) == [4, 5, 9]
+  expect panel_for(opinions[6], stands).contradicts()
+}
+
 // Few levels, which don't agree, so that there are ties. Each station hears all of the others.
 type Level = Int where 0 <= it <= 5
 type Levels = List<Level> where 3 <= it.size <= 7

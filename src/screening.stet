@@ -135,10 +135,15 @@ pub fn screen(
   sites = sites_of(network, readings, air)
   opinions = opinions_at(network, quantity, sites)
   stands = jury.deliberate(opinions)
+  prove every i in 0..sites.size { stands[i] or sites[i] is not none }
   verdicts = List.filled_by(
     readings.size,
     i => verdict_on(readings[i], stands[i], jury.panel_for(opinions[i], stands)),
   )
+
+  prove every i in 0..sites.size {
+    (verdicts[i] is not :rejected(:contradicted(_))) == stands[i]
+  }
 
   prove not_voted_out(verdicts) == stands
   prove every j in 0..sites.size {
@@ -283,6 +288,11 @@ fn site_of(latest: Reading?, height: Height, air: AirTemperature?) -> Site? {
 
 fn opinions_at(network: Network, quantity: Quantity, sites: [Site?]) -> List<List<Opinion>> {
   require sites.size == network.stations.size
+  claim result.size == sites.size
+  claim every i, of_one in result {
+    opinions_of(sites[i], network.neighbors[i], quantity, sites) returns _
+      and of_one == opinions_of(sites[i], network.neighbors[i], quantity, sites)
+  }
 
   List.filled_by(sites.size, i => opinions_of(sites[i], network.neighbors[i], quantity, sites))
 }
@@ -294,7 +304,7 @@ fn opinions_of(
   sites: [Site?],
 ) -> List<Opinion> {
   proved require every neighbor in neighbors { neighbor.station < sites.size }
-  claim result.size <= neighbors.size
+  claim result.size <= neighbors.size and (site is not none or result.is_empty())
   claim every opinion in result { sites[opinion.neighbor] is not none }
   claim if site is not none {
     witnesses(result) == neighbors

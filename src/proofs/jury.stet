@@ -150,3 +150,67 @@ proof fn one_more_is_heard(nearer: [Opinion], last: Opinion, stands: [Bool]) {
       heard_from(nearer, stands)
     }
 }
+
+// ## Spared readings
+
+proof fn contradicted_is_in_no_group(at: Int, opinions: [List<Opinion>], stands: [Bool]) {
+  require 0 <= at < opinions.size, is_contradicted(heard_from(opinions[at], stands))
+  claim every group: List<Bool> {
+    if holds_together(group, opinions) and all_stand(group, stands) { not group[at] }
+  } by {
+    support_is_heard(opinions[at], group, stands)
+  }
+}
+
+proof fn support_is_heard(opinions: [Opinion], group: [Bool], stands: [Bool]) {
+  require all_stand(group, stands)
+  claim heard_from(opinions, stands).count(opinion => opinion.comparison.agrees)
+    >= support_among(opinions, group)
+
+  if opinions.last() is some(last) {
+    nearer = opinions[..opinions.size - 1]
+    support_is_heard(nearer, group, stands)
+    prove opinions == nearer + [last]
+    one_more_is_heard(nearer, last, stands)
+  }
+}
+
+spec fn is_severity_of(severity: Severity?, panel: [Opinion]) -> Bool {
+  Severity { is_alone, scaled_mean_gap } = severity else return not is_contradicted(panel)
+  is_contradicted(panel)
+    and is_alone == (panel.count(opinion => opinion.comparison.agrees) == 0)
+    and scaled_mean_gap.units == 64 * total_gap(panel) / panel.size
+}
+
+proof fn milder_is_less_severe(
+  at: Int,
+  opinions: [List<Opinion>],
+  stands: [Bool],
+  severities: [Severity?],
+) {
+  require 0 <= at < opinions.size == severities.size
+  require every i, severity in severities {
+    severity is none or is_severity_of(severity, heard_from(opinions[i], stands))
+  }
+
+  claim every i in 0..opinions.size {
+    if severities[at] is some(own)
+        and severities[i] is some(other)
+        and is_milder(heard_from(opinions[i], stands), heard_from(opinions[at], stands)) {
+      other < own
+    }
+  } by {
+    rounding_keeps_order(
+      severities[i],
+      heard_from(opinions[i], stands),
+      severities[at],
+      heard_from(opinions[at], stands),
+    )
+  }
+}
+
+proof fn rounding_keeps_order(a: Severity?, panel: [Opinion], b: Severity?, than: [Opinion]) {
+  require panel.size <= 8, than.size <= 8
+  require is_severity_of(a, panel), is_severity_of(b, than)
+  claim if a is some(milder) and b is some(worse) and is_milder(panel, than) { milder < worse }
+}
