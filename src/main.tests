@@ -735,3 +735,28 @@ test "a tie doesn't spare a wild reading, and the others are judged as if it had
     }
   })
 }
+
+// ## Hundredths that flicker
+
+const flicker: List<Text> = [
+  "-5.00", "-5.01", "-5.00", "-5.01", "-5.02", "-5.01", "-5.03", "-5.00", "-4.99", "-4.98", "-5.01",
+  "-5.04", "-4.97",
+]
+
+test "iced thermometers are stuck though their hundredths flicker, and don't outvote a sound one" {
+  with_town(midnight + 2h, () => {
+    for i, sent in flicker {
+      cutoff = midnight + 2h + 1h * i
+      skip_to(cutoff)
+      for station in town_ids[..3] {
+        expect send_report(station, cutoff, "{sent} - - -") == "OK saved"
+      }
+
+      set = set_at(cutoff, :temperature, if i == 12 { [none, none, none, -17.0] } else { [] })
+      verdict = if cutoff < midnight + 6h { "-5.0,accepted," } else { ",rejected,stuck," }
+      for station in town_ids[..3] { expect row_of(set, station).starts_with(verdict) }
+    }
+
+    expect row_of(fetch("latest"), "d") == "-17.0,unchecked,few_neighbors,"
+  })
+}
