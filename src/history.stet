@@ -242,6 +242,20 @@ pub proof fn tenths_are_stuck_by_their_run(
   }
 }
 
+// A reading, and all that's found of it, is the same as if its station had sent the rounded values.
+pub proof fn hundredths_are_ignored(
+  history: History,
+  other: History,
+  quantity: Quantity,
+  height: Height,
+  window_start: Moment,
+) {
+  require round_alike(history, other)
+
+  claim latest_reading(history, quantity, height, window_start)
+    == latest_reading(other, quantity, height, window_start)
+}
+
 // ## The rules, for claims
 // Their limits are written out again, so that a slip in the code can't change both.
 
@@ -257,6 +271,16 @@ pub spec fn is_in_range(quantity: Quantity, value: Value, height: Height) -> Boo
     :pressure => 900 <= quantity.at_sea_level(value, height) <= 1_090
     :wind_speed => 0 <= value <= 75
     :wind_direction => 0 <= value <= 360
+  }
+}
+
+// Whether two histories differ only in what rounding hides.
+spec fn round_alike(a: [(Moment, Observation)], b: [(Moment, Observation)]) -> Bool {
+  a.size == b.size and every i in 0..a.size {
+    a[i].0 == b[i].0
+      and a[i].1.rejected == b[i].1.rejected
+      and a[i].1.biased == b[i].1.biased
+      and every quantity: Quantity { a[i].1.values.of(quantity) == b[i].1.values.of(quantity) }
   }
 }
 

@@ -3,7 +3,7 @@ import sim
 import time
 import ./leaning { Lean, Test }
 import ./observation { Rejections }
-import ./quantity { in_hundredths, SentValue, Tenths, Value }
+import ./quantity { Hundredths, in_hundredths, SentValue, Tenths, Value }
 import ./report { Values }
 
 const noon = Moment.from_seconds(1_799_323_200)  // 2027-01-07T12:00:00Z
@@ -798,6 +798,42 @@ test "a sensor is stuck just when its rounded values have stopped, and its lates
     expect row.starts_with(if is_stuck { ",rejected,stuck," } else { "{value},unchecked," })
     past.push((hour, value, row))
   }
+}
+
+// What a station's four sensors read in an hour. Most hours leave them at rest, and each value has
+// hundredths that round away.
+type Noise = Int where -4 <= it <= 4
+data Hourly { choice: Choice, noise: [Noise; 4] }
+
+fn Hourly.values(self, is_fine: Bool) -> Values {
+  moved = [0, 0, 0, 0, 0, 0, 0, 10, 2_500][@choice]
+  sent = List.filled_by(4, i => {
+    rest = [-500, 100_000, 200, 9_000][i]
+    SentValue(Hundredths.units(rest + moved + if is_fine { @noise[i] } else { 0 }))
+  })
+
+  Values { temperature: sent[0], pressure: sent[1], wind_speed: sent[2], wind_direction: sent[3] }
+}
+
+test "the sets and the records are as they would be if the stations had sent their rounded values" (
+  hours: [[Hourly; 4]; 9],
+) {
+  [sent, rounded] = [true, false].map(is_fine => {
+    var town = Town()
+    for hour, readings in hours {
+      cutoff = monday + 1h * hour
+      for i, station in town.network.stations {
+        report = Report { station: station.id, time: cutoff, values: readings[i].values(is_fine) }
+        expect town.state.receive(report, hourly, cutoff) == :saved
+      }
+
+      expect town.state.publish_next(town.network, hourly, cutoff + 10m) == cutoff
+    }
+
+    (town.state.published.all().values(), town.state.tests.all().to_list())
+  })[..] else panic("there are two")
+
+  expect sent == rounded
 }
 
 // ## A model of the records
