@@ -1,10 +1,10 @@
 # Notes
 
 ## Open questions about the spec
-1. Should a sensor that moves only in its hundredths be `stuck`? Screening the rounded readings would say so, but rule 8 forbids it when the latest value is new. So rule 8 wins on just those readings. A barometer that creeps from 1013.16 to 1013.22 in six hours isn't stuck, though each set shows 1013.2. One that wavers between 1013.21 and 1013.22 is, as it would be if it sent one decimal. Judging the whole run by the values as they were sent would spare that one too.
+None.
 
 ## Rules that must always hold
-Rules 1 to 11 are about the rounded readings, except for 7 and 8, which are about what the station sent.
+Rules 1 to 11 and 15 are about the rounded readings, except for 7, which is about what the station sent.
 
 1. An impossible value, or one from a sensor that has stopped moving, never reaches the model. Such a sensor is `stuck`, biased or not. A spike doesn't let such a sensor's value reach it, or count as evidence about a neighbor, wherever the spike falls between the cutoffs.
 2. A rejected reading, biased or not, is never evidence for or against a neighbor, in its own set or a later one. It can only tip a choice between readings, where those that remain would outvote whichever was withheld.
@@ -13,13 +13,13 @@ Rules 1 to 11 are about the rounded readings, except for 7 and 8, which are abou
 5. Every rejection comes with its reason.
 6. A published set never changes, whatever arrives late and however the server stops.
 7. A report that was acknowledged isn't lost, and nobody but its station can send one.
-8. A sensor isn't called stuck when its latest value is one that it hasn't given before, even if it's new only in its hundredths.
+8. A sensor isn't called stuck when its latest rounded value is one that it hasn't given before.
 9. A reading never leans if two of the neighbors that it's tested against are within half the usual room of it.
 10. A rejected reading, biased or not, never counts in another sensor's test.
 11. Each published set's tests are recorded exactly once and never change, however the server stops and whatever arrives late.
 12. No report is refused just for having two decimals.
 13. A value that a set gives is its station's reading, rounded to the nearest tenth, and a half away from zero.
-14. If every station sends at most one decimal, the replies, sets and records are as they were before two were taken.
+14. Every verdict and test is the same as if the stations had sent their rounded readings.
 15. A tie between two readings never spares a worse one that the set's other readings outvote.
 
 ## Other rules that a user would notice
@@ -35,7 +35,7 @@ Rules 1 to 11 are about the rounded readings, except for 7 and 8, which are abou
 
 - These limits are for the rounded readings, and a detail quotes those. So 45.04 °C is possible, a speed of -0.04 is given as 0.0, and 0.05 °C is 2.1 above -1.95.
 - A report is a repeat only if it has the same numbers, to the hundredth. After 1013.25, both 1013.26 and 1013.3 get `ERR conflict`.
-- Being stuck also takes four equal rounded values in a row, within the last 12 hours. The latest has to be one that the sensor sent before in those hours, to the hundredth, in any report. A true calm of six hours can't be told from iced cups, and is withheld too.
+- Being stuck also takes four equal rounded values in a row, within the last 12 hours. A true calm of six hours can't be told from iced cups, and is withheld too.
 - A spike doesn't break that run, and isn't one of the four. It's an earlier, different value that's a jump from the last time before it that the sensor gave its latest value, even if a set rejected that one. So a direction never spikes, and a change too small for a jump still frees a sensor.
 - That holds even for a spike that a set published, or that the neighbors confirmed. While a spike is its sensor's latest value, it's screened as any other.
 - A jump is measured from the last three hours' values that were no jumps themselves, and weren't rejected except as `biased`. So the return from a spike isn't one, and a jump stays one until time could account for it.

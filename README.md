@@ -96,7 +96,9 @@ cutoff,quantity,lean,offset
 ```
 
 ## How a reading is screened
-Readings are screened and tested once they're rounded, so a verdict can be checked against the numbers in the sets. There's one exception: a sensor isn't called stuck at a value that it hasn't sent before, even if that's new only in its hundredths.
+Readings are screened and tested once they're rounded, so a verdict can be checked against the numbers in the sets. Hundredths can't tell ice from slow weather, so being stuck goes by the rounded readings too. That has two limits:
+- A sound sensor that creeps within one tenth is withheld, as a barometer is that takes six hours to rise from 1013.16 to 1013.22 hPa.
+- An iced one that flickers between two tenths, as between -5.04 and -5.05 °C, is left to its neighbors.
 
 Each quantity is screened by itself, so an iced thermometer doesn't cost a station its pressure. But a direction is withheld whenever its report's speed shows a calm.
 
@@ -136,11 +138,10 @@ These are proved for any reports and any list of stations. A *sound* reading is 
 **A sensor's own checks**
 - The reading that's screened is the sensor's latest in the window, unless a set has already rejected it.
 - It's `impossible` exactly when it's outside the range. Failing that, it's `calm` exactly when it's a direction in too little wind.
-- Any other is `stuck` exactly when both of these hold:
-  - It ends a run of four or more equal values, which spans at least four hours for a thermometer, or six for the rest. Any different value breaks the run, unless it was a spike, impossible, calm or rejected for any reason but bias.
-  - The sensor has sent it before, to the hundredth. For a sensor that sends only tenths, the run alone decides. But an iced one whose hundredths flicker goes free at each new value.
-- It's never found stuck at a value that the sensor hasn't given before, rounded or as sent. Nor is it if the sensor gave a different rounded value within 1.5 of it in the last four hours, unless that was impossible, calm or rejected for any reason but bias.
+- Any other is `stuck` exactly when it ends a run of four or more equal values, which spans at least four hours for a thermometer, or six for the rest. Any different value breaks the run, unless it was a spike, impossible, calm or rejected for any reason but bias.
+- It's never found stuck at a value that the sensor hasn't given before. Nor is it if the sensor gave a different rounded value within 1.5 of it in the last four hours, unless that was impossible, calm or rejected for any reason but bias.
 - Unless it's stuck, whether it has jumped, and from where, is the same as if its sensor's biased values had been accepted, and its other rejected ones never sent.
+- Its value, its past and what these checks find are the same as if its station had sent the rounded values. The vote and the tests are given nothing else of its reports.
 - A neighbor's comparison with it, in the vote or in a test, is the same as if its sensor's rejected values, biased or not, had never been sent.
 
 **The vote**

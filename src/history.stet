@@ -93,9 +93,9 @@ pub fn latest_reading(
     (reading.finding is :stuck(_)) == is_stuck_at(reading.value, history, quantity, height)
   }
 
-  // It's never called stuck at a value that it hasn't given before, rounded or as it was sent.
+  // It's never called stuck at a value that it hasn't given before.
   claim if result is some(reading) and reading.finding is :stuck(_) {
-    ends_with_repeat(history, quantity) and any (time, report) in history {
+    any (time, report) in history {
       time < reading.time and report.values.of(quantity) == reading.value
     }
   }
@@ -124,8 +124,7 @@ pub fn latest_reading(
     :impossible
   } else if is_too_calm(quantity, values) {
     :calm
-  } else if stuck_since(quantity, earlier, latest) is some(since)
-      and was_sent_before(values, history[..last], quantity) {
+  } else if stuck_since(quantity, earlier, latest) is some(since) {
     :stuck(since)
   } else if start_of_jump(quantity, own_track, latest) is some(from) {
     :jump(from)
@@ -213,35 +212,6 @@ pub proof fn wavering_is_never_stuck(
   }
 }
 
-// If a sensor sends only tenths, the run alone says whether it's stuck.
-pub proof fn tenths_are_stuck_by_their_run(
-  history: History,
-  quantity: Quantity,
-  height: Height,
-  window_start: Moment,
-) {
-  require is_oldest_first(history)
-  require every (_, report) in history {
-    if report.values.as_sent(quantity) is some(sent) { sent.units % 10 == 0 }
-  }
-
-  claim if latest_reading(history, quantity, height, window_start) is some(reading)
-      and reading.finding is not :impossible | :calm {
-    samples = samples_in(without_glitches(history, quantity, reading.value), quantity, height)
-    (reading.finding is :stuck(_)) == has_stopped(quantity, samples)
-  }
-
-  if latest_reading(history, quantity, height, window_start) is some(reading)
-      and history.find_last_where(((_, report)) => report.values.of(quantity) is not none)
-        is some(last) {
-    samples_end_with(history, last, quantity, height, reading.value)
-    run_has_earlier_report(history[..last], quantity, height, Sample {
-      time: reading.time,
-      value: reading.value,
-    })
-  }
-}
-
 // A reading, and all that's found of it, is the same as if its station had sent the rounded values.
 pub proof fn hundredths_are_ignored(
   history: History,
@@ -252,8 +222,22 @@ pub proof fn hundredths_are_ignored(
 ) {
   require round_alike(history, other)
 
-  claim latest_reading(history, quantity, height, window_start)
-    == latest_reading(other, quantity, height, window_start)
+  claim if latest_reading(history, quantity, height, window_start) returns reading
+      and latest_reading(other, quantity, height, window_start) returns same {
+    reading == same
+  }
+
+  if history.find_last_where(((_, report)) => report.values.of(quantity) is not none)
+      is some(last) {
+    prove other.find_last_where(((_, report)) => report.values.of(quantity) is not none) == last
+    prove history[..last].any(((_, report)) => report.biased.has(quantity))
+      == other[..last].any(((_, report)) => report.biased.has(quantity))
+    prove is_too_calm(quantity, history[last].1.values)
+      == is_too_calm(quantity, other[last].1.values)
+    if history[last].1.values.of(quantity) is some(value) {
+      samples_are_alike(history[..last], other[..last], quantity, height, value)
+    }
+  }
 }
 
 // ## The rules, for claims
@@ -346,16 +330,6 @@ pub spec fn is_stuck_at(
   height: Height,
 ) -> Bool {
   has_stopped(quantity, samples_in(without_glitches(history, quantity, value), quantity, height))
-    and ends_with_repeat(history, quantity)
-}
-
-// Whether the sensor had already sent its latest value, to the hundredth.
-spec fn ends_with_repeat(history: [(Moment, Observation)], quantity: Quantity) -> Bool {
-  last = history.find_last_where(((_, report)) => report.values.of(quantity) is not none)
-    else return false
-  any i in 0..last {
-    history[i].1.values.as_sent(quantity) == history[last].1.values.as_sent(quantity)
-  }
 }
 
 spec fn without_glitches(
@@ -510,11 +484,6 @@ fn is_too_calm(quantity: Quantity, values: Values) -> Bool {
   quantity is :wind_direction
     and values.of(:wind_speed) is some(speed)
     and 0 <= speed < min_speed_for_direction
-}
-
-// Rounding can hide that a sensor has just given a new value, and so isn't stuck.
-fn was_sent_before(values: Values, reports: [(Moment, Observation)], quantity: Quantity) -> Bool {
-  reports.any(((_, report)) => report.values.as_sent(quantity) == values.as_sent(quantity))
 }
 
 // Equal values with nothing but spikes between them.

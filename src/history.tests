@@ -51,18 +51,19 @@ test "the least movement frees a sensor, but an error code doesn't" {
   expect finding_for([0.0, 0.0, 0.0, -99.9, 0.0, 0.0], 1h) == :stuck(noon - 5h)
 }
 
-test "a value that's new only in its hundredths isn't stuck" {
+test "a value that's new only in its hundredths doesn't free a sensor" {
   creeping: List<SentValue> = [1_013.16, 1_013.17, 1_013.18, 1_013.19, 1_013.2, 1_013.21, 1_013.22]
-  expect finding_for(creeping, 1h, :pressure) == :steady
-  expect finding_for([0.0, 0.0, 0.0, 0.0, 0.0, 0.01], 1h) == :steady
+  expect finding_for(creeping, 1h, :pressure) == :stuck(noon - 6h)
+  expect finding_for([0.0, 0.0, 0.0, 0.0, 0.0, 0.01], 1h) == :stuck(noon - 5h)
 }
 
-test "any other value is stuck if its rounded ones are" {
+test "a sensor is stuck if its rounded values are" {
   expect finding_for(List<SentValue>.filled(7, 1_013.25), 1h, :pressure) == :stuck(noon - 6h)
   expect finding_for([0.01, 0.02, 0.01, 0.02, 0.01], 1h) == :stuck(noon - 4h)
   expect finding_for([0.04, 0.04, 0.04, 25.03, 0.04], 1h) == :stuck(noon - 4h)
   expect finding_for([0.04, 1.0, 0.0, 0.01, 0.02, 0.03, 0.04], 1h) == :stuck(noon - 4h)
   expect finding_for([0.04, 0.04, 0.04, 0.05, 0.04], 1h) == :steady
+  expect finding_for([-5.04, -5.05, -5.04, -5.05, -5.04, -5.05, -5.04], 1h) == :steady
 }
 
 test "a spike doesn't break a run, and isn't one of its four values" {

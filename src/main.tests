@@ -647,7 +647,7 @@ test "a test is between rounded readings" {
   })
 }
 
-test "a barometer that creeps by hundredths isn't stuck after a kill, but one that has stopped is" {
+test "after a kill, a barometer that creeps within one tenth is stuck, until it reaches the next" {
   with_town(noon, () => {
     for hours in 1..=6 {
       expect send_report("a", noon - 1h * hours, "- 1013.{22 - hours} - -") == "OK late"
@@ -657,9 +657,15 @@ test "a barometer that creeps by hundredths isn't stuck after a kill, but one th
     kill()
     start(arguments)
     set = set_from([("a", "- 1013.22 - -"), ("b", "- 1013.22 - -")])
-    expect row_of(set, "a", "pressure") == "1013.2,unchecked,few_neighbors,"
-    expect row_of(set, "b", "pressure")
-      == ",rejected,stuck,1013.2 hasn't moved since 2027-01-07T06:00:00.000Z"
+    for station in ["a", "b"] {
+      expect row_of(set, station, "pressure")
+        == ",rejected,stuck,1013.2 hasn't moved since 2027-01-07T06:00:00.000Z"
+    }
+
+    skip_to(noon + 1h)
+    expect send_report("a", noon + 1h, "- 1013.25 - -") == "OK saved"
+    skip_to(noon + 70m)
+    expect row_of(fetch("latest"), "a", "pressure") == "1013.3,unchecked,few_neighbors,"
   })
 }
 

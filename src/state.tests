@@ -782,9 +782,7 @@ const fine: [(SentValue, Tenths); 9] = [
   (20.04, 20.0),
 ]
 
-test "a sensor is stuck just when its rounded values have stopped, and its latest isn't new" (
-  choices: [Choice; 16],
-) {
+test "a sensor is stuck just when its rounded values have stopped" (choices: [Choice; 16]) {
   var state = State {}, past = List<(Int, Tenths, Text)>()
   for hour, choice in choices {
     (sent, value) = fine[choice]
@@ -794,7 +792,7 @@ test "a sensor is stuck just when its rounded values have stopped, and its lates
     expect state.publish_next(one_station(), hourly, report.time + 10m) == report.time
 
     row = state.row_of("a", report.time)
-    is_stuck = model_is_stuck(past, hour, value) and choices[..hour].last_items(12).has(choice)
+    is_stuck = model_is_stuck(past, hour, value)
     expect row.starts_with(if is_stuck { ",rejected,stuck," } else { "{value},unchecked," })
     past.push((hour, value, row))
   }

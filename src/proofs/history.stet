@@ -97,15 +97,52 @@ proof fn waver_breaks_run(quantity: Quantity, earlier: [Sample], latest: Sample)
   }
 }
 
-// A run's first value came from an earlier report.
-proof fn run_has_earlier_report(
+// Every list of samples is made from the rounded values.
+proof fn samples_are_alike(
+  a: [(Moment, Observation)],
+  b: [(Moment, Observation)],
+  quantity: Quantity,
+  height: Height,
+  value: Value,
+) {
+  require round_alike(a, b)
+  claim samples_in(without_glitches(a, quantity, value), quantity, height)
+    == samples_in(without_glitches(b, quantity, value), quantity, height)
+  claim samples_in(without_rejected(a, quantity), quantity, height)
+    == samples_in(without_rejected(b, quantity), quantity, height)
+  claim samples_in(own_past(a, quantity), quantity, height)
+    == samples_in(own_past(b, quantity), quantity, height)
+
+  if a.size > 0 {
+    last = a.size - 1
+    samples_are_alike(a[..last], b[..last], quantity, height, value)
+    prove meaningful_sample(a[last].0, a[last].1.values, quantity, height)
+      == meaningful_sample(b[last].0, b[last].1.values, quantity, height)
+    samples_grow_by_last(a, quantity, height, value)
+    samples_grow_by_last(b, quantity, height, value)
+  }
+}
+
+proof fn samples_grow_by_last(
   reports: [(Moment, Observation)],
   quantity: Quantity,
   height: Height,
-  latest: Sample,
+  value: Value,
 ) {
-  spec earlier = samples_in(without_glitches(reports, quantity, latest.value), quantity, height)
-  claim if has_stopped(quantity, earlier + [latest]) {
-    any (_, report) in reports { report.values.of(quantity) == latest.value }
-  }
+  require reports.size > 0
+
+  spec before = reports[..reports.size - 1]
+  spec last = reports[reports.size - 1]
+  spec added = samples_in([last], quantity, height)
+  claim samples_in(without_glitches(reports, quantity, value), quantity, height)
+    == samples_in(without_glitches(before, quantity, value), quantity, height)
+      + if last.1.is_own_past(quantity) or last.1.values.of(quantity) == value { added } else { [] }
+  claim samples_in(without_rejected(reports, quantity), quantity, height)
+    == samples_in(without_rejected(before, quantity), quantity, height)
+      + if last.1.rejected.has(quantity) { [] } else { added }
+  claim samples_in(own_past(reports, quantity), quantity, height)
+    == samples_in(own_past(before, quantity), quantity, height)
+      + if last.1.is_own_past(quantity) { added } else { [] }
+
+  prove reports == before + [last]
 }
