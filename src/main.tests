@@ -766,3 +766,24 @@ test "iced thermometers are stuck though their hundredths flicker, and don't out
     expect row_of(fetch("latest"), "d") == "-17.0,unchecked,few_neighbors,"
   })
 }
+
+// ## A vane that's mounted backward
+
+test "a backward vane is found biased, and stays withheld when two neighbors fall silent" {
+  with_town(midnight, () => {
+    for hour in 0..=15 {
+      directions =
+        [20, 190, 195, 205, 210].map(start => some(Tenths.units((start + 3 * hour) * 10)))
+      count = if hour < 15 { 5 } else { 3 }
+      set = set_at(midnight + 1h * hour, :wind_direction, directions[..count])
+      expect row_of(set, "a", "wind_direction")
+        .starts_with(if hour < 12 { ",rejected,outlier," } else { ",rejected,biased," })
+    }
+
+    tests = List.filled_by(15, hour => {
+      "{time.format(midnight + 1h * hour)},wind_direction,opposite,-170.0"
+    })
+
+    expect ask("RECORD a") == record_reply("a", tests)
+  })
+}
