@@ -568,6 +568,33 @@ test "an exempt barometer doesn't cover its station's thermometer" {
   expect town.statuses_of("a") == "a".repeat(12) + "b"
 }
 
+// In degrees. With this little scatter, the vane is over half the room from each neighbor.
+type Bearing = Int where 0 <= it < 360
+type Turn = Int where -129 <= it <= 129  // from straight backward
+type Scatter = Int where -20 <= it <= 20
+
+test "a vane that's turned is found biased, whichever way and however far, and stays withheld" (
+  wind: Bearing,
+  turn: Turn,
+  scatter: [Scatter; 4],
+) {
+  var town = Town(5)
+  errors = [180 + turn] + scatter[..].map(degrees => Int(degrees))
+  for hour in 0..=13 {
+    cutoff = monday + 1h * hour
+    for i, station in town.network.stations.first_items(if hour < 13 { 5 } else { 3 }) {
+      var report = report_at(cutoff, station.id)
+      degrees = (wind + 3 * hour + errors[i]).floor_mod(360)
+      report.values.wind_direction = in_hundredths(Tenths.units(degrees * 10))
+      expect town.state.receive(report, hourly, cutoff) == :saved
+    }
+
+    expect town.state.publish_next(town.network, hourly, cutoff + 10m) == cutoff
+    row = town.state.row_of("a", cutoff, :wind_direction)
+    expect row.starts_with(",rejected,biased,") == (hour >= 12)
+  }
+}
+
 // ## A biased sensor's own past
 
 // The errors of stations that read this much below their usual course, on which a is 3.0 too warm.
