@@ -44,7 +44,7 @@ The list of stations is read at startup, and may have up to 2,000. Heights are i
 
 Some sites really differ, such as a lighthouse in a warm sea. So the list may have a column `exempt`, with any of `temperature`, `pressure`, `wind_speed` and `wind_direction` between spaces. Those sensors are screened and tested like others, but are never biased. Any other word there stops the server.
 
-Data from an earlier release opens, with empty records if it kept none. If it didn't mark which values it withheld as biased, those stay out of their sensors' past, and a wavering sensor that it called `stuck` stays so until it gives a new value. A release that took only one decimal refuses the data once this one has opened it, so take a backup first if you may go back.
+Data from an earlier release opens, with empty records if it kept none. If it didn't mark which values it withheld as biased, those stay out of their sensors' past, and a wavering sensor that it called `stuck` stays so until it gives a new value. Its tests stay as they were recorded, so a backward vane's `level` ones count for it until they're too old. An earlier release may refuse the data once this one has opened it, so take a backup first if you may go back.
 
 ## Sending reports
 A report is one datagram:
@@ -119,6 +119,7 @@ Once a set's verdicts are final, it *tests* each reading that isn't impossible, 
 
 - A difference is the reading less the neighbor's, at sea level. For a direction it's the short way around, with clockwise positive and opposites at +180.
 - The reading leans `high` if it's above at least three of them, and all but one at most, by over half of the usual room for that pair. `low` is the same, below. Otherwise it's `level`.
+- A direction that's over 135° from a neighbor's counts as both above and below it, though it still has to be over half the room. A test that then leans both ways is `opposite`, and counts toward both a high bias and a low one.
 - Its *offset* is the median difference, or the lower of two middle ones.
 
 A set looks at the tests of the earlier sets whose cutoffs are at most the period before its own. A sensor is *biased* if the tests that lean one way:
@@ -126,7 +127,7 @@ A set looks at the tests of the earlier sets whose cutoffs are at most the perio
 - include one from at least half the period before this cutoff,
 - and include one of its latest three.
 
-Its reading is then rejected, with a detail such as `high in 20 of 24 tests`. It's still tested, so a repaired sensor comes back by itself. A station with fewer than three neighbors on the list is never biased. One whose neighbors fall silent stays biased until its tests are too old.
+Its reading is then rejected, with a detail such as `high in 20 of 24 tests`, where the 20 include any opposite ones. If those are enough by themselves, as for a vane that's mounted backward, it's `opposite in 20 of 24 tests`. It's still tested, so a repaired sensor comes back by itself. A station with fewer than three neighbors on the list is never biased. One whose neighbors fall silent stays biased until its tests are too old.
 
 This has its limits:
 - A small bias passes. It has to be over half the room, which is at least 2 °C, 1 hPa, 2.5 m/s or 30°, and more between stations that are far apart.

@@ -11,7 +11,14 @@ const max_witnesses = 8
 // A test takes this many neighbors, and so does a lean.
 pub const min_witnesses = 3
 
-pub type Lean = high | low | level
+// A direction that's further than this from a neighbor's is both above and below it, since the
+// short way around flips at 180°.
+const max_one_sided_turn: Tenths = 135.0
+
+// Only a vane can be `opposite`, which is to lean both ways.
+pub type Lean = high | low | level | opposite
+
+pub fn Lean.goes(self, way: Lean) -> Bool { self == way or self is :opposite }
 
 // `offset` is the median of the reading's differences from its neighbors.
 pub data Test { lean: Lean, offset: Tenths }
@@ -35,7 +42,11 @@ pub fn test_all(
     all_sites = sites_of(network, readings, air)
     if all_sites[i] is some(own)
         and own.reading.finding is not :impossible | :stuck(_) | :calm | :jump(_) {
-      is_test_of(test, differences_of(own, network.neighbors[i], quantity, all_sites, verdicts))
+      is_test_of(
+        test,
+        quantity,
+        differences_of(own, network.neighbors[i], quantity, all_sites, verdicts),
+      )
     } else {
       test is none
     }
@@ -45,7 +56,7 @@ pub fn test_all(
   List.filled_by(sites.size, i => {
     own = try sites[i]
     if own.reading.finding is not :steady | :biased(_) { return none }
-    test_from(differences_of(own, network.neighbors[i], quantity, sites, verdicts))
+    test_from(quantity, differences_of(own, network.neighbors[i], quantity, sites, verdicts))
   })
 }
 
@@ -60,19 +71,55 @@ spec fn nearest_kept(neighbors: [Neighbor], verdicts: [Verdict]) -> [Neighbor] {
   kept[..min(kept.size, 8)]
 }
 
-spec fn is_test_of(test: Test?, differences: [Difference]) -> Bool {
+spec fn is_test_of(test: Test?, quantity: Quantity, differences: [Difference]) -> Bool {
   Test { lean, offset } = test else return differences.size < 3
-  above = differences.count(difference => 2 * difference.amount.units > difference.room.units)
-  below = differences.count(difference => -2 * difference.amount.units > difference.room.units)
   differences.size >= 3
-    and (lean is :high) == (above >= 3 and differences.size - above <= 1)
-    and (lean is :low) == (below >= 3 and differences.size - below <= 1)
+    and is_lean_of(lean, quantity, differences)
     and is_lower_median(offset, differences.map(difference => difference.amount))
+}
+
+spec fn is_lean_of(lean: Lean, quantity: Quantity, differences: [Difference]) -> Bool {
+  above = count_above(quantity, differences)
+  below = count_below(quantity, differences)
+  (lean is :high | :opposite) == (above >= 3 and differences.size - above <= 1)
+    and (lean is :low | :opposite) == (below >= 3 and differences.size - below <= 1)
+}
+
+spec fn count_above(quantity: Quantity, differences: [Difference]) -> Int {
+  differences.count(difference => {
+    2 * difference.amount.units > difference.room.units or is_backward(quantity, difference)
+  })
+}
+
+spec fn count_below(quantity: Quantity, differences: [Difference]) -> Int {
+  differences.count(difference => {
+    -2 * difference.amount.units > difference.room.units or is_backward(quantity, difference)
+  })
+}
+
+spec fn is_backward(quantity: Quantity, difference: Difference) -> Bool {
+  tenths = difference.amount.units.abs()
+  quantity is :wind_direction and tenths > 1_350 and 2 * tenths > difference.room.units
 }
 
 spec fn is_lower_median(median: Tenths, amounts: [Tenths]) -> Bool {
   2 * amounts.count(amount => amount < median) < amounts.size
     and 2 * amounts.count(amount => amount <= median) >= amounts.size
+}
+
+// A close neighbor is on neither side, and only a vane's can be on both.
+proof fn sides_add_up(quantity: Quantity, differences: [Difference]) {
+  require every difference in differences { difference.room > 0 }
+
+  spec above = count_above(quantity, differences)
+  spec below = count_below(quantity, differences)
+  claim max(above, below)
+    <= differences.size
+      - differences.count(difference => 2 * difference.amount.units.abs() <= difference.room.units)
+
+  claim quantity is :wind_direction or above + below <= differences.size
+
+  if differences.size > 0 { sides_add_up(quantity, differences[..differences.size - 1]) }
 }
 
 // ## The tests
@@ -115,9 +162,10 @@ fn differences_of(
   })
 }
 
-fn test_from(differences: [Difference]) -> Test? {
+fn test_from(quantity: Quantity, differences: [Difference]) -> Test? {
   proved require every difference in differences { difference.room > 0 }
-  claim is_test_of(result, differences)
+  claim is_test_of(result, quantity, differences)
+  claim quantity is :wind_direction or result?.lean is not some(:opposite)
 
   // Weather that two neighbors share never counts against a sensor.
   claim if differences.count(
@@ -126,9 +174,10 @@ fn test_from(differences: [Difference]) -> Test? {
     result?.lean is none | some(:level)
   }
 
+  proof sides_add_up(quantity, differences)
   if differences.size < min_witnesses { return none }
   offset = lower_median(differences.map(difference => difference.amount))
-  Test { lean: lean_of(differences), offset }
+  Test { lean: lean_of(quantity, differences), offset }
 }
 
 fn lower_median(amounts: [Tenths]) -> Tenths {
@@ -141,9 +190,27 @@ fn lower_median(amounts: [Tenths]) -> Tenths {
 }
 
 // One neighbor may be off in the same way, but two are taken for real weather.
-fn lean_of(differences: [Difference]) -> Lean {
+fn lean_of(quantity: Quantity, differences: [Difference]) -> Lean {
+  claim is_lean_of(result, quantity, differences)
+
   needed = max(min_witnesses, differences.size - 1)
-  above = differences.count(difference => difference.amount * 2 > difference.room)
-  below = differences.count(difference => difference.amount * -2 > difference.room)
-  if above >= needed { :high } else if below >= needed { :low } else { :level }
+  above = differences.count(
+    difference => difference.amount * 2 > difference.room or is_two_sided(quantity, difference)
+  )
+  below = differences.count(
+    difference => difference.amount * -2 > difference.room or is_two_sided(quantity, difference)
+  )
+  match (above >= needed, below >= needed) {
+    (true, true) => :opposite
+    (true, false) => :high
+    (false, true) => :low
+    (false, false) => :level
+  }
+}
+
+fn is_two_sided(quantity: Quantity, difference: Difference) -> Bool {
+  claim result == is_backward(quantity, difference)
+
+  turn = difference.amount.abs()
+  quantity is :wind_direction and turn > max_one_sided_turn and turn * 2 > difference.room
 }

@@ -4,8 +4,8 @@ import ./record { Bias }
 
 const noon = Moment.from_seconds(1_799_323_200)  // 2027-01-07T12:00:00Z
 
-fn test_with(amounts: [Tenths], room: Tenths = 4.0) -> Test? {
-  test_from(amounts.map(amount => Difference { amount, room }))
+fn test_with(amounts: [Tenths], room: Tenths = 4.0, quantity: Quantity = :temperature) -> Test? {
+  test_from(quantity, amounts.map(amount => Difference { amount, room }))
 }
 
 test "a reading leans once it's over half the room from three neighbors" {
@@ -95,4 +95,28 @@ test "a vane is tested the short way around" {
     == Test { lean: :high, offset: 38.0 }
   expect tests_of([reading(300.0)] + others, :wind_direction)[0]
     == Test { lean: :low, offset: -42.0 }
+}
+
+test "a vane that's over 135° from its neighbors is opposite" {
+  (direction, lean, offset) = each<(Value, Lean, Tenths)>(
+    (335.0, :high, 135.0),
+    (335.1, :opposite, 135.1),
+    (65.0, :low, -135.0),
+    (64.9, :opposite, -135.1),
+  )
+  expect tests_of([reading(direction)] + List.filled(3, reading(200.0)), :wind_direction)[0]
+    == Test { lean, offset }
+}
+
+test "a difference of over 135° goes with the others, whichever way they are" {
+  expect test_with([120.0, 130.0, -170.0], 60.0, :wind_direction)?.lean == :high
+  expect test_with([-120.0, -130.0, 170.0], 60.0, :wind_direction)?.lean == :low
+  expect test_with([120.0, -120.0, 170.0], 60.0, :wind_direction)?.lean == :level
+  expect test_with([0.0, 170.0, -170.0, 180.0], 60.0, :wind_direction)?.lean == :opposite
+}
+
+test "it still has to be over half the room, and a direction" {
+  expect test_with([140.0, 140.0, -140.0], 279.9, :wind_direction)?.lean == :opposite
+  expect test_with([140.0, 140.0, -140.0], 280.0, :wind_direction)?.lean == :level
+  expect test_with([140.0, 140.0, 140.0], 2.0, :pressure)?.lean == :high
 }

@@ -780,6 +780,10 @@ test "a backward vane is found biased, and stays withheld when two neighbors fal
         .starts_with(if hour < 12 { ",rejected,outlier," } else { ",rejected,biased," })
     }
 
+    expect row_of(fetch("latest"), "a", "wind_direction")
+      == ",rejected,biased,opposite in 15 of 15 tests"
+    kill()
+    start(arguments)
     tests = List.filled_by(15, hour => {
       "{time.format(midnight + 1h * hour)},wind_direction,opposite,-170.0"
     })

@@ -29,7 +29,7 @@ pub fn Tests.of(self, quantity: Quantity) -> Test? {
 // A station's tests with their sets' cutoffs, oldest first.
 pub type Record = List<(Moment, Tests)>
 
-// A sensor leaned this way in `leaning` of its `total` tests.
+// A sensor leaned this way in `leaning` of its `total` tests. An opposite test leans every way.
 pub data Bias { lean: Lean, leaning: Size, total: Size }
 
 // What a station's record shows of each of its sensors, in the order of the quantities.
@@ -67,19 +67,21 @@ spec fn is_bias_of(bias: Bias?, leans: [(Moment, Lean)], cutoff: Moment, period:
 
   lean is not :level
     and is_steadily(lean, leans, cutoff, period)
-    and leaning == leans.count(((_, other)) => other == lean)
+    and leaning == leans.count(((_, other)) => counts_toward(lean, other))
     and total == leans.size
 }
 
 spec fn is_steadily(way: Lean, leans: [(Moment, Lean)], cutoff: Moment, period: Period) -> Bool {
-  count = leans.count(((_, lean)) => lean == way)
+  count = leans.count(((_, lean)) => counts_toward(way, lean))
   count >= 6
     and 4 * count >= 3 * leans.size
     and (any (time, lean) in leans {
-      lean == way and 2 * (cutoff - time).micros() >= period.micros()
+      counts_toward(way, lean) and 2 * (cutoff - time).micros() >= period.micros()
     })
-    and any i in leans.size - 3..leans.size { leans[i].1 == way }
+    and any i in leans.size - 3..leans.size { counts_toward(way, leans[i].1) }
 }
+
+spec fn counts_toward(way: Lean, lean: Lean) -> Bool { lean == way or lean is :opposite }
 
 spec fn leans_of(record: [(Moment, Tests)], quantity: Quantity) -> [(Moment, Lean)] {
   record.filter_map(((time, tests)) => (time, (try tests.of(quantity)).lean))
@@ -89,14 +91,18 @@ fn bias_in(record: Record, quantity: Quantity, cutoff: Moment, period: Period) -
   claim is_bias_of(result, leans_of(record, quantity), cutoff, period)
 
   leans = record.filter_map(((time, tests)) => (time, (try tests.of(quantity)).lean))
-  bias_toward(:high, leans, cutoff, period) else bias_toward(:low, leans, cutoff, period)
+
+  // An opposite bias is a high and a low one too, and comes first so that the detail names it.
+  bias_toward(:opposite, leans, cutoff, period)
+    else bias_toward(:high, leans, cutoff, period)
+    else bias_toward(:low, leans, cutoff, period)
 }
 
 fn bias_toward(way: Lean, leans: [(Moment, Lean)], cutoff: Moment, period: Period) -> Bias? {
-  leaning = leans.count(((_, lean)) => lean == way)
+  leaning = leans.count(((_, lean)) => lean.goes(way))
   is_biased = leaning >= min_leaning_tests
     and leaning * 4 >= leans.size * 3
-    and leans.any(((time, lean)) => lean == way and (cutoff - time) * 2 >= period)
-    and leans.last_items(recent_tests).any(((_, lean)) => lean == way)
+    and leans.any(((time, lean)) => lean.goes(way) and (cutoff - time) * 2 >= period)
+    and leans.last_items(recent_tests).any(((_, lean)) => lean.goes(way))
   if is_biased { Bias { lean: way, leaning, total: leans.size } } else { none }
 }

@@ -1,26 +1,27 @@
 const noon = Moment.from_seconds(1_799_323_200)  // 2027-01-07T12:00:00Z
 
-// `letters` has a barometer's hourly tests up to 11:00: high, low, level (=) or none (a space). The
-// thermometer beside it is always level.
+// `letters` has a vane's hourly tests up to 11:00: high, low, opposite, level (=) or none (a
+// space). The thermometer beside it is always level.
 fn bias_after(letters: Str, period: Period = 24h) -> Bias? {
   record: Record = List.filled_by(letters.size, i => {
     lean: Lean? = match letters[i] {
       'h' => :high
       'l' => :low
+      'o' => :opposite
       '=' => :level
       else => none
     }
 
     tests = Tests {
       temperature: Test { lean: :level, offset: 0.0 },
-      pressure: lean.map(way => Test { lean: way, offset: 0.0 }),
+      wind_direction: lean.map(way => Test { lean: way, offset: 0.0 }),
     }
 
     (noon - 1h * (letters.size - i), tests)
   })
 
   expect bias_in(record, :temperature, noon, period) is none
-  bias_in(record, :pressure, noon, period)
+  bias_in(record, :wind_direction, noon, period)
 }
 
 test "a bias takes six tests that lean one way" {
@@ -45,4 +46,13 @@ test "one of them has to be from at least half the period ago" {
 test "one of them has to be among the sensor's latest three tests" {
   expect bias_after("hhhhhhhhhhhh= =  ") == Bias { lean: :high, leaning: 12, total: 14 }
   expect bias_after("hhhhhhhhhhhh= l =") is none
+}
+
+test "an opposite test counts toward both a high bias and a low one" {
+  expect bias_after("ohhhho      ") == Bias { lean: :high, leaning: 6, total: 6 }
+  expect bias_after("ollllo==    ") == Bias { lean: :low, leaning: 6, total: 8 }
+  expect bias_after("oooooo      ") == Bias { lean: :opposite, leaning: 6, total: 6 }
+  expect bias_after("hhhoooooolll") is none  // No high one is recent, and no low one is old.
+  expect bias_after("hhhllloooooo") == Bias { lean: :high, leaning: 9, total: 12 }
+  expect bias_after("hhhhoooollll") is none
 }
