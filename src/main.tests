@@ -133,6 +133,29 @@ test "the server doesn't start if anything but a quantity is exempt" {
   })
 }
 
+test "the server doesn't start with a misspelled column, and says which it is" {
+  heading = each("Exempt", "exempts", "name", "exempt ")
+  list = "id,latitude,longitude,height,key,{heading}\na,60,25,0,{key_of("a")},temperature\n"
+  scenarios.run(main, autostart: false, files: [("stations.csv", list)], () => {
+    outcome = scenarios.run_command(arguments.join(" "))
+    expect outcome.exit_code == 2
+    expect outcome.stderr.contains("column 6 ")
+    expect not outcome.stderr.contains(key_of("a"))
+  })
+}
+
+test "the server starts with the known columns, in any order" {
+  list = each(
+    "id,latitude,longitude,height,key,exempt\na,60,25,0,{key_of("a")},temperature\n",
+    "key,id,height,longitude,latitude\n{key_of("a")},a,0,25,60\n",
+  )
+  scenarios.run(main, autostart: false, files: [("stations.csv", list)], () => {
+    move_clock(noon - Clock.now())
+    start(arguments)
+    expect send_report("a", noon, "-5 1000 3 -") == "OK saved"
+  })
+}
+
 test "the server doesn't start with a period outside 10m to 48h" {
   scenarios.run(main, autostart: false, files: [("stations.csv", station_list())], () => {
     outcome = scenarios.run_command("{arguments.join(" ")} --record {each("599s", "172801s")}")
