@@ -60,6 +60,47 @@ test "any other word there is an error, which doesn't quote it" {
   _ = parse(list_with_exempt(cell)) catch e { expect not "{e}".contains("secret") }
 }
 
+const known: List<Text> = ["id", "latitude", "longitude", "height", "key", "exempt"]
+
+// A heading is a known one, which may have been mistyped, or any other text.
+type Column = Int where 0 <= it < 6
+type Heading = spelled(Column) | upper(Column) | padded(Column) | other(Text)
+
+fn Heading.text(self) -> Text {
+  match self {
+    :spelled(column) => known[column]
+    :upper(column) => known[column].upper_ascii()
+    :padded(column) => " {known[column]}"
+    :other(text) => text
+  }
+}
+
+test "a list is refused at its first unknown column, wherever that is and whatever it's called" (
+  extra: List<(Column, Heading)>,
+) {
+  var headings = copy known[..5], cells: List<Text> = ["a", "60", "25", "0", "0123456789abcdef"]
+  for (at, heading) in extra.first_items(3) {
+    headings.insert(at, heading.text())
+    cells.insert(at, "")
+  }
+
+  var writer = csv.Writer.for_programs(',', :lf)
+  for row in [headings, cells] { writer.write_row(row) }
+  message = {
+    _ = parse(writer.take_text())
+    Text("")
+  } catch e {
+    "{e}"
+  }
+
+  if headings.find_where(heading => not known.has(heading)) is some(at) {
+    expect message
+      == "column {at + 1} on line 1 isn't headed id, latitude, longitude, height, key or exempt"
+  } else {
+    expect message.is_empty() == (Set.of(headings).size == headings.size)
+  }
+}
+
 test "a signature is good only for its own station and message" {
   network = parse(header + line("a") + line("b"))
   signature = sha256.hmac_bytes("key-of-a-0123456789", "hello")
