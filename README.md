@@ -44,6 +44,8 @@ The list of stations is read at startup, and may have up to 2,000. Heights are i
 
 Some sites really differ, such as a lighthouse in a warm sea. So the list may have a column `exempt`, with any of `temperature`, `pressure`, `wind_speed` and `wind_direction` between spaces. Those sensors are screened and tested like others, but are never biased. Any other word there stops the server.
 
+So does any column but `id`, `latitude`, `longitude`, `height`, `key` and `exempt`, spelled exactly so. The exit code is 2, and the error gives the column's position. **Earlier releases ignored other columns, and such a list no longer opens.** Take them out before you upgrade, even an unnamed one that's left by a comma at the end of each line.
+
 Data from an earlier release opens, with empty records if it kept none. If it didn't mark which values it withheld as biased, those stay out of their sensors' past, and a wavering sensor that it called `stuck` stays so until it gives a new value. Its tests stay as they were recorded, so a backward vane's `level` ones count for it until they're too old. An earlier release may refuse the data once this one has opened it, so take a backup first if you may go back.
 
 ## Sending reports

@@ -95,7 +95,12 @@ pub spec fn are_distinct(neighbors: [Neighbor]) -> Bool {
   }
 }
 
-pub type InvalidList = empty | too_long | repeated(StationId)
+// A column is given by its position, from 1, since its heading might be a key.
+pub type InvalidList =
+  | empty
+  | too_long
+  | repeated(StationId)
+  | unknown_column(position: Int, line: Int)
 
 pub InvalidList is Shown {
   fn text(self) -> LogLine {
@@ -103,11 +108,14 @@ pub InvalidList is Shown {
       :empty => "there are no stations"
       :too_long => "there are more than {max_stations} stations"
       :repeated(id) => "the station {id} is listed twice"
+      :unknown_column(at, line) =>
+        "column {at} on line {line} isn't headed id, latitude, longitude, height, key or exempt"
     }
   }
 }
 
 pub fn parse(text: Str) -> Network {
+  check_header(text)
   entries = read_entries(text).sorted_by(entry => entry.id[..])
   if entries.is_empty() { fail InvalidList.empty }
   if entries.size > max_stations { fail InvalidList.too_long }
@@ -125,6 +133,16 @@ pub fn parse(text: Str) -> Network {
 
   neighbors = List.filled_by(stations.size, i => neighbors_of(i, stations))
   Network { stations, neighbors, keys }
+}
+
+// Decoding would ignore a column that has no field, such as a misspelled `exempt`.
+fn check_header(text: Str) {
+  var reader = csv.reader(text, ',')
+  if not reader.next() { return }
+  known = csv.column_names<Entry>()
+  if reader.row.find_where(heading => not known.has(heading)) is some(at) {
+    fail InvalidList.unknown_column(at + 1, reader.line)
+  }
 }
 
 // An error's hint is left out, since it quotes the file, where any cell might be a key.
