@@ -249,7 +249,6 @@ pub fn deliberate(opinions: [List<Opinion>]) -> List<Bool> {
 
   loop {
     decreases stands.count(is_standing => is_standing)
-    invariant is_fair(stands, opinions) and sides_with_groups(stands, opinions)
 
     if not remove_spared(opinions, edit stands, may_exchange: false) { return stands }
   }
@@ -367,12 +366,6 @@ fn put_back(opinions: [List<Opinion>], edit stands: List<Bool>) -> Bool {
   var has_restored = false
   loop {
     decreases stands.count(is_standing => not is_standing)
-    invariant if has_restored { not is_fair(old stands, opinions) } else { stands == old stands }
-    invariant every group: List<Bool> {
-      if all_stand(group, old stands) and have_fallen(group, opinions, old stands) {
-        all_stand(group, stands) and have_fallen(group, opinions, stands)
-      }
-    }
 
     if reconsider(opinions, edit stands) { has_restored = true }
     stands = with_group(opinions, stands) else return has_restored
@@ -459,10 +452,7 @@ fn fallen_supporters(opinions: [Opinion], stands: [Bool], allowed: [Bool]) -> Li
   }
 
   var supporters = List<Size>(), heard = 0
-  for at, opinion in opinions {
-    invariant heard == standing_among(opinions[..at], stands)
-    invariant has_fallen_supporters(supporters, opinions[..at], stands, allowed)
-
+  for opinion in opinions {
     if heard == panel_size { break }
     if stands[opinion.neighbor] {
       heard += 1
@@ -496,7 +486,6 @@ fn remove_spared(opinions: [List<Opinion>], edit stands: List<Bool>, may_exchang
   var is_tried = List.filled(stands.size, false), has_removed = false
   loop {
     decreases is_tried.count(was_tried => not was_tried)
-    invariant is_tried.size == stands.size == opinions.size
     invariant is_fair(stands, opinions) and sides_with_groups(stands, opinions)
     invariant if has_removed {
       may_exchange

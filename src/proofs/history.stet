@@ -143,6 +143,4 @@ proof fn samples_grow_by_last(
   claim samples_in(own_past(reports, quantity), quantity, height)
     == samples_in(own_past(before, quantity), quantity, height)
       + if last.1.is_own_past(quantity) { added } else { [] }
-
-  prove reports == before + [last]
 }

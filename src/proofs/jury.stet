@@ -136,7 +136,6 @@ proof fn others_add_no_support(
   if opinions.last() is some(last) {
     nearer = opinions[..opinions.size - 1]
     others_add_no_support(supporters, nearer, stands, allowed, kept)
-    prove opinions == nearer + [last]
     one_more_is_heard(nearer, last, stands)
     one_more_is_heard(nearer, last, kept)
   }
@@ -170,7 +169,6 @@ proof fn support_is_heard(opinions: [Opinion], group: [Bool], stands: [Bool]) {
   if opinions.last() is some(last) {
     nearer = opinions[..opinions.size - 1]
     support_is_heard(nearer, group, stands)
-    prove opinions == nearer + [last]
     one_more_is_heard(nearer, last, stands)
   }
 }
@@ -209,6 +207,8 @@ proof fn milder_is_less_severe(
   }
 }
 
+// This is why `gap_scale` is enough: two different averages of at most eight gaps are over a 64th
+// of a unit apart.
 proof fn rounding_keeps_order(a: Severity?, panel: [Opinion], b: Severity?, than: [Opinion]) {
   require panel.size <= 8, than.size <= 8
   require is_severity_of(a, panel), is_severity_of(b, than)
