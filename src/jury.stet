@@ -466,9 +466,9 @@ fn fallen_supporters(opinions: [Opinion], stands: [Bool], allowed: [Bool]) -> Li
 }
 
 // Two readings that tie fall together, and all that needed them to be outvoted come back with them.
-// So this removes, one at a time, each that milder readings outvote by themselves, unless it would
-// be put back at once. With `may_exchange`, others may come back in its place. Returns whether any
-// was removed.
+// So this removes, worst first, those that milder readings outvote by themselves. With
+// `may_exchange`, ties go together, and others may come back in their place. Without it, a reading
+// only goes if nothing would come back. Returns whether any was removed.
 fn remove_spared(opinions: [List<Opinion>], edit stands: List<Bool>, may_exchange: Bool) -> Bool {
   require stands.size == opinions.size
   proved require is_fair(stands, opinions) and sides_with_groups(stands, opinions)
@@ -477,7 +477,7 @@ fn remove_spared(opinions: [List<Opinion>], edit stands: List<Bool>, may_exchang
     stands.count(is_standing => is_standing) < (old stands).count(is_standing => is_standing)
   }
 
-  claim if not result {
+  claim if not result and not may_exchange {
     every i in 0..opinions.size {
       if is_spared(i, opinions, stands) { not is_fair(without(i, stands), opinions) }
     }
@@ -487,58 +487,55 @@ fn remove_spared(opinions: [List<Opinion>], edit stands: List<Bool>, may_exchang
   loop {
     decreases is_tried.count(was_tried => not was_tried)
     invariant is_fair(stands, opinions) and sides_with_groups(stands, opinions)
-    invariant if has_removed {
-      may_exchange
-        or stands.count(is_standing => is_standing) < (old stands).count(is_standing => is_standing)
-    } else {
-      stands == old stands and every i in 0..opinions.size {
-        if is_tried[i] { not is_fair(without(i, stands), opinions) }
+    invariant may_exchange
+      or if has_removed {
+        stands.count(is_standing => is_standing) < (old stands).count(is_standing => is_standing)
+      } else {
+        stands == old stands and every i in 0..opinions.size {
+          if is_tried[i] { not is_fair(without(i, stands), opinions) }
+        }
       }
-    }
 
-    worst = worst_spared(opinions, stands, is_tried) else return has_removed
-    is_tried[worst] = true
-    var trial = copy stands
-    trial[worst] = false
-    prove trial == without(worst, stands)
-    proof contradicted_is_in_no_group(worst, opinions, stands)
+    spared = untried_spared(opinions, stands, is_tried)
+    worst = spared.filter_map(severity => severity).max() else return has_removed
+    first = spared.find(worst) else panic("it's one of them")
+    leaving = List.filled_by(spared.size, i => i == first or (may_exchange and spared[i] == worst))
+    is_tried = List.filled_by(leaving.size, i => is_tried[i] or leaving[i])
+    var trial = List.filled_by(leaving.size, i => stands[i] and not leaving[i])
+    prove may_exchange or trial == without(first, stands)
+    proof contradicted_are_in_no_group(opinions, stands)
+
     has_restored = put_back(opinions, edit trial)
-    if not trial[worst] and (may_exchange or not has_restored) {
+    stays_out = List.filled_by(trial.size, i => leaving[i] and not trial[i]).has(true)
+    if stays_out and (may_exchange or not has_restored) {
       stands = trial
       has_removed = true
     }
   }
 }
 
-// The worst standing reading that three milder ones contradict, of those that haven't been tried.
-fn worst_spared(opinions: [List<Opinion>], stands: [Bool], is_tried: [Bool]) -> Size? {
+// The severity of each standing reading that three milder ones contradict, unless it's been tried.
+fn untried_spared(opinions: [List<Opinion>], stands: [Bool], is_tried: [Bool]) -> List<Severity?> {
   require stands.size == is_tried.size == opinions.size
-  claim if result is some(i) {
-    i < stands.size
-      and stands[i]
-      and not is_tried[i]
-      and is_contradicted(heard_from(opinions[i], stands))
-  } else {
-    every i in 0..opinions.size { is_tried[i] or not is_spared(i, opinions, stands) }
+  claim result.size == opinions.size
+  claim every i, severity in result {
+    if severity is none {
+      is_tried[i] or not is_spared(i, opinions, stands)
+    } else {
+      stands[i] and not is_tried[i] and is_contradicted(heard_from(opinions[i], stands))
+    }
   }
 
   panels = opinions.map(of_one => panel_for(of_one, stands))
   severities = severities_of(panels, stands)
-  var worst: (Size, Severity)? = none
-  for i, panel in panels {
-    invariant worst is not none
-      or every j in 0..i { is_tried[j] or not is_spared(j, opinions, stands) }
-
-    severity = severities[i] else continue
-    if is_tried[i] or (worst is some((_, other)) and other >= severity) { continue }
-    milder = panel.opinions.count(opinion => {
+  List.filled_by(panels.size, i => {
+    severity = try severities[i]
+    milder = panels[i].opinions.count(opinion => {
       not opinion.comparison.agrees
         and not (severities[opinion.neighbor] is some(other) and other >= severity)
     })
 
     proof milder_is_less_severe(i, opinions, stands, severities)
-    if milder >= dissenters_needed { worst = (i, severity) }
-  }
-
-  worst.map(((i, _)) => i)
+    if milder >= dissenters_needed and not is_tried[i] { severity } else { none }
+  })
 }

@@ -139,3 +139,27 @@ test "wild readings fall, even if they tie, and the rest are judged as if they h
   expect fallen_in_town(wild + values)
     == List.filled_by(wild.size, i => Int(i)) + fallen_in_town(values).map(i => i + wild.size)
 }
+
+test "two readings that tie beyond another tie fall together" {
+  expect fallen_in_town([0, 5, 10, 15, 20, 25]) == [0, 5]
+  expect fallen_in_town([-100, -90, -80, 80, 90, 100]) == [0, 5]
+}
+
+// Each step is from the last value. Mirroring them makes a tie of every pair.
+type Step = Int where 0 <= it <= 9
+type Steps = List<Step> where 2 <= it.size <= 4
+
+test "where all hear one another, a station's place in the list doesn't matter" (
+  steps: Steps,
+  extra: Level?,
+) {
+  var values = List<Int>(), value = 0
+  for step in steps {
+    value += step
+    values.extend([value, -value])
+  }
+
+  if extra is some(level) { values.push(level * 5) }
+  expect fallen_in_town(values.reversed()).map(i => values.size - 1 - i).reversed()
+    == fallen_in_town(values)
+}

@@ -152,12 +152,15 @@ proof fn one_more_is_heard(nearer: [Opinion], last: Opinion, stands: [Bool]) {
 
 // ## Spared readings
 
-proof fn contradicted_is_in_no_group(at: Int, opinions: [List<Opinion>], stands: [Bool]) {
-  require 0 <= at < opinions.size, is_contradicted(heard_from(opinions[at], stands))
+proof fn contradicted_are_in_no_group(opinions: [List<Opinion>], stands: [Bool]) {
   claim every group: List<Bool> {
-    if holds_together(group, opinions) and all_stand(group, stands) { not group[at] }
+    every i in 0..opinions.size {
+      if holds_together(group, opinions) and all_stand(group, stands) and group[i] {
+        not is_contradicted(heard_from(opinions[i], stands))
+      }
+    }
   } by {
-    support_is_heard(opinions[at], group, stands)
+    support_is_heard(opinions[i], group, stands)
   }
 }
 
