@@ -46,7 +46,7 @@ Some sites really differ, such as a lighthouse in a warm sea. So the list may ha
 
 So does any column but `id`, `latitude`, `longitude`, `height`, `key` and `exempt`, spelled exactly so. The exit code is 2, and the error gives the column's position. **Earlier releases ignored other columns, and such a list no longer opens.** Take them out before you upgrade, even an unnamed one that's left by a comma at the end of each line.
 
-Data from an earlier release opens, with empty records if it kept none. If it didn't mark which values it withheld as biased, those stay out of their sensors' past, and a wavering sensor that it called `stuck` stays so until it gives a new value. Its tests stay as they were recorded, so a backward vane's `level` ones count for it until they're too old. An earlier release may refuse the data once this one has opened it, so take a backup first if you may go back.
+Data from an earlier release opens, with empty records if it kept none. If it didn't mark which values it withheld as biased, those stay out of their sensors' past, and a wavering sensor that it called `stuck` stays so until it gives a new value. Its tests stay as they were recorded, so a backward vane isn't biased until its new ones outnumber its `level` ones by three to one. An earlier release may refuse the data once this one has opened it, so take a backup first if you may go back.
 
 ## Sending reports
 A report is one datagram:
@@ -110,7 +110,7 @@ Each quantity is screened by itself, so an iced thermometer doesn't cost a stati
 4. **The worst go first.** The borderline readings are then heard again without them, and a removed one is put back if those that remain don't contradict it. So is any group of removed readings that would each be accepted if they were put back together.
 5. **What's left in dispute.** Two readings that are exactly as bad as each other, and each need the other to be outvoted, are both published as `disputed`. They don't spare a worse one that three milder readings contradict, so with -25, -20, -20, -15 and 40 °C, the 40 is rejected. A reading is worse if it has no supporter where the other has one, and after that if its average gap from its neighbors is wider.
 
-A vote can also fail to settle without a tie, when withholding a reading would bring back others that clear it. It's then `disputed` too. With 12, 15, 9, 12, 3, 0, 6, 12, 12 and 0 °C in one place, that's the 6.
+A vote can also fail to settle without a tie, as when withholding a reading would bring back others that clear it. It's then `disputed` too. With 12, 15, 9, 12, 3, 0, 6, 12, 12 and 0 °C in one place, that's the 6.
 
 Sometimes either of two readings could be withheld, and those that remain would outvote whichever was. With 0, -5, -20, -20 and -34 °C, it's the -5 or the -34. A rejected reading can tip such a choice: the -34 is withheld there, but the -5 is if the 0 isn't sent.
 
@@ -193,4 +193,4 @@ The rest is only tested:
 - The reply to `RECORD`, and that old tests are cleared out.
 - When the cutoffs and their windows are, the replies to stations and modelers, and that acknowledged reports, fetched sets and their tests survive crashes, power failures and a bad disk.
 
-test/cold_front.py sends a cold front and six kinds of fault through the built server, with 2,000 stations, half of which send two decimals. slow/every_minute.sh does so with 12 hours of a report each minute, which takes about 280 MB, and 4 to 6 seconds to restart and publish three sets. test/steady_errors.py gives a ninth of 2,000 stations a steady error, ends with a cold snap, and checks two sets and every record. The largest records, with a cutoff each minute for 48 hours at 2,000 stations, were tried once by hand. They took about 200 MB, 6 seconds to start and 1.6 seconds for each set, during which reports wait. No real observations have been tried.
+test/cold_front.py sends a cold front and six kinds of fault through the built server, with 2,000 stations, half of which send two decimals. slow/every_minute.sh does so with 12 hours of a report each minute, which takes about 280 MB, and 4 to 6 seconds to restart and publish three sets. test/steady_errors.py gives a ninth of 2,000 stations a steady error, ends with a cold snap, and checks two sets and every record. test/disputes.py puts 2,000 stations in 200 towns that are all in dispute. By hand, a set from 2,000 stations that read at random, or in votes that can't settle, took up to 2 seconds. The largest records, with a cutoff each minute for 48 hours at 2,000 stations, were tried once by hand. They took about 200 MB, 6 seconds to start and 1.6 seconds for each set, during which reports wait. No real observations have been tried.
