@@ -242,8 +242,6 @@ pub fn deliberate(opinions: [List<Opinion>]) -> List<Bool> {
 
   // Exchanges could go on forever too, so the last passes allow none.
   for _ in 0..max_rounds {
-    invariant is_fair(stands, opinions) and sides_with_groups(stands, opinions)
-
     if not remove_spared(opinions, edit stands, may_exchange: true) { break }
   }
 

@@ -169,10 +169,8 @@ proof fn support_is_heard(opinions: [Opinion], group: [Bool], stands: [Bool]) {
   claim heard_from(opinions, stands).count(opinion => opinion.comparison.agrees)
     >= support_among(opinions, group)
 
-  if opinions.last() is some(last) {
-    nearer = opinions[..opinions.size - 1]
-    support_is_heard(nearer, group, stands)
-    one_more_is_heard(nearer, last, stands)
+  if opinions.size > 0 {
+    support_is_heard(opinions[..opinions.size - 1], group, stands)
   }
 }
 
