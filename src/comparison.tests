@@ -1,6 +1,5 @@
+import ./fixtures { noon }
 import ./history { Sample }
-
-const noon = Moment.from_seconds(1_799_323_200)  // 2027-01-07T12:00:00Z
 
 fn site(value: Value, height: Height = 0, time: Moment = noon) -> Site {
   Site { reading: Reading { time, value, finding: :steady }, height }

@@ -1,6 +1,6 @@
+import ./fixtures { noon }
 import ./quantity { in_hundredths, SentValue }
 
-const noon = Moment.from_seconds(1_799_323_200)  // 2027-01-07T12:00:00Z
 const nothing = Values { temperature: none, pressure: none, wind_speed: none, wind_direction: none }
 
 // The finding for the last of these values, which are `step` apart and end at noon.

@@ -1,8 +1,7 @@
+import ./fixtures { along, network_of, noon }
 import ./history { Finding, Sample }
 import ./quantity { Value }
 import ./record { Bias }
-
-const noon = Moment.from_seconds(1_799_323_200)  // 2027-01-07T12:00:00Z
 
 fn test_with(amounts: [Tenths], room: Tenths = 4.0, quantity: Quantity = :temperature) -> Test? {
   test_from(quantity, amounts.map(amount => Difference { amount, room }))
@@ -38,11 +37,7 @@ fn tests_of(
   quantity: Quantity = :temperature,
   spacing: F64 = 0.0,
 ) -> List<Test?> {
-  lines = List.filled_by(readings.size, i => {
-    "s{i.zero_pad(2)},{60.0 + F64(i) * spacing / 111.195},25,0,0123456789abcdef\n"
-  })
-
-  network = stations.parse("id,latitude,longitude,height,key\n" + lines.join(""))
+  network = network_of(along(List.filled_by(readings.size, i => F64(i) * spacing)))
   air = List<AirTemperature?>.filled(readings.size, none)
   test_all(network, quantity, readings, air, screening.screen(network, quantity, readings, air))
 }

@@ -7,19 +7,15 @@ import server/scenarios {
   checkpoint, close, kill, move_clock, power_loss, send_sigterm, set_disk_fault, start,
   udp_connect_to, wait, write_bytes,
 }
+import ./fixtures { along, header, id_at, in_one_place, key_of, list_of, noon, Place }
 import ./quantity { Quantity, Tenths }
 
 with scenarios
 
-const noon = Moment.from_seconds(1_799_323_200)  // 2027-01-07T12:00:00Z
-
-fn key_of(station: Str) -> Text { "key-of-{station}-0123456789" }
-
 // Five stations within 25 km of one another, and one that's far from them all.
 fn station_list() -> Text {
-  var text = "id,latitude,longitude,height,key\n"
-  for i, id in ["a", "b", "c", "d", "e"] { text.add("{id},62.{i * 5 + 10},25,0,{key_of(id)}\n") }
-  text + "far,69.7,27,0,{key_of("far")}\n"
+  near = List.filled_by(5, i => Place { id: id_at(i), latitude: 62.1 + F64(i) * 0.05 })
+  list_of(near + [Place { id: "far", latitude: 69.7, longitude: 27.0 }])
 }
 
 const arguments: List<Text> = [
@@ -125,7 +121,7 @@ test "the server doesn't start with a bad list of stations" {
 }
 
 test "the server doesn't start if anything but a quantity is exempt" {
-  list = "id,latitude,longitude,height,key,exempt\na,60,25,0,{key_of("a")},humidity\n"
+  list = list_of([Place { id: "a", exempt: "humidity" }])
   scenarios.run(main, autostart: false, files: [("stations.csv", list)], () => {
     outcome = scenarios.run_command(arguments.join(" "))
     expect outcome.exit_code == 2
@@ -135,7 +131,7 @@ test "the server doesn't start if anything but a quantity is exempt" {
 
 test "the server doesn't start with a misspelled column, and says which it is" {
   heading = each("Exempt", "exempts", "name", "exempt ")
-  list = "id,latitude,longitude,height,key,{heading}\na,60,25,0,{key_of("a")},temperature\n"
+  list = "{header},{heading}\na,60,25,0,{key_of("a")},temperature\n"
   scenarios.run(main, autostart: false, files: [("stations.csv", list)], () => {
     outcome = scenarios.run_command(arguments.join(" "))
     expect outcome.exit_code == 2
@@ -146,7 +142,7 @@ test "the server doesn't start with a misspelled column, and says which it is" {
 
 test "the server starts with the known columns, in any order" {
   list = each(
-    "id,latitude,longitude,height,key,exempt\na,60,25,0,{key_of("a")},temperature\n",
+    list_of([Place { id: "a", exempt: "temperature" }]),
     "key,id,height,longitude,latitude\n{key_of("a")},a,0,25,60\n",
   )
   scenarios.run(main, autostart: false, files: [("stations.csv", list)], () => {
@@ -190,8 +186,8 @@ test "a modeler fetches a set by its cutoff, or the latest" {
     skip_to(noon + 10m)
 
     set = fetch("latest")
-    (header, body) = set.cut('\n')
-    expect header == "OK 2027-01-07T12:00:00.000Z {(body else "").size}"
+    (first_line, body) = set.cut('\n')
+    expect first_line == "OK 2027-01-07T12:00:00.000Z {(body else "").size}"
     expect row_of(set, "far").starts_with("-5.0,unchecked")
     expect row_of(set, "far", "wind_speed").starts_with(",missing")
     expect fetch("2027-01-07T14:00:00+02:00") == set
@@ -376,9 +372,7 @@ test "a vane that points against its neighbors is withheld, and so is one in a c
 // It's milder at b, so the others rely on b's having dropped too.
 test "a reading that an earlier set rejected doesn't count against a cold snap" {
   town = ["a", "b", "c", "d", "e", "f"]
-  var list = "id,latitude,longitude,height,key\n"
-  for i, id in town { list.add("{id},60.0{i},25,0,{key_of(id)}\n") }
-
+  list = list_of(along([0.0, 1.1, 2.2, 3.3, 4.4, 5.6]))
   scenarios.run(main, autostart: false, files: [("stations.csv", list)], () => {
     move_clock(noon - 1h - Clock.now())
     start(arguments)
@@ -436,8 +430,7 @@ const town_ids: List<Text> = ["a", "b", "c", "d", "e", "f", "g", "h", "i", "j"]
 
 // Starts the server at `first_cutoff`, with ten stations in one place.
 fn with_town(first_cutoff: Moment, scenario: fn()) {
-  var list = "id,latitude,longitude,height,key\n"
-  for id in town_ids { list.add("{id},65,25,0,{key_of(id)}\n") }
+  list = list_of(in_one_place(town_ids.size))
   scenarios.run(main, autostart: false, files: [("stations.csv", list)], () => {
     move_clock(first_cutoff - Clock.now())
     start(arguments)

@@ -1,4 +1,4 @@
-const noon = Moment.from_seconds(1_799_323_200)  // 2027-01-07T12:00:00Z
+import ./fixtures { noon }
 
 // `letters` has a vane's hourly tests up to 11:00: high, low, opposite, level (=) or none (a
 // space). The thermometer beside it is always level.

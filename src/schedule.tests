@@ -1,4 +1,5 @@
-const noon = Moment.from_seconds(1_799_323_200)  // 2027-01-07T12:00:00Z
+import ./fixtures { noon }
+
 const hourly = Schedule { interval: 1h, wait: 10m }
 
 test "a cutoff is due once its wait is over" {

@@ -1,17 +1,8 @@
+import ./fixtures { along, network_of, noon }
 import ./history { Finding }
 import ./quantity { Tenths, Value }
 
-const noon = Moment.from_seconds(1_799_323_200)  // 2027-01-07T12:00:00Z
-
-// Stations at sea level, at these distances north of one place.
-fn network_along(kilometers: [Int]) -> Network {
-  var text = "id,latitude,longitude,height,key\n"
-  for i, distance in kilometers {
-    text.add("s{i.zero_pad(2)},{60.0 + F64(distance) / 111.195},25,0,0123456789abcdef\n")
-  }
-
-  stations.parse(text)
-}
+fn network_along(kilometers: [Int]) -> Network { network_of(along(kilometers.map(km => F64(km)))) }
 
 fn reading(value: Value, finding: Finding = :steady) -> Reading? {
   Reading { time: noon, value, finding }

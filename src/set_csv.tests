@@ -1,3 +1,4 @@
+import ./fixtures { noon }
 import ./sets { Entry }
 import ./stations { Station }
 
@@ -5,7 +6,7 @@ test "each cell is under its column's name" {
   row = Row {
     station: Station { id: "levi", latitude: 67.78, longitude: 24.85, height: 530 },
     quantity: :wind_speed,
-    time: Moment.from_seconds(1_799_323_200),
+    time: noon,
     entry: Entry { value: 14.0, status: :accepted, reason: "confirmed_jump", detail: "a, b" },
   }
 

@@ -1,34 +1,21 @@
 import csv
+import ./fixtures { id_at, in_one_place, network_of, noon, Place }
 import ./observation { Observation }
 import ./quantity { SentValue }
 import ./report { Values }
 import ./set_csv
 
-const noon = Moment.from_seconds(1_799_323_200)  // 2027-01-07T12:00:00Z
-
-fn rows_at_noon(network: Network, histories: [History]) -> List<Row> {
-  build(network, histories, List<Biases>.filled(histories.size, [none; 4]), noon - 1h)
+fn rows_at_noon(places: [Place], histories: [History]) -> List<Row> {
+  build(network_of(places), histories, List<Biases>.filled(histories.size, [none; 4]), noon - 1h)
 }
 
 // Three coastal stations read -40 °C and 1,040 hPa. Returns the rows of a set with a fell beside
 // them, whose pressure should be 925 hPa.
 fn rows_with_fell(temperature: SentValue?, pressure: SentValue) -> List<Row> {
-  var list = "id,latitude,longitude,height,key\n", histories = List<History>()
-  for id in ["a", "b", "c", "fell"] {
-    is_fell = id == "fell"
-    list.add("{id},69,21,{if is_fell { 800 } else { 0 }},0123456789abcdef\n")
-    values = Values {
-      temperature: -40.0,
-      pressure: 1_040.0,
-      wind_speed: none,
-      wind_direction: none,
-    }
-
-    sent = if is_fell { Values { ..values, temperature, pressure } } else { values }
-    histories.push([(noon, Observation { values: sent })])
-  }
-
-  rows_at_noon(stations.parse(list), histories)
+  coast = Values { temperature: -40.0, pressure: 1_040.0, wind_speed: none, wind_direction: none }
+  sent = List.filled(3, coast) + [Values { ..coast, temperature, pressure }]
+  histories: List<History> = sent.map(values => [(noon, Observation { values })])
+  rows_at_noon(in_one_place(3) + [Place { id: "fell", height: 800 }], histories)
 }
 
 fn fell_pressure_status(temperature: SentValue?, pressure: SentValue) -> Text {
@@ -60,16 +47,12 @@ test "whatever is reported, each sensor gets one row, with a value or a reason" 
   others: List<Sender>,
 ) {
   senders = [first] + others
-  var list = "id,latitude,longitude,height,key\n"
-  for i, sender in senders {
-    list.add("s{i.zero_pad(4)},65,25,{sender.height},0123456789abcdef\n")
-  }
-
+  places = List.filled_by(senders.size, i => Place { id: id_at(i), height: senders[i].height })
   histories: List<History> = senders.map(sender => {
     sender.reports.map(((age, report)) => (noon - 1m * age, report)).sorted_by(((time, _)) => time)
   })
 
-  rows = csv.rows(set_csv.write(rows_at_noon(stations.parse(list), histories)), ',')
+  rows = csv.rows(set_csv.write(rows_at_noon(places, histories)), ',')
   expect rows.size == 1 + 4 * senders.size
   for row in rows[1..] {
     [_, _, _, _, _, _, value, status, reason, detail] = row[..] else panic("a row has ten cells")
@@ -78,31 +61,17 @@ test "whatever is reported, each sensor gets one row, with a value or a reason" 
   }
 }
 
-test "a dispute that never settles is marked, and not passed as good" {
-  var list = "id,latitude,longitude,height,key\n", histories = List<History>()
-  for i, temperature in [SentValue(-30.0), -20.0, -10.0, 0.0] {
-    list.add("s{i},65,25,0,0123456789abcdef\n")
-    values = Values { temperature, pressure: none, wind_speed: none, wind_direction: none }
-    histories.push([(noon, Observation { values })])
-  }
-
-  rows = rows_at_noon(stations.parse(list), histories)
-  expect rows[..4].all(row => row.entry.status is :unchecked and row.entry.reason == "disputed")
-}
-
 // A station's temperatures, each with how long before noon it was measured.
 type Series = List<(Duration, SentValue)>
 
 // Returns each temperature's status and reason at noon, for stations that are all in one place.
 fn verdicts_on(town: [Series]) -> List<Text> {
-  lines = List.filled_by(town.size, i => "s{i},65,25,0,0123456789abcdef\n")
-  network = stations.parse("id,latitude,longitude,height,key\n" + lines.join(""))
   histories: List<History> = town.map(series => series.map(((age, temperature)) => {
     values = Values { temperature, pressure: none, wind_speed: none, wind_direction: none }
     (noon - age, Observation { values })
   }))
 
-  rows = rows_at_noon(network, histories)
+  rows = rows_at_noon(in_one_place(town.size), histories)
   rows[..town.size].map(row => "{row.entry.status.name} {row.entry.reason}")
 }
 
@@ -124,6 +93,11 @@ test "a cold snap is accepted if the neighbors have it too, however long ago the
 test "the worst reading goes first, however narrowly it's the worst" {
   town: List<Series> = [[(0s, 0.1)], [(0s, -20.0)], [(0s, -20.0)], [(0s, -40.0)]]
   expect verdicts_on(town)[0] == "rejected outlier"
+}
+
+test "a dispute that never settles is marked, and not passed as good" {
+  town: List<Series> = [[(0s, -30.0)], [(0s, -20.0)], [(0s, -10.0)], [(0s, 0.0)]]
+  expect verdicts_on(town).all(verdict => verdict == "unchecked disputed")
 }
 
 test "a jump in a dispute that never settles is marked as disputed too" {

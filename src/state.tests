@@ -1,12 +1,12 @@
 import csv
 import sim
 import time
+import ./fixtures { along, id_at, in_one_place, network_of, noon, Place }
 import ./leaning { Lean, Test }
 import ./observation { Rejections }
 import ./quantity { Hundredths, in_hundredths, SentValue, Tenths, Value }
 import ./report { Values }
 
-const noon = Moment.from_seconds(1_799_323_200)  // 2027-01-07T12:00:00Z
 const hourly = Schedule { interval: 1h, wait: 10m }
 
 fn report_at(time: Moment, station: StationId = "a") -> Report {
@@ -58,9 +58,7 @@ test "while sets are overdue, a report is kept until none of them could use it" 
   expect not state.reports.has(("a", noon))
 }
 
-fn one_station() -> Network {
-  stations.parse("id,latitude,longitude,height,key\na,62.5,25,80,0123456789abcdef")
-}
+fn one_station() -> Network { network_of([Place { id: "a", latitude: 62.5, height: 80 }]) }
 
 // Publishes noon's set from reports that were measured at these times, and returns its first row.
 fn first_row(times: [Moment]) -> Text {
@@ -137,10 +135,7 @@ test "a rejected reading doesn't come back when the interval is made longer" {
 type Level = Int where 0 <= it <= 6
 type Morning = [[Level; 5]; 6]
 
-fn town() -> Network {
-  lines = List.filled_by(6, i => "s{i},60.0{i},25,0,0123456789abcdef\n")
-  stations.parse("id,latitude,longitude,height,key\n" + lines.join(""))
-}
+fn town() -> Network { network_of(along([0.0, 1.1, 2.2, 3.3, 4.4, 5.6])) }
 
 fn reports_of(morning: Morning) -> List<Report> {
   var reports = List<Report>()
@@ -227,10 +222,9 @@ fn neighbors(values: [Value; 2] = [-2.0, -2.1]) -> List<Series> {
 
 // Publishes the hourly sets from 03:00 to noon, for station a and up to three others in one place.
 fn morning_of(own: Series, others: [Series], quantity: Quantity = :temperature) -> State {
-  var state = State {}, list = "id,latitude,longitude,height,key\n"
+  var state = State {}
   for i, series in [own] + others {
-    station: StationId = ["a", "b", "c", "d"][i]
-    list.add("{station},65,25,0,0123456789abcdef\n")
+    station = StationId(id_at(i))
     for age, tenths in series {
       value = in_hundredths(tenths)
       values = Values {
@@ -244,7 +238,7 @@ fn morning_of(own: Series, others: [Series], quantity: Quantity = :temperature) 
     }
   }
 
-  network = stations.parse(list)
+  network = network_of(in_one_place(1 + others.size))
   for hours in reverse 0..=9 {
     cutoff = noon - 1h * hours
     expect state.publish_next(network, hourly, cutoff + 10m) == cutoff
@@ -367,11 +361,9 @@ type Town {
 
 // `exempt` is for station a.
 fn Town.new(count: Size = 4, exempt: Str = "") -> Town {
-  lines = List.filled_by(count, i => {
-    "{"abcdefg"[i..i + 1]},65,25,0,0123456789abcdef,{if i == 0 { exempt } else { "" }}\n"
-  })
-
-  Town { network: stations.parse("id,latitude,longitude,height,key,exempt\n" + lines.join("")) }
+  var places = in_one_place(count)
+  places[0].exempt = exempt
+  Town { network: network_of(places) }
 }
 
 // Publishes the sets up to and including `last_hour`. The true temperature begins at -10.0 °C and

@@ -1,19 +1,19 @@
-const header = "id,latitude,longitude,height,key\n"
+import ./fixtures { header, id_at, in_one_place, key_of, list_of, network_of, Place }
 
-fn line(id: Str) -> Text { "{id},67.4,26.6,179,key-of-{id}-0123456789\n" }
+fn list_with_ids(ids: [Text]) -> Text {
+  list_of(ids.map(id => Place { id, latitude: 67.4, longitude: 26.6, height: 179 }))
+}
 
 test "stations are read in any order, and kept in the order of their ids" {
-  network = parse(header + line("b") + line("a"))
+  network = parse(list_with_ids(["b", "a"]))
   expect network.stations.map(station => station.id) == ["a", "b"]
   expect network.stations[0] == Station { id: "a", latitude: 67.4, longitude: 26.6, height: 179 }
 }
 
 test "a list can't be empty, too long or name a station twice" {
-  expect parse(header) fails InvalidList.empty
-  expect parse(header + line("a") + line("b") + line("a")) fails InvalidList.repeated("a")
-
-  lines = List.filled_by(max_stations + 1, i => line("s{i}"))
-  expect parse(header + lines.join("")) fails InvalidList.too_long
+  expect parse(list_of([])) fails InvalidList.empty
+  expect parse(list_with_ids(["a", "b", "a"])) fails InvalidList.repeated("a")
+  expect parse(list_of(in_one_place(max_stations + 1))) fails InvalidList.too_long
 }
 
 test "a station has to have a plain id, a real place and a long key" {
@@ -25,13 +25,12 @@ test "a station has to have a plain id, a real place and a long key" {
     "a,60,25,3001,0123456789abcdef",
     "a,60,25,10,short",
   )
-  expect parse(header + bad) fails csv.RecordError { line: 2, .. }
+  expect parse("{header}\n{bad}") fails csv.RecordError { line: 2, .. }
 }
 
 test "whichever cell a key lands in, the error doesn't quote it" {
   secret = "secret+0123456789"
-  var rows =
-    [header, line("a"), line("b")].map(text => text.trim_end().split(',').map(cell => Text(cell)))
+  var rows = list_with_ids(["a", "b"]).lines().map(line => line.split(',').map(cell => Text(cell)))
   cell = each("{secret}", "\"{secret}", "{secret}\"", "{secret},{secret}")
   rows[each(0..3)][each(0..4)] = cell
   message = {
@@ -44,9 +43,7 @@ test "whichever cell a key lands in, the error doesn't quote it" {
   expect message.contains("line") and not message.contains("secret")
 }
 
-fn list_with_exempt(cell: Str) -> Text {
-  "id,latitude,longitude,height,key,exempt\na,60,25,0,0123456789abcdef,{cell}\n"
-}
+fn list_with_exempt(cell: Str) -> Text { list_of([Place { id: "a", exempt: cell }]) }
 
 test "a list may name each station's exempt sensors" {
   expect parse(list_with_exempt(each("", " "))).stations[0].exempt.is_empty()
@@ -102,8 +99,8 @@ test "a list is refused at its first unknown column, wherever that is and whatev
 }
 
 test "a signature is good only for its own station and message" {
-  network = parse(header + line("a") + line("b"))
-  signature = sha256.hmac_bytes("key-of-a-0123456789", "hello")
+  network = network_of(in_one_place(2))
+  signature = sha256.hmac_bytes(key_of("a"), "hello")
   expect network.is_signed_by("a", "hello", signature)
   expect not network.is_signed_by("a", "hullo", signature)
   expect not network.is_signed_by("b", "hello", signature)
@@ -113,11 +110,11 @@ test "a signature is good only for its own station and message" {
 }
 
 fn network_at(places: [(F64, F64)]) -> Network {
-  lines = List.filled_by(
-    places.size,
-    i => "s{i.zero_pad(3)},{places[i].0},{places[i].1},0,0123456789abcdef\n",
-  )
-  parse(header + lines.join(""))
+  network_of(List.filled_by(places.size, i => Place {
+    id: id_at(i),
+    latitude: places[i].0,
+    longitude: places[i].1,
+  }))
 }
 
 test "a station's neighbors are the others within 100 km, nearest first" {

@@ -1,0 +1,51 @@
+// What the tests of several modules share.
+import ./stations { Height, Network }
+
+pub const noon = Moment.from_seconds(1_799_323_200)  // 2027-01-07T12:00:00Z
+
+// ## Lists of stations
+
+// The columns that every list has.
+pub const header = "id,latitude,longitude,height,key"
+
+pub fn key_of(station: Str) -> Text { "key-of-{station}-0123456789" }
+
+// A line of a list.
+pub data Place {
+  id: Text,
+  latitude: F64 = 65.0,
+  longitude: F64 = 25.0,
+  height: Height = 0,
+  exempt: Text? = none,
+}
+
+// The ids begin a, b, c, and sort in the order of their positions.
+pub fn id_at(position: Int) -> Text {
+  if position < 26 { "{Char(u8('a' + position))}" } else { "z{position.zero_pad(4)}" }
+}
+
+pub fn in_one_place(count: Size) -> List<Place> {
+  List.filled_by(count, i => Place { id: id_at(i) })
+}
+
+// Stations at these distances north of one place.
+pub fn along(kilometers: [F64]) -> List<Place> {
+  List.filled_by(kilometers.size, i => Place {
+    id: id_at(i),
+    latitude: 60.0 + kilometers[i] / 111.195,
+  })
+}
+
+// The list only has the column `exempt` if some place needs it.
+pub fn list_of(places: [Place]) -> Text {
+  has_exempt = places.any(place => place.exempt is not none)
+  var list = if has_exempt { "{header},exempt\n" } else { "{header}\n" }
+  for place in places {
+    list.add("{place.id},{place.latitude},{place.longitude},{place.height},{key_of(place.id)}")
+    list.add(if has_exempt { ",{place.exempt else ""}\n" } else { "\n" })
+  }
+
+  list
+}
+
+pub fn network_of(places: [Place]) -> Network { stations.parse(list_of(places)) }
