@@ -1,7 +1,9 @@
 // What the tests of several modules share.
+import ./quantity { Quantity }
 import ./stations { Height, Network }
 
 pub const noon = Moment.from_seconds(1_799_323_200)  // 2027-01-07T12:00:00Z
+pub const midnight = noon - 12h
 
 // ## Lists of stations
 
@@ -49,3 +51,13 @@ pub fn list_of(places: [Place]) -> Text {
 }
 
 pub fn network_of(places: [Place]) -> Network { stations.parse(list_of(places)) }
+
+// ## Sets
+
+// Returns the columns of a set's row from `value` on. A reply's first line may come before the set.
+pub fn row_of(set: Str, station: Str, quantity: Quantity = :temperature) -> Text {
+  row = set.lines()
+      .first_where(line => line.starts_with("{station},") and line.contains(",{quantity.name},"))
+    else panic("the set has no such row")
+  row.split(',').list()[6..].join(",")
+}

@@ -7,30 +7,59 @@ import server/scenarios {
   checkpoint, close, kill, move_clock, power_loss, send_sigterm, set_disk_fault, start,
   udp_connect_to, wait, write_bytes,
 }
-import ./fixtures { along, header, id_at, in_one_place, key_of, list_of, noon, Place }
+import ./fixtures {
+  along, header, id_at, in_one_place, key_of, list_of, midnight, noon, Place, row_of,
+}
 import ./quantity { Quantity, Tenths }
 
 with scenarios
 
+// ## The server
+
 // Five stations within 25 km of one another, and one that's far from them all.
-fn station_list() -> Text {
+fn region() -> Text {
   near = List.filled_by(5, i => Place { id: id_at(i), latitude: 62.1 + F64(i) * 0.05 })
   list_of(near + [Place { id: "far", latitude: 69.7, longitude: 27.0 }])
 }
+
+const town_ids: List<Text> = List.filled_by(10, i => id_at(i))
+
+// Ten stations in one place.
+fn town() -> Text { list_of(in_one_place(town_ids.size)) }
 
 const arguments: List<Text> = [
   "--stations", "stations.csv", "--udp", "127.0.0.1:8091", "--tcp", "127.0.0.1:8090", "--data",
   "data",
 ]
 
-// Starts the server at noon.
-fn with_server(scenario: fn()) {
-  scenarios.run(main, autostart: false, files: [("stations.csv", station_list())], () => {
-    move_clock(noon - Clock.now())
+// Starts the server on a list of stations, with the clock at `start_time`.
+fn with_server(list: Str, start_time: Moment = noon, scenario: fn()) {
+  scenarios.run(main, autostart: false, files: [("stations.csv", list)], () => {
+    move_clock(start_time - Clock.now())
     start(arguments)
     scenario()
   })
 }
+
+// Expects the server to exit with the code for a bad setting, and returns what it said.
+fn startup_error(list: Str, options: Str = "") -> Text {
+  var stderr = ""
+  scenarios.run(main, autostart: false, files: [("stations.csv", list)], () => {
+    outcome = scenarios.run_command("{arguments.join(" ")} {options}")
+    expect outcome.exit_code == 2
+    stderr = outcome.stderr
+  })
+
+  stderr
+}
+
+// Sets the clock, and gives the server time to notice.
+fn skip_to(moment: Moment) {
+  move_clock(moment - Clock.now())
+  wait(31s)
+}
+
+// ## Its stations and modelers
 
 fn signed(message: Str, signer: Str) -> Text {
   "{message} {codec.hex(sha256.hmac_bytes(key_of(signer), message))}\n"
@@ -58,22 +87,33 @@ fn ask(request: Str) -> Text {
   reply
 }
 
-// Returns the columns of a set's row from `value` on.
-fn row_of(set: Str, station: Str, quantity: Str = "temperature") -> Text {
-  row = set.lines()
-      .first_where(line => line.starts_with("{station},") and line.contains(",{quantity},"))
-    else panic("the set has no such row")
-  row.split(',').list()[6..].join(",")
+fn record_reply(station: Str, rows: [Text]) -> Text {
+  body = "cutoff,quantity,lean,offset\n" + rows.map(row => "{row}\n").join("")
+  "OK {station} {body.size}\n{body}"
 }
 
-// Sets the clock, and gives the server time to notice.
-fn skip_to(moment: Moment) {
-  move_clock(moment - Clock.now())
-  wait(31s)
+// Returns a cutoff's set, once stations a, b and so on have each sent these values for it. One
+// whose values are empty stays silent.
+fn set_from(reports: [Text], cutoff: Moment = noon) -> Text {
+  skip_to(cutoff)
+  for i, values in reports {
+    if not values.is_empty() { expect send_report(id_at(i), cutoff, values) == "OK saved" }
+  }
+
+  skip_to(cutoff + 10m)
+  fetch("latest")
+}
+
+// Reports of one quantity for `set_from`, from a word for each station. One with a dash is silent.
+fn reports_of(quantity: Quantity, words: Str) -> List<Text> {
+  words.words().map(word => {
+    fields = Quantity.all.map(other => if other == quantity { word } else { "-" })
+    if word == "-" { "" } else { fields.join(" ") }
+  })
 }
 
 test "an acknowledged report survives a power failure" {
-  with_server(() => {
+  with_server(region(), () => {
     expect send_datagram("a", signed("OBS a 2027-01-07T12:00:00Z -5 1000 3 -", "a"))
       == "OK saved a 2027-01-07T12:00:00.000Z"
     power_loss()
@@ -84,7 +124,7 @@ test "an acknowledged report survives a power failure" {
 }
 
 test "a report that can't be saved isn't acknowledged" {
-  with_server(() => {
+  with_server(region(), () => {
     set_disk_fault(:full)
     expect send_report("a", noon, "-5 1000 3 -") == "ERR down"
     set_disk_fault(:ok)
@@ -93,7 +133,7 @@ test "a report that can't be saved isn't acknowledged" {
 }
 
 test "a malformed report is refused, and other datagrams are ignored" {
-  with_server(() => {
+  with_server(region(), () => {
     expect send_report("a", noon, "cold 1000 3 -") == "ERR malformed"
     expect send_datagram("a", "ERR malformed") == ""
     expect send_datagram("a", "OBS ") == ""
@@ -101,7 +141,7 @@ test "a malformed report is refused, and other datagrams are ignored" {
 }
 
 test "nobody but a station can send its reports" {
-  with_server(() => {
+  with_server(region(), () => {
     message = "OBS a 2027-01-07T12:00:00Z 9 1000 3 -"
     expect send_datagram("forger", message) == "ERR malformed"
     expect send_datagram("forger", signed(message, "b")) == "ERR denied"
@@ -112,32 +152,17 @@ test "nobody but a station can send its reports" {
 }
 
 test "the server doesn't start with a bad list of stations" {
-  list = station_list() + "a,60,25,0,{key_of("a")}\n"
-  scenarios.run(main, autostart: false, files: [("stations.csv", list)], () => {
-    outcome = scenarios.run_command(arguments.join(" "))
-    expect outcome.exit_code == 2
-    expect outcome.stderr.contains("is listed twice")
-  })
+  expect startup_error(region() + "a,60,25,0,{key_of("a")}\n").contains("is listed twice")
 }
 
 test "the server doesn't start if anything but a quantity is exempt" {
-  list = list_of([Place { id: "a", exempt: "humidity" }])
-  scenarios.run(main, autostart: false, files: [("stations.csv", list)], () => {
-    outcome = scenarios.run_command(arguments.join(" "))
-    expect outcome.exit_code == 2
-    expect outcome.stderr.contains("exempt")
-  })
+  expect startup_error(list_of([Place { id: "a", exempt: "humidity" }])).contains("exempt")
 }
 
 test "the server doesn't start with a misspelled column, and says which it is" {
   heading = each("Exempt", "exempts", "name", "exempt ")
-  list = "{header},{heading}\na,60,25,0,{key_of("a")},temperature\n"
-  scenarios.run(main, autostart: false, files: [("stations.csv", list)], () => {
-    outcome = scenarios.run_command(arguments.join(" "))
-    expect outcome.exit_code == 2
-    expect outcome.stderr.contains("column 6 ")
-    expect not outcome.stderr.contains(key_of("a"))
-  })
+  message = startup_error("{header},{heading}\na,60,25,0,{key_of("a")},temperature\n")
+  expect message.contains("column 6 ") and not message.contains(key_of("a"))
 }
 
 test "the server starts with the known columns, in any order" {
@@ -145,33 +170,21 @@ test "the server starts with the known columns, in any order" {
     list_of([Place { id: "a", exempt: "temperature" }]),
     "key,id,height,longitude,latitude\n{key_of("a")},a,0,25,60\n",
   )
-  scenarios.run(main, autostart: false, files: [("stations.csv", list)], () => {
-    move_clock(noon - Clock.now())
-    start(arguments)
-    expect send_report("a", noon, "-5 1000 3 -") == "OK saved"
-  })
+  with_server(list, () => { expect send_report("a", noon, "-5 1000 3 -") == "OK saved" })
 }
 
 test "the server doesn't start with a period outside 10m to 48h" {
-  scenarios.run(main, autostart: false, files: [("stations.csv", station_list())], () => {
-    outcome = scenarios.run_command("{arguments.join(" ")} --record {each("599s", "172801s")}")
-    expect outcome.exit_code == 2
-    expect outcome.stderr.contains("must be from 10m to 48h")
-  })
+  expect startup_error(region(), "--record {each("599s", "172801s")}")
+    .contains("must be from 10m to 48h")
 }
 
 test "a list of stations that lacks its header doesn't get a key into the log" {
-  list = "a,{key_of("a")},60,25,0\n"
-  scenarios.run(main, autostart: false, files: [("stations.csv", list)], () => {
-    outcome = scenarios.run_command(arguments.join(" "))
-    expect outcome.exit_code == 2
-    expect outcome.stderr.contains("on line 1")
-    expect not outcome.stderr.contains(key_of("a"))
-  })
+  message = startup_error("a,{key_of("a")},60,25,0\n")
+  expect message.contains("on line 1") and not message.contains(key_of("a"))
 }
 
 test "a set is frozen ten minutes after its cutoff" {
-  with_server(() => {
+  with_server(region(), () => {
     wait(9m + 58s)
     expect send_report("a", noon, "-5 1000 3 -") == "OK saved"
     wait(2s)
@@ -180,7 +193,7 @@ test "a set is frozen ten minutes after its cutoff" {
 }
 
 test "a modeler fetches a set by its cutoff, or the latest" {
-  with_server(() => {
+  with_server(region(), () => {
     expect send_report("far", noon, "-5 1000 - -") == "OK saved"
     expect fetch("2027-01-07T12:00:00Z") == "ERR no_set\n"
     skip_to(noon + 10m)
@@ -189,14 +202,14 @@ test "a modeler fetches a set by its cutoff, or the latest" {
     (first_line, body) = set.cut('\n')
     expect first_line == "OK 2027-01-07T12:00:00.000Z {(body else "").size}"
     expect row_of(set, "far").starts_with("-5.0,unchecked")
-    expect row_of(set, "far", "wind_speed").starts_with(",missing")
+    expect row_of(set, "far", :wind_speed).starts_with(",missing")
     expect fetch("2027-01-07T14:00:00+02:00") == set
     expect fetch("2027-01-07T12:30:00Z") == "ERR no_set\n"
   })
 }
 
 test "a bad request closes the connection" {
-  with_server(() => {
+  with_server(region(), () => {
     reply =
       write_bytes("stranger", each("GET noon\nGET latest\n", "RECORD a b\n", "x".repeat(999)), 1s)
     expect reply.bytes() == "ERR malformed\n"
@@ -205,7 +218,7 @@ test "a bad request closes the connection" {
 }
 
 test "a set stays the same after late reports, a clock set back and a new list of stations" {
-  with_server(() => {
+  with_server(region(), () => {
     expect send_report("a", noon - 10m, "-5 1000 3 -") == "OK saved"
     skip_to(noon + 10m)
     set = fetch("2027-01-07T12:00:00Z")
@@ -219,14 +232,14 @@ test "a set stays the same after late reports, a clock set back and a new list o
     expect send_report("c", noon, "-6 1000 3 -") == "OK late"
     skip_to(noon + 10m)
     power_loss()
-    scenarios.write_file("stations.csv", station_list().replace(",25,0,", ",25,99,"))
+    scenarios.write_file("stations.csv", region().replace(",25,0,", ",25,99,"))
     start(arguments)
     expect fetch("2027-01-07T12:00:00Z") == set
   })
 }
 
 test "cutoffs that passed while the server was down get their sets" {
-  with_server(() => {
+  with_server(region(), () => {
     expect send_report("a", noon, "-5 1000 3 -") == "OK saved"
     kill()
     move_clock(30h)
@@ -238,7 +251,7 @@ test "cutoffs that passed while the server was down get their sets" {
 }
 
 test "of the reports that race the freeze, the set has just those that were on time" {
-  with_server(() => {
+  with_server(region(), () => {
     move_clock(noon + 10m - 30s - Clock.now())
     wait(29s)
     senders = ["a", "b", "c", "d", "e"]
@@ -259,7 +272,7 @@ test "of the reports that race the freeze, the set has just those that were on t
 }
 
 test "whatever fails, an acknowledged report is in its set, and a fetched set stays the same" {
-  with_server(() => {
+  with_server(region(), () => {
     (reply, fetched) = simulate(() => {
       acknowledgment = send_report("a", noon, "-5 1000 3 -")
       skip_to(noon + 10m)
@@ -276,7 +289,7 @@ test "whatever fails, an acknowledged report is in its set, and a fetched set st
 }
 
 test "a shutdown doesn't wait for an idle modeler or the next cutoff" {
-  with_server(() => {
+  with_server(region(), () => {
     expect write_bytes("modeler", "GET latest\n", 1s).bytes().starts_with("OK ")
     since = checkpoint()
     send_sigterm()
@@ -285,7 +298,7 @@ test "a shutdown doesn't wait for an idle modeler or the next cutoff" {
 }
 
 test "an impossible value and a stuck one are withheld, each with its reason" {
-  with_server(() => {
+  with_server(region(), () => {
     for hours in 0..5 {
       expected = if hours == 0 { "OK saved" } else { "OK late" }
       expect send_report("far", noon - 1h * hours, "0 0 {hours} -") == expected
@@ -294,13 +307,13 @@ test "an impossible value and a stuck one are withheld, each with its reason" {
     skip_to(noon + 10m)
     set = fetch("latest")
     expect row_of(set, "far") == ",rejected,stuck,0.0 hasn't moved since 2027-01-07T08:00:00.000Z"
-    expect row_of(set, "far", "pressure") == ",rejected,impossible,0.0 is out of range"
-    expect row_of(set, "far", "wind_speed").starts_with("0.0,unchecked")
+    expect row_of(set, "far", :pressure) == ",rejected,impossible,0.0 is out of range"
+    expect row_of(set, "far", :wind_speed).starts_with("0.0,unchecked")
   })
 }
 
 test "a reading that its neighbors contradict is withheld, and the rest of its report isn't" {
-  with_server(() => {
+  with_server(region(), () => {
     for station in ["a", "b", "d", "e"] {
       expect send_report(station, noon, "-20 1030 2 -") == "OK saved"
     }
@@ -314,7 +327,7 @@ test "a reading that its neighbors contradict is withheld, and the rest of its r
     set = fetch("latest")
     expect row_of(set, "a") == "-20.0,accepted,,agrees with b d e"
     expect row_of(set, "c") == ",rejected,outlier,0.0 differs from b d a e"
-    expect row_of(set, "c", "pressure") == "1030.0,accepted,,agrees with b d a e"
+    expect row_of(set, "c", :pressure) == "1030.0,accepted,,agrees with b d a e"
     expect row_of(set, "far") == "0.0,unchecked,few_neighbors,"
   })
 }
@@ -332,14 +345,14 @@ fn set_after_drop_at(cold: [Text]) -> Text {
 }
 
 test "a cold snap that two neighbors confirm is accepted" {
-  with_server(() => {
+  with_server(region(), () => {
     expect row_of(set_after_drop_at(["a", "b", "c"]), "a")
       .starts_with("-20.0,accepted,confirmed_jump,jumped from -5.0; agrees with b c")
   })
 }
 
 test "the same drop is withheld if the neighbors don't share it, and unchecked if there are none" {
-  with_server(() => {
+  with_server(region(), () => {
     set = set_after_drop_at(["a", "b", "far"])
     expect row_of(set, "a") == ",rejected,jump,-20.0 jumped from -5.0; differs from c d e"
     expect row_of(set, "c") == "-5.0,accepted,,agrees with d e"
@@ -348,7 +361,7 @@ test "the same drop is withheld if the neighbors don't share it, and unchecked i
 }
 
 test "a vane that points against its neighbors is withheld, and so is one in a calm" {
-  with_server(() => {
+  with_server(region(), () => {
     for (station, wind) in [
       ("a", "6 350"),
       ("b", "7 10"),
@@ -361,23 +374,20 @@ test "a vane that points against its neighbors is withheld, and so is one in a c
 
     skip_to(noon + 10m)
     set = fetch("latest")
-    expect row_of(set, "a", "wind_direction") == "350.0,accepted,,agrees with b c"
-    expect row_of(set, "d", "wind_direction") == ",rejected,outlier,180.0 differs from c b a"
-    expect row_of(set, "e", "wind_direction")
-      == ",rejected,calm,0.0 was measured in too little wind"
+    expect row_of(set, "a", :wind_direction) == "350.0,accepted,,agrees with b c"
+    expect row_of(set, "d", :wind_direction) == ",rejected,outlier,180.0 differs from c b a"
+    expect row_of(set, "e", :wind_direction) == ",rejected,calm,0.0 was measured in too little wind"
   })
 }
 
 // Each station reads about -5 from ten past eleven, and at noon a cold snap reaches three of them.
 // It's milder at b, so the others rely on b's having dropped too.
 test "a reading that an earlier set rejected doesn't count against a cold snap" {
-  town = ["a", "b", "c", "d", "e", "f"]
-  list = list_of(along([0.0, 1.1, 2.2, 3.3, 4.4, 5.6]))
-  scenarios.run(main, autostart: false, files: [("stations.csv", list)], () => {
-    move_clock(noon - 1h - Clock.now())
-    start(arguments)
+  places = along([0.0, 1.1, 2.2, 3.3, 4.4, 5.6])
+  ids = places.map(place => place.id)
+  with_server(list_of(places), noon - 1h, () => {
     is_b_faulty = each(false, true)
-    for station in town {
+    for station in ids {
       if station == "b" and not is_b_faulty { continue }
       expect send_report(station, noon - 1h, "{if station == "b" { -25 } else { -5 }} - - -")
         == "OK saved"
@@ -394,7 +404,7 @@ test "a reading that an earlier set rejected doesn't count against a cold snap" 
     }
 
     skip_to(noon)
-    for i, station in town {
+    for i, station in ids {
       for step in 1..=5 {
         expect send_report(station, noon - 1h + 10m * step, "-5.{step % 2} - - -") == "OK saved"
       }
@@ -411,7 +421,7 @@ test "a reading that an earlier set rejected doesn't count against a cold snap" 
 }
 
 test "a report outlasts a long pause, until its set has been made" {
-  with_server(() => {
+  with_server(region(), () => {
     expect send_report("a", noon, "-5 1000 3 -") == "OK saved"
 
     // The machine is suspended for a day, and the station reports before the publisher wakes.
@@ -423,20 +433,6 @@ test "a report outlasts a long pause, until its set has been made" {
 }
 
 // ## Records
-
-const midnight = noon - 12h
-
-const town_ids: List<Text> = ["a", "b", "c", "d", "e", "f", "g", "h", "i", "j"]
-
-// Starts the server at `first_cutoff`, with ten stations in one place.
-fn with_town(first_cutoff: Moment, scenario: fn()) {
-  list = list_of(in_one_place(town_ids.size))
-  scenarios.run(main, autostart: false, files: [("stations.csv", list)], () => {
-    move_clock(first_cutoff - Clock.now())
-    start(arguments)
-    scenario()
-  })
-}
 
 // b, c and d read -10.0 °C at midnight and rise by 0.1 each hour, and a reads 3.0 above them. They
 // all read `drop` below that.
@@ -456,11 +452,6 @@ fn run_hours(first: Int, last: Int) {
   }
 }
 
-fn record_reply(station: Str, rows: [Text]) -> Text {
-  body = "cutoff,quantity,lean,offset\n" + rows.map(row => "{row}\n").join("")
-  "OK {station} {body.size}\n{body}"
-}
-
 // The reply to `RECORD a`, if it has the tests of these hours.
 fn warm_record(first: Int, last: Int) -> Text {
   rows = List.filled_by(last + 1 - first, i => {
@@ -471,7 +462,7 @@ fn warm_record(first: Int, last: Int) -> Text {
 }
 
 test "a record has its station's tests, oldest first, and it and a bias survive a kill" {
-  with_town(midnight, () => {
+  with_server(town(), midnight, () => {
     run_hours(0, 12)
     expect ask("RECORD a") == warm_record(0, 12)
     kill()
@@ -483,7 +474,7 @@ test "a record has its station's tests, oldest first, and it and a bias survive 
 }
 
 test "a biased thermometer can still jump from a value that was withheld before a kill" {
-  with_town(midnight, () => {
+  with_server(town(), midnight, () => {
     run_hours(0, 17)
     skip_to(midnight + 17h + 30m)
     kill()
@@ -500,7 +491,7 @@ test "a biased thermometer can still jump from a value that was withheld before 
 }
 
 test "a record has the latest set's tests, and those of its period" {
-  with_town(midnight, () => {
+  with_server(town(), midnight, () => {
     run_hours(0, 4)
     kill()
     start(arguments + ["--record", "2h"])
@@ -512,7 +503,7 @@ test "a record has the latest set's tests, and those of its period" {
 }
 
 test "a set's tests are in its order of quantities" {
-  with_town(noon, () => {
+  with_server(town(), () => {
     expect send_report("a", noon, "-5.5 996 5 20") == "OK saved"
     for i, station in ["b", "c", "d", "e"] {
       expect send_report(station, noon, "-5 1000 5 {340 + i}") == "OK saved"
@@ -529,7 +520,7 @@ test "a set's tests are in its order of quantities" {
 }
 
 test "an unlisted station has no record, and the connection stays open" {
-  with_town(noon, () => {
+  with_server(town(), () => {
     reply = write_bytes("technician", "RECORD {each("zz", "A", "a!")}\nRECORD a\n", 1s)
     expect reply.bytes() == "ERR no_station\n" + record_reply("a", [])
     expect not reply.is_closed()
@@ -537,7 +528,7 @@ test "an unlisted station has no record, and the connection stays open" {
 }
 
 test "whatever fails, a set's tests are recorded once, and a late report doesn't change them" {
-  with_town(midnight, () => {
+  with_server(town(), midnight, () => {
     run_hours(0, 0)
     send_temperatures(1)
     fetched = simulate(() => {
@@ -557,31 +548,23 @@ test "whatever fails, a set's tests are recorded once, and a late report doesn't
 
 // ## Two decimals
 
-// Returns noon's set, once these stations have sent these values for it.
-fn set_from(reports: [(Str, Str)]) -> Text {
-  skip_to(noon)
-  for (station, values) in reports { expect send_report(station, noon, values) == "OK saved" }
-  skip_to(noon + 10m)
-  fetch("latest")
-}
-
 test "a set gives each value with two decimals to the nearest tenth" {
-  with_town(noon, () => {
-    set = set_from([("a", "-5.24 1013.25 4.96 90.05")])
-    expect Quantity.all.map(quantity => row_of(set, "a", quantity.name))
+  with_server(town(), () => {
+    set = set_from(["-5.24 1013.25 4.96 90.05"])
+    expect Quantity.all.map(quantity => row_of(set, "a", quantity))
       == ["-5.2", "1013.3", "5.0", "90.1"].map(value => "{value},unchecked,few_neighbors,")
   })
 }
 
 test "a half goes away from zero, and zero has no sign" {
-  with_town(noon, () => {
+  with_server(town(), () => {
     (sent, given) = each(("-5.25", "-5.3"), ("-0.04", "0.0"), ("0.05", "0.1"))
-    expect row_of(set_from([("a", "{sent} - - -")]), "a") == "{given},unchecked,few_neighbors,"
+    expect row_of(set_from(["{sent} - - -"]), "a") == "{given},unchecked,few_neighbors,"
   })
 }
 
 test "after a kill, a report is a repeat only if it has the same hundredths" {
-  with_town(noon, () => {
+  with_server(town(), () => {
     expect send_report("a", noon, "-5.24 1013.25 4.96 90.05") == "OK saved"
     kill()
     start(arguments)
@@ -599,72 +582,65 @@ test "after a kill, a report is a repeat only if it has the same hundredths" {
 }
 
 test "the signature covers a value as it was sent" {
-  with_town(noon, () => {
+  with_server(town(), () => {
     datagram = signed("OBS a 2027-01-07T12:00:00Z - 1013.25 - -", "a")
     changed = datagram.replace("1013.25", each("1013.3", "1013.26", "1013.250"))
     expect send_datagram("forger", changed) == "ERR denied"
   })
 }
 
-// Station a sends one temperature, and b, c and d another.
-fn set_with(own: Str, others: Str) -> Text {
-  (own_values, other_values) = ("{own} - - -", "{others} - - -")
-  set_from([("a", own_values), ("b", other_values), ("c", other_values), ("d", other_values)])
-}
-
 test "the neighbors vote on a rounded reading" {
-  with_town(noon, () => {
+  with_server(town(), () => {
     (sent, row) = each(
       ("-5.95", "-6.0,accepted,,agrees with b c d"),
       ("-5.94", ",rejected,outlier,-5.9 differs from b c d"),
     )
-    expect row_of(set_with(sent, "-10.0"), "a") == row
+    expect row_of(set_from(reports_of(:temperature, "{sent} -10.0 -10.0 -10.0")), "a") == row
   })
 }
 
 test "a jump is measured between rounded readings" {
-  with_town(noon - 1h, () => {
-    town = ["a", "b", "c", "d"]
-    for station in town {
+  with_server(town(), noon - 1h, () => {
+    for station in town_ids[..4] {
       expect send_report(station, noon - 1h, "-10.0 - - -") == "OK saved"
     }
 
     (sent, row) = each(("-19.04", "-19.0,accepted,,"), ("-19.05", "-19.1,accepted,confirmed_jump,"))
-    set = set_with(sent, sent)
-    for station in town { expect row_of(set, station).starts_with(row) }
+    set = set_from(List.filled(4, "{sent} - - -"))
+    for station in town_ids[..4] { expect row_of(set, station).starts_with(row) }
   })
 }
 
 test "a calm is judged by the rounded speed" {
-  with_town(noon, () => {
+  with_server(town(), () => {
     (sent, speed, direction) =
       each(("1.95", "2.0,", "90.0,unchecked,"), ("1.94", "1.9,", ",rejected,calm,"))
-    set = set_from([("a", "- - {sent} 90")])
-    expect row_of(set, "a", "wind_speed").starts_with(speed)
-    expect row_of(set, "a", "wind_direction").starts_with(direction)
+    set = set_from(["- - {sent} 90"])
+    expect row_of(set, "a", :wind_speed).starts_with(speed)
+    expect row_of(set, "a", :wind_direction).starts_with(direction)
   })
 }
 
 test "whether a reading is possible is judged once it's rounded" {
-  with_town(noon, () => {
-    set = set_from([("a", "45.04 - -0.04 -"), ("b", "45.05 - -0.05 -")])
+  with_server(town(), () => {
+    set = set_from(["45.04 - -0.04 -", "45.05 - -0.05 -"])
     expect row_of(set, "a").starts_with("45.0,unchecked,")
-    expect row_of(set, "a", "wind_speed").starts_with("0.0,unchecked,")
+    expect row_of(set, "a", :wind_speed).starts_with("0.0,unchecked,")
     expect row_of(set, "b") == ",rejected,impossible,45.1 is out of range"
-    expect row_of(set, "b", "wind_speed") == ",rejected,impossible,-0.1 is out of range"
+    expect row_of(set, "b", :wind_speed) == ",rejected,impossible,-0.1 is out of range"
   })
 }
 
 test "a test is between rounded readings" {
-  with_town(noon, () => {
+  with_server(town(), () => {
     (sent, outcome) = each(("-7.96", "level,2.0"), ("-7.94", "high,2.1"))
-    _ = set_with(sent, "-10.04")
+    _ = set_from(reports_of(:temperature, "{sent} -10.04 -10.04 -10.04"))
     expect ask("RECORD a") == record_reply("a", ["2027-01-07T12:00:00.000Z,temperature,{outcome}"])
   })
 }
 
 test "after a kill, a barometer that creeps within one tenth is stuck, until it reaches the next" {
-  with_town(noon, () => {
+  with_server(town(), () => {
     for hours in 1..=6 {
       expect send_report("a", noon - 1h * hours, "- 1013.{22 - hours} - -") == "OK late"
       expect send_report("b", noon - 1h * hours, "- 1013.22 - -") == "OK late"
@@ -672,49 +648,31 @@ test "after a kill, a barometer that creeps within one tenth is stuck, until it 
 
     kill()
     start(arguments)
-    set = set_from([("a", "- 1013.22 - -"), ("b", "- 1013.22 - -")])
+    set = set_from(["- 1013.22 - -", "- 1013.22 - -"])
     for station in ["a", "b"] {
-      expect row_of(set, station, "pressure")
+      expect row_of(set, station, :pressure)
         == ",rejected,stuck,1013.2 hasn't moved since 2027-01-07T06:00:00.000Z"
     }
 
     skip_to(noon + 1h)
     expect send_report("a", noon + 1h, "- 1013.25 - -") == "OK saved"
     skip_to(noon + 70m)
-    expect row_of(fetch("latest"), "a", "pressure") == "1013.3,unchecked,few_neighbors,"
+    expect row_of(fetch("latest"), "a", :pressure) == "1013.3,unchecked,few_neighbors,"
   })
 }
 
 // ## The vote
 
-// Returns a cutoff's set, once the town's first stations have each sent one of these for it.
-fn set_at(cutoff: Moment, quantity: Quantity, values: [Tenths?]) -> Text {
-  skip_to(cutoff)
-  for i, value in values {
-    sent = value else continue
-    fields = Quantity.all.map(other => if other == quantity { sent.text() } else { "-" })
-    expect send_report(town_ids[i], cutoff, fields.join(" ")) == "OK saved"
-  }
-
-  skip_to(cutoff + 10m)
-  fetch("latest")
-}
-
 // Returns noon's set, after a mild hour. By then h and i have dropped to -20 °C.
-fn set_after_snap(a: Tenths?, j: Tenths) -> Text {
-  mild = List<Tenths?>.filled(5, -5.0)
-  _ = set_at(noon - 1h, :temperature, [some(Tenths(-1.0)), -4.0] + mild + [-5.0, -5.0, -5.0])
-  set_at(noon, :temperature, [a, -4.0] + mild + [-20.0, -20.0, j])
+fn set_after_snap(a: Str, j: Str) -> Text {
+  _ = set_from(reports_of(:temperature, "-1 -4 -5 -5 -5 -5 -5 -5 -5 -5"), noon - 1h)
+  set_from(reports_of(:temperature, "{a} -4 -5 -5 -5 -5 -5 -20 -20 {j}"))
 }
 
 test "a cold snap is accepted, whatever a rejected station beside it reads" {
-  with_town(noon - 1h, () => {
-    (a, verdict) = each<(Tenths?, Str)>(
-      (0.0, ",rejected,outlier,"),
-      (40.0, ",rejected,jump,"),
-      (none, ",missing,"),
-    )
-    set = set_after_snap(a, j: -20.0)
+  with_server(town(), noon - 1h, () => {
+    (a, verdict) = each(("0", ",rejected,outlier,"), ("40", ",rejected,jump,"), ("-", ",missing,"))
+    set = set_after_snap(a, j: "-20")
     expect row_of(set, "a").starts_with(verdict)
     for station in town_ids[1..7] { expect row_of(set, station).contains(",accepted,,") }
     for station in town_ids[7..] {
@@ -724,26 +682,26 @@ test "a cold snap is accepted, whatever a rejected station beside it reads" {
 }
 
 test "two stations beside a rejected one still aren't enough for a cold snap" {
-  with_town(noon - 1h, () => {
-    set = set_after_snap(a: 0.0, j: -5.0)
+  with_server(town(), noon - 1h, () => {
+    set = set_after_snap(a: "0", j: "-5")
     for station in ["h", "i"] { expect row_of(set, station).starts_with(",rejected,jump,") }
   })
 }
 
 // a and d are exactly as bad as each other, and each needs the other to be outvoted.
 test "a tie doesn't spare a wild reading, and the others are judged as if it hadn't been sent" {
-  (quantity, tied, wild) = each<(Quantity, List<Tenths?>, List<Tenths?>)>(
-    (:temperature, [-25.0, -20.0, -20.0, -15.0], []),
-    (:temperature, [-25.0, -20.0, -20.0, -15.0], [40.0]),
-    (:temperature, [-25.0, -20.0, -20.0, -15.0], [0.0]),
-    (:temperature, [-25.0, -20.0, -20.0, -15.0], [40.0, -60.0]),
-    (:temperature, [-25.0, -20.0, -20.0, -15.0], [0.0, -40.0]),
-    (:wind_speed, [2.0, 8.0, 9.0, 15.0], [70.0]),
+  (quantity, tied, wild) = each<(Quantity, Str, Str)>(
+    (:temperature, "-25.0 -20.0 -20.0 -15.0", ""),
+    (:temperature, "-25.0 -20.0 -20.0 -15.0", "40.0"),
+    (:temperature, "-25.0 -20.0 -20.0 -15.0", "0.0"),
+    (:temperature, "-25.0 -20.0 -20.0 -15.0", "40.0 -60.0"),
+    (:temperature, "-25.0 -20.0 -20.0 -15.0", "0.0 -40.0"),
+    (:wind_speed, "2.0 8.0 9.0 15.0", "70.0"),
   )
-  with_town(noon, () => {
-    set = set_at(noon, quantity, tied + wild)
-    for station in town_ids[4..4 + wild.size] {
-      expect row_of(set, station, quantity.name).starts_with(",rejected,outlier,")
+  with_server(town(), () => {
+    set = set_from(reports_of(quantity, "{tied} {wild}"))
+    for station in town_ids[4..4 + wild.words().count()] {
+      expect row_of(set, station, quantity).starts_with(",rejected,outlier,")
     }
 
     for i, verdict in [
@@ -752,8 +710,8 @@ test "a tie doesn't spare a wild reading, and the others are judged as if it had
       "few_neighbors,agrees with b; differs from a d",
       "disputed,differs from a b c",
     ] {
-      value = tied[i] else panic("it was sent")
-      expect row_of(set, town_ids[i], quantity.name) == "{value},unchecked,{verdict}"
+      value = tied.words().list()[i]
+      expect row_of(set, town_ids[i], quantity) == "{value},unchecked,{verdict}"
     }
   })
 }
@@ -766,15 +724,11 @@ const flicker: List<Text> = [
 ]
 
 test "iced thermometers are stuck though their hundredths flicker, and don't outvote a sound one" {
-  with_town(midnight + 2h, () => {
+  with_server(town(), midnight + 2h, () => {
     for i, sent in flicker {
       cutoff = midnight + 2h + 1h * i
-      skip_to(cutoff)
-      for station in town_ids[..3] {
-        expect send_report(station, cutoff, "{sent} - - -") == "OK saved"
-      }
-
-      set = set_at(cutoff, :temperature, if i == 12 { [none, none, none, -17.0] } else { [] })
+      sound = if i == 12 { "-17.0" } else { "-" }
+      set = set_from(reports_of(:temperature, "{sent} {sent} {sent} {sound}"), cutoff)
       verdict = if cutoff < midnight + 6h { "-5.0,accepted," } else { ",rejected,stuck," }
       for station in town_ids[..3] { expect row_of(set, station).starts_with(verdict) }
     }
@@ -786,17 +740,15 @@ test "iced thermometers are stuck though their hundredths flicker, and don't out
 // ## A vane that's mounted backward
 
 test "a backward vane is found biased, and stays withheld when two neighbors fall silent" {
-  with_town(midnight, () => {
+  with_server(town(), midnight, () => {
     for hour in 0..=15 {
-      directions =
-        [20, 190, 195, 205, 210].map(start => some(Tenths.units((start + 3 * hour) * 10)))
-      count = if hour < 15 { 5 } else { 3 }
-      set = set_at(midnight + 1h * hour, :wind_direction, directions[..count])
-      expect row_of(set, "a", "wind_direction")
+      reports = [20, 190, 195, 205, 210].map(start => "- - - {start + 3 * hour}")
+      set = set_from(reports.first_items(if hour < 15 { 5 } else { 3 }), midnight + 1h * hour)
+      expect row_of(set, "a", :wind_direction)
         .starts_with(if hour < 12 { ",rejected,outlier," } else { ",rejected,biased," })
     }
 
-    expect row_of(fetch("latest"), "a", "wind_direction")
+    expect row_of(fetch("latest"), "a", :wind_direction)
       == ",rejected,biased,opposite in 15 of 15 tests"
     kill()
     start(arguments)
