@@ -112,6 +112,51 @@ fn reports_of(quantity: Quantity, words: Str) -> List<Text> {
   })
 }
 
+// ## Starting and stopping
+
+test "the server doesn't start with a bad list of stations" {
+  expect startup_error(region() + "a,60,25,0,{key_of("a")}\n").contains("is listed twice")
+}
+
+test "the server doesn't start if anything but a quantity is exempt" {
+  expect startup_error(list_of([Place { id: "a", exempt: "humidity" }])).contains("exempt")
+}
+
+test "the server doesn't start with a misspelled column, and says which it is" {
+  heading = each("Exempt", "exempts", "name", "exempt ")
+  message = startup_error("{header},{heading}\na,60,25,0,{key_of("a")},temperature\n")
+  expect message.contains("column 6 ") and not message.contains(key_of("a"))
+}
+
+test "a list of stations that lacks its header doesn't get a key into the log" {
+  message = startup_error("a,{key_of("a")},60,25,0\n")
+  expect message.contains("on line 1") and not message.contains(key_of("a"))
+}
+
+test "the server starts with the known columns, in any order" {
+  list = each(
+    list_of([Place { id: "a", exempt: "temperature" }]),
+    "key,id,height,longitude,latitude\n{key_of("a")},a,0,25,60\n",
+  )
+  with_server(list, () => { expect send_report("a", noon, "-5 1000 3 -") == "OK saved" })
+}
+
+test "the server doesn't start with a period outside 10m to 48h" {
+  expect startup_error(region(), "--record {each("599s", "172801s")}")
+    .contains("must be from 10m to 48h")
+}
+
+test "a shutdown doesn't wait for an idle modeler or the next cutoff" {
+  with_server(region(), () => {
+    expect write_bytes("modeler", "GET latest\n", 1s).bytes().starts_with("OK ")
+    since = checkpoint()
+    send_sigterm()
+    expect since.exit_codes() == [0] and checkpoint().at - since.at < 1000
+  })
+}
+
+// ## Taking reports
+
 test "an acknowledged report survives a power failure" {
   with_server(region(), () => {
     expect send_datagram("a", signed("OBS a 2027-01-07T12:00:00Z -5 1000 3 -", "a"))
@@ -151,46 +196,33 @@ test "nobody but a station can send its reports" {
   })
 }
 
-test "the server doesn't start with a bad list of stations" {
-  expect startup_error(region() + "a,60,25,0,{key_of("a")}\n").contains("is listed twice")
-}
-
-test "the server doesn't start if anything but a quantity is exempt" {
-  expect startup_error(list_of([Place { id: "a", exempt: "humidity" }])).contains("exempt")
-}
-
-test "the server doesn't start with a misspelled column, and says which it is" {
-  heading = each("Exempt", "exempts", "name", "exempt ")
-  message = startup_error("{header},{heading}\na,60,25,0,{key_of("a")},temperature\n")
-  expect message.contains("column 6 ") and not message.contains(key_of("a"))
-}
-
-test "the server starts with the known columns, in any order" {
-  list = each(
-    list_of([Place { id: "a", exempt: "temperature" }]),
-    "key,id,height,longitude,latitude\n{key_of("a")},a,0,25,60\n",
-  )
-  with_server(list, () => { expect send_report("a", noon, "-5 1000 3 -") == "OK saved" })
-}
-
-test "the server doesn't start with a period outside 10m to 48h" {
-  expect startup_error(region(), "--record {each("599s", "172801s")}")
-    .contains("must be from 10m to 48h")
-}
-
-test "a list of stations that lacks its header doesn't get a key into the log" {
-  message = startup_error("a,{key_of("a")},60,25,0\n")
-  expect message.contains("on line 1") and not message.contains(key_of("a"))
-}
-
-test "a set is frozen ten minutes after its cutoff" {
-  with_server(region(), () => {
-    wait(9m + 58s)
-    expect send_report("a", noon, "-5 1000 3 -") == "OK saved"
-    wait(2s)
-    expect send_report("b", noon, "-5 1000 3 -") == "OK late"
+test "the signature covers a value as it was sent" {
+  with_server(town(), () => {
+    datagram = signed("OBS a 2027-01-07T12:00:00Z - 1013.25 - -", "a")
+    changed = datagram.replace("1013.25", each("1013.3", "1013.26", "1013.250"))
+    expect send_datagram("forger", changed) == "ERR denied"
   })
 }
+
+test "after a kill, a report is a repeat only if it has the same hundredths" {
+  with_server(town(), () => {
+    expect send_report("a", noon, "-5.24 1013.25 4.96 90.05") == "OK saved"
+    kill()
+    start(arguments)
+    for (pressure, reply) in [
+      ("1013.25", "OK repeat"),
+      ("1013.250", "OK repeat"),
+      ("1013.35", "ERR conflict"),
+      ("1013.26", "ERR conflict"),
+      ("1013.3", "ERR conflict"),
+      ("1013.255", "ERR malformed"),
+    ] {
+      expect send_report("a", noon, "-5.24 {pressure} 4.96 90.05") == reply
+    }
+  })
+}
+
+// ## Answering modelers
 
 test "a modeler fetches a set by its cutoff, or the latest" {
   with_server(region(), () => {
@@ -217,36 +249,14 @@ test "a bad request closes the connection" {
   })
 }
 
-test "a set stays the same after late reports, a clock set back and a new list of stations" {
+// ## Freezing a set
+
+test "a set is frozen ten minutes after its cutoff" {
   with_server(region(), () => {
-    expect send_report("a", noon - 10m, "-5 1000 3 -") == "OK saved"
-    skip_to(noon + 10m)
-    set = fetch("2027-01-07T12:00:00Z")
-    expect row_of(set, "a").starts_with("-5.0,")
-
-    for station in ["a", "b"] {
-      expect send_report(station, noon, "-6 1000 3 -") == "OK late"
-    }
-
-    skip_to(noon + 1m)
-    expect send_report("c", noon, "-6 1000 3 -") == "OK late"
-    skip_to(noon + 10m)
-    power_loss()
-    scenarios.write_file("stations.csv", region().replace(",25,0,", ",25,99,"))
-    start(arguments)
-    expect fetch("2027-01-07T12:00:00Z") == set
-  })
-}
-
-test "cutoffs that passed while the server was down get their sets" {
-  with_server(region(), () => {
+    wait(9m + 58s)
     expect send_report("a", noon, "-5 1000 3 -") == "OK saved"
-    kill()
-    move_clock(30h)
-    start(arguments)
-    wait(1s)  // It catches up in the background.
-    expect row_of(fetch("2027-01-07T12:00:00Z"), "a").starts_with("-5.0,")
-    expect fetch("latest").starts_with("OK 2027-01-08T17:00:00.000Z")
+    wait(2s)
+    expect send_report("b", noon, "-5 1000 3 -") == "OK late"
   })
 }
 
@@ -271,6 +281,27 @@ test "of the reports that race the freeze, the set has just those that were on t
   })
 }
 
+test "a set stays the same after late reports, a clock set back and a new list of stations" {
+  with_server(region(), () => {
+    expect send_report("a", noon - 10m, "-5 1000 3 -") == "OK saved"
+    skip_to(noon + 10m)
+    set = fetch("2027-01-07T12:00:00Z")
+    expect row_of(set, "a").starts_with("-5.0,")
+
+    for station in ["a", "b"] {
+      expect send_report(station, noon, "-6 1000 3 -") == "OK late"
+    }
+
+    skip_to(noon + 1m)
+    expect send_report("c", noon, "-6 1000 3 -") == "OK late"
+    skip_to(noon + 10m)
+    power_loss()
+    scenarios.write_file("stations.csv", region().replace(",25,0,", ",25,99,"))
+    start(arguments)
+    expect fetch("2027-01-07T12:00:00Z") == set
+  })
+}
+
 test "whatever fails, an acknowledged report is in its set, and a fetched set stays the same" {
   with_server(region(), () => {
     (reply, fetched) = simulate(() => {
@@ -288,14 +319,98 @@ test "whatever fails, an acknowledged report is in its set, and a fetched set st
   })
 }
 
-test "a shutdown doesn't wait for an idle modeler or the next cutoff" {
+test "cutoffs that passed while the server was down get their sets" {
   with_server(region(), () => {
-    expect write_bytes("modeler", "GET latest\n", 1s).bytes().starts_with("OK ")
-    since = checkpoint()
-    send_sigterm()
-    expect since.exit_codes() == [0] and checkpoint().at - since.at < 1000
+    expect send_report("a", noon, "-5 1000 3 -") == "OK saved"
+    kill()
+    move_clock(30h)
+    start(arguments)
+    wait(1s)  // It catches up in the background.
+    expect row_of(fetch("2027-01-07T12:00:00Z"), "a").starts_with("-5.0,")
+    expect fetch("latest").starts_with("OK 2027-01-08T17:00:00.000Z")
   })
 }
+
+test "a report outlasts a long pause, until its set has been made" {
+  with_server(region(), () => {
+    expect send_report("a", noon, "-5 1000 3 -") == "OK saved"
+
+    // The machine is suspended for a day, and the station reports before the publisher wakes.
+    move_clock(24h)
+    expect send_report("a", noon + 24h, "-6 1000 3 -") == "OK saved"
+    wait(31s)
+    expect row_of(fetch("2027-01-07T12:00:00Z"), "a").starts_with("-5.0,")
+  })
+}
+
+// ## Rounding
+
+test "a set gives each value with two decimals to the nearest tenth" {
+  with_server(town(), () => {
+    set = set_from(["-5.24 1013.25 4.96 90.05"])
+    expect Quantity.all.map(quantity => row_of(set, "a", quantity))
+      == ["-5.2", "1013.3", "5.0", "90.1"].map(value => "{value},unchecked,few_neighbors,")
+  })
+}
+
+test "a half goes away from zero, and zero has no sign" {
+  with_server(town(), () => {
+    (sent, given) = each(("-5.25", "-5.3"), ("-0.04", "0.0"), ("0.05", "0.1"))
+    expect row_of(set_from(["{sent} - - -"]), "a") == "{given},unchecked,few_neighbors,"
+  })
+}
+
+test "whether a reading is possible is judged once it's rounded" {
+  with_server(town(), () => {
+    set = set_from(["45.04 - -0.04 -", "45.05 - -0.05 -"])
+    expect row_of(set, "a").starts_with("45.0,unchecked,")
+    expect row_of(set, "a", :wind_speed).starts_with("0.0,unchecked,")
+    expect row_of(set, "b") == ",rejected,impossible,45.1 is out of range"
+    expect row_of(set, "b", :wind_speed) == ",rejected,impossible,-0.1 is out of range"
+  })
+}
+
+test "a calm is judged by the rounded speed" {
+  with_server(town(), () => {
+    (sent, speed, direction) =
+      each(("1.95", "2.0,", "90.0,unchecked,"), ("1.94", "1.9,", ",rejected,calm,"))
+    set = set_from(["- - {sent} 90"])
+    expect row_of(set, "a", :wind_speed).starts_with(speed)
+    expect row_of(set, "a", :wind_direction).starts_with(direction)
+  })
+}
+
+test "a jump is measured between rounded readings" {
+  with_server(town(), noon - 1h, () => {
+    for station in town_ids[..4] {
+      expect send_report(station, noon - 1h, "-10.0 - - -") == "OK saved"
+    }
+
+    (sent, row) = each(("-19.04", "-19.0,accepted,,"), ("-19.05", "-19.1,accepted,confirmed_jump,"))
+    set = set_from(List.filled(4, "{sent} - - -"))
+    for station in town_ids[..4] { expect row_of(set, station).starts_with(row) }
+  })
+}
+
+test "the neighbors vote on a rounded reading" {
+  with_server(town(), () => {
+    (sent, row) = each(
+      ("-5.95", "-6.0,accepted,,agrees with b c d"),
+      ("-5.94", ",rejected,outlier,-5.9 differs from b c d"),
+    )
+    expect row_of(set_from(reports_of(:temperature, "{sent} -10.0 -10.0 -10.0")), "a") == row
+  })
+}
+
+test "a test is between rounded readings" {
+  with_server(town(), () => {
+    (sent, outcome) = each(("-7.96", "level,2.0"), ("-7.94", "high,2.1"))
+    _ = set_from(reports_of(:temperature, "{sent} -10.04 -10.04 -10.04"))
+    expect ask("RECORD a") == record_reply("a", ["2027-01-07T12:00:00.000Z,temperature,{outcome}"])
+  })
+}
+
+// ## Readings that are impossible, stuck or calm
 
 test "an impossible value and a stuck one are withheld, each with its reason" {
   with_server(region(), () => {
@@ -311,6 +426,49 @@ test "an impossible value and a stuck one are withheld, each with its reason" {
     expect row_of(set, "far", :wind_speed).starts_with("0.0,unchecked")
   })
 }
+
+test "after a kill, a barometer that creeps within one tenth is stuck, until it reaches the next" {
+  with_server(town(), () => {
+    for hours in 1..=6 {
+      expect send_report("a", noon - 1h * hours, "- 1013.{22 - hours} - -") == "OK late"
+      expect send_report("b", noon - 1h * hours, "- 1013.22 - -") == "OK late"
+    }
+
+    kill()
+    start(arguments)
+    set = set_from(["- 1013.22 - -", "- 1013.22 - -"])
+    for station in ["a", "b"] {
+      expect row_of(set, station, :pressure)
+        == ",rejected,stuck,1013.2 hasn't moved since 2027-01-07T06:00:00.000Z"
+    }
+
+    skip_to(noon + 1h)
+    expect send_report("a", noon + 1h, "- 1013.25 - -") == "OK saved"
+    skip_to(noon + 70m)
+    expect row_of(fetch("latest"), "a", :pressure) == "1013.3,unchecked,few_neighbors,"
+  })
+}
+
+const flicker: List<Text> = [
+  "-5.00", "-5.01", "-5.00", "-5.01", "-5.02", "-5.01", "-5.03", "-5.00", "-4.99", "-4.98", "-5.01",
+  "-5.04", "-4.97",
+]
+
+test "iced thermometers are stuck though their hundredths flicker, and don't outvote a sound one" {
+  with_server(town(), midnight + 2h, () => {
+    for i, sent in flicker {
+      cutoff = midnight + 2h + 1h * i
+      sound = if i == 12 { "-17.0" } else { "-" }
+      set = set_from(reports_of(:temperature, "{sent} {sent} {sent} {sound}"), cutoff)
+      verdict = if cutoff < midnight + 6h { "-5.0,accepted," } else { ",rejected,stuck," }
+      for station in town_ids[..3] { expect row_of(set, station).starts_with(verdict) }
+    }
+
+    expect row_of(fetch("latest"), "d") == "-17.0,unchecked,few_neighbors,"
+  })
+}
+
+// ## Outliers
 
 test "a reading that its neighbors contradict is withheld, and the rest of its report isn't" {
   with_server(region(), () => {
@@ -331,6 +489,56 @@ test "a reading that its neighbors contradict is withheld, and the rest of its r
     expect row_of(set, "far") == "0.0,unchecked,few_neighbors,"
   })
 }
+
+test "a vane that points against its neighbors is withheld, and so is one in a calm" {
+  with_server(region(), () => {
+    for (station, wind) in [
+      ("a", "6 350"),
+      ("b", "7 10"),
+      ("c", "6 0"),
+      ("d", "6 180"),
+      ("e", "1.5 0"),
+    ] {
+      expect send_report(station, noon, "- - {wind}") == "OK saved"
+    }
+
+    skip_to(noon + 10m)
+    set = fetch("latest")
+    expect row_of(set, "a", :wind_direction) == "350.0,accepted,,agrees with b c"
+    expect row_of(set, "d", :wind_direction) == ",rejected,outlier,180.0 differs from c b a"
+    expect row_of(set, "e", :wind_direction) == ",rejected,calm,0.0 was measured in too little wind"
+  })
+}
+
+// a and d are exactly as bad as each other, and each needs the other to be outvoted.
+test "a tie doesn't spare a wild reading, and the others are judged as if it hadn't been sent" {
+  (quantity, tied, wild) = each<(Quantity, Str, Str)>(
+    (:temperature, "-25.0 -20.0 -20.0 -15.0", ""),
+    (:temperature, "-25.0 -20.0 -20.0 -15.0", "40.0"),
+    (:temperature, "-25.0 -20.0 -20.0 -15.0", "0.0"),
+    (:temperature, "-25.0 -20.0 -20.0 -15.0", "40.0 -60.0"),
+    (:temperature, "-25.0 -20.0 -20.0 -15.0", "0.0 -40.0"),
+    (:wind_speed, "2.0 8.0 9.0 15.0", "70.0"),
+  )
+  with_server(town(), () => {
+    set = set_from(reports_of(quantity, "{tied} {wild}"))
+    for station in town_ids[4..4 + wild.words().count()] {
+      expect row_of(set, station, quantity).starts_with(",rejected,outlier,")
+    }
+
+    for i, verdict in [
+      "disputed,differs from b c d",
+      "few_neighbors,agrees with c; differs from a d",
+      "few_neighbors,agrees with b; differs from a d",
+      "disputed,differs from a b c",
+    ] {
+      value = tied.words().list()[i]
+      expect row_of(set, town_ids[i], quantity) == "{value},unchecked,{verdict}"
+    }
+  })
+}
+
+// ## Cold snaps
 
 // Every station reads -5 at ten to twelve. At noon these have dropped to -20.
 fn set_after_drop_at(cold: [Text]) -> Text {
@@ -360,23 +568,28 @@ test "the same drop is withheld if the neighbors don't share it, and unchecked i
   })
 }
 
-test "a vane that points against its neighbors is withheld, and so is one in a calm" {
-  with_server(region(), () => {
-    for (station, wind) in [
-      ("a", "6 350"),
-      ("b", "7 10"),
-      ("c", "6 0"),
-      ("d", "6 180"),
-      ("e", "1.5 0"),
-    ] {
-      expect send_report(station, noon, "- - {wind}") == "OK saved"
-    }
+// Returns noon's set, after a mild hour. By then h and i have dropped to -20 °C.
+fn set_after_snap(a: Str, j: Str) -> Text {
+  _ = set_from(reports_of(:temperature, "-1 -4 -5 -5 -5 -5 -5 -5 -5 -5"), noon - 1h)
+  set_from(reports_of(:temperature, "{a} -4 -5 -5 -5 -5 -5 -20 -20 {j}"))
+}
 
-    skip_to(noon + 10m)
-    set = fetch("latest")
-    expect row_of(set, "a", :wind_direction) == "350.0,accepted,,agrees with b c"
-    expect row_of(set, "d", :wind_direction) == ",rejected,outlier,180.0 differs from c b a"
-    expect row_of(set, "e", :wind_direction) == ",rejected,calm,0.0 was measured in too little wind"
+test "a cold snap is accepted, whatever a rejected station beside it reads" {
+  with_server(town(), noon - 1h, () => {
+    (a, verdict) = each(("0", ",rejected,outlier,"), ("40", ",rejected,jump,"), ("-", ",missing,"))
+    set = set_after_snap(a, j: "-20")
+    expect row_of(set, "a").starts_with(verdict)
+    for station in town_ids[1..7] { expect row_of(set, station).contains(",accepted,,") }
+    for station in town_ids[7..] {
+      expect row_of(set, station).starts_with("-20.0,accepted,confirmed_jump,")
+    }
+  })
+}
+
+test "two stations beside a rejected one still aren't enough for a cold snap" {
+  with_server(town(), noon - 1h, () => {
+    set = set_after_snap(a: "0", j: "-5")
+    for station in ["h", "i"] { expect row_of(set, station).starts_with(",rejected,jump,") }
   })
 }
 
@@ -420,18 +633,6 @@ test "a reading that an earlier set rejected doesn't count against a cold snap" 
   })
 }
 
-test "a report outlasts a long pause, until its set has been made" {
-  with_server(region(), () => {
-    expect send_report("a", noon, "-5 1000 3 -") == "OK saved"
-
-    // The machine is suspended for a day, and the station reports before the publisher wakes.
-    move_clock(24h)
-    expect send_report("a", noon + 24h, "-6 1000 3 -") == "OK saved"
-    wait(31s)
-    expect row_of(fetch("2027-01-07T12:00:00Z"), "a").starts_with("-5.0,")
-  })
-}
-
 // ## Records
 
 // b, c and d read -10.0 °C at midnight and rise by 0.1 each hour, and a reads 3.0 above them. They
@@ -470,23 +671,6 @@ test "a record has its station's tests, oldest first, and it and a bias survive 
     expect ask("RECORD a") == warm_record(0, 12)
     run_hours(13, 13)
     expect row_of(fetch("latest"), "a") == ",rejected,biased,high in 13 of 13 tests"
-  })
-}
-
-test "a biased thermometer can still jump from a value that was withheld before a kill" {
-  with_server(town(), midnight, () => {
-    run_hours(0, 17)
-    skip_to(midnight + 17h + 30m)
-    kill()
-    start(arguments)
-    send_temperatures(18, drop: 12.0)
-    skip_to(midnight + 18h + 10m)
-    expect row_of(fetch("latest"), "a").starts_with("-17.2,accepted,confirmed_jump,")
-    expect ask("RECORD a") == warm_record(0, 17)
-
-    send_temperatures(19, drop: 12.0)
-    skip_to(midnight + 19h + 10m)
-    expect row_of(fetch("latest"), "a") == ",rejected,biased,high in 18 of 18 tests"
   })
 }
 
@@ -546,198 +730,7 @@ test "whatever fails, a set's tests are recorded once, and a late report doesn't
   })
 }
 
-// ## Two decimals
-
-test "a set gives each value with two decimals to the nearest tenth" {
-  with_server(town(), () => {
-    set = set_from(["-5.24 1013.25 4.96 90.05"])
-    expect Quantity.all.map(quantity => row_of(set, "a", quantity))
-      == ["-5.2", "1013.3", "5.0", "90.1"].map(value => "{value},unchecked,few_neighbors,")
-  })
-}
-
-test "a half goes away from zero, and zero has no sign" {
-  with_server(town(), () => {
-    (sent, given) = each(("-5.25", "-5.3"), ("-0.04", "0.0"), ("0.05", "0.1"))
-    expect row_of(set_from(["{sent} - - -"]), "a") == "{given},unchecked,few_neighbors,"
-  })
-}
-
-test "after a kill, a report is a repeat only if it has the same hundredths" {
-  with_server(town(), () => {
-    expect send_report("a", noon, "-5.24 1013.25 4.96 90.05") == "OK saved"
-    kill()
-    start(arguments)
-    for (pressure, reply) in [
-      ("1013.25", "OK repeat"),
-      ("1013.250", "OK repeat"),
-      ("1013.35", "ERR conflict"),
-      ("1013.26", "ERR conflict"),
-      ("1013.3", "ERR conflict"),
-      ("1013.255", "ERR malformed"),
-    ] {
-      expect send_report("a", noon, "-5.24 {pressure} 4.96 90.05") == reply
-    }
-  })
-}
-
-test "the signature covers a value as it was sent" {
-  with_server(town(), () => {
-    datagram = signed("OBS a 2027-01-07T12:00:00Z - 1013.25 - -", "a")
-    changed = datagram.replace("1013.25", each("1013.3", "1013.26", "1013.250"))
-    expect send_datagram("forger", changed) == "ERR denied"
-  })
-}
-
-test "the neighbors vote on a rounded reading" {
-  with_server(town(), () => {
-    (sent, row) = each(
-      ("-5.95", "-6.0,accepted,,agrees with b c d"),
-      ("-5.94", ",rejected,outlier,-5.9 differs from b c d"),
-    )
-    expect row_of(set_from(reports_of(:temperature, "{sent} -10.0 -10.0 -10.0")), "a") == row
-  })
-}
-
-test "a jump is measured between rounded readings" {
-  with_server(town(), noon - 1h, () => {
-    for station in town_ids[..4] {
-      expect send_report(station, noon - 1h, "-10.0 - - -") == "OK saved"
-    }
-
-    (sent, row) = each(("-19.04", "-19.0,accepted,,"), ("-19.05", "-19.1,accepted,confirmed_jump,"))
-    set = set_from(List.filled(4, "{sent} - - -"))
-    for station in town_ids[..4] { expect row_of(set, station).starts_with(row) }
-  })
-}
-
-test "a calm is judged by the rounded speed" {
-  with_server(town(), () => {
-    (sent, speed, direction) =
-      each(("1.95", "2.0,", "90.0,unchecked,"), ("1.94", "1.9,", ",rejected,calm,"))
-    set = set_from(["- - {sent} 90"])
-    expect row_of(set, "a", :wind_speed).starts_with(speed)
-    expect row_of(set, "a", :wind_direction).starts_with(direction)
-  })
-}
-
-test "whether a reading is possible is judged once it's rounded" {
-  with_server(town(), () => {
-    set = set_from(["45.04 - -0.04 -", "45.05 - -0.05 -"])
-    expect row_of(set, "a").starts_with("45.0,unchecked,")
-    expect row_of(set, "a", :wind_speed).starts_with("0.0,unchecked,")
-    expect row_of(set, "b") == ",rejected,impossible,45.1 is out of range"
-    expect row_of(set, "b", :wind_speed) == ",rejected,impossible,-0.1 is out of range"
-  })
-}
-
-test "a test is between rounded readings" {
-  with_server(town(), () => {
-    (sent, outcome) = each(("-7.96", "level,2.0"), ("-7.94", "high,2.1"))
-    _ = set_from(reports_of(:temperature, "{sent} -10.04 -10.04 -10.04"))
-    expect ask("RECORD a") == record_reply("a", ["2027-01-07T12:00:00.000Z,temperature,{outcome}"])
-  })
-}
-
-test "after a kill, a barometer that creeps within one tenth is stuck, until it reaches the next" {
-  with_server(town(), () => {
-    for hours in 1..=6 {
-      expect send_report("a", noon - 1h * hours, "- 1013.{22 - hours} - -") == "OK late"
-      expect send_report("b", noon - 1h * hours, "- 1013.22 - -") == "OK late"
-    }
-
-    kill()
-    start(arguments)
-    set = set_from(["- 1013.22 - -", "- 1013.22 - -"])
-    for station in ["a", "b"] {
-      expect row_of(set, station, :pressure)
-        == ",rejected,stuck,1013.2 hasn't moved since 2027-01-07T06:00:00.000Z"
-    }
-
-    skip_to(noon + 1h)
-    expect send_report("a", noon + 1h, "- 1013.25 - -") == "OK saved"
-    skip_to(noon + 70m)
-    expect row_of(fetch("latest"), "a", :pressure) == "1013.3,unchecked,few_neighbors,"
-  })
-}
-
-// ## The vote
-
-// Returns noon's set, after a mild hour. By then h and i have dropped to -20 °C.
-fn set_after_snap(a: Str, j: Str) -> Text {
-  _ = set_from(reports_of(:temperature, "-1 -4 -5 -5 -5 -5 -5 -5 -5 -5"), noon - 1h)
-  set_from(reports_of(:temperature, "{a} -4 -5 -5 -5 -5 -5 -20 -20 {j}"))
-}
-
-test "a cold snap is accepted, whatever a rejected station beside it reads" {
-  with_server(town(), noon - 1h, () => {
-    (a, verdict) = each(("0", ",rejected,outlier,"), ("40", ",rejected,jump,"), ("-", ",missing,"))
-    set = set_after_snap(a, j: "-20")
-    expect row_of(set, "a").starts_with(verdict)
-    for station in town_ids[1..7] { expect row_of(set, station).contains(",accepted,,") }
-    for station in town_ids[7..] {
-      expect row_of(set, station).starts_with("-20.0,accepted,confirmed_jump,")
-    }
-  })
-}
-
-test "two stations beside a rejected one still aren't enough for a cold snap" {
-  with_server(town(), noon - 1h, () => {
-    set = set_after_snap(a: "0", j: "-5")
-    for station in ["h", "i"] { expect row_of(set, station).starts_with(",rejected,jump,") }
-  })
-}
-
-// a and d are exactly as bad as each other, and each needs the other to be outvoted.
-test "a tie doesn't spare a wild reading, and the others are judged as if it hadn't been sent" {
-  (quantity, tied, wild) = each<(Quantity, Str, Str)>(
-    (:temperature, "-25.0 -20.0 -20.0 -15.0", ""),
-    (:temperature, "-25.0 -20.0 -20.0 -15.0", "40.0"),
-    (:temperature, "-25.0 -20.0 -20.0 -15.0", "0.0"),
-    (:temperature, "-25.0 -20.0 -20.0 -15.0", "40.0 -60.0"),
-    (:temperature, "-25.0 -20.0 -20.0 -15.0", "0.0 -40.0"),
-    (:wind_speed, "2.0 8.0 9.0 15.0", "70.0"),
-  )
-  with_server(town(), () => {
-    set = set_from(reports_of(quantity, "{tied} {wild}"))
-    for station in town_ids[4..4 + wild.words().count()] {
-      expect row_of(set, station, quantity).starts_with(",rejected,outlier,")
-    }
-
-    for i, verdict in [
-      "disputed,differs from b c d",
-      "few_neighbors,agrees with c; differs from a d",
-      "few_neighbors,agrees with b; differs from a d",
-      "disputed,differs from a b c",
-    ] {
-      value = tied.words().list()[i]
-      expect row_of(set, town_ids[i], quantity) == "{value},unchecked,{verdict}"
-    }
-  })
-}
-
-// ## Hundredths that flicker
-
-const flicker: List<Text> = [
-  "-5.00", "-5.01", "-5.00", "-5.01", "-5.02", "-5.01", "-5.03", "-5.00", "-4.99", "-4.98", "-5.01",
-  "-5.04", "-4.97",
-]
-
-test "iced thermometers are stuck though their hundredths flicker, and don't outvote a sound one" {
-  with_server(town(), midnight + 2h, () => {
-    for i, sent in flicker {
-      cutoff = midnight + 2h + 1h * i
-      sound = if i == 12 { "-17.0" } else { "-" }
-      set = set_from(reports_of(:temperature, "{sent} {sent} {sent} {sound}"), cutoff)
-      verdict = if cutoff < midnight + 6h { "-5.0,accepted," } else { ",rejected,stuck," }
-      for station in town_ids[..3] { expect row_of(set, station).starts_with(verdict) }
-    }
-
-    expect row_of(fetch("latest"), "d") == "-17.0,unchecked,few_neighbors,"
-  })
-}
-
-// ## A vane that's mounted backward
+// ## Bias
 
 test "a backward vane is found biased, and stays withheld when two neighbors fall silent" {
   with_server(town(), midnight, () => {
@@ -757,5 +750,22 @@ test "a backward vane is found biased, and stays withheld when two neighbors fal
     })
 
     expect ask("RECORD a") == record_reply("a", tests)
+  })
+}
+
+test "a biased thermometer can still jump from a value that was withheld before a kill" {
+  with_server(town(), midnight, () => {
+    run_hours(0, 17)
+    skip_to(midnight + 17h + 30m)
+    kill()
+    start(arguments)
+    send_temperatures(18, drop: 12.0)
+    skip_to(midnight + 18h + 10m)
+    expect row_of(fetch("latest"), "a").starts_with("-17.2,accepted,confirmed_jump,")
+    expect ask("RECORD a") == warm_record(0, 17)
+
+    send_temperatures(19, drop: 12.0)
+    skip_to(midnight + 19h + 10m)
+    expect row_of(fetch("latest"), "a") == ",rejected,biased,high in 18 of 18 tests"
   })
 }
