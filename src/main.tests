@@ -146,6 +146,45 @@ test "the server doesn't start with a period outside 10m to 48h" {
     .contains("must be from 10m to 48h")
 }
 
+test "the server doesn't start with an interval or a wait that's out of bounds" {
+  (option, rule) = each(
+    ("--interval 1500ms", "must be a whole number of seconds, from 1s to 24h"),
+    ("--interval 25h", "must be a whole number of seconds, from 1s to 24h"),
+    ("--wait 181m", "must be at most 3h"),
+  )
+  expect startup_error(region(), option).contains(rule)
+}
+
+test "a second server on the same data or the same ports exits, and the first carries on" {
+  with_server(town(), () => {
+    expect send_report("a", noon, "-5 1000 3 -") == "OK saved"
+    command = arguments.join(" ")
+    expect scenarios.run_command(command.replace(":809", ":909")).exit_code == 3
+    expect scenarios.run_command(command.replace("--data data", "--data other")).exit_code == 1
+    expect send_report("a", noon, "-5 1000 3 -") == "OK repeat"
+  })
+}
+
+test "a station that's taken off the list is a stranger, but keeps its old sets and its record" {
+  with_server(list_of(in_one_place(4)), noon - 1h, () => {
+    before = set_from(List.filled(4, "-5.0 - - -"), noon - 1h)
+    expect row_of(before, "d").starts_with("-5.0,accepted,")
+
+    scenarios.write_file("stations.csv", list_of(in_one_place(3)))
+    start(arguments)
+    skip_to(noon)
+    expect send_report("d", noon, "-5.0 - - -") == "ERR denied"
+    expect ask("RECORD d") == "ERR no_station\n"
+    after = set_from([])
+    expect after.starts_with("OK 2027-01-07T12:00:00.000Z ") and not after.contains("\nd,")
+    expect fetch("2027-01-07T11:00:00Z") == before
+
+    scenarios.write_file("stations.csv", list_of(in_one_place(4)))
+    start(arguments)
+    expect ask("RECORD d") == record_reply("d", ["2027-01-07T11:00:00.000Z,temperature,level,0.0"])
+  })
+}
+
 test "a shutdown doesn't wait for an idle modeler or the next cutoff" {
   with_server(region(), () => {
     expect write_bytes("modeler", "GET latest\n", 1s).bytes().starts_with("OK ")
@@ -182,6 +221,27 @@ test "a malformed report is refused, and other datagrams are ignored" {
     expect send_report("a", noon, "cold 1000 3 -") == "ERR malformed"
     expect send_datagram("a", "ERR malformed") == ""
     expect send_datagram("a", "OBS ") == ""
+  })
+}
+
+test "a datagram of over 512 bytes gets no reply" {
+  with_server(town(), () => {
+    template = "OBS a 2027-01-07T12:00:00Z -5.0ZEROS - - -"
+    for (size, reply) in [(513, ""), (512, "OK saved a 2027-01-07T12:00:00.000Z")] {
+      zeros = "0".repeat(size - signed(template.replace("ZEROS", ""), "a").size)
+      datagram = signed(template.replace("ZEROS", zeros), "a")
+      expect datagram.size == size
+      expect send_datagram("a", datagram) == reply
+    }
+  })
+}
+
+test "a report from the future or the distant past is refused, with its station and its time" {
+  with_server(town(), () => {
+    expect send_datagram("a", signed("OBS a 2027-01-07T12:06:00Z -5 - - -", "a"))
+      == "ERR future a 2027-01-07T12:06:00.000Z"
+    expect send_datagram("a", signed("OBS a 2027-01-06T19:00:00Z -5 - - -", "a"))
+      == "ERR expired a 2027-01-06T19:00:00.000Z"
   })
 }
 
@@ -257,6 +317,18 @@ test "a set is frozen ten minutes after its cutoff" {
     expect send_report("a", noon, "-5 1000 3 -") == "OK saved"
     wait(2s)
     expect send_report("b", noon, "-5 1000 3 -") == "OK late"
+  })
+}
+
+test "a report that's stamped just after a cutoff waits for the next set" {
+  with_server(town(), noon + 1m, () => {
+    expect send_report("a", noon - 10m, "-9.0 - - -") == "OK saved"
+    expect send_report("a", noon + 2s, "-10.0 - - -") == "OK saved"
+    skip_to(noon + 70m)
+    expect fetch("2027-01-07T12:00:00Z")
+      .contains("\na,65,25,0,temperature,2027-01-07T11:50:00.000Z,-9.0,unchecked,few_neighbors,\n")
+    expect fetch("2027-01-07T13:00:00Z")
+      .contains("\na,65,25,0,temperature,2027-01-07T12:00:02.000Z,-10.0,unchecked,few_neighbors,\n")
   })
 }
 
@@ -424,6 +496,18 @@ test "an impossible value and a stuck one are withheld, each with its reason" {
     expect row_of(set, "far") == ",rejected,stuck,0.0 hasn't moved since 2027-01-07T08:00:00.000Z"
     expect row_of(set, "far", :pressure) == ",rejected,impossible,0.0 is out of range"
     expect row_of(set, "far", :wind_speed).starts_with("0.0,unchecked")
+  })
+}
+
+test "cups that are stuck at zero show a calm, but an impossible speed doesn't" {
+  with_server(town(), noon - 6h, () => {
+    for hours in reverse 1..=6 { _ = set_from(["- - 0.0 {90 + hours}"], noon - 1h * hours) }
+
+    set = set_from(["- - 0.0 90", "- - -1.0 90"])
+    expect row_of(set, "a", :wind_speed).starts_with(",rejected,stuck,")
+    expect row_of(set, "a", :wind_direction).starts_with(",rejected,calm,")
+    expect row_of(set, "b", :wind_speed).starts_with(",rejected,impossible,")
+    expect row_of(set, "b", :wind_direction) == "90.0,unchecked,few_neighbors,"
   })
 }
 
@@ -731,6 +815,22 @@ test "whatever fails, a set's tests are recorded once, and a late report doesn't
 }
 
 // ## Bias
+
+test "a bias takes a period that holds six cutoffs" {
+  (period, first_biased_hour) = each<(Str, Int?)>(("5h", none), ("6h", 6))
+  with_server(town(), midnight, () => {
+    start(arguments + ["--record", period])
+    for hour in 0..=12 {
+      run_hours(hour, hour)
+      row = row_of(fetch("latest"), "a")
+      if first_biased_hour is some(first) and hour >= first {
+        expect row == ",rejected,biased,high in 6 of 6 tests"
+      } else {
+        expect row == "{Tenths.units(hour - 70)},accepted,,agrees with b c d"
+      }
+    }
+  })
+}
 
 test "a backward vane is found biased, and stays withheld when two neighbors fall silent" {
   with_server(town(), midnight, () => {
