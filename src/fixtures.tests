@@ -1,5 +1,6 @@
 // What the tests of several modules share.
-import ./quantity { Quantity }
+import ./quantity { Quantity, SentValue }
+import ./report { Values }
 import ./stations { Height, Network }
 
 pub const noon = Moment.from_seconds(1_799_323_200)  // 2027-01-07T12:00:00Z
@@ -52,7 +53,17 @@ pub fn list_of(places: [Place]) -> Text {
 
 pub fn network_of(places: [Place]) -> Network { stations.parse(list_of(places)) }
 
-// ## Sets
+// ## Reports and sets
+
+// A report's values, if it has just this one.
+pub fn values_of(quantity: Quantity, value: SentValue) -> Values {
+  Values {
+    temperature: if quantity is :temperature { value } else { none },
+    pressure: if quantity is :pressure { value } else { none },
+    wind_speed: if quantity is :wind_speed { value } else { none },
+    wind_direction: if quantity is :wind_direction { value } else { none },
+  }
+}
 
 // Returns the columns of a set's row from `value` on. A reply's first line may come before the set.
 pub fn row_of(set: Str, station: Str, quantity: Quantity = :temperature) -> Text {

@@ -1,20 +1,20 @@
 import csv
 import sim
 import time
-import ./fixtures { along, id_at, in_one_place, network_of, noon, Place }
+import ./fixtures { along, id_at, midnight, network_of, noon, Place, values_of }
 import ./leaning { Lean, Test }
 import ./observation { Rejections }
 import ./quantity { Hundredths, in_hundredths, SentValue, Tenths, Value }
 import ./report { Values }
+import ./towns/town { all_true, at_hour, Town, true_temperature, warm_a }
 
 const hourly = Schedule { interval: 1h, wait: 10m }
 
+// For tests in other modules, which can't build one.
+pub fn empty_state() -> State { State {} }
+
 fn report_at(time: Moment, station: StationId = "a") -> Report {
-  Report {
-    station,
-    time,
-    values: Values { temperature: -5.0, pressure: none, wind_speed: none, wind_direction: none },
-  }
+  Report { station, time, values: values_of(:temperature, -5.0) }
 }
 
 test "a station has one report for each minute, which is the first" {
@@ -135,42 +135,32 @@ test "a rejected reading doesn't come back when the interval is made longer" {
 type Level = Int where 0 <= it <= 6
 type Morning = [[Level; 5]; 6]
 
-fn town() -> Network { network_of(along([0.0, 1.1, 2.2, 3.3, 4.4, 5.6])) }
-
-fn reports_of(morning: Morning) -> List<Report> {
-  var reports = List<Report>()
-  for i, station in town().stations {
+// Publishes the sets from `first_hour` to noon, from the reports that `is_sent` lets through.
+fn town_after(morning: Morning, first_hour: Int, is_sent: fn(Str, Moment) -> Bool) -> Town {
+  network = network_of(along([0.0, 1.1, 2.2, 3.3, 4.4, 5.6]))
+  var town = Town { network, state: empty_state(), hour: first_hour }
+  for i, station in network.stations {
     for step, level in morning[i] {
-      var report = report_at(noon - 2h + 30m * step, station.id)
-      report.values.temperature = in_hundredths(Tenths.units(level * -30))
-      reports.push(report)
+      measured = noon - 2h + 30m * step
+      values = values_of(:temperature, in_hundredths(Tenths.units(level * -30)))
+      if is_sent(station.id, measured) { town.send(station.id, measured, values) }
     }
   }
 
-  reports
-}
-
-// Publishes the sets for these cutoffs, and returns their text.
-fn sets_from(reports: [Report], cutoffs: [Moment]) -> List<Text> {
-  var state = State {}
-  for report in reports { _ = state.receive(report, hourly, noon) }
-  cutoffs.map(cutoff => {
-    expect state.publish_next(town(), hourly, cutoff + 10m) == cutoff
-    (state.set_at(cutoff) else panic("it was published")).csv
-  })
+  town.publish_to(12)
+  town
 }
 
 test "a set is as it would be if what the earlier sets rejected had never been sent" (
   morning: Morning,
 ) {
-  reports = reports_of(morning)
-  published = sets_from(reports, [noon - 2h, noon - 1h, noon])
-  earlier_rows = published[..2].flat_map(text => csv.rows(text, ','))
-  unrejected = reports.filter(report => not earlier_rows.any(row => {
-    row[0] == report.station and time.parse(row[5]) == report.time and row[7] == "rejected"
+  town = town_after(morning, 10, (_, _) => true)
+  earlier_rows = [10, 11].flat_map(hour => csv.rows(town.set_at(hour), ','))
+  without_rejected = town_after(morning, 12, (station, measured) => not earlier_rows.any(row => {
+    row[0] == station and time.parse(row[5]) == measured and row[7] == "rejected"
   }))
 
-  expect sets_from(unrejected, [noon]) == published[2..]
+  expect without_rejected.set_at(12) == town.set_at(12)
 }
 
 test "the store refuses to change a report, drop it early or take back its rejection" {
@@ -220,97 +210,70 @@ fn neighbors(values: [Value; 2] = [-2.0, -2.1]) -> List<Series> {
   List.filled(3, Map.of(List.filled_by(55, i => i), i => (9h - 10m * i, values[i % 2])))
 }
 
-// Publishes the hourly sets from 03:00 to noon, for station a and up to three others in one place.
-fn morning_of(own: Series, others: [Series], quantity: Quantity = :temperature) -> State {
-  var state = State {}
+// Publishes the sets from 03:00 to noon, for station a and the others.
+fn town_at_noon(own: Series, others: [Series], quantity: Quantity = :temperature) -> Town {
+  var town = Town { ..Town(1 + others.size), hour: 3 }
   for i, series in [own] + others {
-    station = StationId(id_at(i))
-    for age, tenths in series {
-      value = in_hundredths(tenths)
-      values = Values {
-        temperature: if quantity is :temperature { value } else { none },
-        pressure: if quantity is :pressure { value } else { none },
-        wind_speed: if quantity is :wind_speed { value } else { none },
-        wind_direction: if quantity is :wind_direction { value } else { none },
-      }
-
-      _ = state.receive(Report { station, time: noon - age, values }, hourly, noon)
+    for age, value in series {
+      town.send(StationId(id_at(i)), noon - age, values_of(quantity, in_hundredths(value)))
     }
   }
 
-  network = network_of(in_one_place(1 + others.size))
-  for hours in reverse 0..=9 {
-    cutoff = noon - 1h * hours
-    expect state.publish_next(network, hourly, cutoff + 10m) == cutoff
-  }
-
-  state
-}
-
-// Returns the columns of a set's row from `value` on.
-fn State.row_of(
-  self,
-  station: Str,
-  cutoff: Moment = noon,
-  quantity: Quantity = :temperature,
-) -> Text {
-  rows = csv.rows((@set_at(cutoff) else panic("it was published")).csv, ',')
-  row = rows.first_where(cells => cells[0] == station and cells[4] == quantity.name)
-    else panic("the set has no such row")
-  row[6..].join(",")
+  town.publish_to(12)
+  town
 }
 
 const stuck_since_three = ",rejected,stuck,0.0 hasn't moved since 2027-01-07T03:00:00.000Z"
 
 test "a spike between cutoffs doesn't free an iced sensor, or make it a witness" {
-  state = morning_of(iced([(30m, 25.0)]), neighbors())
-  expect state.row_of("a") == stuck_since_three
-  expect state.row_of("b") == "-2.0,accepted,,agrees with c d"
-  expect state.row_of("c") == "-2.0,accepted,,agrees with b d"
-  expect state.row_of("d") == "-2.0,accepted,,agrees with b c"
+  town = town_at_noon(iced([(30m, 25.0)]), neighbors())
+  expect town.row_of("a", 12) == stuck_since_three
+  expect town.row_of("b", 12) == "-2.0,accepted,,agrees with c d"
+  expect town.row_of("c", 12) == "-2.0,accepted,,agrees with b d"
+  expect town.row_of("d", 12) == "-2.0,accepted,,agrees with b c"
 }
 
 test "each of several spikes in a row is measured from the iced value" {
   own = iced([(40m, 25.0), (30m, 24.0), (20m, -20.0)])
-  expect morning_of(own, neighbors()).row_of("a") == stuck_since_three
+  expect town_at_noon(own, neighbors()).row_of("a", 12) == stuck_since_three
 }
 
 test "a change that's too small for a jump is movement, and no spike" {
-  expect morning_of(iced([(30m, 4.1)]), neighbors()).row_of("a") == stuck_since_three
-  expect morning_of(iced([(30m, 4.0)]), neighbors()).row_of("a").starts_with("0.0,accepted,")
+  expect town_at_noon(iced([(30m, 4.1)]), neighbors()).row_of("a", 12) == stuck_since_three
+  expect town_at_noon(iced([(30m, 4.0)]), neighbors()).row_of("a", 12).starts_with("0.0,accepted,")
 }
 
 test "a run with a spike in it still has to last four hours" {
-  expect morning_of(resting_at(0.0, 4h, 10m, [(30m, 25.0)]), neighbors()).row_of("a")
+  expect town_at_noon(resting_at(0.0, 4h, 10m, [(30m, 25.0)]), neighbors()).row_of("a", 12)
     == ",rejected,stuck,0.0 hasn't moved since 2027-01-07T08:00:00.000Z"
-  expect morning_of(resting_at(0.0, 3h + 50m, 10m, [(30m, 25.0)]), neighbors())
-    .row_of("a")
+  expect town_at_noon(resting_at(0.0, 3h + 50m, 10m, [(30m, 25.0)]), neighbors())
+    .row_of("a", 12)
     .starts_with("0.0,accepted,")
 }
 
 test "a spike that a set published doesn't free an iced sensor, and stays in that set" {
-  state = morning_of(resting_at(0.0, 6h, 1h, [(1h, 25.0)]), [])
-  expect state.row_of("a") == ",rejected,stuck,0.0 hasn't moved since 2027-01-07T06:00:00.000Z"
-  expect state.row_of("a", noon - 1h).starts_with("25.0,unchecked,unconfirmed_jump,")
+  town = town_at_noon(resting_at(0.0, 6h, 1h, [(1h, 25.0)]), [])
+  expect town.row_of("a", 12) == ",rejected,stuck,0.0 hasn't moved since 2027-01-07T06:00:00.000Z"
+  expect town.row_of("a", 11).starts_with("25.0,unchecked,unconfirmed_jump,")
 }
 
 test "a spike that the neighbors confirmed is accepted, and still doesn't free the sensor" {
   others = List.filled(3, resting_at(-2.0, 3h, 1h, [(1h, -20.0)]))
-  state = morning_of(resting_at(0.0, 5h, 1h, [(1h, -20.0)]), others)
-  expect state.row_of("a", noon - 1h).starts_with("-20.0,accepted,confirmed_jump,")
-  expect state.row_of("a") == ",rejected,stuck,0.0 hasn't moved since 2027-01-07T07:00:00.000Z"
+  town = town_at_noon(resting_at(0.0, 5h, 1h, [(1h, -20.0)]), others)
+  expect town.row_of("a", 11).starts_with("-20.0,accepted,confirmed_jump,")
+  expect town.row_of("a", 12) == ",rejected,stuck,0.0 hasn't moved since 2027-01-07T07:00:00.000Z"
 }
 
 test "a thermometer that thaws is accepted" {
   own = iced([(30m, -8.0), (20m, -8.1), (10m, -8.2), (0s, -8.1)])
-  expect morning_of(own, neighbors([-8.0, -8.1]))
-    .row_of("a")
+  expect town_at_noon(own, neighbors([-8.0, -8.1]))
+    .row_of("a", 12)
     .starts_with("-8.1,accepted,confirmed_jump,")
 }
 
 test "a spike doesn't free a stuck barometer" {
-  state = morning_of(resting_at(1_000.0, 7h, 10m, [(30m, 1_010.0)]), [], :pressure)
-  expect state.row_of("a", noon, :pressure)
+  town = town_at_noon(resting_at(1_000.0, 7h, 10m, [(30m, 1_010.0)]), [], :pressure)
+  expect town.row_of("a", 12, :pressure)
     == ",rejected,stuck,1000.0 hasn't moved since 2027-01-07T05:00:00.000Z"
 }
 
@@ -337,66 +300,23 @@ test "wherever its spikes fall, a stopped sensor's value is withheld, and it's n
 
   own = resting_at(rest, 9h, step, changes[..])
   others = if has_neighbors { neighbors([Value(rest + 1.0), Value(rest + 1.1)]) } else { [] }
-  state = morning_of(own, others, quantity)
-  for age in [2h, 1h, 0s] {
-    if own.get(age) != rest { continue }
-    expect state.row_of("a", noon - age, quantity).starts_with(",rejected,stuck,")
+  town = town_at_noon(own, others, quantity)
+  for hour in 10..=12 {
+    if own.get(noon - at_hour(hour)) != rest { continue }
+    expect town.row_of("a", hour, quantity).starts_with(",rejected,stuck,")
     if has_neighbors {
-      expect state.row_of("b", noon - age, quantity).ends_with(",accepted,,agrees with c d")
+      expect town.row_of("b", hour, quantity).ends_with(",accepted,,agrees with c d")
     }
   }
 }
 
 // ## Records
 
-const monday = Moment.from_seconds(1_799_020_800)  // 2027-01-04T00:00:00Z
-
-// Stations that are all in one place, and whose hourly sets begin at 00:00 on Monday.
-type Town {
-  network: Network,
-  schedule: Schedule = hourly,
-  state: State = State {},
-  hour: Int = 0,  // of the next cutoff
-}
-
-// `exempt` is for station a.
-fn Town.new(count: Size = 4, exempt: Str = "") -> Town {
-  var places = in_one_place(count)
-  places[0].exempt = exempt
-  Town { network: network_of(places) }
-}
-
-// Publishes the sets up to and including `last_hour`. The true temperature begins at -10.0 °C and
-// rises by 0.1 each hour. Each station reads that plus its error, or is silent if that's none.
-fn Town.run_to(edit self, last_hour: Int, errors: [Tenths?]) {
-  while @hour <= last_hour {
-    cutoff = monday + 1h * @hour
-    for i, station in @network.stations {
-      error = errors[i] else continue
-      var report = report_at(cutoff, station.id)
-      report.values.temperature = in_hundredths(Tenths.units(@hour - 100) + error)
-      expect @state.receive(report, @schedule, cutoff) == :saved
-    }
-
-    expect @state.publish_next(@network, @schedule, cutoff + 10m) == cutoff
-    @hour += 1
-  }
-}
-
-// The tests of a station's thermometer, up to the latest set and over its period.
-fn Town.tests_of(self, station: StationId) -> List<Test> {
-  @state.record_of(station, monday + 1h * (@hour - 1), @schedule.period)
-    .filter_map(((_, tests)) => tests.temperature)
-}
-
-const all_true: List<Tenths?> = [0.0, 0.0, 0.0, 0.0]
-const warm_a: List<Tenths?> = [3.0, 0.0, 0.0, 0.0]
-
 test "a set records its tests, and a late report leaves them alone" {
   var town = Town(5)
   town.run_to(1, [3.0, 0.0, 0.0, 0.0, none])
-  expect town.state.receive(report_at(monday + 1h, "e"), hourly, monday + 71m) == :late
-  expect town.state.publish_next(town.network, hourly, monday + 71m) is none
+  expect town.state.receive(report_at(midnight + 1h, "e"), hourly, midnight + 71m) == :late
+  expect town.state.publish_next(town.network, hourly, midnight + 71m) is none
   expect town.tests_of("a") == List.filled(2, Test { lean: :high, offset: 3.0 })
   expect town.tests_of("b") == List.filled(2, Test { lean: :level, offset: 0.0 })
   expect town.tests_of("e").is_empty()
@@ -417,7 +337,7 @@ test "tests are kept for the period, and then cleared out a few at a time" {
 test "a clock that was years ahead doesn't empty the records" {
   var town = Town()
   town.run_to(2, warm_a)
-  expect town.state.publish_next(town.network, hourly, monday + 100_000h) is not none
+  expect town.state.publish_next(town.network, hourly, midnight + 100_000h) is not none
   town.run_to(3, warm_a)
   expect town.tests_of("a").size == 4
 }
@@ -426,13 +346,13 @@ test "the store refuses to change a test, drop it early or record one without it
   var town = Town(5)
   town.run_to(0, [3.0, 0.0, 0.0, 0.0, none])
 
-  var after = copy town.state, tx = saved_state.fake_tx("", monday + 10m)
+  var after = copy town.state, tx = saved_state.fake_tx("", midnight + 10m)
   level = Tests { temperature: Test { lean: :level, offset: 0.0 } }
   match each(0..4) {
-    0 => after.tests.put(("a", monday), level)
-    1 => after.tests.remove(("a", monday))
-    2 => after.tests.put(("e", monday), level)
-    else => after.tests.put(("a", monday + 1h), level)
+    0 => after.tests.put(("a", midnight), level)
+    1 => after.tests.remove(("a", midnight))
+    2 => after.tests.put(("e", midnight), level)
+    else => after.tests.put(("a", midnight + 1h), level)
   }
 
   saved_state.run_rules(town.state, after, edit tx)
@@ -440,18 +360,6 @@ test "the store refuses to change a test, drop it early or record one without it
 }
 
 // ## Bias
-
-fn Town.row_of(self, station: Str, hour: Int) -> Text { @state.row_of(station, monday + 1h * hour) }
-
-// A letter for a thermometer in each set: accepted, unchecked, missing, biased or other rejected.
-fn Town.statuses_of(self, station: Str) -> Text {
-  letters = List.filled_by(@hour, hour => {
-    cells = @row_of(station, hour).split(',').map(cell => Text(cell))
-    Text(if cells[2] == "biased" { "b" } else { cells[1][..1] })
-  })
-
-  letters.join("")
-}
 
 test "a thermometer that's steadily off is withheld after half the period, and is no witness" {
   (error, lean) = each<(Tenths, Lean)>((3.0, :high), (2.1, :high), (-2.1, :low))
@@ -462,7 +370,7 @@ test "a thermometer that's steadily off is withheld after half the period, and i
   expect town.row_of("b", 12) == "-8.8,accepted,,agrees with c d"
   expect town.row_of("c", 12) == "-8.8,accepted,,agrees with b d"
   expect town.row_of("d", 12) == "-8.8,accepted,,agrees with b c"
-  expect town.state.reports.get(("a", monday + 12h))?.rejected == Rejections { temperature: true }
+  expect town.state.reports.get(("a", midnight + 12h))?.rejected == Rejections { temperature: true }
 }
 
 test "only a value that's withheld as biased is marked so, and the store keeps that mark" {
@@ -472,11 +380,11 @@ test "only a value that's withheld as biased is marked so, and the store keeps t
   expect town.row_of("e", 13).starts_with(",rejected,outlier,")
   marked =
     town.state.reports.all().to_list().filter(((_, report)) => report.biased != Rejections {})
-  expect marked.map(((key, _)) => key) == [("a", monday + 12h), ("a", monday + 13h)]
+  expect marked.map(((key, _)) => key) == [("a", midnight + 12h), ("a", midnight + 13h)]
   expect marked.all(((_, report)) => report.biased == Rejections { temperature: true })
 
-  var after = copy town.state, tx = saved_state.fake_tx("", monday + 14h)
-  _ = after.reports.update(("a", monday + 12h), report => { report.biased.temperature = false })
+  var after = copy town.state, tx = saved_state.fake_tx("", midnight + 14h)
+  _ = after.reports.update(("a", midnight + 12h), report => { report.biased.temperature = false })
   saved_state.run_rules(town.state, after, edit tx)
   expect tx.broken_rule is not none
 }
@@ -526,7 +434,7 @@ test "a station that's left with two neighbors on the list isn't biased" {
   var town = Town()
   town.run_to(12, warm_a)
   town.network = Town(3).network
-  town.run_to(13, warm_a)
+  town.run_to(13, warm_a[..3])
   expect town.row_of("a", 13) == "-5.7,accepted,,agrees with b c"
 }
 
@@ -573,16 +481,12 @@ test "a vane that's turned is found biased, whichever way and however far, and s
   var town = Town(5)
   errors = [180 + turn] + scatter[..].map(degrees => Int(degrees))
   for hour in 0..=13 {
-    cutoff = monday + 1h * hour
-    for i, station in town.network.stations.first_items(if hour < 13 { 5 } else { 3 }) {
-      var report = report_at(cutoff, station.id)
-      degrees = (wind + 3 * hour + errors[i]).floor_mod(360)
-      report.values.wind_direction = in_hundredths(Tenths.units(degrees * 10))
-      expect town.state.receive(report, hourly, cutoff) == :saved
-    }
+    town.run_hour(errors.first_items(if hour < 13 { 5 } else { 3 }).map(error => {
+      degrees = (wind + 3 * hour + error).floor_mod(360)
+      some(values_of(:wind_direction, in_hundredths(Tenths.units(degrees * 10))))
+    }))
 
-    expect town.state.publish_next(town.network, hourly, cutoff + 10m) == cutoff
-    row = town.state.row_of("a", cutoff, :wind_direction)
+    row = town.row_of("a", hour, :wind_direction)
     expect row.starts_with(",rejected,biased,") == (hour >= 12)
   }
 }
@@ -654,9 +558,12 @@ test "a biased thermometer's jump stays one for as long as its neighbors' do" {
 }
 
 test "a biased thermometer's cold snap is accepted whether or not it reports between cutoffs" {
-  var town = Town(), between = report_at(monday + 15h + 30m)
+  var town = Town()
   town.run_to(15, warm_a)
-  if each(false, true) { _ = town.state.receive(between, hourly, between.time) }
+  if each(false, true) {
+    town.send("a", at_hour(15) + 30m, values_of(:temperature, -5.0))
+  }
+
   town.run_to(16, dropped_by(List<Tenths>.filled(4, 20.0)))
   expect town.row_of("a", 16).starts_with("-25.4,accepted,confirmed_jump,")
 }
@@ -676,7 +583,7 @@ test "a withheld past gives a neighbor's jump no extra room" {
 
 // Publishes the next set, in which a reads `value` and the other three are true.
 fn Town.run_with_a_at(edit self, value: Tenths) {
-  @run_to(@hour, [value - Tenths.units(@hour - 100), 0.0, 0.0, 0.0])
+  @run_to(@hour, [value - true_temperature(@hour), 0.0, 0.0, 0.0])
 }
 
 test "a biased thermometer that keeps moving is never stuck, and is tested until it comes back" {
@@ -699,7 +606,7 @@ test "a biased thermometer that stops moving is stuck, and a withheld spike does
   expect town.statuses_of("a") == "a".repeat(12) + "bbbbbbrrrrbr"
   for hour in [18, 19, 20, 21, 23] {
     expect town.row_of("a", hour)
-      == ",rejected,stuck,-5.6 hasn't moved since 2027-01-04T14:00:00.000Z"
+      == ",rejected,stuck,-5.6 hasn't moved since 2027-01-07T14:00:00.000Z"
   }
 }
 
@@ -728,7 +635,7 @@ test "a sharp change that the neighbors share is accepted, however long a sensor
 type Swing = Int where -12 <= it <= 12
 type Event = nothing | front(Swing) | slip(Swing) | silence
 
-// Whether a row's value counts as its sensor's own past, in the ticket's words.
+// Whether a row's value counts as its sensor's own past: if it was kept, or withheld as biased.
 fn is_own_past(row: Str) -> Bool { not row.contains(",rejected,") or row.contains(",biased,") }
 
 test "a sensor's jumps agree with a plain model of its own past" (events: [Event; 10]) {
@@ -740,7 +647,7 @@ test "a sensor's jumps agree with a plain model of its own past" (events: [Event
     town.run_to(hour, [if event is :silence { none } else { error }, weather, weather, weather])
     if event is :silence { continue }
 
-    value = Tenths.units(hour - 100) + error
+    value = true_temperature(hour) + error
     has_jumped = past.any(((then, from)) => {
       hour - then <= 3 and (value - from).abs().units > 30 + 60 * (hour - then)
     })
@@ -802,15 +709,11 @@ const fine: [(SentValue, Tenths); 9] = [
 ]
 
 test "a sensor is stuck just when its rounded values have stopped" (choices: [Choice; 16]) {
-  var state = State {}, past = List<(Int, Tenths, Text)>()
+  var town = Town(1), past = List<(Int, Tenths, Text)>()
   for hour, choice in choices {
     (sent, value) = fine[choice]
-    var report = report_at(monday + 1h * hour)
-    report.values.temperature = sent
-    expect state.receive(report, hourly, report.time) == :saved
-    expect state.publish_next(one_station(), hourly, report.time + 10m) == report.time
-
-    row = state.row_of("a", report.time)
+    town.run_hour([values_of(:temperature, sent)])
+    row = town.row_of("a", hour)
     is_stuck = model_is_stuck(past, hour, value)
     expect row.starts_with(if is_stuck { ",rejected,stuck," } else { "{value},unchecked," })
     past.push((hour, value, row))
@@ -837,17 +740,12 @@ test "the sets and the records are as they would be if the stations had sent the
 ) {
   [sent, rounded] = [true, false].map(is_fine => {
     var town = Town()
-    for hour, readings in hours {
-      cutoff = monday + 1h * hour
-      for i, station in town.network.stations {
-        report = Report { station: station.id, time: cutoff, values: readings[i].values(is_fine) }
-        expect town.state.receive(report, hourly, cutoff) == :saved
-      }
-
-      expect town.state.publish_next(town.network, hourly, cutoff + 10m) == cutoff
+    for readings in hours {
+      town.run_hour(readings.map(reading => some(reading.values(is_fine))))
     }
 
-    (town.state.published.all().values(), town.state.tests.all().to_list())
+    records = town.network.stations.map(station => town.record_of(station.id))
+    (List.filled_by(town.hour, hour => town.set_at(hour)), records)
   })[..] else panic("there are two")
 
   expect sent == rounded
@@ -871,7 +769,7 @@ fn Habit.error_at(self, hour: Int) -> Int? {
   }
 }
 
-// The ticket's rules, written out plainly for thermometers in one place.
+// README.md's rules for a test and a bias, written out plainly for thermometers in one place.
 fn model_test(differences: [Int]) -> Test? {
   if differences.size < 3 { return none }
   above = differences.count(tenths => tenths > 20)
