@@ -72,6 +72,9 @@ pub fn Town.row_of(self, station: Str, hour: Int, quantity: Quantity = :temperat
   fixtures.row_of(@set_at(hour), station, quantity)
 }
 
+// Whether a row's value counts as its sensor's own past: if it was kept, or withheld as biased.
+pub fn is_own_past(row: Str) -> Bool { not row.contains(",rejected,") or row.contains(",biased,") }
+
 // A letter for a thermometer in each set: accepted, unchecked, missing, biased or other rejected.
 pub fn Town.statuses_of(self, station: Str) -> Text {
   letters = List.filled_by(@hour, hour => {
