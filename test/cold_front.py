@@ -11,19 +11,20 @@ from concurrent.futures import ThreadPoolExecutor
 from decimal import Decimal, ROUND_HALF_UP
 
 sys.dont_write_bytecode = True
-from rig import ask, send_reports, stamp, start, wait_for_set
+from rig import COLUMNS, Server, ask, send_reports, stamp, wait_for_set
 
 STEP, HOURS = map(int, sys.argv[1:] or (10, 7))
 QUANTITIES = ["temperature", "pressure", "wind_speed", "wind_direction"]
 FAULTS = {"iced": "temperature", "jump": "temperature", "code": "temperature",
           "drift": "pressure", "cups": "wind_speed", "vane": "wind_direction"}
-Station = collections.namedtuple("Station", "id key latitude longitude height bias fault")
+Station = collections.namedtuple("Station", COLUMNS + ["bias", "fault"])
 
 rng = random.Random(1)
 cutoff = int(time.time()) // 3600 * 3600
 stations = [
-    Station(f"{i:032}", f"key-{i:016}", round(rng.uniform(60, 70), 4), round(rng.uniform(21, 31), 4),
-            int(rng.expovariate(1 / 120)), rng.gauss(0, 1), list(FAULTS)[i % 6] if i < 180 else None)
+    Station(f"{i:032}", round(rng.uniform(60, 70), 4), round(rng.uniform(21, 31), 4),
+            int(rng.expovariate(1 / 120)), f"key-{i:016}", exempt="", bias=rng.gauss(0, 1),
+            fault=list(FAULTS)[i % 6] if i < 180 else None)
     for i in range(2000)
 ]
 last_sent = {}
@@ -78,30 +79,19 @@ def check(text):
     assert good["accepted", "confirmed_jump"] > 50
 
 
-with open("stations.csv", "w") as file:
-    file.write("id,latitude,longitude,height,key\n")
-    file.writelines(f"{s.id},{s.latitude},{s.longitude},{s.height},{s.key}\n" for s in stations)
-
-# The long wait holds the last cutoffs open while their reports are sent.
-server = start("--wait", "3h")
-try:
+with Server(stations) as server:
     began = time.time()
     send_reports(stations, range(cutoff - HOURS * 3600, cutoff + 1, STEP * 60),
                  lambda station, measured: values(station, (measured - cutoff) / 3600))
     print(f"reports sent in {time.time() - began:.1f} s")
     assert fetch() is None
-    server.kill()
-    server.wait()
 
     began = time.time()
-    server = start("--wait", "0s")
+    server.kill_and_restart(wait="0s")
     published = wait_for_set(cutoff)
     print(f"restarted and caught up in {time.time() - began:.1f} s; the set has {len(published)} bytes")
     check(published)
     with ThreadPoolExecutor(50) as modelers:
         assert all(modelers.map(lambda _: fetch() == published, range(200)))
 
-    server.terminate()
-    assert server.wait(30) == 0
-finally:
-    server.kill()
+    assert server.shut_down() == 0

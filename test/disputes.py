@@ -7,7 +7,7 @@ that read at random. Everything that's put back or withheld takes the vote anoth
 import collections, csv, io, itertools, random, sys, time
 
 sys.dont_write_bytecode = True
-from rig import send_reports, start, wait_for_set
+from rig import COLUMNS, Server, send_reports, wait_for_set
 
 # For each of a town's ten stations: what it sends, and the status and reason that it should get.
 MILD = [-1, -4] + [-5] * 8
@@ -15,12 +15,15 @@ SNAP = [(0, "rejected outlier"), (-4, "accepted ")] + [(-5, "accepted ")] * 5 \
     + [(-20, "accepted confirmed_jump")] * 3
 SPEEDS = [(2, "unchecked disputed"), (8, "unchecked few_neighbors"), (9, "unchecked few_neighbors"),
           (15, "unchecked disputed"), (70, "rejected outlier")] + [("-", "missing ")] * 5
-Station = collections.namedtuple("Station", "id key town place pressure")
+Station = collections.namedtuple("Station", COLUMNS + ["place", "pressure"])
 
 rng = random.Random(1)
 cutoff = int(time.time()) // 3600 * 3600
-stations = [Station(f"{i:04}", f"key-{i:016}", i // 10, i % 10, 1000 + rng.randrange(12))
-            for i in range(2000)]
+stations = [
+    Station(f"{i:04}", 50 + town // 20 * 2, town % 20 * 4, 0, f"key-{i:016}", exempt="", place=place,
+            pressure=1000 + rng.randrange(12))
+    for i, (town, place) in enumerate(itertools.product(range(200), range(10)))
+]
 
 
 def values(station, measured):
@@ -43,18 +46,11 @@ def check_barometers(town, verdicts):
             assert not all(is_confirmed(member, kept + list(group)) for member in group), town
 
 
-with open("stations.csv", "w") as file:
-    file.write("id,latitude,longitude,height,key\n")
-    file.writelines(f"{s.id},{50 + s.town // 20 * 2},{s.town % 20 * 4},0,{s.key}\n" for s in stations)
-
-server = start("--wait", "3h")
-try:
+with Server(stations) as server:
     send_reports(stations, [cutoff - 3600, cutoff], values)
-    server.kill()
-    server.wait()
 
     began = time.time()
-    server = start("--wait", "0s")
+    server.kill_and_restart(wait="0s")
     rows = csv.DictReader(io.StringIO(wait_for_set(cutoff)))
     print(f"caught up in {time.time() - began:.1f} s")
     verdicts = {(row["station"], row["quantity"]): f"{row['status']} {row['reason']}" for row in rows}
@@ -63,5 +59,3 @@ try:
         assert verdicts[station.id, "wind_speed"] == SPEEDS[station.place][1], station
     for first in range(0, len(stations), 10):
         check_barometers(stations[first:first + 10], verdicts)
-finally:
-    server.kill()

@@ -1,19 +1,54 @@
-"""What the scripts share: starting the built server, and speaking its two protocols."""
-import hmac, os, socket, subprocess, sys, time
+"""What the scripts share: running the built server, and speaking its two protocols."""
+import csv, hmac, os, socket, subprocess, sys, time
 
 PROGRAM, PORT = os.environ["PROGRAM"], int(os.environ["PORT"])
+
+# A script's stations have these fields, and any others that it needs.
+COLUMNS = ["id", "latitude", "longitude", "height", "key", "exempt"]
 
 
 def stamp(seconds):
     return time.strftime("%Y-%m-%dT%H:%M:%SZ", time.gmtime(seconds))
 
 
-def start(*options):
-    server = subprocess.Popen(
-        [PROGRAM, "--stations", "stations.csv", "--data", "data", *options,
-         "--udp", f"127.0.0.1:{PORT}", "--tcp", f"127.0.0.1:{PORT}"], stdout=subprocess.PIPE)
-    assert server.stdout.readline().startswith(b"listening"), "the server didn't start"
-    return server
+class Server:
+    """The built server, for the length of a `with` block.
+
+    It starts with the longest wait, which holds the last three hours' cutoffs open while their
+    reports are sent. Their sets are made once it's restarted with a shorter one.
+    """
+
+    def __init__(self, stations, *options):
+        with open("stations.csv", "w", newline="") as file:
+            rows = [[getattr(station, column) for column in COLUMNS] for station in stations]
+            csv.writer(file, lineterminator="\n").writerows([COLUMNS] + rows)
+        self.options = options
+
+    def __enter__(self):
+        self.start("3h")
+        return self
+
+    def __exit__(self, *_):
+        self.kill()
+
+    def start(self, wait):
+        self.process = subprocess.Popen(
+            [PROGRAM, "--stations", "stations.csv", "--data", "data", "--wait", wait, *self.options,
+             "--udp", f"127.0.0.1:{PORT}", "--tcp", f"127.0.0.1:{PORT}"], stdout=subprocess.PIPE)
+        assert self.process.stdout.readline().startswith(b"listening"), "the server didn't start"
+
+    def kill(self):
+        self.process.kill()
+        self.process.wait()
+
+    def kill_and_restart(self, wait):
+        self.kill()
+        self.start(wait)
+
+    def shut_down(self):
+        """Returns the exit code."""
+        self.process.terminate()
+        return self.process.wait(30)
 
 
 def send_reports(stations, times, values):

@@ -9,19 +9,19 @@ import collections, csv, io, sys, time
 from concurrent.futures import ThreadPoolExecutor
 
 sys.dont_write_bytecode = True
-from rig import ask, send_reports, stamp, start, wait_for_set
+from rig import COLUMNS, Server, ask, send_reports, stamp, wait_for_set
 
 STEP, PERIOD = 300, 7200
-OPTIONS = ["--interval", f"{STEP}s", "--record", f"{PERIOD}s"]
 ERRORS = {"temperature": 3.5, "pressure": -2.6, "wind_speed": 4.5, "wind_direction": -50.0}
-Station = collections.namedtuple("Station", "id key latitude longitude fault is_exempt")
+Station = collections.namedtuple("Station", COLUMNS + ["fault"])
 
 # The stations are on a grid, about 20 km apart.
 cutoff = int(time.time()) // STEP * STEP
+faults = [list(ERRORS)[i // 9 % 4] if i % 9 == 0 else None for i in range(2000)]
 stations = [
-    Station(f"{i:032}", f"key-{i:016}", 60 + i // 40 / 5, 20 + i % 40 / 2.5,
-            list(ERRORS)[i // 9 % 4] if i % 9 == 0 else None, i % 45 == 0)
-    for i in range(2000)
+    Station(f"{i:032}", 60 + i // 40 / 5, 20 + i % 40 / 2.5, 0, f"key-{i:016}",
+            exempt=fault if i % 45 == 0 else "", fault=fault)
+    for i, fault in enumerate(faults)
 ]
 
 
@@ -45,7 +45,7 @@ def check_set(text, is_cold):
         station = stations[int(row["station"])]
         if is_cold and row["quantity"] == "temperature":
             assert (row["status"], row["reason"]) == ("accepted", "confirmed_jump"), row
-        elif station.fault == row["quantity"] and not station.is_exempt:
+        elif station.fault == row["quantity"] and not station.exempt:
             detail = f"{lean(station, station.fault)} in 24 of 24 tests"
             assert list(row.values())[6:] == ["", "rejected", "biased", detail], row
         else:
@@ -63,34 +63,21 @@ def check_record(station):
     assert record.splitlines() == expected, (station, record)
 
 
-with open("stations.csv", "w") as file:
-    file.write("id,latitude,longitude,height,key,exempt\n")
-    file.writelines(f"{s.id},{s.latitude},{s.longitude},0,{s.key},{s.fault if s.is_exempt else ''}\n"
-                    for s in stations)
+def wait_since_cutoff():
+    """This wait makes `cutoff` the latest that's due, for the next five minutes."""
+    return f"{int(time.time()) - cutoff}s"
 
 
-def start_at_cutoff():
-    """The wait makes `cutoff` the latest that's due, for the next five minutes."""
-    return start(*OPTIONS, "--wait", f"{int(time.time()) - cutoff}s")
-
-
-server = start(*OPTIONS, "--wait", "3h")
-try:
+with Server(stations, "--interval", f"{STEP}s", "--record", f"{PERIOD}s") as server:
     send_reports(stations, range(cutoff - PERIOD - 4 * STEP, cutoff + 1, STEP), values)
-    server.kill()
-    server.wait()
 
     began = time.time()
-    server = start_at_cutoff()
+    server.kill_and_restart(wait_since_cutoff())
     wait_for_set(cutoff - PERIOD)
-    server.kill()
-    server.wait()
 
-    server = start_at_cutoff()
+    server.kill_and_restart(wait_since_cutoff())
     check_set(wait_for_set(cutoff - STEP), is_cold=False)
     check_set(wait_for_set(cutoff), is_cold=True)
     print(f"caught up in {time.time() - began:.1f} s")
     with ThreadPoolExecutor(50) as technicians:
         list(technicians.map(check_record, stations))
-finally:
-    server.kill()
