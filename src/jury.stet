@@ -1,5 +1,12 @@
 // Decides which readings stand, given which neighbors agree with which. Readings are known here
 // only by their positions in the list of stations.
+//
+// - A reading's *panel* is its eight nearest neighbors whose readings stand.
+// - A *bloc* is readings that each have two supporters among the others, as those in a cold snap
+//   do. It always stands.
+// - A *group* is removed readings that would each be confirmed if they were put back together.
+// - A reading is *shielded* if it still stands, though three milder ones contradict it. That can
+//   happen beside a tie.
 part specs/jury, proofs/jury
 
 import ./comparison { Comparison }
@@ -37,8 +44,8 @@ pub fn panel_for(opinions: [Opinion], stands: [Bool]) -> Panel {
   claim result.opinions.size <= opinions.size
   claim result.opinions == heard_from(opinions, stands)
   claim result.supporters() >= support_among(opinions, stands)
-  claim every group: List<Bool> {
-    if all_stand(group, stands) and is_outvoted(opinions, group) { result.contradicts() }
+  claim every bloc: List<Bool> {
+    if all_stand(bloc, stands) and is_outvoted(opinions, bloc) { result.contradicts() }
   }
 
   var heard = List<Opinion>()
@@ -65,33 +72,33 @@ pub fn deliberate(opinions: [List<Opinion>]) -> List<Bool> {
   claim every kept: List<Bool> { not puts_back_group(kept, opinions, result) }
 
   // A cold snap stands and is confirmed, whatever the stations outside it say.
-  claim every group: List<Bool> {
-    if holds_together(group, opinions) {
-      all_stand(group, result) and every i in 0..group.size {
-        if group[i] { support_among(opinions[i], result) >= 2 }
+  claim every bloc: List<Bool> {
+    if is_bloc(bloc, opinions) {
+      all_stand(bloc, result) and every i in 0..bloc.size {
+        if bloc[i] { support_among(opinions[i], result) >= 2 }
       }
     }
   }
 
-  // A reading that such a group outvotes falls, whatever else is in dispute.
-  claim every group: List<Bool> {
-    if holds_together(group, opinions) {
+  // A reading that a bloc outvotes falls, whatever else is in dispute.
+  claim every bloc: List<Bool> {
+    if is_bloc(bloc, opinions) {
       every i in 0..opinions.size {
-        if is_outvoted(opinions[i], group) { not result[i] }
+        if is_outvoted(opinions[i], bloc) { not result[i] }
       }
     }
   }
 
   // So does any that three milder ones outvote, unless something would then have to be put back.
   claim every i in 0..opinions.size {
-    if is_spared(i, opinions, result) { not is_fair(without(i, result), opinions) }
+    if is_shielded(i, opinions, result) { not is_fair(without(i, result), opinions) }
   }
 
   var stands = List.filled(opinions.size, true)
   for round in 0..max_rounds {
-    invariant every group: List<Bool> {
-      if holds_together(group, opinions) {
-        all_stand(group, stands) and (round == 0 or have_fallen(group, opinions, stands))
+    invariant every bloc: List<Bool> {
+      if is_bloc(bloc, opinions) {
+        all_stand(bloc, stands) and (round == 0 or have_fallen(bloc, opinions, stands))
       }
     }
 
@@ -108,13 +115,13 @@ pub fn deliberate(opinions: [List<Opinion>]) -> List<Bool> {
 
   // Exchanges could go on forever too, so the last passes allow none.
   for _ in 0..max_rounds {
-    if not remove_spared(opinions, edit stands, may_exchange: true) { break }
+    if not remove_shielded(opinions, edit stands, may_exchange: true) { break }
   }
 
   loop {
     decreases stands.count(is_standing => is_standing)
 
-    if not remove_spared(opinions, edit stands, may_exchange: false) { return stands }
+    if not remove_shielded(opinions, edit stands, may_exchange: false) { return stands }
   }
 }
 
@@ -151,13 +158,13 @@ fn remove_worst(opinions: [List<Opinion>], edit stands: List<Bool>) -> Bool {
     stands.count(is_standing => is_standing) < (old stands).count(is_standing => is_standing)
   }
 
-  claim every group: List<Bool> {
-    if holds_together(group, opinions) and all_stand(group, old stands) { all_stand(group, stands) }
+  claim every bloc: List<Bool> {
+    if is_bloc(bloc, opinions) and all_stand(bloc, old stands) { all_stand(bloc, stands) }
   }
 
   // It only stops once nothing that's outvoted is left.
-  claim every group: List<Bool> {
-    if not result and all_stand(group, stands) { have_fallen(group, opinions, stands) }
+  claim every bloc: List<Bool> {
+    if not result and all_stand(bloc, stands) { have_fallen(bloc, opinions, stands) }
   }
 
   panels = opinions.map(of_one => panel_for(of_one, stands))
@@ -193,9 +200,9 @@ fn reconsider(opinions: [List<Opinion>], edit stands: List<Bool>) -> Bool {
   }
 
   claim if result { not is_fair(old stands, opinions) } else { stands == old stands }
-  claim every group: List<Bool> {
-    if all_stand(group, old stands) and have_fallen(group, opinions, old stands) {
-      have_fallen(group, opinions, stands)
+  claim every bloc: List<Bool> {
+    if all_stand(bloc, old stands) and have_fallen(bloc, opinions, old stands) {
+      have_fallen(bloc, opinions, stands)
     }
   }
 
@@ -221,9 +228,9 @@ fn put_back(opinions: [List<Opinion>], edit stands: List<Bool>) -> Bool {
   require stands.size == opinions.size
   claim all_stand(old stands, stands) and is_fair(stands, opinions)
   claim if result { not is_fair(old stands, opinions) } else { stands == old stands }
-  claim every group: List<Bool> {
-    if all_stand(group, old stands) and have_fallen(group, opinions, old stands) {
-      have_fallen(group, opinions, stands)
+  claim every bloc: List<Bool> {
+    if all_stand(bloc, old stands) and have_fallen(bloc, opinions, old stands) {
+      have_fallen(bloc, opinions, stands)
     }
   }
 
@@ -333,24 +340,24 @@ fn fallen_supporters(opinions: [Opinion], stands: [Bool], allowed: [Bool]) -> Li
 // So this removes, worst first, those that milder readings outvote by themselves. With
 // `may_exchange`, ties go together, and others may come back in their place. Without it, a reading
 // only goes if nothing would come back. Returns whether any was removed.
-fn remove_spared(opinions: [List<Opinion>], edit stands: List<Bool>, may_exchange: Bool) -> Bool {
+fn remove_shielded(opinions: [List<Opinion>], edit stands: List<Bool>, may_exchange: Bool) -> Bool {
   require stands.size == opinions.size
-  proved require is_fair(stands, opinions) and sides_with_groups(stands, opinions)
-  claim is_fair(stands, opinions) and sides_with_groups(stands, opinions)
+  proved require is_fair(stands, opinions) and sides_with_blocs(stands, opinions)
+  claim is_fair(stands, opinions) and sides_with_blocs(stands, opinions)
   claim if result and not may_exchange {
     stands.count(is_standing => is_standing) < (old stands).count(is_standing => is_standing)
   }
 
   claim if not result and not may_exchange {
     every i in 0..opinions.size {
-      if is_spared(i, opinions, stands) { not is_fair(without(i, stands), opinions) }
+      if is_shielded(i, opinions, stands) { not is_fair(without(i, stands), opinions) }
     }
   }
 
   var is_tried = List.filled(stands.size, false), has_removed = false
   loop {
     decreases is_tried.count(was_tried => not was_tried)
-    invariant is_fair(stands, opinions) and sides_with_groups(stands, opinions)
+    invariant is_fair(stands, opinions) and sides_with_blocs(stands, opinions)
     invariant may_exchange
       or if has_removed {
         stands.count(is_standing => is_standing) < (old stands).count(is_standing => is_standing)
@@ -360,14 +367,15 @@ fn remove_spared(opinions: [List<Opinion>], edit stands: List<Bool>, may_exchang
         }
       }
 
-    spared = untried_spared(opinions, stands, is_tried)
-    worst = spared.filter_map(severity => severity).max() else return has_removed
-    first = spared.find(worst) else panic("it's one of them")
-    leaving = List.filled_by(spared.size, i => i == first or (may_exchange and spared[i] == worst))
+    shielded = untried_shielded(opinions, stands, is_tried)
+    worst = shielded.filter_map(severity => severity).max() else return has_removed
+    first = shielded.find(worst) else panic("it's one of them")
+    leaving =
+      List.filled_by(shielded.size, i => i == first or (may_exchange and shielded[i] == worst))
     is_tried = List.filled_by(leaving.size, i => is_tried[i] or leaving[i])
     var trial = List.filled_by(leaving.size, i => stands[i] and not leaving[i])
     prove may_exchange or trial == without(first, stands)
-    proof contradicted_are_in_no_group(opinions, stands)
+    proof contradicted_are_in_no_bloc(opinions, stands)
 
     has_restored = put_back(opinions, edit trial)
     stays_out = List.filled_by(trial.size, i => leaving[i] and not trial[i]).has(true)
@@ -379,12 +387,16 @@ fn remove_spared(opinions: [List<Opinion>], edit stands: List<Bool>, may_exchang
 }
 
 // The severity of each standing reading that three milder ones contradict, unless it's been tried.
-fn untried_spared(opinions: [List<Opinion>], stands: [Bool], is_tried: [Bool]) -> List<Severity?> {
+fn untried_shielded(
+  opinions: [List<Opinion>],
+  stands: [Bool],
+  is_tried: [Bool],
+) -> List<Severity?> {
   require stands.size == is_tried.size == opinions.size
   claim result.size == opinions.size
   claim every i, severity in result {
     if severity is none {
-      is_tried[i] or not is_spared(i, opinions, stands)
+      is_tried[i] or not is_shielded(i, opinions, stands)
     } else {
       stands[i] and not is_tried[i] and is_contradicted(heard_from(opinions[i], stands))
     }

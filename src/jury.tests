@@ -101,7 +101,7 @@ test "in an even dispute, nobody is thrown out" {
   expect deliberate(opinions) == [true, true, true, true]
 }
 
-test "a tie doesn't spare a reading that's needed to outvote a worse one, which comes back" {
+test "a tie doesn't shield a reading that's needed to outvote a worse one, which comes back" {
   // Station 5 has only three neighbors, and so too few once station 4 has fallen.
   var neighbors = all_near(5)
   neighbors.push([1, 2, 4])

@@ -595,7 +595,7 @@ test "a vane that points against its neighbors is withheld, and so is one in a c
 }
 
 // a and d are exactly as bad as each other, and each needs the other to be outvoted.
-test "a tie doesn't spare a wild reading, and the others are judged as if it hadn't been sent" {
+test "a tie doesn't shield a wild reading, and the others are judged as if it hadn't been sent" {
   (quantity, tied, wild) = each<(Quantity, Str, Str)>(
     (:temperature, "-25.0 -20.0 -20.0 -15.0", ""),
     (:temperature, "-25.0 -20.0 -20.0 -15.0", "40.0"),

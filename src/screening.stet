@@ -97,20 +97,20 @@ pub fn screen(
   }
 
   // A cold snap is accepted, whatever the stations outside it say.
-  claim every group: List<Bool> {
-    if is_shared_weather(group, network, quantity, sites_of(network, readings, air)) {
-      every i in 0..group.size {
-        if group[i] { result[i] is :accepted(_) }
+  claim every bloc: List<Bool> {
+    if is_shared_weather(bloc, network, quantity, sites_of(network, readings, air)) {
+      every i in 0..bloc.size {
+        if bloc[i] { result[i] is :accepted(_) }
       }
     }
   }
 
-  // A reading that such a group outvotes is rejected.
-  claim every group: List<Bool> {
+  // A reading that a bloc outvotes is rejected.
+  claim every bloc: List<Bool> {
     all_sites = sites_of(network, readings, air)
-    if is_shared_weather(group, network, quantity, all_sites) {
-      every i in 0..group.size {
-        if is_outvoted(all_sites[i], network.neighbors[i], quantity, all_sites, group) {
+    if is_shared_weather(bloc, network, quantity, all_sites) {
+      every i in 0..bloc.size {
+        if is_outvoted(all_sites[i], network.neighbors[i], quantity, all_sites, bloc) {
           result[i] is :rejected(:contradicted(_))
         }
       }
@@ -127,7 +127,7 @@ pub fn screen(
   // would then have to be put back.
   claim every i in 0..result.size {
     all_opinions = opinions_at(network, quantity, sites_of(network, readings, air))
-    if jury.is_spared(i, all_opinions, not_voted_out(result)) {
+    if jury.is_shielded(i, all_opinions, not_voted_out(result)) {
       not jury.is_fair(jury.without(i, not_voted_out(result)), all_opinions)
     }
   }
@@ -209,17 +209,17 @@ spec fn has_no_repeats(stations: [Size]) -> Bool {
   }
 }
 
-// Whether each member of a group has two others in it, among its eight nearest neighbors, that
-// agree with it.
+// Whether these readings are a bloc: each agrees with two more of them, among its station's eight
+// nearest neighbors.
 spec fn is_shared_weather(
-  group: [Bool],
+  bloc: [Bool],
   network: Network,
   quantity: Quantity,
   sites: [Site?],
 ) -> Bool {
-  group.size == sites.size and every i in 0..group.size {
-    if group[i] {
-      backers(sites[i], network.neighbors[i], quantity, sites, group) >= 2
+  bloc.size == sites.size and every i in 0..bloc.size {
+    if bloc[i] {
+      backers(sites[i], network.neighbors[i], quantity, sites, bloc) >= 2
     }
   }
 }
@@ -229,29 +229,29 @@ spec fn backers(
   neighbors: [Neighbor],
   quantity: Quantity,
   sites: [Site?],
-  group: [Bool],
+  bloc: [Bool],
 ) -> Int {
   own = site else return 0
   neighbors[..min(neighbors.size, 8)].count(neighbor => {
-    group.get(neighbor.station) == true
+    bloc.get(neighbor.station) == true
       and sites.get(neighbor.station) is some(some(other))
       and comparison.compare(quantity, own, other, neighbor.distance).agrees
   })
 }
 
-// Whether three members of a group disagree with a reading, and at most one neighbor of any kind
-// agrees. Those beyond the group's eighth member needn't be counted, as they'd never be heard.
+// Whether three members of a bloc disagree with a reading, and at most one neighbor of any kind
+// agrees. Those beyond the bloc's eighth member needn't be counted, as they'd never be heard.
 spec fn is_outvoted(
   site: Site?,
   neighbors: [Neighbor],
   quantity: Quantity,
   sites: [Site?],
-  group: [Bool],
+  bloc: [Bool],
 ) -> Bool {
   own = site else return false
   any reach in 0..=neighbors.size {
     near = opinions_from(neighbors[..reach], own, quantity, sites)
-    jury.outvotes(near, group) and (reach == neighbors.size or jury.fills_panel(near, group))
+    jury.outvotes(near, bloc) and (reach == neighbors.size or jury.fills_panel(near, bloc))
   }
 }
 
@@ -313,12 +313,12 @@ fn opinions_of(
   }
 
   claim every opinion in result { is_true_opinion(opinion, site, neighbors, quantity, sites) }
-  claim every group: List<Bool> {
-    jury.support_among(result, group) >= backers(site, neighbors, quantity, sites, group)
+  claim every bloc: List<Bool> {
+    jury.support_among(result, bloc) >= backers(site, neighbors, quantity, sites, bloc)
   }
 
-  claim every group: List<Bool> {
-    if is_outvoted(site, neighbors, quantity, sites, group) { jury.is_outvoted(result, group) }
+  claim every bloc: List<Bool> {
+    if is_outvoted(site, neighbors, quantity, sites, bloc) { jury.is_outvoted(result, bloc) }
   }
 
   own = site else return []

@@ -20,27 +20,27 @@ spec fn worst_among(severities: [Severity?]) -> Int? {
 
 proof fn outvoted_is_contradicted(opinions: [Opinion], stands: [Bool], heard: [Opinion]) {
   require heard == first_eight(opinions.filter(opinion => stands.get(opinion.neighbor) == true))
-  claim every group: List<Bool> {
+  claim every bloc: List<Bool> {
     every reach in 0..=opinions.size {
-      if all_stand(group, stands) and is_outvoted_within(opinions, reach, group) {
+      if all_stand(bloc, stands) and is_outvoted_within(opinions, reach, bloc) {
         heard.count(opinion => opinion.comparison.agrees) <= 1
           and heard.count(opinion => not opinion.comparison.agrees) >= 3
       }
     }
   } by {
-    contradicted_within(opinions, reach, group, stands, heard)
+    contradicted_within(opinions, reach, bloc, stands, heard)
   }
 }
 
-// The panel is drawn from the neighbors within reach, and is either full or has the whole group.
+// The panel is drawn from the neighbors within reach, and is either full or has the whole bloc.
 proof fn contradicted_within(
   opinions: [Opinion],
   reach: Int,
-  group: [Bool],
+  bloc: [Bool],
   stands: [Bool],
   heard: [Opinion],
 ) {
-  require all_stand(group, stands), is_outvoted_within(opinions, reach, group)
+  require all_stand(bloc, stands), is_outvoted_within(opinions, reach, bloc)
   require heard == first_eight(opinions.filter(opinion => stands.get(opinion.neighbor) == true))
   claim heard.count(opinion => opinion.comparison.agrees) <= 1
   claim heard.count(opinion => not opinion.comparison.agrees) >= 3
@@ -49,28 +49,28 @@ proof fn contradicted_within(
   standing = near.filter(opinion => stands.get(opinion.neighbor) == true)
   prove opinions == near + opinions[reach..]
   filter_join(near, opinions[reach..], opinion => stands.get(opinion.neighbor) == true)
-  prove standing.size >= near.count(opinion => group.get(opinion.neighbor) == true)
+  prove standing.size >= near.count(opinion => bloc.get(opinion.neighbor) == true)
   prove heard == first_eight(standing)
   prove standing.count(opinion => opinion.comparison.agrees) <= 1
-  dissent_stands(near, group, stands)
+  dissent_stands(near, bloc, stands)
 }
 
-proof fn dissent_stands(opinions: [Opinion], group: [Bool], stands: [Bool]) {
-  require all_stand(group, stands)
+proof fn dissent_stands(opinions: [Opinion], bloc: [Bool], stands: [Bool]) {
+  require all_stand(bloc, stands)
   claim opinions
       .filter(opinion => stands.get(opinion.neighbor) == true)
       .count(opinion => not opinion.comparison.agrees)
     >= opinions.count(
-      opinion => group.get(opinion.neighbor) == true and not opinion.comparison.agrees
+      opinion => bloc.get(opinion.neighbor) == true and not opinion.comparison.agrees
     )
 }
 
-// ## Groups
+// ## Groups that come back
 
 proof fn outvoted_are_unconfirmed(opinions: [List<Opinion>], stands: [Bool]) {
-  claim every group: List<Bool> {
+  claim every bloc: List<Bool> {
     every i in 0..opinions.size {
-      if all_stand(group, stands) and is_outvoted(opinions[i], group) {
+      if all_stand(bloc, stands) and is_outvoted(opinions[i], bloc) {
         not is_confirmed(opinions[i], stands)
       }
     }
@@ -150,27 +150,27 @@ proof fn one_more_is_heard(nearer: [Opinion], last: Opinion, stands: [Bool]) {
     }
 }
 
-// ## Spared readings
+// ## Shielded readings
 
-proof fn contradicted_are_in_no_group(opinions: [List<Opinion>], stands: [Bool]) {
-  claim every group: List<Bool> {
+proof fn contradicted_are_in_no_bloc(opinions: [List<Opinion>], stands: [Bool]) {
+  claim every bloc: List<Bool> {
     every i in 0..opinions.size {
-      if holds_together(group, opinions) and all_stand(group, stands) and group[i] {
+      if is_bloc(bloc, opinions) and all_stand(bloc, stands) and bloc[i] {
         not is_contradicted(heard_from(opinions[i], stands))
       }
     }
   } by {
-    support_is_heard(opinions[i], group, stands)
+    support_is_heard(opinions[i], bloc, stands)
   }
 }
 
-proof fn support_is_heard(opinions: [Opinion], group: [Bool], stands: [Bool]) {
-  require all_stand(group, stands)
+proof fn support_is_heard(opinions: [Opinion], bloc: [Bool], stands: [Bool]) {
+  require all_stand(bloc, stands)
   claim heard_from(opinions, stands).count(opinion => opinion.comparison.agrees)
-    >= support_among(opinions, group)
+    >= support_among(opinions, bloc)
 
   if opinions.size > 0 {
-    support_is_heard(opinions[..opinions.size - 1], group, stands)
+    support_is_heard(opinions[..opinions.size - 1], bloc, stands)
   }
 }
 

@@ -35,16 +35,16 @@ proof fn outvoted_by_opinions(
   sites: [Site?],
 ) {
   require every neighbor in neighbors { neighbor.station < sites.size }
-  claim every group: List<Bool> {
+  claim every bloc: List<Bool> {
     every reach in 0..=neighbors.size {
       near = opinions_from(neighbors[..reach], own, quantity, sites)
-      if jury.outvotes(near, group) and (reach == neighbors.size or jury.fills_panel(near, group)) {
-        jury.is_outvoted(opinions_from(neighbors, own, quantity, sites), group)
+      if jury.outvotes(near, bloc) and (reach == neighbors.size or jury.fills_panel(near, bloc)) {
+        jury.is_outvoted(opinions_from(neighbors, own, quantity, sites), bloc)
       }
     }
   } by {
     all = opinions_from(neighbors, own, quantity, sites)
     first = opinions_from(neighbors[..reach], own, quantity, sites)
-    prove jury.is_outvoted_within(all, first.size, group)
+    prove jury.is_outvoted_within(all, first.size, bloc)
   }
 }

@@ -19,67 +19,67 @@ spec fn is_contradicted(panel: [Opinion]) -> Bool {
     and panel.count(opinion => not opinion.comparison.agrees) >= 3
 }
 
-spec fn all_stand(group: [Bool], stands: [Bool]) -> Bool {
-  group.size == stands.size and every i in 0..group.size {
-    if group[i] { stands[i] }
+spec fn all_stand(readings: [Bool], stands: [Bool]) -> Bool {
+  readings.size == stands.size and every i in 0..readings.size {
+    if readings[i] { stands[i] }
   }
 }
 
-// ## Groups that hold together
+// ## Blocs
 
-// How many of a reading's eight nearest neighbors are in a group and agree with it.
-pub spec fn support_among(opinions: [Opinion], group: [Bool]) -> Int {
+// How many of a reading's eight nearest neighbors are in a bloc and agree with it.
+pub spec fn support_among(opinions: [Opinion], bloc: [Bool]) -> Int {
   opinions[..min(opinions.size, 8)].count(
-    opinion => opinion.comparison.agrees and group.get(opinion.neighbor) == true
+    opinion => opinion.comparison.agrees and bloc.get(opinion.neighbor) == true
   )
 }
 
-// Whether each member of a group has two supporters in it, as the stations in a cold snap do.
-pub spec fn holds_together(group: [Bool], opinions: [List<Opinion>]) -> Bool {
-  group.size == opinions.size and every i in 0..group.size {
-    if group[i] { support_among(opinions[i], group) >= 2 }
+// Whether each of these readings has two supporters among them, as those in a cold snap do.
+pub spec fn is_bloc(bloc: [Bool], opinions: [List<Opinion>]) -> Bool {
+  bloc.size == opinions.size and every i in 0..bloc.size {
+    if bloc[i] { support_among(opinions[i], bloc) >= 2 }
   }
 }
 
-// Whether three members of a group disagree with a reading, and at most one neighbor of any kind
-// agrees. Those beyond the group's eighth member needn't be counted, as they'd never be heard.
-pub spec fn is_outvoted(opinions: [Opinion], group: [Bool]) -> Bool {
-  any reach in 0..=opinions.size { is_outvoted_within(opinions, reach, group) }
+// Whether three members of a bloc disagree with a reading, and at most one neighbor of any kind
+// agrees. Those beyond the bloc's eighth member needn't be counted, as they'd never be heard.
+pub spec fn is_outvoted(opinions: [Opinion], bloc: [Bool]) -> Bool {
+  any reach in 0..=opinions.size { is_outvoted_within(opinions, reach, bloc) }
 }
 
-pub spec fn is_outvoted_within(opinions: [Opinion], reach: Int, group: [Bool]) -> Bool {
+pub spec fn is_outvoted_within(opinions: [Opinion], reach: Int, bloc: [Bool]) -> Bool {
   if reach < 0 or reach > opinions.size { return false }
-  outvotes(opinions[..reach], group)
-    and (reach == opinions.size or fills_panel(opinions[..reach], group))
+  outvotes(opinions[..reach], bloc)
+    and (reach == opinions.size or fills_panel(opinions[..reach], bloc))
 }
 
-pub spec fn outvotes(opinions: [Opinion], group: [Bool]) -> Bool {
+pub spec fn outvotes(opinions: [Opinion], bloc: [Bool]) -> Bool {
   opinions.count(opinion => opinion.comparison.agrees) <= 1
     and opinions.count(
-      opinion => group.get(opinion.neighbor) == true and not opinion.comparison.agrees
+      opinion => bloc.get(opinion.neighbor) == true and not opinion.comparison.agrees
     ) >= 3
 }
 
-pub spec fn fills_panel(opinions: [Opinion], group: [Bool]) -> Bool {
-  opinions.count(opinion => group.get(opinion.neighbor) == true) >= 8
+pub spec fn fills_panel(opinions: [Opinion], bloc: [Bool]) -> Bool {
+  opinions.count(opinion => bloc.get(opinion.neighbor) == true) >= 8
 }
 
-spec fn have_fallen(group: [Bool], opinions: [List<Opinion>], stands: [Bool]) -> Bool {
+spec fn have_fallen(bloc: [Bool], opinions: [List<Opinion>], stands: [Bool]) -> Bool {
   stands.size == opinions.size and every i in 0..opinions.size {
-    if is_outvoted(opinions[i], group) { not stands[i] }
+    if is_outvoted(opinions[i], bloc) { not stands[i] }
   }
 }
 
-// Whether each group that holds together stands, and all that it outvotes has fallen.
-spec fn sides_with_groups(stands: [Bool], opinions: [List<Opinion>]) -> Bool {
-  every group: List<Bool> {
-    if holds_together(group, opinions) {
-      all_stand(group, stands) and have_fallen(group, opinions, stands)
+// Whether each bloc stands, and all that it outvotes has fallen.
+spec fn sides_with_blocs(stands: [Bool], opinions: [List<Opinion>]) -> Bool {
+  every bloc: List<Bool> {
+    if is_bloc(bloc, opinions) {
+      all_stand(bloc, stands) and have_fallen(bloc, opinions, stands)
     }
   }
 }
 
-// ## Groups that are put back
+// ## Groups that come back
 
 // Whether `kept` is the readings that stand and some more, each of which it would confirm.
 pub spec fn puts_back_group(kept: [Bool], opinions: [List<Opinion>], stands: [Bool]) -> Bool {
@@ -112,7 +112,7 @@ pub spec fn is_fair(stands: [Bool], opinions: [List<Opinion>]) -> Bool {
     and every kept: List<Bool> { not puts_back_group(kept, opinions, stands) }
 }
 
-// ## Spared readings
+// ## Shielded readings
 
 // Whether a reading is less bad than a contradicted one, going by their panels.
 spec fn is_milder(panel: [Opinion], than: [Opinion]) -> Bool {
@@ -128,7 +128,7 @@ spec fn total_gap(panel: [Opinion]) -> Int { panel.sum(opinion => opinion.compar
 
 // Whether a reading stands, though it would be contradicted even without the dissenters that are as
 // bad as it is.
-pub spec fn is_spared(at: Int, opinions: [List<Opinion>], stands: [Bool]) -> Bool {
+pub spec fn is_shielded(at: Int, opinions: [List<Opinion>], stands: [Bool]) -> Bool {
   own = opinions.get(at) else return false
   panel = heard_from(own, stands)
   stands.get(at) == true
