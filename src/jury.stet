@@ -26,6 +26,10 @@ const dissenters_needed = 3
 // with no stable answer, as when four stations all disagree equally, that could go on forever.
 const max_rounds = 4
 
+// A reading that comes back in exchange for a shielded one may be shielded in its turn, so the
+// exchanges could go on forever too.
+const max_exchange_passes = 4
+
 pub data Opinion { neighbor: Size, comparison: Comparison }
 
 pub data Panel { opinions: List<Opinion> }
@@ -37,26 +41,6 @@ pub fn Panel.dissenters(self) -> Size { @opinions.count(opinion => not opinion.c
 pub fn Panel.confirms(self) -> Bool { @supporters() >= supporters_needed }
 
 pub fn Panel.contradicts(self) -> Bool { not @confirms() and @dissenters() >= dissenters_needed }
-
-// `opinions` is nearest first.
-pub fn panel_for(opinions: [Opinion], stands: [Bool]) -> Panel {
-  claim every opinion in result.opinions { opinions.has(opinion) and stands[opinion.neighbor] }
-  claim result.opinions.size <= opinions.size
-  claim result.opinions == heard_from(opinions, stands)
-  claim result.supporters() >= support_among(opinions, stands)
-  claim every bloc: List<Bool> {
-    if all_stand(bloc, stands) and is_outvoted(opinions, bloc) { result.contradicts() }
-  }
-
-  var heard = List<Opinion>()
-  for opinion in opinions {
-    if heard.size == panel_size { break }
-    if stands[opinion.neighbor] { heard.push(opinion) }
-  }
-
-  proof outvoted_is_contradicted(opinions, stands, heard)
-  Panel { opinions: heard }
-}
 
 // Returns whether each reading stands, given its neighbors' opinions of it.
 pub fn deliberate(opinions: [List<Opinion>]) -> List<Bool> {
@@ -94,6 +78,39 @@ pub fn deliberate(opinions: [List<Opinion>]) -> List<Bool> {
     if is_shielded(i, opinions, result) { not is_fair(without(i, result), opinions) }
   }
 
+  var stands = hold_rounds(opinions)
+  _ = put_back(opinions, edit stands)
+  exchange_shielded(opinions, edit stands)
+  remove_shielded(opinions, edit stands)
+  stands
+}
+
+// `opinions` is nearest first.
+pub fn panel_for(opinions: [Opinion], stands: [Bool]) -> Panel {
+  claim every opinion in result.opinions { opinions.has(opinion) and stands[opinion.neighbor] }
+  claim result.opinions.size <= opinions.size
+  claim result.opinions == heard_from(opinions, stands)
+  claim result.supporters() >= support_among(opinions, stands)
+  claim every bloc: List<Bool> {
+    if all_stand(bloc, stands) and is_outvoted(opinions, bloc) { result.contradicts() }
+  }
+
+  var heard = List<Opinion>()
+  for opinion in opinions {
+    if heard.size == panel_size { break }
+    if stands[opinion.neighbor] { heard.push(opinion) }
+  }
+
+  proof outvoted_is_contradicted(opinions, stands, heard)
+  Panel { opinions: heard }
+}
+
+// ## Rounds
+
+// Each round removes the contradicted readings, worst first, and then reconsiders them.
+fn hold_rounds(opinions: [List<Opinion>]) -> List<Bool> {
+  claim result.size == opinions.size and sides_with_blocs(result, opinions)
+
   var stands = List.filled(opinions.size, true)
   for round in 0..max_rounds {
     invariant every bloc: List<Bool> {
@@ -111,18 +128,7 @@ pub fn deliberate(opinions: [List<Opinion>]) -> List<Bool> {
     if not reconsider(opinions, edit stands) { break }
   }
 
-  _ = put_back(opinions, edit stands)
-
-  // Exchanges could go on forever too, so the last passes allow none.
-  for _ in 0..max_rounds {
-    if not remove_shielded(opinions, edit stands, may_exchange: true) { break }
-  }
-
-  loop {
-    decreases stands.count(is_standing => is_standing)
-
-    if not remove_shielded(opinions, edit stands, may_exchange: false) { return stands }
-  }
+  stands
 }
 
 // Having no supporter is worse than having one, and after that, a wider average gap is worse.
@@ -219,6 +225,8 @@ fn reconsider(opinions: [List<Opinion>], edit stands: List<Bool>) -> Bool {
     has_restored = true
   }
 }
+
+// ## Putting back
 
 // Puts back the removed readings that those still standing don't outvote, alone or in a group. A
 // cold snap can fall one station at a time, if a reading that's removed later took the place of a
@@ -336,19 +344,74 @@ fn fallen_supporters(opinions: [Opinion], stands: [Bool], allowed: [Bool]) -> Li
   supporters
 }
 
+// ## Shielded readings
 // Two readings that tie fall together, and all that needed them to be outvoted come back with them.
-// So this removes, worst first, those that milder readings outvote by themselves. With
-// `may_exchange`, ties go together, and others may come back in their place. Without it, a reading
-// only goes if nothing would come back. Returns whether any was removed.
-fn remove_shielded(opinions: [List<Opinion>], edit stands: List<Bool>, may_exchange: Bool) -> Bool {
+// So the last two stages remove, worst first, those that milder readings outvote by themselves.
+
+// Removes the shielded readings, even if others then come back in their place.
+fn exchange_shielded(opinions: [List<Opinion>], edit stands: List<Bool>) {
   require stands.size == opinions.size
   proved require is_fair(stands, opinions) and sides_with_blocs(stands, opinions)
   claim is_fair(stands, opinions) and sides_with_blocs(stands, opinions)
-  claim if result and not may_exchange {
-    stands.count(is_standing => is_standing) < (old stands).count(is_standing => is_standing)
+
+  for _ in 0..max_exchange_passes {
+    if not exchange_pass(opinions, edit stands) { break }
+  }
+}
+
+// Tries each shielded reading once. Ties go together, so that the list's order can't choose between
+// them. Returns whether any was removed.
+fn exchange_pass(opinions: [List<Opinion>], edit stands: List<Bool>) -> Bool {
+  require stands.size == opinions.size
+  proved require is_fair(stands, opinions) and sides_with_blocs(stands, opinions)
+  claim is_fair(stands, opinions) and sides_with_blocs(stands, opinions)
+
+  var is_tried = List.filled(stands.size, false), has_removed = false
+  loop {
+    decreases is_tried.count(was_tried => not was_tried)
+    invariant is_fair(stands, opinions) and sides_with_blocs(stands, opinions)
+
+    shielded = untried_shielded(opinions, stands, is_tried)
+    worst = shielded.filter_map(severity => severity).max() else return has_removed
+    leaving = List.filled_by(shielded.size, i => shielded[i] == worst)
+    prove shielded.find(worst) is some(first) and leaving[first] and not is_tried[first]
+    is_tried = List.filled_by(leaving.size, i => is_tried[i] or leaving[i])
+    var trial = List.filled_by(leaving.size, i => stands[i] and not leaving[i])
+    proof contradicted_are_in_no_bloc(opinions, stands)
+
+    _ = put_back(opinions, edit trial)
+    any_stays_out = List.filled_by(trial.size, i => leaving[i] and not trial[i]).has(true)
+    if any_stays_out {
+      stands = trial
+      has_removed = true
+    }
+  }
+}
+
+// Removes every shielded reading that can go without any coming back. Since none does, this ends.
+fn remove_shielded(opinions: [List<Opinion>], edit stands: List<Bool>) {
+  require stands.size == opinions.size
+  proved require is_fair(stands, opinions) and sides_with_blocs(stands, opinions)
+  claim is_fair(stands, opinions) and sides_with_blocs(stands, opinions)
+  claim every i in 0..opinions.size {
+    if is_shielded(i, opinions, stands) { not is_fair(without(i, stands), opinions) }
   }
 
-  claim if not result and not may_exchange {
+  loop {
+    decreases stands.count(is_standing => is_standing)
+
+    if not removal_pass(opinions, edit stands) { break }
+  }
+}
+
+// Tries each shielded reading once, by itself. Returns whether any was removed.
+fn removal_pass(opinions: [List<Opinion>], edit stands: List<Bool>) -> Bool {
+  require stands.size == opinions.size
+  proved require is_fair(stands, opinions) and sides_with_blocs(stands, opinions)
+  claim is_fair(stands, opinions) and sides_with_blocs(stands, opinions)
+  claim if result {
+    stands.count(is_standing => is_standing) < (old stands).count(is_standing => is_standing)
+  } else {
     every i in 0..opinions.size {
       if is_shielded(i, opinions, stands) { not is_fair(without(i, stands), opinions) }
     }
@@ -358,28 +421,24 @@ fn remove_shielded(opinions: [List<Opinion>], edit stands: List<Bool>, may_excha
   loop {
     decreases is_tried.count(was_tried => not was_tried)
     invariant is_fair(stands, opinions) and sides_with_blocs(stands, opinions)
-    invariant may_exchange
-      or if has_removed {
-        stands.count(is_standing => is_standing) < (old stands).count(is_standing => is_standing)
-      } else {
-        stands == old stands and every i in 0..opinions.size {
-          if is_tried[i] { not is_fair(without(i, stands), opinions) }
-        }
+    invariant if has_removed {
+      stands.count(is_standing => is_standing) < (old stands).count(is_standing => is_standing)
+    } else {
+      stands == old stands and every i in 0..opinions.size {
+        if is_tried[i] { not is_fair(without(i, stands), opinions) }
       }
+    }
 
     shielded = untried_shielded(opinions, stands, is_tried)
     worst = shielded.filter_map(severity => severity).max() else return has_removed
-    first = shielded.find(worst) else panic("it's one of them")
-    leaving =
-      List.filled_by(shielded.size, i => i == first or (may_exchange and shielded[i] == worst))
-    is_tried = List.filled_by(leaving.size, i => is_tried[i] or leaving[i])
-    var trial = List.filled_by(leaving.size, i => stands[i] and not leaving[i])
-    prove may_exchange or trial == without(first, stands)
+    leaving = shielded.find(worst) else panic("it's one of them")
+    is_tried[leaving] = true
+    var trial = copy stands
+    trial[leaving] = false
+    prove trial == without(leaving, stands)
     proof contradicted_are_in_no_bloc(opinions, stands)
 
-    has_restored = put_back(opinions, edit trial)
-    stays_out = List.filled_by(trial.size, i => leaving[i] and not trial[i]).has(true)
-    if stays_out and (may_exchange or not has_restored) {
+    if not put_back(opinions, edit trial) {
       stands = trial
       has_removed = true
     }
