@@ -116,10 +116,19 @@ pub fn latest_reading(
   if time <= window_start or rejected.has(quantity) { return none }
   latest = Sample { time, value: try values.of(quantity) }
 
-  earlier = samples_for_run(history[..last], quantity, height, latest.value)
+  before = history[..last]
+  earlier = samples_for(:run_of(latest.value), before, quantity, height)
   proof samples_end_with(history, last, quantity, height, latest.value)
-  track = without_jumps(quantity, unrejected_samples(history[..last], quantity, height))
-  own_track = with_biased(track, history[..last], quantity, height)
+
+  // The rejected values have to go before the jumps do, or the good values after one would be taken
+  // for jumps from it. So a sensor that has been biased needs a second track, for its own jumps.
+  track = without_jumps(quantity, samples_for(:neighbors, before, quantity, height))
+  own_track = if before.any(((_, report)) => report.biased.has(quantity)) {
+    without_jumps(quantity, samples_for(:jumps, before, quantity, height))
+  } else {
+    copy track
+  }
+
   finding: Finding = if not quantity.is_possible(latest.value, height) {
     :impossible
   } else if is_too_calm(quantity, values) {
@@ -135,7 +144,56 @@ pub fn latest_reading(
   Reading { time: latest.time, value: latest.value, finding, track }
 }
 
-// ## The checks
+// ## A sensor's past
+
+// What a sensor's earlier values are wanted for. That decides which of the rejected ones count.
+type Purpose = neighbors | jumps | run_of(Value)
+
+fn Purpose.counts(self, report: Observation, quantity: Quantity) -> Bool {
+  if not report.rejected.has(quantity) { return true }
+  match self {
+    // A rejected value is never evidence about another sensor.
+    :neighbors => false
+    // A biased sensor still follows the weather, so its withheld values say how it has moved.
+    :jumps => report.biased.has(quantity)
+    // A run's rejected repeats count too, or withholding a stuck sensor would in time set it free.
+    // Other faulty values don't, or one would free it at once.
+    :run_of(value) => report.biased.has(quantity) or report.values.of(quantity) == value
+  }
+}
+
+fn samples_for(
+  purpose: Purpose,
+  reports: [(Moment, Observation)],
+  quantity: Quantity,
+  height: Height,
+) -> List<Sample> {
+  claim result == samples_in(past_for(purpose, reports, quantity), quantity, height)
+  claim if is_oldest_first(reports) { are_oldest_first(result) }
+  claim every sample in result {
+    match purpose {
+      :neighbors => is_unrejected(sample, reports, quantity)
+      :jumps => is_own(sample, reports, quantity)
+      :run_of(_) => was_sent(sample, reports, quantity)
+    }
+  }
+
+  var samples = List<Sample>()
+  for at, (time, report) in reports {
+    invariant samples == samples_in(past_for(purpose, reports[..at], quantity), quantity, height)
+    invariant if is_oldest_first(reports) {
+      are_oldest_first(samples) and every sample in samples {
+        any j in 0..at { sample.time == reports[j].0 }
+      }
+    }
+
+    if not purpose.counts(report, quantity) { continue }
+    sample = meaningful_sample(time, report.values, quantity, height) else continue
+    samples.push(sample)
+  }
+
+  samples
+}
 
 // An error code says nothing about the weather, and mustn't hide that a sensor is stuck. Nor is a
 // vane stuck just because it rests in a calm.
@@ -153,82 +211,7 @@ fn meaningful_sample(time: Moment, values: Values, quantity: Quantity, height: H
   Sample { time, value }
 }
 
-// The samples in which to look for a run of `value`. Its rejected repeats are among them, or
-// withholding a stuck sensor would in time set it free. Any other value has to be of the sensor's
-// own past, or one fault would free it at once.
-fn samples_for_run(
-  reports: [(Moment, Observation)],
-  quantity: Quantity,
-  height: Height,
-  value: Value,
-) -> List<Sample> {
-  claim result == samples_in(without_glitches(reports, quantity, value), quantity, height)
-  claim if is_oldest_first(reports) { are_oldest_first(result) }
-
-  var samples = List<Sample>()
-  for at, (time, report) in reports {
-    invariant samples
-      == samples_in(without_glitches(reports[..at], quantity, value), quantity, height)
-    invariant if is_oldest_first(reports) {
-      are_oldest_first(samples) and every sample in samples {
-        any j in 0..at { sample.time == reports[j].0 }
-      }
-    }
-
-    sample = meaningful_sample(time, report.values, quantity, height) else continue
-    if sample.value == value or report.is_own_past(quantity) { samples.push(sample) }
-  }
-
-  samples
-}
-
-// The rejected ones have to go before the jumps do, or the good values after one would be taken for
-// jumps from it.
-fn unrejected_samples(
-  reports: [(Moment, Observation)],
-  quantity: Quantity,
-  height: Height,
-) -> List<Sample> {
-  claim result == samples_in(without_rejected(reports, quantity), quantity, height)
-  claim every sample in result { is_unrejected(sample, reports, quantity) }
-
-  var samples = List<Sample>()
-  for at, (time, report) in reports {
-    invariant samples == samples_in(without_rejected(reports[..at], quantity), quantity, height)
-
-    if report.rejected.has(quantity) { continue }
-    if meaningful_sample(time, report.values, quantity, height) is some(sample) {
-      samples.push(sample)
-    }
-  }
-
-  samples
-}
-
-// Returns what `track` would be if the values that were withheld as biased had been accepted. It
-// has to be made afresh, since a value that's on `track` may be a jump from one of those.
-fn with_biased(
-  track: [Sample],
-  reports: [(Moment, Observation)],
-  quantity: Quantity,
-  height: Height,
-) -> List<Sample> {
-  if not reports.any(((_, report)) => report.biased.has(quantity)) { return copy track }
-  without_jumps(quantity, own_samples(reports, quantity, height))
-}
-
-fn own_samples(
-  reports: [(Moment, Observation)],
-  quantity: Quantity,
-  height: Height,
-) -> List<Sample> {
-  claim result == samples_in(own_past(reports, quantity), quantity, height)
-  claim every sample in result { is_own(sample, reports, quantity) }
-
-  reports
-    .filter(((_, report)) => report.is_own_past(quantity))
-    .filter_map(((time, report)) => meaningful_sample(time, report.values, quantity, height))
-}
+// ## The checks
 
 fn is_too_calm(quantity: Quantity, values: Values) -> Bool {
   quantity is :wind_direction

@@ -23,11 +23,6 @@ pub Observation is store.Row {
   }
 }
 
-// A biased sensor still follows the weather, so its withheld values say how it has moved.
-pub fn Observation.is_own_past(self, quantity: Quantity) -> Bool {
-  not @rejected.has(quantity) or @biased.has(quantity)
-}
-
 // These are flags and not a list, since the server may hold two million of them.
 pub data Rejections {
   temperature: Bool = false,

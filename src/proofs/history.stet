@@ -13,14 +13,15 @@ proof fn samples_end_with(
   require every i in last + 1..history.size { history[i].1.values.of(quantity) is none }
   claim if meaningful_sample(history[last].0, history[last].1.values, quantity, height)
       is some(latest) {
-    samples_in(without_glitches(history, quantity, value), quantity, height)
-      == samples_in(without_glitches(history[..last], quantity, value), quantity, height) + [latest]
+    samples_in(own_past_and_repeats(history, quantity, value), quantity, height)
+      == samples_in(own_past_and_repeats(history[..last], quantity, value), quantity, height)
+        + [latest]
   }
 
-  before = without_glitches(history[..last], quantity, value)
-  after = without_glitches(history[last + 1..], quantity, value)
+  before = own_past_and_repeats(history[..last], quantity, value)
+  after = own_past_and_repeats(history[last + 1..], quantity, value)
   prove history == history[..last] + [history[last]] + history[last + 1..]
-  prove without_glitches(history, quantity, value) == before + [history[last]] + after
+  prove own_past_and_repeats(history, quantity, value) == before + [history[last]] + after
   prove every (_, report) in after { report.values.of(quantity) is none }
   prove samples_in(after, quantity, height).size == 0
 }
@@ -84,8 +85,8 @@ proof fn is_sampled(
 ) {
   require 0 <= at < reports.size
   claim if meaningful_sample(reports[at].0, reports[at].1.values, quantity, height) is some(sample)
-      and reports[at].1.is_own_past(quantity) {
-    samples_in(without_glitches(reports, quantity, value), quantity, height).has(sample)
+      and (not reports[at].1.rejected.has(quantity) or reports[at].1.biased.has(quantity)) {
+    samples_in(own_past_and_repeats(reports, quantity, value), quantity, height).has(sample)
   }
 }
 
@@ -106,8 +107,8 @@ proof fn samples_are_alike(
   value: Value,
 ) {
   require round_alike(a, b)
-  claim samples_in(without_glitches(a, quantity, value), quantity, height)
-    == samples_in(without_glitches(b, quantity, value), quantity, height)
+  claim samples_in(own_past_and_repeats(a, quantity, value), quantity, height)
+    == samples_in(own_past_and_repeats(b, quantity, value), quantity, height)
   claim samples_in(without_rejected(a, quantity), quantity, height)
     == samples_in(without_rejected(b, quantity), quantity, height)
   claim samples_in(own_past(a, quantity), quantity, height)
@@ -133,14 +134,15 @@ proof fn samples_grow_by_last(
 
   spec before = reports[..reports.size - 1]
   spec last = reports[reports.size - 1]
+  spec is_own_past = not last.1.rejected.has(quantity) or last.1.biased.has(quantity)
   spec added = samples_in([last], quantity, height)
-  claim samples_in(without_glitches(reports, quantity, value), quantity, height)
-    == samples_in(without_glitches(before, quantity, value), quantity, height)
-      + if last.1.is_own_past(quantity) or last.1.values.of(quantity) == value { added } else { [] }
+  claim samples_in(own_past_and_repeats(reports, quantity, value), quantity, height)
+    == samples_in(own_past_and_repeats(before, quantity, value), quantity, height)
+      + if is_own_past or last.1.values.of(quantity) == value { added } else { [] }
   claim samples_in(without_rejected(reports, quantity), quantity, height)
     == samples_in(without_rejected(before, quantity), quantity, height)
       + if last.1.rejected.has(quantity) { [] } else { added }
   claim samples_in(own_past(reports, quantity), quantity, height)
     == samples_in(own_past(before, quantity), quantity, height)
-      + if last.1.is_own_past(quantity) { added } else { [] }
+      + if is_own_past { added } else { [] }
 }

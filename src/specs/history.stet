@@ -73,7 +73,7 @@ pub proof fn wavering_is_never_stuck(
 
     waver_breaks_run(
       quantity,
-      samples_for_run(history[..last], quantity, height, reading.value),
+      samples_for(:run_of(reading.value), history[..last], quantity, height),
       Sample { time: reading.time, value: reading.value },
     )
   }
@@ -141,7 +141,7 @@ spec fn without_rejected(
   history.filter(((_, report)) => not report.rejected.has(quantity))
 }
 
-// The reports that are a sensor's own past.
+// The reports whose values were kept, or withheld only as biased.
 spec fn own_past(
   history: [(Moment, Observation)],
   quantity: Quantity,
@@ -149,11 +149,42 @@ spec fn own_past(
   history.filter(((_, report)) => not report.rejected.has(quantity) or report.biased.has(quantity))
 }
 
+// A sensor's own past, and any rejected reports that repeat `value`.
+spec fn own_past_and_repeats(
+  history: [(Moment, Observation)],
+  quantity: Quantity,
+  value: Value,
+) -> List<(Moment, Observation)> {
+  history.filter(((_, report)) => {
+    not report.rejected.has(quantity)
+      or report.biased.has(quantity)
+      or report.values.of(quantity) == value
+  })
+}
+
+spec fn past_for(
+  purpose: Purpose,
+  history: [(Moment, Observation)],
+  quantity: Quantity,
+) -> List<(Moment, Observation)> {
+  match purpose {
+    :neighbors => without_rejected(history, quantity)
+    :jumps => own_past(history, quantity)
+    :run_of(value) => own_past_and_repeats(history, quantity, value)
+  }
+}
+
 spec fn as_if_accepted(
   history: [(Moment, Observation)],
   quantity: Quantity,
 ) -> List<(Moment, Observation)> {
   own_past(history, quantity).map(((time, report)) => (time, Observation { values: report.values }))
+}
+
+spec fn was_sent(sample: Sample, history: [(Moment, Observation)], quantity: Quantity) -> Bool {
+  any (time, report) in history {
+    time == sample.time and report.values.of(quantity) == sample.value
+  }
 }
 
 spec fn is_unrejected(
@@ -195,19 +226,10 @@ pub spec fn is_stuck_at(
   quantity: Quantity,
   height: Height,
 ) -> Bool {
-  has_stopped(quantity, samples_in(without_glitches(history, quantity, value), quantity, height))
-}
-
-spec fn without_glitches(
-  history: [(Moment, Observation)],
-  quantity: Quantity,
-  value: Value,
-) -> List<(Moment, Observation)> {
-  history.filter(((_, report)) => {
-    not report.rejected.has(quantity)
-      or report.biased.has(quantity)
-      or report.values.of(quantity) == value
-  })
+  has_stopped(
+    quantity,
+    samples_in(own_past_and_repeats(history, quantity, value), quantity, height),
+  )
 }
 
 // Whether the samples end with four or more equal values and nothing but spikes between them, over
