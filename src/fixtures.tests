@@ -1,5 +1,7 @@
 // What the tests of several modules share.
-import ./quantity { Quantity, SentValue }
+import ./comparison { Site }
+import ./history { Finding, Reading }
+import ./quantity { Quantity, SentValue, Value }
 import ./report { Values }
 import ./stations { Height, Network }
 
@@ -63,6 +65,11 @@ pub fn values_of(quantity: Quantity, value: SentValue) -> Values {
     wind_speed: if quantity is :wind_speed { value } else { none },
     wind_direction: if quantity is :wind_direction { value } else { none },
   }
+}
+
+// A reading at noon, from a station at sea level.
+pub fn reading(value: Value, finding: Finding = :steady) -> Site? {
+  Site { reading: Reading { time: noon, value, finding }, height: 0 }
 }
 
 // Returns the columns of a set's row from `value` on. A reply's first line may come before the set.

@@ -1,7 +1,6 @@
 // Tests a set's readings against the neighbors that it keeps, to see which way each one leans.
 import ./comparison { Difference, Site }
-import ./history { Reading }
-import ./quantity { AirTemperature, Quantity, Tenths }
+import ./quantity { Quantity, Tenths }
 import ./screening { Verdict }
 import ./stations { Neighbor, Network }
 
@@ -24,35 +23,32 @@ pub fn Lean.goes(self, way: Lean) -> Bool { self == way or self is :opposite }
 pub data Test { lean: Lean, offset: Tenths }
 
 // The lists and the result have an item for each of the network's stations. `verdicts` are the
-// final ones on `readings`.
+// final ones on the readings at `sites`.
 pub fn test_all(
   network: Network,
   quantity: Quantity,
-  readings: [Reading?],
-  air: [AirTemperature?],
+  sites: [Site?],
   verdicts: [Verdict],
 ) -> List<Test?> {
-  require readings.size == air.size == verdicts.size == network.stations.size
+  require sites.size == verdicts.size == network.stations.size
 
-  claim result.size == readings.size
+  claim result.size == sites.size
 
   // Just the readings that aren't impossible, stuck, calm or a jump are tested, whatever their
   // verdicts.
   claim every i, test in result {
-    all_sites = sites_of(network, readings, air)
-    if all_sites[i] is some(own)
+    if sites[i] is some(own)
         and own.reading.finding is not :impossible | :stuck(_) | :calm | :jump(_) {
       is_test_of(
         test,
         quantity,
-        differences_of(own, network.neighbors[i], quantity, all_sites, verdicts),
+        differences_of(own, network.neighbors[i], quantity, sites, verdicts),
       )
     } else {
       test is none
     }
   }
 
-  sites = sites_of(network, readings, air)
   List.filled_by(sites.size, i => {
     own = try sites[i]
     if own.reading.finding is not :steady | :biased(_) { return none }
@@ -123,21 +119,6 @@ proof fn sides_add_up(quantity: Quantity, differences: [Difference]) {
 }
 
 // ## The tests
-
-fn sites_of(network: Network, readings: [Reading?], air: [AirTemperature?]) -> List<Site?> {
-  claim result.size == readings.size
-  claim every i, site in result {
-    if readings[i] is some(reading) {
-      site == Site { reading, height: network.stations[i].height, air: air[i] }
-    } else {
-      site is none
-    }
-  }
-
-  List.filled_by(readings.size, i => {
-    Site { reading: try readings[i], height: network.stations[i].height, air: air[i] }
-  })
-}
 
 fn differences_of(
   own: Site,

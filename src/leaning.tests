@@ -1,4 +1,4 @@
-import ./fixtures { along, network_of, noon }
+import ./fixtures { along, network_of, noon, reading }
 import ./history { Finding, Sample }
 import ./quantity { Value }
 import ./record { Bias }
@@ -27,19 +27,14 @@ test "the offset is the median, or the lower of two middle ones" {
   expect test_with([1.0, -4.0, 2.0, -3.0])?.offset == -3.0
 }
 
-fn reading(value: Value, finding: Finding = :steady) -> Reading? {
-  Reading { time: noon, value, finding }
-}
-
 // Screens and tests the readings of stations at sea level, in a line and `spacing` km apart.
 fn tests_of(
-  readings: [Reading?],
+  readings: [Site?],
   quantity: Quantity = :temperature,
   spacing: F64 = 0.0,
 ) -> List<Test?> {
   network = network_of(along(List.filled_by(readings.size, i => F64(i) * spacing)))
-  air = List<AirTemperature?>.filled(readings.size, none)
-  test_all(network, quantity, readings, air, screening.screen(network, quantity, readings, air))
+  test_all(network, quantity, readings, screening.screen(network, quantity, readings))
 }
 
 test "an outlier is tested, and counts in no other reading's test" {

@@ -2,35 +2,29 @@
 part proofs/screening
 
 import ./comparison { Site }
-import ./history { Reading }
+import ./history { Finding }
 import ./jury { Opinion, Panel }
-import ./quantity { AirTemperature, Quantity }
+import ./quantity { Quantity }
 import ./record { Bias }
-import ./stations { Height, Neighbor, Network }
+import ./stations { Neighbor, Network }
 
 pub type Reason = impossible | stuck(since: Moment) | calm | biased(Bias) | contradicted(Panel)
 pub type Verdict = missing | accepted(Panel) | unchecked(Panel) | rejected(Reason)
 
-// The lists and the result have an item for each of the network's stations. `air` has the
-// temperatures that were accepted, with which pressures are adjusted for height.
-pub fn screen(
-  network: Network,
-  quantity: Quantity,
-  readings: [Reading?],
-  air: [AirTemperature?],
-) -> List<Verdict> {
-  require readings.size == air.size == network.stations.size
+// `sites` and the result have an item for each of the network's stations.
+pub fn screen(network: Network, quantity: Quantity, sites: [Site?]) -> List<Verdict> {
+  require sites.size == network.stations.size
 
-  claim result.size == readings.size
+  claim result.size == sites.size
 
   // A reading that fails its own checks is rejected, whatever its neighbors say.
   claim every i, verdict in result {
-    if readings[i]?.finding is some(:impossible | :stuck(_)) { verdict is :rejected(_) }
+    if sites[i]?.reading.finding is some(:impossible | :stuck(_)) { verdict is :rejected(_) }
   }
 
   // It's rejected for the fault that was found, and a verdict is missing only if the reading is.
   claim every i, verdict in result {
-    match readings[i]?.finding {
+    match sites[i]?.reading.finding {
       none => verdict is :missing
       some(:impossible) => verdict is :rejected(:impossible)
       some(:stuck(since)) => verdict == :rejected(:stuck(since))
@@ -51,7 +45,7 @@ pub fn screen(
   // The evidence on a sound reading comes from just its eight nearest neighbors that weren't
   // rejected.
   claim every i, verdict in result {
-    if readings[i]?.finding is some(:steady | :jump(_)) {
+    if sites[i]?.reading.finding is some(:steady | :jump(_)) {
       witnesses(evidence_for(verdict))
         == jury.first_eight(kept_neighbors(network.neighbors[i], result))
     }
@@ -67,10 +61,10 @@ pub fn screen(
     every opinion in evidence_for(verdict) {
       is_true_opinion(
         opinion,
-        sites_of(network, readings, air)[i],
+        only_sound(sites)[i],
         network.neighbors[i],
         quantity,
-        sites_of(network, readings, air),
+        only_sound(sites),
       )
     }
   }
@@ -90,7 +84,7 @@ pub fn screen(
 
   // A sound reading from a station with too few neighbors is unchecked.
   claim every i, verdict in result {
-    if readings[i]?.finding is some(:steady | :jump(_)) {
+    if sites[i]?.reading.finding is some(:steady | :jump(_)) {
       (network.neighbors[i].size >= 2 or verdict is :unchecked(_))
         and (network.neighbors[i].size >= 3 or verdict is :unchecked(_) | :accepted(_))
     }
@@ -98,7 +92,7 @@ pub fn screen(
 
   // A cold snap is accepted, whatever the stations outside it say.
   claim every bloc: List<Bool> {
-    if is_shared_weather(bloc, network, quantity, sites_of(network, readings, air)) {
+    if is_shared_weather(bloc, network, quantity, only_sound(sites)) {
       every i in 0..bloc.size {
         if bloc[i] { result[i] is :accepted(_) }
       }
@@ -107,10 +101,10 @@ pub fn screen(
 
   // A reading that a bloc outvotes is rejected.
   claim every bloc: List<Bool> {
-    all_sites = sites_of(network, readings, air)
-    if is_shared_weather(bloc, network, quantity, all_sites) {
+    all_sound = only_sound(sites)
+    if is_shared_weather(bloc, network, quantity, all_sound) {
       every i in 0..bloc.size {
-        if is_outvoted(all_sites[i], network.neighbors[i], quantity, all_sites, bloc) {
+        if is_outvoted(all_sound[i], network.neighbors[i], quantity, all_sound, bloc) {
           result[i] is :rejected(:contradicted(_))
         }
       }
@@ -119,47 +113,47 @@ pub fn screen(
 
   // No readings are voted out that would each be accepted if they were put back together.
   claim every kept: List<Bool> {
-    all_opinions = opinions_at(network, quantity, sites_of(network, readings, air))
+    all_opinions = opinions_at(network, quantity, only_sound(sites))
     not jury.puts_back_group(kept, all_opinions, not_voted_out(result))
   }
 
   // A reading that three milder ones outvote is rejected, whatever else is in dispute, unless some
   // would then have to be put back.
   claim every i in 0..result.size {
-    all_opinions = opinions_at(network, quantity, sites_of(network, readings, air))
+    all_opinions = opinions_at(network, quantity, only_sound(sites))
     if jury.is_shielded(i, all_opinions, not_voted_out(result)) {
       not jury.is_fair(jury.without(i, not_voted_out(result)), all_opinions)
     }
   }
 
-  sites = sites_of(network, readings, air)
-  opinions = opinions_at(network, quantity, sites)
+  sound = only_sound(sites)
+  opinions = opinions_at(network, quantity, sound)
   stands = jury.deliberate(opinions)
-  prove every i in 0..sites.size { stands[i] or sites[i] is not none }
+  prove every i in 0..sound.size { stands[i] or sound[i] is not none }
   verdicts = List.filled_by(
-    readings.size,
-    i => verdict_on(readings[i], stands[i], jury.panel_for(opinions[i], stands)),
+    sites.size,
+    i => verdict_on(sites[i]?.reading.finding, stands[i], jury.panel_for(opinions[i], stands)),
   )
 
-  prove every i in 0..sites.size {
+  prove every i in 0..sound.size {
     (verdicts[i] is not :rejected(:contradicted(_))) == stands[i]
   }
 
   prove not_voted_out(verdicts) == stands
-  prove every j in 0..sites.size {
-    (verdicts[j] is :accepted(_) | :unchecked(_)) == (sites[j] is not none and stands[j])
+  prove every j in 0..sound.size {
+    (verdicts[j] is :accepted(_) | :unchecked(_)) == (sound[j] is not none and stands[j])
   }
 
-  prove every i in 0..sites.size {
-    if sites[i] is not none {
+  prove every i in 0..sound.size {
+    if sound[i] is not none {
       witnesses(evidence_for(verdicts[i]))
         == jury.first_eight(kept_neighbors(network.neighbors[i], verdicts))
     }
   } by {
-    standing_are_kept(opinions[i], network.neighbors[i], sites, stands, verdicts)
+    standing_are_kept(opinions[i], network.neighbors[i], sound, stands, verdicts)
   }
 
-  prove every i in 0..sites.size {
+  prove every i in 0..sound.size {
     not kept_neighbors(network.neighbors[i], verdicts).has(i)
       and has_no_repeats(kept_neighbors(network.neighbors[i], verdicts))
   } by {
@@ -264,26 +258,17 @@ spec fn opinions_from(
   neighbors.filter_map(neighbor => opinion_of(own, neighbor, quantity, sites))
 }
 
-fn sites_of(network: Network, readings: [Reading?], air: [AirTemperature?]) -> List<Site?> {
-  claim result.size == readings.size
-  claim every i, site in result {
-    if readings[i] is some(reading) and reading.finding is :steady | :jump(_) {
-      site == Site { reading, height: network.stations[i].height, air: air[i] }
-    } else {
-      site is none
-    }
-  }
-
-  List.filled_by(readings.size, i => site_of(readings[i], network.stations[i].height, air[i]))
-}
-
 // Only a reading that has passed its own checks is compared with others.
-fn site_of(latest: Reading?, height: Height, air: AirTemperature?) -> Site? {
-  reading = try latest
-  match reading.finding {
-    :steady | :jump(_) => Site { reading, height, air }
-    :impossible | :stuck(_) | :calm | :biased(_) => none
+fn only_sound(sites: [Site?]) -> List<Site?> {
+  claim result.size == sites.size
+  claim every i, site in result {
+    site == if sites[i]?.reading.finding is some(:steady | :jump(_)) { sites[i] } else { none }
   }
+
+  List.filled_by(sites.size, i => {
+    site = try sites[i]
+    if site.reading.finding is :steady | :jump(_) { site } else { none }
+  })
 }
 
 fn opinions_at(network: Network, quantity: Quantity, sites: [Site?]) -> List<List<Opinion>> {
@@ -342,9 +327,9 @@ fn opinion_of(own: Site, neighbor: Neighbor, quantity: Quantity, sites: [Site?])
   }
 }
 
-fn verdict_on(reading: Reading?, stands: Bool, take panel: Panel) -> Verdict {
-  finding = reading?.finding else return :missing
-  match finding {
+fn verdict_on(finding: Finding?, stands: Bool, take panel: Panel) -> Verdict {
+  found = finding else return :missing
+  match found {
     :impossible => :rejected(:impossible)
     :stuck(since) => :rejected(:stuck(since))
     :calm => :rejected(:calm)

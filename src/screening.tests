@@ -1,16 +1,7 @@
-import ./fixtures { along, network_of, noon }
-import ./history { Finding }
+import ./fixtures { along, network_of, noon, reading }
 import ./quantity { Tenths, Value }
 
 fn network_along(kilometers: [Int]) -> Network { network_of(along(kilometers.map(km => F64(km)))) }
-
-fn reading(value: Value, finding: Finding = :steady) -> Reading? {
-  Reading { time: noon, value, finding }
-}
-
-fn screen_temperatures(network: Network, readings: [Reading?]) -> List<Verdict> {
-  screen(network, :temperature, readings, List<AirTemperature?>.filled(readings.size, none))
-}
 
 // A letter for each verdict: accepted, unchecked, rejected or missing.
 fn letters(verdicts: [Verdict]) -> Text {
@@ -25,8 +16,8 @@ fn letters(verdicts: [Verdict]) -> Text {
 }
 
 // Screens the temperatures of stations that are 1 km apart.
-fn screen_town(readings: [Reading?]) -> Text {
-  letters(screen_temperatures(network_along(List.filled_by(readings.size, i => i)), readings))
+fn screen_town(readings: [Site?]) -> Text {
+  letters(screen(network_along(List.filled_by(readings.size, i => i)), :temperature, readings))
 }
 
 test "a reading that its neighbors contradict is rejected" {
@@ -36,7 +27,7 @@ test "a reading that its neighbors contradict is rejected" {
 
 test "a station with too few neighbors is unchecked" {
   readings = [reading(-20.0), reading(-20.0), reading(-20.0), reading(0.0)]
-  expect letters(screen_temperatures(network_along([0, 1, 2, 200]), readings)) == "aaau"
+  expect letters(screen(network_along([0, 1, 2, 200]), :temperature, readings)) == "aaau"
   expect screen_town([reading(-20.0), reading(-20.0)]) == "uu"
   expect screen_town([reading(-20.0), reading(-20.0), reading(0.0), none]) == "uuum"
 }
@@ -60,7 +51,7 @@ data Spot { place: Place, level: Level, condition: Condition, is_working: Bool }
 // No more than can all be one another's neighbors.
 type Spots = List<Spot> where it.size <= 65
 
-fn Spot.reading(self) -> Reading? {
+fn Spot.site(self) -> Site? {
   value = Value.of(Tenths.units(@level * -60)) else panic("it's small")
   match if @is_working { :working } else { @condition } {
     :working => reading(value)
@@ -73,9 +64,10 @@ fn Spot.reading(self) -> Reading? {
 
 fn screen_spots(spots: [Spot]) -> List<Verdict> {
   if spots.is_empty() { return [] }
-  screen_temperatures(
+  screen(
     network_along(spots.map(spot => spot.place * 20)),
-    spots.map(spot => spot.reading()),
+    :temperature,
+    spots.map(spot => spot.site()),
   )
 }
 
@@ -83,7 +75,7 @@ fn screen_spots(spots: [Spot]) -> List<Verdict> {
 test "each verdict follows from the eight nearest readings that weren't rejected" (spots: Spots) {
   statuses = letters(screen_spots(spots))
   for i, spot in spots {
-    if spot.reading()?.finding != :steady { continue }
+    if spot.site()?.reading.finding != :steady { continue }
     kilometers_to = spots.map(other => (other.place - spot.place).abs() * 20)
     witnesses = List
       .filled_by(spots.size, j => j)

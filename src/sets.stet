@@ -1,5 +1,6 @@
 // Makes the set of observations for a cutoff, with a row for each station and quantity.
 import time
+import ./comparison { Site }
 import ./history { Finding, History, Reading }
 import ./jury { Panel }
 import ./leaning { Test }
@@ -43,11 +44,11 @@ pub fn build(
   claim every quantity: Quantity {
     rows = result[Int(quantity) * count..(Int(quantity) + 1) * count]
     air = if quantity is :temperature { unknown_air(count) } else { accepted_air(result[..count]) }
-    readings = readings_of(quantity, network, histories, biases, window_start)
-    verdicts = screening.screen(network, quantity, readings, air)
+    sites = sites_of(quantity, network, histories, biases, window_start, air)
+    verdicts = screening.screen(network, quantity, sites)
     every i, row in rows {
-      is_row_for(row, network.stations[i], quantity, readings[i], verdicts[i])
-        and row.test == leaning.test_all(network, quantity, readings, air, verdicts)[i]
+      is_row_for(row, network.stations[i], quantity, sites[i]?.reading, verdicts[i])
+        and row.test == leaning.test_all(network, quantity, sites, verdicts)[i]
     }
   }
 
@@ -139,65 +140,69 @@ fn rows_of(
   require histories.size == biases.size == air.size == network.stations.size
   claim result.size == histories.size
   claim every i, row in result {
-    own = readings_of(quantity, network, histories, biases, window_start)
+    own = sites_of(quantity, network, histories, biases, window_start, air)
     is_row_for(
       row,
       network.stations[i],
       quantity,
-      own[i],
-      screening.screen(network, quantity, own, air)[i],
+      own[i]?.reading,
+      screening.screen(network, quantity, own)[i],
     )
   }
 
   claim every i, row in result {
-    own = readings_of(quantity, network, histories, biases, window_start)
+    own = sites_of(quantity, network, histories, biases, window_start, air)
     row.test
-      == leaning.test_all(
-        network,
-        quantity,
-        own,
-        air,
-        screening.screen(network, quantity, own, air),
-      )[i]
+      == leaning.test_all(network, quantity, own, screening.screen(network, quantity, own))[i]
   }
 
   claim every i, row in result { is_safe_for_model(row, histories[i], window_start) }
 
-  readings = readings_of(quantity, network, histories, biases, window_start)
-  verdicts = screening.screen(network, quantity, readings, air)
-  tests = leaning.test_all(network, quantity, readings, air, verdicts)
-  List.filled_by(readings.size, i => {
-    entry = entry_for(readings[i], verdicts[i], network)
-    Row { station: network.stations[i], quantity, time: readings[i]?.time, entry, test: tests[i] }
+  sites = sites_of(quantity, network, histories, biases, window_start, air)
+  verdicts = screening.screen(network, quantity, sites)
+  tests = leaning.test_all(network, quantity, sites, verdicts)
+  List.filled_by(sites.size, i => {
+    entry = entry_for(sites[i], verdicts[i], network)
+    Row {
+      station: network.stations[i],
+      quantity,
+      time: sites[i]?.reading.time,
+      entry,
+      test: tests[i],
+    }
   })
 }
 
-fn readings_of(
+// Each station's latest reading, with its height and its `air`.
+fn sites_of(
   quantity: Quantity,
   network: Network,
   histories: [History],
   biases: [Biases],
   window_start: Moment,
-) -> List<Reading?> {
-  require histories.size == biases.size == network.stations.size
+  air: [AirTemperature?],
+) -> List<Site?> {
+  require histories.size == biases.size == air.size == network.stations.size
   claim result.size == histories.size
-  claim every i, reading in result {
-    latest =
-      history.latest_reading(histories[i], quantity, network.stations[i].height, window_start)
-    if latest is some(found)
-        and found.finding is :steady
-        and biases[i][Int(quantity)] is some(bias)
-        and network.neighbors[i].size >= 3
-        and not network.stations[i].exempt.has(quantity) {
-      reading == Reading { ..found, finding: :biased(bias) }
+  claim every i, site in result {
+    height = network.stations[i].height
+    if history.latest_reading(histories[i], quantity, height, window_start) is some(found) {
+      if found.finding is :steady
+          and biases[i][Int(quantity)] is some(bias)
+          and network.neighbors[i].size >= 3
+          and not network.stations[i].exempt.has(quantity) {
+        site == Site { reading: Reading { ..found, finding: :biased(bias) }, height, air: air[i] }
+      } else {
+        site == Site { reading: found, height, air: air[i] }
+      }
     } else {
-      reading == latest
+      site is none
     }
   }
 
   List.filled_by(histories.size, i => {
-    var reading =
-      try history.latest_reading(histories[i], quantity, network.stations[i].height, window_start)
+    height = network.stations[i].height
+    var reading = try history.latest_reading(histories[i], quantity, height, window_start)
 
     // Any other fault comes first, and a jump is left to the vote, since it may be a cold snap.
     if reading.finding is :steady
@@ -206,7 +211,7 @@ fn readings_of(
       reading.finding = :biased(bias)
     }
 
-    reading
+    Site { reading, height, air: air[i] }
   })
 }
 
@@ -234,16 +239,16 @@ fn accepted_air(temperatures: [Row]) -> List<AirTemperature?> {
 
 // A rejected value is only mentioned in the detail, so that a model that ignores the status still
 // can't use it.
-fn entry_for(reading: Reading?, verdict: Verdict, network: Network) -> Entry {
+fn entry_for(site: Site?, verdict: Verdict, network: Network) -> Entry {
   claim if verdict is :rejected(_) { result.value is none } else { result.status is not :rejected }
-  claim if verdict is :rejected(_) and reading is not none {
+  claim if verdict is :rejected(_) and site is not none {
     result.status is :rejected and not result.reason.is_empty()
   }
 
-  claim if verdict is :accepted(_) | :unchecked(_) { result.value == reading?.value }
+  claim if verdict is :accepted(_) | :unchecked(_) { result.value == site?.reading.value }
   claim if result.status is :accepted { verdict is :accepted(_) }
 
-  Reading { value, finding, .. } = reading else return Entry { status: :missing }
+  Site { reading: Reading { value, finding, .. }, .. } = site else return Entry { status: :missing }
   has_jumped = finding is :jump(_)
   match verdict {
     :missing => Entry { status: :missing }
