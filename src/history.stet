@@ -3,7 +3,6 @@ part specs/history, proofs/history
 
 import ./observation { Observation }
 import ./quantity { Quantity, Tenths, Value }
-import ./record { Bias }
 import ./report { Values }
 import ./stations { Height }
 
@@ -39,15 +38,11 @@ pub type History = List<(Moment, Observation)>
 
 pub data Sample { time: Moment, value: Value }
 
-// What a sensor's own past says about its reading. Its reports can't show that it's biased, so a
-// set finds that afterward, from its record.
-pub type Finding =
-  | steady
-  | jump(from: Sample)
-  | impossible
-  | stuck(since: Moment)
-  | calm
-  | biased(Bias)
+// What's wrong with a reading, whatever its neighbors say.
+pub type Fault = impossible | stuck(since: Moment) | calm
+
+// What a sensor's own past says about its reading.
+pub type Finding = steady | jump(from: Sample) | faulty(Fault)
 
 // `track` is the sensor's earlier values, oldest first, without the meaningless ones, the rejected
 // ones and the jumps. It's all that the neighbors are told of the sensor's past. A jump may be from
@@ -62,9 +57,7 @@ pub fn latest_reading(
   height: Height,
   window_start: Moment,
 ) -> Reading? {
-  claim if result is some(reading) {
-    reading.time > window_start and reading.finding is not :biased(_)
-  }
+  claim if result is some(reading) { reading.time > window_start }
 
   // It's the sensor's latest value, and is left out only if it's too old or already rejected.
   claim if history.last_where(((_, report)) => report.values.of(quantity) is not none)
@@ -73,7 +66,7 @@ pub fn latest_reading(
       result is some(reading)
         and reading.time == time
         and reading.value == report.values.of(quantity)
-        and (reading.finding is :calm)
+        and (reading.finding is :faulty(:calm))
           == (is_in_range(quantity, reading.value, height) and is_in_calm(quantity, report.values))
     } else {
       result is none
@@ -83,18 +76,18 @@ pub fn latest_reading(
   }
 
   claim if result is some(reading) {
-    (reading.finding is :impossible) == not is_in_range(quantity, reading.value, height)
+    (reading.finding is :faulty(:impossible)) == not is_in_range(quantity, reading.value, height)
   }
 
   // Any other reading is found stuck exactly when its sensor has stopped moving.
   claim if is_oldest_first(history)
       and result is some(reading)
-      and reading.finding is not :impossible | :calm {
-    (reading.finding is :stuck(_)) == is_stuck_at(reading.value, history, quantity, height)
+      and reading.finding is not :faulty(:impossible | :calm) {
+    (reading.finding is :faulty(:stuck(_))) == is_stuck_at(reading.value, history, quantity, height)
   }
 
   // It's never called stuck at a value that it hasn't given before.
-  claim if result is some(reading) and reading.finding is :stuck(_) {
+  claim if result is some(reading) and reading.finding is :faulty(:stuck(_)) {
     any (time, report) in history {
       time < reading.time and report.values.of(quantity) == reading.value
     }
@@ -130,11 +123,11 @@ pub fn latest_reading(
   }
 
   finding: Finding = if not quantity.is_possible(latest.value, height) {
-    :impossible
+    :faulty(:impossible)
   } else if is_too_calm(quantity, values) {
-    :calm
+    :faulty(:calm)
   } else if stuck_since(quantity, earlier, latest) is some(since) {
-    :stuck(since)
+    :faulty(:stuck(since))
   } else if start_of_jump(quantity, own_track, latest) is some(from) {
     :jump(from)
   } else {

@@ -22,57 +22,59 @@ fn finding_for(series: [SentValue], step: Duration, quantity: Quantity = :temper
 }
 
 test "an impossible value is found, and doesn't count against the next" {
-  expect finding_for([-5.0, -99.9], 10m) == :impossible
+  expect finding_for([-5.0, -99.9], 10m) == :faulty(:impossible)
   expect finding_for([-5.0, -99.9, -5.1], 10m) == :steady
 }
 
 test "a thermometer is stuck after four hours without moving" {
   expect finding_for([0.2, 0.0, 0.0, 0.0, 0.0], 1h) == :steady
-  expect finding_for([0.2, 0.0, 0.0, 0.0, 0.0, 0.0], 1h) == :stuck(noon - 4h)
+  expect finding_for([0.2, 0.0, 0.0, 0.0, 0.0, 0.0], 1h) == :faulty(:stuck(noon - 4h))
   expect finding_for(List<SentValue>.filled(24, 0.0), 10m) == :steady
-  expect finding_for(List<SentValue>.filled(25, 0.0), 10m) == :stuck(noon - 4h)
+  expect finding_for(List<SentValue>.filled(25, 0.0), 10m) == :faulty(:stuck(noon - 4h))
 }
 
 test "pressure and wind may rest for longer" {
   expect finding_for(List<SentValue>.filled(6, 1_000.0), 1h, :pressure) == :steady
-  expect finding_for(List<SentValue>.filled(7, 1_000.0), 1h, :pressure) == :stuck(noon - 6h)
+  expect finding_for(List<SentValue>.filled(7, 1_000.0), 1h, :pressure)
+    == :faulty(:stuck(noon - 6h))
   expect finding_for(List<SentValue>.filled(6, 0.0), 1h, :wind_speed) == :steady
-  expect finding_for(List<SentValue>.filled(7, 0.0), 1h, :wind_speed) == :stuck(noon - 6h)
+  expect finding_for(List<SentValue>.filled(7, 0.0), 1h, :wind_speed) == :faulty(:stuck(noon - 6h))
 }
 
 test "a few equal values far apart are a coincidence" {
   expect finding_for([0.0, 0.0, 0.0], 3h) == :steady
-  expect finding_for([0.0, 0.0, 0.0, 0.0], 3h) == :stuck(noon - 9h)
+  expect finding_for([0.0, 0.0, 0.0, 0.0], 3h) == :faulty(:stuck(noon - 9h))
 }
 
 test "the least movement frees a sensor, but an error code doesn't" {
   expect finding_for([0.0, 0.0, 0.0, 0.0, 0.0, 0.1], 1h) == :steady
   expect finding_for([0.0, 0.0, 0.0, 0.1, 0.0, 0.0], 1h) == :steady
-  expect finding_for([0.0, 0.0, 0.0, -99.9, 0.0, 0.0], 1h) == :stuck(noon - 5h)
+  expect finding_for([0.0, 0.0, 0.0, -99.9, 0.0, 0.0], 1h) == :faulty(:stuck(noon - 5h))
 }
 
 test "a value that's new only in its hundredths doesn't free a sensor" {
   creeping: List<SentValue> = [1_013.16, 1_013.17, 1_013.18, 1_013.19, 1_013.2, 1_013.21, 1_013.22]
-  expect finding_for(creeping, 1h, :pressure) == :stuck(noon - 6h)
-  expect finding_for([0.0, 0.0, 0.0, 0.0, 0.0, 0.01], 1h) == :stuck(noon - 5h)
+  expect finding_for(creeping, 1h, :pressure) == :faulty(:stuck(noon - 6h))
+  expect finding_for([0.0, 0.0, 0.0, 0.0, 0.0, 0.01], 1h) == :faulty(:stuck(noon - 5h))
 }
 
 test "a sensor is stuck if its rounded values are" {
-  expect finding_for(List<SentValue>.filled(7, 1_013.25), 1h, :pressure) == :stuck(noon - 6h)
-  expect finding_for([0.01, 0.02, 0.01, 0.02, 0.01], 1h) == :stuck(noon - 4h)
-  expect finding_for([0.04, 0.04, 0.04, 25.03, 0.04], 1h) == :stuck(noon - 4h)
-  expect finding_for([0.04, 1.0, 0.0, 0.01, 0.02, 0.03, 0.04], 1h) == :stuck(noon - 4h)
+  expect finding_for(List<SentValue>.filled(7, 1_013.25), 1h, :pressure)
+    == :faulty(:stuck(noon - 6h))
+  expect finding_for([0.01, 0.02, 0.01, 0.02, 0.01], 1h) == :faulty(:stuck(noon - 4h))
+  expect finding_for([0.04, 0.04, 0.04, 25.03, 0.04], 1h) == :faulty(:stuck(noon - 4h))
+  expect finding_for([0.04, 1.0, 0.0, 0.01, 0.02, 0.03, 0.04], 1h) == :faulty(:stuck(noon - 4h))
   expect finding_for([0.04, 0.04, 0.04, 0.05, 0.04], 1h) == :steady
   expect finding_for([-5.04, -5.05, -5.04, -5.05, -5.04, -5.05, -5.04], 1h) == :steady
 }
 
 test "a spike doesn't break a run, and isn't one of its four values" {
-  expect finding_for([0.0, 0.0, 0.0, 25.0, 0.0], 1h) == :stuck(noon - 4h)
+  expect finding_for([0.0, 0.0, 0.0, 25.0, 0.0], 1h) == :faulty(:stuck(noon - 4h))
   expect finding_for([0.0, 0.0, 25.0, 25.0, 0.0], 1h) == :steady
 }
 
 test "a spike is measured from the run's last value, for up to three hours" {
-  expect finding_for([0.0, 0.0, 0.0, 9.1, 15.1, 21.1, 0.0], 1h) == :stuck(noon - 6h)
+  expect finding_for([0.0, 0.0, 0.0, 9.1, 15.1, 21.1, 0.0], 1h) == :faulty(:stuck(noon - 6h))
   expect finding_for([0.0, 0.0, 0.0, 25.0, 15.0, 0.0], 1h)
     == :jump(Sample { time: noon - 1h, value: 15.0 })
   expect finding_for([0.0, 0.0, 0.0, 40.0, 40.0, 40.0, 40.0, 0.0], 1h) is some(:jump(_))
@@ -85,7 +87,7 @@ test "a sensor that's stuck is freed by a new value, however far off that is" {
 
 test "cups can spike, but any turn frees a vane" {
   series: List<SentValue> = [5.0, 5.0, 5.0, 5.0, 5.0, 70.0, 5.0]
-  expect finding_for(series, 1h, :wind_speed) == :stuck(noon - 6h)
+  expect finding_for(series, 1h, :wind_speed) == :faulty(:stuck(noon - 6h))
   expect finding_for(series, 1h, :wind_direction) == :steady
 }
 
@@ -130,14 +132,15 @@ fn vane_finding(winds: [(SentValue?, SentValue)]) -> Finding? {
 }
 
 test "a direction means nothing in a calm, and may turn right around in a wind" {
-  expect vane_finding([(1.9, 90.0)]) == :calm
+  expect vane_finding([(1.9, 90.0)]) == :faulty(:calm)
   expect vane_finding([(2.0, 90.0)]) == :steady
   expect vane_finding([(none, 90.0)]) == :steady
   expect vane_finding([(5.0, 90.0), (5.0, 270.0)]) == :steady
 }
 
 test "a vane is stuck if it stays still in a wind, but not if it rested in a calm" {
-  expect vane_finding(List<(SentValue?, SentValue)>.filled(7, (5.0, 90.0))) == :stuck(noon - 6h)
+  expect vane_finding(List<(SentValue?, SentValue)>.filled(7, (5.0, 90.0)))
+    == :faulty(:stuck(noon - 6h))
 
   var winds = List<(SentValue?, SentValue)>.filled(7, (0.0, 90.0))
   winds.push((5.0, 90.0))
@@ -171,7 +174,7 @@ test "a value is on the track unless it was found to be a jump when it was the l
 
     reading = latest_reading(history, :temperature, 0, noon) else panic("there's one")
     expect reading.track == steady
-    if reading.finding is :steady | :stuck(_) { steady.push(Sample { time, value }) }
+    if reading.finding is :steady | :faulty(:stuck(_)) { steady.push(Sample { time, value }) }
   }
 }
 
@@ -196,13 +199,13 @@ test "a rejected value is left off the track, and no jump is measured from it" {
 test "a sensor stays stuck once its readings have been rejected" {
   var series = List<(SentValue, Bool)>.filled(12, (0.0, true))
   series.push((0.0, false))
-  expect reading_after(series)?.finding == :stuck(noon - 12h)
+  expect reading_after(series)?.finding == :faulty(:stuck(noon - 12h))
 }
 
 test "a spike that was rejected doesn't free a stuck sensor" {
   var series = List<(SentValue, Bool)>.filled(6, (0.0, true))
   series.extend([(25.0, true), (0.0, false)])
-  expect reading_after(series)?.finding == :stuck(noon - 7h)
+  expect reading_after(series)?.finding == :faulty(:stuck(noon - 7h))
 }
 
 test "a rejected reading isn't screened again, and the one before doesn't take its place" {

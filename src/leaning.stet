@@ -37,8 +37,7 @@ pub fn test_all(
   // Just the readings that aren't impossible, stuck, calm or a jump are tested, whatever their
   // verdicts.
   claim every i, test in result {
-    if sites[i] is some(own)
-        and own.reading.finding is not :impossible | :stuck(_) | :calm | :jump(_) {
+    if sites[i] is some(own) and own.reading.finding is not :faulty(_) | :jump(_) {
       is_test_of(
         test,
         quantity,
@@ -51,7 +50,7 @@ pub fn test_all(
 
   List.filled_by(sites.size, i => {
     own = try sites[i]
-    if own.reading.finding is not :steady | :biased(_) { return none }
+    if own.reading.finding is not :steady { return none }
     test_from(quantity, differences_of(own, network.neighbors[i], quantity, sites, verdicts))
   })
 }

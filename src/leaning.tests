@@ -32,9 +32,11 @@ fn tests_of(
   readings: [Site?],
   quantity: Quantity = :temperature,
   spacing: F64 = 0.0,
+  first_bias: Bias? = none,
 ) -> List<Test?> {
   network = network_of(along(List.filled_by(readings.size, i => F64(i) * spacing)))
-  test_all(network, quantity, readings, screening.screen(network, quantity, readings))
+  biases = [first_bias] + List<Bias?>.filled(readings.size - 1, none)
+  test_all(network, quantity, readings, screening.screen(network, quantity, readings, biases))
 }
 
 test "an outlier is tested, and counts in no other reading's test" {
@@ -43,14 +45,14 @@ test "an outlier is tested, and counts in no other reading's test" {
 }
 
 test "a biased reading is tested, and counts in no other reading's test" {
-  biased = reading(-20.0, :biased(Bias { lean: :high, leaning: 6, total: 6 }))
-  expect tests_of([biased, reading(-20.0), reading(-20.5), reading(-21.0)])
+  readings = [reading(-20.0), reading(-20.0), reading(-20.5), reading(-21.0)]
+  expect tests_of(readings, first_bias: Bias { lean: :high, leaning: 6, total: 6 })
     == [Test { lean: :level, offset: 0.5 }, none, none, none]
 }
 
 test "a reading that's impossible, stuck, calm or a jump isn't tested" {
   jump: Finding = :jump(Sample { time: noon - 10m, value: -30.0 })
-  finding = each<Finding>(:impossible, :stuck(noon - 5h), :calm, jump)
+  finding = each<Finding>(:faulty(:impossible), :faulty(:stuck(noon - 5h)), :faulty(:calm), jump)
   tests = tests_of([reading(-20.0, finding)] + List.filled(3, reading(-20.0)))
   expect tests[0] is none
 
@@ -65,7 +67,7 @@ test "an unchecked reading counts in a test" {
 }
 
 test "a test is against the eight nearest readings that are kept" {
-  near = [reading(-7.0), none, reading(-99.9, :impossible), reading(-7.0)]
+  near = [reading(-7.0), none, reading(-99.9, :faulty(:impossible)), reading(-7.0)]
   expect tests_of(near + List.filled(7, reading(-10.0)) + [reading(-7.0)], spacing: 1.0)[0]?.lean
     == :high
   expect tests_of(near + List.filled(6, reading(-10.0)) + [reading(-7.0)], spacing: 1.0)[0]?.lean

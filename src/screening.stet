@@ -2,35 +2,42 @@
 part proofs/screening
 
 import ./comparison { Site }
-import ./history { Finding }
+import ./history { Fault, Finding }
 import ./jury { Opinion, Panel }
 import ./quantity { Quantity }
 import ./record { Bias }
 import ./stations { Neighbor, Network }
 
-pub type Reason = impossible | stuck(since: Moment) | calm | biased(Bias) | contradicted(Panel)
+pub type Reason = faulty(Fault) | biased(Bias) | contradicted(Panel)
 pub type Verdict = missing | accepted(Panel) | unchecked(Panel) | rejected(Reason)
 
-// `sites` and the result have an item for each of the network's stations.
-pub fn screen(network: Network, quantity: Quantity, sites: [Site?]) -> List<Verdict> {
-  require sites.size == network.stations.size
+// The lists and the result have an item for each of the network's stations. `biases` has each
+// sensor's bias, if it's to be withheld for one.
+pub fn screen(
+  network: Network,
+  quantity: Quantity,
+  sites: [Site?],
+  biases: [Bias?],
+) -> List<Verdict> {
+  require sites.size == biases.size == network.stations.size
 
   claim result.size == sites.size
 
   // A reading that fails its own checks is rejected, whatever its neighbors say.
   claim every i, verdict in result {
-    if sites[i]?.reading.finding is some(:impossible | :stuck(_)) { verdict is :rejected(_) }
+    if sites[i]?.reading.finding is some(:faulty(:impossible | :stuck(_))) {
+      verdict is :rejected(_)
+    }
   }
 
-  // It's rejected for the fault that was found, and a verdict is missing only if the reading is.
+  // It's rejected for the fault that was found, or else for its sensor's bias unless it's a jump.
+  // A verdict is missing only if the reading is.
   claim every i, verdict in result {
-    match sites[i]?.reading.finding {
-      none => verdict is :missing
-      some(:impossible) => verdict is :rejected(:impossible)
-      some(:stuck(since)) => verdict == :rejected(:stuck(since))
-      some(:calm) => verdict is :rejected(:calm)
-      some(:biased(bias)) => verdict == :rejected(:biased(bias))
-      some(:steady | :jump(_)) =>
+    match (sites[i]?.reading.finding, biases[i]) {
+      (none, _) => verdict is :missing
+      (some(:faulty(fault)), _) => verdict == :rejected(:faulty(fault))
+      (some(:steady), some(bias)) => verdict == :rejected(:biased(bias))
+      (some(:steady), none) | (some(:jump(_)), _) =>
         verdict is :accepted(_) | :unchecked(_) | :rejected(:contradicted(_))
     }
   }
@@ -45,7 +52,7 @@ pub fn screen(network: Network, quantity: Quantity, sites: [Site?]) -> List<Verd
   // The evidence on a sound reading comes from just its eight nearest neighbors that weren't
   // rejected.
   claim every i, verdict in result {
-    if sites[i]?.reading.finding is some(:steady | :jump(_)) {
+    if is_sound(sites[i], biases[i]) {
       witnesses(evidence_for(verdict))
         == jury.first_eight(kept_neighbors(network.neighbors[i], result))
     }
@@ -61,10 +68,10 @@ pub fn screen(network: Network, quantity: Quantity, sites: [Site?]) -> List<Verd
     every opinion in evidence_for(verdict) {
       is_true_opinion(
         opinion,
-        only_sound(sites)[i],
+        only_sound(sites, biases)[i],
         network.neighbors[i],
         quantity,
-        only_sound(sites),
+        only_sound(sites, biases),
       )
     }
   }
@@ -84,7 +91,7 @@ pub fn screen(network: Network, quantity: Quantity, sites: [Site?]) -> List<Verd
 
   // A sound reading from a station with too few neighbors is unchecked.
   claim every i, verdict in result {
-    if sites[i]?.reading.finding is some(:steady | :jump(_)) {
+    if is_sound(sites[i], biases[i]) {
       (network.neighbors[i].size >= 2 or verdict is :unchecked(_))
         and (network.neighbors[i].size >= 3 or verdict is :unchecked(_) | :accepted(_))
     }
@@ -92,7 +99,7 @@ pub fn screen(network: Network, quantity: Quantity, sites: [Site?]) -> List<Verd
 
   // A cold snap is accepted, whatever the stations outside it say.
   claim every bloc: List<Bool> {
-    if is_shared_weather(bloc, network, quantity, only_sound(sites)) {
+    if is_shared_weather(bloc, network, quantity, only_sound(sites, biases)) {
       every i in 0..bloc.size {
         if bloc[i] { result[i] is :accepted(_) }
       }
@@ -101,7 +108,7 @@ pub fn screen(network: Network, quantity: Quantity, sites: [Site?]) -> List<Verd
 
   // A reading that a bloc outvotes is rejected.
   claim every bloc: List<Bool> {
-    all_sound = only_sound(sites)
+    all_sound = only_sound(sites, biases)
     if is_shared_weather(bloc, network, quantity, all_sound) {
       every i in 0..bloc.size {
         if is_outvoted(all_sound[i], network.neighbors[i], quantity, all_sound, bloc) {
@@ -113,26 +120,26 @@ pub fn screen(network: Network, quantity: Quantity, sites: [Site?]) -> List<Verd
 
   // No readings are voted out that would each be accepted if they were put back together.
   claim every kept: List<Bool> {
-    all_opinions = opinions_at(network, quantity, only_sound(sites))
+    all_opinions = opinions_at(network, quantity, only_sound(sites, biases))
     not jury.puts_back_group(kept, all_opinions, not_voted_out(result))
   }
 
   // A reading that three milder ones outvote is rejected, whatever else is in dispute, unless some
   // would then have to be put back.
   claim every i in 0..result.size {
-    all_opinions = opinions_at(network, quantity, only_sound(sites))
+    all_opinions = opinions_at(network, quantity, only_sound(sites, biases))
     if jury.is_shielded(i, all_opinions, not_voted_out(result)) {
       not jury.is_fair(jury.without(i, not_voted_out(result)), all_opinions)
     }
   }
 
-  sound = only_sound(sites)
+  sound = only_sound(sites, biases)
   opinions = opinions_at(network, quantity, sound)
   stands = jury.deliberate(opinions)
   prove every i in 0..sound.size { stands[i] or sound[i] is not none }
   verdicts = List.filled_by(
     sites.size,
-    i => verdict_on(sites[i]?.reading.finding, stands[i], jury.panel_for(opinions[i], stands)),
+    i => verdict_on(sites[i], biases[i], stands[i], jury.panel_for(opinions[i], stands)),
   )
 
   prove every i in 0..sound.size {
@@ -161,6 +168,11 @@ pub fn screen(network: Network, quantity: Quantity, sites: [Site?]) -> List<Verd
   }
 
   verdicts
+}
+
+spec fn is_sound(site: Site?, bias: Bias?) -> Bool {
+  finding = site?.reading.finding
+  finding is some(:jump(_)) or (finding is some(:steady) and bias is none)
 }
 
 spec fn evidence_for(verdict: Verdict) -> [Opinion] {
@@ -258,17 +270,27 @@ spec fn opinions_from(
   neighbors.filter_map(neighbor => opinion_of(own, neighbor, quantity, sites))
 }
 
-// Only a reading that has passed its own checks is compared with others.
-fn only_sound(sites: [Site?]) -> List<Site?> {
+// Only a reading that nothing has rejected yet is compared with others.
+fn only_sound(sites: [Site?], biases: [Bias?]) -> List<Site?> {
+  require sites.size == biases.size
   claim result.size == sites.size
   claim every i, site in result {
-    site == if sites[i]?.reading.finding is some(:steady | :jump(_)) { sites[i] } else { none }
+    site == if is_sound(sites[i], biases[i]) { sites[i] } else { none }
   }
 
   List.filled_by(sites.size, i => {
     site = try sites[i]
-    if site.reading.finding is :steady | :jump(_) { site } else { none }
+    if reason_before_vote(site.reading.finding, biases[i]) is none { site } else { none }
   })
+}
+
+// A fault comes before a bias, and a jump is left to the vote, since it may be a cold snap.
+fn reason_before_vote(finding: Finding, bias: Bias?) -> Reason? {
+  match finding {
+    :faulty(fault) => :faulty(fault)
+    :steady => :biased(try bias)
+    :jump(_) => none
+  }
 }
 
 fn opinions_at(network: Network, quantity: Quantity, sites: [Site?]) -> List<List<Opinion>> {
@@ -327,16 +349,9 @@ fn opinion_of(own: Site, neighbor: Neighbor, quantity: Quantity, sites: [Site?])
   }
 }
 
-fn verdict_on(finding: Finding?, stands: Bool, take panel: Panel) -> Verdict {
-  found = finding else return :missing
-  match found {
-    :impossible => :rejected(:impossible)
-    :stuck(since) => :rejected(:stuck(since))
-    :calm => :rejected(:calm)
-    :biased(bias) => :rejected(:biased(bias))
-    :steady | :jump(_) => {
-      if not stands { return :rejected(:contradicted(panel)) }
-      if panel.confirms() { :accepted(panel) } else { :unchecked(panel) }
-    }
-  }
+fn verdict_on(site: Site?, bias: Bias?, stands: Bool, take panel: Panel) -> Verdict {
+  finding = site?.reading.finding else return :missing
+  if reason_before_vote(finding, bias) is some(reason) { return :rejected(reason) }
+  if not stands { return :rejected(:contradicted(panel)) }
+  if panel.confirms() { :accepted(panel) } else { :unchecked(panel) }
 }

@@ -15,9 +15,14 @@ fn letters(verdicts: [Verdict]) -> Text {
     .join("")
 }
 
+fn screen_along(kilometers: [Int], readings: [Site?]) -> Text {
+  unbiased = List<Bias?>.filled(readings.size, none)
+  letters(screen(network_along(kilometers), :temperature, readings, unbiased))
+}
+
 // Screens the temperatures of stations that are 1 km apart.
 fn screen_town(readings: [Site?]) -> Text {
-  letters(screen(network_along(List.filled_by(readings.size, i => i)), :temperature, readings))
+  screen_along(List.filled_by(readings.size, i => i), readings)
 }
 
 test "a reading that its neighbors contradict is rejected" {
@@ -27,13 +32,13 @@ test "a reading that its neighbors contradict is rejected" {
 
 test "a station with too few neighbors is unchecked" {
   readings = [reading(-20.0), reading(-20.0), reading(-20.0), reading(0.0)]
-  expect letters(screen(network_along([0, 1, 2, 200]), :temperature, readings)) == "aaau"
+  expect screen_along([0, 1, 2, 200], readings) == "aaau"
   expect screen_town([reading(-20.0), reading(-20.0)]) == "uu"
   expect screen_town([reading(-20.0), reading(-20.0), reading(0.0), none]) == "uuum"
 }
 
 test "iced sensors neither outvote a good one nor vouch for another" {
-  iced = reading(0.0, :stuck(noon - 5h))
+  iced = reading(0.0, :faulty(:stuck(noon - 5h)))
   expect screen_town([reading(-20.0), iced, iced, iced]) == "urrr"
   expect screen_town([reading(0.0), iced, iced, reading(-20.0), reading(-20.0), reading(-20.0)])
     == "rrraaa"
@@ -54,11 +59,18 @@ type Spots = List<Spot> where it.size <= 65
 fn Spot.site(self) -> Site? {
   value = Value.of(Tenths.units(@level * -60)) else panic("it's small")
   match if @is_working { :working } else { @condition } {
-    :working => reading(value)
-    :iced => reading(value, :stuck(noon - 5h))
-    :broken => reading(-99.9, :impossible)
-    :biased => reading(value, :biased(Bias { lean: :high, leaning: 6, total: 6 }))
+    :working | :biased => reading(value)
+    :iced => reading(value, :faulty(:stuck(noon - 5h)))
+    :broken => reading(-99.9, :faulty(:impossible))
     :silent => none
+  }
+}
+
+fn Spot.bias(self) -> Bias? {
+  if not @is_working and @condition is :biased {
+    Bias { lean: :high, leaning: 6, total: 6 }
+  } else {
+    none
   }
 }
 
@@ -68,6 +80,7 @@ fn screen_spots(spots: [Spot]) -> List<Verdict> {
     network_along(spots.map(spot => spot.place * 20)),
     :temperature,
     spots.map(spot => spot.site()),
+    spots.map(spot => spot.bias()),
   )
 }
 
@@ -75,7 +88,7 @@ fn screen_spots(spots: [Spot]) -> List<Verdict> {
 test "each verdict follows from the eight nearest readings that weren't rejected" (spots: Spots) {
   statuses = letters(screen_spots(spots))
   for i, spot in spots {
-    if spot.site()?.reading.finding != :steady { continue }
+    if spot.site()?.reading.finding != :steady or spot.bias() is not none { continue }
     kilometers_to = spots.map(other => (other.place - spot.place).abs() * 20)
     witnesses = List
       .filled_by(spots.size, j => j)

@@ -44,8 +44,8 @@ pub fn build(
   claim every quantity: Quantity {
     rows = result[Int(quantity) * count..(Int(quantity) + 1) * count]
     air = if quantity is :temperature { unknown_air(count) } else { accepted_air(result[..count]) }
-    sites = sites_of(quantity, network, histories, biases, window_start, air)
-    verdicts = screening.screen(network, quantity, sites)
+    sites = sites_of(quantity, network, histories, window_start, air)
+    verdicts = screening.screen(network, quantity, sites, biases_of(quantity, network, biases))
     every i, row in rows {
       is_row_for(row, network.stations[i], quantity, sites[i]?.reading, verdicts[i])
         and row.test == leaning.test_all(network, quantity, sites, verdicts)[i]
@@ -106,9 +106,9 @@ spec fn is_row_for(
       :unchecked(panel) if panel.dissenters() >= 3 => status is :unchecked and reason == "disputed"
       :unchecked(_) => status is :unchecked
         and reason == if has_jumped { "unconfirmed_jump" } else { "few_neighbors" }
-      :rejected(:impossible) => status is :rejected and reason == "impossible"
-      :rejected(:stuck(_)) => status is :rejected and reason == "stuck"
-      :rejected(:calm) => status is :rejected and reason == "calm"
+      :rejected(:faulty(:impossible)) => status is :rejected and reason == "impossible"
+      :rejected(:faulty(:stuck(_))) => status is :rejected and reason == "stuck"
+      :rejected(:faulty(:calm)) => status is :rejected and reason == "calm"
       :rejected(:biased(_)) => status is :rejected and reason == "biased"
       :rejected(:contradicted(_)) => status is :rejected
         and reason == if has_jumped { "jump" } else { "outlier" }
@@ -140,26 +140,31 @@ fn rows_of(
   require histories.size == biases.size == air.size == network.stations.size
   claim result.size == histories.size
   claim every i, row in result {
-    own = sites_of(quantity, network, histories, biases, window_start, air)
+    own = sites_of(quantity, network, histories, window_start, air)
     is_row_for(
       row,
       network.stations[i],
       quantity,
       own[i]?.reading,
-      screening.screen(network, quantity, own)[i],
+      screening.screen(network, quantity, own, biases_of(quantity, network, biases))[i],
     )
   }
 
   claim every i, row in result {
-    own = sites_of(quantity, network, histories, biases, window_start, air)
+    own = sites_of(quantity, network, histories, window_start, air)
     row.test
-      == leaning.test_all(network, quantity, own, screening.screen(network, quantity, own))[i]
+      == leaning.test_all(
+        network,
+        quantity,
+        own,
+        screening.screen(network, quantity, own, biases_of(quantity, network, biases)),
+      )[i]
   }
 
   claim every i, row in result { is_safe_for_model(row, histories[i], window_start) }
 
-  sites = sites_of(quantity, network, histories, biases, window_start, air)
-  verdicts = screening.screen(network, quantity, sites)
+  sites = sites_of(quantity, network, histories, window_start, air)
+  verdicts = screening.screen(network, quantity, sites, biases_of(quantity, network, biases))
   tests = leaning.test_all(network, quantity, sites, verdicts)
   List.filled_by(sites.size, i => {
     entry = entry_for(sites[i], verdicts[i], network)
@@ -178,23 +183,15 @@ fn sites_of(
   quantity: Quantity,
   network: Network,
   histories: [History],
-  biases: [Biases],
   window_start: Moment,
   air: [AirTemperature?],
 ) -> List<Site?> {
-  require histories.size == biases.size == air.size == network.stations.size
+  require histories.size == air.size == network.stations.size
   claim result.size == histories.size
   claim every i, site in result {
     height = network.stations[i].height
-    if history.latest_reading(histories[i], quantity, height, window_start) is some(found) {
-      if found.finding is :steady
-          and biases[i][Int(quantity)] is some(bias)
-          and network.neighbors[i].size >= 3
-          and not network.stations[i].exempt.has(quantity) {
-        site == Site { reading: Reading { ..found, finding: :biased(bias) }, height, air: air[i] }
-      } else {
-        site == Site { reading: found, height, air: air[i] }
-      }
+    if history.latest_reading(histories[i], quantity, height, window_start) is some(reading) {
+      site == Site { reading, height, air: air[i] }
     } else {
       site is none
     }
@@ -202,23 +199,29 @@ fn sites_of(
 
   List.filled_by(histories.size, i => {
     height = network.stations[i].height
-    var reading = try history.latest_reading(histories[i], quantity, height, window_start)
-
-    // Any other fault comes first, and a jump is left to the vote, since it may be a cold snap.
-    if reading.finding is :steady
-        and biases[i][Int(quantity)] is some(bias)
-        and can_be_biased(network, i, quantity) {
-      reading.finding = :biased(bias)
-    }
-
+    reading = try history.latest_reading(histories[i], quantity, height, window_start)
     Site { reading, height, air: air[i] }
   })
 }
 
-// A station can have tests from before its neighbors were taken off the list.
-fn can_be_biased(network: Network, station: Size, quantity: Quantity) -> Bool {
-  network.neighbors[station].size >= leaning.min_witnesses
-    and not network.stations[station].exempt.has(quantity)
+// The bias that each station's sensor may be withheld for. A station can have tests from before its
+// neighbors were taken off the list, and those don't count against it.
+fn biases_of(quantity: Quantity, network: Network, biases: [Biases]) -> List<Bias?> {
+  require biases.size == network.stations.size
+  claim result.size == biases.size
+  claim every i, bias in result {
+    if network.neighbors[i].size >= 3 and not network.stations[i].exempt.has(quantity) {
+      bias == biases[i][Int(quantity)]
+    } else {
+      bias is none
+    }
+  }
+
+  List.filled_by(biases.size, i => {
+    can_be_biased = network.neighbors[i].size >= leaning.min_witnesses
+      and not network.stations[i].exempt.has(quantity)
+    if can_be_biased { biases[i][Int(quantity)] } else { none }
+  })
 }
 
 fn unknown_air(count: Size) -> List<AirTemperature?> { List.filled(count, none) }
@@ -271,11 +274,11 @@ fn entry_for(site: Site?, verdict: Verdict, network: Network) -> Entry {
       reason = if has_jumped { "jump" } else { "outlier" }
       rejection(reason, "{value} {describe(finding, panel, network)}")
     }
-    :rejected(:impossible) => rejection("impossible", "{value} is out of range")
-    :rejected(:calm) => rejection("calm", "{value} was measured in too little wind")
+    :rejected(:faulty(:impossible)) => rejection("impossible", "{value} is out of range")
+    :rejected(:faulty(:calm)) => rejection("calm", "{value} was measured in too little wind")
     :rejected(:biased(Bias { lean, leaning: count, total })) =>
       rejection("biased", "{lean.name} in {count} of {total} tests")
-    :rejected(:stuck(since)) =>
+    :rejected(:faulty(:stuck(since))) =>
       rejection("stuck", "{value} hasn't moved since {time.format(since)}")
   }
 }

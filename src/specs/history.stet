@@ -33,7 +33,9 @@ pub proof fn biased_past_counts(
   claim if latest_reading(history, quantity, height, window_start) is some(reading)
       and latest_reading(as_if_accepted(history, quantity), quantity, height, window_start)
         is some(other) {
-    other.finding == reading.finding or reading.finding is :stuck(_) or other.finding is :stuck(_)
+    other.finding == reading.finding
+      or reading.finding is :faulty(:stuck(_))
+      or other.finding is :faulty(:stuck(_))
   }
 
   if history.find_last_where(((_, report)) => report.values.of(quantity) is not none)
@@ -61,7 +63,7 @@ pub proof fn wavering_is_never_stuck(
       and meaningful_sample(time, report.values, quantity, height) is some(sample)
       and (not report.rejected.has(quantity) or report.biased.has(quantity))
       and is_waver(sample, Sample { time: reading.time, value: reading.value }) {
-    reading.finding is not :stuck(_)
+    reading.finding is not :faulty(:stuck(_))
   }
 
   if latest_reading(history, quantity, height, window_start) is some(reading)
