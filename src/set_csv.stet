@@ -47,7 +47,7 @@ spec fn shows(cells: [Text], row: Row) -> Bool {
 fn cells_of(row: Row) -> List<Text> {
   claim shows(result, row)
 
-  Row { station, quantity, time: measured, entry, test: _ } = row
+  Row { station, quantity, time: measured, entry, is_biased: _ } = row
   [
     station.id,
     "{station.latitude}",

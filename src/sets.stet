@@ -15,75 +15,75 @@ pub type Status = accepted | unchecked | rejected | missing
 // people.
 pub data Entry { value: Value? = none, status: Status, reason: Text = "", detail: Text = "" }
 
-// `time` is when the reading was measured, if there was one. `test` is for the sensor's record, and
-// isn't published with the set.
+// `time` is when the reading was measured, if there was one. `is_biased` says whether it's withheld
+// for its sensor's bias, which the store marks.
 pub data Row {
   station: Station,
   quantity: Quantity,
   time: Moment?,
   entry: Entry,
-  test: Test? = none,
+  is_biased: Bool = false,
 }
 
-pub fn Row.is_biased(self) -> Bool { @entry.reason == "biased" }
+// The rows go by quantity, and then by station. The tests aren't published with them, but are for
+// each station's record.
+pub data ScreenedSet { rows: List<Row>, tests: List<Tests> }
 
-// `histories` and `biases` have an item for each of the network's stations. The rows go by
-// quantity, and then by station.
+// One quantity's share of a set, with a row and a test for each station.
+data Section { rows: List<Row>, tests: List<Test?> }
+
+// `histories` and `biases` have an item for each of the network's stations.
 pub fn build(
   network: Network,
   histories: [History],
   biases: [Biases],
   window_start: Moment,
-) -> List<Row> {
+) -> ScreenedSet {
   require histories.size == biases.size == network.stations.size
   spec count = histories.size
-  claim result.size == 4 * count
+  claim result.rows.size == 4 * count and result.tests.size == count
 
   // Each row has its own sensor's reading, verdict and test. Only this set's accepted temperatures
   // are used to adjust its pressures.
   claim every quantity: Quantity {
-    rows = result[Int(quantity) * count..(Int(quantity) + 1) * count]
-    air = if quantity is :temperature { unknown_air(count) } else { accepted_air(result[..count]) }
+    rows = result.rows[Int(quantity) * count..(Int(quantity) + 1) * count]
+    air = if quantity is :temperature {
+      unknown_air(count)
+    } else {
+      accepted_air(result.rows[..count])
+    }
+
     sites = sites_of(quantity, network, histories, window_start, air)
     verdicts = screening.screen(network, quantity, sites, biases_of(quantity, network, biases))
     every i, row in rows {
       is_row_for(row, network.stations[i], quantity, sites[i]?.reading, verdicts[i])
-        and row.test == leaning.test_all(network, quantity, sites, verdicts)[i]
+        and result.tests[i].of(quantity) == leaning.test_all(network, quantity, sites, verdicts)[i]
     }
   }
 
   // Whatever the screening does, the model is only given what the station last sent, rounded, and
   // never an impossible value or one from a sensor that has stopped.
   claim every quantity: Quantity {
-    rows = result[Int(quantity) * count..(Int(quantity) + 1) * count]
+    rows = result.rows[Int(quantity) * count..(Int(quantity) + 1) * count]
     every i, row in rows { is_safe_for_model(row, histories[i], window_start) }
   }
 
-  temperatures =
-    rows_of(:temperature, network, histories, biases, window_start, unknown_air(histories.size))
-  air = accepted_air(temperatures)
-  temperatures
-    + rows_of(:pressure, network, histories, biases, window_start, air)
-    + rows_of(:wind_speed, network, histories, biases, window_start, air)
-    + rows_of(:wind_direction, network, histories, biases, window_start, air)
-}
+  claim every row in result.rows { row.is_biased == (row.entry.reason == "biased") }
 
-// Returns each station's tests, from the rows of a whole set.
-pub fn tests_by_station(rows: [Row]) -> List<Tests> {
-  claim result.size == rows.size / 4
-  claim every quantity: Quantity {
-    every i, tests in result {
-      tests.of(quantity) == rows[Int(quantity) * result.size + i].test
-    }
-  }
-
-  count = rows.size / 4
-  List.filled_by(count, i => Tests {
-    temperature: rows[i].test,
-    pressure: rows[count + i].test,
-    wind_speed: rows[2 * count + i].test,
-    wind_direction: rows[3 * count + i].test,
+  temperature =
+    section_for(:temperature, network, histories, biases, window_start, unknown_air(histories.size))
+  air = accepted_air(temperature.rows)
+  pressure = section_for(:pressure, network, histories, biases, window_start, air)
+  speed = section_for(:wind_speed, network, histories, biases, window_start, air)
+  direction = section_for(:wind_direction, network, histories, biases, window_start, air)
+  tests = List.filled_by(histories.size, i => Tests {
+    temperature: temperature.tests[i],
+    pressure: pressure.tests[i],
+    wind_speed: speed.tests[i],
+    wind_direction: direction.tests[i],
   })
+
+  ScreenedSet { rows: temperature.rows + pressure.rows + speed.rows + direction.rows, tests }
 }
 
 spec fn is_row_for(
@@ -98,6 +98,7 @@ spec fn is_row_for(
   identical(row.station, station)
     and row.quantity == quantity
     and row.time == reading?.time
+    and row.is_biased == (verdict is :rejected(:biased(_)))
     and value == if status is :accepted | :unchecked { reading?.value } else { none }
     and match verdict {
       :missing => status is :missing and reason == ""
@@ -129,53 +130,37 @@ spec fn is_safe_for_model(row: Row, reports: History, window_start: Moment) -> B
       and history.is_stuck_at(value, reports, row.quantity, height))
 }
 
-fn rows_of(
+fn section_for(
   quantity: Quantity,
   network: Network,
   histories: [History],
   biases: [Biases],
   window_start: Moment,
   air: [AirTemperature?],
-) -> List<Row> {
+) -> Section {
   require histories.size == biases.size == air.size == network.stations.size
-  claim result.size == histories.size
-  claim every i, row in result {
+  claim result.rows.size == result.tests.size == histories.size
+  claim every i, row in result.rows {
     own = sites_of(quantity, network, histories, window_start, air)
-    is_row_for(
-      row,
-      network.stations[i],
-      quantity,
-      own[i]?.reading,
-      screening.screen(network, quantity, own, biases_of(quantity, network, biases))[i],
-    )
+    screened = screening.screen(network, quantity, own, biases_of(quantity, network, biases))
+    is_row_for(row, network.stations[i], quantity, own[i]?.reading, screened[i])
+      and result.tests[i] == leaning.test_all(network, quantity, own, screened)[i]
   }
 
-  claim every i, row in result {
-    own = sites_of(quantity, network, histories, window_start, air)
-    row.test
-      == leaning.test_all(
-        network,
-        quantity,
-        own,
-        screening.screen(network, quantity, own, biases_of(quantity, network, biases)),
-      )[i]
-  }
-
-  claim every i, row in result { is_safe_for_model(row, histories[i], window_start) }
+  claim every i, row in result.rows { is_safe_for_model(row, histories[i], window_start) }
+  claim every row in result.rows { row.is_biased == (row.entry.reason == "biased") }
 
   sites = sites_of(quantity, network, histories, window_start, air)
   verdicts = screening.screen(network, quantity, sites, biases_of(quantity, network, biases))
-  tests = leaning.test_all(network, quantity, sites, verdicts)
-  List.filled_by(sites.size, i => {
-    entry = entry_for(sites[i], verdicts[i], network)
-    Row {
-      station: network.stations[i],
-      quantity,
-      time: sites[i]?.reading.time,
-      entry,
-      test: tests[i],
-    }
+  rows = List.filled_by(sites.size, i => Row {
+    station: network.stations[i],
+    quantity,
+    time: sites[i]?.reading.time,
+    entry: entry_for(sites[i], verdicts[i], network),
+    is_biased: verdicts[i] is :rejected(:biased(_)),
   })
+
+  Section { rows, tests: leaning.test_all(network, quantity, sites, verdicts) }
 }
 
 // Each station's latest reading, with its height and its `air`.

@@ -5,21 +5,21 @@ import ./quantity { SentValue }
 import ./report { Values }
 import ./set_csv
 
-fn rows_at_noon(places: [Place], histories: [History]) -> List<Row> {
+fn set_at_noon(places: [Place], histories: [History]) -> ScreenedSet {
   build(network_of(places), histories, List<Biases>.filled(histories.size, [none; 4]), noon - 1h)
 }
 
-// Three coastal stations read -40 °C and 1,040 hPa. Returns the rows of a set with a fell beside
-// them, whose pressure should be 925 hPa.
-fn rows_with_fell(temperature: SentValue?, pressure: SentValue) -> List<Row> {
+// Three coastal stations read -40 °C and 1,040 hPa. Returns a set with a fell beside them, whose
+// pressure should be 925 hPa.
+fn set_with_fell(temperature: SentValue?, pressure: SentValue) -> ScreenedSet {
   coast = Values { temperature: -40.0, pressure: 1_040.0, wind_speed: none, wind_direction: none }
   sent = List.filled(3, coast) + [Values { ..coast, temperature, pressure }]
   histories: List<History> = sent.map(values => [(noon, Observation { values })])
-  rows_at_noon(in_one_place(3) + [Place { id: "fell", height: 800 }], histories)
+  set_at_noon(in_one_place(3) + [Place { id: "fell", height: 800 }], histories)
 }
 
 fn fell_pressure_status(temperature: SentValue?, pressure: SentValue) -> Text {
-  rows = csv.rows(set_csv.write(rows_with_fell(temperature, pressure)), ',')
+  rows = csv.rows(set_csv.write(set_with_fell(temperature, pressure).rows), ',')
   row = rows.first_where(cells => cells[0] == "fell" and cells[4] == "pressure")
     else panic("no row")
   row[7]
@@ -32,9 +32,9 @@ test "pressure is adjusted by the accepted temperatures, and never by a rejected
 }
 
 test "a barometer is tested at sea level, by the accepted temperatures" {
-  row = rows_with_fell(each<SentValue?>(none, 30.0), 930.0)[7]
-  expect row.station.id == "fell" and row.quantity == :pressure
-  expect row.test == Test { lean: :high, offset: 5.7 }
+  set = set_with_fell(each<SentValue?>(none, 30.0), 930.0)
+  expect set.rows[7].station.id == "fell" and set.rows[7].quantity == :pressure
+  expect set.tests[3].pressure == Test { lean: :high, offset: 5.7 }
 }
 
 type Minute = Int where 0 <= it <= 720
@@ -52,7 +52,7 @@ test "whatever is reported, each sensor gets one row, with a value or a reason" 
     sender.reports.map(((age, report)) => (noon - 1m * age, report)).sorted_by(((time, _)) => time)
   })
 
-  rows = csv.rows(set_csv.write(rows_at_noon(places, histories)), ',')
+  rows = csv.rows(set_csv.write(set_at_noon(places, histories).rows), ',')
   expect rows.size == 1 + 4 * senders.size
   for row in rows[1..] {
     [_, _, _, _, _, _, value, status, reason, detail] = row[..] else panic("a row has ten cells")
@@ -71,7 +71,7 @@ fn verdicts_on(town: [Series]) -> List<Text> {
     (noon - age, Observation { values })
   }))
 
-  rows = rows_at_noon(in_one_place(town.size), histories)
+  rows = set_at_noon(in_one_place(town.size), histories).rows
   rows[..town.size].map(row => "{row.entry.status.name} {row.entry.reason}")
 }
 

@@ -8,7 +8,7 @@ import ./record { Biases, Record, Tests }
 import ./report { Report }
 import ./schedule { Period, Schedule }
 import ./set_csv
-import ./sets { Row }
+import ./sets { Row, ScreenedSet }
 import ./stations { Network, StationId }
 
 // Long enough for any set that's made on time, with an hour to spare.
@@ -170,12 +170,13 @@ pub fn State.publish_next(edit self, network: Network, schedule: Schedule, now: 
   claim if result is some(cutoff) {
     histories = (old self).histories_at(network, cutoff)
     biases = (old self).biases_at(network, cutoff, schedule.period)
-    rows = sets.build(network, histories, biases, schedule.window_start(cutoff))
+    ScreenedSet { rows, tests } =
+      sets.build(network, histories, biases, schedule.window_start(cutoff))
     @published.row(cutoff) is some(set)
       and set.csv == set_csv.write(rows)
       and (every row in rows { @is_marked(row) })
       and @has_only_biases_of(old self, rows)
-      and @has_recorded(old self, network, sets.tests_by_station(rows), cutoff)
+      and @has_recorded(old self, network, tests, cutoff)
   }
 
   claim if result is some(cutoff) { @keeps_tests_of(old self, cutoff - schedule.period) }
@@ -184,11 +185,11 @@ pub fn State.publish_next(edit self, network: Network, schedule: Schedule, now: 
 
   cutoff = try schedule.next_to_publish(@latest_cutoff(schedule.latest_due(now)), now)
   biases = @biases_at(network, cutoff, schedule.period)
-  rows = sets.build(network, @histories_at(network, cutoff), biases, schedule.window_start(cutoff))
-  @published.insert(cutoff, PublishedSet { csv: set_csv.write(rows) })
+  made = sets.build(network, @histories_at(network, cutoff), biases, schedule.window_start(cutoff))
+  @published.insert(cutoff, PublishedSet { csv: set_csv.write(made.rows) })
   @last_published = cutoff
-  @mark_rejected(rows)
-  @record_tests(network, sets.tests_by_station(rows), cutoff, schedule.period)
+  @mark_rejected(made.rows)
+  @record_tests(network, made.tests, cutoff, schedule.period)
   cutoff
 }
 
@@ -212,6 +213,7 @@ fn State.biases_at(self, network: Network, cutoff: Moment, period: Period) -> Li
 }
 
 fn State.mark_rejected(edit self, rows: [Row]) {
+  proved require every row in rows { row.is_biased == (row.entry.reason == "biased") }
   claim every row in rows { @is_marked(row) }
   claim @has_reports_of(old self)
   claim @has_only_biases_of(old self, rows)
@@ -220,7 +222,7 @@ fn State.mark_rejected(edit self, rows: [Row]) {
     if row.entry.status is :rejected and row.time is some(time) {
       _ = @reports.update((row.station.id, time), report => {
         report.rejected.add(row.quantity)
-        if row.is_biased() { report.biased.add(row.quantity) }
+        if row.is_biased { report.biased.add(row.quantity) }
       })
     }
   }
