@@ -131,32 +131,10 @@ fn State.expiry(self, schedule: Schedule, now: Moment) -> Moment {
 }
 
 fn State.history_of(self, station: StationId, cutoff: Moment) -> History {
+  claim are_rows_between(result, @reports, station, cutoff - 12h, cutoff)
   claim history.is_oldest_first(result)
-  claim every (time, report) in result {
-    cutoff - 12h <= time <= cutoff and @reports.row((station, time)) == report
-  }
 
-  claim every time: Moment {
-    if cutoff - 12h <= time <= cutoff and @reports.row((station, time)) is some(report) {
-      result.has((time, report))
-    }
-  }
-
-  rows = @reports.all().from((station, cutoff - history.span)).through((station, cutoff)).to_list()
-
-  // Keys go by station and then by time, so the walk has just this station's, in order.
-  prove every (key, report) in rows { @reports.row(key) == report }
-  prove every (key, _) in rows { key.0 == station }
-  prove every (key, _) in rows { cutoff - 12h <= key.1 <= cutoff }
-  prove every time: Moment {
-    if cutoff - 12h <= time <= cutoff and @reports.row((station, time)) is some(report) {
-      rows.has(((station, time), report))
-    }
-  }
-
-  prove every i in 1..rows.size { rows[i - 1].0 < rows[i].0 }
-  prove every i in 1..rows.size { rows[i - 1].0.1 < rows[i].0.1 }
-  rows.map(((key, report)) => (key.1, report))
+  rows_between(@reports, station, cutoff - history.span, cutoff)
 }
 
 // ## Sets
@@ -326,29 +304,50 @@ spec fn State.keeps_tests_of(self, before: State, start: Moment) -> Bool {
 
 // A station's tests from the set for `cutoff`, if it's been made, and from that set's period.
 pub fn State.record_of(self, station: StationId, cutoff: Moment, period: Period) -> Record {
-  claim every i in 1..result.size { result[i - 1].0 < result[i].0 }
-  claim every (time, tests) in result {
-    cutoff - period <= time <= cutoff and @tests.row((station, time)) == tests
-  }
+  claim are_rows_between(result, @tests, station, cutoff - period, cutoff)
 
-  claim every time: Moment {
-    if cutoff - period <= time <= cutoff and @tests.row((station, time)) is some(tests) {
-      result.has((time, tests))
-    }
-  }
+  rows_between(@tests, station, cutoff - period, cutoff)
+}
 
-  rows = @tests.all().from((station, cutoff - period)).through((station, cutoff)).to_list()
+// ## Tables by station and time
 
-  prove every (key, tests) in rows { @tests.row(key) == tests }
+// Returns a station's rows from `first` through `last`, with their times.
+fn rows_between<V: Copy + Owned + Equal>(
+  table: store.Table<(StationId, Moment), V>,
+  station: StationId,
+  first: Moment,
+  last: Moment,
+) -> List<(Moment, V)> {
+  claim are_rows_between(result, table, station, first, last)
+
+  rows = table.all().from((station, first)).through((station, last)).to_list()
+
+  // Keys go by station and then by time, so the walk has just this station's, in order.
+  prove every (key, row) in rows { table.row(key) == row }
   prove every (key, _) in rows { key.0 == station }
-  prove every (key, _) in rows { cutoff - period <= key.1 <= cutoff }
+  prove every (key, _) in rows { first <= key.1 <= last }
   prove every time: Moment {
-    if cutoff - period <= time <= cutoff and @tests.row((station, time)) is some(tests) {
-      rows.has(((station, time), tests))
+    if first <= time <= last and table.row((station, time)) is some(row) {
+      rows.has(((station, time), row))
     }
   }
 
   prove every i in 1..rows.size { rows[i - 1].0 < rows[i].0 }
   prove every i in 1..rows.size { rows[i - 1].0.1 < rows[i].0.1 }
-  rows.map(((key, tests)) => (key.1, tests))
+  rows.map(((key, row)) => (key.1, row))
+}
+
+// Whether these are all of the station's rows from `first` through `last`, oldest first.
+spec fn are_rows_between<V: Copy + Owned + Equal>(
+  rows: [(Moment, V)],
+  table: store.Table<(StationId, Moment), V>,
+  station: StationId,
+  first: Moment,
+  last: Moment,
+) -> Bool {
+  (every i in 1..rows.size { rows[i - 1].0 < rows[i].0 })
+    and (every (time, row) in rows { first <= time <= last and table.row((station, time)) == row })
+    and every time: Moment {
+      if first <= time <= last and table.row((station, time)) is some(row) { rows.has((time, row)) }
+    }
 }
