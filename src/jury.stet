@@ -12,7 +12,7 @@ part specs/jury, proofs/jury
 import ./comparison { Comparison }
 import ./quantity { Tenths }
 
-// A reading is heard by this many of its nearest neighbors that stand.
+// A reading is heard, in the vote and in a test, by this many of its nearest neighbors that stand.
 const panel_size = 8
 
 // Two are enough, however many disagree, so that the first stations that a cold front reaches
@@ -95,14 +95,22 @@ pub fn panel_for(opinions: [Opinion], stands: [Bool]) -> Panel {
     if all_stand(bloc, stands) and is_outvoted(opinions, bloc) { result.contradicts() }
   }
 
-  var heard = List<Opinion>()
-  for opinion in opinions {
-    if heard.size == panel_size { break }
-    if stands[opinion.neighbor] { heard.push(opinion) }
-  }
-
+  heard = choose_panel(opinions, opinion => stands[opinion.neighbor])
   proof outvoted_is_contradicted(opinions, stands, heard)
   Panel { opinions: heard }
+}
+
+// Chooses a reading's panel from its neighbors, which are nearest first.
+pub fn choose_panel<T: Copy>(neighbors: [T], is_standing: fn(T) -> Bool) -> List<T> {
+  claim identical(result[..], first_eight(neighbors.filter(is_standing)))
+
+  var panel = List<T>()
+  for neighbor in neighbors {
+    if panel.size == panel_size { break }
+    if is_standing(neighbor) { panel.push(neighbor) }
+  }
+
+  panel
 }
 
 // ## Rounds

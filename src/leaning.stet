@@ -1,14 +1,12 @@
-// Tests a set's readings against the neighbors that it keeps, to see which way each one leans.
+// Tests a set's readings against their panels, once the vote is over, to see which way each leans.
 import ./comparison { Difference, Site }
+import ./jury
 import ./quantity { Quantity, Tenths }
 import ./screening { Verdict }
 import ./stations { Neighbor, Network }
 
-// A reading is tested against its nearest neighbors whose readings are kept, up to this many.
-const max_witnesses = 8
-
-// A test takes this many neighbors, and so does a lean.
-pub const min_witnesses = 3
+// A test takes a panel of this many, and so does a lean.
+pub const min_panel_size = 3
 
 // A direction that's further than this from a neighbor's is both above and below it, since the
 // short way around flips at 180°.
@@ -58,12 +56,12 @@ pub fn test_all(
 // ## The rules, for claims
 // Their limits are written out again, so that a slip in the code can't change both.
 
-spec fn nearest_kept(neighbors: [Neighbor], verdicts: [Verdict]) -> [Neighbor] {
-  kept = neighbors.filter(
-    neighbor => verdicts.get(neighbor.station) is some(:accepted(_) | :unchecked(_))
+spec fn panel_of(neighbors: [Neighbor], verdicts: [Verdict]) -> [Neighbor] {
+  jury.first_eight(
+    neighbors.filter(
+      neighbor => verdicts.get(neighbor.station) is some(:accepted(_) | :unchecked(_))
+    )
   )
-
-  kept[..min(kept.size, 8)]
 }
 
 spec fn is_test_of(test: Test?, quantity: Quantity, differences: [Difference]) -> Bool {
@@ -127,16 +125,19 @@ fn differences_of(
   verdicts: [Verdict],
 ) -> List<Difference> {
   // They're from just the eight nearest neighbors that weren't rejected.
-  claim result.size == nearest_kept(neighbors, verdicts).size
-  claim every i, neighbor in nearest_kept(neighbors, verdicts) {
+  claim result.size == panel_of(neighbors, verdicts).size
+  claim every i, neighbor in panel_of(neighbors, verdicts) {
     sites[neighbor.station] is some(other)
       and result[i] == comparison.difference(quantity, own, other, neighbor.distance)
   }
 
   claim every difference in result { difference.room > 0 }
 
-  kept = neighbors.filter(neighbor => verdicts[neighbor.station] is :accepted(_) | :unchecked(_))
-  kept.first_items(max_witnesses).map(neighbor => {
+  panel = jury.choose_panel(
+    neighbors,
+    neighbor => verdicts[neighbor.station] is :accepted(_) | :unchecked(_),
+  )
+  panel.map(neighbor => {
     other = sites[neighbor.station] else panic("a reading that's kept was sent")
     comparison.difference(quantity, own, other, neighbor.distance)
   })
@@ -155,7 +156,7 @@ fn test_from(quantity: Quantity, differences: [Difference]) -> Test? {
   }
 
   proof sides_add_up(quantity, differences)
-  if differences.size < min_witnesses { return none }
+  if differences.size < min_panel_size { return none }
   offset = lower_median(differences.map(difference => difference.amount))
   Test { lean: lean_of(quantity, differences), offset }
 }
@@ -173,7 +174,7 @@ fn lower_median(amounts: [Tenths]) -> Tenths {
 fn lean_of(quantity: Quantity, differences: [Difference]) -> Lean {
   claim is_lean_of(result, quantity, differences)
 
-  needed = max(min_witnesses, differences.size - 1)
+  needed = max(min_panel_size, differences.size - 1)
   above = differences.count(
     difference => difference.amount * 2 > difference.room or is_two_sided(quantity, difference)
   )

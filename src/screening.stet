@@ -53,14 +53,14 @@ pub fn screen(
   // rejected.
   claim every i, verdict in result {
     if is_sound(sites[i], biases[i]) {
-      witnesses(evidence_for(verdict))
+      voters(evidence_for(verdict))
         == jury.first_eight(kept_neighbors(network.neighbors[i], result))
     }
   }
 
   // No station is heard twice, or about itself.
   claim every i, verdict in result {
-    not witnesses(evidence_for(verdict)).has(i) and has_no_repeats(witnesses(evidence_for(verdict)))
+    not voters(evidence_for(verdict)).has(i) and has_no_repeats(voters(evidence_for(verdict)))
   }
 
   // Each opinion is the comparison of those two stations' own readings.
@@ -153,7 +153,7 @@ pub fn screen(
 
   prove every i in 0..sound.size {
     if sound[i] is not none {
-      witnesses(evidence_for(verdicts[i]))
+      voters(evidence_for(verdicts[i]))
         == jury.first_eight(kept_neighbors(network.neighbors[i], verdicts))
     }
   } by {
@@ -186,7 +186,7 @@ spec fn not_voted_out(verdicts: [Verdict]) -> [Bool] {
   verdicts.map(verdict => verdict is not :rejected(:contradicted(_)))
 }
 
-spec fn witnesses(opinions: [Opinion]) -> [Size] { opinions.map(opinion => opinion.neighbor) }
+spec fn voters(opinions: [Opinion]) -> [Size] { opinions.map(opinion => opinion.neighbor) }
 
 spec fn kept_neighbors(neighbors: [Neighbor], verdicts: [Verdict]) -> [Size] {
   neighbors
@@ -314,7 +314,7 @@ fn opinions_of(
   claim result.size <= neighbors.size and (site is not none or result.is_empty())
   claim every opinion in result { sites[opinion.neighbor] is not none }
   claim if site is not none {
-    witnesses(result) == neighbors
+    voters(result) == neighbors
       .map(neighbor => neighbor.station)
       .filter(station => sites.get(station) is some(some(_)))
   }

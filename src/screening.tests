@@ -90,12 +90,12 @@ test "each verdict follows from the eight nearest readings that weren't rejected
   for i, spot in spots {
     if spot.site()?.reading.finding != :steady or spot.bias() is not none { continue }
     kilometers_to = spots.map(other => (other.place - spot.place).abs() * 20)
-    witnesses = List
+    kept = List
       .filled_by(spots.size, j => j)
       .filter(j => j != i and kilometers_to[j] <= 100)
       .sorted_by(j => kilometers_to[j])
       .filter(j => statuses[j] is 'a' | 'u')
-    panel = witnesses.first_items(8)
+    panel = kept.first_items(8)
     agreeing =
       panel.count(j => (spots[j].level - spot.level).abs() * 600 <= 400 + 3 * kilometers_to[j])
     expect (statuses[i] == 'a') == (agreeing >= 2)

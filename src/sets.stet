@@ -203,7 +203,7 @@ fn biases_of(quantity: Quantity, network: Network, biases: [Biases]) -> List<Bia
   }
 
   List.filled_by(biases.size, i => {
-    can_be_biased = network.neighbors[i].size >= leaning.min_witnesses
+    can_be_biased = network.neighbors[i].size >= leaning.min_panel_size
       and not network.stations[i].exempt.has(quantity)
     if can_be_biased { biases[i][Int(quantity)] } else { none }
   })

@@ -11,14 +11,14 @@ proof fn standing_are_kept(
   verdicts: [Verdict],
 ) {
   require sites.size == stands.size == verdicts.size
-  require witnesses(opinions) == neighbors
+  require voters(opinions) == neighbors
     .map(neighbor => neighbor.station)
     .filter(station => sites.get(station) is some(some(_)))
   require every j in 0..sites.size {
     (verdicts[j] is :accepted(_) | :unchecked(_)) == (sites[j] is not none and stands[j])
   }
 
-  claim witnesses(opinions.filter(opinion => stands.get(opinion.neighbor) == true))
+  claim voters(opinions.filter(opinion => stands.get(opinion.neighbor) == true))
     == kept_neighbors(neighbors, verdicts)
 }
 

@@ -6,7 +6,7 @@ import /src/quantity { in_hundredths, Tenths }
 import /src/schedule { Period }
 import ./town { all_true, Town, warm_a }
 
-test "a thermometer that's steadily off is withheld after half the period, and is no witness" {
+test "a thermometer that's steadily off is withheld after half the period, and is on no panel" {
   (error, lean) = each<(Tenths, Lean)>((3.0, :high), (2.1, :high), (-2.1, :low))
   var town = Town()
   town.run_to(12, [error, 0.0, 0.0, 0.0])

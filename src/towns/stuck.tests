@@ -50,7 +50,7 @@ fn town_at_noon(own: Series, others: [Series], quantity: Quantity = :temperature
 
 const stuck_since_three = ",rejected,stuck,0.0 hasn't moved since 2027-01-07T03:00:00.000Z"
 
-test "a spike between cutoffs doesn't free an iced sensor, or make it a witness" {
+test "a spike between cutoffs doesn't free an iced sensor, or put it on a panel" {
   town = town_at_noon(iced([(30m, 25.0)]), neighbors())
   expect town.row_of("a", 12) == stuck_since_three
   expect town.row_of("b", 12) == "-2.0,accepted,,agrees with c d"
@@ -108,7 +108,7 @@ type Excess = Int where 0 <= it <= 150
 
 // Even in a row and an hour apart, three of these are all jumps. A set may reject one, publish it
 // or never see it.
-test "wherever its spikes fall, a stopped sensor's value is withheld, and it's no witness" (
+test "wherever its spikes fall, a stopped sensor's value is withheld, and it's on no panel" (
   spikes: [(Slot, Excess); 3],
   has_neighbors: Bool,
 ) {
