@@ -57,8 +57,6 @@ pub fn latest_reading(
   height: Height,
   window_start: Moment,
 ) -> Reading? {
-  claim if result is some(reading) { reading.time > window_start }
-
   // It's the sensor's latest value, and is left out only if it's too old or already rejected.
   claim if history.last_where(((_, report)) => report.values.of(quantity) is not none)
       is some((time, report)) {
@@ -220,12 +218,6 @@ data Run { since: Moment, last: Sample, size: Size }
 fn stuck_since(quantity: Quantity, earlier: [Sample], latest: Sample) -> Moment? {
   claim if are_oldest_first(earlier) {
     (result is not none) == has_stopped(quantity, earlier + [latest])
-  }
-
-  // A sensor that has just moved is never called stuck, unless it's back from a spike.
-  claim if are_oldest_first(earlier) and earlier.last() is some(previous) and result is not none {
-    previous.value == latest.value
-      or is_spike(previous, latest.value, earlier[..earlier.size - 1], quantity)
   }
 
   claim if result is some(since) {

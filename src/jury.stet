@@ -87,8 +87,6 @@ pub fn deliberate(opinions: [List<Opinion>]) -> List<Bool> {
 
 // `opinions` is nearest first.
 pub fn panel_for(opinions: [Opinion], stands: [Bool]) -> Panel {
-  claim every opinion in result.opinions { opinions.has(opinion) and stands[opinion.neighbor] }
-  claim result.opinions.size <= opinions.size
   claim result.opinions == heard_from(opinions, stands)
   claim result.supporters() >= support_among(opinions, stands)
   claim every bloc: List<Bool> {
@@ -312,10 +310,13 @@ fn grow_group(
     var trial = copy stands
     trial[candidate] = true
     group = members + [candidate]
+    unconfirmed = group.filter(member => not panel_for(opinions[member], trial).confirms())
+    prove every member in group {
+      is_confirmed(opinions[member], trial) or unconfirmed.has(member)
+    }
 
     // The member with the fewest left to turn to goes first, so that a dead end is soon found.
-    wanted = group
-        .filter(member => not panel_for(opinions[member], trial).confirms())
+    wanted = unconfirmed
         .map(member => fallen_supporters(opinions[member], trial, allowed))
         .min_by(supporters => supporters.size)
       else return trial

@@ -31,9 +31,7 @@ pub type Unreadable = malformed | denied
 
 // The signature is in hex, and covers all that comes before the last space.
 pub fn read_signed(line: Str, network: Network) -> Report fails Unreadable {
-  claim if succeeds { Network.is_signed_by(station: result.station) returned true }
-
-  // The text that was signed is the one that the report was read from.
+  // The report's own station signed the very text that it was read from.
   claim if succeeds {
     any Network.is_signed_by(_, station, message, _) returned is_signed {
       is_signed and station == result.station and message == line.trim_end().cut_last(' ').0

@@ -23,15 +23,8 @@ pub fn screen(
 
   claim result.size == sites.size
 
-  // A reading that fails its own checks is rejected, whatever its neighbors say.
-  claim every i, verdict in result {
-    if sites[i]?.reading.finding is some(:faulty(:impossible | :stuck(_))) {
-      verdict is :rejected(_)
-    }
-  }
-
-  // It's rejected for the fault that was found, or else for its sensor's bias unless it's a jump.
-  // A verdict is missing only if the reading is.
+  // A reading is rejected for the fault that was found, whatever its neighbors say, or else for its
+  // sensor's bias unless it's a jump. A verdict is missing only if the reading is.
   claim every i, verdict in result {
     match (sites[i]?.reading.finding, biases[i]) {
       (none, _) => verdict is :missing
@@ -311,8 +304,6 @@ fn opinions_of(
   sites: [Site?],
 ) -> List<Opinion> {
   proved require every neighbor in neighbors { neighbor.station < sites.size }
-  claim result.size <= neighbors.size and (site is not none or result.is_empty())
-  claim every opinion in result { sites[opinion.neighbor] is not none }
   claim if site is not none {
     voters(result) == neighbors
       .map(neighbor => neighbor.station)

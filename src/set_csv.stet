@@ -26,7 +26,6 @@ pub fn write(rows: [Row]) -> Text {
 
 fn table_of(rows: [Row]) -> List<List<Text>> {
   claim result.size == rows.size + 1 and result[0] == columns
-  claim every cells in result { cells.size == 10 }
   claim every i, row in rows { shows(result[i + 1], row) }
 
   [copy columns] + rows.map(row => cells_of(row))

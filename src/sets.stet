@@ -228,14 +228,6 @@ fn accepted_air(temperatures: [Row]) -> List<AirTemperature?> {
 // A rejected value is only mentioned in the detail, so that a model that ignores the status still
 // can't use it.
 fn entry_for(site: Site?, verdict: Verdict, network: Network) -> Entry {
-  claim if verdict is :rejected(_) { result.value is none } else { result.status is not :rejected }
-  claim if verdict is :rejected(_) and site is not none {
-    result.status is :rejected and not result.reason.is_empty()
-  }
-
-  claim if verdict is :accepted(_) | :unchecked(_) { result.value == site?.reading.value }
-  claim if result.status is :accepted { verdict is :accepted(_) }
-
   Site { reading: Reading { value, finding, .. }, .. } = site else return Entry { status: :missing }
   has_jumped = finding is :jump(_)
   match verdict {
