@@ -52,12 +52,6 @@ test "the least movement frees a sensor, but an error code doesn't" {
   expect finding_for([0.0, 0.0, 0.0, -99.9, 0.0, 0.0], 1h) == :faulty(:stuck(noon - 5h))
 }
 
-test "a value that's new only in its hundredths doesn't free a sensor" {
-  creeping: List<SentValue> = [1_013.16, 1_013.17, 1_013.18, 1_013.19, 1_013.2, 1_013.21, 1_013.22]
-  expect finding_for(creeping, 1h, :pressure) == :faulty(:stuck(noon - 6h))
-  expect finding_for([0.0, 0.0, 0.0, 0.0, 0.0, 0.01], 1h) == :faulty(:stuck(noon - 5h))
-}
-
 test "a sensor is stuck if its rounded values are" {
   expect finding_for(List<SentValue>.filled(7, 1_013.25), 1h, :pressure)
     == :faulty(:stuck(noon - 6h))

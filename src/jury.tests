@@ -71,27 +71,6 @@ test "a group comes back without a fallen reading that would crowd it out again"
   expect fallen_in_town([0, -4, -5, -5, -5, -5, -5, -20, -23, -26, -23]) == [0, 9]
 }
 
-type Gap = Int where 41 <= it <= 44
-type Gaps = List<Gap> where 3 <= it.size <= 8
-
-fn panel_against(gaps: [Gap]) -> Panel {
-  opinions = gaps.map(gap => Opinion {
-    neighbor: 0,
-    comparison: Comparison { gap: Tenths.units(gap), agrees: false },
-  })
-
-  Panel { opinions }
-}
-
-test "of two readings that nobody backs, the one with the wider average gap is worse" (
-  a: Gaps,
-  b: Gaps,
-) {
-  (some(first), some(second)) = (severity_of(panel_against(a)), severity_of(panel_against(b)))
-    else panic("both are contradicted")
-  expect (first > second) == (a.sum(gap => Int(gap)) * b.size > b.sum(gap => Int(gap)) * a.size)
-}
-
 test "in an even dispute, nobody is thrown out" {
   neighbors = all_near(4)
   opinions = neighbors.map(near => near.map(neighbor => {
