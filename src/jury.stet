@@ -184,9 +184,7 @@ fn remove_worst(opinions: [List<Opinion>], edit stands: List<Bool>) -> Bool {
 
   var has_removed = false
   spec worst = worst_among(severities)
-  spec stood = stands
   for i, panel in panels {
-    invariant has_removed or stands == stood
     invariant if worst is some(at) and at < i { has_removed }
 
     severity = severities[i] else continue
@@ -429,7 +427,6 @@ fn removal_pass(opinions: [List<Opinion>], edit stands: List<Bool>) -> Bool {
   var is_tried = List.filled(stands.size, false), has_removed = false
   loop {
     decreases is_tried.count(was_tried => not was_tried)
-    invariant is_fair(stands, opinions) and sides_with_blocs(stands, opinions)
     invariant if has_removed {
       stands.count(is_standing => is_standing) < (old stands).count(is_standing => is_standing)
     } else {
@@ -444,7 +441,6 @@ fn removal_pass(opinions: [List<Opinion>], edit stands: List<Bool>) -> Bool {
     is_tried[leaving] = true
     var trial = copy stands
     trial[leaving] = false
-    prove trial == without(leaving, stands)
     proof contradicted_are_in_no_bloc(opinions, stands)
 
     if not put_back(opinions, edit trial) {

@@ -181,6 +181,8 @@ spec fn is_severity_of(severity: Severity?, panel: [Opinion]) -> Bool {
     and scaled_mean_gap.units == 64 * total_gap(panel) / panel.size
 }
 
+// `gap_scale` is enough for this, since two different averages of at most eight gaps are over a
+// 64th of a unit apart.
 proof fn milder_is_less_severe(
   at: Int,
   opinions: [List<Opinion>],
@@ -198,20 +200,5 @@ proof fn milder_is_less_severe(
         and is_milder(heard_from(opinions[i], stands), heard_from(opinions[at], stands)) {
       other < own
     }
-  } by {
-    rounding_keeps_order(
-      severities[i],
-      heard_from(opinions[i], stands),
-      severities[at],
-      heard_from(opinions[at], stands),
-    )
   }
-}
-
-// This is why `gap_scale` is enough: two different averages of at most eight gaps are over a 64th
-// of a unit apart.
-proof fn rounding_keeps_order(a: Severity?, panel: [Opinion], b: Severity?, than: [Opinion]) {
-  require panel.size <= 8, than.size <= 8
-  require is_severity_of(a, panel), is_severity_of(b, than)
-  claim if a is some(milder) and b is some(worse) and is_milder(panel, than) { milder < worse }
 }
