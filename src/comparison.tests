@@ -116,7 +116,7 @@ test "a jump into line with a neighbor gets the usual room" {
   expect not agree(jumped(0.0, -20.0), site(-24.1))
 }
 
-// The room that NOTES.md gives two neighbors, in one place, then 100 km, an hour or 100 m apart.
+// The room that README.md gives two neighbors, in one place, then 100 km, an hour or 100 m apart.
 test "each quantity has its own tolerances" {
   (quantity, start, limits) = each<(Quantity, Value, List<Tenths>)>(
     (:temperature, -10.0, [4.0, 7.0, 6.0, 4.5]),

@@ -206,7 +206,7 @@ test "a rejected reading isn't screened again, and the one before doesn't take i
   expect reading_after([(-5.0, false), (-25.0, true)]) is none
 }
 
-// The limits are NOTES.md's, after half an hour.
+// The limits are README.md's, after half an hour.
 test "each quantity has its own limit for a jump" {
   (quantity, from, limit) = each<(Quantity, SentValue, SentValue)>(
     (:temperature, -5.0, -11.0),
