@@ -168,7 +168,8 @@ test "a biased thermometer that stops moving is stuck, and a withheld spike does
 
 // ## A plain model
 
-// Whether a sensor that sent these rows is stuck if it now reads `value`, in NOTES.md's words.
+// Whether a sensor that sent these rows is stuck if it now reads `value`, by the rules in README.md
+// and NOTES.md.
 fn model_is_stuck(sent: [(Int, Tenths, Text)], hour: Int, value: Tenths) -> Bool {
   var run = List<Int>()
   for (then, earlier, row) in sent {
